@@ -1,0 +1,32 @@
+# Notes
+
+## Open questions
+- **Which levels?** The brief names none. The app has four: Normal, Advisory, Watch and Warning. The observatory should read their descriptions in share/levels.stet before it goes live.
+- **What's the level on a new server?** There isn't one. Guessing Normal could tell someone that the water is safe, so no answer is shown until a level has been recorded.
+- **Does "would go unanswered" include a question that has no answer now either?** Yes. The list has every question that lacks an answer one step up or one step down.
+- **May the duty officer write answers?** Yes, since the duty usually rotates among the scientists. Several people can hold the role at once.
+- **Are questions checked before they appear?** No. They're public at once, and staff can take one down.
+
+## Rules that always hold
+Each kind of person may also do all that's listed above them. Scientists, duty officers and admins are the staff.
+
+| Who | May |
+|-|-|
+| A visitor | Read the level, its history, the questions, and the answers for the current level |
+| A resident | Ask questions and follow them. Anyone can join as one |
+| A scientist | Read and write the answers for every level, see what would go unanswered, tidy the questions, and invite or disable residents |
+| A duty officer | Record the level |
+| An admin | Give out roles |
+
+- A question has at most one answer for each level, even when two scientists save at once.
+- The public never sees an answer that's meant for another level, and can't tell whether one has been prepared.
+- A question with no answer for the current level says that it awaits one.
+- Only staff write answers, and every answer holds for at least one level.
+- Nobody's answer is overwritten or deleted by someone who hasn't seen it.
+- Staff's list has just the questions that would be unanswered one step up or down, with the most followed first.
+- Only a duty officer or an admin records the level, in their own name, and never from a screen that has missed a newer record.
+- The level's history is never rewritten.
+- Nobody asks or follows in someone else's name, and a person counts once among a question's followers.
+- The public can't tell who asked a question, or who follows it.
+
+## Other rules
