@@ -17,7 +17,7 @@ pub data Profile { name: Text, is_staff: Bool }
 // This is none for a visitor.
 export query me(user: User?, db: State) -> Profile? by anyone {
   known = try user
-  Profile { name: name_of(db, known.id), is_staff: known.role >= Role.staff.rank() }
+  Profile { name: name_of(db, known.id), is_staff: known.role >= Role.scientist.rank() }
 }
 
 export query is_admin(user: User) -> Bool { user.role >= Role.admin.rank() }

@@ -22,9 +22,9 @@ fn is_allowed(user_id: Str, role: Role, make_edit: fn(edit State)) -> Bool {
 }
 
 test "only staff can set someone else's name" {
-  expect is_allowed("ann", :member, db => db.names.put("ann", "Ann"))
-  expect not is_allowed("bo", :member, db => db.names.put("ann", "Ann"))
-  expect is_allowed("bo", :staff, db => db.names.put("ann", "Ann"))
+  expect is_allowed("ann", :resident, db => db.names.put("ann", "Ann"))
+  expect not is_allowed("bo", :resident, db => db.names.put("ann", "Ann"))
+  expect is_allowed("bo", :scientist, db => db.names.put("ann", "Ann"))
 }
 
 test "the level's history is never rewritten" {
