@@ -19,6 +19,7 @@ main.flow { max-width: 66rem; margin-inline: auto; width: 100% }
 .level-advisory { --level: #f2c230; --on-level: #2b2100; --wash: light-dark(#fdf6dc, #2b2510) }
 .level-watch { --level: #f08324; --on-level: #2b1400; --wash: light-dark(#feeedd, #301f10) }
 .level-warning { --level: #c22828; --on-level: #fff; --wash: light-dark(#fde9e7, #331616) }
+.level-unknown { --level: var(--muted); --on-level: var(--foreground); --wash: var(--muted) }
 
 .level-badge {
   display: inline-block;
@@ -53,6 +54,40 @@ main.flow { max-width: 66rem; margin-inline: auto; width: 100% }
 
 .level-tile[aria-current] { outline: 2px solid var(--level) }
 .history .level-badge { flex: none; min-width: 5.5rem }
+
+.level-tile:has(:checked) { outline: 2px solid var(--level) }
+.eyebrow { font-size: 0.78rem; font-weight: 600; letter-spacing: 0.07em; text-transform: uppercase }
+
+.banner {
+  display: flex;
+  align-items: center;
+  gap: clamp(1rem, 3vw, 2rem);
+  padding: clamp(1rem, 3vw, 1.5rem) clamp(1rem, 3vw, 2rem);
+  border-radius: calc(var(--radius) * 1.5);
+  background: var(--level);
+  color: var(--on-level);
+}
+
+.banner > div { display: grid; gap: 0.25rem; min-width: 0 }
+.banner :is(small, time) { color: inherit }
+.banner-title { font: 700 clamp(1.75rem, 5vw, 2.5rem) / 1.1 var(--font-heading) }
+.banner-note { margin-block: 0.25rem; padding-inline-start: 0.75rem; border-inline-start: 3px solid }
+.volcano { flex: none; width: clamp(4rem, 14vw, 9rem); fill: currentColor }
+.volcano :not(.filled) { opacity: 0.22 }
+
+/* The staff's desk */
+.desk-nav { display: flex; gap: 1.5rem; overflow-x: auto; border-bottom: 1px solid var(--border) }
+
+.desk-nav a {
+  padding-block: 0.5rem;
+  border-bottom: 2px solid transparent;
+  color: var(--muted-foreground);
+  font-weight: 500;
+  text-decoration: none;
+  white-space: nowrap;
+}
+
+.desk-nav a[aria-current] { border-color: var(--primary); color: var(--foreground) }
 
 /* Signing in */
 .sign-in { width: 100%; max-width: 24rem; margin-inline: auto }

@@ -42,13 +42,17 @@ const only_for_admins = """
 fn set_up_users(name: Str) -> Customer {
   (user, signed_out, admin) = (joined(name), joined("old-{name}"), signed_in("admin"))
   expect signed_out.post("/_calls/sign_out", "").status() == 204
-  ((clerk, _), (leaver, leaver_id)) =
-    (invited("clerk-{name}", :scientist), invited("left-{name}", :scientist))
+  ((scientist, _), (leaver, leaver_id)) =
+    (invited("scientist-{name}", :scientist), invited("left-{name}", :scientist))
   Customer {
     people: [user],
-    staff: [copy admin, copy clerk],  // They may see every user's data.
-    staff_only: ["/_calls/people/*"],
-    refused: [(signed_out, "/_calls/account/my_name"), (clerk, only_for_admins)],
+    staff: [copy admin, copy scientist],  // They may see every user's data.
+    staff_only: ["/_calls/people/*", "/_calls/alert/* except /_calls/alert/history"],
+    refused: [
+      (signed_out, "/_calls/account/my_name"),
+      (scientist, only_for_admins),
+      (scientist, "/_calls/alert/* except /_calls/alert/history"),
+    ],
     leavers: [(leaver, admin.new_call(Server.people.set_disabled(leaver_id, true)))],
   }
 }

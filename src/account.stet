@@ -2,6 +2,7 @@
 import calls
 import server/backend { Password, Session, User }
 import ../share/joining { anyone_may_join }
+import ./access
 import ./account_mail
 import ./roles { Role }
 import ./state { database, State }
@@ -12,12 +13,16 @@ pub fn name_of(db: State, user_id: Str) -> Text { db.names.get(user_id) else "" 
 
 export query my_name(user: User, db: State) -> Text { name_of(db, user.id) }
 
-pub data Profile { name: Text, is_staff: Bool }
+pub data Profile { name: Text, is_staff: Bool, may_record_level: Bool }
 
 // This is none for a visitor.
 export query me(user: User?, db: State) -> Profile? by anyone {
   known = try user
-  Profile { name: name_of(db, known.id), is_staff: known.role >= Role.scientist.rank() }
+  Profile {
+    name: name_of(db, known.id),
+    is_staff: access.is_staff(known),
+    may_record_level: access.may_record_level(known.role),
+  }
 }
 
 export query is_admin(user: User) -> Bool { user.role >= Role.admin.rank() }

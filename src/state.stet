@@ -5,6 +5,7 @@ import server/saved_state
 import server/store
 import ../share/levels { Level }
 import ./roles { Role }
+import ./rules
 
 // A form shows the message that follows each `where`.
 pub type UserName = Text
@@ -45,16 +46,17 @@ pub State is saved_state.Stored {
   // This runs after every change, whichever mutation, job or sign-up made it. If a rule is broken,
   // nothing is saved. A `proved require` shows that no mutation can break that rule.
   fn rules(before: State, after: State, edit tx: saved_state.Tx) {
-    State { names, level_records } = after
+    // A new table won't compile until it's listed here, as a reminder to give it a rule.
+    State { names: _, level_records: _ } = after
 
-    only_own_name = names.all_changes(before.names, (member_id, _, _) => member_id == tx.user_id)
-    tx.guard_rule(
-      "only staff can set someone else's name",
-      only_own_name or tx.role >= Role.scientist.rank(),
-    )
+    tx.guard_rule("only staff can set someone else's name", rules.names_are_own(before, after, tx))
 
-    history_is_fixed = level_records.all_old_rows(before.level_records, _ => false)
-    kept_history = tx.keeps_rule("the level's history is never rewritten", history_is_fixed)
+    by_officer = rules.officer_records_level(before, after, tx)
+    kept_officer = tx.keeps_rule("only a duty officer records the level", by_officer)
+    proved require kept_officer
+
+    only_grows = rules.history_only_grows(before, after)
+    kept_history = tx.keeps_rule("the level's history is never rewritten", only_grows)
     proved require kept_history
   }
 }

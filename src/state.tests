@@ -30,4 +30,11 @@ test "only staff can set someone else's name" {
 test "the level's history is never rewritten" {
   expect not is_allowed("dee", :admin, db => db.level_records.put(1, record_by("dee")))
   expect not is_allowed("dee", :admin, db => db.level_records.remove(1))
+  expect not is_allowed("dee", :admin, db => db.level_records.put(each(0, 3), record_by("dee")))
+}
+
+test "only a duty officer records the level, and in their own name" {
+  expect is_allowed("dee", :duty_officer, db => db.level_records.put(2, record_by("dee")))
+  expect not is_allowed("sam", :scientist, db => db.level_records.put(2, record_by("sam")))
+  expect not is_allowed("dee", :duty_officer, db => db.level_records.put(2, record_by("sam")))
 }

@@ -1,6 +1,8 @@
 // What the screens share.
 import icons { Icon }
 import router
+import widgets/dialog
+import widgets/toasts
 import ../../src/account { Profile }
 import ./sign_in { SignInAgain }
 
@@ -18,6 +20,8 @@ pub view Layout(children: view()) {
   <div class="shell" class.signed-out={Server.session_ended}>
     <TopBar me={@me}/>
     <main class="flow">children()</main>
+    <dialog.ConfirmDialog/>
+    <toasts.ToastList/>
   </div>
 
   // The last title wins, and the screen's may be private.
@@ -30,7 +34,9 @@ view TopBar(me: Profile?) {
     <nav aria-label="Main">
       <a href="/" aria-current={current_in("")}><Icon name={icons.activity}/>"Alert levels"</a>
       if me?.is_staff == true {
-        <a href="/people" aria-current={current_in("people")}><Icon name={icons.users}/>"People"</a>
+        <a href="/desk/people" aria-current={current_in("desk")}>
+          <Icon name={icons.clipboard_list}/>"Staff desk"
+        </a>
       }
     </nav>
     <div class="row">

@@ -4,9 +4,10 @@ import widgets/menus { Menu, MenuItem }
 import ../../src/account
 import ../../src/people { Person }
 import ../../src/roles { Role }
-import ./layout { Field, Layout }
+import ./desk_layout { DeskLayout }
+import ./layout { Field }
 
-view PeopleScreen() at "/people" in Layout {
+view PeopleScreen() at "/desk/people" in DeskLayout {
   live everyone = await Server.people.list()
   live is_admin = await Server.account.is_admin()
 

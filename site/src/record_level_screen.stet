@@ -1,0 +1,59 @@
+// Where the duty officer records the level.
+import calls
+import widgets/dialog
+import widgets/toasts
+import ../../share/levels { Level }
+import ../../src/alert { Bulletin, LevelNote }
+import ./desk_layout { DeskLayout }
+import ./level_views { LevelBanner }
+
+view RecordLevelScreen() at "/desk/level" in DeskLayout {
+  live bulletin = await Server.alert.to_replace()
+
+  <title>"Record the level"</title>
+  <h1>"Record the level"</h1>
+  <LevelBanner bulletin={@bulletin}/>
+  <LevelForm bulletin={@bulletin}/>
+}
+
+view LevelForm(bulletin: Bulletin?) {
+  live decision = calls.deciding_on(bulletin?.number else 0)
+
+  // Returns false if the officer thinks better of it.
+  fn record(level: Level, note: LevelNote) -> Bool {
+    is_sure = await dialog.confirm(
+      "Record the level as {level.title}?",
+      detail: "Everyone will see the answers for {level.title} straight away.",
+      accept: "Record {level.title}",
+    )
+    if not is_sure { return false }
+
+    await Server.alert.record(@decision.seen, level, note)
+    toasts.show("The level is recorded as {level.title}.", kind: :success)
+    true
+  }
+
+  <form on.submit={if await record(form) { form.reset() }}>
+    <fieldset name="level">
+      <legend>"What's the level now?"</legend>
+      <div class="scale">
+        for level in Level.all { <LevelChoice level={level}/> }
+      </div>
+    </fieldset>
+    <label>
+      "Note for the public"
+      <textarea name="note" rows="3" placeholder="What has been observed? (optional)"></textarea>
+    </label>
+    <footer><button class="primary">"Record this level"</button></footer>
+  </form>
+}
+
+view LevelChoice(level: Level) {
+  <label class="level-tile level-{level.name}">
+    <span class="row">
+      <input type="radio" name="level" value={level.name} aria-label={level.title} required/>
+      <strong>{level.title}</strong>
+    </span>
+    <small>{level.meaning()}</small>
+  </label>
+}

@@ -1,0 +1,22 @@
+// The conditions that `State.rules` puts on every change.
+import server/saved_state { Tx }
+import ./roles { Role }
+import ./state { State }
+
+fn is_by_staff(tx: Tx) -> Bool { tx.role >= Role.scientist.rank() }
+
+pub fn names_are_own(before: State, after: State, tx: Tx) -> Bool {
+  is_by_staff(tx) or after.names.all_changes(before.names, (id, _, _) => id == tx.user_id)
+}
+
+pub fn officer_records_level(before: State, after: State, tx: Tx) -> Bool {
+  after.level_records.all_changes(before.level_records, (_, _, record) => {
+    tx.role >= Role.duty_officer.rank() and record?.officer_id == tx.user_id
+  })
+}
+
+pub fn history_only_grows(before: State, after: State) -> Bool {
+  after.level_records.all_changes(before.level_records, (number, old_record, _) => {
+    old_record is none and number == before.level_records.size() + 1
+  })
+}
