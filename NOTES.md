@@ -30,3 +30,7 @@ Each kind of person may also do all that's listed above them. Scientists, duty o
 - The public can't tell who asked a question, or who follows it.
 
 ## Other rules
+- Recording the same level again adds to the history, which is how its note is brought up to date. The public sees the last 100 records, each with its officer's name.
+- A question has up to 200 characters, and a level's note up to 500.
+- A resident may add 10 questions in any 24 hours. Staff have no limit.
+- Asking what's already on the board, apart from capitals, spacing and question marks, leads to the earlier question.

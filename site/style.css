@@ -89,6 +89,23 @@ main.flow { max-width: 66rem; margin-inline: auto; width: 100% }
 
 .desk-nav a[aria-current] { border-color: var(--primary); color: var(--foreground) }
 
+/* Questions and answers */
+.entry { display: grid; gap: 0.9rem }
+.entry > header { display: flex; flex-wrap: wrap; align-items: start; gap: 0.5rem 1rem }
+.entry > header > :first-child { flex: 1 1 18rem; min-width: 0 }
+.entry h2 { font-size: 1.25rem; line-height: 1.3 }
+.entry h2 a { color: inherit; text-decoration: none }
+.entry h2 a:hover { text-decoration: underline }
+
+.awaiting {
+  display: flex;
+  align-items: center;
+  gap: 0.6rem;
+  padding: 0.75rem 1rem;
+  border: 1px dashed var(--input);
+  border-radius: var(--radius);
+}
+
 /* Signing in */
 .sign-in { width: 100%; max-width: 24rem; margin-inline: auto }
 .signed-out { visibility: hidden }

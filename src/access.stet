@@ -3,6 +3,7 @@
 import calls
 import server/backend { Staff, User }
 import ./roles { Role }
+import ./state { Question, State }
 
 pub fn is_staff(user: User) -> Bool { user.role >= Role.scientist.rank() }
 
@@ -12,4 +13,26 @@ pub fn check_may_record_level(staff: Staff) {
   if not may_record_level(staff.role) {
     fail calls.forbidden("Only a duty officer can record the alert level.")
   }
+}
+
+// ## Questions
+
+const questions_a_day = 10
+
+// Questions are public at once, so this keeps one account from flooding the board.
+pub fn check_may_ask(db: State, user: User, now: Moment) {
+  if is_staff(user) { return }
+  own = db.questions.all_with_key(it => it.asker, user.id).values()
+  if own.count(question => now - question.asked_at < 24h) >= questions_a_day {
+    fail calls.invalid(
+      "You've asked {questions_a_day} questions in a day. Please ask again tomorrow."
+    )
+  }
+}
+
+// The questions on the public board with their ids, oldest first.
+pub fn listed_questions(db: State) -> List<(Text, Question)> { db.questions.all().to_list() }
+
+pub fn listed_question(db: State, id: Str) -> Question {
+  db.questions.get(id) else fail calls.not_found("That question isn't on the board.")
 }

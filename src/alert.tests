@@ -16,7 +16,7 @@ fn recorded_levels() -> List<Level> {
 
 test "a new server explains the levels, and doesn't guess one" with scenarios, test_tabs {
   play(() => {
-    tab = open_tab("/")
+    tab = open_tab("/levels")
     expect tab.texts(css(".scale h3")) == ["Normal", "Advisory", "Watch", "Warning"]
     expect tab.count(css(".scale [aria-current]")) == 0
     expect tab.is_visible("No alert level has been recorded yet.")
@@ -26,7 +26,7 @@ test "a new server explains the levels, and doesn't guess one" with scenarios, t
 test "the duty officer records a level, and a visitor's open page follows"
     with scenarios, test_tabs {
   play(() => {
-    visitor = open_tab("/", browser: "visitor")
+    visitor = open_tab("/levels", browser: "visitor")
     desk = invited("dee", :duty_officer).0.open_tab("/desk/level")
     desk.click("Watch")
     desk.type("Note for the public", "Tremor has doubled.")

@@ -20,3 +20,7 @@ pub fn history_only_grows(before: State, after: State) -> Bool {
     old_record is none and number == before.level_records.size() + 1
   })
 }
+
+pub fn questions_are_own(before: State, after: State, tx: Tx) -> Bool {
+  after.questions.all_new_values(before.questions, it => it.asker_id, id => id == tx.user_id)
+}

@@ -4,6 +4,7 @@ import server/members
 import server/saved_state
 import server/store
 import ../share/levels { Level }
+import ../share/topics { Topic }
 import ./roles { Role }
 import ./rules
 
@@ -15,12 +16,26 @@ pub type LevelNote = Text where it.char_count() <= 500, "Keep the note to 500 ch
 
 pub data LevelRecord { level: Level, note: LevelNote, officer_id: Text, recorded_at: Moment }
 
+pub type QuestionText = Text
+  where not it.is_blank() and it.char_count() <= 200, "Write a question of up to 200 characters."
+
+pub data Question { text: QuestionText, topic: Topic, asker_id: Text, asked_at: Moment }
+
+pub data QuestionIndexes { asker: store.Index<Text> }
+
+pub QuestionIndexes is store.Indexes<Text, Question> {
+  fn add_keys(edit self, _id: Text, question: Question) { @asker.add(question.asker_id) }
+}
+
 pub type State {
   // By user id. Show these to others, and not email addresses.
   pub names: store.Table<Text, UserName> = store.Table(),
 
   // These are numbered from 1, and the last one is in force.
   pub level_records: store.Table<Int, LevelRecord> = store.Table(),
+
+  // By id, which puts the oldest first.
+  pub questions: store.Table<Text, Question, store.InMemory, QuestionIndexes> = store.Table(),
 }
 
 pub State is store.Tables
@@ -47,7 +62,7 @@ pub State is saved_state.Stored {
   // nothing is saved. A `proved require` shows that no mutation can break that rule.
   fn rules(before: State, after: State, edit tx: saved_state.Tx) {
     // A new table won't compile until it's listed here, as a reminder to give it a rule.
-    State { names: _, level_records: _ } = after
+    State { names: _, level_records: _, questions: _ } = after
 
     tx.guard_rule("only staff can set someone else's name", rules.names_are_own(before, after, tx))
 
@@ -58,5 +73,9 @@ pub State is saved_state.Stored {
     only_grows = rules.history_only_grows(before, after)
     kept_history = tx.keeps_rule("the level's history is never rewritten", only_grows)
     proved require kept_history
+
+    own_questions = rules.questions_are_own(before, after, tx)
+    kept_askers = tx.keeps_rule("nobody asks in someone else's name", own_questions)
+    proved require kept_askers
   }
 }

@@ -1,11 +1,16 @@
 // These tests break each rule in `State.rules` on purpose. The mutations never do, so nothing else
 // would notice if a rule were weakened or removed.
 
-// Dee has recorded Normal.
+// Dee has recorded Normal, and Ann has asked about the water and the trail.
 fn sample_state() -> State {
   var sample = State {}
   sample.level_records.insert(1, record_by("dee", :normal))
+  for id in ["water", "trail"] { sample.questions.insert(id, question_by("ann")) }
   sample
+}
+
+fn question_by(asker_id: Str) -> Question {
+  Question { text: "Is it safe?", topic: :other, asker_id, asked_at: Moment.epoch() }
 }
 
 fn record_by(officer_id: Str, level: Level = :watch) -> LevelRecord {
@@ -37,4 +42,9 @@ test "only a duty officer records the level, and in their own name" {
   expect is_allowed("dee", :duty_officer, db => db.level_records.put(2, record_by("dee")))
   expect not is_allowed("sam", :scientist, db => db.level_records.put(2, record_by("sam")))
   expect not is_allowed("dee", :duty_officer, db => db.level_records.put(2, record_by("sam")))
+}
+
+test "nobody asks in someone else's name" {
+  expect is_allowed("bo", :resident, db => db.questions.put("ash", question_by("bo")))
+  expect not is_allowed("bo", :admin, db => db.questions.put("ash", question_by("ann")))
 }

@@ -3,9 +3,12 @@
 import calls { CallError }
 import site
 import ./account_screen
+import ./ask_screen
+import ./board_screen
 import ./layout { Layout }
 import ./levels_screen
 import ./people_screen
+import ./question_screen
 import ./record_level_screen
 import ./reset_screens
 import ./sign_in { SignInForm }

@@ -32,7 +32,10 @@ view TopBar(me: Profile?) {
   <header>
     <a class="brand" href="/"><Icon name={icons.mountain}/>"Volcano Answers"</a>
     <nav aria-label="Main">
-      <a href="/" aria-current={current_in("")}><Icon name={icons.activity}/>"Alert levels"</a>
+      <a href="/" aria-current={current_in("")}><Icon name={icons.messages_square}/>"Questions"</a>
+      <a href="/levels" aria-current={current_in("levels")}>
+        <Icon name={icons.activity}/>"Alert levels"
+      </a>
       if me?.is_staff == true {
         <a href="/desk/people" aria-current={current_in("desk")}>
           <Icon name={icons.clipboard_list}/>"Staff desk"

@@ -5,7 +5,7 @@ import ../../src/alert { Bulletin }
 import ./layout { Layout }
 import ./level_views { LevelBadge }
 
-view LevelsScreen() at "/" in Layout {
+view LevelsScreen() at "/levels" in Layout {
   live history = await Server.alert.history()
 
   <title>"Alert levels"</title>

@@ -33,6 +33,7 @@ view LevelForm(bulletin: Bulletin?) {
     true
   }
 
+  // allow(unchecked-edit): the fields start blank, and the decision catches a newer record.
   <form on.submit={if await record(form) { form.reset() }}>
     <fieldset name="level">
       <legend>"What's the level now?"</legend>
