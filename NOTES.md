@@ -34,3 +34,4 @@ Each kind of person may also do all that's listed above them. Scientists, duty o
 - A question has up to 200 characters, and a level's note up to 500.
 - A resident may add 10 questions in any 24 hours. Staff have no limit.
 - Asking what's already on the board, apart from capitals, spacing and question marks, leads to the earlier question.
+- Whoever asks a question follows it. Every list has the most followed first, and the oldest first among equals.

@@ -36,3 +36,12 @@ pub fn listed_questions(db: State) -> List<(Text, Question)> { db.questions.all(
 pub fn listed_question(db: State, id: Str) -> Question {
   db.questions.get(id) else fail calls.not_found("That question isn't on the board.")
 }
+
+// ## Followers
+// Anyone may know how many follow a question, but not who they are.
+
+pub fn follower_count(db: State, question_id: Str) -> Int { db.follows.count_under(question_id) }
+
+pub fn followed_by(db: State, user: User) -> List<Text> {
+  db.follows.all_with_key(it => it.follower, user.id).keys().map(key => key.0)
+}

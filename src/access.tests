@@ -4,6 +4,7 @@ import server/two_worlds
 import ./account { joined, signed_in }
 import ./main { play }
 import ./people { invited }
+import ./questions { Wording }
 
 // This fails if a user can see or change what's another's, or use what's only for staff. It finds
 // each export by itself, and the list has what's meant to be shared.
@@ -14,6 +15,10 @@ test "each route keeps users apart" with scenarios {
     :shared("/_calls/reset/*"),
     :shared("/_calls/alert/history"),
     :shared("/_calls/board/*"),
+    // Residents follow each other's questions, which they also do by asking the same thing.
+    :shared_input("/_calls/following/set", "id"),
+    :shared_table("follows"),
+    :shared_reply("/_calls/following/list"),  // It has the public counts of followers.
   ])
 }
 
@@ -28,6 +33,20 @@ test "only staff can tell what a member's email address is" with scenarios {
       outsiders: [bo, anonymous()],
       () => admin.post_call(Server.people.invite("Ann", "ann@example.com", :resident)),
       () => admin.post_call(Server.people.invite("Ann", "amy@example.com", :resident)),
+    )
+  })
+}
+
+test "the public can't tell who asked a question, or who follows it" with scenarios {
+  set_time_limit(5m)
+  two_worlds.run(play, worlds => {
+    (ann, bo, cy) = (joined("ann"), joined("bo"), joined("cy"))
+    asking = Server.questions.ask(Wording { text: "Is ash bad for my asthma?", topic: :health })
+    _ = worlds.secretly_either(
+      owner: ann,
+      outsiders: [cy, anonymous()],
+      () => ann.post_call(asking),
+      () => bo.post_call(asking),
     )
   })
 }

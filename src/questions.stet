@@ -4,14 +4,18 @@ import unicode
 import server/backend { Tx, User }
 import ../share/topics { Topic }
 import ./access
-import ./state { Question, QuestionText, State }
+import ./state { Follow, Question, QuestionText, State }
 
 pub data Wording { text: QuestionText, topic: Topic }
 
-// Returns the question's id. If it's on the board already, that's the id of the earlier one.
+// The asker follows their question, or the earlier one if it's been asked before. Returns its id.
 export mutation ask(user: User, edit db: State, edit tx: Tx, wording: Wording) -> Text {
-  if find_same(db, wording.text) is some(id) { return id }
+  id = find_same(db, wording.text) else add(edit db, edit tx, user, wording)
+  db.follows.put((id, tx.user_id), Follow {})
+  id
+}
 
+fn add(edit db: State, edit tx: Tx, user: User, wording: Wording) -> Text {
   access.check_may_ask(db, user, tx.now)
   id = tx.new_id()
   Wording { text, topic } = wording

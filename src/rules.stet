@@ -24,3 +24,7 @@ pub fn history_only_grows(before: State, after: State) -> Bool {
 pub fn questions_are_own(before: State, after: State, tx: Tx) -> Bool {
   after.questions.all_new_values(before.questions, it => it.asker_id, id => id == tx.user_id)
 }
+
+pub fn follows_are_own(before: State, after: State, tx: Tx) -> Bool {
+  after.follows.all_changes(before.follows, (key, _, _) => key.1 == tx.user_id)
+}

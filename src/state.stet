@@ -27,6 +27,14 @@ pub QuestionIndexes is store.Indexes<Text, Question> {
   fn add_keys(edit self, _id: Text, question: Question) { @asker.add(question.asker_id) }
 }
 
+pub data Follow {}
+
+pub data FollowIndexes { follower: store.Index<Text> }
+
+pub FollowIndexes is store.Indexes<(Text, Text), Follow> {
+  fn add_keys(edit self, key: (Text, Text), _follow: Follow) { @follower.add(key.1) }
+}
+
 pub type State {
   // By user id. Show these to others, and not email addresses.
   pub names: store.Table<Text, UserName> = store.Table(),
@@ -36,6 +44,9 @@ pub type State {
 
   // By id, which puts the oldest first.
   pub questions: store.Table<Text, Question, store.InMemory, QuestionIndexes> = store.Table(),
+
+  // By the question's id and the follower's, so that nobody can count twice.
+  pub follows: store.Table<(Text, Text), Follow, store.InMemory, FollowIndexes> = store.Table(),
 }
 
 pub State is store.Tables
@@ -62,7 +73,7 @@ pub State is saved_state.Stored {
   // nothing is saved. A `proved require` shows that no mutation can break that rule.
   fn rules(before: State, after: State, edit tx: saved_state.Tx) {
     // A new table won't compile until it's listed here, as a reminder to give it a rule.
-    State { names: _, level_records: _, questions: _ } = after
+    State { names: _, level_records: _, questions: _, follows: _ } = after
 
     tx.guard_rule("only staff can set someone else's name", rules.names_are_own(before, after, tx))
 
@@ -77,5 +88,9 @@ pub State is saved_state.Stored {
     own_questions = rules.questions_are_own(before, after, tx)
     kept_askers = tx.keeps_rule("nobody asks in someone else's name", own_questions)
     proved require kept_askers
+
+    own_follows = rules.follows_are_own(before, after, tx)
+    kept_follows = tx.keeps_rule("each person chooses what they follow", own_follows)
+    proved require kept_follows
   }
 }

@@ -1,11 +1,12 @@
 // These tests break each rule in `State.rules` on purpose. The mutations never do, so nothing else
 // would notice if a rule were weakened or removed.
 
-// Dee has recorded Normal, and Ann has asked about the water and the trail.
+// Dee has recorded Normal, and Ann has asked about the water and the trail. She follows the trail.
 fn sample_state() -> State {
   var sample = State {}
   sample.level_records.insert(1, record_by("dee", :normal))
   for id in ["water", "trail"] { sample.questions.insert(id, question_by("ann")) }
+  sample.follows.insert(("trail", "ann"), Follow {})
   sample
 }
 
@@ -47,4 +48,11 @@ test "only a duty officer records the level, and in their own name" {
 test "nobody asks in someone else's name" {
   expect is_allowed("bo", :resident, db => db.questions.put("ash", question_by("bo")))
   expect not is_allowed("bo", :admin, db => db.questions.put("ash", question_by("ann")))
+}
+
+test "each person chooses what they follow" {
+  expect is_allowed("bo", :resident, db => db.follows.put(("trail", "bo"), Follow {}))
+  expect is_allowed("ann", :resident, db => db.follows.remove(("trail", "ann")))
+  expect not is_allowed("bo", :admin, db => db.follows.put(("water", "ann"), Follow {}))
+  expect not is_allowed("bo", :admin, db => db.follows.remove(("trail", "ann")))
 }

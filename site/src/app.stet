@@ -5,6 +5,7 @@ import site
 import ./account_screen
 import ./ask_screen
 import ./board_screen
+import ./following_screen
 import ./layout { Layout }
 import ./levels_screen
 import ./people_screen

@@ -1,12 +1,15 @@
 // The first screen: the current level, and the questions with their answers for it.
 import icons { Icon }
 import ../../src/board
+import ../../src/following
 import ./entry_card { EntryCard }
+import ./follow_button { FollowButton }
 import ./layout { Layout }
 import ./level_views { LevelBanner }
 
 view BoardScreen() at "/" in Layout {
   live shown = await Server.board.list()
+  live followed = await Server.following.ids()
 
   <LevelBanner bulletin={@shown.bulletin}/>
   <header>
@@ -15,6 +18,8 @@ view BoardScreen() at "/" in Layout {
   </header>
   if @shown.entries.is_empty() { <p class="empty">"Nobody has asked a question yet."</p> }
   <div class="stack">
-    for entry in @shown.entries { <EntryCard entry={entry}/> }
+    for entry in @shown.entries {
+      <EntryCard entry={entry}><FollowButton entry={entry} followed={@followed}/></EntryCard>
+    }
   </div>
 }

@@ -33,6 +33,9 @@ view TopBar(me: Profile?) {
     <a class="brand" href="/"><Icon name={icons.mountain}/>"Volcano Answers"</a>
     <nav aria-label="Main">
       <a href="/" aria-current={current_in("")}><Icon name={icons.messages_square}/>"Questions"</a>
+      <a href="/following" aria-current={current_in("following")}>
+        <Icon name={icons.bell}/>"Following"
+      </a>
       <a href="/levels" aria-current={current_in("levels")}>
         <Icon name={icons.activity}/>"Alert levels"
       </a>

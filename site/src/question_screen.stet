@@ -1,15 +1,20 @@
 // One question, at an address that can be shared.
 import ../../src/board
+import ../../src/following
 import ./entry_card { EntryCard }
+import ./follow_button { FollowButton }
 import ./layout { Layout }
 import ./level_views { LevelBanner }
 
 view QuestionScreen(id: Text) at "/questions/{id}" in Layout {
   live shown = await Server.board.one(id)
+  live followed = await Server.following.ids()
 
   <title>{@shown.entry.text}</title>
   <h1 class="sr-only">"A resident's question"</h1>
   <LevelBanner bulletin={@shown.bulletin}/>
-  <EntryCard entry={@shown.entry}/>
+  <EntryCard entry={@shown.entry}>
+    <FollowButton entry={@shown.entry} followed={@followed}/>
+  </EntryCard>
   <nav class="row"><a href="/">"See all the questions"</a></nav>
 }

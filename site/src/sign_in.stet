@@ -5,11 +5,13 @@ import ../../share/joining { anyone_may_join }
 import ../../src/account
 import ./layout { Field, Layout }
 
-view SignInScreen() at "/sign-in" in Layout {
+// `question` is the id of one that the visitor wanted to follow.
+view SignInScreen(question: Text? = none) at "/sign-in" in Layout {
   live me = await Server.account.me()
 
   task leave_once_signed_in {
-    if @me is not none { router.replace("/") }
+    if @me is none { return }
+    if question is some(id) { router.replace("/questions/{id}") } else { router.replace("/") }
   }
 
   <title>"Sign in"</title>

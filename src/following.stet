@@ -1,0 +1,28 @@
+// Following a question, which tells the scientists what to answer first.
+import server/backend { Tx, User }
+import ./access
+import ./alert
+import ./board { Board }
+import ./state { Follow, State }
+
+// This is apart from the board, so that one run of the board's query serves everyone.
+export query ids(user: User?, db: State) -> List<Text>? by anyone {
+  access.followed_by(db, try user)
+}
+
+export query list(user: User, db: State) -> Board {
+  followed = Set.of(access.followed_by(db, user))
+  Board {
+    bulletin: alert.in_force(db),
+    entries: board.entries(db).filter(entry => followed.has(entry.id)),
+  }
+}
+
+export mutation set(edit db: State, edit tx: Tx, id: Text, is_following: Bool) {
+  if is_following {
+    _ = access.listed_question(db, id)
+    db.follows.put((id, tx.user_id), Follow {})
+  } else {
+    db.follows.remove((id, tx.user_id))
+  }
+}
