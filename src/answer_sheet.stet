@@ -1,0 +1,87 @@
+// All the answers to one question. They're saved together, so that the rule between them can be
+// part of their type.
+import ../share/levels { Level }
+
+pub type AnswerText = Text
+  where not it.is_blank() and it.char_count() <= 2_000, "Write an answer of up to 2,000 characters."
+
+pub type Levels = List<Level>
+  where 1 <= it.size <= Level.all.size, "Tick the levels that this answer holds for."
+
+// What a scientist fills in.
+pub data Content { text: AnswerText, levels: Levels }
+
+pub data Answer { content: Content, author_id: Text, saved_at: Moment }
+
+pub fn Answer.holds_for(self, level: Level) -> Bool {
+  claim result == any ticked in @content.levels { ticked == level }
+
+  @content.levels.has(level)
+}
+
+fn Answer.overlaps(self, other: Answer) -> Bool {
+  @content.levels.any(level => other.holds_for(level))
+}
+
+// A question has at most one answer for each level. The answers are numbered, and a number is never
+// used again, so a screen that's out of date can't mistake a new answer for a deleted one.
+pub data Sheet { answers: Map<Int, Answer> = Map(), last_number: Int = 0 } where are_apart(answers)
+
+fn are_apart(answers: Map<Int, Answer>) -> Bool {
+  answers.all((i, first) => answers.all((j, second) => i == j or not first.overlaps(second)))
+}
+
+// Nobody can be given two answers to one question at the same level.
+pub proof fn one_answer_for_each_level(sheet: Sheet, level: Level) {
+  claim every i, first in sheet.answers {
+    every j, second in sheet.answers {
+      if first.holds_for(level) and second.holds_for(level) { i == j }
+    }
+  }
+}
+
+pub fn Sheet.answer_for(self, level: Level) -> Answer? {
+  claim if result is some(found) {
+    found.holds_for(level) and any _, answer in @answers { answer == found }
+  } else {
+    every _, answer in @answers { not answer.holds_for(level) }
+  }
+
+  for _, answer in @answers {
+    if answer.holds_for(level) { return answer }
+  }
+
+  none
+}
+
+pub fn Sheet.new_number(edit self) -> Int {
+  @last_number += 1
+  @last_number
+}
+
+// `rival` is the answer that already has one of the levels.
+pub data LevelTaken { rival: Answer }
+
+// Adds an answer, or replaces the one with this number.
+pub fn Sheet.put(edit self, number: Int, answer: Answer) {
+  spec is_free = every other_number, other in old @answers {
+    other_number == number or every level in answer.content.levels { not other.holds_for(level) }
+  }
+
+  claim succeeds == is_free
+  claim if fails { identical(self, old self) } else { @answers.get(number) == answer }
+  claim every other_number, other in old @answers {
+    other_number == number or @answers.get(other_number) == other
+  }
+
+  claim never panics
+
+  for other_number, other in @answers {
+    if other_number != number and answer.overlaps(other) { fail LevelTaken { rival: other } }
+  }
+
+  @answers[number] = answer
+}
+
+// allow(slow-guard): a sheet has no more answers than there are levels.
+pub fn Sheet.remove(edit self, number: Int) { _ = @answers.swap_remove(number) }
