@@ -31,7 +31,9 @@ Each kind of person may also do all that's listed above them. Scientists, duty o
 
 ## Other rules
 - Recording the same level again adds to the history, which is how its note is brought up to date. The public sees the last 100 records, each with its officer's name.
-- A question has up to 200 characters, and a level's note up to 500.
+- A question has up to 200 characters, an answer up to 2,000, and a level's note up to 500.
 - A resident may add 10 questions in any 24 hours. Staff have no limit.
 - Asking what's already on the board, apart from capitals, spacing and question marks, leads to the earlier question.
 - Whoever asks a question follows it. Every list has the most followed first, and the oldest first among equals.
+- Any scientist may edit or delete any answer. It bears the name of whoever last changed it.
+- If one of an answer's levels is taken, none of it is saved, and the scientist is told who has that level.

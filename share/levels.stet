@@ -16,3 +16,13 @@ pub table Level.meaning(self) -> Str {
 
 // The level's place on the scale, counting from 1.
 pub fn Level.number(self) -> Int { Int(self) + 1 }
+
+// Names the levels in the scale's order, as in "Normal, Watch and Warning".
+pub fn in_words(chosen: [Level]) -> Text {
+  var titles = Level.all.filter(level => chosen.has(level)).map(level => Text(level.title))
+  last = titles.pop() else return ""
+  if titles.is_empty() { last } else { "{titles.join(", ")} and {last}" }
+}
+
+expect in_words([:watch]) == "Watch"
+expect in_words([:warning, :normal, :watch]) == "Normal, Watch and Warning"

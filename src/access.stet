@@ -2,6 +2,8 @@
 // test the caller themselves. An export that takes `Staff` has already turned residents away.
 import calls
 import server/backend { Staff, User }
+import server/private_rows
+import ./answer_sheet { Sheet }
 import ./roles { Role }
 import ./state { Question, State }
 
@@ -45,3 +47,13 @@ pub fn follower_count(db: State, question_id: Str) -> Int { db.follows.count_und
 pub fn followed_by(db: State, user: User) -> List<Text> {
   db.follows.all_with_key(it => it.follower, user.id).keys().map(key => key.0)
 }
+
+// ## Answers
+
+fn open_sheet(db: State, question_id: Str) -> Sheet {
+  stored = db.sheets.get(question_id) else return Sheet {}
+  stored.read(private_rows.read_as(stored.owner)) else panic("the reader is for the row's owner")
+}
+
+// Staff see the answers for every level.
+pub fn sheet(db: State, _staff: Staff, question_id: Str) -> Sheet { open_sheet(db, question_id) }

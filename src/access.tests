@@ -67,7 +67,11 @@ fn set_up_users(name: Str) -> Customer {
   Customer {
     people: [user],
     staff: [copy admin, copy scientist],  // They may see every user's data.
-    staff_only: ["/_calls/people/*", "/_calls/alert/* except /_calls/alert/history"],
+    staff_only: [
+      "/_calls/answers/*",
+      "/_calls/people/*",
+      "/_calls/alert/* except /_calls/alert/history",
+    ],
     refused: [
       (signed_out, "/_calls/account/my_name"),
       (scientist, only_for_admins),

@@ -11,7 +11,7 @@ pub data Entry { key id: Text, text: Text, topic: Topic, asked_at: Moment, follo
 pub data Board { bulletin: Bulletin?, entries: List<Entry> }
 pub data SingleEntry { bulletin: Bulletin?, entry: Entry }
 
-fn entry(db: State, id: Str, question: Question) -> Entry {
+pub fn entry(db: State, id: Str, question: Question) -> Entry {
   Question { text, topic, asked_at, .. } = question
   Entry { id, text, topic, asked_at, followers: access.follower_count(db, id) }
 }

@@ -4,6 +4,7 @@ import server/http
 import ./account
 import ./account_mail
 import ./alert
+import ./answers
 import ./board
 import ./following
 import ./people
@@ -22,6 +23,7 @@ pub fn config() -> http.Config {
 pub fn add(edit router: backend.Router) {
   account.add_routes(edit router)
   alert.add_routes(edit router)
+  answers.add_routes(edit router)
   board.add_routes(edit router)
   following.add_routes(edit router)
   people.add_routes(edit router)

@@ -28,3 +28,7 @@ pub fn questions_are_own(before: State, after: State, tx: Tx) -> Bool {
 pub fn follows_are_own(before: State, after: State, tx: Tx) -> Bool {
   after.follows.all_changes(before.follows, (key, _, _) => key.1 == tx.user_id)
 }
+
+pub fn staff_write_answers(before: State, after: State, tx: Tx) -> Bool {
+  after.sheets.all_changes(before.sheets, (_, _, _) => is_by_staff(tx))
+}

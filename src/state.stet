@@ -1,10 +1,12 @@
 // What the server saves, and the rules that it follows. Rows are held in memory, and each change is
 // synced to a log on disk before the reply is sent.
 import server/members
+import server/private_rows { Private }
 import server/saved_state
 import server/store
 import ../share/levels { Level }
 import ../share/topics { Topic }
+import ./answer_sheet { Sheet }
 import ./roles { Role }
 import ./rules
 
@@ -47,9 +49,16 @@ pub type State {
 
   // By the question's id and the follower's, so that nobody can count twice.
   pub follows: store.Table<(Text, Text), Follow, store.InMemory, FollowIndexes> = store.Table(),
+
+  // By the question's id. Only access.stet can look inside these.
+  pub sheets: store.Table<Text, Private<Sheet>> = store.Table(),
 }
 
 pub State is store.Tables
+
+pub fn State.put_sheet(edit self, question_id: Str, take sheet: Sheet) {
+  @sheets.put(question_id, Private("staff", sheet))
+}
 
 pub const database = saved_state.Database<State>.new()
 
@@ -73,7 +82,7 @@ pub State is saved_state.Stored {
   // nothing is saved. A `proved require` shows that no mutation can break that rule.
   fn rules(before: State, after: State, edit tx: saved_state.Tx) {
     // A new table won't compile until it's listed here, as a reminder to give it a rule.
-    State { names: _, level_records: _, questions: _, follows: _ } = after
+    State { names: _, level_records: _, questions: _, follows: _, sheets: _ } = after
 
     tx.guard_rule("only staff can set someone else's name", rules.names_are_own(before, after, tx))
 
@@ -92,5 +101,9 @@ pub State is saved_state.Stored {
     own_follows = rules.follows_are_own(before, after, tx)
     kept_follows = tx.keeps_rule("each person chooses what they follow", own_follows)
     proved require kept_follows
+
+    by_staff = rules.staff_write_answers(before, after, tx)
+    kept_authors = tx.keeps_rule("only staff write answers", by_staff)
+    proved require kept_authors
   }
 }

@@ -56,3 +56,8 @@ test "each person chooses what they follow" {
   expect not is_allowed("bo", :admin, db => db.follows.put(("water", "ann"), Follow {}))
   expect not is_allowed("bo", :admin, db => db.follows.remove(("trail", "ann")))
 }
+
+test "only staff write answers" {
+  expect is_allowed("sam", :scientist, db => db.put_sheet("water", Sheet {}))
+  expect not is_allowed("ann", :resident, db => db.put_sheet("water", Sheet {}))
+}

@@ -1,0 +1,100 @@
+// Writing answers, which only staff do.
+import calls { Edit, Seen }
+import server/backend { Staff, Tx }
+import ../share/levels
+import ./access
+import ./account
+import ./alert { Bulletin }
+import ./answer_sheet { Answer, Content, Sheet }
+import ./board { Entry }
+import ./state { State }
+
+// The question as a scientist read it. If it's been reworded since, their answer may not fit.
+pub data Asked { id: Text, text: Text }
+
+// What a decision about an answer depends on.
+pub data SavedAnswer { question_id: Text, number: Int, content: Content }
+pub data SignedAnswer { saved: SavedAnswer, author: Text, saved_at: Moment }
+
+pub data Workbench { bulletin: Bulletin?, entry: Entry, answers: List<SignedAnswer> }
+
+// A question with all of its answers, from the calmest level up.
+export query workbench(staff: Staff, db: State, id: Text) -> Workbench {
+  entry = board.entry(db, id, access.listed_question(db, id))
+  var answers = access.sheet(db, staff, id).answers.map((number, answer) => SignedAnswer {
+    saved: SavedAnswer { question_id: id, number, content: answer.content },
+    author: account.name_of(db, answer.author_id),
+    saved_at: answer.saved_at,
+  })
+
+  answers.sort_by(it => it.saved.content.levels.map(level => level.number()).sorted())
+  Workbench { bulletin: alert.in_force(db), entry, answers }
+}
+
+export mutation add(
+  staff: Staff,
+  edit db: State,
+  edit tx: Tx,
+  question: Seen<Asked>,
+  content: Content,
+) {
+  var sheet = sheet_to_write(db, staff, question)
+  number = sheet.new_number()
+  sign(db, tx, edit sheet, number, content)
+  db.put_sheet(question.value.id, sheet)
+}
+
+export mutation update(
+  staff: Staff,
+  edit db: State,
+  edit tx: Tx,
+  question: Seen<Asked>,
+  number: Int,
+  change: Edit<Content>,
+) -> Content {
+  var sheet = sheet_to_write(db, staff, question)
+  saved = content_of(sheet, number)
+  content = change.over(saved)
+  if content != saved {
+    sign(db, tx, edit sheet, number, content)
+    db.put_sheet(question.value.id, sheet)
+  }
+
+  content
+}
+
+export mutation delete(staff: Staff, edit db: State, seen: Seen<SavedAnswer>) {
+  var sheet = sheet_to_decide_on(db, staff, seen)
+  sheet.remove(seen.value.number)
+  db.put_sheet(seen.value.question_id, sheet)
+}
+
+fn sheet_to_write(db: State, staff: Staff, question: Seen<Asked>) -> Sheet {
+  id = question.value.id
+  question.check_unchanged(
+    Asked { id, text: access.listed_question(db, id).text },
+    message: "The question has been reworded. Check that your answer still fits, and save again.",
+  )
+  access.sheet(db, staff, id)
+}
+
+fn sheet_to_decide_on(db: State, staff: Staff, seen: Seen<SavedAnswer>) -> Sheet {
+  sheet = access.sheet(db, staff, seen.value.question_id)
+  seen.check_unchanged(SavedAnswer { ..seen.value, content: content_of(sheet, seen.value.number) })
+  sheet
+}
+
+fn content_of(sheet: Sheet, number: Int) -> Content {
+  sheet.answers.get(number)?.content else fail calls.not_found("That answer has been deleted.")
+}
+
+// Puts the answer on the sheet in the caller's name, or tells them who got there first.
+fn sign(db: State, tx: Tx, edit sheet: Sheet, number: Int, content: Content) {
+  sheet.put(number, Answer { content, author_id: tx.user_id, saved_at: tx.now }) catch taken {
+    rival = account.name_of(db, taken.rival.author_id)
+    shared = levels.in_words(content.levels.filter(level => taken.rival.holds_for(level)))
+    fail calls.invalid(
+      "{rival} has already answered for {shared}. Untick {shared}, or edit that answer."
+    )
+  }
+}
