@@ -106,6 +106,15 @@ main.flow { max-width: 66rem; margin-inline: auto; width: 100% }
   border-radius: var(--radius);
 }
 
+.answer {
+  display: grid;
+  gap: 0.4rem;
+  padding: 0.85rem 1rem;
+  border-inline-start: 0.3rem solid var(--level);
+  border-radius: var(--radius);
+  background: var(--wash);
+}
+
 /* Signing in */
 .sign-in { width: 100%; max-width: 24rem; margin-inline: auto }
 .signed-out { visibility: hidden }

@@ -3,6 +3,8 @@
 import calls
 import server/backend { Staff, User }
 import server/private_rows
+import ../share/levels { Level }
+import ./account
 import ./answer_sheet { Sheet }
 import ./roles { Role }
 import ./state { Question, State }
@@ -57,3 +59,33 @@ fn open_sheet(db: State, question_id: Str) -> Sheet {
 
 // Staff see the answers for every level.
 pub fn sheet(db: State, _staff: Staff, question_id: Str) -> Sheet { open_sheet(db, question_id) }
+
+// An answer without the other levels that it's ticked for.
+pub data ShownAnswer { level: Level, text: Text, author: Text, saved_at: Moment }
+
+fn answer_at(db: State, question_id: Str, level: Level) -> ShownAnswer? {
+  answer = try open_sheet(db, question_id).answer_for(level)
+  author = account.name_of(db, answer.author_id)
+  ShownAnswer { level, text: answer.content.text, author, saved_at: answer.saved_at }
+}
+
+// Everyone else gets only this, and can't choose the level.
+pub fn public_answer(db: State, question_id: Str) -> ShownAnswer? {
+  claim is_right_to_show(db, question_id, result)
+
+  answer_at(db, question_id, try db.level())
+}
+
+// What's shown was written for this question and ticked for the level that was last recorded. And
+// nothing is shown only if there's no such answer.
+pub spec fn is_right_to_show(db: State, question_id: Str, shown: ShownAnswer?) -> Bool {
+  record = db.level_records.row(db.level_records.size()) else return shown is none
+  written = open_sheet(db, question_id).answers
+  if shown is some(seen) {
+    seen.level == record.level and any _, answer in written {
+      answer.content.text == seen.text and answer.holds_for(record.level)
+    }
+  } else {
+    every _, answer in written { not answer.holds_for(record.level) }
+  }
+}

@@ -2,9 +2,12 @@ import server/access_test { Customer }
 import server/scenarios { anonymous }
 import server/two_worlds
 import ./account { joined, signed_in }
+import ./alert { set_level }
+import ./answer_sheet { Content }
+import ./answers { as_read, write_answer }
 import ./main { play }
 import ./people { invited }
-import ./questions { Wording }
+import ./questions { Wording, asked }
 
 // This fails if a user can see or change what's another's, or use what's only for staff. It finds
 // each export by itself, and the list has what's meant to be shared.
@@ -47,6 +50,23 @@ test "the public can't tell who asked a question, or who follows it" with scenar
       outsiders: [cy, anonymous()],
       () => ann.post_call(asking),
       () => bo.post_call(asking),
+    )
+  })
+}
+
+test "the public can't tell that an answer has been prepared for another level" with scenarios {
+  set_time_limit(5m)
+  is_answered_now = each(false, true)
+  two_worlds.run(play, worlds => {
+    (admin, ann) = (signed_in("admin"), joined("ann"))
+    id = asked(ann, "Should we leave?")
+    set_level(admin, :watch)
+    if is_answered_now { write_answer(admin, id, "Pack a bag.", [:watch]) }
+    preparing = Server.answers.add(as_read(id), Content { text: "Evacuate.", levels: [:warning] })
+    _ = worlds.secretly(
+      owner: admin,
+      outsiders: [ann, anonymous()],
+      () => admin.post_call(preparing),
     )
   })
 }

@@ -1,19 +1,40 @@
 // The public board. Its queries don't take the caller, so staff see just what a visitor does.
 import ../share/topics { Topic }
-import ./access
+import ./access { ShownAnswer }
 import ./alert { Bulletin }
 import ./state { Question, State }
 
-pub data Entry { key id: Text, text: Text, topic: Topic, asked_at: Moment, followers: Int }
+pub data Entry {
+  key id: Text,
+  text: Text,
+  topic: Topic,
+  asked_at: Moment,
+  followers: Int,
+  answer: ShownAnswer?,
+}
 
 // The level comes in the same reply as the questions, so that a screen can't pair one level's
 // banner with another's answers.
 pub data Board { bulletin: Bulletin?, entries: List<Entry> }
 pub data SingleEntry { bulletin: Bulletin?, entry: Entry }
 
+pub spec fn Entry.is_right(self, db: State) -> Bool { access.is_right_to_show(db, @id, @answer) }
+
+// Nobody reads an answer under another level's banner.
+pub spec fn Entry.suits(self, bulletin: Bulletin?) -> Bool {
+  if @answer is some(shown) { bulletin?.level == shown.level }
+}
+
 pub fn entry(db: State, id: Str, question: Question) -> Entry {
   Question { text, topic, asked_at, .. } = question
-  Entry { id, text, topic, asked_at, followers: access.follower_count(db, id) }
+  Entry {
+    id,
+    text,
+    topic,
+    asked_at,
+    followers: access.follower_count(db, id),
+    answer: access.public_answer(db, id),
+  }
 }
 
 // The most followed come first, and then the oldest.
@@ -23,9 +44,16 @@ pub fn entries(db: State) -> List<Entry> {
 }
 
 export query list(db: State) -> Board by anyone {
+  claim succeeds
+    and every listed in result.entries { listed.is_right(db) and listed.suits(result.bulletin) }
+
   Board { bulletin: alert.in_force(db), entries: entries(db) }
 }
 
 export query one(db: State, id: Text) -> SingleEntry by anyone {
+  claim if succeeds {
+    result.entry.is_right(db) and result.entry.suits(result.bulletin)
+  }
+
   SingleEntry { bulletin: alert.in_force(db), entry: entry(db, id, access.listed_question(db, id)) }
 }

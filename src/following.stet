@@ -11,6 +11,9 @@ export query ids(user: User?, db: State) -> List<Text>? by anyone {
 }
 
 export query list(user: User, db: State) -> Board {
+  claim succeeds
+    and every listed in result.entries { listed.is_right(db) and listed.suits(result.bulletin) }
+
   followed = Set.of(access.followed_by(db, user))
   Board {
     bulletin: alert.in_force(db),

@@ -56,6 +56,9 @@ pub type State {
 
 pub State is store.Tables
 
+// This is none until the duty officer has recorded one.
+pub fn State.level(self) -> Level? { @level_records.get(@level_records.size())?.level }
+
 pub fn State.put_sheet(edit self, question_id: Str, take sheet: Sheet) {
   @sheets.put(question_id, Private("staff", sheet))
 }

@@ -1,6 +1,7 @@
 // A question as the public sees it.
 import icons { Icon }
 import widgets/relative_time { RelativeTime }
+import ../../src/access { ShownAnswer }
 import ../../src/board { Entry }
 
 // `children` are the buttons beside the question.
@@ -16,6 +17,22 @@ pub view EntryCard(entry: Entry, children: view()) {
       </div>
       children()
     </header>
-    <p class="awaiting"><Icon name={icons.hourglass}/>"This question awaits an answer."</p>
+    if entry.answer is some(answer) {
+      <AnswerPanel answer={answer}/>
+    } else {
+      <p class="awaiting"><Icon name={icons.hourglass}/>"This question awaits an answer."</p>
+    }
   </article>
+}
+
+// An answer names its level, so that it still makes sense in a screenshot or a printout.
+view AnswerPanel(answer: ShownAnswer) {
+  <div class="answer level-{answer.level.name}">
+    <p class="written">{answer.text}</p>
+    <small>
+      <strong>"Answer for {answer.level.title}"</strong>
+      " · {answer.author} · "
+      <RelativeTime at={answer.saved_at} is_past={true}/>
+    </small>
+  </div>
 }

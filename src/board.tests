@@ -1,0 +1,64 @@
+import test_tabs { BrowserTab, css, open_tab }
+import server/scenarios { TestClient, becomes_true, kill, start, wait }
+import ../share/levels { Level }
+import ./account { signed_in }
+import ./alert { set_level }
+import ./answers { write_answer }
+import ./main { play }
+import ./questions { asked }
+
+const awaiting = "This question awaits an answer."
+
+// Returns the id of a question that has an answer for every level but Watch.
+fn prepare_trail(staff: TestClient) -> Text {
+  id = asked(staff, "Is the trail open?", :travel)
+  write_answer(staff, id, "Yes, all day.", [:normal, :advisory])
+  write_answer(staff, id, "No. Leave the mountain.", [:warning])
+  id
+}
+
+pub fn answers_on(tab: BrowserTab) -> List<Text> { tab.texts(css(".answer .written, .awaiting")) }
+
+test "every open public screen swaps to the new level's answer" with scenarios, test_tabs {
+  play(() => {
+    admin = signed_in("admin")
+    id = prepare_trail(admin)
+    tabs = [
+      open_tab("/", browser: "visitor"),
+      open_tab("/questions/{id}", browser: "another visitor"),
+      admin.open_tab("/following"),
+    ]
+    for tab in tabs {
+      expect answers_on(tab) == [awaiting] and tab.is_visible("Not recorded yet")
+    }
+
+    steps: List<(Level, Text)> = [
+      (:normal, "Yes, all day."),
+      (:warning, "No. Leave the mountain."),
+      (:watch, awaiting),
+      (:advisory, "Yes, all day."),
+    ]
+    for (level, expected) in steps {
+      set_level(admin, level)
+      for tab in tabs {
+        expect becomes_true(5s, () => tab.texts(css(".banner-title")) == [level.title])
+        expect answers_on(tab) == [expected]
+      }
+    }
+
+    expect tabs[0].is_visible("Answer for Advisory") and tabs[0].has_text(css(".answer"), "Admin")
+  })
+}
+
+test "a page that was open through a restart still follows the level" with scenarios, test_tabs {
+  play(() => {
+    admin = signed_in("admin")
+    _ = prepare_trail(admin)
+    set_level(admin, :normal)
+    tab = open_tab("/", browser: "visitor")
+    kill()
+    start([])
+    set_level(admin, :warning)
+    expect becomes_true(1m, () => answers_on(tab) == ["No. Leave the mountain."])
+  })
+}
