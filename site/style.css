@@ -115,6 +115,17 @@ main.flow { max-width: 66rem; margin-inline: auto; width: 100% }
   background: var(--wash);
 }
 
+/* Writing answers */
+.strip { grid-template-columns: repeat(auto-fit, minmax(8rem, 1fr)) }
+.strip .level-tile { gap: 0; padding: 0.6rem 0.9rem }
+.level-tile.is-missing { background: none; outline: 1px dashed var(--input); outline-offset: -1px }
+.hint { display: flex; align-items: center; gap: 0.5rem; font-size: 0.9rem }
+textarea { min-height: 6rem }
+
+.tick { padding: 0.5rem 0.9rem; border: 2px solid var(--level); border-radius: var(--radius) }
+.tick:has(:checked) { background: var(--wash) }
+.tick:has(:disabled) { border-color: var(--border); color: var(--muted-foreground) }
+
 /* Signing in */
 .sign-in { width: 100%; max-width: 24rem; margin-inline: auto }
 .signed-out { visibility: hidden }

@@ -1,7 +1,9 @@
 import tasks
-import server/scenarios { TestClient, anonymous }
+import test_tabs { css }
+import server/scenarios { TestClient, anonymous, wait }
 import ../share/levels { Level }
 import ./account { joined, signed_in }
+import ./alert { set_level }
 import ./main { play }
 import ./people { invited }
 import ./questions { asked }
@@ -93,5 +95,87 @@ test "a resident or a visitor can't read, add, edit or delete a prepared answer"
     }
 
     expect saved_answers(admin, id) == [saved]
+  })
+}
+
+// ## Through the page
+
+test "a scientist writes, edits and deletes answers" with scenarios, test_tabs {
+  play(() => {
+    (sam, _) = invited("sam", :scientist)
+    set_level(signed_in("admin"), :normal)
+    tab = sam.open_tab("/desk/questions/{asked(sam, "Trail?")}?level=warning")
+    expect tab.is_visible("Only staff will see this until a ticked level is in force.")
+    tab.type("New answer", "Closed")
+    tab.click("Save answer")
+    expect tab.is_disabled("New answer for Warning")
+
+    tab.type("New answer", "Open")
+    tab.click("Save answer")
+    expect tab.is_visible("Tick the levels that this answer holds for.")
+    tab.click("New answer for Normal")
+    expect tab.is_visible("The level is Normal, so this is public as soon as you save.")
+    tab.click("Save answer")
+    expect tab.texts(css(".saved-answer .written")) == ["Open", "Closed"]
+    expect tab.texts(css(".saved-answer .status")) == ["Public now", "Prepared, not public"]
+
+    tab.click("Edit the answer for Warning")
+    tab.click("Answer for Watch")
+    tab.click("Save changes")
+    tab.click("Delete the answer for Normal")
+    tab.click("Delete it")
+    expect tab.texts(css(".saved-answer .level-badge")) == ["Watch", "Warning"]
+    expect tab.texts(css(".strip small")) == ["No answer", "No answer", "Answered", "Answered"]
+  })
+}
+
+test "a scientist who is beaten to a level keeps their text, and saves it for another"
+    with scenarios, test_tabs {
+  play(() => {
+    ((sam, _), (tia, _)) = (invited("sam", :scientist), invited("tia", :scientist))
+    id = asked(sam, "Trail?")
+    tab = tia.open_tab("/desk/questions/{id}?level=watch")
+    tab.type("New answer", "Closed")
+    tab.click("New answer for Warning")
+    tab.set_network(:late_request(1s))
+    tab.click("Save answer")
+    write_answer(sam, id, "Guided only", [:watch])
+    wait(5s)
+    expect tab.is_visible("sam has already answered for Watch. Untick Watch, or edit that answer.")
+    expect tab.value("New answer") == "Closed"
+
+    tab.click("New answer for Watch")
+    tab.click("Save answer")
+    expect tab.texts(css(".saved-answer .written")) == ["Guided only", "Closed"]
+  })
+}
+
+test "typing stays when a colleague answers the last free level" with scenarios, test_tabs {
+  play(() => {
+    admin = signed_in("admin")
+    id = asked(admin, "Trail?")
+    tab = invited("tia", :scientist).0.open_tab("/desk/questions/{id}")
+    tab.type("New answer", "Half a thought")
+    write_answer(admin, id, "Ask the rangers.", [:normal, :advisory, :watch, :warning])
+    wait(5s)
+    expect tab.is_visible("Ask the rangers.") and tab.value("New answer") == "Half a thought"
+  })
+}
+
+test "two scientists edit one answer, and the second is shown the first's change"
+    with scenarios, test_tabs {
+  play(() => {
+    ((sam, _), (tia, _)) = (invited("sam", :scientist), invited("tia", :scientist))
+    id = asked(sam, "Trail?")
+    write_answer(sam, id, "Open", [:normal])
+    tabs = [sam.open_tab("/desk/questions/{id}"), tia.open_tab("/desk/questions/{id}")]
+    for i, tab in tabs {
+      tab.click("Edit the answer for Normal")
+      tab.type("Answer", "Open until {i + 4}")
+    }
+
+    for tab in tabs { tab.click("Save changes") }
+    expect tabs[1].has_text(css("body"), "This changed to “Open until 4” while you were editing")
+    expect saved_answers(sam, id)[0].content.text == "Open until 4"
   })
 }

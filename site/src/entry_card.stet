@@ -10,10 +10,7 @@ pub view EntryCard(entry: Entry, children: view()) {
     <header>
       <div>
         <h2 class="written"><a href="/questions/{entry.id}">{entry.text}</a></h2>
-        <small class="muted">
-          "{entry.topic.title} · asked " <RelativeTime at={entry.asked_at} is_past={true}/>
-          " · " <span class="followers">{entry.followers.with_noun("follower", "followers")}</span>
-        </small>
+        <small class="muted"><EntryDetails entry={entry}/></small>
       </div>
       children()
     </header>
@@ -23,6 +20,11 @@ pub view EntryCard(entry: Entry, children: view()) {
       <p class="awaiting"><Icon name={icons.hourglass}/>"This question awaits an answer."</p>
     }
   </article>
+}
+
+pub view EntryDetails(entry: Entry) {
+  "{entry.topic.title} · asked " <RelativeTime at={entry.asked_at} is_past={true}/>
+  " · " <span class="followers">{entry.followers.with_noun("follower", "followers")}</span>
 }
 
 // An answer names its level, so that it still makes sense in a screenshot or a printout.

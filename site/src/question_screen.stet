@@ -1,4 +1,5 @@
 // One question, at an address that can be shared.
+import ../../src/account
 import ../../src/board
 import ../../src/following
 import ./entry_card { EntryCard }
@@ -9,6 +10,7 @@ import ./level_views { LevelBanner }
 view QuestionScreen(id: Text) at "/questions/{id}" in Layout {
   live shown = await Server.board.one(id)
   live followed = await Server.following.ids()
+  live me = await Server.account.me()
 
   <title>{@shown.entry.text}</title>
   <h1 class="sr-only">"A resident's question"</h1>
@@ -16,5 +18,10 @@ view QuestionScreen(id: Text) at "/questions/{id}" in Layout {
   <EntryCard entry={@shown.entry}>
     <FollowButton entry={@shown.entry} followed={@followed}/>
   </EntryCard>
-  <nav class="row"><a href="/">"See all the questions"</a></nav>
+  <nav class="row">
+    <a href="/">"See all the questions"</a>
+    if @me?.is_staff == true {
+      <a class="button end" href="/desk/questions/{@shown.entry.id}">"Answers for every level"</a>
+    }
+  </nav>
 }

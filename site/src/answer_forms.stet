@@ -1,0 +1,110 @@
+// The forms that add an answer and edit one.
+import calls
+import drafts
+import editing { Draft }
+import icons { Icon }
+import widgets/toasts
+import ../../share/levels { Level }
+import ../../src/answer_sheet { Content }
+import ../../src/answers { Asked, SavedAnswer, Workbench }
+
+pub fn levels_answered(bench: Workbench, except_by: Int? = none) -> List<Level> {
+  others = bench.answers.filter(answer => answer.saved.number != except_by)
+  Level.all.filter(level => others.any(answer => answer.saved.content.levels.has(level)))
+}
+
+pub view NewAnswerForm(bench: Workbench, suggested: Level?) {
+  live question = calls.deciding_on(Asked { id: bench.entry.id, text: bench.entry.text })
+  live taken = levels_answered(bench)
+  var draft = Draft<Content>.blank().preset((edit new) => {
+    if suggested is some(level) and not @taken.has(level) { new.levels.push(Draft.of(level)) }
+  })
+
+  // If a colleague takes the last level, what's been typed here stays.
+  if @taken.size == Level.all.size and @draft.text.text().is_empty() {
+    <p class="muted">"Every level has an answer."</p>
+    return
+  }
+
+  <form
+    class="card new-answer"
+    edits={edit @draft}
+    key={bench.entry.id}
+    on.submit={
+      await Server.answers.add(@question.seen, form)
+      form.reset()
+      toasts.show("Your answer is saved.", kind: :success)
+    }
+  >
+    <AnswerFields
+      label="New answer"
+      draft={edit @draft}
+      taken={@taken}
+      current={bench.bulletin?.level}
+    />
+    <drafts.Autosave name="new answer"/>
+    <footer><button class="primary">"Save answer"</button></footer>
+  </form>
+}
+
+pub view AnswerEditor(bench: Workbench, saved: SavedAnswer, on.close) {
+  live question = calls.deciding_on(Asked { id: bench.entry.id, text: bench.entry.text })
+  live taken = levels_answered(bench, except_by: saved.number)
+  var draft = Draft.of(saved.content)
+
+  <form
+    edits={edit @draft}
+    key={saved.number}
+    on.submit={
+      await Server.answers.update(@question.seen, saved.number, form)
+      on.close()
+    }
+  >
+    <AnswerFields
+      label="Answer"
+      draft={edit @draft}
+      taken={@taken}
+      current={bench.bulletin?.level}
+    />
+    <footer>
+      <button class="primary">"Save changes"</button>
+      <button type="button" on.click={on.close()}>"Cancel"</button>
+    </footer>
+  </form>
+}
+
+view AnswerFields(label: Str, edit draft: Draft<Content>, taken: [Level], current: Level?) {
+  live ticked = Level.all.filter(level => @draft.levels.value()?.has(level) == true)
+
+  <div><label>{label} <textarea rows="4" value={edit @draft.text} required></textarea></label></div>
+  <fieldset>
+    <legend>"It holds for"</legend>
+    <div class="row">
+      for level in Level.all {
+        <label class="tick level-{level.name}">
+          // A box stays usable while it's ticked, in case a colleague has just taken its level.
+          <input
+            type="checkbox"
+            aria-label="{label} for {level.title}"
+            value={level}
+            checked={edit @draft.levels}
+            disabled={taken.has(level) and not @ticked.has(level)}
+          />
+          <span>
+            {level.title}
+            if taken.has(level) { " (answered)" }
+          </span>
+        </label>
+      }
+    </div>
+  </fieldset>
+  if current is some(level) and @ticked.has(level) {
+    <p class="hint">
+      <Icon name={icons.eye}/>"The level is {level.title}, so this is public as soon as you save."
+    </p>
+  } else if not @ticked.is_empty() {
+    <p class="hint muted">
+      <Icon name={icons.eye_off}/>"Only staff will see this until a ticked level is in force."
+    </p>
+  }
+}
