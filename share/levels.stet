@@ -17,6 +17,9 @@ pub table Level.meaning(self) -> Str {
 // The level's place on the scale, counting from 1.
 pub fn Level.number(self) -> Int { Int(self) + 1 }
 
+pub fn Level.above(self) -> Level? { Level.all.get(Int(self) + 1) }
+pub fn Level.below(self) -> Level? { Level.all.get(Int(self) - 1) }
+
 // Names the levels in the scale's order, as in "Normal, Watch and Warning".
 pub fn in_words(chosen: [Level]) -> Text {
   var titles = Level.all.filter(level => chosen.has(level)).map(level => Text(level.title))

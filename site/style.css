@@ -126,6 +126,16 @@ textarea { min-height: 6rem }
 .tick:has(:checked) { background: var(--wash) }
 .tick:has(:disabled) { border-color: var(--border); color: var(--muted-foreground) }
 
+/* Readiness */
+.totals { grid-template-columns: repeat(auto-fit, minmax(6rem, 1fr)) }
+.totals strong { font: 700 2rem / 1 var(--font-heading) }
+.gaps > li { flex-wrap: wrap }
+.gaps > li > div { flex: 1 1 15rem }
+.gaps .written { color: inherit; font-weight: 600; text-decoration: none }
+.gaps .written:hover { text-decoration: underline }
+.count { display: grid; flex: none; width: 4rem; line-height: 1.2; text-align: center }
+.count strong { font-size: 1.3rem }
+
 /* Signing in */
 .sign-in { width: 100%; max-width: 24rem; margin-inline: auto }
 .signed-out { visibility: hidden }

@@ -6,6 +6,7 @@ import ./account_mail
 import ./alert
 import ./answers
 import ./board
+import ./coverage
 import ./following
 import ./people
 import ./questions
@@ -25,6 +26,7 @@ pub fn add(edit router: backend.Router) {
   alert.add_routes(edit router)
   answers.add_routes(edit router)
   board.add_routes(edit router)
+  coverage.add_routes(edit router)
   following.add_routes(edit router)
   people.add_routes(edit router)
   questions.add_routes(edit router)

@@ -44,7 +44,7 @@ view TopBar(me: Profile?) {
         <Icon name={icons.activity}/>"Alert levels"
       </a>
       if me?.is_staff == true {
-        <a href="/desk/people" aria-current={current_in("desk")}>
+        <a href="/desk" aria-current={current_in("desk")}>
           <Icon name={icons.clipboard_list}/>"Staff desk"
         </a>
       }

@@ -1,0 +1,97 @@
+import test_tabs { BrowserTab, css }
+import server/scenarios { TestClient, becomes_true }
+import ./account { joined, signed_in }
+import ./alert { set_level }
+import ./answers { write_answer }
+import ./following
+import ./main { play }
+import ./questions { asked }
+
+// Fills the board in this order, and returns the admin. An x is an answer.
+//
+//             followers  Normal  Advisory  Watch  Warning
+//   Trail?    2          x       x
+//   Water?    4          x       x         x
+//   School?   3                  x         x      x
+//   Ash?      2
+//   Ferry?    1          x                 x
+pub fn fill_board() -> TestClient {
+  (admin, residents) = (signed_in("admin"), ["ann", "bo", "cy"].map(name => joined(name)))
+  plan: List<(Text, Int, List<Level>)> = [
+    ("Trail?", 2, [:normal, :advisory]),
+    ("Water?", 4, [:normal, :advisory, :watch]),
+    ("School?", 3, [:advisory, :watch, :warning]),
+    ("Ash?", 2, []),
+    ("Ferry?", 1, [:normal, :watch]),
+  ]
+
+  for (text, followers, answered) in plan {
+    id = asked(admin, text)
+    for resident in residents[..followers - 1] { resident.send(Server.following.set(id, true)) }
+    for level in answered { write_answer(admin, id, "{text} At {level.title}.", [level]) }
+  }
+
+  admin
+}
+
+fn listed(tab: BrowserTab) -> List<Text> { tab.texts(css(".gaps .written")) }
+
+test "staff see what one step would leave unanswered, most followed first"
+    with scenarios, test_tabs {
+  play(() => {
+    admin = fill_board()
+    set_level(admin, :advisory)
+    tab = admin.open_tab("/desk")
+    expect listed(tab) == ["School?", "Trail?", "Ash?"]
+    expect tab.texts(css(".count strong")) == ["3", "2", "2"]
+    expect tab.texts(css(".gaps .level-badge")) == ["Normal", "Watch", "Normal", "Watch"]
+    tab.click("Step up")
+    expect listed(tab) == ["Trail?", "Ash?"]
+    tab.click("Step down")
+    expect listed(tab) == ["School?", "Ash?"]
+    tab.click("Right now")
+    expect listed(tab) == ["Ash?", "Ferry?"]
+  })
+}
+
+test "the list follows the level, and doesn't wrap around at either end" with scenarios, test_tabs {
+  play(() => {
+    admin = fill_board()
+    tab = admin.open_tab("/desk")
+    expect tab.is_visible("This list will appear once the duty officer has recorded a level.")
+    set_level(admin, :normal)
+    expect becomes_true(5s, () => listed(tab) == ["Ash?", "Ferry?"])
+    expect not tab.is_visible("Step down")
+    set_level(admin, :warning)
+    expect becomes_true(5s, () => listed(tab) == ["Trail?", "Ash?"])
+    expect not tab.is_visible("Step up")
+  })
+}
+
+test "answering from the list takes the question off it, and lowers its total"
+    with scenarios, test_tabs {
+  play(() => {
+    admin = fill_board()
+    set_level(admin, :watch)
+    tab = admin.open_tab("/desk")
+    expect listed(tab) == ["Water?", "Trail?", "Ash?", "Ferry?"]
+    tab.click("Answer for Warning: Water?")
+    tab.type("New answer", "Use bottled water.")
+    tab.click("Save answer")
+    tab.click("Readiness")
+    tab.click("Answer for Advisory: Ferry?")
+    tab.type("New answer", "It's running.")
+    tab.click("Save answer")
+    tab.click("Readiness")
+    expect listed(tab) == ["Trail?", "Ash?", "Ferry?"]
+    expect tab.texts(css(".totals small"))
+      == ["Step down: Advisory", "Right now: Watch", "Step up: Warning"]
+    expect tab.texts(css(".totals strong")) == ["1", "2", "3"]
+  })
+}
+
+test "a resident who opens the desk is told that it's for staff" with scenarios, test_tabs {
+  play(() => {
+    expect joined("ann").open_tab("/desk").is_visible("This page is for the observatory's staff.")
+  })
+}
