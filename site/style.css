@@ -131,10 +131,25 @@ textarea { min-height: 6rem }
 .totals strong { font: 700 2rem / 1 var(--font-heading) }
 .gaps > li { flex-wrap: wrap }
 .gaps > li > div { flex: 1 1 15rem }
-.gaps .written { color: inherit; font-weight: 600; text-decoration: none }
-.gaps .written:hover { text-decoration: underline }
+.question-link { color: inherit; font-weight: 600; text-decoration: none }
+.question-link:hover { text-decoration: underline }
 .count { display: grid; flex: none; width: 4rem; line-height: 1.2; text-align: center }
 .count strong { font-size: 1.3rem }
+
+.cover {
+  display: inline-flex;
+  align-items: center;
+  justify-content: center;
+  gap: 0.25rem;
+  width: 5rem;
+  padding-block: 0.15rem;
+  border: 1px solid var(--level);
+  border-radius: 1rem;
+  background: var(--wash);
+  font-size: 0.8rem;
+}
+
+.cover.is-missing { border: 1px dashed var(--input); background: none }
 
 /* Signing in */
 .sign-in { width: 100%; max-width: 24rem; margin-inline: auto }

@@ -14,6 +14,10 @@ pub data Readiness {
   unanswered_after_a_step: List<Coverage> = [],
 }
 
+export query list(staff: Staff, db: State) -> List<Coverage> {
+  most_followed_first(of_every_question(db, staff))
+}
+
 export query readiness(staff: Staff, db: State) -> Readiness {
   level = db.level() else return Readiness { level: none }
   questions = of_every_question(db, staff)

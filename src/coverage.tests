@@ -95,3 +95,25 @@ test "a resident who opens the desk is told that it's for staff" with scenarios,
     expect joined("ann").open_tab("/desk").is_visible("This page is for the observatory's staff.")
   })
 }
+
+test "the table marks each level of each question" with scenarios, test_tabs {
+  play(() => {
+    tab = fill_board().open_tab("/desk/questions")
+    expect tab.texts(css("td .written")) == ["Water?", "School?", "Trail?", "Ash?", "Ferry?"]
+    expect tab.texts(css("tbody td:nth-child(3)")) == ["4", "3", "2", "2", "1"]
+    marks = tab.texts(css(".cover")).map(it => Text(if it == "Ready" { "x" } else { "-" }))
+    expect marks.join("") == ["xxx-", "-xxx", "xx--", "----", "x-x-"].join("")
+  })
+}
+
+test "the officer is told how many questions each level leaves unanswered"
+    with scenarios, test_tabs {
+  play(() => {
+    tab = fill_board().open_tab("/desk/level")
+    expect tab.texts(css(".gap-count"))
+      == [2, 2, 2, 4].map(count => Text("{count} questions would await an answer."))
+    tab.click("Warning")
+    tab.click("Record this level")
+    expect tab.has_text(css("dialog.confirm"), "4 questions would await an answer.")
+  })
+}

@@ -6,6 +6,7 @@ import ../../src/account
 import ./account_screen
 import ./ask_screen
 import ./board_screen
+import ./coverage_screen
 import ./following_screen
 import ./layout { Layout }
 import ./levels_screen

@@ -9,6 +9,7 @@ pub view DeskLayout(children: view()) in Layout {
   if @me is some(me) and me.is_staff {
     <nav class="desk-nav" aria-label="Staff desk">
       <a href="/desk" aria-current={current_in("")}>"Readiness"</a>
+      <a href="/desk/questions" aria-current={current_in("questions")}>"All questions"</a>
       if me.may_record_level {
         <a href="/desk/level" aria-current={current_in("level")}>"Record the level"</a>
       }

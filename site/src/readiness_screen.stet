@@ -84,7 +84,7 @@ view GapList(questions: [Coverage], wanted: [Level]) {
           <small>"following"</small>
         </p>
         <div>
-          <a class="written" href="/desk/questions/{question.id}">{question.text}</a>
+          <a class="written question-link" href="/desk/questions/{question.id}">{question.text}</a>
           <small>{question.topic.title}</small>
         </div>
         for level in wanted if question.missing.has(level) {

@@ -4,26 +4,28 @@ import widgets/dialog
 import widgets/toasts
 import ../../share/levels { Level }
 import ../../src/alert { Bulletin, LevelNote }
+import ../../src/coverage { Coverage }
 import ./desk_layout { DeskLayout }
 import ./level_views { LevelBanner }
 
 view RecordLevelScreen() at "/desk/level" in DeskLayout {
   live bulletin = await Server.alert.to_replace()
+  live questions = await Server.coverage.list()
 
   <title>"Record the level"</title>
   <h1>"Record the level"</h1>
   <LevelBanner bulletin={@bulletin}/>
-  <LevelForm bulletin={@bulletin}/>
+  <LevelForm bulletin={@bulletin} questions={@questions}/>
 }
 
-view LevelForm(bulletin: Bulletin?) {
+view LevelForm(bulletin: Bulletin?, questions: [Coverage]) {
   live decision = calls.deciding_on(bulletin?.number else 0)
 
   // Returns false if the officer thinks better of it.
   fn record(level: Level, note: LevelNote) -> Bool {
     is_sure = await dialog.confirm(
       "Record the level as {level.title}?",
-      detail: "Everyone will see the answers for {level.title} straight away.",
+      detail: "Everyone will see the answers for {level.title} straight away. {gaps_at(level, questions)}",
       accept: "Record {level.title}",
     )
     if not is_sure { return false }
@@ -38,7 +40,7 @@ view LevelForm(bulletin: Bulletin?) {
     <fieldset name="level">
       <legend>"What's the level now?"</legend>
       <div class="scale">
-        for level in Level.all { <LevelChoice level={level}/> }
+        for level in Level.all { <LevelChoice level={level} questions={questions}/> }
       </div>
     </fieldset>
     <label>
@@ -49,12 +51,18 @@ view LevelForm(bulletin: Bulletin?) {
   </form>
 }
 
-view LevelChoice(level: Level) {
+view LevelChoice(level: Level, questions: [Coverage]) {
   <label class="level-tile level-{level.name}">
     <span class="row">
       <input type="radio" name="level" value={level.name} aria-label={level.title} required/>
       <strong>{level.title}</strong>
     </span>
-    <small>{level.meaning()}</small>
+    <small class="gap-count">{gaps_at(level, questions)}</small>
   </label>
+}
+
+fn gaps_at(level: Level, questions: [Coverage]) -> Text {
+  count = questions.count(it => it.missing.has(level))
+  if count == 0 { return "Every question has an answer." }
+  "{count.with_noun("question", "questions")} would await an answer."
 }
