@@ -151,6 +151,13 @@ textarea { min-height: 6rem }
 
 .cover.is-missing { border: 1px dashed var(--input); background: none }
 
+/* The stripes keep a preview from being taken for the real board. */
+.preview {
+  padding: 1rem;
+  border-radius: var(--radius);
+  background: repeating-linear-gradient(135deg, var(--muted) 0 12px, transparent 12px 24px);
+}
+
 /* Signing in */
 .sign-in { width: 100%; max-width: 24rem; margin-inline: auto }
 .signed-out { visibility: hidden }

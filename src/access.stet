@@ -69,6 +69,10 @@ fn answer_at(db: State, question_id: Str, level: Level) -> ShownAnswer? {
   ShownAnswer { level, text: answer.content.text, author, saved_at: answer.saved_at }
 }
 
+pub fn previewed_answer(db: State, _staff: Staff, question_id: Str, level: Level) -> ShownAnswer? {
+  answer_at(db, question_id, level)
+}
+
 // Everyone else gets only this, and can't choose the level.
 pub fn public_answer(db: State, question_id: Str) -> ShownAnswer? {
   claim is_right_to_show(db, question_id, result)

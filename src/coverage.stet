@@ -3,6 +3,7 @@ import server/backend { Staff }
 import ../share/levels { Level }
 import ../share/topics { Topic }
 import ./access
+import ./board { Entry }
 import ./state { Question, State }
 
 pub data Coverage { key id: Text, text: Text, topic: Topic, followers: Int, missing: List<Level> }
@@ -16,6 +17,16 @@ pub data Readiness {
 
 export query list(staff: Staff, db: State) -> List<Coverage> {
   most_followed_first(of_every_question(db, staff))
+}
+
+// The board as it would be at this level.
+export query preview(staff: Staff, db: State, level: Level) -> List<Entry> {
+  var entries = board.entries(db)
+  for edit entry in entries {
+    entry.answer = access.previewed_answer(db, staff, entry.id, level)
+  }
+
+  entries
 }
 
 export query readiness(staff: Staff, db: State) -> Readiness {

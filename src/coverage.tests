@@ -3,6 +3,7 @@ import server/scenarios { TestClient, becomes_true }
 import ./account { joined, signed_in }
 import ./alert { set_level }
 import ./answers { write_answer }
+import ./board { answers_on }
 import ./following
 import ./main { play }
 import ./questions { asked }
@@ -115,5 +116,17 @@ test "the officer is told how many questions each level leaves unanswered"
     tab.click("Warning")
     tab.click("Record this level")
     expect tab.has_text(css("dialog.confirm"), "4 questions would await an answer.")
+  })
+}
+
+test "staff preview another level, while the board stays as it is" with scenarios, test_tabs {
+  play(() => {
+    admin = fill_board()
+    set_level(admin, :normal)
+    tab = admin.open_tab("/desk/preview")
+    tab.click("Warning")
+    expect answers_on(tab)[..2] == ["This question awaits an answer.", "School? At Warning."]
+    tab.click("Questions")
+    expect answers_on(tab)[..2] == ["Water? At Normal.", "This question awaits an answer."]
   })
 }

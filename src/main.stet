@@ -18,7 +18,11 @@ import ./routes
 import ./state { database }
 
 // There's no other way to the saved answers.
-claim never uses private_rows.read_as except [access.public_answer, access.sheet]
+claim never uses private_rows.read_as except [
+  access.public_answer,
+  access.previewed_answer,
+  access.sheet,
+]
 
 fn main() {
   system.private_file_modes()  // so that this machine's other users can't read what it saves

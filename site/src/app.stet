@@ -11,6 +11,7 @@ import ./following_screen
 import ./layout { Layout }
 import ./levels_screen
 import ./people_screen
+import ./preview_screen
 import ./question_screen
 import ./readiness_screen
 import ./record_level_screen

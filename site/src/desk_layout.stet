@@ -10,6 +10,7 @@ pub view DeskLayout(children: view()) in Layout {
     <nav class="desk-nav" aria-label="Staff desk">
       <a href="/desk" aria-current={current_in("")}>"Readiness"</a>
       <a href="/desk/questions" aria-current={current_in("questions")}>"All questions"</a>
+      <a href="/desk/preview" aria-current={current_in("preview")}>"Preview"</a>
       if me.may_record_level {
         <a href="/desk/level" aria-current={current_in("level")}>"Record the level"</a>
       }
