@@ -9,7 +9,12 @@
 }
 
 main.flow { max-width: 66rem; margin-inline: auto; width: 100% }
+main.flow > * + * { margin-top: 1.5rem }
+form.full, article form { max-width: none }
 .own-name { max-width: 10rem; overflow: hidden; text-overflow: ellipsis }
+
+/* These space their parts with a gap, and not as prose. */
+:is(article, .banner, .level-tile) :is(p, h2, h3), .hint { max-width: none; margin: 0 }
 
 /* Text that someone typed keeps its line breaks, and can't push the page wider. */
 .written { white-space: pre-line; overflow-wrap: anywhere }
@@ -71,9 +76,14 @@ main.flow { max-width: 66rem; margin-inline: auto; width: 100% }
 .banner > div { display: grid; gap: 0.25rem; min-width: 0 }
 .banner :is(small, time) { color: inherit }
 .banner-title { font: 700 clamp(1.75rem, 5vw, 2.5rem) / 1.1 var(--font-heading) }
-.banner-note { margin-block: 0.25rem; padding-inline-start: 0.75rem; border-inline-start: 3px solid }
+.banner .banner-note { margin-block: 0.4rem; padding-inline-start: 0.75rem; border-inline-start: 3px solid }
 .volcano { flex: none; width: clamp(4rem, 14vw, 9rem); fill: currentColor }
 .volcano :not(.filled) { opacity: 0.22 }
+
+@media (width < 36rem) {
+  .banner { position: relative }
+  .volcano { position: absolute; top: 0.5rem; inset-inline-end: 1rem }
+}
 
 /* The staff's desk */
 .desk-nav { display: flex; gap: 1.5rem; overflow-x: auto; border-bottom: 1px solid var(--border) }
@@ -90,10 +100,10 @@ main.flow { max-width: 66rem; margin-inline: auto; width: 100% }
 .desk-nav a[aria-current] { border-color: var(--primary); color: var(--foreground) }
 
 /* Questions and answers */
-.entry { display: grid; gap: 0.9rem }
-.entry > header { display: flex; flex-wrap: wrap; align-items: start; gap: 0.5rem 1rem }
-.entry > header > :first-child { flex: 1 1 18rem; min-width: 0 }
-.entry h2 { font-size: 1.25rem; line-height: 1.3 }
+.entry { display: grid; gap: 0.75rem }
+.entry-foot { display: flex; align-items: center; justify-content: space-between; gap: 1rem }
+.entry-foot > :not(small) { flex: none }
+.entry h2 { font-size: 1.25rem; line-height: 1.3; text-wrap: pretty }
 .entry h2 a { color: inherit; text-decoration: none }
 .entry h2 a:hover { text-decoration: underline }
 
@@ -122,6 +132,14 @@ main.flow { max-width: 66rem; margin-inline: auto; width: 100% }
 .hint { display: flex; align-items: center; gap: 0.5rem; font-size: 0.9rem }
 textarea { min-height: 6rem }
 
+.workbench {
+  display: grid;
+  grid-template-columns: repeat(auto-fit, minmax(min(24rem, 100%), 1fr));
+  align-items: start;
+  gap: 1rem;
+}
+
+.ticks { display: grid; grid-template-columns: 1fr 1fr; gap: 0.5rem }
 .tick { padding: 0.5rem 0.9rem; border: 2px solid var(--level); border-radius: var(--radius) }
 .tick:has(:checked) { background: var(--wash) }
 .tick:has(:disabled) { border-color: var(--border); color: var(--muted-foreground) }
@@ -135,6 +153,8 @@ textarea { min-height: 6rem }
 .question-link:hover { text-decoration: underline }
 .count { display: grid; flex: none; width: 4rem; line-height: 1.2; text-align: center }
 .count strong { font-size: 1.3rem }
+
+td > .question-link { display: block; padding-block: 0.5rem }
 
 .cover {
   display: inline-flex;

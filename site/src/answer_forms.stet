@@ -22,12 +22,12 @@ pub view NewAnswerForm(bench: Workbench, suggested: Level?) {
 
   // If a colleague takes the last level, what's been typed here stays.
   if @taken.size == Level.all.size and @draft.text.text().is_empty() {
-    <p class="muted">"Every level has an answer."</p>
+    <p class="empty">"Every level has an answer."</p>
     return
   }
 
   <form
-    class="card new-answer"
+    class="card full"
     edits={edit @draft}
     key={bench.entry.id}
     on.submit={
@@ -79,7 +79,7 @@ view AnswerFields(label: Str, edit draft: Draft<Content>, taken: [Level], curren
   <div><label>{label} <textarea rows="4" value={edit @draft.text} required></textarea></label></div>
   <fieldset>
     <legend>"It holds for"</legend>
-    <div class="row">
+    <div class="ticks">
       for level in Level.all {
         <label class="tick level-{level.name}">
           // A box stays usable while it's ticked, in case a colleague has just taken its level.

@@ -7,18 +7,16 @@ import ../../src/board { Entry }
 // `children` are the buttons beside the question.
 pub view EntryCard(entry: Entry, children: view()) {
   <article class="card entry">
-    <header>
-      <div>
-        <h2 class="written"><a href="/questions/{entry.id}">{entry.text}</a></h2>
-        <small class="muted"><EntryDetails entry={entry}/></small>
-      </div>
-      children()
-    </header>
+    <h2 class="written"><a href="/questions/{entry.id}">{entry.text}</a></h2>
     if entry.answer is some(answer) {
       <AnswerPanel answer={answer}/>
     } else {
       <p class="awaiting"><Icon name={icons.hourglass}/>"This question awaits an answer."</p>
     }
+    <div class="entry-foot">
+      <small class="muted"><EntryDetails entry={entry}/></small>
+      children()
+    </div>
   </article>
 }
 

@@ -35,20 +35,28 @@ pub view LevelBanner(bulletin: Bulletin?) {
   }
 }
 
+// At the foot and the top of each band. The slope steepens toward the crater.
+const half_widths = [(60, 41), (39, 27), (26, 18), (17, 12)]
+
 // A cone with a band for each level, which fills from the foot up to this one.
 view Volcano(level: Level?) {
   live filled = level?.number() else 0
 
   <svg class="volcano" viewBox="0 0 120 104" aria-hidden="true">
     for band in 0..Level.all.size {
-      (left, right, foot) = (2 + band * 12, 118 - band * 12, 102 - band * 17)
+      (wide, narrow, foot) = (half_widths[band].0, half_widths[band].1, 102 - band * 15)
       <polygon
         class.filled={band < @filled}
-        points="{left},{foot} {right},{foot} {right - 10},{foot - 14} {left + 10},{foot - 14}"
+        points="{60 - wide},{foot} {60 + wide},{foot} {60 + narrow},{foot - 13} {60 - narrow},{foot - 13}"
       />
     }
-    for puff in 1..@filled {
-      <circle class="filled" cx={57 + puff * puff * 4} cy={37 - puff * 8} r={1 + puff * 3}/>
+    for puff in 1..Level.all.size {
+      <circle
+        class.filled={puff < @filled}
+        cx={56 + puff * puff * 4}
+        cy={45 - puff * 10}
+        r={2 + puff * 3}
+      />
     }
   </svg>
 }

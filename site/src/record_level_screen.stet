@@ -36,7 +36,7 @@ view LevelForm(bulletin: Bulletin?, questions: [Coverage]) {
   }
 
   // allow(unchecked-edit): the fields start blank, and the decision catches a newer record.
-  <form on.submit={if await record(form) { form.reset() }}>
+  <form class="full" on.submit={if await record(form) { form.reset() }}>
     <fieldset name="level">
       <legend>"What's the level now?"</legend>
       <div class="scale">

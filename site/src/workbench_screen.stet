@@ -21,12 +21,15 @@ view WorkbenchScreen(id: Text, level: Level? = none) at "/desk/questions/{id}" i
     </hgroup>
   </header>
   <CoverageStrip bench={@bench}/>
-  <div class="stack">
-    for answer in @bench.answers key answer.saved.number {
-      <AnswerCard bench={@bench} answer={answer}/>
-    }
+  <div class="workbench">
+    <div class="stack">
+      if @bench.answers.is_empty() { <p class="empty">"No answers have been written yet."</p> }
+      for answer in @bench.answers key answer.saved.number {
+        <AnswerCard bench={@bench} answer={answer}/>
+      }
+    </div>
+    <NewAnswerForm bench={@bench} suggested={level}/>
   </div>
-  <NewAnswerForm bench={@bench} suggested={level}/>
 }
 
 view CoverageStrip(bench: Workbench) {
