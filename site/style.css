@@ -178,6 +178,17 @@ td > .question-link { display: block; padding-block: 0.5rem }
   background: repeating-linear-gradient(135deg, var(--muted) 0 12px, transparent 12px 24px);
 }
 
+.status-notices {
+  position: fixed;
+  z-index: 10;
+  inset: auto 1rem 4.5rem;
+  max-width: 34rem;
+  margin-inline: auto;
+  border-radius: var(--radius);
+  background: var(--card);
+  box-shadow: 0 0.25rem 1.5rem #0004;
+}
+
 /* Signing in */
 .sign-in { width: 100%; max-width: 24rem; margin-inline: auto }
 .signed-out { visibility: hidden }

@@ -62,3 +62,40 @@ test "a page that was open through a restart still follows the level" with scena
     expect becomes_true(1m, () => answers_on(tab) == ["No. Leave the mountain."])
   })
 }
+
+test "a page that loses touch folds its answers away until it has caught up"
+    with scenarios, test_tabs {
+  play(() => {
+    admin = signed_in("admin")
+    _ = prepare_trail(admin)
+    set_level(admin, :normal)
+    tab = open_tab("/", browser: "visitor")
+    tab.set_network(:offline)
+    set_level(admin, :warning)
+    expect becomes_true(1m, () => tab.is_visible("Last known level"))
+    expect tab.is_visible("The alert level may have changed.") and not tab.is_visible("Dismiss")
+    expect not tab.is_visible("Yes, all day.")
+    tab.click("Show the answer for Normal, which may no longer hold")
+    expect tab.is_visible("Yes, all day.")
+
+    tab.set_network(:ok)
+    expect becomes_true(1m, () => tab.is_visible("No. Leave the mountain."))
+    expect tab.is_visible("Alert level 4 of 4")
+  })
+}
+
+test "going Back doesn't bring back an earlier level's answer" with scenarios, test_tabs {
+  play(() => {
+    admin = signed_in("admin")
+    _ = prepare_trail(admin)
+    set_level(admin, :normal)
+    tab = open_tab("/", browser: "visitor")
+    tab.click("Alert levels")
+    set_level(admin, :warning)
+    wait(5s)
+    tab.set_network(:late_reply(1s), only: "/_calls/")
+    tab.back()
+    expect not tab.is_visible("Yes, all day.")
+    expect becomes_true(5s, () => tab.is_visible("No. Leave the mountain."))
+  })
+}

@@ -3,13 +3,14 @@ import icons { Icon }
 import widgets/relative_time { RelativeTime }
 import ../../src/access { ShownAnswer }
 import ../../src/board { Entry }
+import ./connection
 
 // `children` are the buttons beside the question.
 pub view EntryCard(entry: Entry, children: view()) {
   <article class="card entry">
     <h2 class="written"><a href="/questions/{entry.id}">{entry.text}</a></h2>
     if entry.answer is some(answer) {
-      <AnswerPanel answer={answer}/>
+      if connection.is_lost { <OldAnswer answer={answer}/> } else { <AnswerPanel answer={answer}/> }
     } else {
       <p class="awaiting"><Icon name={icons.hourglass}/>"This question awaits an answer."</p>
     }
@@ -35,4 +36,12 @@ view AnswerPanel(answer: ShownAnswer) {
       <RelativeTime at={answer.saved_at} is_past={true}/>
     </small>
   </div>
+}
+
+// This is folded away and not removed, since someone with no signal may still need its directions.
+view OldAnswer(answer: ShownAnswer) {
+  <details>
+    <summary>"Show the answer for {answer.level.title}, which may no longer hold"</summary>
+    <AnswerPanel answer={answer}/>
+  </details>
 }

@@ -5,6 +5,7 @@ import router
 import widgets/dialog
 import widgets/toasts
 import ../../src/account { Profile }
+import ./connection { StatusNotices }
 import ./sign_in { SignInAgain }
 
 // Goes around every screen.
@@ -24,6 +25,7 @@ pub view Layout(children: view()) {
       children()
       <drafts.UnsavedDrafts/>
     </main>
+    <StatusNotices/>
     <dialog.ConfirmDialog/>
     <toasts.ToastList/>
   </div>

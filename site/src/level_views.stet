@@ -2,6 +2,7 @@
 import widgets/relative_time { RelativeTime }
 import ../../share/levels { Level }
 import ../../src/alert { Bulletin }
+import ./connection
 
 pub view LevelBadge(level: Level) {
   <span class="level-badge level-{level.name}">{level.title}</span>
@@ -9,10 +10,16 @@ pub view LevelBadge(level: Level) {
 
 pub view LevelBanner(bulletin: Bulletin?) {
   if bulletin is some(current) {
-    <div class="banner level-{current.level.name}">
+    <div class="banner level-{current.level.name}" class.level-unknown={connection.is_lost}>
       <Volcano level={current.level}/>
       <div>
-        <p class="eyebrow">"Alert level {current.level.number()} of {Level.all.size}"</p>
+        <p class="eyebrow">
+          if connection.is_lost {
+            "Last known level"
+          } else {
+            "Alert level {current.level.number()} of {Level.all.size}"
+          }
+        </p>
         <p class="banner-title" role="status">{current.level.title}</p>
         <p>{current.level.meaning()}</p>
         if not current.note.is_blank() { <p class="written banner-note">{current.note}</p> }
