@@ -16,7 +16,7 @@ test "each route keeps users apart" with scenarios {
   access_test.run(play, set_up_users, [
     :shared("/_calls/account/join"),
     :shared("/_calls/reset/*"),
-    :shared("/_calls/alert/history"),
+    :shared("/_calls/alert/history /_calls/alert/latest_number"),
     :shared("/_calls/board/*"),
     // Residents follow each other's questions, which they also do by asking the same thing.
     :shared_input("/_calls/following/set", "id"),
@@ -77,6 +77,8 @@ const only_for_admins = """
   /_calls/people/set_disabled
   """
 
+const only_for_officers = "/_calls/alert/* except /_calls/alert/history /_calls/alert/latest_number"
+
 // This is called for each of two users, on one server. If the test can't make an export work, it
 // prints a line to add here, and a release waits for that.
 fn set_up_users(name: Str) -> Customer {
@@ -87,16 +89,11 @@ fn set_up_users(name: Str) -> Customer {
   Customer {
     people: [user],
     staff: [copy admin, copy scientist],  // They may see every user's data.
-    staff_only: [
-      "/_calls/answers/*",
-      "/_calls/coverage/*",
-      "/_calls/people/*",
-      "/_calls/alert/* except /_calls/alert/history",
-    ],
+    staff_only: ["/_calls/answers/*", "/_calls/coverage/*", "/_calls/people/*", only_for_officers],
     refused: [
       (signed_out, "/_calls/account/my_name"),
       (scientist, only_for_admins),
-      (scientist, "/_calls/alert/* except /_calls/alert/history"),
+      (scientist, only_for_officers),
     ],
     leavers: [(leaver, admin.new_call(Server.people.set_disabled(leaver_id, true)))],
   }

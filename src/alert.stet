@@ -23,6 +23,8 @@ pub fn in_force(db: State) -> Bulletin? {
   bulletin(db, number, try db.level_records.get(number))
 }
 
+export query latest_number(db: State) -> Int by anyone { db.level_records.size() }
+
 // The newest comes first, and is the one in force.
 export query history(db: State) -> List<Bulletin> by anyone {
   newest = db.level_records.all().reversed().limit(history_size)

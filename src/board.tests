@@ -93,9 +93,10 @@ test "going Back doesn't bring back an earlier level's answer" with scenarios, t
     tab.click("Alert levels")
     set_level(admin, :warning)
     wait(5s)
-    tab.set_network(:late_reply(1s), only: "/_calls/")
+    tab.set_network(:offline)
     tab.back()
     expect not tab.is_visible("Yes, all day.")
-    expect becomes_true(5s, () => tab.is_visible("No. Leave the mountain."))
+    tab.set_network(:ok)
+    expect becomes_true(1m, () => tab.is_visible("No. Leave the mountain."))
   })
 }

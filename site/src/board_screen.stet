@@ -2,8 +2,7 @@
 import icons { Icon }
 import ../../src/board
 import ../../src/following
-import ./entry_card { EntryCard }
-import ./follow_button { FollowButton }
+import ./entry_list { EntryList }
 import ./layout { Layout }
 import ./level_views { LevelBanner }
 
@@ -17,9 +16,5 @@ view BoardScreen() at "/" in Layout {
     <a class="button primary" href="/ask"><Icon name={icons.plus}/>"Ask a question"</a>
   </header>
   if @shown.entries.is_empty() { <p class="empty">"Nobody has asked a question yet."</p> }
-  <div class="stack">
-    for entry in @shown.entries {
-      <EntryCard entry={entry}><FollowButton entry={entry} followed={@followed}/></EntryCard>
-    }
-  </div>
+  <EntryList entries={@shown.entries} bulletin={@shown.bulletin} followed={@followed}/>
 }

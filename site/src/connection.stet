@@ -1,7 +1,18 @@
 // A page that has lost touch with the server can't know that its level is still in force.
 import notices { Notices }
+import ../../src/alert { Bulletin }
 
-pub live is_lost = notices.all.any(notice => notice.kind is :out_of_date | :saved_but_out_of_date)
+live is_lost = notices.all.any(notice => notice.kind is :out_of_date | :saved_but_out_of_date)
+
+// The number of the latest bulletin that this page has heard of. Back shows a screen as it was
+// until the server replies, and this is how such a screen is known to be old.
+var latest_number = 0
+
+pub fn hear_of(number: Int) { @latest_number = max(@latest_number, number) }
+
+pub fn may_be_old(bulletin: Bulletin?) -> Bool {
+  @is_lost or (bulletin?.number else 0) < @latest_number
+}
 
 // The warning has no Dismiss button, since `is_lost` lasts only as long as the notice does.
 pub view StatusNotices() {

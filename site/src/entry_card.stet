@@ -3,14 +3,13 @@ import icons { Icon }
 import widgets/relative_time { RelativeTime }
 import ../../src/access { ShownAnswer }
 import ../../src/board { Entry }
-import ./connection
 
 // `children` are the buttons beside the question.
-pub view EntryCard(entry: Entry, children: view()) {
+pub view EntryCard(entry: Entry, may_be_old: Bool, children: view()) {
   <article class="card entry">
     <h2 class="written"><a href="/questions/{entry.id}">{entry.text}</a></h2>
     if entry.answer is some(answer) {
-      if connection.is_lost { <OldAnswer answer={answer}/> } else { <AnswerPanel answer={answer}/> }
+      if may_be_old { <OldAnswer answer={answer}/> } else { <AnswerPanel answer={answer}/> }
     } else {
       <p class="awaiting"><Icon name={icons.hourglass}/>"This question awaits an answer."</p>
     }

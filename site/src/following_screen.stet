@@ -1,7 +1,6 @@
 // The questions that this person follows.
 import ../../src/following
-import ./entry_card { EntryCard }
-import ./follow_button { FollowButton }
+import ./entry_list { EntryList }
 import ./layout { Layout }
 import ./level_views { LevelBanner }
 
@@ -19,9 +18,5 @@ view FollowingScreen() at "/following" in Layout {
       "Follow the questions that matter to you. Scientists see the most followed first."
     </p>
   }
-  <div class="stack">
-    for entry in @shown.entries {
-      <EntryCard entry={entry}><FollowButton entry={entry} followed={@followed}/></EntryCard>
-    }
-  </div>
+  <EntryList entries={@shown.entries} bulletin={@shown.bulletin} followed={@followed}/>
 }

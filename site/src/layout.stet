@@ -5,15 +5,23 @@ import router
 import widgets/dialog
 import widgets/toasts
 import ../../src/account { Profile }
+import ../../src/alert
 import ./connection { StatusNotices }
 import ./sign_in { SignInAgain }
 
 // Goes around every screen.
 pub view Layout(children: view()) {
   live me = await Server.account.me()
+  live latest_number = await Server.alert.latest_number()
 
   // This is what swaps the answers on an open page when the level changes.
   task live { await Server.follow_changes() }
+
+  task remember_latest {
+    restart on @latest_number
+
+    connection.hear_of(@latest_number)
+  }
 
   <title>"Volcano Answers"</title>
   if Server.session_ended { <SignInAgain/> }

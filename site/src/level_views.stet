@@ -10,11 +10,14 @@ pub view LevelBadge(level: Level) {
 
 pub view LevelBanner(bulletin: Bulletin?) {
   if bulletin is some(current) {
-    <div class="banner level-{current.level.name}" class.level-unknown={connection.is_lost}>
+    <div
+      class="banner level-{current.level.name}"
+      class.level-unknown={connection.may_be_old(bulletin)}
+    >
       <Volcano level={current.level}/>
       <div>
         <p class="eyebrow">
-          if connection.is_lost {
+          if connection.may_be_old(bulletin) {
             "Last known level"
           } else {
             "Alert level {current.level.number()} of {Level.all.size}"

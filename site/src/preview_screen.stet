@@ -27,7 +27,7 @@ view PreviewScreen(edit level: Level = :watch) at "/desk/preview" in DeskLayout 
   <tabs.Panel id="preview" class="stack preview">
     if @entries.is_empty() { <p class="empty">"Nobody has asked a question yet."</p> }
     for entry in @entries {
-      <EntryCard entry={entry}>
+      <EntryCard entry={entry} may_be_old={false}>
         <a class="button small" href="/desk/questions/{entry.id}?level={@level.name}">
           if entry.answer is none { "Write an answer" } else { "Edit" }
         </a>

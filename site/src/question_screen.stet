@@ -2,8 +2,7 @@
 import ../../src/account
 import ../../src/board
 import ../../src/following
-import ./entry_card { EntryCard }
-import ./follow_button { FollowButton }
+import ./entry_list { EntryList }
 import ./layout { Layout }
 import ./level_views { LevelBanner }
 
@@ -15,9 +14,7 @@ view QuestionScreen(id: Text) at "/questions/{id}" in Layout {
   <title>{@shown.entry.text}</title>
   <h1 class="sr-only">"A resident's question"</h1>
   <LevelBanner bulletin={@shown.bulletin}/>
-  <EntryCard entry={@shown.entry}>
-    <FollowButton entry={@shown.entry} followed={@followed}/>
-  </EntryCard>
+  <EntryList entries={[@shown.entry]} bulletin={@shown.bulletin} followed={@followed}/>
   <nav class="row">
     <a href="/">"See all the questions"</a>
     if @me?.is_staff == true {
