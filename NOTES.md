@@ -35,6 +35,7 @@ Each kind of person may also do all that's listed above them. Scientists, duty o
 - A question has up to 200 characters, an answer up to 2,000, and a level's note up to 500.
 - A resident may add 10 questions in any 24 hours. Staff have no limit.
 - Asking what's already on the board, apart from capitals, spacing and question marks, leads to the earlier question.
-- Whoever asks a question follows it. Every list has the most followed first, and the oldest first among equals.
+- Whoever asks a question follows it. Lists start with the most followed, and the oldest among equals.
+- The board has 20 questions to a page. A search finds those that have all of its words in the question or its public answer. It ignores words such as "the", and any after the twelfth.
 - Any scientist may edit or delete any answer. It bears the name of whoever last changed it.
 - If one of an answer's levels is taken, none of it is saved, and the scientist is told who has that level.

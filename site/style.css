@@ -100,6 +100,10 @@ form.full, article form { max-width: none }
 .desk-nav a[aria-current] { border-color: var(--primary); color: var(--foreground) }
 
 /* Questions and answers */
+.filters { display: flex; flex-wrap: wrap; gap: 0.5rem }
+.filters > input { flex: 4 1 20rem }
+.filters > select { flex: 1 1 9rem }
+
 .entry { display: grid; gap: 0.75rem }
 .entry-foot { display: flex; align-items: center; justify-content: space-between; gap: 1rem }
 .entry-foot > :not(small) { flex: none }

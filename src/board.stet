@@ -2,6 +2,7 @@
 import ../share/topics { Topic }
 import ./access { ShownAnswer }
 import ./alert { Bulletin }
+import ./search
 import ./state { Question, State }
 
 pub data Entry {
@@ -15,8 +16,19 @@ pub data Entry {
 
 // The level comes in the same reply as the questions, so that a screen can't pair one level's
 // banner with another's answers.
-pub data Board { bulletin: Bulletin?, entries: List<Entry> }
+pub data Board {
+  bulletin: Bulletin?,
+  entries: List<Entry>,
+  total: Size,
+  page: Size,
+  page_count: Size,
+}
+
 pub data SingleEntry { bulletin: Bulletin?, entry: Entry }
+
+pub type Order = most_followed | newest
+
+const page_size = 20
 
 pub spec fn Entry.is_right(self, db: State) -> Bool { access.is_right_to_show(db, @id, @answer) }
 
@@ -43,11 +55,35 @@ pub fn entries(db: State) -> List<Entry> {
   oldest_first.sorted_by(it => -it.followers)
 }
 
-export query list(db: State) -> Board by anyone {
+// This is given only the public answer, so a search can't be used to guess at a prepared one.
+fn Entry.has_all(self, keywords: [Text]) -> Bool {
+  search.count_found(keywords, "{@text} {@answer?.text else ""}") == keywords.size
+}
+
+export query list(
+  db: State,
+  words: Text = "",
+  topic: Topic? = none,
+  order: Order = :most_followed,
+  wanted_page: Int = 1,
+) -> Board by anyone {
   claim succeeds
     and every listed in result.entries { listed.is_right(db) and listed.suits(result.bulletin) }
 
-  Board { bulletin: alert.in_force(db), entries: entries(db) }
+  keywords = search.keywords(words)
+  var found =
+    entries(db).filter(it => (topic is none or topic == it.topic) and it.has_all(keywords))
+  if order is :newest { found.sort_by(it => -it.asked_at.ms()) }
+
+  page_count = max(1, found.size.ceil_div(page_size))
+  page = wanted_page.clamp(1, page_count)
+  Board {
+    bulletin: alert.in_force(db),
+    entries: found[(page - 1) * page_size..min(page * page_size, found.size)],
+    total: found.size,
+    page,
+    page_count,
+  }
 }
 
 export query one(db: State, id: Text) -> SingleEntry by anyone {

@@ -100,3 +100,37 @@ test "going Back doesn't bring back an earlier level's answer" with scenarios, t
     expect becomes_true(1m, () => tab.is_visible("No. Leave the mountain."))
   })
 }
+
+test "a visitor narrows the board by words and topic, and finds no prepared answer"
+    with scenarios, test_tabs {
+  play(() => {
+    admin = signed_in("admin")
+    _ = prepare_trail(admin)
+    wait(1m)
+    _ = asked(admin, "Is the pool open?", :water)
+    set_level(admin, :normal)
+    tab = open_tab("/", browser: "visitor")
+    tab.type("Order", "Newest")
+    expect tab.texts(css(".entry h2")) == ["Is the pool open?", "Is the trail open?"]
+    tab.type("Search", "Is it OPEN all day?")
+    expect tab.texts(css(".entry h2")) == ["Is the trail open?"] and tab.is_visible("1 question")
+    tab.type("Search", "mountain")
+    expect tab.is_visible("No question matches. Try fewer words, or ask it yourself.")
+    tab.type("Search", "")
+    tab.type("Topic", "Water and food")
+    expect tab.texts(css(".entry h2")) == ["Is the pool open?"]
+  })
+}
+
+test "the second page starts where the first one ends" with scenarios, test_tabs {
+  play(() => {
+    admin = signed_in("admin")
+    for number in 1..=22 { _ = asked(admin, "Road {number}?") }
+    tab = open_tab("/", browser: "visitor")
+    expect tab.texts(css(".entry h2")).last() == "Road 20?" and tab.is_visible("22 questions")
+    tab.click("Next page")
+    expect tab.texts(css(".entry h2")) == ["Road 21?", "Road 22?"]
+    tab.visit("/?page=99")
+    expect tab.texts(css(".entry h2")) == ["Road 21?", "Road 22?"]
+  })
+}

@@ -1,21 +1,23 @@
 // Following a question, which tells the scientists what to answer first.
 import server/backend { Tx, User }
 import ./access
-import ./alert
-import ./board { Board }
+import ./alert { Bulletin }
+import ./board { Entry }
 import ./state { Follow, State }
+
+pub data Followed { bulletin: Bulletin?, entries: List<Entry> }
 
 // This is apart from the board, so that one run of the board's query serves everyone.
 export query ids(user: User?, db: State) -> List<Text>? by anyone {
   access.followed_by(db, try user)
 }
 
-export query list(user: User, db: State) -> Board {
+export query list(user: User, db: State) -> Followed {
   claim succeeds
     and every listed in result.entries { listed.is_right(db) and listed.suits(result.bulletin) }
 
   followed = Set.of(access.followed_by(db, user))
-  Board {
+  Followed {
     bulletin: alert.in_force(db),
     entries: board.entries(db).filter(entry => followed.has(entry.id)),
   }

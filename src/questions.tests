@@ -59,6 +59,6 @@ test "a resident may ask ten questions in a day, and staff any number" with scen
     expect asked(ann, "One more?") fails e and e.message.contains("10 questions")
     wait(1h)
     _ = asked(ann, "One more?")
-    expect listed_texts().size == 22
+    expect anonymous().send(Server.board.list()).total == 22
   })
 }

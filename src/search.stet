@@ -1,0 +1,34 @@
+// Matching what someone types against the questions.
+import text_search
+
+const common_words = """
+  a about am an and any are at be can do does for from how i if in is it my of on or our s should
+  still that the there this to we what when where which will with
+  """
+
+// This bounds the work that one request can ask for.
+const most_keywords = 12
+
+// The words that tell one question from another, without capitals, accents or punctuation.
+pub fn keywords(text: Str) -> List<Text> {
+  var spaced = text_search.fold(text)
+  for mark in `?!.,;:()"'’“”`.chars { spaced = spaced.replace("{mark}", " ") }
+
+  var found = List<Text>()
+  for word in spaced.words() {
+    if found.size == most_keywords { break }
+    if not found.has(word) and not common_words.words().any(it => it == word) { found.push(word) }
+  }
+
+  found
+}
+
+pub fn count_found(wanted: [Text], text: Str) -> Int {
+  if wanted.is_empty() { return 0 }
+  folded = text_search.fold(text)
+  wanted.count(word => folded.contains(word))
+}
+
+expect keywords("Is the CAFÉ's water safe? Safe!") == ["cafe", "water", "safe"]
+expect keywords(" is it? ").is_empty()
+expect count_found(keywords("café trail ash"), "Are the Trails to the cafe open?") == 2
