@@ -111,6 +111,14 @@ form.full, article form { max-width: none }
 .entry h2 a { color: inherit; text-decoration: none }
 .entry h2 a:hover { text-decoration: underline }
 
+.similar {
+  display: grid;
+  gap: 0.4rem;
+  padding: 0.85rem 1rem;
+  border-radius: var(--radius);
+  background: var(--muted);
+}
+
 .awaiting {
   display: flex;
   align-items: center;

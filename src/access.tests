@@ -17,7 +17,7 @@ test "each route keeps users apart" with scenarios {
     :shared("/_calls/account/join"),
     :shared("/_calls/reset/*"),
     :shared("/_calls/alert/history /_calls/alert/latest_number"),
-    :shared("/_calls/board/*"),
+    :shared("/_calls/board/* /_calls/questions/similar"),
     // Residents follow each other's questions, which they also do by asking the same thing.
     :shared_input("/_calls/following/set", "id"),
     :shared_table("follows"),

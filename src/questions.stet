@@ -4,6 +4,7 @@ import unicode
 import server/backend { Tx, User }
 import ../share/topics { Topic }
 import ./access
+import ./search
 import ./state { Follow, Question, QuestionText, State }
 
 pub data Wording { text: QuestionText, topic: Topic }
@@ -21,6 +22,23 @@ fn add(edit db: State, edit tx: Tx, user: User, wording: Wording) -> Text {
   Wording { text, topic } = wording
   db.questions.insert(id, Question { text, topic, asker_id: tx.user_id, asked_at: tx.now })
   id
+}
+
+pub data Suggestion { key id: Text, text: Text }
+
+const most_suggestions = 4
+
+// The questions that share the most words with what's being typed.
+export query similar(_user: User, db: State, typed: Text) -> List<Suggestion> {
+  keywords = search.keywords(typed)
+  var scored = access.listed_questions(db).map(((id, question)) => {
+    (search.count_found(keywords, question.text), Suggestion { id, text: question.text })
+  })
+
+  scored.retain(((score, _)) => score > 0)
+  scored.sort_by(((score, _)) => -score)
+  scored.truncate(most_suggestions)
+  scored.map(((_, suggestion)) => suggestion)
 }
 
 fn find_same(db: State, text: Str) -> Text? {

@@ -1,4 +1,5 @@
 // Where a resident asks a question. A visitor is asked to sign in first.
+import calls
 import router
 import ../../share/topics { Topic }
 import ../../src/account
@@ -7,6 +8,7 @@ import ./layout { Field, Layout }
 
 view AskScreen() at "/ask" in Layout {
   live name = await Server.account.my_name()
+  var typed = ""
 
   <title>"Ask a question"</title>
   <hgroup>
@@ -14,7 +16,7 @@ view AskScreen() at "/ask" in Layout {
     <p>"Everyone will see your question, but not your name. Leave out anything personal."</p>
   </hgroup>
   <form
-    class="card"
+    class="card full"
     on.submit={
       id = await Server.questions.ask(form)
       router.push("/questions/{id}")
@@ -26,7 +28,9 @@ view AskScreen() at "/ask" in Layout {
       placeholder="Is the summit trail open?"
       required
       autocomplete="off"
+      on.input={@typed = value}
     />
+    <SimilarQuestions typed={@typed}/>
     <label>
       "What's it about?"
       <select name="topic" value="other"><TopicOptions/></select>
@@ -36,6 +40,20 @@ view AskScreen() at "/ask" in Layout {
   <p class="muted">
     "If you're in danger, call the emergency services. Don't wait for an answer here."
   </p>
+}
+
+view SimilarQuestions(typed: Text) {
+  live latest = Server.questions.similar(typed)
+  live similar = calls.keep_previous(@latest)
+
+  if @similar.value is some(found) and not found.is_empty() {
+    <aside class="similar">
+      <small>"Has it been asked already? You can follow one of these instead."</small>
+      for question in found {
+        <a class="written" href="/questions/{question.id}">{question.text}</a>
+      }
+    </aside>
+  }
 }
 
 pub view TopicOptions() {
