@@ -39,3 +39,4 @@ Each kind of person may also do all that's listed above them. Scientists, duty o
 - The board has 20 questions to a page. A search finds those that have all of its words in the question or its public answer. It ignores words such as "the", and any after the twelfth.
 - Any scientist may edit or delete any answer. It bears the name of whoever last changed it.
 - If one of an answer's levels is taken, none of it is saved, and the scientist is told who has that level.
+- Splitting an answer gives one of its levels a copy of its own, and changes nothing that the public sees.

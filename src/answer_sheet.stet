@@ -83,5 +83,20 @@ pub fn Sheet.put(edit self, number: Int, answer: Answer) {
   @answers[number] = answer
 }
 
+// Gives one of an answer's levels its own copy, which can then be edited by itself. Returns false
+// unless the answer has that level and another.
+pub fn Sheet.split_off(edit self, number: Int, level: Level) -> Bool {
+  var rest = copy (@answers.get(number) else return false)
+  if not rest.holds_for(level) { return false }
+  var separate = copy rest
+  separate.content.levels = [level]
+  rest.content.levels = Levels.of(rest.content.levels.filter(it => it != level)) else return false
+
+  separate_number = @new_number()
+  @put(number, rest) catch _ { panic("it had those levels already") }
+  @put(separate_number, separate) catch _ { panic("that level has just been freed") }
+  true
+}
+
 // allow(slow-guard): a sheet has no more answers than there are levels.
 pub fn Sheet.remove(edit self, number: Int) { _ = @answers.swap_remove(number) }

@@ -33,3 +33,12 @@ test "an answer doesn't clash with itself, and frees the levels that it gives up
   sheet.put(3, saying("Stay away", [:advisory, :warning]))
   expect sheet.texts() == ["Open daily", "Stay away", "-", "Stay away"]
 }
+
+test "splitting never changes what any level says" {
+  var sheet = trail_sheet()
+  (number, level) = (each(1..=3), each(Level.all))
+  is_split = sheet.split_off(number, level)
+  expect is_split == (number == 1 and level is :normal | :advisory)
+  expect sheet.answers.size == if is_split { 3 } else { 2 }
+  expect sheet.texts() == trail_sheet().texts()
+}

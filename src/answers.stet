@@ -1,7 +1,7 @@
 // Writing answers, which only staff do.
 import calls { Edit, Seen }
 import server/backend { Staff, Tx }
-import ../share/levels
+import ../share/levels { Level }
 import ./access
 import ./account
 import ./alert { Bulletin }
@@ -66,6 +66,16 @@ export mutation update(
 export mutation delete(staff: Staff, edit db: State, seen: Seen<SavedAnswer>) {
   var sheet = sheet_to_decide_on(db, staff, seen)
   sheet.remove(seen.value.number)
+  db.put_sheet(seen.value.question_id, sheet)
+}
+
+// This is one change, so the level is never without an answer, as it would be after unticking it.
+export mutation split_off(staff: Staff, edit db: State, seen: Seen<SavedAnswer>, level: Level) {
+  var sheet = sheet_to_decide_on(db, staff, seen)
+  if not sheet.split_off(seen.value.number, level) {
+    fail calls.invalid("{level.title} doesn't share that answer with another level.")
+  }
+
   db.put_sheet(seen.value.question_id, sheet)
 }
 

@@ -1,7 +1,6 @@
 import tasks
 import test_tabs { css }
 import server/scenarios { TestClient, anonymous, wait }
-import ../share/levels { Level }
 import ./account { joined, signed_in }
 import ./alert { set_level }
 import ./main { play }
@@ -87,6 +86,8 @@ test "a resident or a visitor can't read, add, edit or delete a prepared answer"
       (ann, calls.CallErrorKind.forbidden),
       (anonymous(), calls.CallErrorKind.signed_out),
     ] {
+      expect stranger.send(Server.answers.split_off(Seen.of(saved), :warning)) fails e
+        and e.kind == refusal
       expect saved_answers(stranger, id) fails e and e.kind == refusal
       expect write_answer(stranger, id, "Open", [:normal]) fails e and e.kind == refusal
       expect stranger.send(Server.answers.update(as_read(id), 1, change)) fails e
@@ -177,5 +178,22 @@ test "two scientists edit one answer, and the second is shown the first's change
     for tab in tabs { tab.click("Save changes") }
     expect tabs[1].has_text(css("body"), "This changed to “Open until 4” while you were editing")
     expect saved_answers(sam, id)[0].content.text == "Open until 4"
+  })
+}
+
+test "a scientist splits a level off an answer, and rewrites just that one"
+    with scenarios, test_tabs {
+  play(() => {
+    admin = signed_in("admin")
+    id = asked(admin, "Trail?")
+    write_answer(admin, id, "Open", [:normal, :advisory])
+    tab = admin.open_tab("/desk/questions/{id}")
+    tab.click("Split the answer for Normal and Advisory")
+    tab.click("Give Advisory its own copy")
+    tab.click("Edit the answer for Advisory")
+    tab.type("Answer", "Guided only")
+    tab.click("Save changes")
+    expect tab.texts(css(".saved-answer .written")) == ["Open", "Guided only"]
+    expect tab.texts(css(".saved-answer .level-badge")) == ["Normal", "Advisory"]
   })
 }

@@ -1,9 +1,10 @@
 // Where scientists see all of a question's answers, and write them.
 import calls
 import widgets/dialog
+import widgets/menus { Menu, MenuItem }
 import widgets/relative_time { RelativeTime }
 import ../../share/levels { Level }
-import ../../src/answers { SignedAnswer, Workbench }
+import ../../src/answers { SavedAnswer, SignedAnswer, Workbench }
 import ./answer_forms { AnswerEditor, NewAnswerForm, levels_answered }
 import ./desk_layout { DeskLayout }
 import ./entry_card { EntryDetails }
@@ -51,27 +52,8 @@ view CoverageStrip(bench: Workbench) {
 
 view AnswerCard(bench: Workbench, answer: SignedAnswer) {
   live ticked = answer.saved.content.levels
-  live name = "the answer for {levels.in_words(@ticked)}"
   live is_public = bench.bulletin is some(current) and @ticked.has(current.level)
-  live decision = calls.deciding_on(answer.saved)
   var is_editing = false
-
-  fn delete() {
-    detail = if @is_public {
-      "The public can see it now. The question will await an answer again."
-    } else {
-      "This can't be undone."
-    }
-
-    if await dialog.confirm(
-      "Delete {@name}?",
-      detail: detail,
-      accept: "Delete it",
-      is_destructive: true,
-    ) {
-      await Server.answers.delete(@decision.seen)
-    }
-  }
 
   <article class="card stack saved-answer" tabindex="-1">
     if @is_editing {
@@ -88,13 +70,49 @@ view AnswerCard(bench: Workbench, answer: SignedAnswer) {
         <small class="muted">
           "{answer.author} · " <RelativeTime at={answer.saved_at} is_past={true}/>
         </small>
-        <button class="small end" aria-label="Edit {@name}" on.click={@is_editing = true}>
-          "Edit"
-        </button>
-        <button class="small" aria-label="Delete {@name}" on.click={await delete()}>
-          "Delete"
-        </button>
+        <AnswerButtons
+          saved={answer.saved}
+          is_public={@is_public}
+          on.open_editor={@is_editing = true}
+        />
       </div>
     }
   </article>
+}
+
+view AnswerButtons(saved: SavedAnswer, is_public: Bool, on.open_editor) {
+  live ticked = Level.all.filter(level => saved.content.levels.has(level))
+  live name = "the answer for {levels.in_words(@ticked)}"
+  live decision = calls.deciding_on(saved)
+
+  fn delete() {
+    detail = if is_public {
+      "The public can see it now. The question will await an answer again."
+    } else {
+      "This can't be undone."
+    }
+
+    is_sure = await dialog.confirm(
+      "Delete {@name}?",
+      detail: detail,
+      accept: "Delete it",
+      is_destructive: true,
+    )
+    if is_sure { await Server.answers.delete(@decision.seen) }
+  }
+
+  <div class="row end">
+    <button class="small" aria-label="Edit {@name}" on.click={on.open_editor()}>"Edit"</button>
+    if @ticked.size > 1 {
+      <Menu class="small" aria-label="Split {@name}">
+        view label() { "Split" }
+        for level in @ticked {
+          <MenuItem on.click={await Server.answers.split_off(@decision.seen, level)}>
+            "Give {level.title} its own copy"
+          </MenuItem>
+        }
+      </Menu>
+    }
+    <button class="small" aria-label="Delete {@name}" on.click={await delete()}>"Delete"</button>
+  </div>
 }
