@@ -27,6 +27,7 @@ Each kind of person may also do all that's listed above them. Scientists, duty o
 - Staff's list has just the questions that would be unanswered one step up or down, with the most followed first.
 - Only a duty officer or an admin records the level, in their own name, and never from a screen that has missed a newer record.
 - The level's history is never rewritten.
+- Only staff change a question once it has been asked.
 - Nobody asks or follows in someone else's name, and a person counts once among a question's followers.
 - The public can't tell who asked a question, or who follows it.
 
@@ -40,3 +41,5 @@ Each kind of person may also do all that's listed above them. Scientists, duty o
 - Any scientist may edit or delete any answer. It bears the name of whoever last changed it.
 - If one of an answer's levels is taken, none of it is saved, and the scientist is told who has that level.
 - Splitting an answer gives one of its levels a copy of its own, and changes nothing that the public sees.
+- A question that's taken down leaves every list, and keeps its answers and followers in case it's put back.
+- A reworded question keeps its answers. A save by someone who last read the old wording is refused.

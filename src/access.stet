@@ -35,10 +35,17 @@ pub fn check_may_ask(db: State, user: User, now: Moment) {
 }
 
 // The questions on the public board with their ids, oldest first.
-pub fn listed_questions(db: State) -> List<(Text, Question)> { db.questions.all().to_list() }
+pub fn listed_questions(db: State) -> List<(Text, Question)> {
+  db.questions.all().to_list().filter(((_, question)) => question.status is :listed)
+}
+
+pub fn taken_down_questions(db: State, _staff: Staff) -> List<(Text, Question)> {
+  db.questions.all().to_list().filter(((_, question)) => question.status is :taken_down)
+}
 
 pub fn listed_question(db: State, id: Str) -> Question {
-  db.questions.get(id) else fail calls.not_found("That question isn't on the board.")
+  if db.questions.get(id) is some(question) and question.status is :listed { return question }
+  fail calls.not_found("That question isn't on the board.")
 }
 
 // ## Followers

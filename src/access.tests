@@ -89,7 +89,13 @@ fn set_up_users(name: Str) -> Customer {
   Customer {
     people: [user],
     staff: [copy admin, copy scientist],  // They may see every user's data.
-    staff_only: ["/_calls/answers/*", "/_calls/coverage/*", "/_calls/people/*", only_for_officers],
+    staff_only: [
+      "/_calls/answers/*",
+      "/_calls/coverage/*",
+      "/_calls/people/*",
+      "/_calls/tidying/*",
+      only_for_officers,
+    ],
     refused: [
       (signed_out, "/_calls/account/my_name"),
       (scientist, only_for_admins),

@@ -7,10 +7,8 @@ import ./account
 import ./alert { Bulletin }
 import ./answer_sheet { Answer, Content, Sheet }
 import ./board { Entry }
+import ./questions { Asked }
 import ./state { State }
-
-// The question as a scientist read it. If it's been reworded since, their answer may not fit.
-pub data Asked { id: Text, text: Text }
 
 // What a decision about an answer depends on.
 pub data SavedAnswer { question_id: Text, number: Int, content: Content }
@@ -80,12 +78,8 @@ export mutation split_off(staff: Staff, edit db: State, seen: Seen<SavedAnswer>,
 }
 
 fn sheet_to_write(db: State, staff: Staff, question: Seen<Asked>) -> Sheet {
-  id = question.value.id
-  question.check_unchanged(
-    Asked { id, text: access.listed_question(db, id).text },
-    message: "The question has been reworded. Check that your answer still fits, and save again.",
-  )
-  access.sheet(db, staff, id)
+  _ = questions.as_seen(db, question)
+  access.sheet(db, staff, question.value.id)
 }
 
 fn sheet_to_decide_on(db: State, staff: Staff, seen: Seen<SavedAnswer>) -> Sheet {

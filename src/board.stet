@@ -3,11 +3,11 @@ import ../share/topics { Topic }
 import ./access { ShownAnswer }
 import ./alert { Bulletin }
 import ./search
-import ./state { Question, State }
+import ./state { Question, QuestionText, State }
 
 pub data Entry {
   key id: Text,
-  text: Text,
+  text: QuestionText,
   topic: Topic,
   asked_at: Moment,
   followers: Int,

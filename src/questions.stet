@@ -1,5 +1,5 @@
 // Asking a question.
-import calls
+import calls { Seen }
 import unicode
 import server/backend { Tx, User }
 import ../share/topics { Topic }
@@ -8,6 +8,19 @@ import ./search
 import ./state { Follow, Question, QuestionText, State }
 
 pub data Wording { text: QuestionText, topic: Topic }
+pub data Asked { key id: Text, text: Text }
+
+// Returns the question, unless it's been reworded since the caller read it. Their answer or their
+// decision may then no longer fit.
+pub fn as_seen(db: State, seen: Seen<Asked>) -> Question {
+  saved = access.listed_question(db, seen.value.id)
+  seen.check_unchanged(
+    Asked { id: seen.value.id, text: saved.text },
+    message: "The question has been reworded. Read it again before you go on.",
+  )
+
+  saved
+}
 
 // The asker follows their question, or the earlier one if it's been asked before. Returns its id.
 export mutation ask(user: User, edit db: State, edit tx: Tx, wording: Wording) -> Text {
@@ -24,15 +37,13 @@ fn add(edit db: State, edit tx: Tx, user: User, wording: Wording) -> Text {
   id
 }
 
-pub data Suggestion { key id: Text, text: Text }
-
 const most_suggestions = 4
 
 // The questions that share the most words with what's being typed.
-export query similar(_user: User, db: State, typed: Text) -> List<Suggestion> {
+export query similar(_user: User, db: State, typed: Text) -> List<Asked> {
   keywords = search.keywords(typed)
   var scored = access.listed_questions(db).map(((id, question)) => {
-    (search.count_found(keywords, question.text), Suggestion { id, text: question.text })
+    (search.count_found(keywords, question.text), Asked { id, text: question.text })
   })
 
   scored.retain(((score, _)) => score > 0)

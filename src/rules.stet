@@ -25,6 +25,11 @@ pub fn questions_are_own(before: State, after: State, tx: Tx) -> Bool {
   after.questions.all_new_values(before.questions, it => it.asker_id, id => id == tx.user_id)
 }
 
+// Otherwise an asker could turn "Is it open?" into "Is it closed?" above the answer "Yes".
+pub fn staff_change_questions(before: State, after: State, tx: Tx) -> Bool {
+  after.questions.all_old_rows(before.questions, _ => is_by_staff(tx))
+}
+
 pub fn follows_are_own(before: State, after: State, tx: Tx) -> Bool {
   after.follows.all_changes(before.follows, (key, _, _) => key.1 == tx.user_id)
 }

@@ -21,7 +21,15 @@ pub data LevelRecord { level: Level, note: LevelNote, officer_id: Text, recorded
 pub type QuestionText = Text
   where not it.is_blank() and it.char_count() <= 200, "Write a question of up to 200 characters."
 
-pub data Question { text: QuestionText, topic: Topic, asker_id: Text, asked_at: Moment }
+pub type QuestionStatus = listed | taken_down
+
+pub data Question {
+  text: QuestionText,
+  topic: Topic,
+  asker_id: Text,
+  asked_at: Moment,
+  status: QuestionStatus = :listed,
+}
 
 pub data QuestionIndexes { asker: store.Index<Text> }
 
@@ -100,6 +108,10 @@ pub State is saved_state.Stored {
     own_questions = rules.questions_are_own(before, after, tx)
     kept_askers = tx.keeps_rule("nobody asks in someone else's name", own_questions)
     proved require kept_askers
+
+    tidied_by_staff = rules.staff_change_questions(before, after, tx)
+    kept_questions = tx.keeps_rule("only staff change a question once it's asked", tidied_by_staff)
+    proved require kept_questions
 
     own_follows = rules.follows_are_own(before, after, tx)
     kept_follows = tx.keeps_rule("each person chooses what they follow", own_follows)

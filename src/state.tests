@@ -61,3 +61,10 @@ test "only staff write answers" {
   expect is_allowed("sam", :scientist, db => db.put_sheet("water", Sheet {}))
   expect not is_allowed("ann", :resident, db => db.put_sheet("water", Sheet {}))
 }
+
+test "only staff change a question once it's asked" {
+  reworded = Question { ..question_by("ann"), text: "Is it unsafe?" }
+  expect is_allowed("sam", :scientist, db => db.questions.put("water", reworded))
+  expect not is_allowed("ann", :resident, db => db.questions.put("water", reworded))
+  expect not is_allowed("ann", :resident, db => db.questions.remove("water"))
+}

@@ -6,7 +6,8 @@ import icons { Icon }
 import widgets/toasts
 import ../../share/levels { Level }
 import ../../src/answer_sheet { Content }
-import ../../src/answers { Asked, SavedAnswer, Workbench }
+import ../../src/answers { SavedAnswer, Workbench }
+import ../../src/questions { Asked }
 
 pub fn levels_answered(bench: Workbench, except_by: Int? = none) -> List<Level> {
   others = bench.answers.filter(answer => answer.saved.number != except_by)

@@ -4,7 +4,9 @@ import icons { Icon }
 import extra/data_table { DataTable }
 import ../../share/levels { Level }
 import ../../src/coverage { Coverage }
+import ../../src/tidying
 import ./desk_layout { DeskLayout }
+import ./tidying_views { TakenDownList }
 
 data Row { id: Text, text: Text, topic: Text, followers: Int, missing: List<Level> }
 
@@ -27,6 +29,7 @@ fn columns() -> List<data_table.Column> {
 
 view CoverageScreen() at "/desk/questions" in DeskLayout {
   live questions = await Server.coverage.list()
+  live taken_down = await Server.tidying.taken_down()
   live rows = @questions.map(question => Row(question))
   live table = data_table.table(@rows, row => row.id, columns())
 
@@ -46,6 +49,7 @@ view CoverageScreen() at "/desk/questions" in DeskLayout {
       }
     }
   </DataTable>
+  if not @taken_down.is_empty() { <TakenDownList taken_down={@taken_down}/> }
 }
 
 view LevelCell(row: Row, level: Level) {
