@@ -28,7 +28,7 @@ Each kind of person may also do all that's listed above them. Scientists, duty o
 - Only a duty officer or an admin records the level, in their own name, and never from a screen that has missed a newer record.
 - The level's history is never rewritten.
 - Only staff change a question once it has been asked.
-- Nobody asks or follows in someone else's name, and a person counts once among a question's followers.
+- Nobody asks or follows in someone else's name, and a person counts once among a question's followers. Only a merge moves a follower, to the question that's kept.
 - The public can't tell who asked a question, or who follows it.
 
 ## Other rules
@@ -43,3 +43,4 @@ Each kind of person may also do all that's listed above them. Scientists, duty o
 - Splitting an answer gives one of its levels a copy of its own, and changes nothing that the public sees.
 - A question that's taken down leaves every list, and keeps its answers and followers in case it's put back.
 - A reworded question keeps its answers. A save by someone who last read the old wording is refused.
+- A duplicate can be merged only while it has no answers. Its address and its wording then lead to the question that's kept. A merge can't be undone.

@@ -60,6 +60,15 @@ fn Entry.has_all(self, keywords: [Text]) -> Bool {
   search.count_found(keywords, "{@text} {@answer?.text else ""}") == keywords.size
 }
 
+fn matching(db: State, keywords: [Text], topic: Topic?, order: Order) -> List<Entry> {
+  claim every listed in result { listed.is_right(db) }
+
+  var found =
+    entries(db).filter(it => (topic is none or topic == it.topic) and it.has_all(keywords))
+  if order is :newest { found.sort_by(it => -it.asked_at.ms()) }
+  found
+}
+
 export query list(
   db: State,
   words: Text = "",
@@ -70,11 +79,7 @@ export query list(
   claim succeeds
     and every listed in result.entries { listed.is_right(db) and listed.suits(result.bulletin) }
 
-  keywords = search.keywords(words)
-  var found =
-    entries(db).filter(it => (topic is none or topic == it.topic) and it.has_all(keywords))
-  if order is :newest { found.sort_by(it => -it.asked_at.ms()) }
-
+  found = matching(db, search.keywords(words), topic, order)
   page_count = max(1, found.size.ceil_div(page_size))
   page = wanted_page.clamp(1, page_count)
   Board {
@@ -91,5 +96,7 @@ export query one(db: State, id: Text) -> SingleEntry by anyone {
     result.entry.is_right(db) and result.entry.suits(result.bulletin)
   }
 
-  SingleEntry { bulletin: alert.in_force(db), entry: entry(db, id, access.listed_question(db, id)) }
+  kept_id = db.surviving_id(id)
+  question = access.listed_question(db, kept_id)
+  SingleEntry { bulletin: alert.in_force(db), entry: entry(db, kept_id, question) }
 }

@@ -24,10 +24,11 @@ export query list(user: User, db: State) -> Followed {
 }
 
 export mutation set(edit db: State, edit tx: Tx, id: Text, is_following: Bool) {
+  kept_id = db.surviving_id(id)
   if is_following {
-    _ = access.listed_question(db, id)
-    db.follows.put((id, tx.user_id), Follow {})
+    _ = access.listed_question(db, kept_id)
+    db.follows.put((kept_id, tx.user_id), Follow {})
   } else {
-    db.follows.remove((id, tx.user_id))
+    db.follows.remove((kept_id, tx.user_id))
   }
 }

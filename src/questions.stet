@@ -54,7 +54,13 @@ export query similar(_user: User, db: State, typed: Text) -> List<Asked> {
 
 fn find_same(db: State, text: Str) -> Text? {
   wanted = essence(text)
-  access.listed_questions(db).first_where(((_, question)) => essence(question.text) == wanted)?.0
+  for row in db.questions.all() {
+    if essence(row.value().text) != wanted { continue }
+    id = db.surviving_id(row.key())
+    if db.questions.get(id)?.status == :listed { return id }
+  }
+
+  none
 }
 
 // What's left of a question without its capitals, its spacing and its question marks.

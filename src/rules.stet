@@ -1,7 +1,7 @@
 // The conditions that `State.rules` puts on every change.
 import server/saved_state { Tx }
 import ./roles { Role }
-import ./state { State }
+import ./state { Follow, State }
 
 fn is_by_staff(tx: Tx) -> Bool { tx.role >= Role.scientist.rank() }
 
@@ -31,7 +31,22 @@ pub fn staff_change_questions(before: State, after: State, tx: Tx) -> Bool {
 }
 
 pub fn follows_are_own(before: State, after: State, tx: Tx) -> Bool {
-  after.follows.all_changes(before.follows, (key, _, _) => key.1 == tx.user_id)
+  after.follows.all_changes(before.follows, (key, _, follow) => {
+    key.1 == tx.user_id or is_moved_by_merge(before, after, key.0, key.1, follow)
+  })
+}
+
+fn is_moved_by_merge(
+  before: State,
+  after: State,
+  question_id: Str,
+  follower_id: Str,
+  follow: Follow?,
+) -> Bool {
+  added = follow else return after.merged_into(question_id) is not none
+  added.moved_from is some(duplicate_id)
+    and after.merged_into(duplicate_id) == question_id
+    and before.follows.has((duplicate_id, follower_id))
 }
 
 pub fn staff_write_answers(before: State, after: State, tx: Tx) -> Bool {

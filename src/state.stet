@@ -21,7 +21,7 @@ pub data LevelRecord { level: Level, note: LevelNote, officer_id: Text, recorded
 pub type QuestionText = Text
   where not it.is_blank() and it.char_count() <= 200, "Write a question of up to 200 characters."
 
-pub type QuestionStatus = listed | taken_down
+pub type QuestionStatus = listed | taken_down | merged(into: Text)
 
 pub data Question {
   text: QuestionText,
@@ -37,13 +37,17 @@ pub QuestionIndexes is store.Indexes<Text, Question> {
   fn add_keys(edit self, _id: Text, question: Question) { @asker.add(question.asker_id) }
 }
 
-pub data Follow {}
+// `moved_from` is the id of the duplicate that they had followed, if it was merged into this one.
+pub data Follow { moved_from: Text? = none }
 
 pub data FollowIndexes { follower: store.Index<Text> }
 
 pub FollowIndexes is store.Indexes<(Text, Text), Follow> {
   fn add_keys(edit self, key: (Text, Text), _follow: Follow) { @follower.add(key.1) }
 }
+
+// By the question's id and the follower's, so that nobody can count twice.
+pub type Follows = store.Table<(Text, Text), Follow, store.InMemory, FollowIndexes>
 
 pub type State {
   // By user id. Show these to others, and not email addresses.
@@ -55,8 +59,7 @@ pub type State {
   // By id, which puts the oldest first.
   pub questions: store.Table<Text, Question, store.InMemory, QuestionIndexes> = store.Table(),
 
-  // By the question's id and the follower's, so that nobody can count twice.
-  pub follows: store.Table<(Text, Text), Follow, store.InMemory, FollowIndexes> = store.Table(),
+  pub follows: Follows = store.Table(),
 
   // By the question's id. Only access.stet can look inside these.
   pub sheets: store.Table<Text, Private<Sheet>> = store.Table(),
@@ -66,6 +69,18 @@ pub State is store.Tables
 
 // This is none until the duty officer has recorded one.
 pub fn State.level(self) -> Level? { @level_records.get(@level_records.size())?.level }
+
+pub fn State.merged_into(self, question_id: Str) -> Text? {
+  if @questions.get(question_id)?.status is some(:merged(into)) { into } else { none }
+}
+
+// The question that stands for this one, after any merges. A question is only merged into a listed
+// one, and is never listed again, so there's no cycle.
+pub fn State.surviving_id(self, question_id: Str) -> Text {
+  var id = Text(question_id)
+  while @merged_into(id) is some(next) { id = next }
+  id
+}
 
 pub fn State.put_sheet(edit self, question_id: Str, take sheet: Sheet) {
   @sheets.put(question_id, Private("staff", sheet))

@@ -68,3 +68,16 @@ test "only staff change a question once it's asked" {
   expect not is_allowed("ann", :resident, db => db.questions.put("water", reworded))
   expect not is_allowed("ann", :resident, db => db.questions.remove("water"))
 }
+
+test "a merge may move a follower, but not invent one" {
+  (follower_id, is_merged) = (each("ann", "bo"), each(true, false))
+  is_kept = is_allowed("sam", :scientist, db => {
+    if is_merged {
+      db.questions.put("trail", Question { ..question_by("ann"), status: :merged("water") })
+    }
+
+    db.follows.put(("water", follower_id), Follow { moved_from: "trail" })
+  })
+
+  expect is_kept == (follower_id == "ann" and is_merged)
+}

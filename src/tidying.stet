@@ -3,7 +3,7 @@ import calls { Edit, Seen }
 import server/backend { Staff }
 import ./access
 import ./questions { Asked, Wording }
-import ./state { Question, State }
+import ./state { Follow, Follows, Question, State }
 
 export mutation reword(_: Staff, edit db: State, id: Text, change: Edit<Wording>) -> Wording {
   saved = access.listed_question(db, id)
@@ -26,4 +26,45 @@ export mutation put_back(staff: Staff, edit db: State, id: Text) {
 
 export query taken_down(staff: Staff, db: State) -> List<Asked> {
   access.taken_down_questions(db, staff).map(((id, question)) => Asked { id, text: question.text })
+}
+
+// The duplicate's followers move to the question that's kept, and its address leads there.
+export mutation merge(staff: Staff, edit db: State, duplicate: Seen<Asked>, kept_id: Text) {
+  id = duplicate.value.id
+  saved = questions.as_seen(db, duplicate)
+  if kept_id == id {
+    fail calls.invalid("A question can't be merged into itself.")
+  }
+
+  _ = access.listed_question(db, kept_id)
+  if access.sheet(db, staff, id).answers.size > 0 {
+    fail calls.invalid(
+      "This question's answers would be lost. Delete them first, or merge the other way."
+    )
+  }
+
+  move_followers(edit db.follows, id, kept_id)
+  db.questions.put(id, Question { ..saved, status: :merged(kept_id) })
+}
+
+fn move_followers(edit follows: Follows, from_id: Text, to_id: Text) {
+  claim are_only_moved(old follows, follows, from_id, to_id)
+
+  for key in follows.keys_in(:under(from_id)) {
+    invariant are_only_moved(old follows, follows, from_id, to_id)
+
+    follows.remove(key)
+    follows.put((to_id, key.1), Follow { moved_from: from_id })
+  }
+}
+
+spec fn are_only_moved(before: Follows, after: Follows, from_id: Text, to_id: Text) -> Bool {
+  every key: (Text, Text) {
+    identical(after.row(key), before.row(key))
+      or if after.row(key) is some(added) {
+        key.0 == to_id and added.moved_from == from_id and before.row((from_id, key.1)) is not none
+      } else {
+        key.0 == from_id
+      }
+  }
 }

@@ -59,3 +59,52 @@ test "a resident can't tidy even their own question" with scenarios {
     }
   })
 }
+
+test "merging a duplicate moves its followers, and counts each once" with scenarios, test_tabs {
+  play(() => {
+    (ann, bo) = (joined("ann"), joined("bo"))
+    (kept, duplicate) = (asked(ann, "Is the water safe?"), asked(bo, "Can we drink it?"))
+    ann.send(Server.following.set(duplicate, true))
+    tab = signed_in("admin").open_tab("/desk/questions/{duplicate}")
+    tab.click("Manage question")
+    tab.click("Merge into another")
+    tab.type("Question to keep", "water")
+    tab.click("Is the water safe?")
+    tab.click("Merge")
+    expect tab.address() == "/desk/questions/{kept}" and tab.is_visible("2 followers")
+    expect listed_texts() == ["Is the water safe?"] and bo.send(Server.following.ids()) == [kept]
+  })
+}
+
+test "a duplicate's link, button and wording lead on through two merges" with scenarios {
+  play(() => {
+    admin = signed_in("admin")
+    ids = ["One?", "Two?", "Three?"].map(text => asked(admin, text))
+    for i in 0..2 {
+      admin.send(Server.tidying.merge(as_read(ids[i]), ids[i + 1]))
+    }
+
+    expect anonymous().send(Server.board.one(ids[0])).entry.text == "Three?"
+    joined("ann").send(Server.following.set(ids[0], true))
+    expect asked(joined("bo"), "One?") == ids[2] and followers_of(ids[2]) == 3
+    expect admin.send(Server.tidying.put_back(ids[0])) fails e and e.kind is :invalid
+  })
+}
+
+test "a merge can't lose answers, or make a circle" with scenarios {
+  play(() => {
+    admin = signed_in("admin")
+    (one, two) = (asked(admin, "One?"), asked(admin, "Two?"))
+    (forward, backward) =
+      (Server.tidying.merge(as_read(one), two), Server.tidying.merge(as_read(two), one))
+    expect admin.send(Server.tidying.merge(as_read(one), one)) fails e
+      and e.message.contains("itself")
+    expect joined("ann").send(forward) fails e and e.kind is :forbidden
+    admin.send(forward)
+    expect admin.send(backward) fails e and e.message == "That question isn't on the board."
+
+    write_answer(admin, two, "Leave.", [:warning])
+    expect admin.send(Server.tidying.merge(as_read(two), asked(admin, "Three?"))) fails e
+      and e.message.contains("answers would be lost")
+  })
+}

@@ -3,9 +3,12 @@ import calls
 import editing { Draft }
 import icons { Icon }
 import router
+import text_search
+import widgets/combobox
 import widgets/dialog
 import widgets/menus { Menu, MenuItem, MenuLink }
 import ../../src/board { Entry }
+import ../../src/coverage
 import ../../src/questions { Asked, Wording }
 import ../../src/tidying
 import ./ask_screen { TopicOptions }
@@ -14,6 +17,7 @@ import ./layout { Field }
 pub view QuestionMenu(entry: Entry) {
   live decision = calls.deciding_on(Asked { id: entry.id, text: entry.text })
   var is_rewording = false
+  var is_merging = false
 
   fn confirm_take_down() {
     is_sure = await dialog.confirm(
@@ -32,19 +36,30 @@ pub view QuestionMenu(entry: Entry) {
     }
     <MenuLink href="/questions/{entry.id}">"See its public page"</MenuLink>
     <MenuItem on.click={@is_rewording = true}>"Reword"</MenuItem>
+    <MenuItem on.click={@is_merging = true}>"Merge into another"</MenuItem>
     <MenuItem on.click={await confirm_take_down()}>"Take down"</MenuItem>
   </Menu>
   if @is_rewording {
     <RewordDialog entry={entry} on.close={@is_rewording = false}/>
   }
+  if @is_merging {
+    <MergeDialog duplicate={@decision.seen} on.close={@is_merging = false}/>
+  }
 }
 
-// This is outside the view, which goes as soon as its question does.
+// These two are outside the views, which go as soon as their question does.
 action take_down(seen: calls.Seen<Asked>) {
   skip if running
 
   await Server.tidying.take_down(seen)
   router.replace("/desk/questions")
+}
+
+action merge(duplicate: calls.Seen<Asked>, kept_id: Text) {
+  skip if running
+
+  await Server.tidying.merge(duplicate, kept_id)
+  router.replace("/desk/questions/{kept_id}")
 }
 
 view RewordDialog(entry: Entry, on.close) {
@@ -66,6 +81,36 @@ view RewordDialog(entry: Entry, on.close) {
       <footer>
         <button type="button" on.click={on.close()}>"Cancel"</button>
         <button class="primary">"Save wording"</button>
+      </footer>
+    </form>
+  </dialog.Dialog>
+}
+
+view MergeDialog(duplicate: calls.Seen<Asked>, on.close) {
+  var typed = ""
+  live listed = Server.coverage.list()
+  live options = @listed
+    ?.filter(it => it.id != duplicate.value.id and text_search.contains(it.text, @typed))
+    .map(it => combobox.Option { value: it.id, label: it.text })
+
+  <dialog.Dialog aria-label="Merge a duplicate" on.close={on.close()}>
+    <h2>"Merge a duplicate"</h2>
+    <form on.submit={merge(duplicate, form)}>
+      <p class="written muted">
+        "“{duplicate.value.text}” will leave the board, and its followers will move. This can't be undone."
+      </p>
+      <label>
+        "Question to keep"
+        <combobox.SearchableSelect
+          name="kept_id"
+          options={@options}
+          on.search={@typed = value}
+          required
+        />
+      </label>
+      <footer>
+        <button type="button" on.click={on.close()}>"Cancel"</button>
+        <button class="primary">"Merge"</button>
       </footer>
     </form>
   </dialog.Dialog>
