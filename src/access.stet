@@ -57,6 +57,13 @@ pub fn followed_by(db: State, user: User) -> List<Text> {
   db.follows.all_with_key(it => it.follower, user.id).keys().map(key => key.0)
 }
 
+pub fn wants_mail(db: State, user_id: Str) -> Bool { db.wants_mail.get(user_id) else true }
+
+pub fn followers_to_mail(db: State, question_ids: [Text]) -> Set<Text> {
+  keys = question_ids.flat_map(id => db.follows.keys_in(:under(id)))
+  Set.of(keys.map(key => key.1).filter(follower_id => wants_mail(db, follower_id)))
+}
+
 // ## Answers
 
 fn open_sheet(db: State, question_id: Str) -> Sheet {

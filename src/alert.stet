@@ -4,6 +4,7 @@ import server/backend { Staff, Tx }
 import ../share/levels { Level }
 import ./access
 import ./account
+import ./follower_mail
 import ./state { LevelRecord, State }
 
 pub type LevelNote = state.LevelNote
@@ -52,6 +53,7 @@ export mutation record(
     message: "Someone has just recorded the level. Check it, and record yours again if need be.",
   )
 
+  if db.level() != level { follower_mail.announce(edit tx, :level_changed) }
   new_record = LevelRecord { level, note, officer_id: tx.user_id, recorded_at: tx.now }
   db.level_records.insert(db.level_records.size() + 1, new_record)
 }

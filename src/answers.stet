@@ -7,6 +7,7 @@ import ./account
 import ./alert { Bulletin }
 import ./answer_sheet { Answer, Content, Sheet }
 import ./board { Entry }
+import ./follower_mail
 import ./questions { Asked }
 import ./state { State }
 
@@ -39,7 +40,7 @@ export mutation add(
   var sheet = sheet_to_write(db, staff, question)
   number = sheet.new_number()
   sign(db, tx, edit sheet, number, content)
-  db.put_sheet(question.value.id, sheet)
+  save(edit db, edit tx, question.value.id, sheet)
 }
 
 export mutation update(
@@ -55,26 +56,32 @@ export mutation update(
   content = change.over(saved)
   if content != saved {
     sign(db, tx, edit sheet, number, content)
-    db.put_sheet(question.value.id, sheet)
+    save(edit db, edit tx, question.value.id, sheet)
   }
 
   content
 }
 
-export mutation delete(staff: Staff, edit db: State, seen: Seen<SavedAnswer>) {
+export mutation delete(staff: Staff, edit db: State, edit tx: Tx, seen: Seen<SavedAnswer>) {
   var sheet = sheet_to_decide_on(db, staff, seen)
   sheet.remove(seen.value.number)
-  db.put_sheet(seen.value.question_id, sheet)
+  save(edit db, edit tx, seen.value.question_id, sheet)
 }
 
 // This is one change, so the level is never without an answer, as it would be after unticking it.
-export mutation split_off(staff: Staff, edit db: State, seen: Seen<SavedAnswer>, level: Level) {
+export mutation split_off(
+  staff: Staff,
+  edit db: State,
+  edit tx: Tx,
+  seen: Seen<SavedAnswer>,
+  level: Level,
+) {
   var sheet = sheet_to_decide_on(db, staff, seen)
   if not sheet.split_off(seen.value.number, level) {
     fail calls.invalid("{level.title} doesn't share that answer with another level.")
   }
 
-  db.put_sheet(seen.value.question_id, sheet)
+  save(edit db, edit tx, seen.value.question_id, sheet)
 }
 
 fn sheet_to_write(db: State, staff: Staff, question: Seen<Asked>) -> Sheet {
@@ -100,5 +107,14 @@ fn sign(db: State, tx: Tx, edit sheet: Sheet, number: Int, content: Content) {
     fail calls.invalid(
       "{rival} has already answered for {shared}. Untick {shared}, or edit that answer."
     )
+  }
+}
+
+// Followers are told only if what the public can read has changed.
+fn save(edit db: State, edit tx: Tx, question_id: Str, take sheet: Sheet) {
+  shown_before = access.public_answer(db, question_id)
+  db.put_sheet(question_id, sheet)
+  if access.public_answer(db, question_id)?.text != shown_before?.text {
+    follower_mail.announce(edit tx, :answer_changed(question_id))
   }
 }

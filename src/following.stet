@@ -5,7 +5,7 @@ import ./alert { Bulletin }
 import ./board { Entry }
 import ./state { Follow, State }
 
-pub data Followed { bulletin: Bulletin?, entries: List<Entry> }
+pub data Followed { bulletin: Bulletin?, entries: List<Entry>, wants_mail: Bool }
 
 // This is apart from the board, so that one run of the board's query serves everyone.
 export query ids(user: User?, db: State) -> List<Text>? by anyone {
@@ -20,6 +20,7 @@ export query list(user: User, db: State) -> Followed {
   Followed {
     bulletin: alert.in_force(db),
     entries: board.entries(db).filter(entry => followed.has(entry.id)),
+    wants_mail: access.wants_mail(db, user.id),
   }
 }
 
@@ -31,4 +32,8 @@ export mutation set(edit db: State, edit tx: Tx, id: Text, is_following: Bool) {
   } else {
     db.follows.remove((kept_id, tx.user_id))
   }
+}
+
+export mutation choose_mail(edit db: State, edit tx: Tx, wants_mail: Bool) {
+  db.wants_mail.put(tx.user_id, wants_mail)
 }

@@ -7,6 +7,7 @@ import ./alert
 import ./answers
 import ./board
 import ./coverage
+import ./follower_mail
 import ./following
 import ./people
 import ./questions
@@ -34,6 +35,7 @@ pub fn add(edit router: backend.Router) {
   reset.add_routes(edit router)
   tidying.add_routes(edit router)
   backend.add_sign_out(edit router, database)
+  follower_mail.add_jobs(edit router)
   router.background(() => account_mail.send_codes(database))
   router.background(() => account_mail.send_links(database))
 }

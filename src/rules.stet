@@ -49,6 +49,10 @@ fn is_moved_by_merge(
     and before.follows.has((duplicate_id, follower_id))
 }
 
+pub fn mail_choices_are_own(before: State, after: State, tx: Tx) -> Bool {
+  after.wants_mail.all_changes(before.wants_mail, (id, _, _) => id == tx.user_id)
+}
+
 pub fn staff_write_answers(before: State, after: State, tx: Tx) -> Bool {
   after.sheets.all_changes(before.sheets, (_, _, _) => is_by_staff(tx))
 }

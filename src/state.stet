@@ -61,6 +61,9 @@ pub type State {
 
   pub follows: Follows = store.Table(),
 
+  // By user id. Someone who has no row gets mail about what they follow.
+  pub wants_mail: store.Table<Text, Bool> = store.Table(),
+
   // By the question's id. Only access.stet can look inside these.
   pub sheets: store.Table<Text, Private<Sheet>> = store.Table(),
 }
@@ -108,7 +111,7 @@ pub State is saved_state.Stored {
   // nothing is saved. A `proved require` shows that no mutation can break that rule.
   fn rules(before: State, after: State, edit tx: saved_state.Tx) {
     // A new table won't compile until it's listed here, as a reminder to give it a rule.
-    State { names: _, level_records: _, questions: _, follows: _, sheets: _ } = after
+    State { names: _, level_records: _, questions: _, follows: _, wants_mail: _, sheets: _ } = after
 
     tx.guard_rule("only staff can set someone else's name", rules.names_are_own(before, after, tx))
 
@@ -131,6 +134,10 @@ pub State is saved_state.Stored {
     own_follows = rules.follows_are_own(before, after, tx)
     kept_follows = tx.keeps_rule("each person chooses what they follow", own_follows)
     proved require kept_follows
+
+    own_mail = rules.mail_choices_are_own(before, after, tx)
+    kept_mail = tx.keeps_rule("each person chooses whether they get mail", own_mail)
+    proved require kept_mail
 
     by_staff = rules.staff_write_answers(before, after, tx)
     kept_authors = tx.keeps_rule("only staff write answers", by_staff)

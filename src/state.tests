@@ -81,3 +81,8 @@ test "a merge may move a follower, but not invent one" {
 
   expect is_kept == (follower_id == "ann" and is_merged)
 }
+
+test "each person chooses whether they get mail" {
+  expect is_allowed("ann", :resident, db => db.wants_mail.put("ann", false))
+  expect not is_allowed("bo", :admin, db => db.wants_mail.put("ann", false))
+}
