@@ -1,7 +1,8 @@
 // Who may see and do what. Queries and mutations get their rows from these functions, and don't
 // test the caller themselves. An export that takes `Staff` has already turned residents away.
 import calls
-import server/backend { Staff, User }
+import server/backend { Staff, Tx, User }
+import server/members { Member }
 import server/private_rows
 import ../share/levels { Level }
 import ./account
@@ -16,6 +17,17 @@ pub fn may_record_level(rank: Int) -> Bool { rank >= Role.duty_officer.rank() }
 pub fn check_may_record_level(staff: Staff) {
   if not may_record_level(staff.role) {
     fail calls.forbidden("Only a duty officer can record the alert level.")
+  }
+}
+
+// A duty officer outranks a scientist, but isn't in charge of their account.
+pub fn may_manage(staff: Staff, member: Member) -> Bool {
+  member.role < Role.scientist.rank() or (staff.role >= Role.admin.rank() and member.id != staff.id)
+}
+
+pub fn check_may_manage(staff: Staff, tx: Tx, member_id: Str) {
+  if tx.members.get(member_id) is some(member) and not may_manage(staff, member) {
+    fail calls.forbidden("Only an admin can change a colleague's account, and nobody their own.")
   }
 }
 

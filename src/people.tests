@@ -61,3 +61,19 @@ test "an admin can disable another, even the first, but not themselves" with sce
     expect ann.send(Server.people.set_disabled(ann_id, true)) fails e and e.kind is :forbidden
   })
 }
+
+test "a duty officer can disable a resident, but can't touch a scientist's account" with scenarios {
+  play(() => {
+    ((dee, _), (_, ann_id)) = (invited("dee", :duty_officer), invited("ann"))
+    signed_in("admin").send(Server.people.invite("sam", "sam@example.com", :scientist))
+    sam_id = id_of(dee, "sam")
+    dee.send(Server.people.set_disabled(ann_id, true))
+    for call in [
+      Server.people.set_disabled(sam_id, true),
+      Server.people.withdraw(sam_id),
+      Server.people.invite("sam", "sam@example.com", :resident),
+    ] {
+      expect dee.send(call) fails e and e.kind is :forbidden
+    }
+  })
+}
