@@ -45,3 +45,4 @@ Each kind of person may also do all that's listed above them. Scientists, duty o
 - A reworded question keeps its answers. A save by someone who last read the old wording is refused.
 - A duplicate can be merged only while it has no answers. Its address and its wording then lead to the question that's kept. A merge can't be undone.
 - Followers get an email when the level changes, and when a question's public answer is added, changed or withdrawn, unless they've turned that off. It has only a link, since it may be read after the level has changed again.
+- Staff see who asked each question, so that they can disable an account that abuses the board.

@@ -15,11 +15,11 @@ import ./state { State }
 pub data SavedAnswer { question_id: Text, number: Int, content: Content }
 pub data SignedAnswer { saved: SavedAnswer, author: Text, saved_at: Moment }
 
-pub data Workbench { bulletin: Bulletin?, entry: Entry, answers: List<SignedAnswer> }
+pub data Workbench { bulletin: Bulletin?, entry: Entry, asker: Text, answers: List<SignedAnswer> }
 
 // A question with all of its answers, from the calmest level up.
 export query workbench(staff: Staff, db: State, id: Text) -> Workbench {
-  entry = board.entry(db, id, access.listed_question(db, id))
+  question = access.listed_question(db, id)
   var answers = access.sheet(db, staff, id).answers.map((number, answer) => SignedAnswer {
     saved: SavedAnswer { question_id: id, number, content: answer.content },
     author: account.name_of(db, answer.author_id),
@@ -27,7 +27,12 @@ export query workbench(staff: Staff, db: State, id: Text) -> Workbench {
   })
 
   answers.sort_by(it => it.saved.content.levels.map(level => level.number()).sorted())
-  Workbench { bulletin: alert.in_force(db), entry, answers }
+  Workbench {
+    bulletin: alert.in_force(db),
+    entry: board.entry(db, id, question),
+    asker: account.name_of(db, question.asker_id),
+    answers,
+  }
 }
 
 export mutation add(

@@ -1,6 +1,6 @@
 import tasks
 import test_tabs { css, open_tab }
-import server/scenarios { anonymous, wait }
+import server/scenarios { anonymous }
 import ./account { joined, sign_in_by_form }
 import ./main { play }
 import ./questions { asked }

@@ -1,5 +1,5 @@
 import test_tabs { css, open_tab }
-import server/scenarios { anonymous, becomes_true }
+import server/scenarios { anonymous }
 import ./account { joined, signed_in }
 import ./alert { set_level }
 import ./answer_sheet { Content }
@@ -34,6 +34,7 @@ test "a question that's taken down leaves every list, and comes back whole"
     late = Server.answers.add(as_read(id), Content { text: "Closed", levels: [:watch] })
 
     tab = admin.open_tab("/desk/questions/{id}")
+    expect tab.has_text(css("hgroup"), "from ann")
     for button in ["Manage question", "Take down", "Take it down"] { tab.click(button) }
     expect tab.address() == "/desk/questions" and tab.count(css("td .written")) == 0
     expect listed_texts().is_empty() and ann.send(Server.following.list()).entries.is_empty()

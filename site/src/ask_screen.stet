@@ -13,7 +13,9 @@ view AskScreen() at "/ask" in Layout {
   <title>"Ask a question"</title>
   <hgroup>
     <h1>"What would you like to know, {@name}?"</h1>
-    <p>"Everyone will see your question, but not your name. Leave out anything personal."</p>
+    <p>
+      "Everyone will see your question, but only staff will see your name. Leave out anything personal."
+    </p>
   </hgroup>
   <form
     class="card full"

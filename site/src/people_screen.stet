@@ -1,11 +1,16 @@
 // The staff's list of accounts. For anyone else the query is refused, and they get the error page.
-import avatar { Avatar }
+import fields
+import extra/data_table { DataTable }
 import widgets/menus { Menu, MenuItem }
 import ../../src/account
 import ../../src/people { Person }
 import ../../src/roles { Role }
 import ./desk_layout { DeskLayout }
 import ./layout { Field }
+
+data Row { person: Person, role: Text }
+
+Row is fields.Fields
 
 view PeopleScreen() at "/desk/people" in DeskLayout {
   live everyone = await Server.people.list()
@@ -18,10 +23,12 @@ view PeopleScreen() at "/desk/people" in DeskLayout {
       "Scientists write answers. Duty officers also record the level, and admins give out roles."
     </p>
   </hgroup>
-  <ul class="list">
-    for person in @everyone { <PersonRow person={person} is_admin={@is_admin}/> }
-  </ul>
+  <PeopleTable everyone={@everyone} is_admin={@is_admin}/>
   <h2>"Invite someone"</h2>
+  <InviteForm is_admin={@is_admin}/>
+}
+
+view InviteForm(is_admin: Bool) {
   <form
     class="card"
     on.submit={
@@ -34,27 +41,39 @@ view PeopleScreen() at "/desk/people" in DeskLayout {
     <label>
       "Their role"
       <select name="role">
-        for role in Role.all.filter(it => @is_admin or it is :resident) key role {
+        for role in Role.all.filter(it => is_admin or it is :resident) key role {
           <option value={role}>{role.title}</option>
         }
       </select>
     </label>
-    if @is_admin {
+    if is_admin {
       <p class="muted">"An admin can demote or disable any other admin, including you."</p>
     }
     <button class="primary">"Invite"</button>
   </form>
 }
 
-view PersonRow(person: Person, is_admin: Bool) {
-  <li tabindex="-1">
-    <Avatar name={person.name}/>
-    <div>{person.name} <small>{person.email}</small></div>
-    if person.is_invited { <span class="badge">"Invited"</span> }
-    if person.is_disabled { <span class="badge">"Disabled"</span> }
-    <span class="badge" class.primary={person.role != :resident}>{person.role.title}</span>
-    if person.may_change { <PersonMenu person={person} is_admin={is_admin}/> }
-  </li>
+view PeopleTable(everyone: [Person], is_admin: Bool) {
+  live rows =
+    everyone.sorted_by(it => -Int(it.role)).map(person => Row { person, role: person.role.title })
+  live columns = [
+    data_table.column("person.name", "Name", cell_class: "wrap"),
+    data_table.column("person.email", "Email"),
+    data_table.column("role", "Role", filter: true),
+    data_table.actions_column("Actions", width: 96),
+  ]
+  live table = data_table.table(@rows, row => row.person.id, @columns)
+
+  <DataTable table={@table} label="Accounts">
+    view cell(row, field) {
+      if field != "actions" { "{@table.cell_text(row, field)} " }
+      if field == "role" and row.person.is_invited { <span class="badge">"Invited"</span> }
+      if field == "role" and row.person.is_disabled { <span class="badge">"Disabled"</span> }
+      if field == "actions" and row.person.may_change {
+        <PersonMenu person={row.person} is_admin={is_admin}/>
+      }
+    }
+  </DataTable>
 }
 
 view PersonMenu(person: Person, is_admin: Bool) {

@@ -19,7 +19,7 @@ view WorkbenchScreen(id: Text, level: Level? = none) at "/desk/questions/{id}" i
   <header>
     <hgroup>
       <h1 class="written">{@bench.entry.text}</h1>
-      <p><EntryDetails entry={@bench.entry}/></p>
+      <p><EntryDetails entry={@bench.entry}/>" · from {@bench.asker}"</p>
     </hgroup>
     <QuestionMenu entry={@bench.entry}/>
   </header>
