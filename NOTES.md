@@ -5,7 +5,7 @@
 - **What's the level on a new server?** There isn't one. Guessing Normal could tell someone that the water is safe, so no answer is shown until a level has been recorded.
 - **Does "would go unanswered" include a question that has no answer now either?** Yes. The list has every question that lacks an answer one step up or one step down.
 - **May the duty officer write answers?** Yes, since the duty usually rotates among the scientists. Several people can hold the role at once.
-- **What should a page show when it has lost its connection?** It can't know the level, which it may take about 40 seconds to notice. It then says so, and folds each answer away behind a warning that it may no longer hold. They can still be unfolded, since someone with no signal may need their directions.
+- **What should a page show when it has lost its connection?** It can't know the level, which it may take about 40 seconds to notice. It then says so, and folds each answer away behind a warning that it may no longer hold. A tab that was hidden does the same until it has checked the level. Answers can still be unfolded, since someone with no signal may need their directions.
 - **Are questions checked before they appear?** No. They're public at once, and staff can take one down.
 
 ## Rules that always hold

@@ -134,3 +134,21 @@ test "the second page starts where the first one ends" with scenarios, test_tabs
     expect tab.texts(css(".entry h2")) == ["Road 21?", "Road 22?"]
   })
 }
+
+test "a phone that wakes with no signal doesn't pass off last night's answer"
+    with scenarios, test_tabs {
+  play(() => {
+    admin = signed_in("admin")
+    _ = prepare_trail(admin)
+    set_level(admin, :normal)
+    tab = open_tab("/", browser: "visitor")
+    tab.hide()
+    wait(8h)
+    set_level(admin, :warning)
+    tab.set_network(:offline)
+    tab.show()
+    expect tab.is_visible("Last known level") and not tab.is_visible("Yes, all day.")
+    tab.set_network(:ok)
+    expect becomes_true(1m, () => tab.is_visible("No. Leave the mountain."))
+  })
+}

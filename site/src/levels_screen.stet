@@ -2,6 +2,7 @@
 import locale
 import ../../share/levels { Level }
 import ../../src/alert { Bulletin }
+import ./connection
 import ./layout { Layout }
 import ./level_views { LevelBadge }
 
@@ -13,7 +14,7 @@ view LevelsScreen() at "/levels" in Layout {
     <h1>"Alert levels"</h1>
     <p>"The duty officer records the level by hand. When it changes, so do the answers."</p>
   </hgroup>
-  <Scale current={@history.first()?.level}/>
+  <Scale current={@history.first()?.level} may_be_old={connection.may_be_old(@history.first())}/>
   <h2>"Recent history"</h2>
   if @history.is_empty() { <p class="empty">"No alert level has been recorded yet."</p> }
   <ol class="list history">
@@ -21,13 +22,15 @@ view LevelsScreen() at "/levels" in Layout {
   </ol>
 }
 
-view Scale(current: Level?) {
+view Scale(current: Level?, may_be_old: Bool) {
   <ol class="scale">
     for level in Level.all {
       <li class="level-tile level-{level.name}" aria-current={if current == level { "true" }}>
         <small>
           "Level {level.number()}"
-          if current == level { " · in force now" }
+          if current == level {
+            if may_be_old { " · last known" } else { " · in force now" }
+          }
         </small>
         <h3>{level.title}</h3>
         <p>{level.meaning()}</p>
