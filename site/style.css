@@ -57,7 +57,7 @@ form.full, article form { max-width: none }
   background: var(--wash);
 }
 
-.level-tile[aria-current] { outline: 2px solid var(--level) }
+.level-tile[aria-current] { background: var(--level); color: var(--on-level) }
 .history .level-badge { flex: none; min-width: 5.5rem }
 
 .level-tile:has(:checked) { outline: 2px solid var(--level) }
@@ -86,7 +86,7 @@ form.full, article form { max-width: none }
 }
 
 /* The staff's desk */
-.desk-nav { display: flex; gap: 1.5rem; overflow-x: auto; border-bottom: 1px solid var(--border) }
+.desk-nav { display: flex; flex-wrap: wrap; gap: 0 1.5rem; border-bottom: 1px solid var(--border) }
 
 .desk-nav a {
   padding-block: 0.5rem;
@@ -105,6 +105,8 @@ form.full, article form { max-width: none }
 .filters > select { flex: 1 1 9rem }
 
 .entry { display: grid; gap: 0.75rem }
+.entry > * { margin: 0 }
+.entry time { white-space: nowrap }
 .entry-foot { display: flex; align-items: center; justify-content: space-between; gap: 1rem }
 .entry-foot > :not(small) { flex: none }
 .entry h2 { font-size: 1.25rem; line-height: 1.3; text-wrap: pretty }
@@ -142,6 +144,8 @@ form.full, article form { max-width: none }
 .strip .level-tile { gap: 0; padding: 0.6rem 0.9rem }
 .level-tile.is-missing { background: none; outline: 1px dashed var(--input); outline-offset: -1px }
 .hint { display: flex; align-items: center; gap: 0.5rem; font-size: 0.9rem }
+dialog input { width: 100% }
+dialog [role=option] { max-width: min(26rem, 90vw); white-space: normal }
 textarea { min-height: 6rem }
 
 .workbench {
@@ -158,11 +162,13 @@ textarea { min-height: 6rem }
 
 /* Readiness */
 .totals { grid-template-columns: repeat(auto-fit, minmax(6rem, 1fr)) }
+.totals > li { padding-inline: clamp(0.6rem, 2vw, 1rem) }
 .totals strong { font: 700 2rem / 1 var(--font-heading) }
 .gaps > li { flex-wrap: wrap }
 .gaps > li > div { flex: 1 1 15rem }
 .question-link { color: inherit; font-weight: 600; text-decoration: none }
 .question-link:hover { text-decoration: underline }
+.gaps > li > div + .button { margin-inline-start: auto }
 .count { display: grid; flex: none; width: 4rem; line-height: 1.2; text-align: center }
 .count strong { font-size: 1.3rem }
 

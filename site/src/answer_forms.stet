@@ -39,6 +39,7 @@ pub view NewAnswerForm(bench: Workbench, suggested: Level?) {
   >
     <AnswerFields
       label="New answer"
+      has_focus={suggested is not none}
       draft={edit @draft}
       taken={@taken}
       current={bench.bulletin?.level}
@@ -63,6 +64,7 @@ pub view AnswerEditor(bench: Workbench, saved: SavedAnswer, on.close) {
   >
     <AnswerFields
       label="Answer"
+      has_focus={true}
       draft={edit @draft}
       taken={@taken}
       current={bench.bulletin?.level}
@@ -74,10 +76,20 @@ pub view AnswerEditor(bench: Workbench, saved: SavedAnswer, on.close) {
   </form>
 }
 
-view AnswerFields(label: Str, edit draft: Draft<Content>, taken: [Level], current: Level?) {
+view AnswerFields(
+  label: Str,
+  has_focus: Bool,
+  edit draft: Draft<Content>,
+  taken: [Level],
+  current: Level?,
+) {
   live ticked = Level.all.filter(level => @draft.levels.value()?.has(level) == true)
 
-  <div><label>{label} <textarea rows="4" value={edit @draft.text} required></textarea></label></div>
+  <div>
+    <label>
+      {label} <textarea rows="4" value={edit @draft.text} required autofocus={has_focus}></textarea>
+    </label>
+  </div>
   <fieldset>
     <legend>"It holds for"</legend>
     <div class="ticks">

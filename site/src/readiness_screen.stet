@@ -33,8 +33,8 @@ view ReadinessScreen(edit outlook: Outlook = :either_way) at "/desk" in DeskLayo
 
   <title>"Readiness"</title>
   <hgroup>
-    <h1>"If the level moved one step"</h1>
-    <p>"These questions would go unanswered. The most followed come first."</p>
+    <h1>"Ready for the next level?"</h1>
+    <p>"What would go unanswered if the level moved one step, with the most followed first."</p>
   </hgroup>
   if @readiness.level is some(current) {
     <Totals readiness={@readiness} current={current}/>

@@ -22,7 +22,10 @@ pub view SignInForm() {
   var is_joining = false
 
   <div class="card stack sign-in">
-    <h1>"Welcome"</h1>
+    <hgroup>
+      <h1>"Welcome"</h1>
+      <p>"You need an account to ask or follow a question, but not to read the answers."</p>
+    </hgroup>
     if @is_joining {
       <JoinForm/>
     } else {
