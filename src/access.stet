@@ -69,6 +69,10 @@ pub fn followed_by(db: State, user: User) -> List<Text> {
   db.follows.all_with_key(it => it.follower, user.id).keys().map(key => key.0)
 }
 
+pub fn followed_questions(db: State, user: User) -> List<(Text, Question)> {
+  db.questions.get_all(followed_by(db, user)).filter(((_, question)) => question.status is :listed)
+}
+
 pub fn wants_mail(db: State, user_id: Str) -> Bool { db.wants_mail.get(user_id) else true }
 
 pub fn followers_to_mail(db: State, question_ids: [Text]) -> Set<Text> {

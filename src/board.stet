@@ -50,8 +50,8 @@ pub fn entry(db: State, id: Str, question: Question) -> Entry {
 }
 
 // The most followed come first, and then the oldest.
-pub fn entries(db: State) -> List<Entry> {
-  oldest_first = access.listed_questions(db).map(((id, question)) => entry(db, id, question))
+pub fn entries(db: State, questions: [(Text, Question)]) -> List<Entry> {
+  oldest_first = questions.map(((id, question)) => entry(db, id, question))
   oldest_first.sorted_by(it => -it.followers)
 }
 
@@ -63,8 +63,8 @@ fn Entry.has_all(self, keywords: [Text]) -> Bool {
 fn matching(db: State, keywords: [Text], topic: Topic?, order: Order) -> List<Entry> {
   claim every listed in result { listed.is_right(db) }
 
-  var found =
-    entries(db).filter(it => (topic is none or topic == it.topic) and it.has_all(keywords))
+  var found = entries(db, access.listed_questions(db))
+    .filter(it => (topic is none or topic == it.topic) and it.has_all(keywords))
   if order is :newest { found.sort_by(it => -it.asked_at.ms()) }
   found
 }

@@ -21,7 +21,7 @@ export query list(staff: Staff, db: State) -> List<Coverage> {
 
 // The board as it would be at this level.
 export query preview(staff: Staff, db: State, level: Level) -> List<Entry> {
-  var entries = board.entries(db)
+  var entries = board.entries(db, access.listed_questions(db))
   for edit entry in entries {
     entry.answer = access.previewed_answer(db, staff, entry.id, level)
   }

@@ -16,10 +16,9 @@ export query list(user: User, db: State) -> Followed {
   claim succeeds
     and every listed in result.entries { listed.is_right(db) and listed.suits(result.bulletin) }
 
-  followed = Set.of(access.followed_by(db, user))
   Followed {
     bulletin: alert.in_force(db),
-    entries: board.entries(db).filter(entry => followed.has(entry.id)),
+    entries: board.entries(db, access.followed_questions(db, user)),
     wants_mail: access.wants_mail(db, user.id),
   }
 }
