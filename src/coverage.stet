@@ -62,6 +62,11 @@ fn of_every_question(db: State, staff: Staff) -> List<Coverage> {
 }
 
 fn of_question(db: State, staff: Staff, id: Str, question: Question) -> Coverage {
+  spec written = access.sheet(db, staff, id).answers
+  claim every level: Level {
+    result.missing.has(level) == every _, answer in written { not answer.holds_for(level) }
+  }
+
   // Staff aren't told that a level is covered if the public would then find no answer.
   claim every level: Level {
     if db.level() == level {
