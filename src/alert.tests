@@ -50,6 +50,7 @@ test "nobody below a duty officer can record the level" with scenarios, test_tab
     expect sam.send(recording) fails e and e.kind is :forbidden
     expect joined("ann").send(recording) fails e and e.kind is :forbidden
     expect anonymous().send(recording) fails e and e.kind is :signed_out
+    expect not sam.open_tab("/desk").is_visible("Record the level")
     expect sam.open_tab("/desk/level").is_visible("Only a duty officer can record the alert level.")
     expect recorded_levels().is_empty()
   })
@@ -92,5 +93,22 @@ test "a level is recorded once if the reply is lost, and outlasts a restart"
     kill()
     start([])
     expect recorded_levels() == [:warning, :normal]
+  })
+}
+
+test "the history has the newest record first, which is the one in force"
+    with scenarios, test_tabs {
+  play(() => {
+    admin = signed_in("admin")
+    for level in [Level.normal, Level.warning, Level.advisory] {
+      set_level(admin, level)
+      wait(24h)
+    }
+
+    tab = open_tab("/levels", browser: "visitor")
+    expect tab.texts(css(".history .level-badge")) == ["Advisory", "Warning", "Normal"]
+    expect tab.texts(css(".history small")).map(it => Text(it.cut(',').0))
+      == ["Mar 3", "Mar 2", "Mar 1"]
+    expect tab.texts(css(".scale [aria-current] small")) == ["Level 2 · in force now"]
   })
 }

@@ -126,6 +126,7 @@ test "a scientist writes, edits and deletes answers" with scenarios, test_tabs {
     tab.click("Delete the answer for Normal")
     tab.click("Delete it")
     expect tab.texts(css(".saved-answer .level-badge")) == ["Watch", "Warning"]
+    expect tab.texts(css(".strip strong")) == ["Normal (now)", "Advisory", "Watch", "Warning"]
     expect tab.texts(css(".strip small")) == ["No answer", "No answer", "Answered", "Answered"]
   })
 }

@@ -132,6 +132,8 @@ test "the second page starts where the first one ends" with scenarios, test_tabs
     expect tab.texts(css(".entry h2")) == ["Road 21?", "Road 22?"]
     tab.visit("/?page=99")
     expect tab.texts(css(".entry h2")) == ["Road 21?", "Road 22?"]
+    tab.type("Search", "road")
+    expect tab.texts(css(".entry h2")).first() == "Road 1?"
   })
 }
 

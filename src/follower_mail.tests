@@ -5,6 +5,7 @@ import ./account { joined, signed_in }
 import ./alert { set_level }
 import ./answers { saved_answers, write_answer }
 import ./main { play }
+import ./people { invited }
 import ./questions { asked }
 
 fn mails_to(name: Str, since: Checkpoint) -> Int {
@@ -65,5 +66,16 @@ test "a follower turns the mail off, and on again" with scenarios, test_tabs {
     tab.click("Email me about changes")
     set_level(admin, :warning)
     expect mails_to("ann", since) == 1
+  })
+}
+
+test "a disabled account gets no mail" with scenarios {
+  play(() => {
+    (admin, (ann, ann_id)) = (signed_in("admin"), invited("ann"))
+    _ = asked(ann, "Water?")
+    admin.send(Server.people.set_disabled(ann_id, true))
+    since = checkpoint()
+    set_level(admin, :watch)
+    expect mails_to("ann", since) == 0
   })
 }
