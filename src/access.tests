@@ -8,6 +8,7 @@ import ./answers { as_read, write_answer }
 import ./main { play }
 import ./people { invited }
 import ./questions { Wording, asked }
+import ./following
 
 // This fails if a user can see or change what's another's, or use what's only for staff. It finds
 // each export by itself, and the list has what's meant to be shared.
@@ -83,6 +84,7 @@ const only_for_officers = "/_calls/alert/* except /_calls/alert/history /_calls/
 // prints a line to add here, and a release waits for that.
 fn set_up_users(name: Str) -> Customer {
   (user, signed_out, admin) = (joined(name), joined("old-{name}"), signed_in("admin"))
+  user.send(Server.following.set(asked(user, "Is the road to {name} open?"), false))
   expect signed_out.post("/_calls/sign_out", "").status() == 204
   ((scientist, _), (leaver, leaver_id)) =
     (invited("scientist-{name}", :scientist), invited("left-{name}", :scientist))
