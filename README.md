@@ -16,7 +16,7 @@ Admins can demote or disable each other, including the first.
 `stet prove` shows these, taking the word of Stet's store for what it saves.
 
 - **A question has at most one answer for each level.** That's part of the saved type, and a panic stops any change that would break it. Putting an answer on a question's sheet is proved to succeed just when its levels are free, and to leave the other answers alone.
-- **The public's three queries for answers give only those ticked for the latest level,** with that same level for the banner, and give a question no answer only if it has none for that level. Fetching the right question's sheet, and choosing which questions to list, are only tested. The compiler checks that only three functions in src/access.stet open a saved sheet.
+- **The public's three queries for answers give only those ticked for the latest level,** never send one with another level's banner, and give a question no answer only if it has none for that level. Fetching the right question's sheet, and choosing which questions to list, are only tested. The compiler checks that only three functions in src/access.stet open a saved sheet.
 - **A level counts as missing just when no answer on the sheet holds for it.** Of the questions that it's given, the staff's list has exactly those that miss a level one step away, with the most followed first. Gathering the questions and counting their followers are only tested.
 - **No mutation breaks these rules:** only staff write answers or change a question; only a duty officer or an admin records the level, in their own name; its history only grows; and nobody asks, follows or turns off mail for someone else, except that a merge moves followers.
 
