@@ -84,10 +84,14 @@ const only_for_officers = "/_calls/alert/* except /_calls/alert/history /_calls/
 // prints a line to add here, and a release waits for that.
 fn set_up_users(name: Str) -> Customer {
   (user, signed_out, admin) = (joined(name), joined("old-{name}"), signed_in("admin"))
-  user.send(Server.following.set(asked(user, "Is the road to {name} open?"), false))
   expect signed_out.post("/_calls/sign_out", "").status() == 204
   ((scientist, _), (leaver, leaver_id)) =
     (invited("scientist-{name}", :scientist), invited("left-{name}", :scientist))
+
+  question_id = asked(user, "Is the road to {name} open?")
+  user.send(Server.following.set(question_id, false))
+  write_answer(leaver, asked(leaver, "Is the trail to {name} open?"), "Not to {name}.", [:warning])
+
   Customer {
     people: [user],
     staff: [copy admin, copy scientist],  // They may see every user's data.
