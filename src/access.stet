@@ -6,7 +6,7 @@ import server/members { Member }
 import server/private_rows
 import ../share/levels { Level }
 import ./account
-import ./answer_sheet { Sheet }
+import ./answer_sheet { Reading, Sheet }
 import ./roles { Role }
 import ./state { Question, State }
 
@@ -94,9 +94,9 @@ pub fn sheet(db: State, _staff: Staff, question_id: Str) -> Sheet { open_sheet(d
 pub data ShownAnswer { level: Level, text: Text, author: Text, saved_at: Moment }
 
 fn answer_at(db: State, question_id: Str, level: Level) -> ShownAnswer? {
-  answer = try open_sheet(db, question_id).answer_for(level)
-  author = account.name_of(db, answer.author_id)
-  ShownAnswer { level, text: answer.content.text, author, saved_at: answer.saved_at }
+  Reading { text, signature } = try open_sheet(db, question_id).reading_at(level)
+  author = account.name_of(db, signature.author_id)
+  ShownAnswer { level, text, author, saved_at: signature.saved_at }
 }
 
 pub fn previewed_answer(db: State, _staff: Staff, question_id: Str, level: Level) -> ShownAnswer? {

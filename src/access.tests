@@ -1,10 +1,11 @@
+import calls { Seen }
 import server/access_test { Customer }
 import server/scenarios { anonymous }
 import server/two_worlds
 import ./account { joined, signed_in }
 import ./alert { set_level }
 import ./answer_sheet { Content }
-import ./answers { as_read, write_answer }
+import ./answers { as_read, reticking, rewriting, saved_answers, write_answer }
 import ./main { play }
 import ./people { invited }
 import ./questions { Wording, asked }
@@ -69,6 +70,34 @@ test "the public can't tell that an answer has been prepared for another level" 
       outsiders: [ann, anonymous()],
       () => admin.post_call(preparing),
     )
+  })
+}
+
+type Preparation = tick_another | untick_another | split_public | split_prepared | rewrite | delete
+
+// At Watch, Sam's public answer also holds for Advisory, and he has prepared another for Warning.
+// Tia then changes something that's only meant for other levels.
+test "the public can't tell that another level's answer was edited, split or deleted"
+    with scenarios {
+  set_time_limit(5m)
+  preparation = each(Preparation.all)
+  two_worlds.run(play, worlds => {
+    ((sam, _), (tia, _), ann) =
+      (invited("sam", :scientist), invited("tia", :scientist), joined("ann"))
+    id = asked(ann, "Should we leave?")
+    set_level(signed_in("admin"), :watch)
+    write_answer(sam, id, "Pack a bag.", [:advisory, :watch])
+    write_answer(sam, id, "Evacuate.", [:warning])
+    [public, prepared] = saved_answers(tia, id) else panic("two were written")
+    question = as_read(id)
+    _ = worlds.secretly(owner: tia, outsiders: [ann, anonymous()], () => match preparation {
+      :tick_another => tia.post_call(reticking(question, public, [:normal, :advisory, :watch]))
+      :untick_another => tia.post_call(reticking(question, public, [:watch]))
+      :split_public => tia.post_call(Server.answers.split_off(Seen.of(public), :watch))
+      :split_prepared => tia.post_call(Server.answers.split_off(Seen.of(public), :advisory))
+      :rewrite => tia.post_call(rewriting(question, prepared, "Leave now."))
+      :delete => tia.post_call(Server.answers.delete(Seen.of(prepared)))
+    })
   })
 }
 

@@ -11,7 +11,37 @@ pub type Levels = List<Level>
 // What a scientist fills in.
 pub data Content { text: AnswerText, levels: Levels }
 
-pub data Answer { content: Content, author_id: Text, saved_at: Moment }
+pub data Signature { author_id: Text, saved_at: Moment }
+
+// `author_id` and `saved_at` are from the last change, and only staff see them as such. A level
+// whose words that change left alone is in `earlier`, and goes on showing the name and time that it
+// had. Otherwise the public could see that another level had been ticked.
+pub data Answer {
+  content: Content,
+  author_id: Text,
+  saved_at: Moment,
+  earlier: Map<Level, Signature> = Map(),
+}
+
+// All that one level shows of an answer.
+pub data Reading { text: Text, signature: Signature }
+
+pub fn Answer.reading_at(self, level: Level) -> Reading {
+  latest = Signature { author_id: @author_id, saved_at: @saved_at }
+  Reading { text: @content.text, signature: @earlier.get(level) else latest }
+}
+
+// The answer that takes this one's place.
+pub fn Answer.revised(self, content: Content, by: Signature) -> Answer {
+  var earlier = Map<Level, Signature>()
+  for level in content.levels {
+    if @holds_for(level) and content.text == @content.text {
+      earlier[level] = @reading_at(level).signature
+    }
+  }
+
+  Answer { content, author_id: by.author_id, saved_at: by.saved_at, earlier }
+}
 
 pub fn Answer.holds_for(self, level: Level) -> Bool {
   claim result == any ticked in @content.levels { ticked == level }
@@ -53,6 +83,8 @@ pub fn Sheet.answer_for(self, level: Level) -> Answer? {
 
   none
 }
+
+pub fn Sheet.reading_at(self, level: Level) -> Reading? { @answer_for(level)?.reading_at(level) }
 
 pub fn Sheet.new_number(edit self) -> Int {
   @last_number += 1

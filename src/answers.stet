@@ -5,7 +5,7 @@ import ../share/levels { Level }
 import ./access
 import ./account
 import ./alert { Bulletin }
-import ./answer_sheet { Answer, Content, Sheet }
+import ./answer_sheet { Answer, Content, Sheet, Signature }
 import ./board { Entry }
 import ./follower_mail
 import ./questions { Asked }
@@ -44,7 +44,7 @@ export mutation add(
 ) {
   var sheet = sheet_to_write(db, staff, question)
   number = sheet.new_number()
-  sign(db, tx, edit sheet, number, content)
+  put(db, edit sheet, number, Answer { content, author_id: tx.user_id, saved_at: tx.now })
   save(edit db, edit tx, question.value.id, sheet)
 }
 
@@ -57,10 +57,11 @@ export mutation update(
   change: Edit<Content>,
 ) -> Content {
   var sheet = sheet_to_write(db, staff, question)
-  saved = content_of(sheet, number)
-  content = change.over(saved)
-  if content != saved {
-    sign(db, tx, edit sheet, number, content)
+  saved = numbered(sheet, number)
+  content = change.over(saved.content)
+  if content != saved.content {
+    signature = Signature { author_id: tx.user_id, saved_at: tx.now }
+    put(db, edit sheet, number, saved.revised(content, signature))
     save(edit db, edit tx, question.value.id, sheet)
   }
 
@@ -96,19 +97,20 @@ fn sheet_to_write(db: State, staff: Staff, question: Seen<Asked>) -> Sheet {
 
 fn sheet_to_decide_on(db: State, staff: Staff, seen: Seen<SavedAnswer>) -> Sheet {
   sheet = access.sheet(db, staff, seen.value.question_id)
-  seen.check_unchanged(SavedAnswer { ..seen.value, content: content_of(sheet, seen.value.number) })
+  saved = numbered(sheet, seen.value.number)
+  seen.check_unchanged(SavedAnswer { ..seen.value, content: saved.content })
   sheet
 }
 
-fn content_of(sheet: Sheet, number: Int) -> Content {
-  sheet.answers.get(number)?.content else fail calls.not_found("That answer has been deleted.")
+fn numbered(sheet: Sheet, number: Int) -> Answer {
+  sheet.answers.get(number) else fail calls.not_found("That answer has been deleted.")
 }
 
-// Puts the answer on the sheet in the caller's name, or tells them who got there first.
-fn sign(db: State, tx: Tx, edit sheet: Sheet, number: Int, content: Content) {
-  sheet.put(number, Answer { content, author_id: tx.user_id, saved_at: tx.now }) catch taken {
+// Puts the answer on the sheet, or tells the caller who got there first.
+fn put(db: State, edit sheet: Sheet, number: Int, answer: Answer) {
+  sheet.put(number, answer) catch taken {
     rival = account.name_of(db, taken.rival.author_id)
-    shared = levels.in_words(content.levels.filter(level => taken.rival.holds_for(level)))
+    shared = levels.in_words(answer.content.levels.filter(level => taken.rival.holds_for(level)))
     fail calls.invalid(
       "{rival} has already answered for {shared}. Untick {shared}, or edit that answer."
     )

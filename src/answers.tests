@@ -1,6 +1,6 @@
 import tasks
 import test_tabs { css }
-import server/scenarios { TestClient, anonymous, wait }
+import server/scenarios { TestClient, anonymous, kill, start, wait }
 import ./account { joined, signed_in }
 import ./alert { set_level }
 import ./main { play }
@@ -17,6 +17,57 @@ pub fn write_answer(scientist: TestClient, id: Str, text: Str, ticked: List<Leve
 
 pub fn saved_answers(staff: TestClient, id: Str) -> List<SavedAnswer> {
   staff.send(Server.answers.workbench(id)).answers.map(answer => answer.saved)
+}
+
+// The call that changes an answer's levels, and leaves its text alone.
+pub fn reticking(
+  question: Seen<Asked>,
+  saved: SavedAnswer,
+  ticked: List<Level>,
+) -> calls.ExportCall<Content> {
+  change = Edit.of(saved.content, Content { ..saved.content, levels: ticked })
+  Server.answers.update(question, saved.number, change)
+}
+
+// The call that changes an answer's text, and leaves its levels alone.
+pub fn rewriting(
+  question: Seen<Asked>,
+  saved: SavedAnswer,
+  text: Str,
+) -> calls.ExportCall<Content> {
+  change = Edit.of(saved.content, Content { ..saved.content, text })
+  Server.answers.update(question, saved.number, change)
+}
+
+test "each level bears the name and time of whoever put its words there" with scenarios {
+  play(() => {
+    ((sam, _), (tia, _), admin) =
+      (invited("sam", :scientist), invited("tia", :scientist), signed_in("admin"))
+    id = asked(sam, "Trail?")
+    write_answer(sam, id, "Closed", [:watch])
+    by_sam = shown_at(admin, id, :watch)
+    wait(1h)
+    _ = tia.send(reticking(as_read(id), saved_answers(tia, id)[0], [:watch, :warning]))
+    by_tia = shown_at(admin, id, :warning)
+    expect by_sam.author == "sam" and by_tia.author == "tia"
+    expect by_tia.saved_at - by_sam.saved_at >= 1h
+    expect shown_at(admin, id, :watch) == by_sam
+    expect admin.send(Server.answers.workbench(id)).answers[0].author == "tia"
+
+    _ = admin.send(reticking(as_read(id), saved_answers(admin, id)[0], Level.all))
+    kill()
+    start([])
+    expect shown_at(admin, id, :watch) == by_sam and shown_at(admin, id, :warning) == by_tia
+
+    _ = tia.send(rewriting(as_read(id), saved_answers(tia, id)[0], "Closed all week"))
+    for level in Level.all { expect shown_at(admin, id, level).author == "tia" }
+  })
+}
+
+// Records the level, and returns what a visitor is then shown.
+fn shown_at(officer: TestClient, id: Str, level: Level) -> access.ShownAnswer {
+  set_level(officer, level)
+  anonymous().send(Server.board.one(id)).entry.answer else panic("it has no answer")
 }
 
 test "of three scientists who claim Watch at once, one gets it and the rest are told"

@@ -1,9 +1,9 @@
 import calls { Seen }
-import test_tabs
-import server/scenarios { Checkpoint, checkpoint, kill, last_as_reply, start, wait }
+import test_tabs { css }
+import server/scenarios { Checkpoint, becomes_true, checkpoint, kill, last_as_reply, start, wait }
 import ./account { joined, signed_in }
 import ./alert { set_level }
-import ./answers { saved_answers, write_answer }
+import ./answers { as_read, reticking, rewriting, saved_answers, write_answer }
 import ./main { play }
 import ./people { invited }
 import ./questions { asked }
@@ -30,6 +30,30 @@ test "followers hear of a public answer, but not of a prepared one" with scenari
 
     admin.send(Server.answers.delete(Seen.of(saved_answers(admin, id)[0])))
     expect mails_to("ann", since) == 2
+  })
+}
+
+test "neither mail nor an open page shows that another level has been ticked"
+    with scenarios, test_tabs {
+  play(() => {
+    (admin, (tia, _), ann) = (signed_in("admin"), invited("tia", :scientist), joined("ann"))
+    set_level(admin, :watch)
+    id = asked(ann, "Water?")
+    write_answer(admin, id, "Boil it.", [:watch])
+    tab = ann.open_tab("/questions/{id}")
+    wait(1m)
+
+    // The page gets a heartbeat every 25 seconds or so, and what follows fits between two of them.
+    before_heartbeat = tab.received_text()
+    expect becomes_true(1m, () => tab.received_text() != before_heartbeat)
+    (since, received) = (checkpoint(), tab.received_text())
+    _ = tia.send(reticking(as_read(id), saved_answers(tia, id)[0], [:watch, :warning]))
+    tia.send(Server.answers.split_off(Seen.of(saved_answers(tia, id)[0]), :watch))
+    wait(10s)
+    expect tab.received_text() == received and mails_to("ann", since) == 0
+
+    _ = tia.send(rewriting(as_read(id), saved_answers(tia, id)[0], "Don't drink it."))
+    expect mails_to("ann", since) == 1 and tab.has_text(css(".answer"), "tia")
   })
 }
 
