@@ -1,8 +1,9 @@
-import calls { Seen }
+import calls { Edit, Seen }
 import server/access_test { Customer }
-import server/scenarios { anonymous }
+import server/scenarios { TestClient, anonymous, checkpoint }
 import server/two_worlds
-import ./account { joined, signed_in }
+import ../share/topics { Topic }
+import ./account { joined, mailed_code, signed_in }
 import ./alert { set_level }
 import ./answer_sheet { Content }
 import ./answers { as_read, reticking, rewriting, saved_answers, write_answer }
@@ -10,6 +11,9 @@ import ./main { play }
 import ./people { invited }
 import ./questions { Wording, asked }
 import ./following
+import ./board
+import ./tidying
+import ./reset
 
 // This fails if a user can see or change what's another's, or use what's only for staff. It finds
 // each export by itself, and the list has what's meant to be shared.
@@ -39,6 +43,10 @@ test "only staff can tell what a member's email address is" with scenarios {
       () => admin.post_call(Server.people.invite("Ann", "ann@example.com", :resident)),
       () => admin.post_call(Server.people.invite("Ann", "amy@example.com", :resident)),
     )
+    id = asked(admin, "Is the trail open?")
+    write_answer(admin, id, "No.", [:watch, :warning])
+    probe_while_taken_down([bo, anonymous()], id)
+    probe_answer([bo, anonymous()], saved_answers(admin, id)[0])
   })
 }
 
@@ -53,6 +61,8 @@ test "the public can't tell who asked a question, or who follows it" with scenar
       () => ann.post_call(asking),
       () => bo.post_call(asking),
     )
+    probe_while_taken_down([cy, anonymous()], cy.send(Server.board.list()).entries[0].id)
+    probe_reset([cy, anonymous()])
   })
 }
 
@@ -70,6 +80,8 @@ test "the public can't tell that an answer has been prepared for another level" 
       outsiders: [ann, anonymous()],
       () => admin.post_call(preparing),
     )
+    probe_while_taken_down([ann, anonymous()], id)
+    probe_reset([ann, anonymous()])
   })
 }
 
@@ -98,7 +110,40 @@ test "the public can't tell that another level's answer was edited, split or del
       :rewrite => tia.post_call(rewriting(question, prepared, "Leave now."))
       :delete => tia.post_call(Server.answers.delete(Seen.of(prepared)))
     })
+
+    probe_while_taken_down([ann, anonymous()], id)
+    probe_answer([ann, anonymous()], public)
   })
+}
+
+// two_worlds can't make up the calls below, since they need an answer as it was saved, a question
+// that's taken down or a code from a mail. It does compare their replies.
+fn probe_answer(outsiders: [TestClient], guess: answers.SavedAnswer) {
+  for outsider in outsiders {
+    _ = outsider.post_call(rewriting(as_read(guess.question_id), guess, "Stay."))
+    _ = outsider.post_call(Server.answers.split_off(Seen.of(guess), :watch))
+  }
+}
+
+fn probe_while_taken_down(outsiders: [TestClient], id: Str) {
+  admin = signed_in("admin")
+  admin.send(Server.tidying.take_down(as_read(id)))
+  for outsider in outsiders {
+    _ = outsider.post_call(Server.tidying.put_back(id))
+    _ = outsider.post_call(Server.board.one(id))
+    _ = outsider.post_call(Server.following.set(id, true))
+  }
+
+  admin.send(Server.tidying.put_back(id))
+}
+
+// The code is for a spare account, since using it signs its owner out.
+fn probe_reset(outsiders: [TestClient]) {
+  for i, outsider in outsiders {
+    (_, since) = (joined("spare-{i}"), checkpoint())
+    outsider.send(Server.reset.send_link("spare-{i}@example.com"))
+    outsider.send(Server.reset.set_password(mailed_code("spare-{i}", since), "another-password"))
+  }
 }
 
 // List what a lower role may use after `except`, so that a route that's added later is refused too.
@@ -120,6 +165,11 @@ fn set_up_users(name: Str) -> Customer {
   question_id = asked(user, "Is the road to {name} open?")
   user.send(Server.following.set(question_id, false))
   write_answer(leaver, asked(leaver, "Is the trail to {name} open?"), "Not to {name}.", [:warning])
+  var wording = Wording { text: "Is the road to {name} open?", topic: :other }
+  for topic in Topic.all {
+    change = Edit.of(wording, Wording { ..wording, topic })
+    wording = scientist.send(Server.tidying.reword(question_id, change))
+  }
 
   Customer {
     people: [user],

@@ -4,7 +4,7 @@ import ./account { joined, signed_in }
 import ./alert { set_level }
 import ./answer_sheet { Content }
 import ./answers { as_read, write_answer }
-import ./board { answers_on }
+import ./board { Entry, answers_on }
 import ./following { followers_of }
 import ./main { play }
 import ./questions { asked, listed_texts }
@@ -21,6 +21,28 @@ test "an answer to a question that has since been reworded is refused" with scen
     tab.click("Save wording")
     expect listed_texts() == ["Is the trail closed?"]
     expect admin.send(late) fails e and e.message.starts_with("The question has been reworded.")
+  })
+}
+
+test "a question that's given another topic moves to it, and keeps all else" with scenarios {
+  play(() => {
+    (admin, ann) = (signed_in("admin"), joined("ann"))
+    id = asked(ann, "Trail?")
+    write_answer(admin, id, "Open", [:normal])
+    set_level(admin, :normal)
+    (entry, wording) =
+      (ann.send(Server.board.one(id)).entry, Wording { text: "Trail?", topic: :other })
+    _ = admin.send(Server.tidying.reword(id, Edit.of(wording, Wording {
+      ..wording,
+      topic: :travel,
+    })))
+
+    expect ann.send(Server.board.list(topic: :travel)).entries
+      == [Entry { ..entry, topic: :travel }]
+    expect ann.send(Server.board.list(topic: :other)).total == 0
+
+    late = Edit.of(wording, Wording { ..wording, text: "Path?" })
+    expect admin.send(Server.tidying.reword(id, late)) fails e and e.code == "changed_elsewhere"
   })
 }
 
