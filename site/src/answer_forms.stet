@@ -2,6 +2,7 @@
 import calls
 import drafts
 import editing { Draft }
+import form_state
 import icons { Icon }
 import widgets/toasts
 import ../../share/levels { Level }
@@ -53,15 +54,35 @@ pub view AnswerEditor(bench: Workbench, saved: SavedAnswer, on.close) {
   live question = calls.deciding_on(Asked { id: bench.entry.id, text: bench.entry.text })
   live taken = levels_answered(bench, except_by: saved.number)
   var draft = Draft.of(saved.content)
+  var known = saved.content
+  var is_unread = false
 
-  <form
-    edits={edit @draft}
-    key={saved.number}
-    on.submit={
-      await Server.answers.update(@question.seen, saved.number, form)
-      on.close()
+  // The form stops a save once if a colleague's change came while this person was editing, but
+  // takes it in silently if they hadn't begun. They may still have read the answer as it was, and
+  // their tick or their words would then meet the colleague's unseen.
+  task notice_change {
+    restart on saved.content
+
+    if saved.content != @known and not form_state.is_dirty("answer-{saved.number}") {
+      @is_unread = true
     }
-  >
+
+    @known = saved.content
+  }
+
+  fn save(change: calls.Edit<Content>) {
+    if @is_unread {
+      @is_unread = false
+      fail calls.invalid(
+        "That wasn't saved, because this has changed since you opened it. Please check it and try again."
+      )
+    }
+
+    await Server.answers.update(@question.seen, saved.number, change)
+    await on.close()
+  }
+
+  <form id="answer-{saved.number}" edits={edit @draft} key={saved.number} on.submit={await save(form)}>
     <AnswerFields
       label="Answer"
       has_focus={true}
