@@ -82,7 +82,8 @@ pub fn followers_to_mail(db: State, question_ids: [Text]) -> Set<Text> {
 
 // ## Answers
 
-fn open_sheet(db: State, question_id: Str) -> Sheet {
+// main.stet limits which functions may reach this.
+pub fn open_sheet(db: State, question_id: Str) -> Sheet {
   stored = db.sheets.get(question_id) else return Sheet {}
   stored.read(private_rows.read_as(stored.owner)) else panic("the reader is for the row's owner")
 }

@@ -33,6 +33,16 @@ pub fn Answer.reading_at(self, level: Level) -> Reading {
 
 // The answer that takes this one's place.
 pub fn Answer.revised(self, content: Content, by: Signature) -> Answer {
+  claim result.content == content
+  claim every level in content.levels {
+    result.reading_at(level)
+      == if @holds_for(level) and content.text == @content.text {
+        @reading_at(level)
+      } else {
+        Reading { text: content.text, signature: by }
+      }
+  }
+
   var earlier = Map<Level, Signature>()
   for level in content.levels {
     if @holds_for(level) and content.text == @content.text {
@@ -72,7 +82,7 @@ pub proof fn one_answer_for_each_level(sheet: Sheet, level: Level) {
 
 pub fn Sheet.answer_for(self, level: Level) -> Answer? {
   claim if result is some(found) {
-    found.holds_for(level) and any _, answer in @answers { answer == found }
+    found.holds_for(level) and any _, answer in @answers { identical(answer, found) }
   } else {
     every _, answer in @answers { not answer.holds_for(level) }
   }
@@ -84,10 +94,25 @@ pub fn Sheet.answer_for(self, level: Level) -> Answer? {
   none
 }
 
-pub fn Sheet.reading_at(self, level: Level) -> Reading? { @answer_for(level)?.reading_at(level) }
+pub fn Sheet.reading_at(self, level: Level) -> Reading? {
+  claim (result is none) == every _, answer in @answers { not answer.holds_for(level) }
+  claim every _, answer in @answers {
+    if answer.holds_for(level) { result == answer.reading_at(level) }
+  }
+
+  @answer_for(level)?.reading_at(level)
+}
+
+// What the level would show if the answer with this number were gone.
+pub spec fn Sheet.reading_without(self, number: Int, level: Level) -> Reading? {
+  if @answers.get(number)?.holds_for(level) == true { none } else { @reading_at(level) }
+}
 
 pub fn Sheet.new_number(edit self) -> Int {
+  claim not @answers.has(result)
+
   @last_number += 1
+  if @answers.has(@last_number) { panic("every answer got its number here") }
   @last_number
 }
 
@@ -101,9 +126,25 @@ pub fn Sheet.put(edit self, number: Int, answer: Answer) {
   }
 
   claim succeeds == is_free
-  claim if fails { identical(self, old self) } else { @answers.get(number) == answer }
+  claim if fails {
+    identical(self, old self)
+  } else {
+    identical(@answers.get(number), some(answer))
+  }
+
   claim every other_number, other in old @answers {
-    other_number == number or @answers.get(other_number) == other
+    other_number == number or identical(@answers.get(other_number), some(other))
+  }
+
+  claim if succeeds {
+    every level: Level {
+      @reading_at(level)
+        == if answer.holds_for(level) {
+          some(answer.reading_at(level))
+        } else {
+          (old self).reading_without(number, level)
+        }
+    }
   }
 
   claim never panics
@@ -118,6 +159,8 @@ pub fn Sheet.put(edit self, number: Int, answer: Answer) {
 // Gives one of an answer's levels its own copy, which can then be edited by itself. Returns false
 // unless the answer has that level and another.
 pub fn Sheet.split_off(edit self, number: Int, level: Level) -> Bool {
+  claim every other: Level { @reading_at(other) == (old self).reading_at(other) }
+
   var rest = copy (@answers.get(number) else return false)
   if not rest.holds_for(level) { return false }
   var separate = copy rest
@@ -131,4 +174,10 @@ pub fn Sheet.split_off(edit self, number: Int, level: Level) -> Bool {
 }
 
 // allow(slow-guard): a sheet has no more answers than there are levels.
-pub fn Sheet.remove(edit self, number: Int) { _ = @answers.swap_remove(number) }
+pub fn Sheet.remove(edit self, number: Int) {
+  claim every level: Level {
+    @reading_at(level) == (old self).reading_without(number, level)
+  }
+
+  _ = @answers.swap_remove(number)
+}

@@ -17,11 +17,12 @@ import ./people
 import ./routes
 import ./state { database }
 
-// There's no other way to the saved answers.
+// There's no other way to the saved answers. The rules only look at them, and send nothing.
 claim never uses private_rows.read_as except [
   access.public_answer,
   access.previewed_answer,
   access.sheet,
+  state.State.rules,
 ]
 
 fn main() {

@@ -1,5 +1,8 @@
 // The conditions that `State.rules` puts on every change.
 import server/saved_state { Tx }
+import ../share/levels { Level }
+import ./access
+import ./answer_sheet { Reading, Signature }
 import ./roles { Role }
 import ./state { Follow, State }
 
@@ -55,4 +58,21 @@ pub fn mail_choices_are_own(before: State, after: State, tx: Tx) -> Bool {
 
 pub fn staff_write_answers(before: State, after: State, tx: Tx) -> Bool {
   after.sheets.all_changes(before.sheets, (_, _, _) => is_by_staff(tx))
+}
+
+// A level's name and time change only with its words, and are then those of whoever changed them.
+// So what's done for other levels can't show at this one.
+pub fn signatures_follow_words(before: State, after: State, tx: Tx) -> Bool {
+  after.sheets.all_changes(before.sheets, (id, _, _) => {
+    (old_sheet, new_sheet) = (access.open_sheet(before, id), access.open_sheet(after, id))
+    Level.all.all(
+      level => is_signed_rightly(old_sheet.reading_at(level), new_sheet.reading_at(level), tx)
+    )
+  })
+}
+
+fn is_signed_rightly(before: Reading?, after: Reading?, tx: Tx) -> Bool {
+  shown = after else return true
+  if before?.text == shown.text { return before == shown }
+  shown.signature == Signature { author_id: tx.user_id, saved_at: tx.now }
 }

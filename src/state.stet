@@ -142,5 +142,10 @@ pub State is saved_state.Stored {
     by_staff = rules.staff_write_answers(before, after, tx)
     kept_authors = tx.keeps_rule("only staff write answers", by_staff)
     proved require kept_authors
+
+    signed_rightly = rules.signatures_follow_words(before, after, tx)
+    kept_signatures =
+      tx.keeps_rule("a level's name and time change only with its words", signed_rightly)
+    proved require kept_signatures
   }
 }

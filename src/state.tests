@@ -1,13 +1,32 @@
 // These tests break each rule in `State.rules` on purpose. The mutations never do, so nothing else
 // would notice if a rule were weakened or removed.
+import ./answer_sheet { Answer, Content, Signature }
 
 // Dee has recorded Normal, and Ann has asked about the water and the trail. She follows the trail.
+// Sam has answered about the water for Watch.
 fn sample_state() -> State {
   var sample = State {}
   sample.level_records.insert(1, record_by("dee", :normal))
   for id in ["water", "trail"] { sample.questions.insert(id, question_by("ann")) }
   sample.follows.insert(("trail", "ann"), Follow {})
+  sample.put_sheet("water", sheet_of(answer_by("sam", "Boil it.", [:watch])))
   sample
+}
+
+fn answer_by(
+  author_id: Str,
+  text: Str,
+  levels: List<Level>,
+  saved_at: Moment = Moment.epoch(),
+) -> Answer {
+  Answer { content: Content { text, levels }, author_id, saved_at }
+}
+
+fn sheet_of(answer: Answer) -> Sheet {
+  var sheet = Sheet {}
+  number = sheet.new_number()
+  sheet.put(number, answer) catch _ { panic("the sheet is empty") }
+  sheet
 }
 
 fn question_by(asker_id: Str) -> Question {
@@ -60,6 +79,23 @@ test "each person chooses what they follow" {
 test "only staff write answers" {
   expect is_allowed("sam", :scientist, db => db.put_sheet("water", Sheet {}))
   expect not is_allowed("ann", :resident, db => db.put_sheet("water", Sheet {}))
+}
+
+fn may_tia_save(answer: Answer) -> Bool {
+  is_allowed("tia", :scientist, db => db.put_sheet("water", sheet_of(answer)))
+}
+
+test "a level's name and time change only with its words, and to those of whoever changed them" {
+  (both, later) = (Content { text: "Boil it.", levels: [:watch, :warning] }, Moment.epoch() + 1h)
+  by_tia = Signature { author_id: "tia", saved_at: Moment.epoch() }
+  expect may_tia_save(answer_by("sam", "Boil it.", [:watch]).revised(both, by_tia))
+  expect may_tia_save(answer_by("tia", "Don't drink it.", [:watch]))
+
+  expect not may_tia_save(answer_by("tia", "Boil it.", [:watch, :warning]))
+  expect not may_tia_save(answer_by("sam", "Boil it.", [:watch], saved_at: later))
+  expect not may_tia_save(answer_by("sam", "Boil it.", [:watch, :warning]))
+  expect not may_tia_save(answer_by("sam", "Don't drink it.", [:watch]))
+  expect not may_tia_save(answer_by("tia", "Don't drink it.", [:watch], saved_at: later))
 }
 
 test "only staff change a question once it's asked" {

@@ -82,7 +82,12 @@ pub view AnswerEditor(bench: Workbench, saved: SavedAnswer, on.close) {
     await on.close()
   }
 
-  <form id="answer-{saved.number}" edits={edit @draft} key={saved.number} on.submit={await save(form)}>
+  <form
+    id="answer-{saved.number}"
+    edits={edit @draft}
+    key={saved.number}
+    on.submit={await save(form)}
+  >
     <AnswerFields
       label="Answer"
       has_focus={true}
