@@ -1,0 +1,108 @@
+// Proves that the public's queries give away nothing about the answers for other levels. Nothing
+// calls this code. Add a function here for each new query that the public may use on questions.
+import server/backend { User }
+import ../share/topics { Topic }
+import ./access
+import ./answer_sheet { Sheet }
+import ./board { Order }
+import ./following
+import ./questions
+import ./state { Question, State }
+
+// Whether a question's sheet and `other` say the same at the level in force. They may differ in
+// every other way, and in every way at all if no level has been recorded.
+spec fn agrees_now(db: State, id: Str, other: Sheet) -> Bool {
+  record = db.level_records.row(db.level_records.size()) else return true
+  access.open_sheet(db, id).reading_at(record.level) == other.reading_at(record.level)
+}
+
+fn change_secret(edit db: State, id: Text, other: Sheet) {
+  proved require agrees_now(db, id, other)
+  claim identical(db, State { ..old db, sheets: db.sheets })
+  claim every asked_id: Text {
+    access.public_answer(db, asked_id) == access.public_answer(old db, asked_id)
+  }
+
+  db.put_sheet(id, other)
+}
+
+// A refusal could give a secret away too, so it's compared like a reply.
+type Outcome<T, E> = replied(T) | refused(E)
+
+fn outcome<T, E>(query: fn() -> T fails E) -> Outcome<T, E> {
+  :replied(query() catch refusal { return :refused(refusal) })
+}
+
+proof fn entries_agree(first: State, second: State, listed: [(Text, Question)]) {
+  require identical(first.follows, second.follows)
+  require every id: Text {
+    access.public_answer(first, id) == access.public_answer(second, id)
+  }
+
+  claim identical(board.entries(first, listed), board.entries(second, listed))
+}
+
+// This covers the count, the order and any search, as well as the answers.
+pub fn board_keeps_secret(
+  edit db: State,
+  id: Text,
+  other: Sheet,
+  words: Text,
+  topic: Topic?,
+  order: Order,
+  page: Int,
+) -> ProofOnly<Bool> fails nothing {
+  proved require agrees_now(db, id, other)
+  claim result
+
+  before =
+    outcome(() => board.list(db, words: words, topic: topic, order: order, wanted_page: page))
+  spec was = db
+  change_secret(edit db, id, other)
+  proof entries_agree(was, db, access.listed_questions(db))
+  after = outcome(() => board.list(db, words: words, topic: topic, order: order, wanted_page: page))
+  proof_only(identical(before, after))
+}
+
+pub fn question_keeps_secret(
+  edit db: State,
+  id: Text,
+  other: Sheet,
+  asked_id: Text,
+) -> ProofOnly<Bool> fails nothing {
+  proved require agrees_now(db, id, other)
+  claim result
+
+  before = outcome(() => board.one(db, asked_id))
+  change_secret(edit db, id, other)
+  after = outcome(() => board.one(db, asked_id))
+  proof_only(identical(before, after))
+}
+
+pub fn following_keeps_secret(edit db: State, id: Text, other: Sheet, user: User) -> ProofOnly<Bool>
+    fails nothing {
+  proved require agrees_now(db, id, other)
+  claim result
+
+  before = outcome(() => following.list(user, db))
+  spec was = db
+  change_secret(edit db, id, other)
+  proof entries_agree(was, db, access.followed_questions(db, user))
+  after = outcome(() => following.list(user, db))
+  proof_only(identical(before, after))
+}
+
+pub fn suggestions_keep_secret(
+  edit db: State,
+  id: Text,
+  other: Sheet,
+  user: User,
+  typed: Text,
+) -> ProofOnly<Bool> fails nothing {
+  claim result
+
+  before = outcome(() => questions.similar(user, db, typed))
+  db.put_sheet(id, other)
+  after = outcome(() => questions.similar(user, db, typed))
+  proof_only(identical(before, after))
+}
