@@ -96,6 +96,7 @@ fn sheet_to_write(db: State, staff: Staff, question: Seen<Asked>) -> Sheet {
 }
 
 fn sheet_to_decide_on(db: State, staff: Staff, seen: Seen<SavedAnswer>) -> Sheet {
+  _ = access.listed_question(db, seen.value.question_id)
   sheet = access.sheet(db, staff, seen.value.question_id)
   saved = numbered(sheet, seen.value.number)
   seen.check_unchanged(SavedAnswer { ..seen.value, content: saved.content })

@@ -1,94 +1,372 @@
-// Compares the real server with a plain grid of texts, after each of a run of generated steps.
+// Compares the real server with a plain model of the whole board, after each of a run of steps.
+// The model is written from SPEC.md and NOTES.md, and calls none of the server's code.
 import calls { Edit, Seen }
-import server/scenarios { TestClient, anonymous }
+import random
+import server/scenarios { TestClient, anonymous, checkpoint, kill, start, wait }
 import ../share/levels { Level }
-import ./account { signed_in }
+import ./account { joined, signed_in }
 import ./alert { set_level }
 import ./answer_sheet { Content }
-import ./answers { as_read, saved_answers, write_answer }
-import ./board
-import ./coverage
+import ./answers { SavedAnswer, saved_answers }
+import ./board { Entry }
+import ./coverage { Coverage }
+import ./following
 import ./main { play }
-import ./questions { asked }
+import ./people { invited }
+import ./questions { Asked, asked }
+import ./tidying
+
+// Ann is a resident, and the others are scientists.
+type Person = sam | tia | ann
+type Subject = trail | water | ash
+
+// Picks a question by its place in the order of asking, going round if there are fewer.
+type Pick = Int where 0 <= it <= 5
 
 // An answer is picked by one of its levels. Two ticks may be of the same level.
 type Step =
   | record(level: Level)
+  | ask(by: Person, subject: Subject)
+  | restart
+  | on_question(by: Person, pick: Pick, action: Action)
+
+type Action =
+  | follow(is_following: Bool)
   | add(tick: Level, other_tick: Level)
   | rewrite(picked: Level, tick: Level)
+  | retick(picked: Level, tick: Level, other_tick: Level)
   | split_off(picked: Level)
   | delete(picked: Level)
+  | take_down
+  | put_back
+  | merge(into: Pick)
+
+// ## The model
 
 // Cells with the same `group` belong to one answer.
-data Cell { text: Text, group: Int }
-data Model { level: Level? = none, cells: Map<Level, Cell> = Map() }
+data Cell { text: Text, author: Person, group: Int }
 
-fn Model.apply(edit self, step: Step, turn: Int) {
-  written = Cell { text: "Answer {turn}", group: turn }
-  match step {
-    :record(level) => @level = level
-    :add(tick, other_tick) => {
-      if @cells.has(tick) or @cells.has(other_tick) { return }
-      for level in [tick, other_tick] { @cells[level] = written }
-    }
-    :rewrite(picked, tick) => {
-      group = @cells.get(picked)?.group else return
-      if @cells.get(tick) is some(cell) and cell.group != group { return }
-      @cells.retain((_, cell) => cell.group != group)
-      @cells[tick] = written
-    }
-    :split_off(picked) => if edit @cells.get(picked) is some(cell) { cell.group = turn }
-    :delete(picked) => {
-      group = @cells.get(picked)?.group else return
-      @cells.retain((_, cell) => cell.group != group)
+data Card {
+  subject: Subject,
+  asker: Person,
+  followers: Set<Person> = Set(),
+  cells: Map<Level, Cell> = Map(),
+  is_down: Bool = false,
+  merged_into: Int? = none,
+}
+
+fn Card.is_listed(self) -> Bool { not @is_down and @merged_into is none }
+
+// A question is known by its place in `cards`. `mails` has a person for each mail that they're due.
+data Model { level: Level? = none, cards: List<Card> = [], mails: List<Person> = [] }
+
+fn Model.kept(self, place: Int) -> Int {
+  if @cards[place].merged_into is some(next) { @kept(next) } else { place }
+}
+
+fn Model.shown(self, place: Int) -> Cell? { @cards[place].cells.get(try @level) }
+
+// The most followed come first, and the oldest among equals.
+fn Model.listed(self) -> List<Int> {
+  var places = List<Int>()
+  for count in reverse 0..=Person.all.size {
+    for place, card in @cards {
+      if card.is_listed() and card.followers.size == count { places.push(place) }
     }
   }
+
+  places
 }
 
-fn send_step(admin: TestClient, id: Str, step: Step, turn: Int) {
+// Returns whether the step is accepted.
+fn Model.apply(edit self, step: Step, turn: Int) -> Bool {
   match step {
-    :record(level) => set_level(admin, level)
-    :add(tick, other_tick) => write_answer(admin, id, "Answer {turn}", [tick, other_tick])
-    :rewrite(picked, tick) => {
-      saved = pick(admin, id, picked) else return
-      change = Edit.of(saved.content, Content { text: "Answer {turn}", levels: [tick] })
-      _ = admin.send(Server.answers.update(as_read(id), saved.number, change))
-    }
-    :split_off(picked) => {
-      saved = pick(admin, id, picked) else return
-      admin.send(Server.answers.split_off(Seen.of(saved), picked))
-    }
-    :delete(picked) => {
-      saved = pick(admin, id, picked) else return
-      admin.send(Server.answers.delete(Seen.of(saved)))
-    }
-  }
-}
-
-fn pick(admin: TestClient, id: Str, level: Level) -> answers.SavedAnswer? {
-  saved_answers(admin, id).first_where(it => it.content.levels.has(level))
-}
-
-test "the public answer and the staff's list match a plain model" (steps: List<Step>)
-    with scenarios {
-  set_time_limit(5m)
-  play(() => {
-    admin = signed_in("admin")
-    id = asked(admin, "Trail?")
-    var model = Model {}
-    for turn, step in steps {
-      model.apply(step, turn)
-      send_step(admin, id, step, turn) catch refusal { expect refusal.kind is :invalid }
-
-      shown = anonymous().send(Server.board.one(id)).entry.answer
-      level = model.level else {
-        expect shown is none
-        continue
+    :record(level) => {
+      for person in Person.all {
+        is_following = @cards.any(card => card.is_listed() and card.followers.has(person))
+        if is_following and @level != level { @mails.push(person) }
       }
 
-      expect shown?.text == model.cells.get(level)?.text
-      has_gap = Level.all.any(it => (Int(it) - Int(level)).abs() == 1 and not model.cells.has(it))
-      expect has_gap == (admin.send(Server.coverage.readiness()).unanswered_after_a_step.size == 1)
+      @level = level
+      true
+    }
+    :ask(by, subject) => @ask(by, subject)
+    :restart => true
+    :on_question(by, pick, action) => {
+      place = pick % @cards.size
+      text_before = copy @shown(place)?.text
+      is_accepted = @act(by, place, action, turn)
+      if @shown(place)?.text != text_before {
+        for person in copy @cards[place].followers { @mails.push(person) }
+      }
+
+      is_accepted
+    }
+  }
+}
+
+fn Model.ask(edit self, by: Person, subject: Subject) -> Bool {
+  for place in 0..@cards.size {
+    if @cards[place].subject == subject and @cards[@kept(place)].is_listed() {
+      return @act(by, place, :follow(true), 0)
+    }
+  }
+
+  if by is :ann and @cards.count(card => card.asker == by) == 10 { return false }
+  @cards.push(Card { subject, asker: by, followers: Set.of([by]) })
+  true
+}
+
+fn Model.act(edit self, by: Person, place: Int, action: Action, turn: Int) -> Bool {
+  if action is :follow(is_following) {
+    kept = @kept(place)
+    edit card = @cards[kept]
+    if is_following and card.is_down { return false }
+    if is_following { card.followers.add(by) } else { _ = card.followers.swap_remove(by) }
+    return true
+  }
+
+  if by is :ann { return false }
+  if action is :put_back { return replace(edit @cards[place].is_down, false) }
+  if not @cards[place].is_listed() { return false }
+  if action is :merge(into) { return @merge(place, into % @cards.size) }
+  @cards[place].change(action, Cell { text: "Answer {turn}", author: by, group: turn })
+}
+
+fn Model.merge(edit self, place: Int, kept: Int) -> Bool {
+  if kept == place or not @cards[kept].is_listed() or @cards[place].cells.size > 0 { return false }
+  for person in replace(edit @cards[place].followers, Set()) { @cards[kept].followers.add(person) }
+  @cards[place].merged_into = kept
+  true
+}
+
+fn Card.change(edit self, action: Action, written: Cell) -> Bool {
+  match action {
+    :add(tick, other_tick) => @write([tick, other_tick], written)
+    :rewrite(picked, tick) => {
+      group = @cells.get(picked)?.group else return false
+      @write([tick], Cell { ..written, group })
+    }
+    :retick(picked, tick, other_tick) => {
+      cell = copy (@cells.get(picked) else return false)
+      @write([tick, other_tick], Cell { ..cell, author: written.author })
+    }
+    :split_off(picked) => {
+      cell = copy (@cells.get(picked) else return false)
+      if @cells.count((_, other) => other.group == cell.group) == 1 { return false }
+      @cells[picked] = Cell { ..cell, group: written.group }
+      true
+    }
+    :delete(picked) => {
+      group = @cells.get(picked)?.group else return false
+      @cells.retain((_, cell) => cell.group != group)
+      true
+    }
+    :take_down => not replace(edit @is_down, true)
+    else => panic("the model has dealt with the other actions")
+  }
+}
+
+// Gives the cell's group just these levels. One that has those words already keeps its author.
+fn Card.write(edit self, ticks: [Level], written: Cell) -> Bool {
+  if @cells.any((level, cell) => ticks.has(level) and cell.group != written.group) { return false }
+  @cells.retain((level, cell) => cell.group != written.group or ticks.has(level))
+  for level in ticks {
+    if @cells.get(level)?.text != written.text { @cells[level] = written }
+  }
+
+  true
+}
+
+// ## The server
+
+// `answers` are a question's as staff last saw them. A screen keeps those after a take-down.
+data Screen { question: Asked, answers: List<SavedAnswer> = [] }
+data Town { officer: TestClient, people: List<TestClient>, screens: List<Screen> = [] }
+
+fn Town.client(self, person: Person) -> TestClient { @people[Int(person)] }
+
+// Returns false if the step is refused, or if there's no answer to pick.
+fn Town.send(edit self, step: Step, turn: Int) -> Bool {
+  match step {
+    :record(level) => set_level(@officer, level)
+    :ask(by, subject) => {
+      id = asked(@client(by), "{subject.name}?") catch refusal { return is_fair(refusal) }
+      if not @screens.any(screen => screen.question.id == id) {
+        @screens.push(Screen { question: Asked { id, text: "{subject.name}?" } })
+      }
+    }
+    :restart => {
+      kill()
+      start([])
+    }
+    :on_question(by, pick, action) => {
+      return @act(@client(by), @screens[pick % @screens.size], action, turn) catch refusal {
+        is_fair(refusal)
+      }
+    }
+  }
+
+  true
+}
+
+// A broken rule or a panic also refuses a call, but isn't a fair way to.
+fn is_fair(refusal: calls.CallError) -> Bool {
+  expect refusal.kind is :invalid | :forbidden | :not_found
+  false
+}
+
+fn Town.act(self, client: TestClient, screen: Screen, action: Action, turn: Int) -> Bool {
+  (id, question) = (screen.question.id, Seen.of(screen.question))
+  match action {
+    :follow(is_following) => client.send(Server.following.set(id, is_following))
+    :add(tick, other_tick) => {
+      content = Content { text: "Answer {turn}", levels: [tick, other_tick] }
+      client.send(Server.answers.add(question, content))
+    }
+    :rewrite(picked, tick) => {
+      saved = screen.answer_for(picked) else return false
+      change = Edit.of(saved.content, Content { text: "Answer {turn}", levels: [tick] })
+      _ = client.send(Server.answers.update(question, saved.number, change))
+    }
+    :retick(picked, tick, other_tick) => {
+      saved = screen.answer_for(picked) else return false
+      _ = client.send(answers.reticking(question, saved, [tick, other_tick]))
+    }
+    :split_off(picked) => {
+      saved = screen.answer_for(picked) else return false
+      client.send(Server.answers.split_off(Seen.of(saved), picked))
+    }
+    :delete(picked) => {
+      saved = screen.answer_for(picked) else return false
+      client.send(Server.answers.delete(Seen.of(saved)))
+    }
+    :take_down => client.send(Server.tidying.take_down(question))
+    :put_back => client.send(Server.tidying.put_back(id))
+    :merge(into) => {
+      client.send(Server.tidying.merge(question, @screens[into % @screens.size].question.id))
+    }
+  }
+
+  true
+}
+
+fn Screen.answer_for(self, level: Level) -> SavedAnswer? {
+  @answers.first_where(it => it.content.levels.has(level))
+}
+
+// ## Comparing them
+
+fn Town.expect_entries(self, found: [Entry], model: Model, places: [Int]) {
+  expect found.map(it => it.id) == places.map(place => @screens[place].question.id)
+  for i, entry in found {
+    cell = model.shown(places[i])
+    expect entry.followers == model.cards[places[i]].followers.size
+    expect entry.answer?.text == cell?.text and entry.answer?.author == cell?.author.name
+  }
+}
+
+fn Town.expect_gaps(self, found: [Coverage], model: Model, wanted: [Level]) {
+  places = model.listed().filter(place => wanted.any(it => not model.cards[place].cells.has(it)))
+  expect found.map(it => it.id) == places.map(place => @screens[place].question.id)
+  for i, question in found {
+    card = model.cards[places[i]]
+    expect question.followers == card.followers.size
+    expect question.missing == Level.all.filter(level => not card.cells.has(level))
+  }
+}
+
+table neighbors(level: Level?) -> List<Level> {
+  none            => []
+  some(:normal)   => [:advisory]
+  some(:advisory) => [:normal, :watch]
+  some(:watch)    => [:advisory, :warning]
+  some(:warning)  => [:watch]
+}
+
+fn Town.expect_like(edit self, model: Model) {
+  @expect_entries(anonymous().send(Server.board.list()).entries, model, model.listed())
+  for person in Person.all {
+    followed = model.listed().filter(place => model.cards[place].followers.has(person))
+    @expect_entries(@client(person).send(Server.following.list()).entries, model, followed)
+  }
+
+  readiness = @officer.send(Server.coverage.readiness())
+  expect readiness.level == model.level
+  @expect_gaps(readiness.unanswered_after_a_step, model, neighbors(model.level))
+  @expect_gaps(readiness.unanswered_now, model, Level.all.filter(it => it == model.level))
+
+  for place, card in model.cards {
+    (id, kept) = (copy @screens[place].question.id, model.kept(place))
+    if model.cards[kept].is_down {
+      expect anonymous().send(Server.board.one(id)) fails e and e.kind is :not_found
+    } else {
+      @expect_entries([anonymous().send(Server.board.one(id)).entry], model, [kept])
+    }
+
+    if card.is_listed() { @screens[place].answers = saved_answers(@officer, id) }
+    for level in Level.all {
+      expect @screens[place].answer_for(level)?.content.text == card.cells.get(level)?.text
+    }
+  }
+}
+
+// Each person first asks one question, so that there's always one to pick.
+fn expect_agreement(steps: [Step]) {
+  play(() => {
+    people = [invited("sam", :scientist).0, invited("tia", :scientist).0, joined("ann")]
+    var town = Town { officer: signed_in("admin"), people }, model = Model {}
+    opening = Person.all.map(person => Step.ask(person, Subject.all[Int(person)]))
+    since = checkpoint()
+    for turn, step in opening + steps {
+      expect town.send(step, turn) == model.apply(step, turn)
+      wait(2s)  // Mail goes out in this time.
+      town.expect_like(model)
+      for person in Person.all {
+        sent = since.outgoing_calls("MAIL {person.name}@example.com")
+        expect sent.size == model.mails.count(it => it == person)
+      }
     }
   })
+}
+
+test "the board, the staff's list and the mail match a plain model" (steps: List<Step>)
+    with scenarios {
+  set_time_limit(5m)
+  expect_agreement(steps)
+}
+
+// Generated lists are short, and most of their steps are refused. This run is long, and mostly
+// takes steps that the model accepts, so it gets to merges of merges and to full sheets.
+test "a long and busy day matches the model too" (seed: u32) with scenarios {
+  set_time_limit(5m)
+  var rng = random.new(seed), steps = List<Step>(), model = Model {}
+  for person in Person.all { _ = model.ask(person, Subject.all[Int(person)]) }
+  while steps.size < 60 {
+    step = draw_step(edit rng)
+    if model.apply(step, steps.size) or rng.below(8) == 0 { steps.push(step) }
+  }
+
+  expect_agreement(steps)
+}
+
+fn draw_step(edit rng: random.Rng) -> Step {
+  (by, pick) = (Person.all[rng.below(3)], Pick(rng.below(6)))
+  (level, tick, other_tick) =
+    (Level.all[rng.below(4)], Level.all[rng.below(4)], Level.all[rng.below(4)])
+  action: Action = match rng.below(24) {
+    0..=1 => return :record(level)
+    2..=3 => return :ask(by, Subject.all[rng.below(3)])
+    4..=5 => :follow(rng.below(2) == 0)
+    6..=8 => :add(tick, other_tick)
+    9..=10 => :rewrite(level, tick)
+    11..=14 => :retick(level, level, tick)
+    15..=16 => :split_off(level)
+    17..=18 => :delete(level)
+    19 => :take_down
+    20..=21 => :put_back
+    else => :merge(Pick(rng.below(6)))
+  }
+
+  :on_question(by, pick, action)
 }

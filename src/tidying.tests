@@ -3,7 +3,7 @@ import server/scenarios { anonymous }
 import ./account { joined, signed_in }
 import ./alert { set_level }
 import ./answer_sheet { Content }
-import ./answers { as_read, write_answer }
+import ./answers { as_read, saved_answers, write_answer }
 import ./board { Entry, answers_on }
 import ./following { followers_of }
 import ./main { play }
@@ -67,6 +67,26 @@ test "a question that's taken down leaves every list, and comes back whole"
 
     tab.click("Put back: Trail?")
     expect answers_on(ann.open_tab("/following")) == ["Open"]
+  })
+}
+
+test "a screen that was open can't delete or split the answers of a question that's taken down"
+    with scenarios {
+  play(() => {
+    admin = signed_in("admin")
+    id = asked(admin, "Trail?")
+    write_answer(admin, id, "Open", [:normal, :advisory])
+    saved = saved_answers(admin, id)[0]
+    admin.send(Server.tidying.take_down(as_read(id)))
+    for call in [
+      Server.answers.delete(Seen.of(saved)),
+      Server.answers.split_off(Seen.of(saved), :normal),
+    ] {
+      expect admin.send(call) fails e and e.message == "That question isn't on the board."
+    }
+
+    admin.send(Server.tidying.put_back(id))
+    expect saved_answers(admin, id) == [saved]
   })
 }
 
