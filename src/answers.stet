@@ -5,7 +5,7 @@ import ../share/levels { Level }
 import ./access
 import ./account
 import ./alert { Bulletin }
-import ./answer_sheet { Answer, Content, Sheet, Signature }
+import ./answer_sheet { Answer, Content, Reading, Sheet, Signature }
 import ./board { Entry }
 import ./follower_mail
 import ./questions { Asked }
@@ -35,6 +35,28 @@ export query workbench(staff: Staff, db: State, id: Text) -> Workbench {
   }
 }
 
+// What the public would read at this level.
+spec fn reading(db: State, question_id: Str, level: Level) -> Reading? {
+  access.open_sheet(db, question_id).reading_at(level)
+}
+
+spec fn signed_now(text: Text, tx: Tx) -> Reading {
+  Reading { text, signature: Signature { author_id: tx.user_id, saved_at: tx.now } }
+}
+
+spec fn saved_content(db: State, question_id: Str, number: Int) -> Content? {
+  access.open_sheet(db, question_id).answers.get(number)?.content
+}
+
+spec fn is_listed(db: State, question_id: Str) -> Bool {
+  db.questions.row(question_id)?.status == :listed
+}
+
+// `over` fails unless the edit began from `seen`.
+spec fn is_edit_of(change: Edit<Content>, seen: Content, made: Content) -> Bool {
+  made == (change.over(seen) catch _ { return false })
+}
+
 export mutation add(
   staff: Staff,
   edit db: State,
@@ -42,6 +64,21 @@ export mutation add(
   question: Seen<Asked>,
   content: Content,
 ) {
+  spec id = question.value.id
+  claim db.sheets.differs_only_at(old db.sheets, id)
+
+  // The words reach just the levels that were ticked, and replace nobody's.
+  claim if succeeds {
+    is_listed(old db, id) and every level: Level {
+      if content.levels.has(level) {
+        reading(old db, id, level) is none
+          and reading(db, id, level) == signed_now(content.text, old tx)
+      } else {
+        reading(db, id, level) == reading(old db, id, level)
+      }
+    }
+  }
+
   var sheet = sheet_to_write(db, staff, question)
   number = sheet.new_number()
   put(db, edit sheet, number, Answer { content, author_id: tx.user_id, saved_at: tx.now })
@@ -56,6 +93,27 @@ export mutation update(
   number: Int,
   change: Edit<Content>,
 ) -> Content {
+  spec id = question.value.id
+  claim db.sheets.differs_only_at(old db.sheets, id)
+
+  // The caller saw both the words and the levels that they replace. Their words reach just the
+  // levels that they ticked, and take none from another answer.
+  claim if succeeds {
+    is_listed(old db, id)
+      and saved_content(old db, id, number) is some(seen)
+      and is_edit_of(change, seen, result)
+      and every level: Level {
+        (was, now) = (reading(old db, id, level), reading(db, id, level))
+        match (seen.levels.has(level), result.levels.has(level)) {
+          (true, true) => now
+            == if result.text == seen.text { was } else { signed_now(result.text, old tx) }
+          (false, true) => was is none and now == signed_now(result.text, old tx)
+          (true, false) => now is none
+          (false, false) => now == was
+        }
+      }
+  }
+
   var sheet = sheet_to_write(db, staff, question)
   saved = numbered(sheet, number)
   content = change.over(saved.content)
@@ -69,6 +127,19 @@ export mutation update(
 }
 
 export mutation delete(staff: Staff, edit db: State, edit tx: Tx, seen: Seen<SavedAnswer>) {
+  spec id = seen.value.question_id
+  claim db.sheets.differs_only_at(old db.sheets, id)
+
+  // The caller saw the answer as it was, and only its levels are left without one.
+  claim if succeeds {
+    is_listed(old db, id)
+      and saved_content(old db, id, seen.value.number) == seen.value.content
+      and every level: Level {
+        reading(db, id, level)
+          == if seen.value.content.levels.has(level) { none } else { reading(old db, id, level) }
+      }
+  }
+
   var sheet = sheet_to_decide_on(db, staff, seen)
   sheet.remove(seen.value.number)
   save(edit db, edit tx, seen.value.question_id, sheet)
@@ -82,6 +153,11 @@ export mutation split_off(
   seen: Seen<SavedAnswer>,
   level: Level,
 ) {
+  spec id = seen.value.question_id
+  claim db.sheets.differs_only_at(old db.sheets, id)
+  claim if succeeds { is_listed(old db, id) }
+  claim every other: Level { reading(db, id, other) == reading(old db, id, other) }
+
   var sheet = sheet_to_decide_on(db, staff, seen)
   if not sheet.split_off(seen.value.number, level) {
     fail calls.invalid("{level.title} doesn't share that answer with another level.")
@@ -120,6 +196,10 @@ fn put(db: State, edit sheet: Sheet, number: Int, answer: Answer) {
 
 // Followers are told only if what the public can read has changed.
 fn save(edit db: State, edit tx: Tx, question_id: Str, take sheet: Sheet) {
+  claim identical(access.open_sheet(db, question_id), old sheet)
+  claim identical(db, State { ..old db, sheets: db.sheets })
+  claim db.sheets.differs_only_at(old db.sheets, question_id)
+
   shown_before = access.public_answer(db, question_id)
   db.put_sheet(question_id, sheet)
   if access.public_answer(db, question_id)?.text != shown_before?.text {
