@@ -48,6 +48,20 @@ pub fn check_may_ask(db: State, user: User, now: Moment) {
 
 // The questions on the public board with their ids, oldest first.
 pub fn listed_questions(db: State) -> List<(Text, Question)> {
+  claim every (id, question) in result {
+    db.questions.row(id) == question and question.status is :listed
+  }
+
+  claim every id: Text {
+    if db.is_listed(id) {
+      any found in result { found.0 == id }
+    }
+  }
+
+  claim every j in 0..result.size {
+    every i in 0..j { result[i].0 < result[j].0 }
+  }
+
   db.questions.all().to_list().filter(((_, question)) => question.status is :listed)
 }
 

@@ -48,10 +48,6 @@ spec fn saved_content(db: State, question_id: Str, number: Int) -> Content? {
   access.open_sheet(db, question_id).answers.get(number)?.content
 }
 
-spec fn is_listed(db: State, question_id: Str) -> Bool {
-  db.questions.row(question_id)?.status == :listed
-}
-
 // `over` fails unless the edit began from `seen`.
 spec fn is_edit_of(change: Edit<Content>, seen: Content, made: Content) -> Bool {
   made == (change.over(seen) catch _ { return false })
@@ -69,7 +65,7 @@ export mutation add(
 
   // The words reach just the levels that were ticked, and replace nobody's.
   claim if succeeds {
-    is_listed(old db, id) and every level: Level {
+    (old db).is_listed(id) and every level: Level {
       if content.levels.has(level) {
         reading(old db, id, level) is none
           and reading(db, id, level) == signed_now(content.text, old tx)
@@ -99,7 +95,7 @@ export mutation update(
   // The caller saw both the words and the levels that they replace. Their words reach just the
   // levels that they ticked, and take none from another answer.
   claim if succeeds {
-    is_listed(old db, id)
+    (old db).is_listed(id)
       and saved_content(old db, id, number) is some(seen)
       and is_edit_of(change, seen, result)
       and every level: Level {
@@ -132,7 +128,7 @@ export mutation delete(staff: Staff, edit db: State, edit tx: Tx, seen: Seen<Sav
 
   // The caller saw the answer as it was, and only its levels are left without one.
   claim if succeeds {
-    is_listed(old db, id)
+    (old db).is_listed(id)
       and saved_content(old db, id, seen.value.number) == seen.value.content
       and every level: Level {
         reading(db, id, level)
@@ -155,7 +151,7 @@ export mutation split_off(
 ) {
   spec id = seen.value.question_id
   claim db.sheets.differs_only_at(old db.sheets, id)
-  claim if succeeds { is_listed(old db, id) }
+  claim if succeeds { (old db).is_listed(id) }
   claim every other: Level { reading(db, id, other) == reading(old db, id, other) }
 
   var sheet = sheet_to_decide_on(db, staff, seen)

@@ -1,12 +1,12 @@
 import test_tabs { BrowserTab, css }
-import server/scenarios { TestClient, becomes_true }
+import server/scenarios { TestClient, becomes_true, kill, move_clock, start }
 import ./account { joined, signed_in }
 import ./alert { set_level }
 import ./answers { write_answer }
 import ./board { answers_on }
 import ./following
 import ./main { play }
-import ./questions { asked }
+import ./questions { asked, listed_texts }
 
 // Fills the board in this order, and returns the admin. An x is an answer.
 //
@@ -66,6 +66,29 @@ test "the list follows the level, and doesn't wrap around at either end" with sc
     set_level(admin, :warning)
     expect becomes_true(5s, () => listed(tab) == ["Trail?", "Ash?"])
     expect not tab.is_visible("Step up")
+  })
+}
+
+// The proof of the list's order goes by ids, and this ties those to the order of asking.
+test "the oldest comes first among equals, even across a restart with the clock set back"
+    with scenarios {
+  play(() => {
+    admin = signed_in("admin")
+    set_level(admin, :watch)
+    texts = List.filled_by(12, number => Text("Is road {number * 5 % 12} open?"))
+    for i, text in texts {
+      if i == 6 {
+        kill()
+        move_clock(-1h)
+        start([])
+      }
+
+      _ = asked(admin, text)
+    }
+
+    readiness = admin.send(Server.coverage.readiness())
+    expect readiness.unanswered_after_a_step.map(it => it.text) == texts
+    expect listed_texts() == texts
   })
 }
 

@@ -73,6 +73,10 @@ pub State is store.Tables
 // This is none until the duty officer has recorded one.
 pub fn State.level(self) -> Level? { @level_records.get(@level_records.size())?.level }
 
+pub spec fn State.is_listed(self, question_id: Str) -> Bool {
+  @questions.row(question_id)?.status == :listed
+}
+
 pub fn State.merged_into(self, question_id: Str) -> Text? {
   if @questions.get(question_id)?.status is some(:merged(into)) { into } else { none }
 }
