@@ -3,7 +3,7 @@
 import calls
 import server/backend { Staff, Tx, User }
 import server/members { Member }
-import server/private_rows
+import server/private_rows { Private }
 import ../share/levels { Level }
 import ./account
 import ./answer_sheet { Reading, Sheet }
@@ -98,6 +98,12 @@ pub fn followers_to_mail(db: State, question_ids: [Text]) -> Set<Text> {
 
 // main.stet limits which functions may reach this.
 pub fn open_sheet(db: State, question_id: Str) -> Sheet {
+  claim if db.sheets.row(question_id) is some(saved) {
+    identical(saved, Private(saved.owner, result))
+  } else {
+    identical(result, Sheet {})
+  }
+
   stored = db.sheets.get(question_id) else return Sheet {}
   stored.read(private_rows.read_as(stored.owner)) else panic("the reader is for the row's owner")
 }

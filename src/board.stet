@@ -30,7 +30,13 @@ pub type Order = most_followed | newest
 
 const page_size = 20
 
-pub spec fn Entry.is_right(self, db: State) -> Bool { access.is_right_to_show(db, @id, @answer) }
+// The question is on the board, and its wording, its followers and its answer all belong together.
+pub spec fn Entry.is_right(self, db: State) -> Bool {
+  db.is_listed(@id)
+    and db.questions.row(@id)?.text == @text
+    and @followers == db.follows.count_in(:under(@id))
+    and access.is_right_to_show(db, @id, @answer)
+}
 
 // Nobody reads an answer under another level's banner.
 pub spec fn Entry.suits(self, bulletin: Bulletin?) -> Bool {
