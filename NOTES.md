@@ -28,7 +28,7 @@ Each kind of person may also do all that's listed above them. Scientists, duty o
 - Only a duty officer or an admin records the level, in their own name, and never from a screen that has missed a newer record.
 - The level's history is never rewritten.
 - Only staff change a question once it has been asked.
-- Nobody asks or follows in someone else's name, and a person counts once among a question's followers. Only a merge moves a follower, to the question that's kept.
+- Nobody asks or follows in someone else's name, and a person counts once among a question's followers. Only a merge moves a follower, to the question that's kept. It moves them all, and loses none.
 - The public can't tell who asked a question, or who follows it.
 
 ## Other rules

@@ -4,7 +4,7 @@ import ../share/levels { Level }
 import ./access
 import ./answer_sheet { Reading, Signature }
 import ./roles { Role }
-import ./state { Follow, State }
+import ./state { Follow, Follows, State }
 
 fn is_by_staff(tx: Tx) -> Bool { tx.role >= Role.scientist.rank() }
 
@@ -46,11 +46,48 @@ fn is_moved_by_merge(
   follower_id: Str,
   follow: Follow?,
 ) -> Bool {
-  added = follow else return after.merged_into(question_id) is not none
+  added = follow else {
+    return after.merged_into(question_id) is some(kept_id) and after.follows.has((kept_id, follower_id))
+  }
+
   added.moved_from is some(duplicate_id)
     and after.merged_into(duplicate_id) == question_id
     and before.follows.has((duplicate_id, follower_id))
 }
+
+// This looks from the question's side, so it also sees a follower who was left behind, and one who
+// was dropped by a merge that they made themselves.
+pub fn merges_keep_followers(before: State, after: State) -> Bool {
+  after.questions.all_changes(before.questions, (id, _, _) => {
+    kept_id = after.merged_into(id) else return true
+    after.follows.keys_in(:under(id)).is_empty()
+      and all_follow(before.follows, id, after.follows, kept_id)
+      and all_follow(before.follows, kept_id, after.follows, kept_id)
+  })
+}
+
+fn all_follow(before: Follows, followed_id: Text, after: Follows, kept_id: Text) -> Bool {
+  before.keys_in(:under(followed_id)).all(key => after.has((kept_id, key.1)))
+}
+
+// `State.surviving_id` relies on this to come to an end.
+pub fn merges_are_final(before: State, after: State) -> Bool {
+  after.questions.all_changes(before.questions, (id, _, _) => {
+    if before.merged_into(id) is not none { return false }
+    kept_id = after.merged_into(id) else return true
+    is_listed(after, kept_id)
+  })
+}
+
+// A question that's taken down keeps its answers, and one that's merged has none to lose.
+pub fn answers_stay_with_questions(before: State, after: State) -> Bool {
+  after.sheets.all_changes(before.sheets, (id, _, _) => is_listed(after, id))
+    and after.questions.all_changes(before.questions, (id, _, question) => {
+      question?.status is some(:listed | :taken_down) or access.open_sheet(after, id).answers.size == 0
+    })
+}
+
+fn is_listed(db: State, id: Str) -> Bool { db.questions.get(id)?.status == :listed }
 
 pub fn mail_choices_are_own(before: State, after: State, tx: Tx) -> Bool {
   after.wants_mail.all_changes(before.wants_mail, (id, _, _) => id == tx.user_id)

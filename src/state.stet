@@ -139,6 +139,14 @@ pub State is saved_state.Stored {
     kept_follows = tx.keeps_rule("each person chooses what they follow", own_follows)
     proved require kept_follows
 
+    all_moved = rules.merges_keep_followers(before, after)
+    kept_followers = tx.keeps_rule("a merge moves every follower, and loses none", all_moved)
+    proved require kept_followers
+
+    are_final = rules.merges_are_final(before, after)
+    kept_merges = tx.keeps_rule("a merge is into a listed question, and is final", are_final)
+    proved require kept_merges
+
     own_mail = rules.mail_choices_are_own(before, after, tx)
     kept_mail = tx.keeps_rule("each person chooses whether they get mail", own_mail)
     proved require kept_mail
@@ -146,6 +154,10 @@ pub State is saved_state.Stored {
     by_staff = rules.staff_write_answers(before, after, tx)
     kept_authors = tx.keeps_rule("only staff write answers", by_staff)
     proved require kept_authors
+
+    stay = rules.answers_stay_with_questions(before, after)
+    kept_answers = tx.keeps_rule("no answer is lost or changed off the board", stay)
+    proved require kept_answers
 
     signed_rightly = rules.signatures_follow_words(before, after, tx)
     kept_signatures =

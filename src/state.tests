@@ -2,13 +2,16 @@
 // would notice if a rule were weakened or removed.
 import ./answer_sheet { Answer, Content, Signature }
 
-// Dee has recorded Normal, and Ann has asked about the water and the trail. She follows the trail.
-// Sam has answered about the water for Watch.
+// Dee has recorded Normal. Of Ann's questions, she follows the trail and Cy follows the water,
+// which Sam has answered for Watch. One has been taken down, and one merged.
 fn sample_state() -> State {
   var sample = State {}
   sample.level_records.insert(1, record_by("dee", :normal))
-  for id in ["water", "trail"] { sample.questions.insert(id, question_by("ann")) }
+  for id in ["water", "trail", "roof"] { sample.questions.insert(id, question_by("ann")) }
   sample.follows.insert(("trail", "ann"), Follow {})
+  sample.follows.insert(("water", "cy"), Follow {})
+  set_status(edit sample, "rude", :taken_down)
+  set_status(edit sample, "again", :merged("water"))
   sample.put_sheet("water", sheet_of(answer_by("sam", "Boil it.", [:watch])))
   sample
 }
@@ -105,17 +108,70 @@ test "only staff change a question once it's asked" {
   expect not is_allowed("ann", :resident, db => db.questions.remove("water"))
 }
 
+fn set_status(edit db: State, id: Str, status: QuestionStatus) {
+  db.questions.put(id, Question { ..question_by("ann"), status })
+}
+
+// Merges the trail into the water, as the mutation would.
+fn merge_trail(edit db: State) {
+  set_status(edit db, "trail", :merged("water"))
+  db.follows.remove(("trail", "ann"))
+  db.follows.put(("water", "ann"), Follow { moved_from: "trail" })
+}
+
 test "a merge may move a follower, but not invent one" {
   (follower_id, is_merged) = (each("ann", "bo"), each(true, false))
   is_kept = is_allowed("sam", :scientist, db => {
-    if is_merged {
-      db.questions.put("trail", Question { ..question_by("ann"), status: :merged("water") })
-    }
-
+    if is_merged { merge_trail(edit db) }
     db.follows.put(("water", follower_id), Follow { moved_from: "trail" })
   })
 
   expect is_kept == (follower_id == "ann" and is_merged)
+}
+
+test "a merge can't drop a follower or leave one behind, even the one who makes it" {
+  merger_id = each("sam", "ann", "cy")
+  expect is_allowed(merger_id, :scientist, db => merge_trail(edit db))
+  for dropped_id in ["ann", "cy"] {
+    expect not is_allowed(merger_id, :scientist, db => {
+      merge_trail(edit db)
+      db.follows.remove(("water", dropped_id))
+    })
+  }
+
+  expect not is_allowed(merger_id, :scientist, db => set_status(edit db, "trail", :merged("water")))
+  expect not is_allowed(merger_id, :scientist, db => {
+    merge_trail(edit db)
+    db.follows.put(("trail", "ann"), Follow {})
+  })
+}
+
+test "a merge is into another question that's listed, and is final" {
+  expect is_allowed("sam", :scientist, db => set_status(edit db, "roof", :merged("water")))
+  kept_id = each("roof", "rude", "again", "nothing")
+  expect not is_allowed("sam", :scientist, db => set_status(edit db, "roof", :merged(kept_id)))
+  expect not is_allowed(
+    "sam",
+    :scientist,
+    db => set_status(edit db, "again", each(:listed, :merged("trail"))),
+  )
+}
+
+test "no answer is lost or changed off the board" {
+  answer = answer_by("sam", "Yes.", [:normal])
+  expect is_allowed("sam", :scientist, db => db.put_sheet("roof", sheet_of(answer)))
+  expect not is_allowed(
+    "sam",
+    :scientist,
+    db => db.put_sheet(each("rude", "again", "nothing"), sheet_of(answer)),
+  )
+  expect is_allowed("sam", :scientist, db => set_status(edit db, "water", :taken_down))
+  expect not is_allowed("sam", :scientist, db => db.questions.remove("water"))
+  expect not is_allowed("cy", :scientist, db => {
+    set_status(edit db, "water", :merged("trail"))
+    db.follows.remove(("water", "cy"))
+    db.follows.put(("trail", "cy"), Follow { moved_from: "water" })
+  })
 }
 
 test "each person chooses whether they get mail" {

@@ -48,10 +48,14 @@ export mutation merge(staff: Staff, edit db: State, duplicate: Seen<Asked>, kept
 }
 
 fn move_followers(edit follows: Follows, from_id: Text, to_id: Text) {
+  proved require from_id != to_id
   claim are_only_moved(old follows, follows, from_id, to_id)
+  claim every follower_id: Text { follows.row((from_id, follower_id)) is none }
 
-  for key in follows.keys_in(:under(from_id)) {
+  keys = follows.keys_in(:under(from_id))
+  for done, key in keys {
     invariant are_only_moved(old follows, follows, from_id, to_id)
+    invariant every i in 0..done { follows.row(keys[i]) is none }
 
     follows.remove(key)
     follows.put((to_id, key.1), Follow { moved_from: from_id })
@@ -64,7 +68,7 @@ spec fn are_only_moved(before: Follows, after: Follows, from_id: Text, to_id: Te
       or if after.row(key) is some(added) {
         key.0 == to_id and added.moved_from == from_id and before.row((from_id, key.1)) is not none
       } else {
-        key.0 == from_id
+        key.0 == from_id and after.row((to_id, key.1)) is not none
       }
   }
 }
