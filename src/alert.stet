@@ -47,6 +47,14 @@ export mutation record(
   level: Level,
   note: LevelNote,
 ) {
+  // The level that the officer chose comes into force, and they had seen the latest record.
+  claim if succeeds {
+    last_number.value == (old db).level_records.size()
+      and db.level_records.size() == last_number.value + 1
+      and db.level_records.row(last_number.value + 1)
+        == LevelRecord { level, note, officer_id: tx.user_id, recorded_at: tx.now }
+  }
+
   access.check_may_record_level(staff)
   last_number.check_unchanged(
     db.level_records.size(),

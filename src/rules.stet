@@ -46,9 +46,8 @@ fn is_moved_by_merge(
   follower_id: Str,
   follow: Follow?,
 ) -> Bool {
-  added = follow else {
-    return after.merged_into(question_id) is some(kept_id) and after.follows.has((kept_id, follower_id))
-  }
+  added = follow else return after.merged_into(question_id) is some(kept_id)
+    and after.follows.has((kept_id, follower_id))
 
   added.moved_from is some(duplicate_id)
     and after.merged_into(duplicate_id) == question_id
@@ -83,7 +82,8 @@ pub fn merges_are_final(before: State, after: State) -> Bool {
 pub fn answers_stay_with_questions(before: State, after: State) -> Bool {
   after.sheets.all_changes(before.sheets, (id, _, _) => is_listed(after, id))
     and after.questions.all_changes(before.questions, (id, _, question) => {
-      question?.status is some(:listed | :taken_down) or access.open_sheet(after, id).answers.size == 0
+      question?.status is some(:listed | :taken_down)
+        or access.open_sheet(after, id).answers.size == 0
     })
 }
 
