@@ -1,6 +1,6 @@
 import tasks
 import test_tabs { css, open_tab }
-import server/scenarios { TestClient, anonymous, becomes_true, kill, start, wait }
+import server/scenarios { TestClient, anonymous, becomes_true, kill, set_disk_fault, start, wait }
 import ./account { joined, signed_in }
 import ./main { play }
 import ./people { invited }
@@ -66,15 +66,21 @@ test "a late record is refused, even if the level has come back to what it was" 
 }
 
 test "of two officers who record at once, one succeeds" with scenarios {
+  set_time_limit(5m)
+  (earlier, is_disk_slow) = (each(0..3), each(false, true))
   play(() => {
     officers = [signed_in("admin"), invited("dee", :duty_officer).0]
+    for _ in 0..earlier { set_level(officers[0], :advisory) }
+    if is_disk_slow { set_disk_fault(:slow(25ms)) }
     simulate(only: [], () => {
       replies = tasks.map_index(
         2,
-        i => officers[i].post_call(Server.alert.record(Seen.of(0), Level.all[i], "")),
+        i => officers[i].post_call(Server.alert.record(Seen.of(earlier), Level.all[i], "")),
       )
       winner = replies.find_where(reply => reply.status() == 200) else panic("both were refused")
-      expect recorded_levels() == [Level.all[winner]] and replies[1 - winner].status() != 200
+      expect recorded_levels() == [Level.all[winner]] + List.filled(earlier, Level.advisory)
+      expect replies[1 - winner].contains("Someone has just recorded the level.")
+      expect replies[1 - winner].status() != 200
     })
   })
 }

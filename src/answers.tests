@@ -1,11 +1,12 @@
 import tasks
 import test_tabs { BrowserTab, css }
-import server/scenarios { TestClient, anonymous, kill, start, wait }
+import server/scenarios { TestClient, anonymous, kill, set_disk_fault, start, wait }
 import ./account { joined, signed_in }
 import ./alert { set_level }
 import ./main { play }
 import ./people { invited }
 import ./questions { asked }
+import ./coverage
 
 pub fn as_read(id: Str) -> Seen<Asked> {
   Seen.of(Asked { id, text: anonymous().send(Server.board.one(id)).entry.text })
@@ -72,6 +73,8 @@ fn shown_at(officer: TestClient, id: Str, level: Level) -> access.ShownAnswer {
 
 test "of three scientists who claim Watch at once, one gets it and the rest are told"
     with scenarios {
+  set_time_limit(5m)
+  (widener, is_disk_slow) = (each(0..3), each(false, true))
   play(() => {
     team = ["sam", "tia", "uma"].map(name => invited(name, :scientist).0)
     id = asked(team[0], "Trail?")
@@ -80,15 +83,20 @@ test "of three scientists who claim Watch at once, one gets it and the rest are 
     widened = Edit.of(first.content, Content { text: "Open", levels: [:normal, :watch] })
     adding = Server.answers.add(question, Content { text: "Closed", levels: [:watch] })
 
+    if is_disk_slow { set_disk_fault(:slow(25ms)) }
     simulate(only: [], () => {
       replies = tasks.map_index(3, i => {
-        if i > 0 { return team[i].post_call(adding) }
+        if i != widener { return team[i].post_call(adding) }
         team[i].post_call(Server.answers.update(question, first.number, widened))
       })
 
       expect replies.count(reply => reply.status() == 200) == 1
       expect replies.count(reply => reply.contains("has already answered for Watch")) == 2
       expect saved_answers(team[0], id).count(it => it.content.levels.has(:watch)) == 1
+      winner = replies.find_where(reply => reply.status() == 200) else panic("one has won")
+      shown = team[0].send(Server.coverage.preview(:watch))[0].answer
+      expect shown?.author == ["sam", "tia", "uma"][winner]
+      expect shown?.text == if winner == widener { "Open" } else { "Closed" }
     })
   })
 }

@@ -1,19 +1,25 @@
 #!/usr/bin/env python3
-"""Fills the built server with a large board, and checks its replies as the level changes."""
+"""Fills the built server with a large board, and checks its replies as the level changes.
+
+It then races saves against each other on the server's real cores and disk.
+"""
 import http.client
 import json
 import os
 import subprocess
+import threading
 import time
 import uuid
 from concurrent.futures import ThreadPoolExecutor
 
 QUESTIONS = 2000
+RACES, RACERS = 200, 8
 ADMIN = {"email": "admin@example.com", "password": "a-long-password"}
 cookie = ""
 
 
-def call(export, **arguments):
+def send(export, **arguments):
+    """Returns the reply's status and its body."""
     global cookie
     connection = http.client.HTTPConnection("127.0.0.1", int(os.environ["PORT"]), timeout=60)
     headers = {"content-type": "application/json", "idempotency-key": uuid.uuid4().hex}
@@ -22,9 +28,14 @@ def call(export, **arguments):
     reply = connection.getresponse()
     body = reply.read()
     connection.close()
-    assert reply.status == 200, (export, reply.status, body)
     cookie = reply.getheader("set-cookie", cookie).split(";")[0]
-    return json.loads(body)
+    return reply.status, json.loads(body)
+
+
+def call(export, **arguments):
+    status, body = send(export, **arguments)
+    assert status == 200, (export, status, body)
+    return body
 
 
 def timed(export, **arguments):
@@ -70,10 +81,36 @@ def check():
     timed("questions/ask", wording={"text": "One more?", "topic": "other"})
 
 
+def race_for_warning(pool, number):
+    """Of the saves that claim Warning at once, one is kept and shown, and the rest are told why not."""
+    text = f"Is bridge {number} open?"
+    question = {"id": call("questions/ask", wording={"text": text, "topic": "travel"}), "text": text}
+    start_line = threading.Barrier(RACERS, timeout=60)
+
+    def claim(racer):
+        content = {"text": f"By {racer}", "levels": ["warning"]}
+        start_line.wait()
+        return send("answers/add", question=question, content=content)
+
+    replies = list(pool.map(claim, range(RACERS)))
+    [winner] = [racer for racer, (status, _) in enumerate(replies) if status == 200]
+    refusals = [body["message"] for status, body in replies if status != 200]
+    assert all("has already answered for Warning" in message for message in refusals), refusals
+    assert len(call("answers/workbench", id=question["id"])["answers"]) == 1
+    assert call("board/one", id=question["id"])["entry"]["answer"]["text"] == f"By {winner}"
+
+
+def check_races():
+    with ThreadPoolExecutor(RACERS) as pool:
+        for number in range(RACES):
+            race_for_warning(pool, number)
+
+
 settings = {"ADMIN_EMAIL": ADMIN["email"], "ADMIN_PASSWORD": ADMIN["password"]}
 server = subprocess.Popen([os.environ["PROGRAM"]], env=os.environ | settings, stderr=subprocess.DEVNULL)
 try:
     check()
+    check_races()
 finally:
     server.terminate()
     server.wait()

@@ -1,0 +1,130 @@
+// Three scientists act at once, all from screens that show the same thing. What happens has to be
+// what would have happened had they taken turns, in some order. model.tests checks the turns.
+import calls { Edit, Seen }
+import tasks
+import server/scenarios { TestClient, anonymous, set_disk_fault, wait }
+import ./account { signed_in }
+import ./answer_sheet { Content }
+import ./answers { SavedAnswer, as_read, reticking, rewriting, saved_answers, write_answer }
+import ./following
+import ./main { play }
+import ./people { invited }
+import ./questions { Asked, Wording, asked }
+import ./tidying
+
+type Move =
+  | add_for_watch
+  | add_for_watch_and_warning
+  | tick_watch
+  | rewrite
+  | split_off
+  | delete
+  | reword
+  | take_down
+  | answer_duplicate
+  | follow_duplicate
+  | merge_duplicate
+
+type Delay = Int where 0 <= it <= 3  // in tens of milliseconds
+data Racer { move: Move, delay: Delay }
+
+// A question with one answer, and a duplicate of it with none.
+data Course { question: Seen<Asked>, answer: SavedAnswer, duplicate: Seen<Asked> }
+
+fn lay_out(admin: TestClient, name: Str) -> Course {
+  (id, duplicate_id) = (asked(admin, "Is {name} open?"), asked(admin, "Can we use {name}?"))
+  write_answer(admin, id, "Open", [:normal, :advisory])
+  Course {
+    question: as_read(id),
+    answer: saved_answers(admin, id)[0],
+    duplicate: as_read(duplicate_id),
+  }
+}
+
+// Returns the reply's status.
+fn Course.make(self, client: TestClient, move: Move, text: Str) -> Int {
+  (id, wording) = (@question.value.id, Wording { text: @question.value.text, topic: :other })
+  reply = match move {
+    :add_for_watch =>
+      client.post_call(Server.answers.add(@question, Content { text, levels: [:watch] }))
+    :add_for_watch_and_warning =>
+      client.post_call(Server.answers.add(@question, Content { text, levels: [:watch, :warning] }))
+    :tick_watch => client.post_call(reticking(@question, @answer, [:normal, :advisory, :watch]))
+    :rewrite => client.post_call(rewriting(@question, @answer, text))
+    :split_off => client.post_call(Server.answers.split_off(Seen.of(@answer), :advisory))
+    :delete => client.post_call(Server.answers.delete(Seen.of(@answer)))
+    :reword =>
+      client.post_call(Server.tidying.reword(id, Edit.of(wording, Wording { ..wording, text })))
+    :take_down => client.post_call(Server.tidying.take_down(@question))
+    :answer_duplicate =>
+      client.post_call(Server.answers.add(@duplicate, Content { text, levels: [:watch] }))
+    :follow_duplicate => client.post_call(Server.following.set(@duplicate.value.id, true))
+    :merge_duplicate => client.post_call(Server.tidying.merge(@duplicate, id))
+  }
+
+  expect reply.status() < 500
+  reply.status()
+}
+
+// What's left of a question, without the ids and times that differ from course to course.
+data Remains { followers: Int, is_reworded: Bool, answers: List<(Content, Text)> }
+data Outcome { statuses: List<Int>, was_taken_down: Bool, remains: List<Remains?> }
+
+fn Course.outcome(self, admin: TestClient, statuses: List<Int>) -> Outcome {
+  was_taken_down = admin.post_call(Server.tidying.put_back(@question.value.id)).status() == 200
+  Outcome {
+    statuses,
+    was_taken_down,
+    remains: [@question, @duplicate].map(it => remains(admin, it.value)),
+  }
+}
+
+// This is none for a question that has been merged.
+fn remains(admin: TestClient, question: Asked) -> Remains? {
+  bench = admin.send(Server.answers.workbench(question.id)) catch refusal {
+    expect refusal.kind is :not_found
+    return none
+  }
+
+  ticks = bench.answers.flat_map(it => copy it.saved.content.levels)
+  expect Set.of(ticks).size == ticks.size
+  Remains {
+    followers: bench.entry.followers,
+    is_reworded: bench.entry.text != question.text,
+    answers: bench.answers.map(it => (copy it.saved.content, copy it.author)),
+  }
+}
+
+const turns: List<List<Int>> = [[0, 1, 2], [0, 2, 1], [1, 0, 2], [1, 2, 0], [2, 0, 1], [2, 1, 0]]
+
+// Each input also runs the server's tasks in another order. With a slow disk, the later calls
+// arrive while an earlier one has been accepted but not yet saved.
+test "any three moves at once end as they would in turns" (
+  first: Racer,
+  second: Racer,
+  third: Racer,
+  is_disk_slow: Bool,
+) with scenarios {
+  set_time_limit(5m)
+  racers = [first, second, third]
+  play(() => {
+    (admin, team) =
+      (signed_in("admin"), ["sam", "tia", "uma"].map(name => invited(name, :scientist).0))
+    var allowed = List<Outcome>()
+    for number, order in turns {
+      course = lay_out(admin, "road {number}")
+      var statuses = List.filled(3, 0)
+      for i in order { statuses[i] = course.make(team[i], racers[i].move, "By {i}") }
+      allowed.push(course.outcome(admin, statuses))
+    }
+
+    course = lay_out(admin, "the trail")
+    if is_disk_slow { set_disk_fault(:slow(25ms)) }
+    statuses = tasks.map_index(3, i => {
+      wait(10ms * racers[i].delay)
+      course.make(team[i], racers[i].move, "By {i}")
+    })
+
+    expect statuses.has(200) and allowed.has(course.outcome(admin, statuses))
+  })
+}
