@@ -59,6 +59,8 @@ pub fn board_keeps_secret(
     outcome(() => board.list(db, words: words, topic: topic, order: order, wanted_page: page))
   spec was = db
   change_secret(edit db, id, other)
+
+  // The search, the order and the paging are all worked out from these entries.
   proof entries_agree(was, db, access.listed_questions(db))
   after = outcome(() => board.list(db, words: words, topic: topic, order: order, wanted_page: page))
   proof_only(identical(before, after))

@@ -46,8 +46,10 @@ fn is_moved_by_merge(
   follower_id: Str,
   follow: Follow?,
 ) -> Bool {
-  added = follow else return after.merged_into(question_id) is some(kept_id)
-    and after.follows.has((kept_id, follower_id))
+  added = follow else {
+    kept_id = after.merged_into(question_id) else return false
+    return after.follows.has((kept_id, follower_id))
+  }
 
   added.moved_from is some(duplicate_id)
     and after.merged_into(duplicate_id) == question_id
