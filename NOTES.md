@@ -6,6 +6,8 @@
 - **Does "would go unanswered" include a question that has no answer now either?** Yes. The list has every question that lacks an answer one step up or one step down.
 - **May the duty officer write answers?** Yes, since the duty usually rotates among the scientists. Several people can hold the role at once.
 - **What should a page show when it has lost its connection?** It can't know the level, which it may take about 40 seconds to notice. It then says so, and folds each answer away behind a warning that it may no longer hold. A tab that was hidden does the same until it has checked the level. Answers can still be unfolded, since someone with no signal may need their directions.
+- **Whose name does a shared answer bear?** Each level shows whoever put those words there. If Tia ticks Warning on Sam's answer for Watch, then Watch still shows Sam, and Warning shows Tia.
+- **May a merge show that the duplicate had no answers?** Yes. Only such a question can be merged, so someone who knows that can tell, once it has left the board. They learn nothing about the one that's kept.
 - **Are questions checked before they appear?** No. They're public at once, and staff can take one down.
 
 ## Rules that always hold
@@ -38,7 +40,7 @@ Each kind of person may also do all that's listed above them. Scientists, duty o
 - Asking what's already on the board, apart from capitals, spacing and question marks, leads to the earlier question.
 - Whoever asks a question follows it. Lists start with the most followed, and the oldest among equals.
 - The board has 20 questions to a page. A search finds those that have all of its words in the question or its public answer. It ignores words such as "the", and any after the twelfth.
-- Any scientist may edit or delete any answer. Staff see who last changed it. The public sees who put those words at the current level, and when, so ticking or unticking another level changes neither.
+- Any scientist may edit or delete any answer. Staff see who last changed it. The name and time that the public sees change only with the current level's words.
 - If a colleague changes an answer's words or levels after someone has opened its editor, their next save is stopped once, and the editor shows both changes together. Saving again keeps both.
 - If one of an answer's levels is taken, none of it is saved, and the scientist is told who has that level.
 - Splitting an answer gives one of its levels a copy of its own, and changes nothing that the public sees.

@@ -13,19 +13,31 @@ Open http://127.0.0.1:8081 and sign in. Under Staff desk, record the first level
 Admins can demote or disable each other, including the first.
 
 ## What's proved
-`stet prove` shows these, taking the word of Stet's store for what it saves.
+`stet prove` shows these, taking the word of Stet's store for what it saves. They're about the server, and stop at what it saves and replies. Those about a mutation say what it does if it's accepted. That a fair request is accepted is only tested.
 
-- **A question has at most one answer for each level.** That's part of the saved type, and a panic stops any change that would break it. Putting an answer on a question's sheet is proved to succeed just when its levels are free, and to leave the other answers alone.
-- **The public's three queries for answers give only those ticked for the latest level,** never send one with another level's banner, and give a question no answer only if it has none for that level. Fetching the right question's sheet, and choosing which questions to list, are only tested. The compiler checks that only three functions in src/access.stet open a saved sheet.
-- **A level counts as missing just when no answer on the sheet holds for it.** Of the questions that it's given, the staff's list has exactly those that miss a level one step away, with the most followed first. Gathering the questions and counting their followers are only tested.
-- **No mutation breaks these rules:** only staff write answers or change a question; only a duty officer or an admin records the level, in their own name; its history only grows; and nobody asks, follows or turns off mail for someone else, except that a merge moves followers.
+- **A question has at most one answer for each level.** Putting an answer on a question's sheet succeeds just when its levels are free, and leaves the other answers alone.
+- **A scientist's words reach just the levels that they ticked.** A new answer replaces nobody's. An edit or a delete goes through only if the caller sent the words and the levels that are saved, and leaves other answers alone. A split changes nothing that any level shows. That the page shows a scientist what it sends is only tested.
+- **The public's three queries for answers give only those ticked for the latest level,** each under its own listed question and never with another level's banner. They give a question no answer only if it has none for that level. Which of the listed questions they pick, and in what order, is only tested.
+- **The board, a question's page, a follower's page and the suggestions don't depend on other levels' answers.** Their replies and refusals are the same whatever is prepared, edited, split or deleted for another level (src/privacy.stet). And no mutation changes the name or the time that a level shows unless its words change. The public's other calls, the mail and an open page's updates are only tested, and how long a reply takes isn't checked.
+- **The staff's list has exactly the listed questions that lack an answer one step from the level in force.** Each is there once, with its true count of followers and the levels that it lacks. The most followed come first, and the lowest id among equals. That ids are given out in the order of asking is only tested, and so are the page's tabs and totals.
+- **The level that an officer records comes into force,** and only if they sent the number of the latest record.
+- **A merge loses no follower and no answer.** Everyone who followed either question follows the one that's kept, and nobody stays on the duplicate. It's into a listed question, and can't be undone.
+- **No mutation breaks these rules:** only staff write answers or change a question; a question's answers don't change while it's off the board; only a duty officer or an admin records the level, in their own name; its history only grows; and nobody asks, follows, unfollows or turns off mail for someone else, except that a merge moves followers.
+
+The compiler also checks that only three functions in src/access.stet, and the rules on changes, can reach a saved sheet. The rules are proved of each change, and say nothing of rows that an earlier release saved.
+
+## What's checked at run time
+- That only staff set someone else's name, and that a new answer's number isn't in use.
+- That an answer has at least one level, and the limits on each text's length.
+- The proved rules on changes, and one answer for each level, are checked again on every save.
 
 ## What's only tested
-- Everything on the page, including a page that's offline, was hidden, or is reached by Back.
-- That the public can't tell whether an answer has been prepared, or who asked or follows a question. The tests compare the server's replies with and without each secret.
-- Saves at the same moment, saves from old screens, lost replies, crashes and restarts.
-- Accounts, search, the daily limit, splitting, merging and email.
-- That generated runs of edits leave the right answer showing, against a plain model.
+- Everything on the page, including a page that's offline, was hidden, or is reached by Back. That covers one scientist rewriting an answer while another ticks a further level, whichever saves first and whenever the other hears of it.
+- That the public can't tell who asked or follows a question, or a member's email address. The tests compare the server's replies with and without each secret, as they do for each way of preparing an answer.
+- That the board, the followers' pages, the staff's list and the mail match a plain model, on generated runs with several questions and people, merges, take-downs and restarts (src/model.tests).
+- Saves at the same moment. Three generated moves at once have to end as they would in turns (src/races.tests), and eight saves race for one level on the built server. These try some hundreds of orders, and not all.
+- Lost replies, crashes and a failing disk.
+- Accounts, who may read the staff's screens, search, the daily limit, rewording and email.
 - A board of 2,000 questions, on the built server. Its query reads every question, so it suits thousands and not millions. Many pages open at once haven't been measured.
 
 ## Reading the code
