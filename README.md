@@ -15,8 +15,8 @@ Admins can demote or disable each other, including the first.
 ## What's proved
 `stet prove` shows these, taking the word of Stet's store for what it saves. They're about the server, and stop at what it saves and replies. Those about a mutation say what it does if it's accepted. That a fair request is accepted is only tested.
 
-- **A question has at most one answer for each level.** Putting an answer on a question's sheet succeeds just when its levels are free, and leaves the other answers alone.
-- **A scientist's words reach just the levels that they ticked.** A new answer replaces nobody's. An edit or a delete goes through only if the caller sent the words and the levels that are saved, and leaves other answers alone. A split changes nothing that any level shows. That the page shows a scientist what it sends is only tested.
+- **A question has at most one answer for each level.** That's part of the saved type, and a panic stops any change that would break it. Putting an answer on a question's sheet is proved to succeed just when its levels are free, and to leave the other answers alone.
+- **A scientist's words reach just the levels that they ticked.** A new answer replaces nobody's. An edit or a delete goes through only if the caller sent the words and the levels that are saved, and changes nothing that other answers' levels show. A split changes nothing that any level shows. That the page shows a scientist what it sends is only tested.
 - **The public's three queries for answers give only those ticked for the latest level,** each under its own listed question and never with another level's banner. They give a question no answer only if it has none for that level. Which of the listed questions they pick, and in what order, is only tested.
 - **The board, a question's page, a follower's page and the suggestions don't depend on other levels' answers.** Their replies and refusals are the same whatever is prepared, edited, split or deleted for another level (src/privacy.stet). And no mutation changes the name or the time that a level shows unless its words change. The public's other calls, the mail and an open page's updates are only tested, and how long a reply takes isn't checked.
 - **The staff's list has exactly the listed questions that lack an answer one step from the level in force.** Each is there once, with its true count of followers and the levels that it lacks. The most followed come first, and the lowest id among equals. That ids are given out in the order of asking is only tested, and so are the page's tabs and totals.
@@ -29,7 +29,7 @@ The compiler also checks that only three functions in src/access.stet, and the r
 ## What's checked at run time
 - That only staff set someone else's name, and that a new answer's number isn't in use.
 - That an answer has at least one level, and the limits on each text's length.
-- The proved rules on changes, and one answer for each level, are checked again on every save.
+- The proved rules on changes are checked again on every save.
 
 ## What's only tested
 - Everything on the page, including a page that's offline, was hidden, or is reached by Back. That covers one scientist rewriting an answer while another ticks a further level, whichever saves first and whenever the other hears of it.
