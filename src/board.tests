@@ -1,7 +1,8 @@
+import test_server
 import test_tabs { BrowserTab, css, open_tab }
 import server/scenarios { TestClient, becomes_true, kill, start, wait }
 import ../share/levels { Level }
-import ./account { signed_in }
+import ./account { joined, signed_in }
 import ./alert { set_level }
 import ./answers { write_answer }
 import ./main { play }
@@ -81,6 +82,21 @@ test "a page that loses touch folds its answers away until it has caught up"
     tab.set_network(:ok)
     expect becomes_true(1m, () => tab.is_visible("No. Leave the mountain."))
     expect tab.is_visible("Alert level 4 of 4")
+  })
+}
+
+test "pressing Follow on a dead connection doesn't keep an earlier level's answer on show"
+    with scenarios, test_tabs {
+  play(() => {
+    admin = signed_in("admin")
+    _ = prepare_trail(admin)
+    set_level(admin, :normal)
+    tab = joined("ann").open_tab("/")
+    tab.set_network(:lost_request(test_server.every_time), only: "/_calls/")
+    tab.click("Follow: Is the trail open?")
+    set_level(admin, :warning)
+    wait(10m)
+    expect tab.is_visible("Last known level") and not tab.is_visible("Yes, all day.")
   })
 }
 
