@@ -5,7 +5,7 @@
 - **What's the level on a new server?** There isn't one. Guessing Normal could tell someone that the water is safe, so no answer is shown until a level has been recorded.
 - **Does "would go unanswered" include a question that has no answer now either?** Yes. The list has every question that lacks an answer one step up or one step down.
 - **May the duty officer write answers?** Yes, since the duty usually rotates among the scientists. Several people can hold the role at once.
-- **What should a page show when it has lost its connection?** It can't know the level, which it may take about 40 seconds to notice. It then says so, and folds each answer away behind a warning that it may no longer hold. A tab that was hidden does the same until it has checked the level. Answers can still be unfolded, since someone with no signal may need their directions.
+- **What should a page show when it has lost its connection?** It can't know the level, which it may take about 40 seconds to notice. It then says so, and folds each answer away behind a warning that it may no longer hold. So does a tab that was hidden, or whose save has gone unanswered for a few seconds, until it has checked the level. Answers can still be unfolded, since someone with no signal may need their directions.
 - **Whose name does a shared answer bear?** Each level shows whoever put those words there. If Tia ticks Warning on Sam's answer for Watch, then Watch still shows Sam, and Warning shows Tia.
 - **May a merge show that the duplicate had no answers?** Yes. Only such a question can be merged, so someone who knows that can tell, once it has left the board. They learn nothing about the one that's kept.
 - **Are questions checked before they appear?** No. They're public at once, and staff can take one down.

@@ -32,7 +32,7 @@ The compiler also checks that only three functions in src/access.stet, and the r
 - The proved rules on changes are checked again on every save.
 
 ## What's only tested
-- Everything on the page, including a page that's offline, was hidden, or is reached by Back. That covers one scientist rewriting an answer while another ticks a further level, whichever saves first and whenever the other hears of it.
+- Everything on the page, including a page that was hidden, is reached by Back, or is used during an outage (src/outages.tests). That covers one scientist rewriting an answer while another ticks a further level, whichever saves first and whenever the other hears of it.
 - That the public can't tell who asked or follows a question, or a member's email address. The tests compare the server's replies with and without each secret, as they do for each way of preparing an answer.
 - That the board, the followers' pages, the staff's list and the mail match a plain model, on generated runs with several questions and people, merges, take-downs and restarts (src/model.tests).
 - Saves at the same moment. Three generated moves at once have to end as they would in turns (src/races.tests), and eight saves race for one level on the built server. These try some hundreds of orders, and not all.
