@@ -1,5 +1,5 @@
 import test_tabs { css, open_tab }
-import server/scenarios { anonymous }
+import server/scenarios { TestClient, anonymous, wait }
 import ./account { joined, signed_in }
 import ./alert { set_level }
 import ./answer_sheet { Content }
@@ -8,6 +8,45 @@ import ./board { Entry, answers_on }
 import ./following { followers_of }
 import ./main { play }
 import ./questions { asked, listed_texts }
+
+pub fn reword_to(staff: TestClient, id: Str, text: Str) {
+  Entry { text: old_text, topic, .. } = staff.send(Server.board.one(id)).entry
+  change = Edit.of(Wording { text: old_text, topic }, Wording { text, topic })
+  _ = staff.send(Server.tidying.reword(id, change))
+}
+
+test "a duplicate isn't merged into a question that was reworded after it was picked"
+    with scenarios, test_tabs {
+  play(() => {
+    admin = signed_in("admin")
+    (kept, duplicate) = (asked(admin, "Is the water safe?"), asked(admin, "Can we drink it?"))
+    tab = admin.open_tab("/desk/questions/{duplicate}")
+    for button in ["Manage question", "Merge into another"] { tab.click(button) }
+    tab.type("Question to keep", "water")
+    tab.click("Is the water safe?")
+    reword_to(admin, kept, "Is the water safe for swimming?")
+    wait(5s)
+    tab.click("Merge")
+    expect listed_texts() == ["Is the water safe for swimming?", "Can we drink it?"]
+  })
+}
+
+test "a draft isn't put back in the form of a question that was reworded meanwhile"
+    with scenarios, test_tabs {
+  play(() => {
+    admin = signed_in("admin")
+    id = asked(admin, "Is the trail open?")
+    tab = admin.open_tab("/desk/questions/{id}?level=warning")
+    tab.type("New answer", "No.")
+    tab.click("Readiness")
+    reword_to(admin, id, "Is the trail closed?")
+    wait(5s)
+    tab.back()
+    wait(5s)
+    tab.click("Save answer")
+    expect saved_answers(admin, id).is_empty() and tab.screen().contains("No.")
+  })
+}
 
 test "an answer to a question that has since been reworded is refused" with scenarios, test_tabs {
   play(() => {
