@@ -17,6 +17,7 @@ Admins can demote or disable each other, including the first.
 
 - **A question has at most one answer for each level.** That's part of the saved type, and a panic stops any change that would break it. Putting an answer on a question's sheet is proved to succeed just when its levels are free, and to leave the other answers alone.
 - **A scientist's words reach just the levels that they ticked.** A new answer replaces nobody's. An edit or a delete goes through only if the caller sent the words and the levels that are saved, and changes nothing that other answers' levels show. A split changes nothing that any level shows. That the page shows a scientist what it sends is only tested.
+- **Nothing is decided under an old wording.** An answer is added, edited, split or deleted, and a question is taken down or merged, only if the caller sent each question's saved wording. That the page sends the wording that was read is only tested (src/rewording.tests).
 - **The public's three queries for answers give only those ticked for the latest level,** each under its own listed question and never with another level's banner. They give a question no answer only if it has none for that level. Which of the listed questions they pick, and in what order, is only tested.
 - **The board, a question's page, a follower's page and the suggestions don't depend on other levels' answers.** Their replies and refusals are the same whatever is prepared, edited, split or deleted for another level (src/privacy.stet). And no mutation changes the name or the time that a level shows unless its words change. The public's other calls, the mail and an open page's updates are only tested, and how long a reply takes isn't checked.
 - **The staff's list has exactly the listed questions that lack an answer one step from the level in force.** Each is there once, with its true count of followers and the levels that it lacks. The most followed come first, and the lowest id among equals. That ids are given out in the order of asking is only tested, and so are the page's tabs and totals.

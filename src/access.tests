@@ -120,7 +120,7 @@ test "the public can't tell that another level's answer was edited, split or del
 // that's taken down or a code from a mail. It does compare their replies.
 fn probe_answer(outsiders: [TestClient], guess: answers.SavedAnswer) {
   for outsider in outsiders {
-    _ = outsider.post_call(rewriting(as_read(guess.question_id), guess, "Stay."))
+    _ = outsider.post_call(rewriting(Seen.of(guess.question), guess, "Stay."))
     _ = outsider.post_call(Server.answers.split_off(Seen.of(guess), :watch))
   }
 }

@@ -12,7 +12,7 @@ import ./questions { Asked }
 import ./state { State }
 
 // What a decision about an answer depends on.
-pub data SavedAnswer { question_id: Text, number: Int, content: Content }
+pub data SavedAnswer { question: Asked, number: Int, content: Content }
 pub data SignedAnswer { saved: SavedAnswer, author: Text, saved_at: Moment }
 
 pub data Workbench { bulletin: Bulletin?, entry: Entry, asker: Text, answers: List<SignedAnswer> }
@@ -21,7 +21,11 @@ pub data Workbench { bulletin: Bulletin?, entry: Entry, asker: Text, answers: Li
 export query workbench(staff: Staff, db: State, id: Text) -> Workbench {
   question = access.listed_question(db, id)
   var answers = access.sheet(db, staff, id).answers.map((number, answer) => SignedAnswer {
-    saved: SavedAnswer { question_id: id, number, content: answer.content },
+    saved: SavedAnswer {
+      question: Asked { id, text: question.text },
+      number,
+      content: answer.content,
+    },
     author: account.name_of(db, answer.author_id),
     saved_at: answer.saved_at,
   })
@@ -65,7 +69,7 @@ export mutation add(
 
   // The words reach just the levels that were ticked, and replace nobody's.
   claim if succeeds {
-    (old db).is_listed(id) and every level: Level {
+    question.value.is_current(old db) and every level: Level {
       if content.levels.has(level) {
         reading(old db, id, level) is none
           and reading(db, id, level) == signed_now(content.text, old tx)
@@ -95,7 +99,7 @@ export mutation update(
   // The caller saw both the words and the levels that they replace. Their words reach just the
   // levels that they ticked, and take none from another answer.
   claim if succeeds {
-    (old db).is_listed(id)
+    question.value.is_current(old db)
       and saved_content(old db, id, number) is some(seen)
       and is_edit_of(change, seen, result)
       and every level: Level {
@@ -123,12 +127,12 @@ export mutation update(
 }
 
 export mutation delete(staff: Staff, edit db: State, edit tx: Tx, seen: Seen<SavedAnswer>) {
-  spec id = seen.value.question_id
+  spec id = seen.value.question.id
   claim db.sheets.differs_only_at(old db.sheets, id)
 
   // The caller saw the answer as it was, and only its levels are left without one.
   claim if succeeds {
-    (old db).is_listed(id)
+    seen.value.question.is_current(old db)
       and saved_content(old db, id, seen.value.number) == seen.value.content
       and every level: Level {
         reading(db, id, level)
@@ -138,7 +142,7 @@ export mutation delete(staff: Staff, edit db: State, edit tx: Tx, seen: Seen<Sav
 
   var sheet = sheet_to_decide_on(db, staff, seen)
   sheet.remove(seen.value.number)
-  save(edit db, edit tx, seen.value.question_id, sheet)
+  save(edit db, edit tx, seen.value.question.id, sheet)
 }
 
 // This is one change, so the level is never without an answer, as it would be after unticking it.
@@ -149,9 +153,9 @@ export mutation split_off(
   seen: Seen<SavedAnswer>,
   level: Level,
 ) {
-  spec id = seen.value.question_id
+  spec id = seen.value.question.id
   claim db.sheets.differs_only_at(old db.sheets, id)
-  claim if succeeds { (old db).is_listed(id) }
+  claim if succeeds { seen.value.question.is_current(old db) }
   claim every other: Level { reading(db, id, other) == reading(old db, id, other) }
 
   var sheet = sheet_to_decide_on(db, staff, seen)
@@ -159,7 +163,7 @@ export mutation split_off(
     fail calls.invalid("{level.title} doesn't share that answer with another level.")
   }
 
-  save(edit db, edit tx, seen.value.question_id, sheet)
+  save(edit db, edit tx, seen.value.question.id, sheet)
 }
 
 fn sheet_to_write(db: State, staff: Staff, question: Seen<Asked>) -> Sheet {
@@ -168,8 +172,7 @@ fn sheet_to_write(db: State, staff: Staff, question: Seen<Asked>) -> Sheet {
 }
 
 fn sheet_to_decide_on(db: State, staff: Staff, seen: Seen<SavedAnswer>) -> Sheet {
-  _ = access.listed_question(db, seen.value.question_id)
-  sheet = access.sheet(db, staff, seen.value.question_id)
+  sheet = sheet_to_write(db, staff, Seen.of(seen.value.question))
   saved = numbered(sheet, seen.value.number)
   seen.check_unchanged(SavedAnswer { ..seen.value, content: saved.content })
   sheet

@@ -244,7 +244,7 @@ fn Town.act(self, client: TestClient, screen: Screen, action: Action, turn: Int)
     :take_down => client.send(Server.tidying.take_down(question))
     :put_back => client.send(Server.tidying.put_back(id))
     :merge(into) => {
-      client.send(Server.tidying.merge(question, @screens[into % @screens.size].question.id))
+      client.send(Server.tidying.merge(question, Seen.of(@screens[into % @screens.size].question)))
     }
   }
 

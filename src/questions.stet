@@ -10,13 +10,18 @@ import ./state { Follow, Question, QuestionText, State }
 pub data Wording { text: QuestionText, topic: Topic }
 pub data Asked { key id: Text, text: Text }
 
+// The question is on the board, in just these words.
+pub spec fn Asked.is_current(self, db: State) -> Bool {
+  db.is_listed(@id) and db.questions.row(@id)?.text == @text
+}
+
 // Returns the question, unless it's been reworded since the caller read it. Their answer or their
 // decision may then no longer fit.
 pub fn as_seen(db: State, seen: Seen<Asked>) -> Question {
   saved = access.listed_question(db, seen.value.id)
   seen.check_unchanged(
     Asked { id: seen.value.id, text: saved.text },
-    message: "The question has been reworded. Read it again before you go on.",
+    message: "The question has been reworded. It now reads “{saved.text}”",
   )
 
   saved

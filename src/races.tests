@@ -59,7 +59,7 @@ fn Course.make(self, client: TestClient, move: Move, text: Str) -> Int {
     :answer_duplicate =>
       client.post_call(Server.answers.add(@duplicate, Content { text, levels: [:watch] }))
     :follow_duplicate => client.post_call(Server.following.set(@duplicate.value.id, true))
-    :merge_duplicate => client.post_call(Server.tidying.merge(@duplicate, id))
+    :merge_duplicate => client.post_call(Server.tidying.merge(@duplicate, @question))
   }
 
   expect reply.status() < 500

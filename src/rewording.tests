@@ -14,7 +14,7 @@ import ./tidying { reword_to }
 type Deed = add_answer | edit_answer | delete_answer | reword | take_down | merge_away | merge_into
 
 // When the colleague's rewording is saved.
-type Timing = before_they_begin | before_the_last_press | while_it_is_sent
+type Timing = before_they_begin | before_the_last_press | while_it_is_sent | not_at_all
 
 // Opens the form or the dialog, with the question "Is the trail open?" in sight.
 fn open(staff: TestClient, deed: Deed, id: Str, other_id: Str) -> BrowserTab {
@@ -84,11 +84,11 @@ test "nothing that was begun under a question's old wording is saved at the firs
       tab.click(last_button)
     }
 
-    reword_to(admin, id, "Is the trail closed?")
+    if timing is not :not_at_all { reword_to(admin, id, "Is the trail closed?") }
     board = whole_board(admin)
     wait(5s)
     if timing is :before_they_begin { last_button = fill_in(tab, deed) }
     if timing is not :while_it_is_sent { tab.click(last_button) }
-    expect whole_board(admin) == board
+    expect (whole_board(admin) == board) == (timing is not :not_at_all)
   })
 }

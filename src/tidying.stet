@@ -14,6 +14,8 @@ export mutation reword(_: Staff, edit db: State, id: Text, change: Edit<Wording>
 
 // Its answers and followers are kept, in case it's put back.
 export mutation take_down(_: Staff, edit db: State, seen: Seen<Asked>) {
+  claim if succeeds { seen.value.is_current(old db) }
+
   saved = questions.as_seen(db, seen)
   db.questions.put(seen.value.id, Question { ..saved, status: :taken_down })
 }
@@ -29,14 +31,18 @@ export query taken_down(staff: Staff, db: State) -> List<Asked> {
 }
 
 // The duplicate's followers move to the question that's kept, and its address leads there.
-export mutation merge(staff: Staff, edit db: State, duplicate: Seen<Asked>, kept_id: Text) {
-  id = duplicate.value.id
+export mutation merge(staff: Staff, edit db: State, duplicate: Seen<Asked>, kept: Seen<Asked>) {
+  claim if succeeds {
+    duplicate.value.is_current(old db) and kept.value.is_current(old db)
+  }
+
+  (id, kept_id) = (duplicate.value.id, kept.value.id)
   saved = questions.as_seen(db, duplicate)
   if kept_id == id {
     fail calls.invalid("A question can't be merged into itself.")
   }
 
-  _ = access.listed_question(db, kept_id)
+  _ = questions.as_seen(db, kept)
   if access.sheet(db, staff, id).answers.size > 0 {
     fail calls.invalid(
       "This question's answers would be lost. Delete them first, or merge the other way."

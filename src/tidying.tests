@@ -28,6 +28,12 @@ test "a duplicate isn't merged into a question that was reworded after it was pi
     wait(5s)
     tab.click("Merge")
     expect listed_texts() == ["Is the water safe for swimming?", "Can we drink it?"]
+    expect tab.screen().contains("It now reads “Is the water safe for swimming?”")
+
+    tab.type("Question to keep", "water")
+    tab.click("Is the water safe for swimming?")
+    tab.click("Merge")
+    expect listed_texts() == ["Is the water safe for swimming?"]
   })
 }
 
@@ -42,9 +48,23 @@ test "a draft isn't put back in the form of a question that was reworded meanwhi
     reword_to(admin, id, "Is the trail closed?")
     wait(5s)
     tab.back()
+    if each(false, true) { tab.reload() }
     wait(5s)
     tab.click("Save answer")
     expect saved_answers(admin, id).is_empty() and tab.screen().contains("No.")
+  })
+}
+
+test "typing stays through a rewording, and the second press saves it" with scenarios, test_tabs {
+  play(() => {
+    admin = signed_in("admin")
+    id = asked(admin, "Trail?")
+    tab = admin.open_tab("/desk/questions/{id}?level=warning")
+    tab.type("New answer", "No.")
+    reword_to(admin, id, "Is the trail open?")
+    wait(5s)
+    for _ in 0..2 { tab.click("Save answer") }
+    expect saved_answers(admin, id).map(it => it.content.text) == ["No."]
   })
 }
 
@@ -163,7 +183,7 @@ test "a duplicate's link, button and wording lead on through two merges" with sc
     admin = signed_in("admin")
     ids = ["One?", "Two?", "Three?"].map(text => asked(admin, text))
     for i in 0..2 {
-      admin.send(Server.tidying.merge(as_read(ids[i]), ids[i + 1]))
+      admin.send(Server.tidying.merge(as_read(ids[i]), as_read(ids[i + 1])))
     }
 
     expect anonymous().send(Server.board.one(ids[0])).entry.text == "Three?"
@@ -177,16 +197,18 @@ test "a merge can't lose answers, or make a circle" with scenarios {
   play(() => {
     admin = signed_in("admin")
     (one, two) = (asked(admin, "One?"), asked(admin, "Two?"))
-    (forward, backward) =
-      (Server.tidying.merge(as_read(one), two), Server.tidying.merge(as_read(two), one))
-    expect admin.send(Server.tidying.merge(as_read(one), one)) fails e
+    (forward, backward) = (
+      Server.tidying.merge(as_read(one), as_read(two)),
+      Server.tidying.merge(as_read(two), as_read(one)),
+    )
+    expect admin.send(Server.tidying.merge(as_read(one), as_read(one))) fails e
       and e.message.contains("itself")
     expect joined("ann").send(forward) fails e and e.kind is :forbidden
     admin.send(forward)
     expect admin.send(backward) fails e and e.message == "That question isn't on the board."
 
     write_answer(admin, two, "Leave.", [:warning])
-    expect admin.send(Server.tidying.merge(as_read(two), asked(admin, "Three?"))) fails e
+    expect admin.send(Server.tidying.merge(as_read(two), as_read(asked(admin, "Three?")))) fails e
       and e.message.contains("answers would be lost")
   })
 }

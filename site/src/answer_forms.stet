@@ -2,13 +2,13 @@
 import calls
 import drafts
 import editing { Draft }
-import form_state
 import icons { Icon }
 import widgets/toasts
 import ../../share/levels { Level }
 import ../../src/answer_sheet { Content }
 import ../../src/answers { SavedAnswer, Workbench }
 import ../../src/questions { Asked }
+import ./unread_changes
 
 pub fn levels_answered(bench: Workbench, except_by: Int? = none) -> List<Level> {
   others = bench.answers.filter(answer => answer.saved.number != except_by)
@@ -21,6 +21,10 @@ pub view NewAnswerForm(bench: Workbench, suggested: Level?) {
   var draft = Draft<Content>.blank().preset((edit new) => {
     if suggested is some(level) and not @taken.has(level) { new.levels.push(Draft.of(level)) }
   })
+
+  // A stored draft is named by this, so after a rewording it's only listed, and isn't put back in
+  // the form. A rewording that comes while the form is open stops one save instead.
+  var first_wording = bench.entry.text
 
   // If a colleague takes the last level, what's been typed here stays.
   if @taken.size == Level.all.size and @draft.text.text().is_empty() {
@@ -45,7 +49,7 @@ pub view NewAnswerForm(bench: Workbench, suggested: Level?) {
       taken={@taken}
       current={bench.bulletin?.level}
     />
-    <drafts.Autosave name="new answer"/>
+    <drafts.Autosave name="new answer to {@first_wording}"/>
     <footer><button class="primary">"Save answer"</button></footer>
   </form>
 }
@@ -54,30 +58,10 @@ pub view AnswerEditor(bench: Workbench, saved: SavedAnswer, on.close) {
   live question = calls.deciding_on(Asked { id: bench.entry.id, text: bench.entry.text })
   live taken = levels_answered(bench, except_by: saved.number)
   var draft = Draft.of(saved.content)
-  var known = saved.content
-  var is_unread = false
-
-  // The form stops a save once if a colleague's change came while this person was editing, but
-  // takes it in silently if they hadn't begun. They may still have read the answer as it was, and
-  // their tick or their words would then meet the colleague's unseen.
-  task notice_change {
-    restart on saved.content
-
-    if saved.content != @known and not form_state.is_dirty("answer-{saved.number}") {
-      @is_unread = true
-    }
-
-    @known = saved.content
-  }
+  live changes = unread_changes.watch(saved.content, "answer-{saved.number}")
 
   fn save(change: calls.Edit<Content>) {
-    if @is_unread {
-      @is_unread = false
-      fail calls.invalid(
-        "That wasn't saved, because this has changed since you opened it. Please check it and try again."
-      )
-    }
-
+    @changes.check()
     await Server.answers.update(@question.seen, saved.number, change)
     await on.close()
   }

@@ -13,6 +13,7 @@ import ../../src/questions { Asked, Wording }
 import ../../src/tidying
 import ./ask_screen { TopicOptions }
 import ./layout { Field }
+import ./unread_changes
 
 pub view QuestionMenu(entry: Entry) {
   live decision = calls.deciding_on(Asked { id: entry.id, text: entry.text })
@@ -55,26 +56,38 @@ action take_down(seen: calls.Seen<Asked>) {
   router.replace("/desk/questions")
 }
 
-action merge(duplicate: calls.Seen<Asked>, kept_id: Text) {
+action merge(duplicate: calls.Seen<Asked>, choice: Text) {
   skip if running
 
-  await Server.tidying.merge(duplicate, kept_id)
-  router.replace("/desk/questions/{kept_id}")
+  kept = from_choice(choice)
+
+  // allow(unchecked-edit): this is the wording that was picked, which no refresh changes.
+  await Server.tidying.merge(duplicate, calls.Seen.of(kept))
+  router.replace("/desk/questions/{kept.id}")
+}
+
+// An option's value has the wording as well as the id. The field goes on showing the wording that
+// was picked, so that's the one which the server has to check.
+fn to_choice(id: Str, text: Str) -> Text { "{id} {text}" }
+
+fn from_choice(choice: Str) -> Asked {
+  (id, text) = choice.cut(' ')
+  Asked { id, text: text else panic("every option's value came from to_choice") }
 }
 
 view RewordDialog(entry: Entry, on.close) {
   var draft = Draft.of(Wording { text: entry.text, topic: entry.topic })
+  live changes = unread_changes.watch(entry.text, "reword")
+
+  fn save(change: calls.Edit<Wording>) {
+    @changes.check()
+    await Server.tidying.reword(entry.id, change)
+    await on.close()
+  }
 
   <dialog.Dialog aria-label="Reword the question" on.close={on.close()}>
     <h2>"Reword the question"</h2>
-    <form
-      edits={edit @draft}
-      key={entry.id}
-      on.submit={
-        await Server.tidying.reword(entry.id, form)
-        on.close()
-      }
-    >
+    <form id="reword" edits={edit @draft} key={entry.id} on.submit={await save(form)}>
       <p class="muted">"Its answers and followers stay, so keep its meaning."</p>
       <Field label="Question" value={edit @draft.text} required/>
       <label>"Topic" <select value={edit @draft.topic}><TopicOptions/></select></label>
@@ -91,7 +104,7 @@ view MergeDialog(duplicate: calls.Seen<Asked>, on.close) {
   live listed = Server.coverage.list()
   live options = @listed
     ?.filter(it => it.id != duplicate.value.id and text_search.contains(it.text, @typed))
-    .map(it => combobox.Option { value: it.id, label: it.text })
+    .map(it => combobox.Option { value: to_choice(it.id, it.text), label: it.text })
 
   <dialog.Dialog aria-label="Merge a duplicate" on.close={on.close()}>
     <h2>"Merge a duplicate"</h2>
@@ -102,7 +115,7 @@ view MergeDialog(duplicate: calls.Seen<Asked>, on.close) {
       <label>
         "Question to keep"
         <combobox.SearchableSelect
-          name="kept_id"
+          name="choice"
           options={@options}
           on.search={@typed = value}
           required
