@@ -1,4 +1,4 @@
-// What staff do to keep the board in order.
+// What staff do to keep the board in order. None of it changes an answer.
 import calls { Edit, Seen }
 import server/backend { Staff }
 import ./access
@@ -6,6 +6,8 @@ import ./questions { Asked, Wording }
 import ./state { Follow, Follows, Question, State }
 
 export mutation reword(_: Staff, edit db: State, id: Text, change: Edit<Wording>) -> Wording {
+  claim identical(db, State { ..old db, questions: db.questions })
+
   saved = access.listed_question(db, id)
   wording = change.over(Wording { text: saved.text, topic: saved.topic })
   db.questions.put(id, Question { ..saved, text: wording.text, topic: wording.topic })
@@ -14,6 +16,7 @@ export mutation reword(_: Staff, edit db: State, id: Text, change: Edit<Wording>
 
 // Its answers and followers are kept, in case it's put back.
 export mutation take_down(_: Staff, edit db: State, seen: Seen<Asked>) {
+  claim identical(db, State { ..old db, questions: db.questions })
   claim if succeeds { seen.value.is_current(old db) }
 
   saved = questions.as_seen(db, seen)
@@ -21,6 +24,8 @@ export mutation take_down(_: Staff, edit db: State, seen: Seen<Asked>) {
 }
 
 export mutation put_back(staff: Staff, edit db: State, id: Text) {
+  claim identical(db, State { ..old db, questions: db.questions })
+
   (_, saved) = access.taken_down_questions(db, staff).first_where(it => it.0 == id)
     else fail calls.invalid("That question is no longer taken down.")
   db.questions.put(id, Question { ..saved, status: :listed })
@@ -32,8 +37,11 @@ export query taken_down(staff: Staff, db: State) -> List<Asked> {
 
 // The duplicate's followers move to the question that's kept, and its address leads there.
 export mutation merge(staff: Staff, edit db: State, duplicate: Seen<Asked>, kept: Seen<Asked>) {
+  claim identical(db.sheets, old db.sheets)
   claim if succeeds {
-    duplicate.value.is_current(old db) and kept.value.is_current(old db)
+    duplicate.value.is_current(old db)
+      and kept.value.is_current(old db)
+      and db.questions.row(duplicate.value.id)?.status == :merged(kept.value.id)
   }
 
   (id, kept_id) = (duplicate.value.id, kept.value.id)
