@@ -129,6 +129,14 @@ test "a question that's taken down leaves every list, and comes back whole"
   })
 }
 
+test "staff still see who asked a question once it's taken down" with scenarios, test_tabs {
+  play(() => {
+    admin = signed_in("admin")
+    admin.send(Server.tidying.take_down(as_read(asked(joined("ann"), "Something rude?"))))
+    expect admin.open_tab("/desk/questions").has_text(css(".taken-down"), "from ann")
+  })
+}
+
 test "a screen that was open can't delete or split the answers of a question that's taken down"
     with scenarios {
   play(() => {
