@@ -1,10 +1,13 @@
-import test_tabs { open_tab }
+import test_tabs { css, open_tab }
 import server/scenarios { TestClient, anonymous, checkpoint }
-import ./account { mailed_code, signed_in }
+import ./account { joined, mailed_code, signed_in }
+import ./answers { as_read }
 import ./main { play }
 import ./people
+import ./questions { asked }
 import ./reset
 import ./roles { Role }
+import ./tidying
 
 // Returns someone whom the admin has invited, and their account's id.
 pub fn invited(name: Str, role: Role = :resident) -> (TestClient, Text) {
@@ -75,5 +78,24 @@ test "a duty officer can disable a resident, but can't touch a scientist's accou
     ] {
       expect dee.send(call) fails e and e.kind is :forbidden
     }
+  })
+}
+
+// People choose their own names, so an abuser can take a neighbor's or an admin's.
+test "a question leads staff to the very account that asked it, whatever name that goes by"
+    with scenarios, test_tabs {
+  (name, is_taken_down) = (each("ann", "Admin", "bo"), each(false, true))
+  play(() => {
+    (admin, _, abuser) = (signed_in("admin"), joined("ann"), joined("bo", posing_as: name))
+    id = asked(abuser, "Something rude?")
+    if is_taken_down { admin.send(Server.tidying.take_down(as_read(id))) }
+    tab = admin.open_tab(if is_taken_down { "/desk/questions" } else { "/desk/questions/{id}" })
+    tab.click(css("main a", text: name))
+    expect tab.texts(css("tbody td:nth-child(2)")) == ["bo@example.com"]
+
+    for button in ["Change bo@example.com", "Disable"] { tab.click(button) }
+    expect asked(abuser, "And another?") fails e and e.kind is :signed_out
+    tab.click("Show everyone")
+    expect tab.count(css("tbody tr")) == 3
   })
 }
