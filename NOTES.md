@@ -48,4 +48,4 @@ Each kind of person may also do all that's listed above them. Scientists, duty o
 - A reworded question keeps its answers. Whatever a colleague had begun under the old wording is stopped, so that they read it again: an answer, a delete, a rewording, a take-down or a merge either way. A draft from before it isn't put back in the form, and is listed to copy.
 - A duplicate can be merged only while it has no answers. Its address and its wording then lead to the question that's kept. A merge can't be undone.
 - Followers get an email when the level changes, and when a question's public answer is added, changed or withdrawn, unless they've turned that off. It has only a link, since it may be read after the level has changed again.
-- Staff see who asked each question, so that they can disable an account that abuses the board.
+- Staff see who asked each question, even one that's taken down, so that they can disable an account that abuses the board. Two people may have the same name, so it links to the account.

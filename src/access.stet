@@ -69,6 +69,13 @@ pub fn taken_down_questions(db: State, _staff: Staff) -> List<(Text, Question)> 
   db.questions.all().to_list().filter(((_, question)) => question.status is :taken_down)
 }
 
+// People choose their own names, so only the id says whose account it is.
+pub data Asker { id: Text, name: Text }
+
+pub fn asker(db: State, _staff: Staff, question: Question) -> Asker {
+  Asker { id: question.asker_id, name: account.name_of(db, question.asker_id) }
+}
+
 pub fn listed_question(db: State, id: Str) -> Question {
   if db.questions.get(id) is some(question) and question.status is :listed { return question }
   fail calls.not_found("That question isn't on the board.")

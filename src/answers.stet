@@ -2,7 +2,7 @@
 import calls { Edit, Seen }
 import server/backend { Staff, Tx }
 import ../share/levels { Level }
-import ./access
+import ./access { Asker }
 import ./account
 import ./alert { Bulletin }
 import ./answer_sheet { Answer, Content, Reading, Sheet, Signature }
@@ -15,7 +15,7 @@ import ./state { State }
 pub data SavedAnswer { question: Asked, number: Int, content: Content }
 pub data SignedAnswer { saved: SavedAnswer, author: Text, saved_at: Moment }
 
-pub data Workbench { bulletin: Bulletin?, entry: Entry, asker: Text, answers: List<SignedAnswer> }
+pub data Workbench { bulletin: Bulletin?, entry: Entry, asker: Asker, answers: List<SignedAnswer> }
 
 // A question with all of its answers, from the calmest level up.
 export query workbench(staff: Staff, db: State, id: Text) -> Workbench {
@@ -34,7 +34,7 @@ export query workbench(staff: Staff, db: State, id: Text) -> Workbench {
   Workbench {
     bulletin: alert.in_force(db),
     entry: board.entry(db, id, question),
-    asker: account.name_of(db, question.asker_id),
+    asker: access.asker(db, staff, question),
     answers,
   }
 }

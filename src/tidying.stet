@@ -1,7 +1,7 @@
 // What staff do to keep the board in order. None of it changes an answer.
 import calls { Edit, Seen }
 import server/backend { Staff }
-import ./access
+import ./access { Asker }
 import ./questions { Asked, Wording }
 import ./state { Follow, Follows, Question, State }
 
@@ -31,8 +31,14 @@ export mutation put_back(staff: Staff, edit db: State, id: Text) {
   db.questions.put(id, Question { ..saved, status: :listed })
 }
 
-export query taken_down(staff: Staff, db: State) -> List<Asked> {
-  access.taken_down_questions(db, staff).map(((id, question)) => Asked { id, text: question.text })
+pub data TakenDown { key id: Text, text: Text, asker: Asker }
+
+export query taken_down(staff: Staff, db: State) -> List<TakenDown> {
+  access.taken_down_questions(db, staff).map(((id, question)) => TakenDown {
+    id,
+    text: question.text,
+    asker: access.asker(db, staff, question),
+  })
 }
 
 // The duplicate's followers move to the question that's kept, and its address leads there.

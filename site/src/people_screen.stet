@@ -12,9 +12,11 @@ data Row { person: Person, role: Text }
 
 Row is fields.Fields
 
-view PeopleScreen() at "/desk/people" in DeskLayout {
+// With `account_id`, it shows just that one.
+view PeopleScreen(account_id: Text? = none) at "/desk/people" in DeskLayout {
   live everyone = await Server.people.list()
   live is_admin = await Server.account.is_admin()
+  live shown = @everyone.filter(person => account_id is none or account_id == person.id)
 
   <title>"People"</title>
   <hgroup>
@@ -23,7 +25,8 @@ view PeopleScreen() at "/desk/people" in DeskLayout {
       "Scientists write answers. Duty officers also record the level, and admins give out roles."
     </p>
   </hgroup>
-  <PeopleTable everyone={@everyone} is_admin={@is_admin}/>
+  <PeopleTable shown={@shown} is_admin={@is_admin}/>
+  if account_id is not none { <p><a href="/desk/people">"Show everyone"</a></p> }
   <h2>"Invite someone"</h2>
   <InviteForm is_admin={@is_admin}/>
 }
@@ -53,9 +56,9 @@ view InviteForm(is_admin: Bool) {
   </form>
 }
 
-view PeopleTable(everyone: [Person], is_admin: Bool) {
+view PeopleTable(shown: [Person], is_admin: Bool) {
   live rows =
-    everyone.sorted_by(it => -Int(it.role)).map(person => Row { person, role: person.role.title })
+    shown.sorted_by(it => -Int(it.role)).map(person => Row { person, role: person.role.title })
   live columns = [
     data_table.column("person.name", "Name", cell_class: "wrap"),
     data_table.column("person.email", "Email"),

@@ -7,10 +7,11 @@ import text_search
 import widgets/combobox
 import widgets/dialog
 import widgets/menus { Menu, MenuItem, MenuLink }
+import ../../src/access { Asker }
 import ../../src/board { Entry }
 import ../../src/coverage
 import ../../src/questions { Asked, Wording }
-import ../../src/tidying
+import ../../src/tidying { TakenDown }
 import ./ask_screen { TopicOptions }
 import ./layout { Field }
 import ./unread_changes
@@ -129,13 +130,20 @@ view MergeDialog(duplicate: calls.Seen<Asked>, on.close) {
   </dialog.Dialog>
 }
 
-pub view TakenDownList(taken_down: [Asked]) {
+pub view AskerLink(asker: Asker) {
+  "from " <a href="/desk/people?account_id={asker.id}">{asker.name}</a>
+}
+
+pub view TakenDownList(taken_down: [TakenDown]) {
   <section>
     <h2>"Taken down"</h2>
     <ul class="list taken-down">
       for question in taken_down {
         <li>
-          <div class="written">{question.text}</div>
+          <div>
+            <p class="written">{question.text}</p>
+            <small><AskerLink asker={question.asker}/></small>
+          </div>
           <button
             class="small"
             aria-label="Put back: {question.text}"

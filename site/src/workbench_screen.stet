@@ -9,7 +9,7 @@ import ./answer_forms { AnswerEditor, NewAnswerForm, levels_answered }
 import ./desk_layout { DeskLayout }
 import ./entry_card { EntryDetails }
 import ./level_views { LevelBadge }
-import ./tidying_views { QuestionMenu }
+import ./tidying_views { AskerLink, QuestionMenu }
 
 // `level` is one to tick in the form for a new answer.
 view WorkbenchScreen(id: Text, level: Level? = none) at "/desk/questions/{id}" in DeskLayout {
@@ -19,7 +19,7 @@ view WorkbenchScreen(id: Text, level: Level? = none) at "/desk/questions/{id}" i
   <header>
     <hgroup>
       <h1 class="written">{@bench.entry.text}</h1>
-      <p><EntryDetails entry={@bench.entry}/>" · from {@bench.asker}"</p>
+      <p><EntryDetails entry={@bench.entry}/>" · "<AskerLink asker={@bench.asker}/></p>
     </hgroup>
     <QuestionMenu entry={@bench.entry}/>
   </header>
