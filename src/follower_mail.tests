@@ -1,12 +1,15 @@
 import calls { Seen }
 import test_tabs { css }
-import server/scenarios { Checkpoint, becomes_true, checkpoint, kill, last_as_reply, start, wait }
+import server/scenarios {
+  Checkpoint, becomes_true, checkpoint, kill, last_as_reply, set_peer, start, wait,
+}
 import ./account { joined, signed_in }
 import ./alert { set_level }
 import ./answers { as_read, reticking, rewriting, saved_answers, write_answer }
 import ./main { play }
 import ./people { invited }
 import ./questions { asked }
+import ./following
 
 fn mails_to(name: Str, since: Checkpoint) -> Int {
   wait(1m)
@@ -90,6 +93,23 @@ test "a follower turns the mail off, and on again" with scenarios, test_tabs {
     tab.click("Email me about changes")
     set_level(admin, :warning)
     expect mails_to("ann", since) == 1
+  })
+}
+
+test "mail that's waiting for the relay isn't sent to someone who has since turned it off"
+    with scenarios {
+  play(() => {
+    (admin, ann, bo) = (signed_in("admin"), joined("ann"), joined("bo"))
+    for follower in [ann, bo] { _ = asked(follower, "Water?") }
+    set_peer("smtp", :down)
+    set_level(admin, :watch)
+    wait(1m)
+    ann.send(Server.following.choose_mail(false))
+
+    since = checkpoint()
+    set_peer("smtp", :ok)
+    wait(20m)
+    expect mails_to("ann", since) == 0 and mails_to("bo", since) == 1
   })
 }
 
