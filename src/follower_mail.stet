@@ -54,6 +54,9 @@ fn address_letters(edit db: State, edit tx: Tx, news: News, _: ()) {
 
 // If this fails, it's called again later.
 fn send(letter: Letter) {
+  // The follower's choice is read at each try, since a letter may wait for days.
+  claim before mail.try_send(_, _) { last access.wants_mail(_, letter.follower_id) returned true }
+
   follower = database.members().get(letter.follower_id) else return
   if follower.disabled { return }
   address = smtp.Address.parse_international(follower.name)
