@@ -23,6 +23,7 @@ Admins can demote or disable each other, including the first.
 - **The staff's list has exactly the listed questions that lack an answer one step from the level in force.** Each is there once, with its true count of followers and the levels that it lacks. The most followed come first, and the lowest id among equals. That ids are given out in the order of asking is only tested, and so are the page's tabs and totals.
 - **The level that an officer records comes into force,** and only if they sent the number of the latest record.
 - **Tidying loses no follower and no answer.** Rewording, taking down and putting back change neither. After a merge, everyone who followed either question follows the one that was picked, and nobody stays on the duplicate. A merge is into a listed question, and can't be undone.
+- **A follower's choice about mail is read before each try at sending it,** and nothing is sent if it's off.
 - **No mutation breaks these rules:** only staff write answers or change a question; a question's answers don't change while it's off the board; only a duty officer or an admin records the level, in their own name; its history only grows; and nobody asks, follows, unfollows or turns off mail for someone else, except that a merge moves followers.
 
 The compiler also checks that only three functions in src/access.stet, and the rules on changes, can reach a saved sheet. The rules are proved of each change, and say nothing of rows that an earlier release saved.
@@ -38,7 +39,7 @@ The compiler also checks that only three functions in src/access.stet, and the r
 - That the board, the followers' pages, the staff's list and the mail match a plain model, on generated runs with several questions and people, merges, take-downs and restarts (src/model.tests).
 - Saves at the same moment. Three generated moves at once have to end as they would in turns (src/races.tests), and eight saves race for one level on the built server. These try some hundreds of orders, and not all.
 - Lost replies, crashes and a failing disk.
-- Accounts, who may read the staff's screens, search, the daily limit, what a rewording saves, and email.
+- Accounts, who may read the staff's screens, search, the daily limit, what a rewording saves, and the rest of email.
 - A board of 2,000 questions, on the built server. Its query reads every question, so it suits thousands and not millions. Many pages open at once haven't been measured.
 
 ## Reading the code

@@ -58,7 +58,7 @@ fn send(letter: Letter) {
   claim before mail.try_send(_, _) { last access.wants_mail(_, letter.follower_id) returned true }
 
   follower = database.members().get(letter.follower_id) else return
-  if follower.disabled { return }
+  if follower.disabled or not access.wants_mail(database.state(), letter.follower_id) { return }
   address = smtp.Address.parse_international(follower.name)
     else fail jobs.give_up(error.other("the follower's address isn't valid"))
 
