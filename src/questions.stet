@@ -75,4 +75,9 @@ fn essence(text: Str) -> Text {
 }
 
 expect essence("Is the  TRAIL open ?") == essence("is the trail open")
+
+expect essence("Is the{each("\u{a0}", "\u{202f}", "\u{3000}")}trail open\u{a0}?")
+  == "is the trail open"
+
+expect essence(each("¿Trail?", "Trail？", "Trail؟")) == "trail"
 expect essence("Is road 1 open?") != essence("Is road 2 open?")

@@ -30,5 +30,9 @@ pub fn count_found(wanted: [Text], text: Str) -> Int {
 }
 
 expect keywords("Is the CAFÉ's water safe? Safe!") == ["cafe", "water", "safe"]
+
+expect keywords(each("trail - open", "trail—open…", "¿Trail/open?", "«trail» [open]"))
+  == ["trail", "open"]
+
 expect keywords(" is it? ").is_empty()
 expect count_found(keywords("café trail ash"), "Are the Trails to the cafe open?") == 2
