@@ -39,7 +39,7 @@ Each kind of person may also do all that's listed above them. Scientists, duty o
 - A resident may add 10 questions in any 24 hours. Staff have no limit.
 - Asking what's already on the board, apart from capitals, spacing and question marks, leads to the earlier question.
 - Whoever asks a question follows it. Lists start with the most followed, and the oldest among equals.
-- The board has 20 questions to a page. A search finds those that have all of its words in the question or its public answer. It ignores words such as "the", and any after the twelfth.
+- The board has 20 questions to a page. A search finds those that have all of its words in the question or its public answer. It ignores punctuation, words such as "the", and any after the twelfth.
 - Any scientist may edit or delete any answer. Staff see who last changed it. The name and time that the public sees change only with the current level's words.
 - If a colleague changes an answer's words or levels after someone has opened its editor, their next save is stopped once, and the editor shows both changes together. Saving again keeps both.
 - If one of an answer's levels is taken, none of it is saved, and the scientist is told who has that level.

@@ -70,8 +70,9 @@ fn find_same(db: State, text: Str) -> Text? {
 
 // What's left of a question without its capitals, its spacing and its question marks.
 fn essence(text: Str) -> Text {
-  plain = unicode.name_key(text).replace("?", "")
-  plain.words().list().join(" ")
+  var plain = unicode.name_key(text)
+  for mark in ["?", "¿", "？", "؟"] { plain = plain.replace(mark, "") }
+  unicode.words(plain).join(" ")
 }
 
 expect essence("Is the  TRAIL open ?") == essence("is the trail open")

@@ -1,5 +1,6 @@
 // Matching what someone types against the questions.
 import text_search
+import unicode
 
 const common_words = """
   a about am an and any are at be can do does for from how i if in is it my of on or our s should
@@ -11,8 +12,10 @@ const most_keywords = 12
 
 // The words that tell one question from another, without capitals, accents or punctuation.
 pub fn keywords(text: Str) -> List<Text> {
-  var spaced = text_search.fold(text)
-  for mark in `?!.,;:()"'’“”`.chars { spaced = spaced.replace("{mark}", " ") }
+  var spaced = ""
+  for c in text_search.fold(text).chars {
+    spaced.push_char(if is_punctuation(c) { ' ' } else { c })
+  }
 
   var found = List<Text>()
   for word in spaced.words() {
@@ -22,6 +25,8 @@ pub fn keywords(text: Str) -> List<Text> {
 
   found
 }
+
+fn is_punctuation(c: Char) -> Bool { unicode.category(c).label.starts_with("P") }
 
 pub fn count_found(wanted: [Text], text: Str) -> Int {
   if wanted.is_empty() { return 0 }
