@@ -1,6 +1,11 @@
 # Notes
 
 ## Open questions
+- **May two questions on the board have the same words?** They can today, if one is reworded to match another, or is put back after it was asked again. The public may then read "Yes" under one and "No" under the other, at the same level. The alternative is to refuse that rewording or putting back.
+- **May a question that was taken down be asked again?** Yes, and it's public again at once. The alternative is to refuse those words.
+- **Should a merge, a take-down or a putting back send mail?** None does. So someone whose question is merged into an answered one isn't told, and someone whose only followed question is taken down no longer hears of a new level.
+- **Does it matter that a reply's timing hints at prepared answers?** A question with three long ones replies about 2 microseconds later, which showed in 15,000 requests from the same machine. It doesn't show their words. Hiding it would mean saving the public answers apart.
+- **How large may the board get?** Every open search is run again after each save. With thousands of long answers, a few hundred searches delay a new level on some open pages by about a minute or more, and one stranger could open that many (README.md has the figures). A larger board needs a search index, or a limit at the proxy.
 - **Which levels?** The brief names none. The app has four: Normal, Advisory, Watch and Warning. The observatory should read their descriptions in share/levels.stet before it goes live.
 - **What's the level on a new server?** There isn't one. Guessing Normal could tell someone that the water is safe, so no answer is shown until a level has been recorded.
 - **Does "would go unanswered" include a question that has no answer now either?** Yes. The list has every question that lacks an answer one step up or one step down.

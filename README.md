@@ -19,7 +19,7 @@ Admins can demote or disable each other, including the first.
 - **A scientist's words reach just the levels that they ticked.** A new answer replaces nobody's. An edit or a delete goes through only if the caller sent the words and the levels that are saved, and changes nothing that other answers' levels show. A split changes nothing that any level shows. That the page shows a scientist what it sends is only tested.
 - **Nothing is decided under an old wording.** An answer is added, edited, split or deleted, and a question is taken down or merged, only if the caller sent each question's saved wording. That the page sends the wording that was read is only tested (src/rewording.tests).
 - **The public's three queries for answers give only those ticked for the latest level,** each under its own listed question and never with another level's banner. They give a question no answer only if it has none for that level. Which of the listed questions they pick, and in what order, is only tested.
-- **The board, a question's page, a follower's page and the suggestions don't depend on other levels' answers.** Their replies and refusals are the same whatever is prepared, edited, split or deleted for another level (src/privacy.stet). And no mutation changes the name or the time that a level shows unless its words change. The public's other calls, the mail and an open page's updates are only tested, and how long a reply takes isn't checked.
+- **The board, a question's page, a follower's page and the suggestions don't depend on other levels' answers.** Their replies and refusals are the same whatever is prepared, edited, split or deleted for another level (src/privacy.stet). And no mutation changes the name or the time that a level shows unless its words change. The public's other calls, the mail and an open page's updates are only tested, and how long a reply takes does depend a little on those answers (see NOTES.md).
 - **The staff's list has exactly the listed questions that lack an answer one step from the level in force.** Each is there once, with its true count of followers and the levels that it lacks. The most followed come first, and the lowest id among equals. That ids are given out in the order of asking is only tested, and so are the page's tabs and totals.
 - **The level that an officer records comes into force,** and only if they sent the number of the latest record.
 - **Tidying loses no follower and no answer.** Rewording, taking down and putting back change neither. After a merge, everyone who followed either question follows the one that was picked, and nobody stays on the duplicate. A merge is into a listed question, and can't be undone.
@@ -40,7 +40,14 @@ The compiler also checks that only three functions in src/access.stet, and the r
 - Saves at the same moment. Three generated moves at once have to end as they would in turns (src/races.tests), and eight saves race for one level on the built server. These try some hundreds of orders, and not all.
 - Lost replies, crashes and a failing disk.
 - Accounts, who may read the staff's screens, search, the daily limit, what a rewording saves, and the rest of email.
-- A board of 2,000 questions, on the built server. Its query reads every question, so it suits thousands and not millions. Many pages open at once haven't been measured.
+- A board of 2,000 questions, on the built server. Its query reads every question, so it suits thousands and not millions. 
+These were measured by hand, on four cores, with 3,000 simulated pages open:
+
+| The board | Pages with a search of their own | Until every page has a new level |
+|-|-|-|
+| 300 questions, with answers of 400 characters | 600 | Under a second |
+| 2,000 questions, with answers of 2,000 characters | None | Under a second |
+| The same | 600 | Half within 2 seconds, but up to a sixth not within 50 |
 
 ## Reading the code
 Start with src/answer_sheet.stet, src/state.stet, src/rules.stet and src/access.stet. The other files in src/ export what the screens in site/src/ call, and share/ has the levels and the topics.
