@@ -2,6 +2,7 @@ import calls { Edit, Seen }
 import server/access_test { Customer }
 import server/scenarios { TestClient, anonymous, checkpoint }
 import server/two_worlds
+import ../share/levels { Level }
 import ../share/topics { Topic }
 import ./account { joined, mailed_code, signed_in }
 import ./alert { set_level }
@@ -116,8 +117,8 @@ test "the public can't tell that another level's answer was edited, split or del
   })
 }
 
-// two_worlds can't make up the calls below, since they need an answer as it was saved, a question
-// that's taken down or a code from a mail. It does compare their replies.
+// two_worlds can't make up the calls below, since they need an answer or two questions as they were
+// saved, a question that's taken down or a code from a mail. It does compare their replies.
 fn probe_answer(outsiders: [TestClient], guess: answers.SavedAnswer) {
   for outsider in outsiders {
     _ = outsider.post_call(rewriting(Seen.of(guess.question), guess, "Stay."))
@@ -127,7 +128,12 @@ fn probe_answer(outsiders: [TestClient], guess: answers.SavedAnswer) {
 
 fn probe_while_taken_down(outsiders: [TestClient], id: Str) {
   admin = signed_in("admin")
-  admin.send(Server.tidying.take_down(as_read(id)))
+  (question, other) = (as_read(id), as_read(asked(admin, "Is there another way out?")))
+  for outsider in outsiders {
+    _ = outsider.post_call(Server.tidying.merge(question, other))
+  }
+
+  admin.send(Server.tidying.take_down(question))
   for outsider in outsiders {
     _ = outsider.post_call(Server.tidying.put_back(id))
     _ = outsider.post_call(Server.board.one(id))
@@ -165,11 +171,15 @@ fn set_up_users(name: Str) -> Customer {
   question_id = asked(user, "Is the road to {name} open?")
   user.send(Server.following.set(question_id, false))
   write_answer(leaver, asked(leaver, "Is the trail to {name} open?"), "Not to {name}.", [:warning])
+  write_answer(scientist, question_id, "Yes.", Level.all)
+  shared = saved_answers(scientist, question_id)[0]
   var wording = Wording { text: "Is the road to {name} open?", topic: :other }
   for topic in Topic.all {
     change = Edit.of(wording, Wording { ..wording, topic })
     wording = scientist.send(Server.tidying.reword(question_id, change))
   }
+
+  change_answers(scientist, shared)
 
   Customer {
     people: [user],
@@ -188,4 +198,16 @@ fn set_up_users(name: Str) -> Customer {
     ],
     leavers: [(leaver, admin.new_call(Server.people.set_disabled(leaver_id, true)))],
   }
+}
+
+// These calls need an answer as it was saved, which the test can't make up.
+fn change_answers(scientist: TestClient, take shared: answers.SavedAnswer) {
+  var saved = shared
+  saved.content = scientist.send(rewriting(Seen.of(saved.question), saved, "Yes, all day."))
+  for level in [Level.normal, Level.advisory, Level.watch] {
+    scientist.send(Server.answers.split_off(Seen.of(saved), level))
+    saved.content.levels = saved.content.levels.filter(it => it != level)
+  }
+
+  scientist.send(Server.answers.delete(Seen.of(saved)))
 }
