@@ -3,14 +3,23 @@ import server/scenarios
 import ./account { joined }  // so that stet eval has it
 
 // Starts the server and runs a scene.
-pub fn play(scene: fn()) {
-  settings: [Str] = [
+pub fn play(scene: fn()) { scenarios.run(main, settings: scene_settings(), scene) }
+
+fn scene_settings() -> List<Text> {
+  [
     "ADMIN_EMAIL=admin@example.com",
     "ADMIN_PASSWORD=a-password",
     "SMTP={scenarios.mail_relay_address("smtp")}",
     "MAIL_FROM=app@example.com",
     "SITE_URL=https://app.example",
   ]
+}
 
-  scenarios.run(main, settings: settings, scene)
+// The same, on the data that `earlier_release` saves.
+pub fn play_after(earlier_release: concurrent fn() -> u8, scene: fn()) {
+  scenarios.run(main, autostart: false, settings: scene_settings(), other_programs: _ => earlier_release(), () => {
+    expect scenarios.run_command("", program: "earlier release").exit_code == 0
+    scenarios.start([])
+    scene()
+  })
 }
