@@ -13,12 +13,19 @@ import ./coverage { Coverage }
 import ./following
 import ./main { play }
 import ./people { invited }
-import ./questions { Asked, asked }
+import ./questions { Asked, Wording, asked }
 import ./tidying
 
 // Ann is a resident, and the others are scientists.
 type Person = sam | tia | ann
-type Subject = trail | water | ash
+
+// Two wordings are the same if their subjects are.
+type Subject = trail | water | ash | ferry | school | roof
+data Words { subject: Subject, is_shouted: Bool = false }
+
+fn Words.text(self) -> Text {
+  if @is_shouted { " {@subject.name.upper_ascii()} " } else { "{@subject.name}?" }
+}
 
 // Picks a question by its place in the order of asking, going round if there are fewer.
 type Pick = Int where 0 <= it <= 5
@@ -26,7 +33,7 @@ type Pick = Int where 0 <= it <= 5
 // An answer is picked by one of its levels. Two ticks may be of the same level.
 type Step =
   | record(level: Level)
-  | ask(by: Person, subject: Subject)
+  | ask(by: Person, words: Words)
   | restart
   | on_question(by: Person, pick: Pick, action: Action)
 
@@ -37,6 +44,7 @@ type Action =
   | retick(picked: Level, tick: Level, other_tick: Level)
   | split_off(picked: Level)
   | delete(picked: Level)
+  | reword(words: Words)
   | take_down
   | put_back
   | merge(into: Pick)
@@ -47,7 +55,7 @@ type Action =
 data Cell { text: Text, author: Person, group: Int }
 
 data Card {
-  subject: Subject,
+  words: Words,
   asker: Person,
   followers: Set<Person> = Set(),
   cells: Map<Level, Cell> = Map(),
@@ -62,6 +70,16 @@ data Model { level: Level? = none, cards: List<Card> = [], mails: List<Person> =
 
 fn Model.kept(self, place: Int) -> Int {
   if @cards[place].merged_into is some(next) { @kept(next) } else { place }
+}
+
+// The places of the questions that these words lead to.
+fn Model.leads(self, words: Words) -> List<Int> {
+  var places = List<Int>()
+  for place, card in @cards {
+    if card.words.subject == words.subject { places.push(@kept(place)) }
+  }
+
+  places
 }
 
 fn Model.shown(self, place: Int) -> Cell? { @cards[place].cells.get(try @level) }
@@ -90,7 +108,7 @@ fn Model.apply(edit self, step: Step, turn: Int) -> Bool {
       @level = level
       true
     }
-    :ask(by, subject) => @ask(by, subject)
+    :ask(by, words) => @ask(by, words)
     :restart => true
     :on_question(by, pick, action) => {
       place = pick % @cards.size
@@ -105,15 +123,13 @@ fn Model.apply(edit self, step: Step, turn: Int) -> Bool {
   }
 }
 
-fn Model.ask(edit self, by: Person, subject: Subject) -> Bool {
-  for place in 0..@cards.size {
-    if @cards[place].subject == subject and @cards[@kept(place)].is_listed() {
-      return @act(by, place, :follow(true), 0)
-    }
+fn Model.ask(edit self, by: Person, words: Words) -> Bool {
+  for place in @leads(words) {
+    if @cards[place].is_listed() { return @act(by, place, :follow(true), 0) }
   }
 
   if by is :ann and @cards.count(card => card.asker == by) == 10 { return false }
-  @cards.push(Card { subject, asker: by, followers: Set.of([by]) })
+  @cards.push(Card { words, asker: by, followers: Set.of([by]) })
   true
 }
 
@@ -127,10 +143,28 @@ fn Model.act(edit self, by: Person, place: Int, action: Action, turn: Int) -> Bo
   }
 
   if by is :ann { return false }
-  if action is :put_back { return replace(edit @cards[place].is_down, false) }
+  if action is :put_back {
+    if @leads(@cards[place].words).any(other => @cards[other].is_listed()) { return false }
+    return replace(edit @cards[place].is_down, false)
+  }
+
   if not @cards[place].is_listed() { return false }
+  if action is :reword(words) { return @reword(place, words) }
   if action is :merge(into) { return @merge(place, into % @cards.size) }
   @cards[place].change(action, Cell { text: "Answer {turn}", author: by, group: turn })
+}
+
+fn Model.reword(edit self, place: Int, words: Words) -> Bool {
+  leads = @leads(words)
+  is_free = if leads.has(place) {
+    @cards[place].words.subject == words.subject
+      or leads.all(other => other == place or @cards[other].is_down)
+  } else {
+    leads.is_empty()
+  }
+
+  if is_free { @cards[place].words = words }
+  is_free
 }
 
 fn Model.merge(edit self, place: Int, kept: Int) -> Bool {
@@ -190,10 +224,10 @@ fn Town.client(self, person: Person) -> TestClient { @people[Int(person)] }
 fn Town.send(edit self, step: Step, turn: Int) -> Bool {
   match step {
     :record(level) => set_level(@officer, level)
-    :ask(by, subject) => {
-      id = asked(@client(by), "{subject.name}?") catch refusal { return is_fair(refusal) }
+    :ask(by, words) => {
+      id = asked(@client(by), words.text()) catch refusal { return is_fair(refusal) }
       if not @screens.any(screen => screen.question.id == id) {
-        @screens.push(Screen { question: Asked { id, text: "{subject.name}?" } })
+        @screens.push(Screen { question: Asked { id, text: words.text() } })
       }
     }
     :restart => {
@@ -241,6 +275,11 @@ fn Town.act(self, client: TestClient, screen: Screen, action: Action, turn: Int)
       saved = screen.answer_for(picked) else return false
       client.send(Server.answers.delete(Seen.of(saved)))
     }
+    :reword(words) => {
+      wording = Wording { text: screen.question.text, topic: :other }
+      change = Edit.of(wording, Wording { ..wording, text: words.text() })
+      _ = client.send(Server.tidying.reword(id, change))
+    }
     :take_down => client.send(Server.tidying.take_down(question))
     :put_back => client.send(Server.tidying.put_back(id))
     :merge(into) => {
@@ -261,6 +300,7 @@ fn Town.expect_entries(self, found: [Entry], model: Model, places: [Int]) {
   expect found.map(it => it.id) == places.map(place => @screens[place].question.id)
   for i, entry in found {
     cell = model.shown(places[i])
+    expect entry.text == model.cards[places[i]].words.text()
     expect entry.followers == model.cards[places[i]].followers.size
     expect entry.answer?.text == cell?.text and entry.answer?.author == cell?.author.name
   }
@@ -304,6 +344,7 @@ fn Town.expect_like(edit self, model: Model) {
       @expect_entries([anonymous().send(Server.board.one(id)).entry], model, [kept])
     }
 
+    @screens[place].question.text = card.words.text()
     if card.is_listed() { @screens[place].answers = saved_answers(@officer, id) }
     for level in Level.all {
       expect @screens[place].answer_for(level)?.content.text == card.cells.get(level)?.text
@@ -312,11 +353,13 @@ fn Town.expect_like(edit self, model: Model) {
 }
 
 // Each person first asks one question, so that there's always one to pick.
+fn first_words(person: Person) -> Words { Words { subject: Subject.all[Int(person)] } }
+
 fn expect_agreement(steps: [Step]) {
   play(() => {
     people = [invited("sam", :scientist).0, invited("tia", :scientist).0, joined("ann")]
     var town = Town { officer: signed_in("admin"), people }, model = Model {}
-    opening = Person.all.map(person => Step.ask(person, Subject.all[Int(person)]))
+    opening = Person.all.map(person => Step.ask(person, first_words(person)))
     since = checkpoint()
     for turn, step in opening + steps {
       expect town.send(step, turn) == model.apply(step, turn)
@@ -341,7 +384,7 @@ test "the board, the staff's list and the mail match a plain model" (steps: List
 test "a long and busy day matches the model too" (seed: u32) with scenarios {
   set_time_limit(5m)
   var rng = random.new(seed), steps = List<Step>(), model = Model {}
-  for person in Person.all { _ = model.ask(person, Subject.all[Int(person)]) }
+  for person in Person.all { _ = model.ask(person, first_words(person)) }
   while steps.size < 60 {
     step = draw_step(edit rng)
     if model.apply(step, steps.size) or rng.below(8) == 0 { steps.push(step) }
@@ -354,9 +397,10 @@ fn draw_step(edit rng: random.Rng) -> Step {
   (by, pick) = (Person.all[rng.below(3)], Pick(rng.below(6)))
   (level, tick, other_tick) =
     (Level.all[rng.below(4)], Level.all[rng.below(4)], Level.all[rng.below(4)])
-  action: Action = match rng.below(24) {
+  words = Words { subject: Subject.all[rng.below(6)], is_shouted: rng.below(2) == 0 }
+  action: Action = match rng.below(27) {
     0..=1 => return :record(level)
-    2..=3 => return :ask(by, Subject.all[rng.below(3)])
+    2..=3 => return :ask(by, words)
     4..=5 => :follow(rng.below(2) == 0)
     6..=8 => :add(tick, other_tick)
     9..=10 => :rewrite(level, tick)
@@ -365,6 +409,7 @@ fn draw_step(edit rng: random.Rng) -> Step {
     17..=18 => :delete(level)
     19 => :take_down
     20..=21 => :put_back
+    22..=24 => :reword(words)
     else => :merge(Pick(rng.below(6)))
   }
 

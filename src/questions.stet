@@ -1,6 +1,5 @@
 // Asking a question.
 import calls { Seen }
-import unicode
 import server/backend { Tx, User }
 import ../share/topics { Topic }
 import ./access
@@ -58,27 +57,12 @@ export query similar(_user: User, db: State, typed: Text) -> List<Asked> {
 }
 
 fn find_same(db: State, text: Str) -> Text? {
-  wanted = essence(text)
+  wanted = search.essence(text)
   for row in db.questions.all() {
-    if essence(row.value().text) != wanted { continue }
+    if search.essence(row.value().text) != wanted { continue }
     id = db.surviving_id(row.key())
     if db.questions.get(id)?.status == :listed { return id }
   }
 
   none
 }
-
-// What's left of a question without its capitals, its spacing and its question marks.
-fn essence(text: Str) -> Text {
-  var plain = unicode.name_key(text)
-  for mark in ["?", "¿", "？", "؟"] { plain = plain.replace(mark, "") }
-  unicode.words(plain).join(" ")
-}
-
-expect essence("Is the  TRAIL open ?") == essence("is the trail open")
-
-expect essence("Is the{each("\u{a0}", "\u{202f}", "\u{3000}")}trail open\u{a0}?")
-  == "is the trail open"
-
-expect essence(each("¿Trail?", "Trail？", "Trail؟")) == "trail"
-expect essence("Is road 1 open?") != essence("Is road 2 open?")

@@ -6,6 +6,7 @@ import server/scenarios { TestClient, anonymous, set_disk_fault, wait }
 import ./account { signed_in }
 import ./answer_sheet { Content }
 import ./answers { SavedAnswer, as_read, reticking, rewriting, saved_answers, write_answer }
+import ./coverage
 import ./following
 import ./main { play }
 import ./people { invited }
@@ -20,6 +21,10 @@ type Move =
   | split_off
   | delete
   | reword
+  | reword_to_new_words
+  | reword_duplicate_to_new_words
+  | ask_new_words
+  | ask_again
   | take_down
   | answer_duplicate
   | follow_duplicate
@@ -28,8 +33,8 @@ type Move =
 type Delay = Int where 0 <= it <= 3  // in tens of milliseconds
 data Racer { move: Move, delay: Delay }
 
-// A question with one answer, and a duplicate of it with none.
-data Course { question: Seen<Asked>, answer: SavedAnswer, duplicate: Seen<Asked> }
+// A question with one answer, a duplicate of it with none, and words that no question has yet.
+data Course { question: Seen<Asked>, answer: SavedAnswer, duplicate: Seen<Asked>, new_words: Text }
 
 fn lay_out(admin: TestClient, name: Str) -> Course {
   (id, duplicate_id) = (asked(admin, "Is {name} open?"), asked(admin, "Can we use {name}?"))
@@ -38,12 +43,21 @@ fn lay_out(admin: TestClient, name: Str) -> Course {
     question: as_read(id),
     answer: saved_answers(admin, id)[0],
     duplicate: as_read(duplicate_id),
+    new_words: "Is {name} closed?",
   }
+}
+
+fn rewording(question: Seen<Asked>, text: Str) -> calls.ExportCall<Wording> {
+  wording = Wording { text: question.value.text, topic: :other }
+  Server.tidying.reword(question.value.id, Edit.of(wording, Wording { ..wording, text }))
+}
+
+fn asking(text: Str) -> calls.ExportCall<Text> {
+  Server.questions.ask(Wording { text, topic: :other })
 }
 
 // Returns the reply's status.
 fn Course.make(self, client: TestClient, move: Move, text: Str) -> Int {
-  (id, wording) = (@question.value.id, Wording { text: @question.value.text, topic: :other })
   reply = match move {
     :add_for_watch =>
       client.post_call(Server.answers.add(@question, Content { text, levels: [:watch] }))
@@ -53,8 +67,11 @@ fn Course.make(self, client: TestClient, move: Move, text: Str) -> Int {
     :rewrite => client.post_call(rewriting(@question, @answer, text))
     :split_off => client.post_call(Server.answers.split_off(Seen.of(@answer), :advisory))
     :delete => client.post_call(Server.answers.delete(Seen.of(@answer)))
-    :reword =>
-      client.post_call(Server.tidying.reword(id, Edit.of(wording, Wording { ..wording, text })))
+    :reword => client.post_call(rewording(@question, "{@question.value.text} {text}"))
+    :reword_to_new_words => client.post_call(rewording(@question, @new_words))
+    :reword_duplicate_to_new_words => client.post_call(rewording(@duplicate, @new_words))
+    :ask_new_words => client.post_call(asking(@new_words))
+    :ask_again => client.post_call(asking(@question.value.text))
     :take_down => client.post_call(Server.tidying.take_down(@question))
     :answer_duplicate =>
       client.post_call(Server.answers.add(@duplicate, Content { text, levels: [:watch] }))
@@ -72,6 +89,8 @@ data Outcome { statuses: List<Int>, was_taken_down: Bool, remains: List<Remains?
 
 fn Course.outcome(self, admin: TestClient, statuses: List<Int>) -> Outcome {
   was_taken_down = admin.post_call(Server.tidying.put_back(@question.value.id)).status() == 200
+  texts = admin.send(Server.coverage.list()).map(it => copy it.text)
+  expect Set.of(texts).size == texts.size
   Outcome {
     statuses,
     was_taken_down,

@@ -4,6 +4,7 @@ import ../share/levels { Level }
 import ./access
 import ./answer_sheet { Reading, Signature }
 import ./roles { Role }
+import ./search
 import ./state { Follow, Follows, State }
 
 fn is_by_staff(tx: Tx) -> Bool { tx.role >= Role.scientist.rank() }
@@ -31,6 +32,19 @@ pub fn questions_are_own(before: State, after: State, tx: Tx) -> Bool {
 // Otherwise an asker could turn "Is it open?" into "Is it closed?" above the answer "Yes".
 pub fn staff_change_questions(before: State, after: State, tx: Tx) -> Bool {
   after.questions.all_old_rows(before.questions, _ => is_by_staff(tx))
+}
+
+// A question may keep the words that it had on the board, even if an earlier release gave it a twin.
+pub fn wordings_stay_apart(before: State, after: State) -> Bool {
+  after.questions.all_changes(before.questions, (id, old_question, new_question) => {
+    question = new_question else return true
+    had_them = old_question is some(was)
+      and was.status is :listed
+      and search.essence(was.text) == search.essence(question.text)
+    had_them
+      or question.status is not :listed
+      or after.ids_worded(question.text).all(other => other == id or not is_listed(after, other))
+  })
 }
 
 pub fn follows_are_own(before: State, after: State, tx: Tx) -> Bool {

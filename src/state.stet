@@ -9,6 +9,7 @@ import ../share/topics { Topic }
 import ./answer_sheet { Sheet }
 import ./roles { Role }
 import ./rules
+import ./search
 
 // A form shows the message that follows each `where`.
 pub type UserName = Text
@@ -31,10 +32,14 @@ pub data Question {
   status: QuestionStatus = :listed,
 }
 
-pub data QuestionIndexes { asker: store.Index<Text> }
+// `wording` isn't a unique index, since earlier releases could save the same words twice.
+pub data QuestionIndexes { asker: store.Index<Text>, wording: store.Index<Text> }
 
 pub QuestionIndexes is store.Indexes<Text, Question> {
-  fn add_keys(edit self, _id: Text, question: Question) { @asker.add(question.asker_id) }
+  fn add_keys(edit self, _id: Text, question: Question) {
+    @asker.add(question.asker_id)
+    @wording.add(search.essence(question.text))
+  }
 }
 
 // `moved_from` is the id of the duplicate that they had followed, if it was merged into this one.
@@ -75,6 +80,11 @@ pub fn State.level(self) -> Level? { @level_records.get(@level_records.size())?.
 
 pub spec fn State.is_listed(self, question_id: Str) -> Bool {
   @questions.row(question_id)?.status == :listed
+}
+
+// The questions that have these words, on the board or off it, oldest first.
+pub fn State.ids_worded(self, text: Str) -> List<Text> {
+  @questions.all_with_key(it => it.wording, search.essence(text)).keys()
 }
 
 pub fn State.merged_into(self, question_id: Str) -> Text? {
@@ -134,6 +144,10 @@ pub State is saved_state.Stored {
     tidied_by_staff = rules.staff_change_questions(before, after, tx)
     kept_questions = tx.keeps_rule("only staff change a question once it's asked", tidied_by_staff)
     proved require kept_questions
+
+    are_apart = rules.wordings_stay_apart(before, after)
+    kept_apart = tx.keeps_rule("no change puts the same words on the board twice", are_apart)
+    proved require kept_apart
 
     own_follows = rules.follows_are_own(before, after, tx)
     kept_follows = tx.keeps_rule("each person chooses what they follow", own_follows)

@@ -7,7 +7,7 @@ import ./answer_sheet { Answer, Content, Signature }
 fn sample_state() -> State {
   var sample = State {}
   sample.level_records.insert(1, record_by("dee", :normal))
-  for id in ["water", "trail", "roof"] { sample.questions.insert(id, question_by("ann")) }
+  for id in ["water", "trail", "roof"] { set_status(edit sample, id, :listed) }
   sample.follows.insert(("trail", "ann"), Follow {})
   sample.follows.insert(("water", "cy"), Follow {})
   set_status(edit sample, "rude", :taken_down)
@@ -109,7 +109,24 @@ test "only staff change a question once it's asked" {
 }
 
 fn set_status(edit db: State, id: Str, status: QuestionStatus) {
-  db.questions.put(id, Question { ..question_by("ann"), status })
+  db.questions.put(id, Question { ..question_by("ann"), text: QuestionText("{id}?"), status })
+}
+
+fn set_text(edit db: State, id: Str, text: QuestionText) {
+  db.questions.put(id, Question { ..(db.questions.get(id) else question_by("ann")), text })
+}
+
+test "no change puts the same words on the board twice" {
+  expect is_allowed("ann", :scientist, db => set_text(edit db, "water", "WATER"))
+  expect not is_allowed("ann", :scientist, db => set_text(edit db, each("trail", "new"), "WATER"))
+  expect not is_allowed("ann", :scientist, db => {
+    for id in ["trail", "roof"] { set_text(edit db, id, "Ferry?") }
+  })
+
+  expect not is_allowed("ann", :scientist, db => {
+    set_status(edit db, "rude", :listed)
+    set_text(edit db, "water", "Rude?")
+  })
 }
 
 // Merges the trail into the water, as the mutation would.
