@@ -1,7 +1,6 @@
 # Notes
 
 ## Open questions
-- **May two questions on the board have the same words?** They can today, if one is reworded to match another, or is put back after it was asked again. The public may then read "Yes" under one and "No" under the other, at the same level. The alternative is to refuse that rewording or putting back.
 - **May a question that was taken down be asked again?** Yes, and it's public again at once. The alternative is to refuse those words.
 - **Should a merge, a take-down or a putting back send mail?** None does. So someone whose question is merged into an answered one isn't told, and someone whose only followed question is taken down no longer hears of a new level.
 - **Does it matter that a reply's timing hints at prepared answers?** A question with three long ones replies about 2 microseconds later, which showed in 15,000 requests from the same machine. It doesn't show their words. Hiding it would mean saving the public answers apart.
@@ -35,6 +34,7 @@ Each kind of person may also do all that's listed above them. Scientists, duty o
 - Only a duty officer or an admin records the level, in their own name, and never from a screen that has missed a newer record.
 - The level's history is never rewritten.
 - Only staff change a question once it has been asked.
+- No change gives two questions on the board the same words, even when people save at once.
 - Nobody asks or follows in someone else's name, and a person counts once among a question's followers. Only a merge moves a follower, to the question that's kept. It moves them all, and loses none.
 - The public can't tell who asked a question, or who follows it.
 
@@ -42,7 +42,9 @@ Each kind of person may also do all that's listed above them. Scientists, duty o
 - Recording the same level again adds to the history, which is how its note is brought up to date. The public sees the last 100 records, each with its officer's name.
 - A question has up to 200 characters, an answer up to 2,000, and a level's note up to 500.
 - A resident may add 10 questions in any 24 hours. Staff have no limit.
-- Asking what's already on the board, apart from capitals, spacing and question marks, leads to the earlier question.
+- Two wordings are the same if they differ only in capitals, spacing and question marks. Asking what's already on the board leads to the earlier question.
+- A rewording to another question's words is refused, whether that one is on the board, taken down or merged away. The refusal quotes the question that those words lead to, says if it's taken down, and keeps what was typed. A question may change its own capitals, spacing or topic, or take the words of a duplicate that was merged into it. Words that a rewording gives up are free again.
+- Data from an earlier release may have the same words twice. Staff can answer, merge, take down or reword either question, but can't put one back while its words lead to another on the board. Nor can a question take its duplicate's words while those also lead to another on the board.
 - Whoever asks a question follows it. Lists start with the most followed, and the oldest among equals.
 - The board has 20 questions to a page. A search finds those that have all of its words in the question or its public answer. It ignores punctuation, words such as "the", and any after the twelfth.
 - Any scientist may edit or delete any answer. Staff see who last changed it. The name and time that the public sees change only with the current level's words.

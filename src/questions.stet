@@ -26,9 +26,22 @@ pub fn as_seen(db: State, seen: Seen<Asked>) -> Question {
   saved
 }
 
+// The questions that these words lead to, after any merges. Each is listed or taken down, and only
+// what an earlier release saved can give two different ones.
+pub fn leads(db: State, text: Str) -> List<(Text, Question)> {
+  claim every id: Text {
+    if db.has_words(id, text) and db.is_listed(id) {
+      any lead in result { lead.0 == id and lead.1.status is :listed }
+    }
+  }
+
+  db.questions.get_all(db.ids_worded(text).map(id => db.surviving_id(id)))
+}
+
 // The asker follows their question, or the earlier one if it's been asked before. Returns its id.
 export mutation ask(user: User, edit db: State, edit tx: Tx, wording: Wording) -> Text {
-  id = find_same(db, wording.text) else add(edit db, edit tx, user, wording)
+  earlier = leads(db, wording.text).first_where(((_, question)) => question.status is :listed)
+  id = earlier?.0 else add(edit db, edit tx, user, wording)
   db.follows.put((id, tx.user_id), Follow {})
   id
 }
@@ -54,15 +67,4 @@ export query similar(_user: User, db: State, typed: Text) -> List<Asked> {
   scored.sort_by(((score, _)) => -score)
   scored.truncate(most_suggestions)
   scored.map(((_, suggestion)) => suggestion)
-}
-
-fn find_same(db: State, text: Str) -> Text? {
-  wanted = search.essence(text)
-  for row in db.questions.all() {
-    if search.essence(row.value().text) != wanted { continue }
-    id = db.surviving_id(row.key())
-    if db.questions.get(id)?.status == :listed { return id }
-  }
-
-  none
 }

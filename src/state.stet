@@ -82,8 +82,15 @@ pub spec fn State.is_listed(self, question_id: Str) -> Bool {
   @questions.row(question_id)?.status == :listed
 }
 
+pub spec fn State.has_words(self, question_id: Str, text: Str) -> Bool {
+  @questions.row(question_id) is some(question)
+    and search.essence(question.text) == search.essence(text)
+}
+
 // The questions that have these words, on the board or off it, oldest first.
 pub fn State.ids_worded(self, text: Str) -> List<Text> {
+  claim every id: Text { result.has(id) == @has_words(id, text) }
+
   @questions.all_with_key(it => it.wording, search.essence(text)).keys()
 }
 
@@ -94,8 +101,15 @@ pub fn State.merged_into(self, question_id: Str) -> Text? {
 // The question that stands for this one, after any merges. A question is only merged into a listed
 // one, and is never listed again, so there's no cycle.
 pub fn State.surviving_id(self, question_id: Str) -> Text {
+  claim if @merged_into(question_id) is none { result == question_id }
+
   var id = Text(question_id)
-  while @merged_into(id) is some(next) { id = next }
+  while @merged_into(id) is some(next) {
+    invariant if @merged_into(question_id) is none { id == question_id }
+
+    id = next
+  }
+
   id
 }
 

@@ -3,6 +3,7 @@ import calls { Edit, Seen }
 import server/backend { Staff }
 import ./access { Asker }
 import ./questions { Asked, Wording }
+import ./search
 import ./state { Follow, Follows, Question, State }
 
 export mutation reword(_: Staff, edit db: State, id: Text, change: Edit<Wording>) -> Wording {
@@ -10,8 +11,24 @@ export mutation reword(_: Staff, edit db: State, id: Text, change: Edit<Wording>
 
   saved = access.listed_question(db, id)
   wording = change.over(Wording { text: saved.text, topic: saved.topic })
+  if search.essence(wording.text) != search.essence(saved.text) {
+    check_may_have_words(db, id, wording.text)
+  }
+
   db.questions.put(id, Question { ..saved, text: wording.text, topic: wording.topic })
   wording
+}
+
+// A question may have words that are free, or that already lead to it and to no other on the board.
+fn check_may_have_words(db: State, id: Str, text: Str) {
+  leads = questions.leads(db, text)
+  if leads.first_where(it => it.0 != id and it.1.status is :listed) is some((_, rival)) {
+    fail calls.invalid("Those words lead to another question: “{rival.text}”")
+  }
+
+  if leads.first() is some((_, rival)) and leads.all(it => it.0 != id) {
+    fail calls.invalid("Those words lead to a question that's taken down: “{rival.text}”")
+  }
 }
 
 // Its answers and followers are kept, in case it's put back.
@@ -28,6 +45,7 @@ export mutation put_back(staff: Staff, edit db: State, id: Text) {
 
   (_, saved) = access.taken_down_questions(db, staff).first_where(it => it.0 == id)
     else fail calls.invalid("That question is no longer taken down.")
+  check_may_have_words(db, id, saved.text)
   db.questions.put(id, Question { ..saved, status: :listed })
 }
 
