@@ -97,6 +97,34 @@ test "no question may take the words of one that's taken down, or of its duplica
   })
 }
 
+test "words that lead to a taken-down question can't be asked, and cost none of the day's ten"
+    with scenarios, test_tabs {
+  play(() => {
+    (admin, ann, (sam, _)) = (signed_in("admin"), joined("ann"), invited("sam", :scientist))
+    trail = asked(admin, "Is the trail open?")
+    merge(admin, asked(admin, "Can I hike?"), trail)
+    take_down(admin, trail)
+    for number in 1..=9 { _ = asked(ann, "Is road {number} open?") }
+    (board, followed) = (ann.send(Server.board.list()), ann.send(Server.following.ids()))
+
+    (tab, refusal) = (ann.open_tab("/ask"), "The observatory has taken that question down.")
+    for text in ["is the trail open", "Can I hike?"] {
+      tab.type("Your question", text)
+      tab.click("Ask the observatory")
+      expect tab.is_visible(refusal)
+      expect asked(sam, text) fails e and e.message == refusal
+    }
+
+    expect ann.send(Server.board.list()) == board and ann.send(Server.following.ids()) == followed
+    _ = asked(ann, "Is road 10 open?")
+    expect asked(ann, "Can I hike?") fails e and e.message == refusal
+
+    admin.send(Server.tidying.put_back(trail))
+    for text in ["is the trail open", "Can I hike?"] { expect asked(ann, text) == trail }
+    expect ann.send(Server.following.ids())?.has(trail) == true
+  })
+}
+
 // ## Saved data that has the same words twice
 
 // The questions' table as earlier releases kept it, with no rule about their words.
