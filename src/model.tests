@@ -128,6 +128,7 @@ fn Model.ask(edit self, by: Person, words: Words) -> Bool {
     if @cards[place].is_listed() { return @act(by, place, :follow(true), 0) }
   }
 
+  if not @leads(words).is_empty() { return false }
   if by is :ann and @cards.count(card => card.asker == by) == 10 { return false }
   @cards.push(Card { words, asker: by, followers: Set.of([by]) })
   true
@@ -143,11 +144,7 @@ fn Model.act(edit self, by: Person, place: Int, action: Action, turn: Int) -> Bo
   }
 
   if by is :ann { return false }
-  if action is :put_back {
-    if @leads(@cards[place].words).any(other => @cards[other].is_listed()) { return false }
-    return replace(edit @cards[place].is_down, false)
-  }
-
+  if action is :put_back { return replace(edit @cards[place].is_down, false) }
   if not @cards[place].is_listed() { return false }
   if action is :reword(words) { return @reword(place, words) }
   if action is :merge(into) { return @merge(place, into % @cards.size) }
@@ -155,16 +152,9 @@ fn Model.act(edit self, by: Person, place: Int, action: Action, turn: Int) -> Bo
 }
 
 fn Model.reword(edit self, place: Int, words: Words) -> Bool {
-  leads = @leads(words)
-  is_free = if leads.has(place) {
-    @cards[place].words.subject == words.subject
-      or leads.all(other => other == place or @cards[other].is_down)
-  } else {
-    leads.is_empty()
-  }
-
-  if is_free { @cards[place].words = words }
-  is_free
+  if @leads(words).any(other => other != place) { return false }
+  @cards[place].words = words
+  true
 }
 
 fn Model.merge(edit self, place: Int, kept: Int) -> Bool {

@@ -47,6 +47,14 @@ pub fn wordings_stay_apart(before: State, after: State) -> Bool {
   })
 }
 
+// Otherwise anyone could undo a take-down by asking again.
+pub fn new_questions_have_new_words(before: State, after: State) -> Bool {
+  after.questions.all_changes(before.questions, (_, old_question, new_question) => {
+    question = new_question else return true
+    old_question is not none or before.ids_worded(question.text).is_empty()
+  })
+}
+
 pub fn follows_are_own(before: State, after: State, tx: Tx) -> Bool {
   after.follows.all_changes(before.follows, (key, _, follow) => {
     key.1 == tx.user_id or is_moved_by_merge(before, after, key.0, key.1, follow)

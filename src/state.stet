@@ -163,6 +163,10 @@ pub State is saved_state.Stored {
     kept_apart = tx.keeps_rule("no change puts the same words on the board twice", are_apart)
     proved require kept_apart
 
+    are_new = rules.new_questions_have_new_words(before, after)
+    kept_new = tx.keeps_rule("no question is added in the words of another", are_new)
+    proved require kept_new
+
     own_follows = rules.follows_are_own(before, after, tx)
     kept_follows = tx.keeps_rule("each person chooses what they follow", own_follows)
     proved require kept_follows

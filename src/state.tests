@@ -129,6 +129,11 @@ test "no change puts the same words on the board twice" {
   })
 }
 
+test "no question is added in the words of another, even one that's off the board" {
+  expect is_allowed("ann", :resident, db => set_text(edit db, "new", "Ferry?"))
+  expect not is_allowed("ann", :admin, db => set_text(edit db, "new", each("RUDE", "AGAIN")))
+}
+
 // Merges the trail into the water, as the mutation would.
 fn merge_trail(edit db: State) {
   set_status(edit db, "trail", :merged("water"))
