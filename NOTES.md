@@ -1,7 +1,6 @@
 # Notes
 
 ## Open questions
-- **May a question that was taken down be asked again?** Yes, and it's public again at once. The alternative is to refuse those words.
 - **Should a merge, a take-down or a putting back send mail?** None does. So someone whose question is merged into an answered one isn't told, and someone whose only followed question is taken down no longer hears of a new level.
 - **Does it matter that a reply's timing hints at prepared answers?** A question with three long ones replies about 2 microseconds later, which showed in 15,000 requests from the same machine. It doesn't show their words. Hiding it would mean saving the public answers apart.
 - **How large may the board get?** Every open search is run again after each save. With thousands of long answers, a few hundred searches delay a new level on some open pages by about a minute or more, and one stranger could open that many (README.md has the figures). A larger board needs a search index, or a limit at the proxy.
@@ -43,6 +42,7 @@ Each kind of person may also do all that's listed above them. Scientists, duty o
 - A question has up to 200 characters, an answer up to 2,000, and a level's note up to 500.
 - A resident may add 10 questions in any 24 hours. Staff have no limit.
 - Two wordings are the same if they differ only in capitals, spacing and question marks. Asking what's already on the board leads to the earlier question.
+- Words that lead only to a taken-down question, including those of a duplicate that was merged into it, are refused whoever asks. Nothing is saved, and it doesn't count toward the daily limit.
 - A rewording to another question's words is refused, whether that one is on the board, taken down or merged away. The refusal quotes the question that those words lead to, says if it's taken down, and keeps what was typed. A question may change its own capitals, spacing or topic, or take the words of a duplicate that was merged into it. Words that a rewording gives up are free again.
 - Data from an earlier release may have the same words twice. Staff can answer, merge, take down or reword either question, but can't put one back while its words lead to another on the board. Nor can a question take its duplicate's words while those also lead to another on the board.
 - Whoever asks a question follows it. Lists start with the most followed, and the oldest among equals.

@@ -40,8 +40,13 @@ pub fn leads(db: State, text: Str) -> List<(Text, Question)> {
 
 // The asker follows their question, or the earlier one if it's been asked before. Returns its id.
 export mutation ask(user: User, edit db: State, edit tx: Tx, wording: Wording) -> Text {
-  earlier = leads(db, wording.text).first_where(((_, question)) => question.status is :listed)
-  id = earlier?.0 else add(edit db, edit tx, user, wording)
+  id = if db.ids_worded(wording.text).is_empty() {
+    add(edit db, edit tx, user, wording)
+  } else {
+    leads(db, wording.text).first_where(it => it.1.status is :listed)?.0
+      else fail calls.invalid("The observatory has taken that question down.")
+  }
+
   db.follows.put((id, tx.user_id), Follow {})
   id
 }
