@@ -3,6 +3,7 @@ import test_tabs { css }
 import server/scenarios {
   Checkpoint, becomes_true, checkpoint, kill, last_as_reply, set_peer, start, wait,
 }
+import ../share/levels { Level }
 import ./account { joined, signed_in }
 import ./alert { set_level }
 import ./answers { as_read, reticking, rewriting, saved_answers, write_answer }
@@ -10,6 +11,7 @@ import ./main { play }
 import ./people { invited }
 import ./questions { asked }
 import ./following
+import ./tidying
 
 fn mails_to(name: Str, since: Checkpoint) -> Int {
   wait(1m)
@@ -68,6 +70,56 @@ test "a new level brings each follower one mail, and a new note brings none" wit
     set_level(admin, :watch)
     set_level(admin, :watch, note: "No change overnight.")
     expect mails_to("ann", since) == 1 and mails_to("bo", since) == 0
+  })
+}
+
+test "someone who follows a taken-down question still gets a new level's mail, once"
+    with scenarios {
+  play(() => {
+    (admin, bo, cy, di) = (signed_in("admin"), joined("bo"), joined("cy"), joined("di"))
+    set_level(admin, :watch)
+    (id, _) = (asked(cy, "Trail?"), asked(bo, "Water?"))
+    write_answer(admin, id, "Closed.", [:watch])
+    for follower in [bo, di] { follower.send(Server.following.set(id, true)) }
+    di.send(Server.following.choose_mail(false))
+    wait(1m)
+
+    since = checkpoint()
+    admin.send(Server.tidying.take_down(as_read(id)))
+    expect ["bo", "cy", "di"].map(name => mails_to(name, since)) == [0, 0, 0]
+    set_level(admin, :warning)
+    expect ["bo", "cy", "di"].map(name => mails_to(name, since)) == [1, 1, 0]
+    admin.send(Server.tidying.put_back(id))
+    expect ["bo", "cy", "di"].map(name => mails_to(name, since)) == [1, 1, 0]
+  })
+}
+
+// Ann, Bo and Di follow the duplicate, and Bo and Cy the kept question. Di has mail off.
+test "a merge tells its newcomers of a public answer, and shows nothing of a prepared one"
+    with scenarios {
+  (level, is_public, is_prepared): (Level?, Bool, Bool) =
+    (each(some(Level.watch), none), each(false, true), each(false, true))
+  play(() => {
+    (admin, ann, bo, cy, di) =
+      (signed_in("admin"), joined("ann"), joined("bo"), joined("cy"), joined("di"))
+    if level is some(recorded) { set_level(admin, recorded) }
+    (kept, duplicate) = (asked(cy, "Is the water safe?"), asked(ann, "Can we drink it?"))
+    for id in [kept, duplicate] { bo.send(Server.following.set(id, true)) }
+    di.send(Server.following.set(duplicate, true))
+    di.send(Server.following.choose_mail(false))
+    if is_public { write_answer(admin, kept, "Boil it.", [:watch]) }
+    if is_prepared { write_answer(admin, kept, "Don't drink it.", [:warning]) }
+    wait(1m)
+
+    since = checkpoint()
+    admin.send(Server.tidying.merge(as_read(duplicate), as_read(kept)))
+    is_told = is_public and level == :watch
+    expect mails_to("ann", since) == if is_told { 1 } else { 0 }
+    expect ["bo", "cy", "di"].map(name => mails_to(name, since)) == [0, 0, 0]
+    if is_told {
+      sent = last_as_reply(since.outgoing_calls("MAIL ann@example.com"))
+      expect sent.contains("https://app.example/questions/{kept}") and not sent.contains("Boil it.")
+    }
   })
 }
 
