@@ -42,14 +42,25 @@ pub fn add_jobs(edit router: backend.Router) {
 }
 
 fn address_letters(edit db: State, edit tx: Tx, news: News, _: ()) {
+  for follower_id in audience(db, news) {
+    Letters {}.add(edit tx, follower_id, Letter { follower_id, news })
+  }
+}
+
+fn audience(db: State, news: News) -> Set<Text> {
+  // Whatever has become of their questions, no follower who wants mail misses a new level.
+  claim every key: (Text, Text) {
+    if news is :level_changed and db.follows.row(key) is not none and access.wants_mail(db, key.1) {
+      result.has(key.1)
+    }
+  }
+
   question_ids: List<Text> = match news {
     :level_changed => access.listed_questions(db).map(it => it.0)
     :answer_changed(id) => [id]
   }
 
-  for follower_id in access.followers_to_mail(db, question_ids) {
-    Letters {}.add(edit tx, follower_id, Letter { follower_id, news })
-  }
+  access.followers_to_mail(db, question_ids)
 }
 
 // If this fails, it's called again later.

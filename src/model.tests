@@ -101,7 +101,7 @@ fn Model.apply(edit self, step: Step, turn: Int) -> Bool {
   match step {
     :record(level) => {
       for person in Person.all {
-        is_following = @cards.any(card => card.is_listed() and card.followers.has(person))
+        is_following = @cards.any(card => card.followers.has(person))
         if is_following and @level != level { @mails.push(person) }
       }
 
@@ -159,7 +159,11 @@ fn Model.reword(edit self, place: Int, words: Words) -> Bool {
 
 fn Model.merge(edit self, place: Int, kept: Int) -> Bool {
   if kept == place or not @cards[kept].is_listed() or @cards[place].cells.size > 0 { return false }
-  for person in replace(edit @cards[place].followers, Set()) { @cards[kept].followers.add(person) }
+  for person in replace(edit @cards[place].followers, Set()) {
+    if @shown(kept) is not none and not @cards[kept].followers.has(person) { @mails.push(person) }
+    @cards[kept].followers.add(person)
+  }
+
   @cards[place].merged_into = kept
   true
 }
