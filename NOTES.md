@@ -1,7 +1,6 @@
 # Notes
 
 ## Open questions
-- **Should a merge, a take-down or a putting back send mail?** None does. So someone whose question is merged into an answered one isn't told, and someone whose only followed question is taken down no longer hears of a new level.
 - **Does it matter that a reply's timing hints at prepared answers?** A question with three long ones replies about 2 microseconds later, which showed in 15,000 requests from the same machine. It doesn't show their words. Hiding it would mean saving the public answers apart.
 - **How large may the board get?** Every open search is run again after each save. With thousands of long answers, a few hundred searches delay a new level on some open pages by about a minute or more, and one stranger could open that many (README.md has the figures). A larger board needs a search index, or a limit at the proxy.
 - **Which levels?** The brief names none. The app has four: Normal, Advisory, Watch and Warning. The observatory should read their descriptions in share/levels.stet before it goes live.
@@ -26,6 +25,7 @@ Each kind of person may also do all that's listed above them. Scientists, duty o
 
 - A question has at most one answer for each level, even when two scientists save at once.
 - The public never sees an answer that's meant for another level, and can't tell whether one has been prepared.
+- No email, or lack of one, shows that an answer is prepared for another level.
 - A question with no answer for the current level says that it awaits one.
 - Only staff write answers, and every answer holds for at least one level.
 - Nobody's answer is overwritten or deleted by someone who hasn't seen it.
@@ -55,4 +55,6 @@ Each kind of person may also do all that's listed above them. Scientists, duty o
 - A reworded question keeps its answers. Whatever a colleague had begun under the old wording is stopped, so that they read it again: an answer, a delete, a rewording, a take-down or a merge either way. A draft from before it isn't put back in the form, and is listed to copy.
 - A duplicate can be merged only while it has no answers. Its address and its wording then lead to the question that's kept. A merge can't be undone.
 - Followers get an email when the level changes, and when a question's public answer is added, changed or withdrawn, unless they've turned that off. It has only a link, since it may be read after the level has changed again.
+- Someone who follows a taken-down question still gets the level's email, once. That question isn't on their page to unfollow, so they stop it by turning mail off.
+- If the kept question has a public answer at the moment of a merge, each follower who was moved and didn't already follow it gets the usual email about it. Otherwise a merge sends none, and nor does a take-down or a putting back.
 - Staff see who asked each question, even one that's taken down, so that they can disable an account that abuses the board. Two people may have the same name, so it links to the account.

@@ -96,9 +96,25 @@ pub fn followed_questions(db: State, user: User) -> List<(Text, Question)> {
 
 pub fn wants_mail(db: State, user_id: Str) -> Bool { db.wants_mail.get(user_id) else true }
 
-pub fn followers_to_mail(db: State, question_ids: [Text]) -> Set<Text> {
-  keys = question_ids.flat_map(id => db.follows.keys_in(:under(id)))
-  Set.of(keys.map(key => key.1).filter(follower_id => wants_mail(db, follower_id)))
+pub fn followers_to_mail(db: State, question_id: Str) -> Set<Text> {
+  claim every follower_id: Text {
+    result.has(follower_id)
+      == (db.follows.row((question_id, follower_id)) is not none and wants_mail(db, follower_id))
+  }
+
+  wanting_mail(db, db.follows.keys_in(:under(question_id)))
+}
+
+// This includes those whose questions are taken down.
+pub fn all_followers_to_mail(db: State) -> Set<Text> { wanting_mail(db, db.follows.keys_in(:all)) }
+
+fn wanting_mail(db: State, follows: [(Text, Text)]) -> Set<Text> {
+  claim every follower_id: Text {
+    result.has(follower_id)
+      == (wants_mail(db, follower_id) and any key in follows { key.1 == follower_id })
+  }
+
+  Set.of(follows.map(key => key.1).filter(follower_id => wants_mail(db, follower_id)))
 }
 
 // ## Answers

@@ -42,7 +42,11 @@ pub fn add_jobs(edit router: backend.Router) {
 }
 
 fn address_letters(edit db: State, edit tx: Tx, news: News, _: ()) {
-  for follower_id in audience(db, news) {
+  write_to(edit tx, audience(db, news), news)
+}
+
+pub fn write_to(edit tx: Tx, follower_ids: Set<Text>, news: News) {
+  for follower_id in follower_ids {
     Letters {}.add(edit tx, follower_id, Letter { follower_id, news })
   }
 }
@@ -55,12 +59,26 @@ fn audience(db: State, news: News) -> Set<Text> {
     }
   }
 
-  question_ids: List<Text> = match news {
-    :level_changed => access.listed_questions(db).map(it => it.0)
-    :answer_changed(id) => [id]
+  match news {
+    :level_changed => access.all_followers_to_mail(db)
+    :answer_changed(id) => access.followers_to_mail(db, id)
+  }
+}
+
+// Who is told of the kept question's answer at a merge. Call this before the followers are moved.
+pub fn audience_of_merge(db: State, duplicate_id: Str, kept_id: Str) -> Set<Text> {
+  claim every follower_id: Text {
+    result.has(follower_id)
+      == (access.public_answer(db, kept_id) is not none
+        and db.follows.row((duplicate_id, follower_id)) is not none
+        and db.follows.row((kept_id, follower_id)) is none
+        and access.wants_mail(db, follower_id))
   }
 
-  access.followers_to_mail(db, question_ids)
+  if access.public_answer(db, kept_id) is none { return Set() }
+  var followers = access.followers_to_mail(db, duplicate_id)
+  followers.retain(follower_id => not db.follows.has((kept_id, follower_id)))
+  followers
 }
 
 // If this fails, it's called again later.

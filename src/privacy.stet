@@ -5,6 +5,7 @@ import ../share/topics { Topic }
 import ./access
 import ./answer_sheet { Sheet }
 import ./board { Order }
+import ./follower_mail
 import ./following
 import ./questions
 import ./state { Question, State }
@@ -92,6 +93,22 @@ pub fn following_keeps_secret(edit db: State, id: Text, other: Sheet, user: User
   proof entries_agree(was, db, access.followed_questions(db, user))
   after = outcome(() => following.list(user, db))
   proof_only(identical(before, after))
+}
+
+pub fn merge_mail_keeps_secret(
+  edit db: State,
+  id: Text,
+  other: Sheet,
+  duplicate_id: Text,
+  kept_id: Text,
+) -> ProofOnly<Bool> fails nothing {
+  proved require agrees_now(db, id, other)
+  claim result
+
+  before = follower_mail.audience_of_merge(db, duplicate_id, kept_id)
+  change_secret(edit db, id, other)
+  after = follower_mail.audience_of_merge(db, duplicate_id, kept_id)
+  proof_only(every follower_id: Text { before.has(follower_id) == after.has(follower_id) })
 }
 
 pub fn suggestions_keep_secret(

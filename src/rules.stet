@@ -34,7 +34,8 @@ pub fn staff_change_questions(before: State, after: State, tx: Tx) -> Bool {
   after.questions.all_old_rows(before.questions, _ => is_by_staff(tx))
 }
 
-// A question may keep the words that it had on the board, even if an earlier release gave it a twin.
+// A question may keep the words that it had on the board, even if an earlier release gave it a
+// twin.
 pub fn wordings_stay_apart(before: State, after: State) -> Bool {
   after.questions.all_changes(before.questions, (id, old_question, new_question) => {
     question = new_question else return true

@@ -1,7 +1,8 @@
 // What staff do to keep the board in order. None of it changes an answer.
 import calls { Edit, Seen }
-import server/backend { Staff }
+import server/backend { Staff, Tx }
 import ./access { Asker }
+import ./follower_mail
 import ./questions { Asked, Wording }
 import ./search
 import ./state { Follow, Follows, Question, State }
@@ -60,7 +61,13 @@ export query taken_down(staff: Staff, db: State) -> List<TakenDown> {
 }
 
 // The duplicate's followers move to the question that's kept, and its address leads there.
-export mutation merge(staff: Staff, edit db: State, duplicate: Seen<Asked>, kept: Seen<Asked>) {
+export mutation merge(
+  staff: Staff,
+  edit db: State,
+  edit tx: Tx,
+  duplicate: Seen<Asked>,
+  kept: Seen<Asked>,
+) {
   claim identical(db.sheets, old db.sheets)
   claim if succeeds {
     duplicate.value.is_current(old db)
@@ -81,6 +88,8 @@ export mutation merge(staff: Staff, edit db: State, duplicate: Seen<Asked>, kept
     )
   }
 
+  newcomers = follower_mail.audience_of_merge(db, id, kept_id)
+  follower_mail.write_to(edit tx, newcomers, :answer_changed(kept_id))
   move_followers(edit db.follows, id, kept_id)
   db.questions.put(id, Question { ..saved, status: :merged(kept_id) })
 }
