@@ -5,10 +5,11 @@ import test_server { TestRequest, TestResponse, text_response }
 import test_tabs { BrowserTab, becomes_true, open_tab, wait }
 
 // What the page hears nothing of. The level's number is a cheap query, so it may come by itself.
-type Holdup = nothing | the_screen | the_screen_and_the_number | every_call
+// When a page asks for it directly, it may come at once, come late and out of date, or never come.
+type Holdup = nothing | the_screen | every_update | and_checks_are_late | and_checks_are_lost
 
 // Record 1 is Watch, and record 2 is Warning.
-type BusyServer { number: Int = 1, holdup: Holdup = :nothing }
+type BusyServer { number: Int = 1, holdup: Holdup = :nothing, lateness: Duration = 0s }
 
 BusyServer is Server {
   fn handle(edit self, request: TestRequest) -> TestResponse? {
@@ -18,12 +19,19 @@ BusyServer is Server {
       return text_response(200, "stamp.\u{1e}{parts.join("\u{1e}")}").after(1s)
     }
 
-    is_held = @holdup is :every_call or (@holdup is not :nothing and not is_number(request.path))
+    delay = match @holdup {
+      :nothing => 0s
+      _ if not is_number(request.path) => 1h
+      :the_screen | :every_update => 0s
+      :and_checks_are_late => @lateness
+      :and_checks_are_lost => 1h
+    }
+
     TestResponse {
       status: 200,
       body: @result(request.path),
       headers: [("content-type", "application/json")],
-    }.after(if is_held { 1h } else { 0s })
+    }.after(delay)
   }
 }
 
@@ -53,6 +61,10 @@ fn BusyServer.result(self, query: Str) -> Text {
       `{"bulletin": BULLETIN, "entries": [ENTRY], "total": 1, "page": 1, "page_count": 1}`
     "board/one" => `{"bulletin": BULLETIN, "entry": ENTRY}`
     "following/list" => `{"bulletin": BULLETIN, "entries": [ENTRY], "wants_mail": true}`
+    "answers/workbench" =>
+      `{"bulletin": BULLETIN, "entry": ENTRY, "asker": {"id": "1", "name": "Ann"}, "answers": []}`
+    "coverage/readiness" =>
+      `{"level": "LEVEL", "unanswered_now": [], "unanswered_after_a_step": []}`
     else => panic("the fake has no result for {query}")
   }
 
@@ -72,7 +84,7 @@ test "a search whose updates are held up warns, and folds the old answer away"
   tab = open_tab("/?search=water")
   wait(5s)
   expect tab.is_visible("Boil it.")
-  Server.holdup = :the_screen_and_the_number
+  Server.holdup = :every_update
   Server.number = 2
   wait(45s)
   expect not tab.is_visible("Boil it.") and tab.is_visible("Last known level")
@@ -83,4 +95,58 @@ test "a search whose updates are held up warns, and folds the old answer away"
   Server.holdup = :nothing
   expect becomes_true(5s, () => tab.is_visible("Don't drink it."))
   expect tab.is_visible("Alert level 4 of 4") and not tab.is_visible(warning)
+}
+
+// Every screen that says which level is in force.
+const screens: List<Text> = [
+  "/", "/?search=water", "/questions/1", "/following", "/levels", "/desk", "/desk/level",
+  "/desk/questions/1",
+]
+
+fn expect_doubt_within_45_seconds(tab: BrowserTab) {
+  wait(44s)
+  for _ in 0..20 {
+    expect tab.is_visible(warning)
+    for words in ["Boil it.", "Alert level 3 of 4", "Level 3 · in force now"] {
+      expect not tab.is_visible(words)
+    }
+
+    wait(3s)
+  }
+}
+
+test "every screen warns within 45 seconds, whatever is held up, and stops once it has caught up"
+    with test_tabs, Server = BusyServer {} {
+  set_time_limit(5m)
+  tab = open_tab(each(screens))
+  Server.holdup = each(:the_screen, :every_update, :and_checks_are_lost)
+  wait(2s)
+  expect not tab.is_visible(warning)
+  Server.number = 2
+  expect_doubt_within_45_seconds(tab)
+  Server.holdup = :nothing
+  expect becomes_true(15s, () => not tab.is_visible(warning))
+}
+
+test "that holds whenever the level is recorded, and however late the server's replies come"
+    with test_tabs, Server = BusyServer {} {
+  set_time_limit(5m)
+  tab = open_tab("/?search=water")
+  Server.holdup = :and_checks_are_late
+  Server.lateness = each(0s, 7s, 9900ms, 15s, 29s)
+  wait(500ms + 5s * each(0..8))
+  if each(false, true) { Server.holdup = :and_checks_are_lost }
+  Server.number = 2
+  expect_doubt_within_45_seconds(tab)
+}
+
+test "a page that's kept up to date never warns or folds" with test_tabs, Server = BusyServer {} {
+  tab = open_tab("/")
+  for seconds in 0..120 {
+    if seconds == 60 { Server.number = 2 }
+    wait(1s)
+    expect not tab.is_visible(warning) and not tab.is_visible("Last known level")
+  }
+
+  expect tab.is_visible("Don't drink it.")
 }
