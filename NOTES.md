@@ -26,6 +26,7 @@ Each kind of person may also do all that's listed above them. Scientists, duty o
 - A question has at most one answer for each level, even when two scientists save at once.
 - The public never sees an answer that's meant for another level, and can't tell whether one has been prepared.
 - No email, or lack of one, shows that an answer is prepared for another level.
+- No visible page passes off an old level as current for more than 45 seconds.
 - A question with no answer for the current level says that it awaits one.
 - Only staff write answers, and every answer holds for at least one level.
 - Nobody's answer is overwritten or deleted by someone who hasn't seen it.
@@ -39,6 +40,7 @@ Each kind of person may also do all that's listed above them. Scientists, duty o
 
 ## Other rules
 - Recording the same level again adds to the history, which is how its note is brought up to date. The public sees the last 100 records, each with its officer's name.
+- A visible page checks the level every 20 seconds. If it's behind, or a check takes over 10 seconds, it warns and folds its answers as in an outage, until it has caught up. The staff's screens that show the level warn too.
 - A question has up to 200 characters, an answer up to 2,000, and a level's note up to 500.
 - A resident may add 10 questions in any 24 hours. Staff have no limit.
 - Two wordings are the same if they differ only in capitals, spacing and question marks. Asking what's already on the board leads to the earlier question.

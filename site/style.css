@@ -207,6 +207,8 @@ td > .question-link { display: block; padding-block: 0.5rem }
   box-shadow: 0 0.25rem 1.5rem #0004;
 }
 
+.old-level { position: sticky; z-index: 10; top: 1rem; box-shadow: 0 0.25rem 1.5rem #0004 }
+
 /* Signing in */
 .sign-in { width: 100%; max-width: 24rem; margin-inline: auto }
 .signed-out { visibility: hidden }

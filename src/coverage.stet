@@ -3,6 +3,7 @@ import server/backend { Staff }
 import ../share/levels { Level }
 import ../share/topics { Topic }
 import ./access
+import ./alert { Bulletin }
 import ./board { Entry }
 import ./state { Question, State }
 
@@ -10,7 +11,7 @@ pub data Coverage { key id: Text, text: Text, topic: Topic, followers: Int, miss
 
 // Both lists are empty until a level has been recorded.
 pub data Readiness {
-  level: Level?,
+  bulletin: Bulletin?,
   unanswered_now: List<Coverage> = [],
   unanswered_after_a_step: List<Coverage> = [],
 }
@@ -79,11 +80,11 @@ export query preview(staff: Staff, db: State, level: Level) -> List<Entry> {
 }
 
 export query readiness(staff: Staff, db: State) -> Readiness {
-  claim succeeds and result.level == db.level_records.row(db.level_records.size())?.level
+  claim succeeds and result.bulletin?.level == db.level_records.row(db.level_records.size())?.level
   claim succeeds and is_true_and_in_order(db, result.unanswered_after_a_step)
   claim succeeds and is_true_and_in_order(db, result.unanswered_now)
   claim succeeds
-    and if result.level is some(now) {
+    and if result.bulletin?.level is some(now) {
       has_just_those_lacking(
         db,
         result.unanswered_after_a_step,
@@ -93,10 +94,11 @@ export query readiness(staff: Staff, db: State) -> Readiness {
       result.unanswered_after_a_step.is_empty() and result.unanswered_now.is_empty()
     }
 
-  level = db.level() else return Readiness { level: none }
+  bulletin = alert.in_force(db)
+  level = bulletin?.level else return Readiness { bulletin }
   questions = of_every_question(db, staff)
   Readiness {
-    level,
+    bulletin,
     unanswered_now: most_followed_first(questions.filter(it => it.missing.has(level))),
     unanswered_after_a_step: unanswered_after_a_step(questions, level),
   }

@@ -48,7 +48,8 @@ test "neither mail nor an open page shows that another level has been ticked"
     tab = ann.open_tab("/questions/{id}")
     wait(1m)
 
-    // The page gets a heartbeat every 25 seconds or so, and what follows fits between two of them.
+    // The page gets a heartbeat every 25 seconds or so, and checks the level every 20. What follows
+    // fits between two of those.
     before_heartbeat = tab.received_text()
     expect becomes_true(1m, () => tab.received_text() != before_heartbeat)
     (since, received) = (checkpoint(), tab.received_text())

@@ -326,7 +326,7 @@ fn Town.expect_like(edit self, model: Model) {
   }
 
   readiness = @officer.send(Server.coverage.readiness())
-  expect readiness.level == model.level
+  expect readiness.bulletin?.level == model.level
   @expect_gaps(readiness.unanswered_after_a_step, model, neighbors(model.level))
   @expect_gaps(readiness.unanswered_now, model, Level.all.filter(it => it == model.level))
 

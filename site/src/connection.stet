@@ -20,26 +20,64 @@ pub fn hear_of(number: Int) { @latest_number = max(@latest_number, number) }
 live is_cut_off = @is_lost or not tab.visible
 
 // A page that has been cut off can't be trusted until the server has answered it. The notices don't
-// show that, since they come and go as saves are tried.
+// show that, since they come and go as saves are tried. Nor do they show that a busy server is
+// putting off the page's updates, so the page keeps asking.
 var is_unchecked = false
 
-task check_on_return {
+// A check's reply may be one time limit old, and the next check may use up another. So a page goes
+// on trusting its level for at most 40 seconds after a record, of the 45 that it's allowed.
+const check_time_limit = 10s
+const time_between_checks = 20s
+
+task keep_checking {
   restart on @is_cut_off
 
   if @is_cut_off { @is_unchecked = true }
-  while @is_unchecked and not @is_cut_off {
-    number = await Server.alert.latest_number() catch _ {
-      await sleep(2s)
-      continue
-    }
+  while not @is_cut_off {
+    number = await ask_for_latest_number()
+    if number is some(latest) { hear_of(latest) }
+    @is_unchecked = number is none
+    await sleep(if @is_unchecked { 2s } else { time_between_checks })
+  }
+}
 
-    hear_of(number)
-    @is_unchecked = false
+// Returns none if the server doesn't answer in time.
+fn ask_for_latest_number() -> Int? {
+  await race(
+    () => some(await Server.alert.latest_number()),
+    () => {
+      await sleep(check_time_limit)
+      none
+    },
+  ) catch _ {
+    none
   }
 }
 
 pub fn may_be_old(bulletin: Bulletin?) -> Bool {
   @is_unchecked or (bulletin?.number else 0) < @latest_number
+}
+
+// Draw this on each screen that says which level is in force, with the bulletin that it came from.
+pub view OldLevelWarning(bulletin: Bulletin?) {
+  live is_needed = may_be_old(bulletin) and not @is_lost  // StatusNotices has that case.
+  var is_shown = false
+
+  // A tab that's shown again is doubtful for a moment, which shouldn't make the screen jump.
+  task show_if_it_lasts {
+    restart on @is_needed
+
+    if @is_needed { await sleep(1s) }
+    @is_shown = @is_needed
+  }
+
+  if @is_shown {
+    <div role="alert" class="alert warning old-level">
+      <div>
+        "This page may be out of date." <strong>" The alert level may have changed."</strong>
+      </div>
+    </div>
+  }
 }
 
 // The warning has no Dismiss button, since `is_lost` lasts only as long as the notice does.

@@ -64,7 +64,7 @@ fn BusyServer.result(self, query: Str) -> Text {
     "answers/workbench" =>
       `{"bulletin": BULLETIN, "entry": ENTRY, "asker": {"id": "1", "name": "Ann"}, "answers": []}`
     "coverage/readiness" =>
-      `{"level": "LEVEL", "unanswered_now": [], "unanswered_after_a_step": []}`
+      `{"bulletin": BULLETIN, "unanswered_now": [], "unanswered_after_a_step": []}`
     else => panic("the fake has no result for {query}")
   }
 

@@ -2,13 +2,14 @@
 import widgets/relative_time { RelativeTime }
 import ../../share/levels { Level }
 import ../../src/alert { Bulletin }
-import ./connection
+import ./connection { OldLevelWarning }
 
 pub view LevelBadge(level: Level) {
   <span class="level-badge level-{level.name}">{level.title}</span>
 }
 
 pub view LevelBanner(bulletin: Bulletin?) {
+  <OldLevelWarning bulletin={bulletin}/>
   if bulletin is some(current) {
     <div
       class="banner level-{current.level.name}"

@@ -2,7 +2,7 @@
 import locale
 import ../../share/levels { Level }
 import ../../src/alert { Bulletin }
-import ./connection
+import ./connection { OldLevelWarning }
 import ./layout { Layout }
 import ./level_views { LevelBadge }
 
@@ -10,6 +10,7 @@ view LevelsScreen() at "/levels" in Layout {
   live history = await Server.alert.history()
 
   <title>"Alert levels"</title>
+  <OldLevelWarning bulletin={@history.first()}/>
   <hgroup>
     <h1>"Alert levels"</h1>
     <p>"The duty officer records the level by hand. When it changes, so do the answers."</p>

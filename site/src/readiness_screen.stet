@@ -2,6 +2,7 @@
 import widgets/tabs
 import ../../share/levels { Level }
 import ../../src/coverage { Coverage, Readiness }
+import ./connection { OldLevelWarning }
 import ./desk_layout { DeskLayout }
 import ./level_views { LevelBadge }
 
@@ -32,11 +33,12 @@ view ReadinessScreen(edit outlook: Outlook = :either_way) at "/desk" in DeskLayo
   live readiness = await Server.coverage.readiness()
 
   <title>"Readiness"</title>
+  <OldLevelWarning bulletin={@readiness.bulletin}/>
   <hgroup>
     <h1>"Ready for the next level?"</h1>
     <p>"What would go unanswered if the level moved one step, with the most followed first."</p>
   </hgroup>
-  if @readiness.level is some(current) {
+  if @readiness.bulletin?.level is some(current) {
     <Totals readiness={@readiness} current={current}/>
     <tabs.Tabs
       id="outlook"

@@ -6,6 +6,7 @@ import widgets/relative_time { RelativeTime }
 import ../../share/levels { Level }
 import ../../src/answers { SavedAnswer, SignedAnswer, Workbench }
 import ./answer_forms { AnswerEditor, NewAnswerForm, levels_answered }
+import ./connection { OldLevelWarning }
 import ./desk_layout { DeskLayout }
 import ./entry_card { EntryDetails }
 import ./level_views { LevelBadge }
@@ -16,6 +17,7 @@ view WorkbenchScreen(id: Text, level: Level? = none) at "/desk/questions/{id}" i
   live bench = await Server.answers.workbench(id)
 
   <title>{@bench.entry.text}</title>
+  <OldLevelWarning bulletin={@bench.bulletin}/>
   <header>
     <hgroup>
       <h1 class="written">{@bench.entry.text}</h1>
