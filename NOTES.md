@@ -41,6 +41,7 @@ Each kind of person may also do all that's listed above them. Scientists, duty o
 ## Other rules
 - Recording the same level again adds to the history, which is how its note is brought up to date. The public sees the last 100 records, each with its officer's name.
 - A visible page checks the level every 20 seconds. If it's behind, or a check takes over 10 seconds, it warns and folds its answers as in an outage, until it has caught up. The staff's screens that show the level warn too.
+- A page whose script hasn't started after 30 seconds, or is turned off, can't check the level. It folds its whole screen away behind a warning, and can be unfolded.
 - A question has up to 200 characters, an answer up to 2,000, and a level's note up to 500.
 - A resident may add 10 questions in any 24 hours. Staff have no limit.
 - Two wordings are the same if they differ only in capitals, spacing and question marks. Asking what's already on the board leads to the earlier question.

@@ -207,7 +207,30 @@ td > .question-link { display: block; padding-block: 0.5rem }
   box-shadow: 0 0.25rem 1.5rem #0004;
 }
 
-.old-level { position: sticky; z-index: 10; top: 1rem; box-shadow: 0 0.25rem 1.5rem #0004 }
+.old-level { position: sticky; z-index: 10; top: 4rem }
+
+/* These run on the browser's own clock, for a page whose script hasn't started. */
+.unstarted {
+  position: fixed;
+  z-index: 10;
+  inset: 40% 1rem auto;
+  max-width: 34rem;
+  margin-inline: auto;
+  padding-inline: 1rem;
+  border-radius: var(--radius);
+  background: var(--card);
+  box-shadow: 0 0.25rem 1.5rem #0004;
+  visibility: hidden;
+  animation: appear 0s 30s forwards;
+}
+
+.unstarted span { flex: 1 }
+.unstarted + main { animation: vanish 0s 30s forwards }
+.unstarted[open] { inset: auto 1rem 4.5rem }
+.unstarted[open] + main { visibility: visible !important }
+
+@keyframes appear { to { visibility: visible } }
+@keyframes vanish { to { visibility: hidden } }
 
 /* Signing in */
 .sign-in { width: 100%; max-width: 24rem; margin-inline: auto }

@@ -22,7 +22,9 @@ live is_cut_off = @is_lost or not tab.visible
 // A page that has been cut off can't be trusted until the server has answered it. The notices don't
 // show that, since they come and go as saves are tried. Nor do they show that a busy server is
 // putting off the page's updates, so the page keeps asking.
-var is_unchecked = false
+type Trust = starting | checked | doubtful
+
+var trust = Trust.starting
 
 // A check's reply may be one time limit old, and the next check may use up another. So a page goes
 // on trusting its level for at most 40 seconds after a record, of the 45 that it's allowed.
@@ -32,12 +34,12 @@ const time_between_checks = 20s
 task keep_checking {
   restart on @is_cut_off
 
-  if @is_cut_off { @is_unchecked = true }
+  if @is_cut_off { @trust = :doubtful }
   while not @is_cut_off {
     number = await ask_for_latest_number()
     if number is some(latest) { hear_of(latest) }
-    @is_unchecked = number is none
-    await sleep(if @is_unchecked { 2s } else { time_between_checks })
+    @trust = if number is none { :doubtful } else { :checked }
+    await sleep(if number is none { 2s } else { time_between_checks })
   }
 }
 
@@ -55,7 +57,22 @@ fn ask_for_latest_number() -> Int? {
 }
 
 pub fn may_be_old(bulletin: Bulletin?) -> Bool {
-  @is_unchecked or (bulletin?.number else 0) < @latest_number
+  @trust is :doubtful or (bulletin?.number else 0) < @latest_number
+}
+
+// The server draws the first screen, and the script that would check it may never come. So once
+// this has been there for 30 seconds, style.css shows it, and folds away the <main> that follows.
+pub view UnstartedWarning() {
+  if @trust is :starting {
+    <details class="unstarted">
+      <summary>
+        <span>
+          "This page hasn't finished loading. " <strong>"The alert level may have changed."</strong>
+          " " <u>"Show the page anyway"</u>
+        </span>
+      </summary>
+    </details>
+  }
 }
 
 // Draw this on each screen that says which level is in force, with the bulletin that it came from.

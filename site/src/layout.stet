@@ -6,7 +6,7 @@ import widgets/dialog
 import widgets/toasts
 import ../../src/account { Profile }
 import ../../src/alert
-import ./connection { StatusNotices }
+import ./connection { StatusNotices, UnstartedWarning }
 import ./sign_in { SignInAgain }
 
 // Goes around every screen.
@@ -29,6 +29,7 @@ pub view Layout(children: view()) {
   // An invisible screen keeps its typing and its scroll position.
   <div class="shell" class.signed-out={Server.session_ended}>
     <TopBar me={@me}/>
+    <UnstartedWarning/>
     <main class="flow">
       children()
       <drafts.UnsavedDrafts/>
