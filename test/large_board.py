@@ -3,39 +3,19 @@
 
 It then races saves against each other on the server's real cores and disk.
 """
-import http.client
-import json
 import os
-import subprocess
+import sys
 import threading
 import time
-import uuid
 from concurrent.futures import ThreadPoolExecutor
+
+sys.path.insert(0, os.path.join(os.path.dirname(os.path.abspath(__file__)), "helpers"))
+from built_app import App
 
 QUESTIONS = 2000
 RACES, RACERS = 200, 8
-ADMIN = {"email": "admin@example.com", "password": "a-long-password"}
-cookie = ""
-
-
-def send(export, **arguments):
-    """Returns the reply's status and its body."""
-    global cookie
-    connection = http.client.HTTPConnection("127.0.0.1", int(os.environ["PORT"]), timeout=60)
-    headers = {"content-type": "application/json", "idempotency-key": uuid.uuid4().hex}
-    headers["cookie"] = cookie
-    connection.request("POST", f"/_calls/{export}", json.dumps(arguments), headers)
-    reply = connection.getresponse()
-    body = reply.read()
-    connection.close()
-    cookie = reply.getheader("set-cookie", cookie).split(";")[0]
-    return reply.status, json.loads(body)
-
-
-def call(export, **arguments):
-    status, body = send(export, **arguments)
-    assert status == 200, (export, status, body)
-    return body
+app = App(os.environ["PROGRAM"], int(os.environ["PORT"]))
+call, send = app.call, app.send
 
 
 def timed(export, **arguments):
@@ -45,26 +25,14 @@ def timed(export, **arguments):
     return result
 
 
-def sign_in_once_started():
-    for _ in range(300):
-        try:
-            return call("account/sign_in", **ADMIN)
-        except ConnectionRefusedError:
-            time.sleep(0.1)
-    raise SystemExit("the server didn't start")
-
-
 def add_question(number):
     """Texts are as long as they may be. Only the even questions are answered for Warning."""
-    text = f"Is road {number:04} open? ".ljust(200, "x")
-    question = {"id": call("questions/ask", wording={"text": text, "topic": "travel"}), "text": text}
-    for level in ["normal", "advisory", "watch"] + ([] if number % 2 else ["warning"]):
-        content = {"text": f"{level} ".ljust(2000, "x"), "levels": [level]}
-        call("answers/add", question=question, content=content)
+    levels = ["normal", "advisory", "watch"] + ([] if number % 2 else ["warning"])
+    answers = {level: f"{level} ".ljust(2000, "x") for level in levels}
+    app.add_question(f"Is road {number:04} open? ".ljust(200, "x"), answers)
 
 
 def check():
-    sign_in_once_started()
     with ThreadPoolExecutor(16) as pool:
         list(pool.map(add_question, range(QUESTIONS)))
 
@@ -100,17 +68,36 @@ def race_for_warning(pool, number):
     assert call("board/one", id=question["id"])["entry"]["answer"]["text"] == f"By {winner}"
 
 
+def race_for_words(pool, number):
+    """Of those who reword to the longest words at once, or ask them, just one question gets them."""
+    text = f"Ferry{number:03} ".ljust(200, "\U0001d160")  # This note is 12 bytes once it's normalized.
+    questions = [app.add_question(f"Is boat {number}.{racer} running?", {}) for racer in range(RACERS - 1)]
+    start_line = threading.Barrier(RACERS, timeout=60)
+
+    def claim(question):
+        wording = {"text": text, "topic": "travel"}
+        start_line.wait()
+        if question is None:
+            return send("questions/ask", wording=wording)
+        change = {"was": wording | {"text": question["text"]}, "now": wording}
+        return send("tidying/reword", id=question["id"], change=change)
+
+    *rewordings, (_, asked_id) = pool.map(claim, questions + [None])
+    assert all(status == 200 or text in body["message"] for status, body in rewordings), rewordings
+    assert [entry["id"] for entry in call("board/list", words=f"ferry{number:03}")["entries"]] == [asked_id]
+
+    call("tidying/take_down", seen={"id": asked_id, "text": text})
+    assert "taken that question down" in send("questions/ask", wording={"text": text, "topic": "other"})[1]["message"]
+    call("tidying/put_back", id=asked_id)
+
+
 def check_races():
     with ThreadPoolExecutor(RACERS) as pool:
         for number in range(RACES):
             race_for_warning(pool, number)
+            race_for_words(pool, number)
 
 
-settings = {"ADMIN_EMAIL": ADMIN["email"], "ADMIN_PASSWORD": ADMIN["password"]}
-server = subprocess.Popen([os.environ["PROGRAM"]], env=os.environ | settings, stderr=subprocess.DEVNULL)
-try:
+with app:
     check()
     check_races()
-finally:
-    server.terminate()
-    server.wait()
