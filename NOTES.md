@@ -1,16 +1,7 @@
 # Notes
 
 ## Open questions
-- **Does it matter that a reply's timing hints at prepared answers?** A question with three long ones replies about 2 microseconds later, which showed in 15,000 requests from the same machine. It doesn't show their words. Hiding it would mean saving the public answers apart.
-- **How large may the board get?** Every open search is run again after each save. With thousands of long answers, a few hundred searches delay a new level on some open pages by about a minute or more, and one stranger could open that many (README.md has the figures). A larger board needs a search index, or a limit at the proxy.
-- **Which levels?** The brief names none. The app has four: Normal, Advisory, Watch and Warning. The observatory should read their descriptions in share/levels.stet before it goes live.
-- **What's the level on a new server?** There isn't one. Guessing Normal could tell someone that the water is safe, so no answer is shown until a level has been recorded.
-- **Does "would go unanswered" include a question that has no answer now either?** Yes. The list has every question that lacks an answer one step up or one step down.
-- **May the duty officer write answers?** Yes, since the duty usually rotates among the scientists. Several people can hold the role at once.
-- **What should a page show when it has lost its connection?** It can't know the level, which it may take about 40 seconds to notice. It then says so, and folds each answer away behind a warning that it may no longer hold. So does a tab that was hidden, or whose save has gone unanswered for a few seconds, until it has checked the level. Answers can still be unfolded, since someone with no signal may need their directions.
-- **Whose name does a shared answer bear?** Each level shows whoever put those words there. If Tia ticks Warning on Sam's answer for Watch, then Watch still shows Sam, and Warning shows Tia.
-- **May a merge show that the duplicate had no answers?** Yes. Only such a question can be merged, so someone who knows that can tell, once it has left the board. They learn nothing about the one that's kept.
-- **Are questions checked before they appear?** No. They're public at once, and staff can take one down.
+- **Should someone be able to unfollow a taken-down question?** It isn't on their page, so they can't, and it brings them each level's email until they turn mail off. The alternative is to list it there, without its words.
 
 ## Rules that always hold
 Each kind of person may also do all that's listed above them. Scientists, duty officers and admins are the staff.
@@ -58,6 +49,17 @@ Each kind of person may also do all that's listed above them. Scientists, duty o
 - A reworded question keeps its answers. Whatever a colleague had begun under the old wording is stopped, so that they read it again: an answer, a delete, a rewording, a take-down or a merge either way. A draft from before it isn't put back in the form, and is listed to copy.
 - A duplicate can be merged only while it has no answers. Its address and its wording then lead to the question that's kept. A merge can't be undone.
 - Followers get an email when the level changes, and when a question's public answer is added, changed or withdrawn, unless they've turned that off. It has only a link, since it may be read after the level has changed again.
-- Someone who follows a taken-down question still gets the level's email, once. That question isn't on their page to unfollow, so they stop it by turning mail off.
+- Someone who follows a taken-down question still gets the level's email, once.
 - If the kept question has a public answer at the moment of a merge, each follower who was moved and didn't already follow it gets the usual email about it. Otherwise a merge sends none, and nor does a take-down or a putting back.
 - Staff see who asked each question, even one that's taken down, so that they can disable an account that abuses the board. Two people may have the same name, so it links to the account.
+
+### Decided by the owner
+- It doesn't matter that a reply takes about 2 microseconds longer when long answers are prepared.
+- There are four levels: Normal, Advisory, Watch and Warning. The observatory should read their descriptions in share/levels.stet before it goes live.
+- A new server has no level, and shows no answer until one has been recorded. Guessing Normal could tell someone that the water is safe.
+- "Would go unanswered" covers every question that lacks an answer one step up or one step down, even if it has none now either.
+- The duty officer may write answers, and several people can hold the role at once.
+- A page that has lost its connection can't know the level, which it may take about 40 seconds to notice. It then says so, and folds each answer away behind a warning that it may no longer hold. So does a tab that was hidden, or whose save has gone unanswered for a few seconds, until it has checked the level. Answers can still be unfolded, since someone with no signal may need their directions.
+- Each level of a shared answer bears the name of whoever put those words there. If Tia ticks Warning on Sam's answer for Watch, then Watch still shows Sam, and Warning shows Tia.
+- A merge may show that the duplicate had no answers, since only such a question can be merged. It shows nothing of what's prepared for the one that's kept.
+- Questions aren't checked before they appear. They're public at once, and staff can take one down.

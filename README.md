@@ -2,13 +2,13 @@
 
 A volcano observatory's public question board. Residents ask questions and follow them. Scientists write answers, and tick the alert levels that each one holds for. When the duty officer records a new level, open pages switch to its answers, and followers get an email.
 
-At the staff desk, scientists see what would go unanswered if the level moved one step, preview the board at any level, and reword, merge or take down questions. NOTES.md has the rules, and the decisions that the observatory should check.
+At the staff desk, scientists see what would go unanswered if the level moved one step, preview the board at any level, and reword, merge or take down questions. NOTES.md has the rules, and what the observatory has decided.
 
 ## Starting it
 
     ADMIN_EMAIL=you@example.com ADMIN_PASSWORD=a-long-password stet run --watch
 
-Open http://127.0.0.1:8081 and sign in. Under Staff desk, record the first level, and invite your colleagues from People. With no mail settings, each email is printed instead. This and `stet test` need Node 22.15 or later, and `stet test --scripts` needs Python 3.9 or later too.
+Open http://127.0.0.1:8081 and sign in. Under Staff desk, record the first level, and invite your colleagues from People. With no mail settings, each email is printed instead. This and `stet test` need Node 22.15 or later, and `stet test --scripts` needs Python 3.9 or later too, and uses Chromium if it's there.
 
 Admins can demote or disable each other, including the first.
 
@@ -19,10 +19,12 @@ Admins can demote or disable each other, including the first.
 - **A scientist's words reach just the levels that they ticked.** A new answer replaces nobody's. An edit or a delete goes through only if the caller sent the words and the levels that are saved, and changes nothing that other answers' levels show. A split changes nothing that any level shows. That the page shows a scientist what it sends is only tested.
 - **Nothing is decided under an old wording.** An answer is added, edited, split or deleted, and a question is taken down or merged, only if the caller sent each question's saved wording. That the page sends the wording that was read is only tested (src/rewording.tests).
 - **The public's three queries for answers give only those ticked for the latest level,** each under its own listed question and never with another level's banner. They give a question no answer only if it has none for that level. Which of the listed questions they pick, and in what order, is only tested.
-- **The board, a question's page, a follower's page and the suggestions don't depend on other levels' answers.** Their replies and refusals are the same whatever is prepared, edited, split or deleted for another level (src/privacy.stet). And no mutation changes the name or the time that a level shows unless its words change. The public's other calls, the mail and an open page's updates are only tested, and how long a reply takes does depend a little on those answers (see NOTES.md).
+- **The board, a question's page, a follower's page and the suggestions don't depend on other levels' answers.** Their replies and refusals are the same whatever is prepared, edited, split or deleted for another level (src/privacy.stet). And no mutation changes the name or the time that a level shows unless its words change. Nor does the list of those whom a merge mails. The public's other calls, the rest of the mail and an open page's updates are only tested, and how long a reply takes does depend a little on those answers (see NOTES.md).
 - **The staff's list has exactly the listed questions that lack an answer one step from the level in force.** Each is there once, with its true count of followers and the levels that it lacks. The most followed come first, and the lowest id among equals. That ids are given out in the order of asking is only tested, and so are the page's tabs and totals.
 - **The level that an officer records comes into force,** and only if they sent the number of the latest record.
 - **Tidying loses no follower and no answer.** Rewording, taking down and putting back change neither. After a merge, everyone who followed either question follows the one that was picked, and nobody stays on the duplicate. A merge is into a listed question, and can't be undone.
+- **No change gives two questions on the board the same words,** and no question is added in the words of another, even one that's taken down or merged away. Twins that an earlier release saved may stay. Which wordings count as the same, and that a rewording can't take the words of a question that's off the board, are only tested.
+- **A new level's mail is meant for every follower who wants mail,** whatever has become of their questions. A merge's is meant for just the newcomers who want it, and for nobody unless the kept question has a public answer. That those lists become letters, one each, is only tested.
 - **A follower's choice about mail is read before each try at sending it,** and nothing is sent if it's off.
 - **No mutation breaks these rules:** only staff write answers or change a question; a question's answers don't change while it's off the board; only a duty officer or an admin records the level, in their own name; its history only grows; and nobody asks, follows, unfollows or turns off mail for someone else, except that a merge moves followers.
 
@@ -35,19 +37,31 @@ The compiler also checks that only three functions in src/access.stet, and the r
 
 ## What's only tested
 - Everything on the page, including a page that was hidden, is reached by Back, or is used during an outage (src/outages.tests). That covers one scientist rewriting an answer while another ticks a further level, whichever saves first and whenever the other hears of it.
+- That no visible page passes off an old level for more than 45 seconds. Every screen that shows the level is tried against a fake server that holds up its updates (site/src/connection.tests), and a page whose script never starts is tried in Chromium (test/unstarted_page.py).
 - That the public can't tell who asked or follows a question, or a member's email address. The tests compare the server's replies with and without each secret, as they do for each way of preparing an answer.
-- That the board, the followers' pages, the staff's list and the mail match a plain model, on generated runs with several questions and people, merges, take-downs and restarts (src/model.tests).
-- Saves at the same moment. Three generated moves at once have to end as they would in turns (src/races.tests), and eight saves race for one level on the built server. These try some hundreds of orders, and not all.
+- That the board, the followers' pages, the staff's list and the mail match a plain model, on generated runs with several questions and people, rewordings, merges, take-downs and restarts (src/model.tests).
+- Saves at the same moment. Three generated moves at once have to end as they would in turns (src/races.tests), and eight saves race for one level, or for one wording, on the built server. These try some hundreds of orders, and not all.
+- Data from an earlier release that has the same words twice (src/wordings.tests).
 - Lost replies, crashes and a failing disk.
 - Accounts, who may read the staff's screens, search, the daily limit, what a rewording saves, and the rest of email.
-- A board of 2,000 questions, on the built server. Its query reads every question, so it suits thousands and not millions. 
-These were measured by hand, on four cores, with 3,000 simulated pages open:
+- A board of 2,000 questions, on the built server.
 
-| The board | Pages with a search of their own | Until every page has a new level |
-|-|-|-|
-| 300 questions, with answers of 400 characters | 600 | Under a second |
-| 2,000 questions, with answers of 2,000 characters | None | Under a second |
-| The same | 600 | Half within 2 seconds, but up to a sixth not within 50 |
+## How large a board
+**Keep the board to a few hundred questions, and treat 2,000 as the most.** Every open search is run again after each save, so the cost is the searches times the text on the board. Text that isn't ASCII costs up to five times as much. A larger board needs a search index. One stranger could open hundreds of searches, so limit connections for each address at the proxy.
+
+slow/busy_board.py measured these, with 3,000 simulated pages open, and 20 real tabs that each had a search. In the rows marked busy, someone also saved every second.
+
+| Questions, and characters in an answer | Simulated pages with a search | Cores | Half of them have a new level | All of them do | Real tabs that warned | No real tab shows the old level as current after |
+|-|-|-|-|-|-|-|
+| 300, 400 | 600 | 4 | 0.2 s | 0.4 s | 0 | 1 s |
+| 300, 400, busy | 600 | 4 | 0.3 s | 1.0 s | 0 | 1 s |
+| 2,000, 2,000 | None | 4 | 0.5 s | 1.1 s | 0 | 1 s |
+| 2,000, 2,000 | 600 | 4 | 0.8 s | 2.2 s | 0 | 2 s |
+| 2,000, 2,000, busy | 600 | 4 | 0.7 s | 3.3 s | 0 | 2 s |
+| 2,000, 2,000 in Japanese, busy | 600 | 4 | 0.8 s | 26 s | 18 | 1 s |
+| The same | 600 | 1 | 1.7 s | 32 s | 20 | 4 s |
+
+An earlier trial of the fourth row, with other simulated pages, left up to a sixth without the new level after 50 seconds. This one didn't, but a slower machine may. A page that's behind then warns and folds its answers, as those in the last two rows did.
 
 ## Reading the code
 Start with src/answer_sheet.stet, src/state.stet, src/rules.stet and src/access.stet. The other files in src/ export what the screens in site/src/ call, and share/ has the levels and the topics.
