@@ -19,7 +19,7 @@ Admins can demote or disable each other, including the first.
 - **A scientist's words reach just the levels that they ticked.** A new answer replaces nobody's. An edit or a delete goes through only if the caller sent the words and the levels that are saved, and changes nothing that other answers' levels show. A split changes nothing that any level shows. That the page shows a scientist what it sends is only tested.
 - **Nothing is decided under an old wording.** An answer is added, edited, split or deleted, and a question is taken down or merged, only if the caller sent each question's saved wording. That the page sends the wording that was read is only tested (src/rewording.tests).
 - **The public's three queries for answers give only those ticked for the latest level,** each under its own listed question and never with another level's banner. They give a question no answer only if it has none for that level. Which of the listed questions they pick, and in what order, is only tested.
-- **The board, a question's page, a follower's page and the suggestions don't depend on other levels' answers.** Their replies and refusals are the same whatever is prepared, edited, split or deleted for another level (src/privacy.stet). And no mutation changes the name or the time that a level shows unless its words change. Nor does the list of those whom a merge mails. The public's other calls, the rest of the mail and an open page's updates are only tested, and how long a reply takes does depend a little on those answers (see NOTES.md).
+- **The board, a question's page, a follower's page and the suggestions don't depend on other levels' answers.** Their replies and refusals are the same whatever is prepared, edited, split or deleted for another level, and so is the list of those whom a merge mails (src/privacy.stet). And no mutation changes the name or the time that a level shows unless its words change. The public's other calls, the rest of the mail and an open page's updates are only tested, and how long a reply takes does depend a little on those answers (see NOTES.md).
 - **The staff's list has exactly the listed questions that lack an answer one step from the level in force.** Each is there once, with its true count of followers and the levels that it lacks. The most followed come first, and the lowest id among equals. That ids are given out in the order of asking is only tested, and so are the page's tabs and totals.
 - **The level that an officer records comes into force,** and only if they sent the number of the latest record.
 - **Tidying loses no follower and no answer.** Rewording, taking down and putting back change neither. After a merge, everyone who followed either question follows the one that was picked, and nobody stays on the duplicate. A merge is into a listed question, and can't be undone.
@@ -47,7 +47,7 @@ The compiler also checks that only three functions in src/access.stet, and the r
 - A board of 2,000 questions, on the built server.
 
 ## How large a board
-**Keep the board to a few hundred questions, and treat 2,000 as the most.** Every open search is run again after each save, so the cost is the searches times the text on the board. Text that isn't ASCII costs up to five times as much. A larger board needs a search index. One stranger could open hundreds of searches, so limit connections for each address at the proxy.
+**Keep the board to a few hundred questions, and treat 2,000 as the most.** Every open search is run again after each save, so the cost is the searches times the text on the board. Text that isn't ASCII costs several times as much. A larger board needs a search index. One stranger could open hundreds of searches, so limit connections for each address at the proxy.
 
 slow/busy_board.py measured these, with 3,000 simulated pages open, and 20 real tabs that each had a search. In the rows marked busy, someone also saved every second.
 

@@ -5,7 +5,7 @@ import test_tabs { BrowserTab, css }
 import server/scenarios { consistently, wait }
 import ./account { joined, signed_in }
 import ./alert { set_level }
-import ./answers { write_answer }
+import ./answers { saved_answers, write_answer }
 import ./main { play }
 import ./questions { asked }
 
@@ -79,5 +79,19 @@ test "a page that has lost touch says so within 45 seconds, whatever is done on 
     expect consistently(15s, () => not is_misleading(tab))
     tab.click("Questions")
     expect tab.is_visible("Don't drink it.") and tab.is_visible("Alert level 4 of 4")
+  })
+}
+
+test "a check of the level that goes unanswered doesn't hold up a scientist's save"
+    with scenarios, test_tabs {
+  play(() => {
+    admin = signed_in("admin")
+    id = asked(admin, "Water?")
+    tab = admin.open_tab("/desk/questions/{id}?level=warning")
+    tab.set_network(:lost_reply(test_server.every_time), only: "alert/latest_number")
+    wait(21s)
+    tab.type("New answer", "Don't drink it.")
+    tab.click("Save answer")
+    expect saved_answers(admin, id).size == 1
   })
 }
