@@ -97,10 +97,12 @@ export query readiness(staff: Staff, db: State) -> Readiness {
   bulletin = alert.in_force(db)
   level = bulletin?.level else return Readiness { bulletin }
   questions = of_every_question(db, staff)
+  after_a_step = unanswered_after_a_step(questions, level)
+  prove has_just_those_lacking(db, after_a_step, other => (Int(other) - Int(level)).abs() == 1)
   Readiness {
     bulletin,
     unanswered_now: most_followed_first(questions.filter(it => it.missing.has(level))),
-    unanswered_after_a_step: unanswered_after_a_step(questions, level),
+    unanswered_after_a_step: after_a_step,
   }
 }
 
