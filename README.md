@@ -49,19 +49,19 @@ The compiler also checks that only three functions in src/access.stet, and the r
 ## How large a board
 **Keep the board to a few hundred questions, and treat 2,000 as the most.** Every open search is run again after each save, so the cost is the searches times the text on the board. Text that isn't ASCII costs several times as much. A larger board needs a search index. One stranger could open hundreds of searches, so limit connections for each address at the proxy.
 
-slow/busy_board.py measured these, with 3,000 simulated pages open, and 20 real tabs that each had a search. In the rows marked busy, someone also saved every second.
+slow/busy_board.py measured these, with 3,000 simulated pages open, and 20 real tabs that each had a search. In the rows marked busy, someone also saved every second. Each figure is the worse of two runs.
 
 | Questions, and characters in an answer | Simulated pages with a search | Cores | Half of them have a new level | All of them do | Real tabs that warned | No real tab shows the old level as current after |
 |-|-|-|-|-|-|-|
-| 300, 400 | 600 | 4 | 0.2 s | 0.4 s | 0 | 1 s |
+| 300, 400 | 600 | 4 | 0.3 s | 0.5 s | 0 | 1 s |
 | 300, 400, busy | 600 | 4 | 0.3 s | 1.0 s | 0 | 1 s |
 | 2,000, 2,000 | None | 4 | 0.5 s | 1.1 s | 0 | 1 s |
-| 2,000, 2,000 | 600 | 4 | 0.8 s | 2.2 s | 0 | 2 s |
-| 2,000, 2,000, busy | 600 | 4 | 0.7 s | 3.3 s | 0 | 2 s |
-| 2,000, 2,000 in Japanese, busy | 600 | 4 | 0.8 s | 26 s | 18 | 1 s |
-| The same | 600 | 1 | 1.7 s | 32 s | 20 | 4 s |
+| 2,000, 2,000 | 600 | 4 | 0.8 s | 3.3 s | 0 | 2 s |
+| 2,000, 2,000, busy | 600 | 4 | 1.1 s | 3.3 s | 0 | 2 s |
+| 2,000, 2,000 in Japanese, busy | 600 | 4 | 1.5 s | 56 s | 20 | 1 s |
+| The same | 600 | 1 | 4.4 s | 43 s | 20 | 6 s |
 
-An earlier trial of the fourth row, with other simulated pages, left up to a sixth without the new level after 50 seconds. This one didn't, but a slower machine may. A page that's behind then warns and folds its answers, as those in the last two rows did.
+An earlier trial of the fourth row, with other simulated pages, left up to a sixth without the new level after 50 seconds. Here that took slower searches, and then only 4 pages lacked it after 45 seconds. A page that's behind warns and folds its answers, as the real tabs in the last two rows did.
 
 ## Reading the code
 Start with src/answer_sheet.stet, src/state.stet, src/rules.stet and src/access.stet. The other files in src/ export what the screens in site/src/ call, and share/ has the levels and the topics.
