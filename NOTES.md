@@ -1,7 +1,8 @@
 # Notes
 
 ## Open questions
-- **Should someone be able to unfollow a taken-down question?** It isn't on their page, so they can't, and it brings them each level's email until they turn mail off. The alternative is to list it there, without its words.
+- **Should "Checked by Tia" stay on show after the question is reworded?** The ticket shows it for any answer that has been confirmed since it was written, and also says that nobody is shown as checking a wording that they hadn't read. The second wins, so the public sees it only while the question has the wording that she confirmed. Staff still see her check, marked as made before a rewording.
+- **Should saving an answer be stopped if the level moved while it was being written?** Only "Still holds" is. The save counts as a check made after that move, so it gets no caution. Stopping it would cost a second press in an emergency.
 
 ## Rules that always hold
 Each kind of person may also do all that's listed above them. Scientists, duty officers and admins are the staff.
@@ -10,7 +11,7 @@ Each kind of person may also do all that's listed above them. Scientists, duty o
 |-|-|
 | A visitor | Read the level, its history, the questions, and the answers for the current level |
 | A resident | Ask questions and follow them. Anyone can join as one |
-| A scientist | Read and write the answers for every level, see what would go unanswered, tidy the questions, and invite or disable residents |
+| A scientist | Read, write and confirm the answers for every level, see what would go unanswered or is due for a check, tidy the questions, and invite or disable residents |
 | A duty officer | Record the level |
 | An admin | Give out roles |
 
@@ -22,6 +23,9 @@ Each kind of person may also do all that's listed above them. Scientists, duty o
 - Only staff write answers, and every answer holds for at least one level.
 - Nobody's answer is overwritten or deleted by someone who hasn't seen it.
 - Staff's list has just the questions that would be unanswered one step up or down, with the most followed first.
+- Nobody is shown as checking words, a level or a question's wording that they hadn't read.
+- The list "Due for a check" has every due answer on the board, once for each level, and no other.
+- Checking one level changes nothing that the public sees at another.
 - Only a duty officer or an admin records the level, in their own name, and never from a screen that has missed a newer record.
 - The level's history is never rewritten.
 - Only staff change a question once it has been asked.
@@ -41,7 +45,7 @@ Each kind of person may also do all that's listed above them. Scientists, duty o
 - Data from an earlier release may have the same words twice. Staff can answer, merge, take down or reword either question, but can't put one back while its words lead to another on the board. Nor can a question take its duplicate's words while those also lead to another on the board.
 - Whoever asks a question follows it. Lists start with the most followed, and the oldest among equals.
 - The board has 20 questions to a page. A search finds those that have all of its words in the question or its public answer. It ignores punctuation, words such as "the", and any after the twelfth.
-- Any scientist may edit or delete any answer. Staff see who last changed it. The name and time that the public sees change only with the current level's words.
+- Any scientist may edit or delete any answer. Staff see who last changed it. The author and time of writing that the public sees change only with the current level's words.
 - If a colleague changes an answer's words or levels after someone has opened its editor, their next save is stopped once, and the editor shows both changes together. Saving again keeps both.
 - If one of an answer's levels is taken, none of it is saved, and the scientist is told who has that level.
 - Splitting an answer gives one of its levels a copy of its own, and changes nothing that the public sees.
@@ -53,7 +57,23 @@ Each kind of person may also do all that's listed above them. Scientists, duty o
 - If the kept question has a public answer at the moment of a merge, each follower who was moved and didn't already follow it gets the usual email about it. Otherwise a merge sends none, and nor does a take-down or a putting back.
 - Staff see who asked each question, even one that's taken down, so that they can disable an account that abuses the board. Two people may have the same name, so it links to the account.
 
+### Checks
+- Each level of an answer has its own last check: who, and when. Adding an answer or changing its words checks all its levels. Ticking a further level checks only that one, and a split changes no check.
+- Staff can press "Still holds" for one or several of an answer's levels, due or not. That confirms just those, changes no author or time of writing, and sends no email.
+- It's refused, and they're shown what's new, if the answer's words or levels, the question's wording or the level in force changed after they read it, even if that has changed back. A change of capitals stops it too, as it does any other decision. A colleague's confirming, a new topic or a repeat of the level doesn't. It's also refused for a question that's off the board.
+- A level's answer is due for a check when any of these is true. "Since" goes by the order of saving, even within one millisecond.
+  1. Since its check, the alert level has risen to somewhere above its level, however briefly. The first record, a repeat and a fall aren't rises.
+  2. Since its check, the question has been reworded, even if it was then changed back. A change of topic, capitals, spacing or question marks doesn't count.
+  3. Its check is at least 180 days old.
+  4. Its level is in force, and has run without a check for at least 30 days at Advisory, 7 days at Watch or 24 hours at Warning. That counts from the check or from when the level last came into force, whichever is later. A repeat doesn't restart it.
+- In data from before there were checks, a level's check is the name and time that it shows, and no rewording counts. A rise in that data is since the check unless its time is earlier.
+- "Due for a check" shows each row's question, level, full answer, last check and every reason. The level in force comes first, then those one step away, then the rest. Within each group the most followed come first, then the oldest question, then the calmer level. It can be narrowed to one level, and has 20 rows to a page. An open list gains a newly due answer within a minute.
+- A row's "Still holds" can't be pressed for a second after the row has appeared or moved, since the press may have been meant for another row.
+- A question's desk page shows each level's last check, and why it's due if it is. The readiness totals, and the officer's choices and confirmation, count each level's due answers. A due answer still counts as answered.
+- A due answer stays on show. If it has been confirmed since it was written, the public sees "Checked by Tia" and the time, while the question has the wording that she confirmed. If reason 1 applies, they see "The level has been higher since this answer was last checked." They're shown no other reason. The staff's preview shows the same.
+
 ### Decided by the owner
+- Nobody needs to unfollow a taken-down question. It isn't on their page, and brings them each level's email until they turn mail off.
 - It doesn't matter that a reply takes about 2 microseconds longer when long answers are prepared.
 - There are four levels: Normal, Advisory, Watch and Warning. The observatory should read their descriptions in share/levels.stet before it goes live.
 - A new server has no level, and shows no answer until one has been recorded. Guessing Normal could tell someone that the water is safe.
