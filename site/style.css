@@ -160,6 +160,11 @@ textarea { min-height: 6rem }
 .tick:has(:checked) { background: var(--wash) }
 .tick:has(:disabled) { border-color: var(--border); color: var(--muted-foreground) }
 
+/* Checks */
+.checks { display: grid; gap: 0.5rem; margin: 0; padding: 0.75rem 0 0; border-top: 1px solid var(--border) }
+.checks > li { display: grid; grid-template-columns: 7rem 1fr; align-items: baseline; margin: 0 }
+.last-check { color: var(--muted-foreground); overflow-wrap: anywhere }
+
 /* Readiness */
 .totals { grid-template-columns: repeat(auto-fit, minmax(6rem, 1fr)) }
 .totals > li { padding-inline: clamp(0.6rem, 2vw, 1rem) }

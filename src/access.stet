@@ -6,7 +6,7 @@ import server/members { Member }
 import server/private_rows { Private }
 import ../share/levels { Level }
 import ./account
-import ./answer_sheet { Reading, Sheet }
+import ./answer_sheet { Check, Reading, Sheet, Signature }
 import ./roles { Role }
 import ./state { Question, State }
 
@@ -134,11 +134,18 @@ pub fn open_sheet(db: State, question_id: Str) -> Sheet {
 // Staff see the answers for every level.
 pub fn sheet(db: State, _staff: Staff, question_id: Str) -> Sheet { open_sheet(db, question_id) }
 
+pub data ShownCheck { checker: Text, checked_at: Moment }
+
+pub fn shown_check(db: State, check: Check) -> ShownCheck {
+  Signature { author_id, saved_at } = check.signature
+  ShownCheck { checker: account.name_of(db, author_id), checked_at: saved_at }
+}
+
 // An answer without the other levels that it's ticked for.
 pub data ShownAnswer { level: Level, text: Text, author: Text, saved_at: Moment }
 
 fn answer_at(db: State, question_id: Str, level: Level) -> ShownAnswer? {
-  Reading { text, signature } = try open_sheet(db, question_id).reading_at(level)
+  Reading { text, signature, .. } = try open_sheet(db, question_id).reading_at(level)
   author = account.name_of(db, signature.author_id)
   ShownAnswer { level, text, author, saved_at: signature.saved_at }
 }

@@ -13,6 +13,14 @@ pub data Content { text: AnswerText, levels: Levels }
 
 pub data Signature { author_id: Text, saved_at: Moment }
 
+// The last check of one of an answer's levels. Times can tie or go back, so it has the counts of
+// the level's records and of the question's rewordings that were saved before it.
+pub data Check {
+  signature: Signature,
+  level_records: Int?,  // This is none if the answer is from before checks were saved.
+  rewordings: Int,
+}
+
 // `author_id` and `saved_at` are from the last change, and only staff see them as such. A level
 // whose words that change left alone is in `earlier`, and goes on showing the name and time that it
 // had. Otherwise the public could see that another level had been ticked.
@@ -21,36 +29,55 @@ pub data Answer {
   author_id: Text,
   saved_at: Moment,
   earlier: Map<Level, Signature> = Map(),
+  checks: Map<Level, Check> = Map(),  // This is empty in older data.
+}
+
+// Writing an answer checks all its levels.
+pub fn Answer.new(content: Content, by: Check) -> Answer {
+  claim result.content == content
+  claim every level in content.levels { result.reading_at(level) == Reading(content.text, by) }
+
+  Signature { author_id, saved_at } = by.signature
+  Answer { content, author_id, saved_at, checks: Map.of(content.levels, level => (level, copy by)) }
 }
 
 // All that one level shows of an answer.
-pub data Reading { text: Text, signature: Signature }
+pub data Reading { text: Text, signature: Signature, check: Check }
+
+// Words that have just been put at a level.
+pub fn Reading.new(text: Text, by: Check) -> Reading {
+  Reading { text, signature: by.signature, check: by }
+}
 
 pub fn Answer.reading_at(self, level: Level) -> Reading {
   latest = Signature { author_id: @author_id, saved_at: @saved_at }
-  Reading { text: @content.text, signature: @earlier.get(level) else latest }
+  signature = @earlier.get(level) else latest
+  check = @checks.get(level) else Check { signature, level_records: none, rewordings: 0 }
+  Reading { text: @content.text, signature, check }
 }
 
 // The answer that takes this one's place.
-pub fn Answer.revised(self, content: Content, by: Signature) -> Answer {
+pub fn Answer.revised(self, content: Content, by: Check) -> Answer {
   claim result.content == content
   claim every level in content.levels {
     result.reading_at(level)
       == if @holds_for(level) and content.text == @content.text {
         @reading_at(level)
       } else {
-        Reading { text: content.text, signature: by }
+        Reading(content.text, by)
       }
   }
 
-  var earlier = Map<Level, Signature>()
+  var next = Answer(content, by)
   for level in content.levels {
     if @holds_for(level) and content.text == @content.text {
-      earlier[level] = @reading_at(level).signature
+      kept = @reading_at(level)
+      next.earlier[level] = kept.signature
+      next.checks[level] = kept.check
     }
   }
 
-  Answer { content, author_id: by.author_id, saved_at: by.saved_at, earlier }
+  next
 }
 
 pub fn Answer.holds_for(self, level: Level) -> Bool {

@@ -2,10 +2,10 @@
 import calls { Edit, Seen }
 import server/backend { Staff, Tx }
 import ../share/levels { Level }
-import ./access { Asker }
+import ./access { Asker, ShownCheck }
 import ./account
 import ./alert { Bulletin }
-import ./answer_sheet { Answer, Content, Reading, Sheet, Signature }
+import ./answer_sheet { Answer, Check, Content, Reading, Sheet, Signature }
 import ./board { Entry }
 import ./follower_mail
 import ./questions { Asked }
@@ -13,7 +13,15 @@ import ./state { State }
 
 // What a decision about an answer depends on.
 pub data SavedAnswer { question: Asked, number: Int, content: Content }
-pub data SignedAnswer { saved: SavedAnswer, author: Text, saved_at: Moment }
+
+pub data LevelCheck { key level: Level, last: ShownCheck }
+
+pub data SignedAnswer {
+  saved: SavedAnswer,
+  author: Text,
+  saved_at: Moment,
+  checks: List<LevelCheck>,
+}
 
 pub data Workbench { bulletin: Bulletin?, entry: Entry, asker: Asker, answers: List<SignedAnswer> }
 
@@ -28,6 +36,10 @@ export query workbench(staff: Staff, db: State, id: Text) -> Workbench {
     },
     author: account.name_of(db, answer.author_id),
     saved_at: answer.saved_at,
+    checks: Level.all.filter(level => answer.holds_for(level)).map(level => LevelCheck {
+      level,
+      last: access.shown_check(db, answer.reading_at(level).check),
+    }),
   })
 
   answers.sort_by(it => it.saved.content.levels.map(level => level.number()).sorted())
@@ -44,8 +56,12 @@ spec fn reading(db: State, question_id: Str, level: Level) -> Reading? {
   access.open_sheet(db, question_id).reading_at(level)
 }
 
-spec fn signed_now(text: Text, tx: Tx) -> Reading {
-  Reading { text, signature: Signature { author_id: tx.user_id, saved_at: tx.now } }
+// The caller has written and checked these words, after every record and rewording so far.
+spec fn signed_now(db: State, question_id: Str, text: Text, tx: Tx) -> Reading? {
+  signature = Signature { author_id: tx.user_id, saved_at: tx.now }
+  rewordings = try db.questions.row(question_id)?.rewordings
+  check = Check { signature, level_records: db.level_records.size(), rewordings }
+  Reading { text, signature, check }
 }
 
 spec fn saved_content(db: State, question_id: Str, number: Int) -> Content? {
@@ -72,7 +88,7 @@ export mutation add(
     question.value.is_current(old db) and every level: Level {
       if content.levels.has(level) {
         reading(old db, id, level) is none
-          and reading(db, id, level) == signed_now(content.text, old tx)
+          and reading(db, id, level) == signed_now(db, id, content.text, old tx)
       } else {
         reading(db, id, level) == reading(old db, id, level)
       }
@@ -81,7 +97,8 @@ export mutation add(
 
   var sheet = sheet_to_write(db, staff, question)
   number = sheet.new_number()
-  put(db, edit sheet, number, Answer { content, author_id: tx.user_id, saved_at: tx.now })
+  check = db.new_check(question.value.id, tx.user_id, tx.now)
+  put(db, edit sheet, number, Answer(content, check))
   save(edit db, edit tx, question.value.id, sheet)
 }
 
@@ -106,8 +123,8 @@ export mutation update(
         (was, now) = (reading(old db, id, level), reading(db, id, level))
         match (seen.levels.has(level), result.levels.has(level)) {
           (true, true) => now
-            == if result.text == seen.text { was } else { signed_now(result.text, old tx) }
-          (false, true) => was is none and now == signed_now(result.text, old tx)
+            == if result.text == seen.text { was } else { signed_now(db, id, result.text, old tx) }
+          (false, true) => was is none and now == signed_now(db, id, result.text, old tx)
           (true, false) => now is none
           (false, false) => now == was
         }
@@ -118,8 +135,8 @@ export mutation update(
   saved = numbered(sheet, number)
   content = change.over(saved.content)
   if content != saved.content {
-    signature = Signature { author_id: tx.user_id, saved_at: tx.now }
-    put(db, edit sheet, number, saved.revised(content, signature))
+    check = db.new_check(question.value.id, tx.user_id, tx.now)
+    put(db, edit sheet, number, saved.revised(content, check))
     save(edit db, edit tx, question.value.id, sheet)
   }
 

@@ -65,6 +65,33 @@ test "each level bears the name and time of whoever put its words there" with sc
   })
 }
 
+test "writing checks every level, a further tick checks just its own, and a split checks none"
+    with scenarios, test_tabs {
+  play(() => {
+    ((sam, _), (tia, _)) = (invited("sam", :scientist), invited("tia", :scientist))
+    id = asked(sam, "Trail?")
+    write_answer(sam, id, "Closed", [:watch, :advisory])
+    wait(2h)
+    _ = tia.send(reticking(as_read(id), saved_answers(tia, id)[0], [:advisory, :watch, :warning]))
+    wait(1h)
+    tia.send(Server.answers.split_off(Seen.of(saved_answers(tia, id)[0]), :advisory))
+    tab = tia.open_tab("/desk/questions/{id}")
+    (by_sam, by_tia) = ("Last checked by sam · 3 hours ago", "Last checked by tia · 1 hour ago")
+    expect tab.texts(css(".checks b")) == ["Advisory", "Watch", "Warning"]
+    expect tab.texts(css(".last-check")) == [by_sam, by_sam, by_tia]
+
+    _ = signed_in("admin")
+      .send(rewriting(as_read(id), saved_answers(tia, id)[1], "Closed all week"))
+    expect last_checkers(tia, id) == ["sam", "Admin", "Admin"]
+  })
+}
+
+// Who last checked each level, answer by answer.
+pub fn last_checkers(staff: TestClient, id: Str) -> List<Text> {
+  bench = staff.send(Server.answers.workbench(id))
+  bench.answers.flat_map(answer => answer.checks.map(it => copy it.last.checker))
+}
+
 // Records the level, and returns what a visitor is then shown.
 fn shown_at(officer: TestClient, id: Str, level: Level) -> access.ShownAnswer {
   set_level(officer, level)

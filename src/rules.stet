@@ -2,7 +2,7 @@
 import server/saved_state { Tx }
 import ../share/levels { Level }
 import ./access
-import ./answer_sheet { Reading, Signature }
+import ./answer_sheet { Check, Reading, Signature }
 import ./roles { Role }
 import ./search
 import ./state { Follow, Follows, State }
@@ -135,6 +135,32 @@ pub fn signatures_follow_words(before: State, after: State, tx: Tx) -> Bool {
 
 fn is_signed_rightly(before: Reading?, after: Reading?, tx: Tx) -> Bool {
   shown = after else return true
-  if before?.text == shown.text { return before == shown }
+  if before?.text == shown.text { return before?.signature == shown.signature }
   shown.signature == Signature { author_id: tx.user_id, saved_at: tx.now }
+}
+
+// New words at a level are checked by whoever put them there, and other words keep their check.
+pub fn checks_are_own(before: State, after: State, tx: Tx) -> Bool {
+  after.sheets.all_changes(before.sheets, (id, _, _) => {
+    (old_sheet, new_sheet) = (access.open_sheet(before, id), access.open_sheet(after, id))
+    own = after.new_check(id, tx.user_id, tx.now)
+    Level.all.all(
+      level => is_checked_rightly(old_sheet.reading_at(level), new_sheet.reading_at(level), own)
+    )
+  })
+}
+
+fn is_checked_rightly(before: Reading?, after: Reading?, own: Check) -> Bool {
+  shown = after else return true
+  if before?.text != shown.text { return shown.check == own }
+  before?.check == shown.check
+}
+
+// A check is known to be from before a rewording by this count.
+pub fn rewordings_are_counted(before: State, after: State) -> Bool {
+  after.questions.all_changes(before.questions, (_, old_question, new_question) => {
+    (some(was), some(question)) = (old_question, new_question) else return true
+    is_reworded = search.essence(was.text) != search.essence(question.text)
+    question.rewordings == was.rewordings + if is_reworded { 1 } else { 0 }
+  })
 }

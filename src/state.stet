@@ -6,7 +6,7 @@ import server/saved_state
 import server/store
 import ../share/levels { Level }
 import ../share/topics { Topic }
-import ./answer_sheet { Sheet }
+import ./answer_sheet { Check, Sheet, Signature }
 import ./roles { Role }
 import ./rules
 import ./search
@@ -30,6 +30,7 @@ pub data Question {
   asker_id: Text,
   asked_at: Moment,
   status: QuestionStatus = :listed,
+  rewordings: Int = 0,  // These leave out a change of capitals, spacing or question marks.
 }
 
 // `wording` isn't a unique index, since earlier releases could save the same words twice.
@@ -111,6 +112,15 @@ pub fn State.surviving_id(self, question_id: Str) -> Text {
   }
 
   id
+}
+
+// A check of one of this question's answers, which comes after all that's been saved so far.
+pub fn State.new_check(self, question_id: Str, user_id: Text, now: Moment) -> Check {
+  Check {
+    signature: Signature { author_id: user_id, saved_at: now },
+    level_records: @level_records.size(),
+    rewordings: @questions.get(question_id)?.rewordings else 0,
+  }
 }
 
 pub fn State.put_sheet(edit self, question_id: Str, take sheet: Sheet) {
@@ -195,5 +205,13 @@ pub State is saved_state.Stored {
     kept_signatures =
       tx.keeps_rule("a level's name and time change only with its words", signed_rightly)
     proved require kept_signatures
+
+    checked_rightly = rules.checks_are_own(before, after, tx)
+    kept_checks = tx.keeps_rule("a new check is the caller's, and is made now", checked_rightly)
+    proved require kept_checks
+
+    are_counted = rules.rewordings_are_counted(before, after)
+    kept_count = tx.keeps_rule("every rewording is counted, and nothing else is", are_counted)
+    proved require kept_count
   }
 }

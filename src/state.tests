@@ -1,6 +1,6 @@
 // These tests break each rule in `State.rules` on purpose. The mutations never do, so nothing else
 // would notice if a rule were weakened or removed.
-import ./answer_sheet { Answer, Content, Signature }
+import ./answer_sheet { Answer, Content }
 
 // Dee has recorded Normal. Of Ann's questions, she follows the trail and Cy follows the water,
 // which Sam has answered for Watch. One has been taken down, and one merged.
@@ -22,7 +22,12 @@ fn answer_by(
   levels: List<Level>,
   saved_at: Moment = Moment.epoch(),
 ) -> Answer {
-  Answer { content: Content { text, levels }, author_id, saved_at }
+  Answer(Content { text, levels }, check_by(author_id, saved_at: saved_at))
+}
+
+// This comes after the sample's one record.
+fn check_by(author_id: Str, saved_at: Moment = Moment.epoch()) -> Check {
+  Check { signature: Signature { author_id, saved_at }, level_records: 1, rewordings: 0 }
 }
 
 fn sheet_of(answer: Answer) -> Sheet {
@@ -90,8 +95,7 @@ fn may_tia_save(answer: Answer) -> Bool {
 
 test "a level's name and time change only with its words, and to those of whoever changed them" {
   (both, later) = (Content { text: "Boil it.", levels: [:watch, :warning] }, Moment.epoch() + 1h)
-  by_tia = Signature { author_id: "tia", saved_at: Moment.epoch() }
-  expect may_tia_save(answer_by("sam", "Boil it.", [:watch]).revised(both, by_tia))
+  expect may_tia_save(answer_by("sam", "Boil it.", [:watch]).revised(both, check_by("tia")))
   expect may_tia_save(answer_by("tia", "Don't drink it.", [:watch]))
 
   expect not may_tia_save(answer_by("tia", "Boil it.", [:watch, :warning]))
@@ -99,10 +103,40 @@ test "a level's name and time change only with its words, and to those of whoeve
   expect not may_tia_save(answer_by("sam", "Boil it.", [:watch, :warning]))
   expect not may_tia_save(answer_by("sam", "Don't drink it.", [:watch]))
   expect not may_tia_save(answer_by("tia", "Don't drink it.", [:watch], saved_at: later))
+
+  // These have the right checks, so only their names are at fault.
+  for (text, checker, signer) in [("Boil it.", "sam", "tia"), ("Don't drink it.", "tia", "sam")] {
+    expect not may_tia_save(Answer { ..answer_by(checker, text, [:watch]), author_id: signer })
+  }
+}
+
+test "a new check is the caller's, and is made now" {
+  own = check_by("tia")
+  var answer = answer_by("tia", "Don't drink it.", [:watch])
+  expect may_tia_save(answer)
+  answer.checks[:watch] = each(
+    check_by("sam"),
+    check_by("tia", saved_at: Moment.epoch() + 1h),
+    Check { ..own, level_records: 2 },
+    Check { ..own, level_records: none },
+    Check { ..own, rewordings: 1 },
+  )
+  expect not may_tia_save(answer)
+
+  var unchanged = answer_by("sam", "Boil it.", [:watch])
+  unchanged.checks[:watch] = own
+  expect not may_tia_save(unchanged)
+}
+
+test "every rewording is counted, and nothing else is" {
+  (text, rewordings) = (each("WATER", "Ferry?"), each(0..=2))
+  question = Question { ..question_by("ann"), text: QuestionText(text), rewordings }
+  expect is_allowed("sam", :scientist, db => db.questions.put("water", question))
+    == (rewordings == if text == "WATER" { 0 } else { 1 })
 }
 
 test "only staff change a question once it's asked" {
-  reworded = Question { ..question_by("ann"), text: "Is it unsafe?" }
+  reworded = Question { ..question_by("ann"), text: "Is it unsafe?", rewordings: 1 }
   expect is_allowed("sam", :scientist, db => db.questions.put("water", reworded))
   expect not is_allowed("ann", :resident, db => db.questions.put("water", reworded))
   expect not is_allowed("ann", :resident, db => db.questions.remove("water"))
@@ -113,7 +147,9 @@ fn set_status(edit db: State, id: Str, status: QuestionStatus) {
 }
 
 fn set_text(edit db: State, id: Str, text: QuestionText) {
-  db.questions.put(id, Question { ..(db.questions.get(id) else question_by("ann")), text })
+  var question = db.questions.get(id) else question_by("ann")
+  if search.essence(text) != search.essence(question.text) { question.rewordings += 1 }
+  db.questions.put(id, Question { ..question, text })
 }
 
 test "no change puts the same words on the board twice" {

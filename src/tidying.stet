@@ -12,11 +12,13 @@ export mutation reword(_: Staff, edit db: State, id: Text, change: Edit<Wording>
 
   saved = access.listed_question(db, id)
   wording = change.over(Wording { text: saved.text, topic: saved.topic })
+  var question = Question { ..saved, text: wording.text, topic: wording.topic }
   if search.essence(wording.text) != search.essence(saved.text) {
     check_may_have_words(db, id, wording.text)
+    question.rewordings += 1
   }
 
-  db.questions.put(id, Question { ..saved, text: wording.text, topic: wording.topic })
+  db.questions.put(id, question)
   wording
 }
 

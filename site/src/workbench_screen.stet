@@ -6,6 +6,7 @@ import widgets/relative_time { RelativeTime }
 import ../../share/levels { Level }
 import ../../src/answers { SavedAnswer, SignedAnswer, Workbench }
 import ./answer_forms { AnswerEditor, NewAnswerForm, levels_answered }
+import ./check_views { LastCheck }
 import ./connection { OldLevelWarning }
 import ./desk_layout { DeskLayout }
 import ./entry_card { EntryDetails }
@@ -80,8 +81,20 @@ view AnswerCard(bench: Workbench, answer: SignedAnswer) {
           on.open_editor={@is_editing = true}
         />
       </div>
+      <LevelChecks answer={answer}/>
     }
   </article>
+}
+
+view LevelChecks(answer: SignedAnswer) {
+  <ul class="checks">
+    for check in answer.checks {
+      <li>
+        <b>{check.level.title}</b>
+        <div><LastCheck check={check}/></div>
+      </li>
+    }
+  </ul>
 }
 
 view AnswerButtons(saved: SavedAnswer, is_public: Bool, on.open_editor) {

@@ -1,0 +1,10 @@
+// How staff see an answer's checks.
+import widgets/relative_time { RelativeTime }
+import ../../src/answers { LevelCheck }
+
+pub view LastCheck(check: LevelCheck) {
+  <small class="last-check">
+    "Last checked by {check.last.checker} · "
+    <RelativeTime at={check.last.checked_at} is_past={true}/>
+  </small>
+}
