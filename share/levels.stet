@@ -17,6 +17,8 @@ pub table Level.meaning(self) -> Str {
 // The level's place on the scale, counting from 1.
 pub fn Level.number(self) -> Int { Int(self) + 1 }
 
+pub fn Level.is_above(self, other: Level) -> Bool { Int(self) > Int(other) }
+
 pub fn Level.above(self) -> Level? { Level.all.get(Int(self) + 1) }
 pub fn Level.below(self) -> Level? { Level.all.get(Int(self) - 1) }
 

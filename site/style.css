@@ -162,7 +162,10 @@ textarea { min-height: 6rem }
 
 /* Checks */
 .checks { display: grid; gap: 0.5rem; margin: 0; padding: 0.75rem 0 0; border-top: 1px solid var(--border) }
-.checks > li { display: grid; grid-template-columns: 7rem 1fr; align-items: baseline; margin: 0 }
+.checks > li { display: flex; flex-wrap: wrap; align-items: center; justify-content: space-between; margin: 0 }
+.checks > li > div { flex: 100% }
+.reasons { margin: 0.15rem 0 0; padding-inline-start: 1.1rem; font-size: 0.9rem }
+.reasons > li { margin: 0 }
 .last-check { color: var(--muted-foreground); overflow-wrap: anywhere }
 
 /* Readiness */

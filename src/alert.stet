@@ -15,7 +15,7 @@ pub data Bulletin { key number: Int, level: Level, note: Text, officer: Text, re
 const history_size = 100
 
 fn bulletin(db: State, number: Int, record: LevelRecord) -> Bulletin {
-  LevelRecord { level, note, officer_id, recorded_at } = record
+  LevelRecord { level, note, officer_id, recorded_at, .. } = record
   Bulletin { number, level, note, officer: account.name_of(db, officer_id), recorded_at }
 }
 
@@ -52,7 +52,7 @@ export mutation record(
     last_number.value == (old db).level_records.size()
       and db.level_records.size() == last_number.value + 1
       and db.level_records.row(last_number.value + 1)
-        == LevelRecord { level, note, officer_id: tx.user_id, recorded_at: tx.now }
+        == LevelRecord { level, note, officer_id: tx.user_id, recorded_at: tx.now, is_after_older_checks: true }
   }
 
   access.check_may_record_level(staff)
@@ -62,6 +62,6 @@ export mutation record(
   )
 
   if db.level() != level { follower_mail.announce(edit tx, :level_changed) }
-  new_record = LevelRecord { level, note, officer_id: tx.user_id, recorded_at: tx.now }
+  new_record = LevelRecord { level, note, officer_id: tx.user_id, recorded_at: tx.now, is_after_older_checks: true }
   db.level_records.insert(db.level_records.size() + 1, new_record)
 }

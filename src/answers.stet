@@ -1,20 +1,23 @@
 // Writing answers, which only staff do.
 import calls { Edit, Seen }
-import server/backend { Staff, Tx }
+import server/backend { Now, Staff, Tx }
 import ../share/levels { Level }
+import ../share/reasons { Reason }
 import ./access { Asker, ShownCheck }
 import ./account
 import ./alert { Bulletin }
 import ./answer_sheet { Answer, Check, Content, Reading, Sheet, Signature }
 import ./board { Entry }
+import ./due { History }
 import ./follower_mail
 import ./questions { Asked }
-import ./state { State }
+import ./state { Question, State }
 
 // What a decision about an answer depends on.
 pub data SavedAnswer { question: Asked, number: Int, content: Content }
 
-pub data LevelCheck { key level: Level, last: ShownCheck }
+// The level is due for a check unless `reasons` is empty.
+pub data LevelCheck { key level: Level, last: ShownCheck, reasons: List<Reason> }
 
 pub data SignedAnswer {
   saved: SavedAnswer,
@@ -26,8 +29,8 @@ pub data SignedAnswer {
 pub data Workbench { bulletin: Bulletin?, entry: Entry, asker: Asker, answers: List<SignedAnswer> }
 
 // A question with all of its answers, from the calmest level up.
-export query workbench(staff: Staff, db: State, id: Text) -> Workbench {
-  question = access.listed_question(db, id)
+export query workbench(staff: Staff, db: State, now: Now, id: Text) -> Workbench {
+  (question, history) = (access.listed_question(db, id), due.history(db))
   var answers = access.sheet(db, staff, id).answers.map((number, answer) => SignedAnswer {
     saved: SavedAnswer {
       question: Asked { id, text: question.text },
@@ -36,10 +39,7 @@ export query workbench(staff: Staff, db: State, id: Text) -> Workbench {
     },
     author: account.name_of(db, answer.author_id),
     saved_at: answer.saved_at,
-    checks: Level.all.filter(level => answer.holds_for(level)).map(level => LevelCheck {
-      level,
-      last: access.shown_check(db, answer.reading_at(level).check),
-    }),
+    checks: Level.all.filter(level => answer.holds_for(level)).map(level => level_check(db, history, question, answer, level, now)),
   })
 
   answers.sort_by(it => it.saved.content.levels.map(level => level.number()).sorted())
@@ -48,6 +48,15 @@ export query workbench(staff: Staff, db: State, id: Text) -> Workbench {
     entry: board.entry(db, id, question),
     asker: access.asker(db, staff, question),
     answers,
+  }
+}
+
+pub fn level_check(db: State, history: History, question: Question, answer: Answer, level: Level, now: Moment) -> LevelCheck {
+  check = answer.reading_at(level).check
+  LevelCheck {
+    level,
+    last: access.shown_check(db, check),
+    reasons: history.reasons(level, check, question.rewordings, now),
   }
 }
 

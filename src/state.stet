@@ -17,7 +17,13 @@ pub type UserName = Text
 
 pub type LevelNote = Text where it.char_count() <= 500, "Keep the note to 500 characters."
 
-pub data LevelRecord { level: Level, note: LevelNote, officer_id: Text, recorded_at: Moment }
+pub data LevelRecord {
+  level: Level,
+  note: LevelNote,
+  officer_id: Text,
+  recorded_at: Moment,
+  is_after_older_checks: Bool = false,  // Only a record from before checks were saved isn't.
+}
 
 pub type QuestionText = Text
   where not it.is_blank() and it.char_count() <= 200, "Write a question of up to 200 characters."

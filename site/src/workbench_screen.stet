@@ -91,6 +91,11 @@ view LevelChecks(answer: SignedAnswer) {
     for check in answer.checks {
       <li>
         <b>{check.level.title}</b>
+        if check.reasons.is_empty() {
+          <span class="badge not-due">"Not due"</span>
+        } else {
+          <span class="badge primary is-due">"Due"</span>
+        }
         <div><LastCheck check={check}/></div>
       </li>
     }
