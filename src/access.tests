@@ -8,6 +8,7 @@ import ./account { joined, mailed_code, signed_in }
 import ./alert { set_level }
 import ./answer_sheet { Content }
 import ./answers { as_read, reticking, rewriting, saved_answers, write_answer }
+import ./confirming { confirm, read_answer }
 import ./main { play }
 import ./people { invited }
 import ./questions { Wording, asked }
@@ -86,11 +87,19 @@ test "the public can't tell that an answer has been prepared for another level" 
   })
 }
 
-type Preparation = tick_another | untick_another | split_public | split_prepared | rewrite | delete
+type Preparation =
+  | tick_another
+  | untick_another
+  | split_public
+  | split_prepared
+  | rewrite
+  | delete
+  | confirm_shared
+  | confirm_prepared
 
 // At Watch, Sam's public answer also holds for Advisory, and he has prepared another for Warning.
 // Tia then changes something that's only meant for other levels.
-test "the public can't tell that another level's answer was edited, split or deleted"
+test "the public can't tell that another level's answer was edited, split, deleted or confirmed"
     with scenarios {
   set_time_limit(5m)
   preparation = each(Preparation.all)
@@ -103,6 +112,7 @@ test "the public can't tell that another level's answer was edited, split or del
     write_answer(sam, id, "Evacuate.", [:warning])
     [public, prepared] = saved_answers(tia, id) else panic("two were written")
     question = as_read(id)
+    readings = [Level.advisory, Level.warning].map(level => Seen.of(read_answer(tia, id, level)))
     _ = worlds.secretly(owner: tia, outsiders: [ann, anonymous()], () => match preparation {
       :tick_another => tia.post_call(reticking(question, public, [:normal, :advisory, :watch]))
       :untick_another => tia.post_call(reticking(question, public, [:watch]))
@@ -110,6 +120,8 @@ test "the public can't tell that another level's answer was edited, split or del
       :split_prepared => tia.post_call(Server.answers.split_off(Seen.of(public), :advisory))
       :rewrite => tia.post_call(rewriting(question, prepared, "Leave now."))
       :delete => tia.post_call(Server.answers.delete(Seen.of(prepared)))
+      :confirm_shared => tia.post_call(Server.answers.confirm(readings[0], [:advisory]))
+      :confirm_prepared => tia.post_call(Server.answers.confirm(readings[1], [:warning]))
     })
 
     probe_while_taken_down([ann, anonymous()], id)
@@ -203,6 +215,7 @@ fn set_up_users(name: Str) -> Customer {
 // These calls need an answer as it was saved, which the test can't make up.
 fn change_answers(scientist: TestClient, take shared: answers.SavedAnswer) {
   var saved = shared
+  confirm(scientist, saved.question.id, Level.all)
   saved.content = scientist.send(rewriting(Seen.of(saved.question), saved, "Yes, all day."))
   for level in [Level.normal, Level.advisory, Level.watch] {
     scientist.send(Server.answers.split_off(Seen.of(saved), level))

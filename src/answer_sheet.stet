@@ -19,6 +19,7 @@ pub data Check {
   signature: Signature,
   level_records: Int?,  // This is none if the answer is from before checks were saved.
   rewordings: Int,
+  confirmed_under: Text? = none,  // The question's wording, if this was a "Still holds".
 }
 
 // `author_id` and `saved_at` are from the last change, and only staff see them as such. A level
@@ -30,6 +31,7 @@ pub data Answer {
   saved_at: Moment,
   earlier: Map<Level, Signature> = Map(),
   checks: Map<Level, Check> = Map(),  // This is empty in older data.
+  revision: Int = 0,  // This counts the edits of its words or levels.
 }
 
 // Writing an answer checks all its levels.
@@ -58,7 +60,7 @@ pub fn Answer.reading_at(self, level: Level) -> Reading {
 
 // The answer that takes this one's place.
 pub fn Answer.revised(self, content: Content, by: Check) -> Answer {
-  claim result.content == content
+  claim result.content == content and result.revision > @revision
   claim every level in content.levels {
     result.reading_at(level)
       == if @holds_for(level) and content.text == @content.text {
@@ -68,7 +70,7 @@ pub fn Answer.revised(self, content: Content, by: Check) -> Answer {
       }
   }
 
-  var next = Answer(content, by)
+  var next = Answer { ..Answer(content, by), revision: @revision + 1 }
   for level in content.levels {
     if @holds_for(level) and content.text == @content.text {
       kept = @reading_at(level)
@@ -77,6 +79,18 @@ pub fn Answer.revised(self, content: Content, by: Check) -> Answer {
     }
   }
 
+  next
+}
+
+pub fn Answer.confirmed(self, levels: [Level], by: Check) -> Answer {
+  claim identical(result, Answer { ..self, checks: result.checks })
+  claim every level: Level {
+    result.reading_at(level)
+      == if levels.has(level) { Reading { ..@reading_at(level), check: by } } else { @reading_at(level) }
+  }
+
+  var next = copy self
+  for level in levels { next.checks[level] = by }
   next
 }
 

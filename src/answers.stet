@@ -1,12 +1,13 @@
 // Writing answers, which only staff do.
 import calls { Edit, Seen }
 import server/backend { Now, Staff, Tx }
+import ../share/answer_as_read { AnswerAsRead }
 import ../share/levels { Level }
 import ../share/reasons { Reason }
 import ./access { Asker, ShownCheck }
 import ./account
 import ./alert { Bulletin }
-import ./answer_sheet { Answer, Check, Content, Reading, Sheet, Signature }
+import ./answer_sheet { Answer, Check, Content, Levels, Reading, Sheet, Signature }
 import ./board { Entry }
 import ./due { History }
 import ./follower_mail
@@ -24,6 +25,7 @@ pub data SignedAnswer {
   author: Text,
   saved_at: Moment,
   checks: List<LevelCheck>,
+  as_read: AnswerAsRead,
 }
 
 pub data Workbench { bulletin: Bulletin?, entry: Entry, asker: Asker, answers: List<SignedAnswer> }
@@ -40,6 +42,7 @@ export query workbench(staff: Staff, db: State, now: Now, id: Text) -> Workbench
     author: account.name_of(db, answer.author_id),
     saved_at: answer.saved_at,
     checks: Level.all.filter(level => answer.holds_for(level)).map(level => level_check(db, history, question, answer, level, now)),
+    as_read: to_confirm(history, id, question, number, answer),
   })
 
   answers.sort_by(it => it.saved.content.levels.map(level => level.number()).sorted())
@@ -57,6 +60,20 @@ pub fn level_check(db: State, history: History, question: Question, answer: Answ
     level,
     last: access.shown_check(db, check),
     reasons: history.reasons(level, check, question.rewordings, now),
+  }
+}
+
+pub fn to_confirm(history: History, question_id: Str, question: Question, number: Int, answer: Answer) -> AnswerAsRead {
+  AnswerAsRead {
+    question_id,
+    wording: question.text,
+    rewordings: question.rewordings,
+    number,
+    words: answer.content.text,
+    levels: answer.content.levels,
+    revision: answer.revision,
+    in_force: history.latest?.record.level,
+    in_force_since: history.latest?.number else 0,
   }
 }
 
@@ -190,6 +207,23 @@ export mutation split_off(
   }
 
   save(edit db, edit tx, seen.value.question.id, sheet)
+}
+
+// "Still holds".
+export mutation confirm(staff: Staff, edit db: State, edit tx: Tx, seen: Seen<AnswerAsRead>, chosen: Levels) {
+  (id, number) = (seen.value.question_id, seen.value.number)
+  question = access.listed_question(db, id)
+  var sheet = access.sheet(db, staff, id)
+  answer = numbered(sheet, number)
+  current = to_confirm(due.history(db), id, question, number, answer)
+  seen.check_unchanged(current, message: current.news_since(seen.value))
+  if chosen.first_where(level => not answer.holds_for(level)) is some(stray) {
+    fail calls.invalid("That answer isn't for {stray.title}.")
+  }
+
+  check = Check { ..db.new_check(id, tx.user_id, tx.now), confirmed_under: question.text }
+  put(db, edit sheet, number, answer.confirmed(chosen, check))
+  db.put_sheet(id, sheet)
 }
 
 fn sheet_to_write(db: State, staff: Staff, question: Seen<Asked>) -> Sheet {

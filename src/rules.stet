@@ -139,21 +139,22 @@ fn is_signed_rightly(before: Reading?, after: Reading?, tx: Tx) -> Bool {
   shown.signature == Signature { author_id: tx.user_id, saved_at: tx.now }
 }
 
-// New words at a level are checked by whoever put them there, and other words keep their check.
+// New words at a level are checked by whoever put them there, and other words keep their check
+// unless the caller confirms them.
 pub fn checks_are_own(before: State, after: State, tx: Tx) -> Bool {
   after.sheets.all_changes(before.sheets, (id, _, _) => {
     (old_sheet, new_sheet) = (access.open_sheet(before, id), access.open_sheet(after, id))
-    own = after.new_check(id, tx.user_id, tx.now)
+    (own, wording) = (after.new_check(id, tx.user_id, tx.now), after.questions.get(id)?.text)
     Level.all.all(
-      level => is_checked_rightly(old_sheet.reading_at(level), new_sheet.reading_at(level), own)
+      level => is_checked_rightly(old_sheet.reading_at(level), new_sheet.reading_at(level), own, wording)
     )
   })
 }
 
-fn is_checked_rightly(before: Reading?, after: Reading?, own: Check) -> Bool {
+fn is_checked_rightly(before: Reading?, after: Reading?, own: Check, wording: Text?) -> Bool {
   shown = after else return true
   if before?.text != shown.text { return shown.check == own }
-  before?.check == shown.check
+  before?.check == shown.check or shown.check == Check { ..own, confirmed_under: wording }
 }
 
 // A check is known to be from before a rewording by this count.

@@ -120,12 +120,22 @@ test "a new check is the caller's, and is made now" {
     Check { ..own, level_records: 2 },
     Check { ..own, level_records: none },
     Check { ..own, rewordings: 1 },
+    Check { ..own, confirmed_under: "water?" },
   )
   expect not may_tia_save(answer)
+}
 
-  var unchanged = answer_by("sam", "Boil it.", [:watch])
-  unchanged.checks[:watch] = own
-  expect not may_tia_save(unchanged)
+test "a confirming is the caller's too, and is under the question's wording" {
+  answer = answer_by("sam", "Boil it.", [:watch])
+  own = Check { ..check_by("tia"), confirmed_under: "water?" }
+  expect may_tia_save(answer.confirmed([:watch], own))
+  forged = each(
+    check_by("tia"),
+    Check { ..check_by("sam"), confirmed_under: "water?" },
+    Check { ..own, confirmed_under: "trail?" },
+    Check { ..own, level_records: 2 },
+  )
+  expect not may_tia_save(answer.confirmed([:watch], forged))
 }
 
 test "every rewording is counted, and nothing else is" {

@@ -1,0 +1,159 @@
+// Saying that an answer still holds.
+import calls { Edit, Seen }
+import tasks
+import server/scenarios { TestClient, anonymous, checkpoint, set_disk_fault, wait }
+import ../share/answer_as_read { AnswerAsRead }
+import ../share/levels { Level }
+import ./account { joined, signed_in }
+import ./alert { set_level }
+import ./answers { as_read, last_checkers, reticking, rewriting, saved_answers, write_answer }
+import ./main { play }
+import ./people { invited }
+import ./questions { Wording, asked }
+import ./tidying { reword_to }
+
+pub fn read_answer(staff: TestClient, id: Str, level: Level) -> AnswerAsRead {
+  answers = staff.send(Server.answers.workbench(id)).answers.map(it => it.as_read)
+  answers.first_where(it => it.levels.has(level)) else panic("that level has no answer")
+}
+
+pub fn confirm(staff: TestClient, id: Str, levels: List<Level>) {
+  staff.send(Server.answers.confirm(Seen.of(read_answer(staff, id, levels[0])), levels))
+}
+
+pub data Cast { officer: TestClient, sam: TestClient, tia: TestClient, id: Text }
+
+// The level is Watch, and Ann follows a question that has no answer yet.
+pub fn begin_at_watch() -> Cast {
+  officer = signed_in("admin")
+  set_level(officer, :watch)
+  Cast {
+    officer,
+    sam: invited("sam", :scientist).0,
+    tia: invited("tia", :scientist).0,
+    id: asked(joined("ann"), "Is the trail open?"),
+  }
+}
+
+// Sam's "Yes." is due at both its levels.
+fn begin_with_due_answer() -> Cast {
+  cast = begin_at_watch()
+  write_answer(cast.sam, cast.id, "Yes.", [:advisory, :watch])
+  for level in [Level.warning, Level.watch] { set_level(cast.officer, level) }
+  cast
+}
+
+test "confirming checks just those levels, due or not, and changes no author and sends no mail"
+    with scenarios {
+  play(() => {
+    Cast { sam, tia, id, .. } = begin_at_watch()
+    write_answer(sam, id, "Yes.", Level.all)
+    wait(1h)
+    (before, since) = (tia.send(Server.answers.workbench(id)).answers[0], checkpoint())
+    confirm(tia, id, [:watch, :normal])
+    wait(1m)
+    after = tia.send(Server.answers.workbench(id)).answers[0]
+    expect last_checkers(tia, id) == ["tia", "sam", "tia", "sam"]
+    expect after.checks[2].last.checked_at - before.saved_at >= 1h
+    expect after == answers.SignedAnswer { ..before, checks: after.checks }
+    expect since.outgoing_calls("MAIL ann@example.com").is_empty()
+  })
+}
+
+table Change          | news: Str {
+  rewritten           | "The answer now reads “No.”"
+  rewritten_and_back  | "The answer was changed, and then changed back."
+  ticked              | "The answer is now for Normal, Advisory and Watch."
+  unticked_and_back   | "The answer was changed, and then changed back."
+  split               | "The answer is now for Watch."
+  deleted             | "That answer has been deleted."
+  reworded            | "The question has been reworded. It now reads “Is the trail closed?”"
+  reworded_and_back   | "The question has been reworded. It now reads “Is the trail open?”"
+  level_moved         | "The level has changed, and is now Advisory."
+  level_rose_and_fell | "The level has changed, and is now Watch again."
+  taken_down          | "That question isn't on the board."
+}
+
+fn Cast.make(self, change: Change) {
+  (question, saved) = (as_read(@id), saved_answers(@sam, @id)[0])
+  match change {
+    :rewritten => _ = @sam.send(rewriting(question, saved, "No."))
+    :rewritten_and_back => for text in ["No.", "Yes."] {
+      _ = @sam.send(rewriting(question, saved_answers(@sam, @id)[0], text))
+    }
+    :ticked => _ = @sam.send(reticking(question, saved, [:normal, :advisory, :watch]))
+    :unticked_and_back => {
+      _ = @sam.send(reticking(question, saved, [:watch]))
+      _ = @sam.send(reticking(question, saved_answers(@sam, @id)[0], [:advisory, :watch]))
+    }
+    :split => @sam.send(Server.answers.split_off(Seen.of(saved), :advisory))
+    :deleted => @sam.send(Server.answers.delete(Seen.of(saved)))
+    :reworded => reword_to(@sam, @id, "Is the trail closed?")
+    :reworded_and_back => for text in ["Is the trail closed?", "Is the trail open?"] {
+      reword_to(@sam, @id, text)
+    }
+    :level_moved => set_level(@officer, :advisory)
+    :level_rose_and_fell => for level in [Level.warning, Level.watch] { set_level(@officer, level) }
+    :taken_down => @sam.send(Server.tidying.take_down(question))
+  }
+}
+
+test "case 4: confirming is refused after any change to what was read, and says what's new"
+    with scenarios {
+  change = each(Change.all)
+  play(() => {
+    cast = begin_with_due_answer()
+    confirming = Server.answers.confirm(Seen.of(read_answer(cast.tia, cast.id, :watch)), [:watch])
+    cast.make(change)
+    expect cast.tia.send(confirming) fails e and e.message == change.news
+    if change is :taken_down { cast.sam.send(Server.tidying.put_back(cast.id)) }
+    expect last_checkers(cast.tia, cast.id).all(name => name == "sam")
+  })
+}
+
+test "a repeat of the level, a new topic or another answer doesn't stop a confirming"
+    with scenarios {
+  play(() => {
+    Cast { officer, sam, tia, id } = begin_with_due_answer()
+    seen = Seen.of(read_answer(tia, id, :watch))
+    set_level(officer, :watch, note: "No change overnight.")
+    wording = Wording { text: "Is the trail open?", topic: :other }
+    _ = sam.send(Server.tidying.reword(id, Edit.of(wording, Wording { ..wording, topic: :travel })))
+    write_answer(sam, id, "No.", [:warning])
+    expect tia.send(Server.answers.confirm(seen, [:watch, :warning])) fails e
+      and e.message == "That answer isn't for Warning."
+    expect last_checkers(tia, id) == ["sam", "sam", "sam"]
+
+    tia.send(Server.answers.confirm(seen, [:watch]))
+    expect last_checkers(tia, id) == ["sam", "tia", "sam"]
+  })
+}
+
+test "case 4: two scientists who only confirm at once both succeed" with scenarios {
+  (tias_level, is_disk_slow) = (each(Level.advisory, Level.watch), each(false, true))
+  play(() => {
+    Cast { sam, tia, id, .. } = begin_with_due_answer()
+    seen = Seen.of(read_answer(tia, id, :watch))
+    if is_disk_slow { set_disk_fault(:slow(25ms)) }
+    simulate(only: [], () => {
+      presses = [(copy sam, Level.watch), (copy tia, tias_level)]
+      statuses = tasks.map(
+        presses,
+        ((staff, level)) => staff.post_call(Server.answers.confirm(seen, [level])).status(),
+      )
+      expect statuses == [200, 200]
+      checks = tia.send(Server.answers.workbench(id)).answers[0].checks
+      expect checks.map(it => it.reasons.is_empty()) == [tias_level is :advisory, true]
+    })
+  })
+}
+
+test "case 4: neither a resident nor a visitor can confirm" with scenarios {
+  play(() => {
+    Cast { tia, id, .. } = begin_with_due_answer()
+    confirming = Server.answers.confirm(Seen.of(read_answer(tia, id, :watch)), [:watch])
+    expect signed_in("ann").send(confirming) fails e and e.kind is :forbidden
+    expect anonymous().send(confirming) fails e and e.kind is :signed_out
+    expect last_checkers(tia, id) == ["sam", "sam"]
+  })
+}
