@@ -7,7 +7,9 @@ import server/private_rows { Private }
 import ../share/levels { Level }
 import ./account
 import ./answer_sheet { Check, Reading, Sheet, Signature }
+import ./due { History }
 import ./roles { Role }
+import ./search
 import ./state { Question, State }
 
 pub fn is_staff(user: User) -> Bool { user.role >= Role.scientist.rank() }
@@ -142,23 +144,44 @@ pub fn shown_check(db: State, check: Check) -> ShownCheck {
 }
 
 // An answer without the other levels that it's ticked for.
-pub data ShownAnswer { level: Level, text: Text, author: Text, saved_at: Moment }
-
-fn answer_at(db: State, question_id: Str, level: Level) -> ShownAnswer? {
-  Reading { text, signature, .. } = try open_sheet(db, question_id).reading_at(level)
-  author = account.name_of(db, signature.author_id)
-  ShownAnswer { level, text, author, saved_at: signature.saved_at }
+// Of the reasons why it may be due, it has only the one that the public is shown.
+pub data ShownAnswer {
+  level: Level,
+  text: Text,
+  author: Text,
+  saved_at: Moment,
+  confirmed: ShownCheck?,
+  has_level_been_higher: Bool,
 }
 
-pub fn previewed_answer(db: State, _staff: Staff, question_id: Str, level: Level) -> ShownAnswer? {
-  answer_at(db, question_id, level)
+fn answer_at(db: State, history: History, question_id: Str, level: Level) -> ShownAnswer? {
+  Reading { text, signature, check } = try open_sheet(db, question_id).reading_at(level)
+  ShownAnswer {
+    level,
+    text,
+    author: account.name_of(db, signature.author_id),
+    saved_at: signature.saved_at,
+    confirmed: if is_confirmed_as_worded(db, question_id, check) { shown_check(db, check) } else { none },
+    has_level_been_higher: history.has_risen_above(level, check),
+  }
+}
+
+// Under other words, "Checked by" would vouch for a question that its checker never read.
+fn is_confirmed_as_worded(db: State, question_id: Str, check: Check) -> Bool {
+  then = check.confirmed_under else return false
+  now = db.questions.get(question_id)?.text else return false
+  then == now or search.essence(then) == search.essence(now)
+}
+
+pub fn previewed_answer(db: State, _staff: Staff, history: History, question_id: Str, level: Level) -> ShownAnswer? {
+  answer_at(db, history, question_id, level)
 }
 
 // Everyone else gets only this, and can't choose the level.
-pub fn public_answer(db: State, question_id: Str) -> ShownAnswer? {
+pub fn public_answer(db: State, history: History, question_id: Str) -> ShownAnswer? {
   claim is_right_to_show(db, question_id, result)
 
-  answer_at(db, question_id, try db.level())
+  answer_at(db, history, question_id, try db.level())
 }
 
 // What's shown was written for this question and ticked for the level that was last recorded. And

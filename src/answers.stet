@@ -48,7 +48,7 @@ export query workbench(staff: Staff, db: State, now: Now, id: Text) -> Workbench
   answers.sort_by(it => it.saved.content.levels.map(level => level.number()).sorted())
   Workbench {
     bulletin: alert.in_force(db),
-    entry: board.entry(db, id, question),
+    entry: board.entry(db, history, id, question),
     asker: access.asker(db, staff, question),
     answers,
   }
@@ -259,9 +259,10 @@ fn save(edit db: State, edit tx: Tx, question_id: Str, take sheet: Sheet) {
   claim identical(db, State { ..old db, sheets: db.sheets })
   claim db.sheets.differs_only_at(old db.sheets, question_id)
 
-  shown_before = access.public_answer(db, question_id)
+  history = due.history(db)
+  shown_before = access.public_answer(db, history, question_id)
   db.put_sheet(question_id, sheet)
-  if access.public_answer(db, question_id)?.text != shown_before?.text {
+  if access.public_answer(db, history, question_id)?.text != shown_before?.text {
     follower_mail.announce(edit tx, :answer_changed(question_id))
   }
 }

@@ -2,6 +2,7 @@
 import ../share/topics { Topic }
 import ./access { ShownAnswer }
 import ./alert { Bulletin }
+import ./due { History }
 import ./search
 import ./state { Question, QuestionText, State }
 
@@ -43,7 +44,7 @@ pub spec fn Entry.suits(self, bulletin: Bulletin?) -> Bool {
   if @answer is some(shown) { bulletin?.level == shown.level }
 }
 
-pub fn entry(db: State, id: Str, question: Question) -> Entry {
+pub fn entry(db: State, history: History, id: Str, question: Question) -> Entry {
   Question { text, topic, asked_at, .. } = question
   Entry {
     id,
@@ -51,13 +52,14 @@ pub fn entry(db: State, id: Str, question: Question) -> Entry {
     topic,
     asked_at,
     followers: access.follower_count(db, id),
-    answer: access.public_answer(db, id),
+    answer: access.public_answer(db, history, id),
   }
 }
 
 // The most followed come first, and then the oldest.
 pub fn entries(db: State, questions: [(Text, Question)]) -> List<Entry> {
-  oldest_first = questions.map(((id, question)) => entry(db, id, question))
+  history = due.history(db)
+  oldest_first = questions.map(((id, question)) => entry(db, history, id, question))
   oldest_first.sorted_by(it => -it.followers)
 }
 
@@ -104,5 +106,5 @@ export query one(db: State, id: Text) -> SingleEntry by anyone {
 
   kept_id = db.surviving_id(id)
   question = access.listed_question(db, kept_id)
-  SingleEntry { bulletin: alert.in_force(db), entry: entry(db, kept_id, question) }
+  SingleEntry { bulletin: alert.in_force(db), entry: entry(db, due.history(db), kept_id, question) }
 }

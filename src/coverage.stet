@@ -5,6 +5,7 @@ import ../share/topics { Topic }
 import ./access
 import ./alert { Bulletin }
 import ./board { Entry }
+import ./due
 import ./state { Question, State }
 
 pub data Coverage { key id: Text, text: Text, topic: Topic, followers: Int, missing: List<Level> }
@@ -72,8 +73,9 @@ export query list(staff: Staff, db: State) -> List<Coverage> {
 // The board as it would be at this level.
 export query preview(staff: Staff, db: State, level: Level) -> List<Entry> {
   var entries = board.entries(db, access.listed_questions(db))
+  history = due.history(db)
   for edit entry in entries {
-    entry.answer = access.previewed_answer(db, staff, entry.id, level)
+    entry.answer = access.previewed_answer(db, staff, history, entry.id, level)
   }
 
   entries
@@ -153,7 +155,7 @@ fn of_question(db: State, staff: Staff, id: Str, question: Question) -> Coverage
   // Staff aren't told that a level is covered if the public would then find no answer.
   claim every level: Level {
     if db.level() == level {
-      result.missing.has(level) == (access.public_answer(db, id) is none)
+      result.missing.has(level) == (access.public_answer(db, due.history(db), id) is none)
     }
   }
 

@@ -50,7 +50,8 @@ fn BusyServer.result(self, query: Str) -> Text {
   bulletin: Text =
     `{"number": NUMBER, "level": "LEVEL", "note": "", "officer": "Dee", "recorded_at": TIME}`
   entry: Text = `{"id": "1", "text": "Water?", "topic": "water", "asked_at": TIME, "followers": 1, `
-    + `"answer": {"level": "LEVEL", "text": "WORDS", "author": "Sam", "saved_at": TIME}}`
+    + `"answer": {"level": "LEVEL", "text": "WORDS", "author": "Sam", "saved_at": TIME, `
+    + `"confirmed": null, "has_level_been_higher": false}}`
   fields: Text = match query.cut('%').0.replace("/_calls/", "") {
     "alert/latest_number" => return "{@number}"
     "account/me" => `{"name": "Dee", "is_staff": true, "may_record_level": true}`

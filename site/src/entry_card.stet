@@ -34,6 +34,16 @@ view AnswerPanel(answer: ShownAnswer) {
       " · {answer.author} · "
       <RelativeTime at={answer.saved_at} is_past={true}/>
     </small>
+    if answer.confirmed is some(check) {
+      <small class="checked-by">
+        "Checked by {check.checker} · " <RelativeTime at={check.checked_at} is_past={true}/>
+      </small>
+    }
+    if answer.has_level_been_higher {
+      <p class="hint caution">
+        <Icon name={icons.triangle_alert}/>"The level has been higher since this answer was last checked."
+      </p>
+    }
   </div>
 }
 

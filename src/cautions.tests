@@ -1,0 +1,120 @@
+// What the public is told about an answer's checks.
+import calls { Seen }
+import test_tabs { BrowserTab, css, open_tab }
+import server/scenarios { anonymous, becomes_true, checkpoint, move_clock, wait }
+import ../share/levels { Level }
+import ./account { signed_in }
+import ./alert { set_level }
+import ./answers { as_read, last_checkers, reticking, rewriting, saved_answers, write_answer }
+import ./board { answers_on }
+import ./confirming { Cast, begin_at_watch, confirm }
+import ./coverage
+import ./following
+import ./main { play }
+import ./tidying { reword_to }
+
+pub const caution = "The level has been higher since this answer was last checked."
+
+// All that's said under an answer's words.
+pub fn small_print(tab: BrowserTab) -> List<Text> { tab.texts(css(".answer > :not(.written)")) }
+
+test "every public screen and the preview show the caution, and then who has checked"
+    with scenarios, test_tabs {
+  play(() => {
+    Cast { officer, sam, tia, id } = begin_at_watch()
+    write_answer(sam, id, "Yes.", [:advisory, :watch])
+    for level in [Level.warning, Level.watch] { set_level(officer, level) }
+    wait(2h)
+    tabs = [
+      open_tab("/", browser: "visitor"),
+      open_tab("/questions/{id}", browser: "another visitor"),
+      signed_in("ann").open_tab("/following"),
+      sam.open_tab("/desk/preview?level=watch"),
+    ]
+    by_sam: Text = "Answer for Watch · sam · 2 hours ago"
+    for tab in tabs {
+      expect answers_on(tab) == ["Yes."] and small_print(tab) == [by_sam, caution]
+    }
+
+    confirm(tia, id, [:watch])
+    wait(90s)
+    for tab in tabs {
+      expect small_print(tab) == [by_sam, "Checked by tia · 1 minute ago"]
+    }
+
+    tabs[3].click("Advisory")
+    expect small_print(tabs[3]) == ["Answer for Advisory · sam · 2 hours ago", caution]
+
+    for level in [Level.warning, Level.watch] { set_level(officer, level) }
+    expect becomes_true(5s, () => tabs[0].is_visible(caution))
+    expect tabs[0].count(css(".checked-by")) == 1
+
+    _ = tia.send(rewriting(as_read(id), saved_answers(tia, id)[0], "Yes, by day."))
+    expect becomes_true(5s, () => answers_on(tabs[0]) == ["Yes, by day."])
+    expect small_print(tabs[0]).size == 1
+  })
+}
+
+test "the public is sent no other reason why an answer is due" with scenarios {
+  play(() => {
+    Cast { sam, id, .. } = begin_at_watch()
+    write_answer(sam, id, "Leave now.", [:watch])
+    fresh = anonymous().send(Server.board.one(id)).entry.answer
+    reword_to(sam, id, "Should we go?")
+    move_clock(24h * 200)
+    expect anonymous().send(Server.board.one(id)).entry.answer == fresh
+  })
+}
+
+fn public_checker(id: Str) -> Text? {
+  anonymous().send(Server.board.one(id)).entry.answer?.confirmed?.checker
+}
+
+test "nobody is shown as checking a wording or a level that they hadn't read" with scenarios {
+  play(() => {
+    Cast { sam, tia, id, .. } = begin_at_watch()
+    write_answer(sam, id, "Yes.", [:advisory, :watch])
+    confirm(tia, id, [:advisory, :watch])
+    reword_to(sam, id, "is the TRAIL open")
+    expect public_checker(id) == "tia"
+    reword_to(sam, id, "Is the trail closed?")
+    expect public_checker(id) is none
+    reword_to(sam, id, "Is the trail open?")
+    expect public_checker(id) == "tia"
+
+    // A level that's split off and then ticked again doesn't get its old check back.
+    sam.send(Server.answers.split_off(Seen.of(saved_answers(sam, id)[0]), :watch))
+    expect public_checker(id) == "tia"
+    sam.send(Server.answers.delete(Seen.of(saved_answers(sam, id)[1])))
+    _ = sam.send(reticking(as_read(id), saved_answers(sam, id)[0], [:advisory, :watch]))
+    expect public_checker(id) is none and last_checkers(sam, id) == ["tia", "sam"]
+  })
+}
+
+fn public_replies(id: Str) -> (board.Board, board.SingleEntry, following.Followed) {
+  (
+    anonymous().send(Server.board.list()),
+    anonymous().send(Server.board.one(id)),
+    signed_in("ann").send(Server.following.list()),
+  )
+}
+
+test "case 5: checking, splitting, rewriting and ticking other levels shows the public nothing"
+    with scenarios {
+  play(() => {
+    Cast { sam, tia, id, .. } = begin_at_watch()
+    write_answer(sam, id, "Yes.", [:watch, :warning])
+    wait(1h)
+    (replies, since) = (public_replies(id), checkpoint())
+    confirm(tia, id, [:warning])
+    expect public_replies(id) == replies
+    tia.send(Server.answers.split_off(Seen.of(saved_answers(tia, id)[0]), :warning))
+    expect public_replies(id) == replies and last_checkers(tia, id) == ["sam", "tia"]
+    _ = tia.send(rewriting(as_read(id), saved_answers(tia, id)[1], "No."))
+    expect public_replies(id) == replies
+    _ = tia.send(reticking(as_read(id), saved_answers(tia, id)[0], [:advisory, :watch]))
+    wait(1m)
+    expect public_replies(id) == replies and since.outgoing_calls("MAIL ann@example.com").is_empty()
+    expect last_checkers(tia, id) == ["tia", "sam", "tia"]
+  })
+}
