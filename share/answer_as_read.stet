@@ -24,7 +24,10 @@ pub fn AnswerAsRead.news_since(self, seen: AnswerAsRead) -> Text {
   }
 
   if @words != seen.words { news.push("The answer now reads “{@words}”") }
-  if @levels != seen.levels { news.push("The answer is now for {levels.in_words(@levels)}.") }
+  if @levels != seen.levels {
+    news.push("The answer is now for {levels.in_words(@levels)}.")
+  }
+
   if @revision != seen.revision and @words == seen.words and @levels == seen.levels {
     news.push("The answer was changed, and then changed back.")
   }

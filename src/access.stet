@@ -161,7 +161,11 @@ fn answer_at(db: State, history: History, question_id: Str, level: Level) -> Sho
     text,
     author: account.name_of(db, signature.author_id),
     saved_at: signature.saved_at,
-    confirmed: if is_confirmed_as_worded(db, question_id, check) { shown_check(db, check) } else { none },
+    confirmed: if is_confirmed_as_worded(db, question_id, check) {
+      shown_check(db, check)
+    } else {
+      none
+    },
     has_level_been_higher: history.has_risen_above(level, check),
   }
 }
@@ -173,7 +177,13 @@ fn is_confirmed_as_worded(db: State, question_id: Str, check: Check) -> Bool {
   then == now or search.essence(then) == search.essence(now)
 }
 
-pub fn previewed_answer(db: State, _staff: Staff, history: History, question_id: Str, level: Level) -> ShownAnswer? {
+pub fn previewed_answer(
+  db: State,
+  _staff: Staff,
+  history: History,
+  question_id: Str,
+  level: Level,
+) -> ShownAnswer? {
   answer_at(db, history, question_id, level)
 }
 

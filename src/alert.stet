@@ -51,8 +51,13 @@ export mutation record(
   claim if succeeds {
     last_number.value == (old db).level_records.size()
       and db.level_records.size() == last_number.value + 1
-      and db.level_records.row(last_number.value + 1)
-        == LevelRecord { level, note, officer_id: tx.user_id, recorded_at: tx.now, is_after_older_checks: true }
+      and db.level_records.row(last_number.value + 1) == LevelRecord {
+        level,
+        note,
+        officer_id: tx.user_id,
+        recorded_at: tx.now,
+        is_after_older_checks: true,
+      }
   }
 
   access.check_may_record_level(staff)
@@ -62,6 +67,13 @@ export mutation record(
   )
 
   if db.level() != level { follower_mail.announce(edit tx, :level_changed) }
-  new_record = LevelRecord { level, note, officer_id: tx.user_id, recorded_at: tx.now, is_after_older_checks: true }
+  new_record = LevelRecord {
+    level,
+    note,
+    officer_id: tx.user_id,
+    recorded_at: tx.now,
+    is_after_older_checks: true,
+  }
+
   db.level_records.insert(db.level_records.size() + 1, new_record)
 }

@@ -31,7 +31,7 @@ pub data Answer {
   saved_at: Moment,
   earlier: Map<Level, Signature> = Map(),
   checks: Map<Level, Check> = Map(),  // This is empty in older data.
-  revision: Int = 0,  // This counts the edits of its words or levels.
+  revision: Int = 0,                  // This counts the edits of its words or levels.
 }
 
 // Writing an answer checks all its levels.
@@ -86,7 +86,11 @@ pub fn Answer.confirmed(self, levels: [Level], by: Check) -> Answer {
   claim identical(result, Answer { ..self, checks: result.checks })
   claim every level: Level {
     result.reading_at(level)
-      == if levels.has(level) { Reading { ..@reading_at(level), check: by } } else { @reading_at(level) }
+      == if levels.has(level) {
+        Reading { ..@reading_at(level), check: by }
+      } else {
+        @reading_at(level)
+      }
   }
 
   var next = copy self

@@ -41,7 +41,9 @@ export query workbench(staff: Staff, db: State, now: Now, id: Text) -> Workbench
     },
     author: account.name_of(db, answer.author_id),
     saved_at: answer.saved_at,
-    checks: Level.all.filter(level => answer.holds_for(level)).map(level => level_check(db, history, question, answer, level, now)),
+    checks: Level.all
+      .filter(level => answer.holds_for(level))
+      .map(level => level_check(db, history, question, answer, level, now)),
     as_read: to_confirm(history, id, question, number, answer),
   })
 
@@ -54,7 +56,14 @@ export query workbench(staff: Staff, db: State, now: Now, id: Text) -> Workbench
   }
 }
 
-pub fn level_check(db: State, history: History, question: Question, answer: Answer, level: Level, now: Moment) -> LevelCheck {
+pub fn level_check(
+  db: State,
+  history: History,
+  question: Question,
+  answer: Answer,
+  level: Level,
+  now: Moment,
+) -> LevelCheck {
   check = answer.reading_at(level).check
   LevelCheck {
     level,
@@ -63,7 +72,13 @@ pub fn level_check(db: State, history: History, question: Question, answer: Answ
   }
 }
 
-pub fn to_confirm(history: History, question_id: Str, question: Question, number: Int, answer: Answer) -> AnswerAsRead {
+pub fn to_confirm(
+  history: History,
+  question_id: Str,
+  question: Question,
+  number: Int,
+  answer: Answer,
+) -> AnswerAsRead {
   AnswerAsRead {
     question_id,
     wording: question.text,
@@ -210,7 +225,13 @@ export mutation split_off(
 }
 
 // "Still holds".
-export mutation confirm(staff: Staff, edit db: State, edit tx: Tx, seen: Seen<AnswerAsRead>, chosen: Levels) {
+export mutation confirm(
+  staff: Staff,
+  edit db: State,
+  edit tx: Tx,
+  seen: Seen<AnswerAsRead>,
+  chosen: Levels,
+) {
   (id, number) = (seen.value.question_id, seen.value.number)
   question = access.listed_question(db, id)
   var sheet = access.sheet(db, staff, id)

@@ -52,13 +52,16 @@ test "each level bears the name and time of whoever put its words there" with sc
     by_tia = shown_at(admin, id, :warning)
     expect by_sam.author == "sam" and by_tia.author == "tia"
     expect by_tia.saved_at - by_sam.saved_at >= 1h
-    expect shown_at(admin, id, :watch) == by_sam
+
+    // Looking at Warning's answer has raised the level.
+    cautioned = access.ShownAnswer { ..by_sam, has_level_been_higher: true }
+    expect shown_at(admin, id, :watch) == cautioned
     expect admin.send(Server.answers.workbench(id)).answers[0].author == "tia"
 
     _ = admin.send(reticking(as_read(id), saved_answers(admin, id)[0], Level.all))
     kill()
     start([])
-    expect shown_at(admin, id, :watch) == by_sam and shown_at(admin, id, :warning) == by_tia
+    expect shown_at(admin, id, :watch) == cautioned and shown_at(admin, id, :warning) == by_tia
 
     _ = tia.send(rewriting(as_read(id), saved_answers(tia, id)[0], "Closed all week"))
     for level in Level.all { expect shown_at(admin, id, level).author == "tia" }

@@ -8,7 +8,6 @@ import ./alert { set_level }
 import ./answers { as_read, last_checkers, reticking, rewriting, saved_answers, write_answer }
 import ./board { answers_on }
 import ./confirming { Cast, begin_at_watch, confirm }
-import ./coverage
 import ./following
 import ./main { play }
 import ./tidying { reword_to }

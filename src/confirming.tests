@@ -1,6 +1,7 @@
 // Saying that an answer still holds.
 import calls { Edit, Seen }
 import tasks
+import test_tabs { css }
 import server/scenarios { TestClient, anonymous, checkpoint, set_disk_fault, wait }
 import ../share/answer_as_read { AnswerAsRead }
 import ../share/levels { Level }
@@ -155,5 +156,55 @@ test "case 4: neither a resident nor a visitor can confirm" with scenarios {
     expect signed_in("ann").send(confirming) fails e and e.kind is :forbidden
     expect anonymous().send(confirming) fails e and e.kind is :signed_out
     expect last_checkers(tia, id) == ["sam", "sam"]
+  })
+}
+
+// ## Through the page
+
+test "a scientist ticks some of an answer's levels, and confirms just those"
+    with scenarios, test_tabs {
+  play(() => {
+    Cast { sam, tia, id, .. } = begin_at_watch()
+    write_answer(sam, id, "Yes.", [:normal, :advisory, :watch])
+    write_answer(sam, id, "No.", [:warning])
+    tab = tia.open_tab("/desk/questions/{id}")
+    wait(2s)
+    button = "Still holds: the answer for Normal, Advisory and Watch"
+    expect tab.is_disabled(button)
+    for target in ["Confirm for Watch", "Confirm for Normal", button] { tab.click(target) }
+    expect tab.is_visible("The answer is confirmed for Normal and Watch.")
+    expect last_checkers(tia, id) == ["tia", "sam", "tia", "sam"]
+    tab.click("Still holds: the answer for Warning")
+    expect last_checkers(tia, id) == ["tia", "sam", "tia", "tia"]
+  })
+}
+
+test "the page says what's new, whether or not it had heard of the change before the press"
+    with scenarios, test_tabs {
+  set_time_limit(5m)
+  change = each(Change.rewritten, Change.ticked, Change.reworded, Change.level_rose_and_fell)
+  has_heard = each(true, false)
+  play(() => {
+    cast = begin_with_due_answer()
+    tab = cast.tia.open_tab("/desk/questions/{cast.id}")
+    tab.click("Confirm for Watch")
+    wait(2s)
+    button = css("button", text: "Still holds")
+    if not has_heard {
+      tab.set_network(:late_request(1s))
+      tab.click(button)
+    }
+
+    cast.make(change)
+    wait(5s)
+    tab.set_network(:ok)
+    if has_heard { tab.click(button) }
+    expect tab.texts(css(".refusal")) == [change.news]
+    expect last_checkers(cast.tia, cast.id).all(name => name == "sam")
+
+    // She has now read it, and may confirm it.
+    tab.click("Close")
+    tab.click(button)
+    expect last_checkers(cast.tia, cast.id).last() == "tia"
   })
 }

@@ -22,7 +22,8 @@ fn change_secret(edit db: State, id: Text, other: Sheet) {
   proved require agrees_now(db, id, other)
   claim identical(db, State { ..old db, sheets: db.sheets })
   claim every asked_id: Text {
-    access.public_answer(db, due.history(db), asked_id) == access.public_answer(old db, due.history(old db), asked_id)
+    access.public_answer(db, due.history(db), asked_id)
+      == access.public_answer(old db, due.history(old db), asked_id)
   }
 
   db.put_sheet(id, other)
@@ -38,7 +39,8 @@ fn outcome<T, E>(query: fn() -> T fails E) -> Outcome<T, E> {
 proof fn entries_agree(first: State, second: State, listed: [(Text, Question)]) {
   require identical(first.follows, second.follows)
   require every id: Text {
-    access.public_answer(first, due.history(first), id) == access.public_answer(second, due.history(second), id)
+    access.public_answer(first, due.history(first), id)
+      == access.public_answer(second, due.history(second), id)
   }
 
   claim identical(board.entries(first, listed), board.entries(second, listed))

@@ -11,7 +11,15 @@ import ./people { invited }
 import ./questions { asked }
 import ./tidying { reword_to }
 
-type Deed = add_answer | edit_answer | delete_answer | reword | take_down | merge_away | merge_into
+type Deed =
+  | add_answer
+  | edit_answer
+  | delete_answer
+  | confirm
+  | reword
+  | take_down
+  | merge_away
+  | merge_into
 
 // When the colleague's rewording is saved.
 type Timing = before_they_begin | before_the_last_press | while_it_is_sent | not_at_all
@@ -20,7 +28,7 @@ type Timing = before_they_begin | before_the_last_press | while_it_is_sent | not
 fn open(staff: TestClient, deed: Deed, id: Str, other_id: Str) -> BrowserTab {
   tab = staff.open_tab("/desk/questions/{if deed is :merge_into { other_id } else { id }}")
   presses: List<Text> = match deed {
-    :add_answer => []
+    :add_answer | :confirm => []
     :edit_answer => ["Edit the answer for Watch"]
     :delete_answer => ["Delete the answer for Watch"]
     :reword => ["Manage question", "Reword"]
@@ -51,6 +59,10 @@ fn fill_in(tab: BrowserTab, deed: Deed) -> Text {
       "Save changes"
     }
     :delete_answer => "Delete it"
+    :confirm => {
+      wait(2s)
+      "Still holds: the answer for Watch"
+    }
     :reword => {
       tab.type("Question", "Is the trail open today?")
       "Save wording"
@@ -75,7 +87,10 @@ test "nothing that was begun under a question's old wording is saved at the firs
   play(() => {
     (admin, (sam, _)) = (signed_in("admin"), invited("sam", :scientist))
     (id, other_id) = (asked(admin, "Is the trail open?"), asked(admin, "Can we hike?"))
-    if deed is :edit_answer | :delete_answer { write_answer(admin, id, "Yes.", [:watch]) }
+    if deed is :edit_answer | :delete_answer | :confirm {
+      write_answer(admin, id, "Yes.", [:watch])
+    }
+
     tab = open(sam, deed, id, other_id)
     var last_button = ""
     if timing is not :before_they_begin { last_button = fill_in(tab, deed) }

@@ -146,7 +146,12 @@ pub fn checks_are_own(before: State, after: State, tx: Tx) -> Bool {
     (old_sheet, new_sheet) = (access.open_sheet(before, id), access.open_sheet(after, id))
     (own, wording) = (after.new_check(id, tx.user_id, tx.now), after.questions.get(id)?.text)
     Level.all.all(
-      level => is_checked_rightly(old_sheet.reading_at(level), new_sheet.reading_at(level), own, wording)
+      level => is_checked_rightly(
+        old_sheet.reading_at(level),
+        new_sheet.reading_at(level),
+        own,
+        wording,
+      )
     )
   })
 }

@@ -1,6 +1,5 @@
 // How staff see an answer's checks.
 import widgets/relative_time { RelativeTime }
-import ../../share/reasons
 import ../../src/answers { LevelCheck }
 
 pub view LastCheck(check: LevelCheck) {

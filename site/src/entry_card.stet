@@ -41,7 +41,8 @@ view AnswerPanel(answer: ShownAnswer) {
     }
     if answer.has_level_been_higher {
       <p class="hint caution">
-        <Icon name={icons.triangle_alert}/>"The level has been higher since this answer was last checked."
+        <Icon name={icons.triangle_alert}/>
+        "The level has been higher since this answer was last checked."
       </p>
     }
   </div>

@@ -8,6 +8,7 @@ import ../../src/account { Profile }
 import ../../src/alert
 import ./connection { StatusNotices, UnstartedWarning }
 import ./sign_in { SignInAgain }
+import ./still_holds { RefusalDialog }
 
 // Goes around every screen.
 pub view Layout(children: view()) {
@@ -36,6 +37,7 @@ pub view Layout(children: view()) {
     </main>
     <StatusNotices/>
     <dialog.ConfirmDialog/>
+    <RefusalDialog/>
     <toasts.ToastList/>
   </div>
 

@@ -11,6 +11,7 @@ import ./connection { OldLevelWarning }
 import ./desk_layout { DeskLayout }
 import ./entry_card { EntryDetails }
 import ./level_views { LevelBadge }
+import ./still_holds { StillHolds }
 import ./tidying_views { AskerLink, QuestionMenu }
 
 // `level` is one to tick in the form for a new answer.
@@ -30,8 +31,9 @@ view WorkbenchScreen(id: Text, level: Level? = none) at "/desk/questions/{id}" i
   <div class="workbench">
     <div class="stack">
       if @bench.answers.is_empty() { <p class="empty">"No answers have been written yet."</p> }
-      for answer in @bench.answers key answer.saved.number {
-        <AnswerCard bench={@bench} answer={answer}/>
+      // allow(old-index): the place only shows that a card has moved, and nothing is found by it.
+      for place, answer in @bench.answers key answer.saved.number {
+        <AnswerCard bench={@bench} answer={answer} place={place}/>
       }
     </div>
     <NewAnswerForm bench={@bench} suggested={level}/>
@@ -55,7 +57,7 @@ view CoverageStrip(bench: Workbench) {
   </ol>
 }
 
-view AnswerCard(bench: Workbench, answer: SignedAnswer) {
+view AnswerCard(bench: Workbench, answer: SignedAnswer, place: Int) {
   live ticked = answer.saved.content.levels
   live is_public = bench.bulletin is some(current) and @ticked.has(current.level)
   var is_editing = false
@@ -81,16 +83,38 @@ view AnswerCard(bench: Workbench, answer: SignedAnswer) {
           on.open_editor={@is_editing = true}
         />
       </div>
-      <LevelChecks answer={answer}/>
+      <LevelChecks answer={answer} place={place}/>
     }
   </article>
 }
 
-view LevelChecks(answer: SignedAnswer) {
+view LevelChecks(answer: SignedAnswer, place: Int) {
+  var picked: List<Level> = []
+  live all = answer.checks.map(it => it.level)
+  live chosen = @all.filter(level => @all.size == 1 or @picked.has(level))
+
   <ul class="checks">
     for check in answer.checks {
       <li>
-        <b>{check.level.title}</b>
+        if @all.size == 1 {
+          <b>{check.level.title}</b>
+        } else {
+          <label>
+            <input
+              type="checkbox"
+              aria-label="Confirm for {check.level.title}"
+              checked={@picked.has(check.level)}
+              on.change={
+                if checked {
+                  @picked.push(check.level)
+                } else {
+                  @picked.retain(it => it != check.level)
+                }
+              }
+            />
+            <b>{check.level.title}</b>
+          </label>
+        }
         if check.reasons.is_empty() {
           <span class="badge not-due">"Not due"</span>
         } else {
@@ -100,6 +124,17 @@ view LevelChecks(answer: SignedAnswer) {
       </li>
     }
   </ul>
+  <div class="row">
+    <StillHolds
+      answer={answer.as_read}
+      chosen={@chosen}
+      place={place}
+      aria-label="Still holds: the answer for {levels.in_words(@all)}"
+    />
+    if @all.size > 1 {
+      <small class="muted">"Tick the levels that you've checked."</small>
+    }
+  </div>
 }
 
 view AnswerButtons(saved: SavedAnswer, is_public: Bool, on.open_editor) {
