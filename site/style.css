@@ -166,6 +166,9 @@ textarea { min-height: 6rem }
 .checks > li > div { flex: 100% }
 .reasons { margin: 0.15rem 0 0; padding-inline-start: 1.1rem; font-size: 0.9rem }
 .reasons > li { margin: 0 }
+.due-list { padding: 0; list-style: none }
+.due-list > li { margin: 0 }
+.due-level { width: auto }
 .caution { font-weight: 600 }
 .caution svg { flex: none }
 .last-check { color: var(--muted-foreground); overflow-wrap: anywhere }

@@ -198,6 +198,7 @@ fn set_up_users(name: Str) -> Customer {
     staff: [copy admin, copy scientist],  // They may see every user's data.
     staff_only: [
       "/_calls/answers/*",
+      "/_calls/checks/*",
       "/_calls/coverage/*",
       "/_calls/people/*",
       "/_calls/tidying/*",

@@ -7,6 +7,7 @@ import ./account_screen
 import ./ask_screen
 import ./board_screen
 import ./coverage_screen
+import ./due_screen
 import ./following_screen
 import ./layout { Layout }
 import ./levels_screen

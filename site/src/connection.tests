@@ -64,6 +64,7 @@ fn BusyServer.result(self, query: Str) -> Text {
     "following/list" => `{"bulletin": BULLETIN, "entries": [ENTRY], "wants_mail": true}`
     "answers/workbench" =>
       `{"bulletin": BULLETIN, "entry": ENTRY, "asker": {"id": "1", "name": "Ann"}, "answers": []}`
+    "checks/list" => `{"bulletin": BULLETIN, "rows": [], "total": 0, "page": 1, "page_count": 1}`
     "coverage/readiness" =>
       `{"bulletin": BULLETIN, "unanswered_now": [], "unanswered_after_a_step": []}`
     else => panic("the fake has no result for {query}")
@@ -101,7 +102,7 @@ test "a search whose updates are held up warns, and folds the old answer away"
 // Every screen that says which level is in force.
 const screens: List<Text> = [
   "/", "/?search=water", "/questions/1", "/following", "/levels", "/desk", "/desk/level",
-  "/desk/questions/1",
+  "/desk/questions/1", "/desk/due",
 ]
 
 fn expect_doubt_within_45_seconds(tab: BrowserTab) {

@@ -9,6 +9,7 @@ pub view DeskLayout(children: view()) in Layout {
   if @me is some(me) and me.is_staff {
     <nav class="desk-nav" aria-label="Staff desk">
       <a href="/desk" aria-current={current_in("")}>"Readiness"</a>
+      <a href="/desk/due" aria-current={current_in("due")}>"Due for a check"</a>
       <a href="/desk/questions" aria-current={current_in("questions")}>"All questions"</a>
       <a href="/desk/preview" aria-current={current_in("preview")}>"Preview"</a>
       if me.may_record_level {

@@ -1,0 +1,80 @@
+// The staff's list of the answers that are due for a check.
+import extra/data_table/pagination { Pagination }
+import ../../share/levels { Level }
+import ../../src/checks { DueRow }
+import ./check_views { LastCheck }
+import ./connection { OldLevelWarning }
+import ./desk_layout { DeskLayout }
+import ./level_views { LevelBadge }
+import ./still_holds { StillHolds }
+
+view DueScreen(edit level: Level? = none, edit page: Int = 1) at "/desk/due" in DeskLayout {
+  live due = await Server.checks.list(@level, @page)
+
+  <title>"Due for a check"</title>
+  <OldLevelWarning bulletin={@due.bulletin}/>
+  <header>
+    <hgroup>
+      <h1 id="due" tabindex="-1">"Due for a check"</h1>
+      <p>
+        <span role="status" class="total">{@due.total.with_noun("answer", "answers")}</span>
+        if @due.bulletin is some(current) { " · The level is {current.level.title}" }
+      </p>
+    </hgroup>
+    <select class="due-level" aria-label="Level" value={edit @level} on.change={@page = 1}>
+      <option value="">"All levels"</option>
+      for choice in Level.all { <option value={choice.name}>{choice.title}</option> }
+    </select>
+  </header>
+  if @due.total == 0 {
+    if @level is some(level) {
+      <p class="empty">"No answer for {level.title} is due for a check."</p>
+    } else {
+      <p class="empty">"No answer is due for a check."</p>
+    }
+  }
+  <ol class="stack due-list">
+    for place, row in @due.rows key "{row.answer.question_id} {row.check.level.name}" {
+      <li><DueCard row={row} place={place}/></li>
+    }
+  </ol>
+  if @due.page_count > 1 {
+    <Pagination
+      page={@due.page}
+      page_count={@due.page_count}
+      on.change={
+        @page = value
+        Window.focus("due")
+      }
+    />
+  }
+}
+
+view DueCard(row: DueRow, place: Int) {
+  live level = row.check.level
+
+  <article class="card entry">
+    <div class="entry-foot">
+      <h2 class="written">{row.answer.wording}</h2>
+      <LevelBadge level={@level}/>
+    </div>
+    <div class="answer level-{@level.name}"><p class="written">{row.answer.words}</p></div>
+    <div><LastCheck check={row.check}/></div>
+    <div class="row">
+      <StillHolds
+        answer={row.answer}
+        chosen={[@level]}
+        place={place}
+        aria-label="Still holds for {@level.title}: {row.answer.wording}"
+      />
+      <a
+        class="button small"
+        href="/desk/questions/{row.answer.question_id}"
+        aria-label="Edit for {@level.title}: {row.answer.wording}"
+      >
+        "Edit"
+      </a>
+      <small class="muted end followers">{row.followers.with_noun("follower", "followers")}</small>
+    </div>
+  </article>
+}
