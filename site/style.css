@@ -168,6 +168,7 @@ textarea { min-height: 6rem }
 .reasons > li { margin: 0 }
 .due-list { padding: 0; list-style: none }
 .due-list > li { margin: 0 }
+a.due-count { color: inherit }
 .due-level { width: auto }
 .caution { font-weight: 600 }
 .caution svg { flex: none }

@@ -46,6 +46,13 @@ export query list(
   }
 }
 
+// How many answers are due at each level, from Normal up. This is apart from coverage's queries, so
+// that those are still only run after a save.
+export query counts(staff: Staff, db: State, now: Now) -> List<Int> {
+  found = all_due(db, staff, due.history(db), now)
+  Level.all.map(level => found.count(it => it.level == level))
+}
+
 fn all_due(db: State, staff: Staff, history: History, now: Moment) -> List<Due> {
   access.listed_questions(db)
     .flat_map(((id, question)) => of_question(db, staff, history, id, question, now))

@@ -48,7 +48,11 @@ test "case 1: after a rise, the lower levels' answers are due until they're conf
     expect desk.texts(css(".last-check"))[0] == "Last checked by sam · 2 hours ago"
     expect desk.texts(css(".reasons"))[0] == "The level has been higher since this check."
 
-    set_level(officer, :watch)
+    office = officer.open_tab("/desk/level")
+    for target in ["Watch", "Record this level"] { office.click(target) }
+    told = "Every question has an answer. 1 answer is due for a check."
+    expect office.has_text(css("dialog.confirm"), told)
+    office.click("Record Watch")
     (visitor, by_sam) = (open_tab("/", browser: "visitor"), "Answer for Watch · sam · 2 hours ago")
     expect answers_on(visitor) == ["Yes."] and small_print(visitor) == [by_sam, caution]
 
@@ -133,7 +137,9 @@ test "case 4: a late press is refused, and shows the new words though their row 
 
 test "case 4: neither a resident nor a visitor can read the list" with scenarios {
   play(() => {
-    expect joined("ann").send(Server.checks.list()) fails e and e.kind is :forbidden
+    ann = joined("ann")
+    expect ann.send(Server.checks.list()) fails e and e.kind is :forbidden
+    expect ann.send(Server.checks.counts()) fails e and e.kind is :forbidden
     expect anonymous().send(Server.checks.list()) fails e and e.kind is :signed_out
   })
 }
@@ -199,6 +205,29 @@ test "case 7: the level in force comes first, then those a step away, with the m
     expect tab.texts(css(".followers")).map(it => Text(it[..1])) == ["1", "5", "5", "9", "1"]
     tab.type("Level", "Normal")
     expect rows_on(tab) == ["C Normal", "A Normal"] and tab.is_visible("2 answers")
+  })
+}
+
+test "case 7: the readiness totals and the officer's choices count each level's due answers"
+    with scenarios, test_tabs {
+  play(() => {
+    admin = begin_case_7()
+    tab = admin.open_tab("/desk")
+    expect tab.texts(css(".totals strong")) == ["0", "0", "0"]
+    expect tab.texts(css(".due-count")) == List.filled(3, Text("1 due for a check"))
+
+    set_level(admin, :advisory)
+    confirm(admin, admin.send(Server.checks.list()).rows[0].answer.question_id, [:advisory])
+    wait(5s)
+    expect tab.texts(css(".due-count")) == [2, 0, 1].map(count => Text("{count} due for a check"))
+    tab.click("2 due for a check")
+    expect rows_on(tab) == ["C Normal", "A Normal"]
+
+    tab.click("Record the level")
+    expect tab.texts(css(".due-count"))
+      == ["2 answers are", "No answer is", "1 answer is", "1 answer is"].map(
+        it => Text("{it} due for a check.")
+      )
   })
 }
 

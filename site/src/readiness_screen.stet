@@ -1,6 +1,7 @@
 // The staff's list of the questions that would go unanswered if the level moved one step.
 import widgets/tabs
 import ../../share/levels { Level }
+import ../../src/checks
 import ../../src/coverage { Coverage, Readiness }
 import ./connection { OldLevelWarning }
 import ./desk_layout { DeskLayout }
@@ -31,6 +32,7 @@ fn Outlook.questions(self, readiness: Readiness, current: Level) -> List<Coverag
 
 view ReadinessScreen(edit outlook: Outlook = :either_way) at "/desk" in DeskLayout {
   live readiness = await Server.coverage.readiness()
+  live due_counts = await Server.checks.counts()
 
   <title>"Readiness"</title>
   <OldLevelWarning bulletin={@readiness.bulletin}/>
@@ -39,7 +41,7 @@ view ReadinessScreen(edit outlook: Outlook = :either_way) at "/desk" in DeskLayo
     <p>"What would go unanswered if the level moved one step, with the most followed first."</p>
   </hgroup>
   if @readiness.bulletin?.level is some(current) {
-    <Totals readiness={@readiness} current={current}/>
+    <Totals readiness={@readiness} due_counts={@due_counts} current={current}/>
     <tabs.Tabs
       id="outlook"
       aria-label="Which way the level moves"
@@ -60,13 +62,16 @@ view ReadinessScreen(edit outlook: Outlook = :either_way) at "/desk" in DeskLayo
   }
 }
 
-view Totals(readiness: Readiness, current: Level) {
+view Totals(readiness: Readiness, due_counts: [Int], current: Level) {
   <ul class="scale totals">
     for outlook in [Outlook.down, Outlook.now, Outlook.up] {
       level = outlook.levels_from(current).first() else continue
       <li class="level-tile level-{level.name}">
         <small>"{outlook.title}: " <b>{level.title}</b></small>
         <p><strong>"{outlook.questions(readiness, current).size}"</strong> " unanswered"</p>
+        <a class="due-count" href="/desk/due?level={level.name}">
+          "{due_counts[Int(level)]} due for a check"
+        </a>
       </li>
     }
   </ul>

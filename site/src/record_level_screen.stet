@@ -4,6 +4,7 @@ import widgets/dialog
 import widgets/toasts
 import ../../share/levels { Level }
 import ../../src/alert { Bulletin, LevelNote }
+import ../../src/checks
 import ../../src/coverage { Coverage }
 import ./desk_layout { DeskLayout }
 import ./level_views { LevelBanner }
@@ -11,21 +12,22 @@ import ./level_views { LevelBanner }
 view RecordLevelScreen() at "/desk/level" in DeskLayout {
   live bulletin = await Server.alert.to_replace()
   live questions = await Server.coverage.list()
+  live due_counts = await Server.checks.counts()
 
   <title>"Record the level"</title>
   <h1>"Record the level"</h1>
   <LevelBanner bulletin={@bulletin}/>
-  <LevelForm bulletin={@bulletin} questions={@questions}/>
+  <LevelForm bulletin={@bulletin} questions={@questions} due_counts={@due_counts}/>
 }
 
-view LevelForm(bulletin: Bulletin?, questions: [Coverage]) {
+view LevelForm(bulletin: Bulletin?, questions: [Coverage], due_counts: [Int]) {
   live decision = calls.deciding_on(bulletin?.number else 0)
 
   // Returns false if the officer thinks better of it.
   fn record(level: Level, note: LevelNote) -> Bool {
     is_sure = await dialog.confirm(
       "Record the level as {level.title}?",
-      detail: "Everyone will see the answers for {level.title} straight away. {gaps_at(level, questions)}",
+      detail: "Everyone will see the answers for {level.title} straight away. {gaps_at(level, questions)} {due_at(level, due_counts)}",
       accept: "Record {level.title}",
     )
     if not is_sure { return false }
@@ -40,7 +42,9 @@ view LevelForm(bulletin: Bulletin?, questions: [Coverage]) {
     <fieldset name="level">
       <legend>"What's the level now?"</legend>
       <div class="scale">
-        for level in Level.all { <LevelChoice level={level} questions={questions}/> }
+        for level in Level.all {
+          <LevelChoice level={level} questions={questions} due_counts={due_counts}/>
+        }
       </div>
     </fieldset>
     <label>
@@ -51,13 +55,14 @@ view LevelForm(bulletin: Bulletin?, questions: [Coverage]) {
   </form>
 }
 
-view LevelChoice(level: Level, questions: [Coverage]) {
+view LevelChoice(level: Level, questions: [Coverage], due_counts: [Int]) {
   <label class="level-tile level-{level.name}">
     <span class="row">
       <input type="radio" name="level" value={level.name} aria-label={level.title} required/>
       <strong>{level.title}</strong>
     </span>
     <small class="gap-count">{gaps_at(level, questions)}</small>
+    <small class="due-count">{due_at(level, due_counts)}</small>
   </label>
 }
 
@@ -65,4 +70,10 @@ fn gaps_at(level: Level, questions: [Coverage]) -> Text {
   count = questions.count(it => it.missing.has(level))
   if count == 0 { return "Every question has an answer." }
   "{count.with_noun("question", "questions")} would await an answer."
+}
+
+fn due_at(level: Level, due_counts: [Int]) -> Text {
+  count = due_counts[Int(level)]
+  if count == 0 { return "No answer is due for a check." }
+  "{count.with_noun("answer is", "answers are")} due for a check."
 }
