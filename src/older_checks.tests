@@ -1,0 +1,138 @@
+// Data that was saved before there were checks.
+import test_tabs { open_tab }
+import server/private_rows { Private }
+import server/rules
+import server/saved_state
+import server/scenarios { kill, start, wait }
+import server/store
+import ../share/levels { Level }
+import ../share/topics { Topic }
+import ./account { signed_in }
+import ./alert { set_level }
+import ./answer_sheet { Content, Signature }
+import ./answers { as_read, last_checkers, reticking, saved_answers }
+import ./cautions { caution, small_print }
+import ./checks { due_levels }
+import ./confirming { confirm }
+import ./main { play_after }
+import ./people { invited }
+import ./tidying { reword_to }
+
+// The saved types, as that release had them.
+data OlderRecord { level: Level, note: Text, officer_id: Text, recorded_at: Moment }
+data OlderQuestion { text: Text, topic: Topic, asker_id: Text, asked_at: Moment }
+
+data OlderAnswer {
+  content: Content,
+  author_id: Text,
+  saved_at: Moment,
+  earlier: Map<Level, Signature>,
+}
+
+data OlderSheet { answers: Map<Int, OlderAnswer>, last_number: Int }
+
+type OlderState {
+  names: store.Table<Text, Text> = store.Table(),
+  level_records: store.Table<Int, OlderRecord> = store.Table(),
+  questions: store.Table<Text, OlderQuestion> = store.Table(),
+  sheets: store.Table<Text, Private<OlderSheet>> = store.Table(),
+}
+
+OlderState is store.Tables
+
+OlderState is saved_state.Stored {
+  fn rules(_before: OlderState, _after: OlderState, edit _tx: saved_state.Tx) {}
+}
+
+// Watch was recorded 100 hours ago, Warning 48 hours ago, and Watch 12 hours ago.
+fn save_as_older_release(answers: fn(Moment) -> List<(Text, OlderAnswer)>) {
+  database = saved_state.Database<OlderState>.new()
+  with saved_state.Store = database.open() {
+    written = answers(Clock.now())
+    database.change(rules.no_caller(), (db, tx) => {
+      for name in ["Sam", "Tia"] { db.names.insert(name, name) }
+      for i, (level, age) in [(Level.watch, 100h), (Level.warning, 48h), (Level.watch, 12h)] {
+        db.level_records.insert(i + 1, OlderRecord {
+          level,
+          note: "",
+          officer_id: "",
+          recorded_at: tx.now - age,
+        })
+      }
+
+      for (id, answer) in written {
+        db.questions.insert(id, OlderQuestion {
+          text: "{id}?",
+          topic: :other,
+          asker_id: "",
+          asked_at: Moment.epoch(),
+        })
+
+        sheet = OlderSheet { answers: Map.of([answer], it => (1, copy it)), last_number: 1 }
+        db.sheets.insert(id, Private("staff", sheet))
+      }
+    })
+  }
+}
+
+fn yes_by(author_id: Str, saved_at: Moment, levels: List<Level> = [:watch]) -> OlderAnswer {
+  OlderAnswer { content: Content { text: "Yes.", levels }, author_id, saved_at, earlier: Map() }
+}
+
+test "case 8: in older data, a level's check is the name and time that it shows"
+    with scenarios, test_tabs {
+  play_after(
+    () => {
+      save_as_older_release(now => [
+        ("bridge", yes_by("Sam", now - 72h)),
+        ("water", yes_by("Tia", now - 24h)),
+      ]) catch _ {
+        return 1
+      }
+
+      0
+    },
+    () => {
+      tia = invited("tia", :scientist).0
+      rows = tia.send(Server.checks.list()).rows
+      expect rows.map(it => it.answer.wording) == ["bridge?"]
+        and rows[0].check.last.checker == "Sam"
+      expect rows[0].check.reasons == [:level_rose]
+      expect small_print(open_tab("/", browser: "visitor"))
+        == ["Answer for Watch · Sam · 3 days ago", caution, "Answer for Watch · Tia · 1 day ago"]
+
+      confirm(tia, "bridge", [:watch])
+      kill()
+      start([])
+      expect due_levels(tia).is_empty() and last_checkers(tia, "bridge") == ["tia"]
+
+      reword_to(tia, "water", "Is the water safe?")
+      expect tia.send(Server.checks.list()).rows.map(it => copy it.check.reasons) == [[:reworded]]
+    },
+  )
+}
+
+test "an older answer's levels keep their own checks when another is ticked" with scenarios {
+  play_after(
+    () => {
+      save_as_older_release(now => {
+        var shared = yes_by("Tia", now - 24h, levels: [:advisory, :watch])
+        shared.earlier[:advisory] = Signature { author_id: "Sam", saved_at: now - 72h }
+        [("bridge", shared)]
+      }) catch _ {
+        return 1
+      }
+
+      0
+    },
+    () => {
+      admin = signed_in("admin")
+      saved = saved_answers(admin, "bridge")[0]
+      _ = admin.send(reticking(as_read("bridge"), saved, [:normal, :advisory, :watch]))
+      expect last_checkers(admin, "bridge") == ["Admin", "Sam", "Tia"]
+      expect due_levels(admin) == [:advisory]
+      set_level(admin, :warning)
+      expect due_levels(admin) == [:watch, :normal, :advisory]
+    },
+  )
+}
