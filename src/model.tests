@@ -2,13 +2,16 @@
 // The model is written from SPEC.md and NOTES.md, and calls none of the server's code.
 import calls { Edit, Seen }
 import random
-import server/scenarios { TestClient, anonymous, checkpoint, kill, start, wait }
+import server/scenarios { TestClient, anonymous, checkpoint, kill, move_clock, start, wait }
+import ../share/answer_as_read { AnswerAsRead }
 import ../share/levels { Level }
+import ../share/reasons { Reason }
 import ./account { joined, signed_in }
 import ./alert { set_level }
 import ./answer_sheet { Content }
-import ./answers { SavedAnswer, saved_answers }
+import ./answers { SavedAnswer }
 import ./board { Entry }
+import ./checks
 import ./coverage { Coverage }
 import ./following
 import ./main { play }
@@ -30,11 +33,21 @@ fn Words.text(self) -> Text {
 // Picks a question by its place in the order of asking, going round if there are fewer.
 type Pick = Int where 0 <= it <= 5
 
+// Each limit can be met exactly, or missed by an hour. A whole run takes less than one more.
+table Pause                | hours: Int {
+  an_hour                  | 1
+  nearly_a_day             | 23
+  six_days                 | 144
+  twenty_three_days        | 552
+  a_hundred_and_fifty_days | 3_600
+}
+
 // An answer is picked by one of its levels. Two ticks may be of the same level.
 type Step =
   | record(level: Level)
   | ask(by: Person, words: Words)
   | restart
+  | pause(length: Pause)
   | on_question(by: Person, pick: Pick, action: Action)
 
 type Action =
@@ -44,6 +57,7 @@ type Action =
   | retick(picked: Level, tick: Level, other_tick: Level)
   | split_off(picked: Level)
   | delete(picked: Level)
+  | confirm(picked: Level, other: Level)
   | reword(words: Words)
   | take_down
   | put_back
@@ -51,12 +65,22 @@ type Action =
 
 // ## The model
 
+// The server works out what has happened since a check. Here it's marked as it happens.
+data Mark {
+  checker: Person,
+  hour: Int,
+  confirmed_for: Subject? = none,
+  has_risen: Bool = false,
+  is_reworded: Bool = false,
+}
+
 // Cells with the same `group` belong to one answer.
-data Cell { text: Text, author: Person, group: Int }
+data Cell { text: Text, author: Person, group: Int, mark: Mark }
 
 data Card {
   words: Words,
   asker: Person,
+  asked_hour: Int,
   followers: Set<Person> = Set(),
   cells: Map<Level, Cell> = Map(),
   is_down: Bool = false,
@@ -66,7 +90,13 @@ data Card {
 fn Card.is_listed(self) -> Bool { not @is_down and @merged_into is none }
 
 // A question is known by its place in `cards`. `mails` has a person for each mail that they're due.
-data Model { level: Level? = none, cards: List<Card> = [], mails: List<Person> = [] }
+data Model {
+  hour: Int = 0,
+  level: Level? = none,
+  level_hour: Int = 0,
+  cards: List<Card> = [],
+  mails: List<Person> = [],
+}
 
 fn Model.kept(self, place: Int) -> Int {
   if @cards[place].merged_into is some(next) { @kept(next) } else { place }
@@ -96,6 +126,43 @@ fn Model.listed(self) -> List<Int> {
   places
 }
 
+fn Model.reasons(self, level: Level, mark: Mark) -> List<Reason> {
+  var found = List<Reason>()
+  if mark.has_risen { found.push(:level_rose) }
+  if mark.is_reworded { found.push(:reworded) }
+  if @hour - mark.hour >= 180 * 24 { found.push(:too_old) }
+  limit = [Int.max_value(), 30 * 24, 7 * 24, 24][Int(level)]
+  if @level == level and @hour - mark.hour >= limit and @hour - @level_hour >= limit {
+    found.push(:long_in_force)
+  }
+
+  found
+}
+
+// The places and levels of the due answers, in the list's order.
+fn Model.due(self) -> List<(Int, Level)> {
+  var rows = List<(Int, Level)>()
+  (now, next) = (Level.all.filter(it => it == @level), neighbors(@level))
+  for group in [now, next, Level.all.filter(it => not now.has(it) and not next.has(it))] {
+    for place in @listed() {
+      for level in group {
+        cell = @cards[place].cells.get(level) else continue
+        if not @reasons(level, cell.mark).is_empty() { rows.push((place, level)) }
+      }
+    }
+  }
+
+  rows
+}
+
+fn Model.mark_rise(edit self, to: Level) {
+  for edit card in @cards {
+    for level in Level.all[..Int(to)] {
+      if edit card.cells.get(level) is some(cell) { cell.mark.has_risen = true }
+    }
+  }
+}
+
 // Returns whether the step is accepted.
 fn Model.apply(edit self, step: Step, turn: Int) -> Bool {
   match step {
@@ -105,11 +172,17 @@ fn Model.apply(edit self, step: Step, turn: Int) -> Bool {
         if is_following and @level != level { @mails.push(person) }
       }
 
+      if @level is some(was) and was.number() < level.number() { @mark_rise(level) }
+      if @level != level { @level_hour = @hour }
       @level = level
       true
     }
     :ask(by, words) => @ask(by, words)
     :restart => true
+    :pause(length) => {
+      @hour += length.hours
+      true
+    }
     :on_question(by, pick, action) => {
       place = pick % @cards.size
       text_before = copy @shown(place)?.text
@@ -129,8 +202,9 @@ fn Model.ask(edit self, by: Person, words: Words) -> Bool {
   }
 
   if not @leads(words).is_empty() { return false }
-  if by is :ann and @cards.count(card => card.asker == by) == 10 { return false }
-  @cards.push(Card { words, asker: by, followers: Set.of([by]) })
+  asked_today = @cards.count(card => card.asker == by and @hour - card.asked_hour < 24)
+  if by is :ann and asked_today == 10 { return false }
+  @cards.push(Card { words, asker: by, asked_hour: @hour, followers: Set.of([by]) })
   true
 }
 
@@ -148,12 +222,18 @@ fn Model.act(edit self, by: Person, place: Int, action: Action, turn: Int) -> Bo
   if not @cards[place].is_listed() { return false }
   if action is :reword(words) { return @reword(place, words) }
   if action is :merge(into) { return @merge(place, into % @cards.size) }
-  @cards[place].change(action, Cell { text: "Answer {turn}", author: by, group: turn })
+  mark = Mark { checker: by, hour: @hour }
+  @cards[place].change(action, Cell { text: "Answer {turn}", author: by, group: turn, mark })
 }
 
 fn Model.reword(edit self, place: Int, words: Words) -> Bool {
   if @leads(words).any(other => other != place) { return false }
-  @cards[place].words = words
+  edit card = @cards[place]
+  if card.words.subject != words.subject {
+    for _, edit cell in card.cells { cell.mark.is_reworded = true }
+  }
+
+  card.words = words
   true
 }
 
@@ -177,7 +257,7 @@ fn Card.change(edit self, action: Action, written: Cell) -> Bool {
     }
     :retick(picked, tick, other_tick) => {
       cell = copy (@cells.get(picked) else return false)
-      @write([tick, other_tick], Cell { ..cell, author: written.author })
+      @write([tick, other_tick], Cell { ..cell, author: written.author, mark: written.mark })
     }
     :split_off(picked) => {
       cell = copy (@cells.get(picked) else return false)
@@ -190,12 +270,24 @@ fn Card.change(edit self, action: Action, written: Cell) -> Bool {
       @cells.retain((_, cell) => cell.group != group)
       true
     }
+    :confirm(picked, other) => {
+      group = @cells.get(picked)?.group else return false
+      if @cells.get(other)?.group != group { return false }
+      for level, edit cell in @cells {
+        if level == picked or level == other {
+          cell.mark = Mark { ..written.mark, confirmed_for: @words.subject }
+        }
+      }
+
+      true
+    }
     :take_down => not replace(edit @is_down, true)
     else => panic("the model has dealt with the other actions")
   }
 }
 
-// Gives the cell's group just these levels. One that has those words already keeps its author.
+// Gives the cell's group just these levels. One that has those words already keeps its author and
+// its mark.
 fn Card.write(edit self, ticks: [Level], written: Cell) -> Bool {
   if @cells.any((level, cell) => ticks.has(level) and cell.group != written.group) { return false }
   @cells.retain((level, cell) => cell.group != written.group or ticks.has(level))
@@ -209,7 +301,7 @@ fn Card.write(edit self, ticks: [Level], written: Cell) -> Bool {
 // ## The server
 
 // `answers` are a question's as staff last saw them. A screen keeps those after a take-down.
-data Screen { question: Asked, answers: List<SavedAnswer> = [] }
+data Screen { question: Asked, answers: List<SavedAnswer> = [], readings: List<AnswerAsRead> = [] }
 data Town { officer: TestClient, people: List<TestClient>, screens: List<Screen> = [] }
 
 fn Town.client(self, person: Person) -> TestClient { @people[Int(person)] }
@@ -227,6 +319,13 @@ fn Town.send(edit self, step: Step, turn: Int) -> Bool {
     :restart => {
       kill()
       start([])
+    }
+    :pause(length) => {
+      move_clock(1h * length.hours)
+
+      // Their sessions may have ended.
+      @officer = signed_in("admin")
+      @people = Person.all.map(person => signed_in(person.name))
     }
     :on_question(by, pick, action) => {
       return @act(@client(by), @screens[pick % @screens.size], action, turn) catch refusal {
@@ -269,6 +368,10 @@ fn Town.act(self, client: TestClient, screen: Screen, action: Action, turn: Int)
       saved = screen.answer_for(picked) else return false
       client.send(Server.answers.delete(Seen.of(saved)))
     }
+    :confirm(picked, other) => {
+      seen = screen.readings.first_where(it => it.levels.has(picked)) else return false
+      client.send(Server.answers.confirm(Seen.of(seen), [picked, other]))
+    }
     :reword(words) => {
       wording = Wording { text: screen.question.text, topic: :other }
       change = Edit.of(wording, Wording { ..wording, text: words.text() })
@@ -297,7 +400,26 @@ fn Town.expect_entries(self, found: [Entry], model: Model, places: [Int]) {
     expect entry.text == model.cards[places[i]].words.text()
     expect entry.followers == model.cards[places[i]].followers.size
     expect entry.answer?.text == cell?.text and entry.answer?.author == cell?.author.name
+    expect entry.answer?.has_level_been_higher == cell?.mark.has_risen
+    is_confirmed = cell?.mark.confirmed_for == model.cards[places[i]].words.subject
+    expect entry.answer?.confirmed?.checker
+      == if is_confirmed { cell?.mark.checker.name } else { none }
   }
+}
+
+fn Town.expect_due(self, model: Model) {
+  (found, due) = (@officer.send(Server.checks.list()), model.due())
+  expect found.total == due.size and found.rows.size == min(20, due.size)
+  for i, row in found.rows {
+    (place, level) = due[i]
+    cell = model.cards[place].cells.get(level) else panic("it's due")
+    expect row.answer.question_id == @screens[place].question.id and row.check.level == level
+    expect row.answer.words == cell.text and row.check.last.checker == cell.mark.checker.name
+    expect row.check.reasons == model.reasons(level, cell.mark)
+  }
+
+  expect @officer.send(Server.checks.counts())
+    == Level.all.map(level => due.count(it => it.1 == level))
 }
 
 fn Town.expect_gaps(self, found: [Coverage], model: Model, wanted: [Level]) {
@@ -325,6 +447,7 @@ fn Town.expect_like(edit self, model: Model) {
     @expect_entries(@client(person).send(Server.following.list()).entries, model, followed)
   }
 
+  @expect_due(model)
   readiness = @officer.send(Server.coverage.readiness())
   expect readiness.bulletin?.level == model.level
   @expect_gaps(readiness.unanswered_after_a_step, model, neighbors(model.level))
@@ -339,7 +462,17 @@ fn Town.expect_like(edit self, model: Model) {
     }
 
     @screens[place].question.text = card.words.text()
-    if card.is_listed() { @screens[place].answers = saved_answers(@officer, id) }
+    if card.is_listed() {
+      signed = @officer.send(Server.answers.workbench(id)).answers
+      @screens[place].answers = signed.map(it => copy it.saved)
+      @screens[place].readings = signed.map(it => copy it.as_read)
+      for check in signed.flat_map(it => copy it.checks) {
+        mark = card.cells.get(check.level)?.mark else panic("the model has no answer there")
+        expect check.last.checker == mark.checker.name
+        expect check.reasons == model.reasons(check.level, mark)
+      }
+    }
+
     for level in Level.all {
       expect @screens[place].answer_for(level)?.content.text == card.cells.get(level)?.text
     }
@@ -367,7 +500,7 @@ fn expect_agreement(steps: [Step]) {
   })
 }
 
-test "the board, the staff's list and the mail match a plain model" (steps: List<Step>)
+test "the board, the staff's lists and the mail match a plain model" (steps: List<Step>)
     with scenarios {
   set_time_limit(5m)
   expect_agreement(steps)
@@ -379,7 +512,7 @@ test "a long and busy day matches the model too" (seed: u32) with scenarios {
   set_time_limit(5m)
   var rng = random.new(seed), steps = List<Step>(), model = Model {}
   for person in Person.all { _ = model.ask(person, first_words(person)) }
-  while steps.size < 60 {
+  while steps.size < 80 {
     step = draw_step(edit rng)
     if model.apply(step, steps.size) or rng.below(8) == 0 { steps.push(step) }
   }
@@ -392,7 +525,7 @@ fn draw_step(edit rng: random.Rng) -> Step {
   (level, tick, other_tick) =
     (Level.all[rng.below(4)], Level.all[rng.below(4)], Level.all[rng.below(4)])
   words = Words { subject: Subject.all[rng.below(6)], is_shouted: rng.below(2) == 0 }
-  action: Action = match rng.below(27) {
+  action: Action = match rng.below(36) {
     0..=1 => return :record(level)
     2..=3 => return :ask(by, words)
     4..=5 => :follow(rng.below(2) == 0)
@@ -404,6 +537,8 @@ fn draw_step(edit rng: random.Rng) -> Step {
     19 => :take_down
     20..=21 => :put_back
     22..=24 => :reword(words)
+    25..=27 => return :pause(Pause.all[rng.below(5)])
+    28..=33 => :confirm(level, tick)
     else => :merge(Pick(rng.below(6)))
   }
 

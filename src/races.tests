@@ -3,9 +3,11 @@
 import calls { Edit, Seen }
 import tasks
 import server/scenarios { TestClient, anonymous, set_disk_fault, wait }
+import ../share/answer_as_read { AnswerAsRead }
 import ./account { signed_in }
 import ./answer_sheet { Content }
 import ./answers { SavedAnswer, as_read, reticking, rewriting, saved_answers, write_answer }
+import ./confirming { read_answer }
 import ./coverage
 import ./following
 import ./main { play }
@@ -20,6 +22,8 @@ type Move =
   | rewrite
   | split_off
   | delete
+  | confirm_normal
+  | confirm_both
   | reword
   | reword_to_new_words
   | reword_duplicate_to_new_words
@@ -34,7 +38,13 @@ type Delay = Int where 0 <= it <= 3  // in tens of milliseconds
 data Racer { move: Move, delay: Delay }
 
 // A question with one answer, a duplicate of it with none, and words that no question has yet.
-data Course { question: Seen<Asked>, answer: SavedAnswer, duplicate: Seen<Asked>, new_words: Text }
+data Course {
+  question: Seen<Asked>,
+  answer: SavedAnswer,
+  reading: AnswerAsRead,
+  duplicate: Seen<Asked>,
+  new_words: Text,
+}
 
 fn lay_out(admin: TestClient, name: Str) -> Course {
   (id, duplicate_id) = (asked(admin, "Is {name} open?"), asked(admin, "Can we use {name}?"))
@@ -42,6 +52,7 @@ fn lay_out(admin: TestClient, name: Str) -> Course {
   Course {
     question: as_read(id),
     answer: saved_answers(admin, id)[0],
+    reading: read_answer(admin, id, :normal),
     duplicate: as_read(duplicate_id),
     new_words: "Is {name} closed?",
   }
@@ -67,6 +78,9 @@ fn Course.make(self, client: TestClient, move: Move, text: Str) -> Int {
     :rewrite => client.post_call(rewriting(@question, @answer, text))
     :split_off => client.post_call(Server.answers.split_off(Seen.of(@answer), :advisory))
     :delete => client.post_call(Server.answers.delete(Seen.of(@answer)))
+    :confirm_normal => client.post_call(Server.answers.confirm(Seen.of(@reading), [:normal]))
+    :confirm_both =>
+      client.post_call(Server.answers.confirm(Seen.of(@reading), [:normal, :advisory]))
     :reword => client.post_call(rewording(@question, "{@question.value.text} {text}"))
     :reword_to_new_words => client.post_call(rewording(@question, @new_words))
     :reword_duplicate_to_new_words => client.post_call(rewording(@duplicate, @new_words))
@@ -84,7 +98,13 @@ fn Course.make(self, client: TestClient, move: Move, text: Str) -> Int {
 }
 
 // What's left of a question, without the ids and times that differ from course to course.
-data Remains { followers: Int, is_reworded: Bool, answers: List<(Content, Text)> }
+data Remains {
+  followers: Int,
+  is_reworded: Bool,
+  answers: List<(Content, Text)>,
+  checks: List<(Text, Bool)>,
+}
+
 data Outcome { statuses: List<Int>, was_taken_down: Bool, remains: List<Remains?> }
 
 fn Course.outcome(self, admin: TestClient, statuses: List<Int>) -> Outcome {
@@ -111,6 +131,9 @@ fn remains(admin: TestClient, question: Asked) -> Remains? {
     followers: bench.entry.followers,
     is_reworded: bench.entry.text != question.text,
     answers: bench.answers.map(it => (copy it.saved.content, copy it.author)),
+    checks: bench.answers
+      .flat_map(it => copy it.checks)
+      .map(it => (copy it.last.checker, it.reasons.is_empty())),
   }
 }
 
