@@ -169,6 +169,8 @@ textarea { min-height: 6rem }
 .due-list { padding: 0; list-style: none }
 .due-list > li { margin: 0 }
 a.due-count { color: inherit }
+.due-list h2.written { flex: 1 }
+.checks label { display: flex; align-items: center; gap: 0.5rem }
 .due-level { width: auto }
 .caution { font-weight: 600 }
 .caution svg { flex: none }

@@ -53,7 +53,8 @@ action confirm(seen: Seen<AnswerAsRead>, chosen: Levels, news: Text) {
 pub view RefusalDialog() {
   if @refusal is some(refusal) {
     <dialog.AlertDialog aria-label="Not confirmed" on.close={@refusal = none}>
-      <h2>"That wasn't confirmed"</h2>
+      // A long refusal would otherwise open at its end, where the button is.
+      <h2 tabindex="-1" autofocus>"That wasn't confirmed"</h2>
       <p class="written refusal">{refusal}</p>
       <footer><button class="primary" on.click={@refusal = none}>"Close"</button></footer>
     </dialog.AlertDialog>
