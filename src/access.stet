@@ -133,6 +133,17 @@ pub fn open_sheet(db: State, question_id: Str) -> Sheet {
   stored.read(private_rows.read_as(stored.owner)) else panic("the reader is for the row's owner")
 }
 
+// A search does this for every question, so it doesn't copy the other levels' answers.
+fn open_reading(db: State, question_id: Str, level: Level) -> Reading? {
+  claim identical(result, open_sheet(db, question_id).reading_at(level))
+
+  try db.sheets.read(question_id, stored => {
+    opened = stored.read(private_rows.read_as(stored.owner))
+      else panic("the reader is for the row's owner")
+    opened.reading_at(level)
+  })
+}
+
 // Staff see the answers for every level.
 pub fn sheet(db: State, _staff: Staff, question_id: Str) -> Sheet { open_sheet(db, question_id) }
 
@@ -155,7 +166,7 @@ pub data ShownAnswer {
 }
 
 fn answer_at(db: State, history: History, question_id: Str, level: Level) -> ShownAnswer? {
-  Reading { text, signature, check } = try open_sheet(db, question_id).reading_at(level)
+  Reading { text, signature, check } = try open_reading(db, question_id, level)
   ShownAnswer {
     level,
     text,

@@ -125,7 +125,7 @@ pub proof fn one_answer_for_each_level(sheet: Sheet, level: Level) {
   }
 }
 
-pub fn Sheet.answer_for(self, level: Level) -> Answer? {
+pub fn Sheet.answer_for(self, level: Level) -> read Answer? {
   claim if result is some(found) {
     found.holds_for(level) and any _, answer in @answers { identical(answer, found) }
   } else {
