@@ -1,7 +1,7 @@
 # Notes
 
 ## Open questions
-- **Should "Checked by Tia" stay on show after the question is reworded?** The ticket shows it for any answer that has been confirmed since it was written, and also says that nobody is shown as checking a wording that they hadn't read. The second wins, so the public sees it only while the question has the wording that she confirmed. Staff still see her check, marked as made before a rewording.
+- **Should "Checked by Tia" stay on show after the question is reworded?** The ticket shows it for any answer that has been confirmed since it was written, and also says that nobody is shown as checking a wording that they hadn't read. The second wins, so a rewording hides it from the public. Staff still see her check, marked as made before a rewording.
 - **Should saving an answer be stopped if the level moved while it was being written?** Only "Still holds" is. The save counts as a check made after that move, so it gets no caution. Stopping it would cost a second press in an emergency.
 
 ## Rules that always hold
@@ -70,7 +70,7 @@ Each kind of person may also do all that's listed above them. Scientists, duty o
 - "Due for a check" shows each row's question, level, full answer, last check and every reason. The level in force comes first, then those one step away, then the rest. Within each group the most followed come first, then the oldest question, then the calmer level. It can be narrowed to one level, and has 20 rows to a page. An open list gains a newly due answer within a minute.
 - A row's "Still holds" can't be pressed for a second after the row has appeared or moved, since the press may have been meant for another row.
 - A question's desk page shows each level's last check, and why it's due if it is. The readiness totals, and the officer's choices and confirmation, count each level's due answers. A due answer still counts as answered.
-- A due answer stays on show. If it has been confirmed since it was written, the public sees "Checked by Tia" and the time, while the question has the wording that she confirmed. If reason 1 applies, they see "The level has been higher since this answer was last checked." They're shown no other reason. The staff's preview shows the same.
+- A due answer stays on show. If it has been confirmed since it was written, the public sees "Checked by Tia" and the time. A rewording that makes it due hides that, unless the question is put back exactly as she read it. If reason 1 applies, they see "The level has been higher since this answer was last checked." They're shown no other reason. The staff's preview shows the same.
 
 ### Decided by the owner
 - Nobody needs to unfollow a taken-down question. It isn't on their page, and brings them each level's email until they turn mail off.

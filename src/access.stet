@@ -9,7 +9,6 @@ import ./account
 import ./answer_sheet { Check, Reading, Sheet, Signature }
 import ./due { History }
 import ./roles { Role }
-import ./search
 import ./state { Question, State }
 
 pub fn is_staff(user: User) -> Bool { user.role >= Role.scientist.rank() }
@@ -183,9 +182,9 @@ fn answer_at(db: State, history: History, question_id: Str, level: Level) -> Sho
 
 // Under other words, "Checked by" would vouch for a question that its checker never read.
 fn is_confirmed_as_worded(db: State, question_id: Str, check: Check) -> Bool {
-  then = check.confirmed_under else return false
-  now = db.questions.get(question_id)?.text else return false
-  then == now or search.essence(then) == search.essence(now)
+  wording = check.confirmed_under else return false
+  question = db.questions.get(question_id) else return false
+  question.rewordings == check.rewordings or question.text == wording
 }
 
 pub fn previewed_answer(
@@ -201,6 +200,7 @@ pub fn previewed_answer(
 // Everyone else gets only this, and can't choose the level.
 pub fn public_answer(db: State, history: History, question_id: Str) -> ShownAnswer? {
   claim is_right_to_show(db, question_id, result)
+  claim if history.is_of(db.level_records) { has_right_checks(db, question_id, result) }
 
   answer_at(db, history, question_id, try db.level())
 }
@@ -217,4 +217,21 @@ pub spec fn is_right_to_show(db: State, question_id: Str, shown: ShownAnswer?) -
   } else {
     every _, answer in written { not answer.holds_for(record.level) }
   }
+}
+
+// It has the caution just if the level has risen above its own since its check. It has a checker
+// just if its check was a confirming, and the question hasn't been reworded since or is back as it
+// was.
+pub spec fn has_right_checks(db: State, question_id: Str, shown: ShownAnswer?) -> Bool {
+  seen = shown else return true
+  check = open_sheet(db, question_id).reading_at(seen.level)?.check else return false
+  is_vouched_for = check.confirmed_under is some(wording)
+    and db.questions.row(question_id) is some(question)
+    and (question.rewordings == check.rewordings or question.text == wording)
+  seen.has_level_been_higher == due.has_risen_since(db.level_records, seen.level, check)
+    and (seen.confirmed is not none) == is_vouched_for
+    and if seen.confirmed is some(by) {
+      by.checked_at == check.signature.saved_at
+        and by.checker == (db.names.row(check.signature.author_id) else "")
+    }
 }

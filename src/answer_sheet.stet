@@ -218,6 +218,22 @@ pub fn Sheet.split_off(edit self, number: Int, level: Level) -> Bool {
   true
 }
 
+// Gives these levels of an answer a new check.
+pub fn Sheet.confirm(edit self, number: Int, levels: [Level], by: Check) {
+  require @answers.get(number) is some(answer) and levels.all(level => answer.holds_for(level))
+  claim every level: Level {
+    was = (old self).reading_at(level)
+    if levels.has(level) {
+      was is some(before) and @reading_at(level) == Reading { ..before, check: by }
+    } else {
+      @reading_at(level) == was
+    }
+  }
+
+  answer = @answers.get(number) else panic("that's required")
+  @put(number, answer.confirmed(levels, by)) catch _ { panic("it had those levels already") }
+}
+
 // allow(slow-guard): a sheet has no more answers than there are levels.
 pub fn Sheet.remove(edit self, number: Int) {
   claim every level: Level {

@@ -224,6 +224,25 @@ export mutation split_off(
   save(edit db, edit tx, seen.value.question.id, sheet)
 }
 
+// The question is on the board, and neither it, the answer nor the level has changed.
+pub spec fn is_still_true(db: State, seen: AnswerAsRead) -> Bool {
+  records = db.level_records
+  db.questions.row(seen.question_id) is some(question)
+    and question.status is :listed
+    and question.text == seen.wording
+    and question.rewordings == seen.rewordings
+    and access.open_sheet(db, seen.question_id).answers.get(seen.number) is some(answer)
+    and answer.content.text == seen.words
+    and answer.content.levels == seen.levels
+    and answer.revision == seen.revision
+    and if seen.in_force is some(level) {
+      1 <= seen.in_force_since <= records.size()
+        and due.stayed_at(records, level, seen.in_force_since, records.size())
+    } else {
+      records.size() == 0 or db.level() is none
+    }
+}
+
 // "Still holds".
 export mutation confirm(
   staff: Staff,
@@ -232,19 +251,50 @@ export mutation confirm(
   seen: Seen<AnswerAsRead>,
   chosen: Levels,
 ) {
+  spec read_id = seen.value.question_id
+  claim identical(db, State { ..old db, sheets: db.sheets })
+  claim db.sheets.differs_only_at(old db.sheets, read_id)
+  claim follower_mail.announce never called and follower_mail.write_to never called
+
+  // The caller read all that they vouch for, and only the chosen levels' checks change.
+  claim if succeeds {
+    is_still_true(old db, seen.value) and every level: Level {
+      (was, now) = (reading(old db, read_id, level), reading(db, read_id, level))
+      if chosen.has(level) {
+        seen.value.levels.has(level)
+          and was is some(before)
+          and before.text == seen.value.words
+          and signed_now(db, read_id, before.text, old tx) is some(own)
+          and now == Reading {
+            ..before,
+            check: Check { ..own.check, confirmed_under: seen.value.wording },
+          }
+      } else {
+        now == was
+      }
+    }
+  }
+
   (id, number) = (seen.value.question_id, seen.value.number)
   question = access.listed_question(db, id)
   var sheet = access.sheet(db, staff, id)
   answer = numbered(sheet, number)
-  current = to_confirm(due.history(db), id, question, number, answer)
-  seen.check_unchanged(current, message: current.news_since(seen.value))
+  check_still_true(seen, to_confirm(due.history(db), id, question, number, answer))
   if chosen.first_where(level => not answer.holds_for(level)) is some(stray) {
     fail calls.invalid("That answer isn't for {stray.title}.")
   }
 
   check = Check { ..db.new_check(id, tx.user_id, tx.now), confirmed_under: question.text }
-  put(db, edit sheet, number, answer.confirmed(chosen, check))
+  sheet.confirm(number, chosen, check)
+  spec confirmed = sheet
   db.put_sheet(id, sheet)
+  prove identical(access.open_sheet(db, id), confirmed)
+}
+
+fn check_still_true(seen: Seen<AnswerAsRead>, current: AnswerAsRead) {
+  claim succeeds == (seen.value == current)
+
+  seen.check_unchanged(current, message: current.news_since(seen.value))
 }
 
 fn sheet_to_write(db: State, staff: Staff, question: Seen<Asked>) -> Sheet {

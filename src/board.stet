@@ -37,6 +37,7 @@ pub spec fn Entry.is_right(self, db: State) -> Bool {
     and db.questions.row(@id)?.text == @text
     and @followers == db.follows.count_in(:under(@id))
     and access.is_right_to_show(db, @id, @answer)
+    and access.has_right_checks(db, @id, @answer)
 }
 
 // Nobody reads an answer under another level's banner.
@@ -57,8 +58,7 @@ pub fn entry(db: State, history: History, id: Str, question: Question) -> Entry 
 }
 
 // The most followed come first, and then the oldest.
-pub fn entries(db: State, questions: [(Text, Question)]) -> List<Entry> {
-  history = due.history(db)
+pub fn entries(db: State, history: History, questions: [(Text, Question)]) -> List<Entry> {
   oldest_first = questions.map(((id, question)) => entry(db, history, id, question))
   oldest_first.sorted_by(it => -it.followers)
 }
@@ -71,7 +71,7 @@ fn Entry.has_all(self, keywords: [Text]) -> Bool {
 fn matching(db: State, keywords: [Text], topic: Topic?, order: Order) -> List<Entry> {
   claim every listed in result { listed.is_right(db) }
 
-  var found = entries(db, access.listed_questions(db))
+  var found = entries(db, due.history(db), access.listed_questions(db))
     .filter(it => (topic is none or topic == it.topic) and it.has_all(keywords))
   if order is :newest { found.sort_by(it => -it.asked_at.ms()) }
   found

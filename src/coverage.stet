@@ -72,8 +72,8 @@ export query list(staff: Staff, db: State) -> List<Coverage> {
 
 // The board as it would be at this level.
 export query preview(staff: Staff, db: State, level: Level) -> List<Entry> {
-  var entries = board.entries(db, access.listed_questions(db))
   history = due.history(db)
+  var entries = board.entries(db, history, access.listed_questions(db))
   for edit entry in entries {
     entry.answer = access.previewed_answer(db, staff, history, entry.id, level)
   }

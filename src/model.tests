@@ -69,7 +69,7 @@ type Action =
 data Mark {
   checker: Person,
   hour: Int,
-  confirmed_for: Subject? = none,
+  confirmed_under: Words? = none,
   has_risen: Bool = false,
   is_reworded: Bool = false,
 }
@@ -275,7 +275,7 @@ fn Card.change(edit self, action: Action, written: Cell) -> Bool {
       if @cells.get(other)?.group != group { return false }
       for level, edit cell in @cells {
         if level == picked or level == other {
-          cell.mark = Mark { ..written.mark, confirmed_for: @words.subject }
+          cell.mark = Mark { ..written.mark, confirmed_under: @words }
         }
       }
 
@@ -401,7 +401,9 @@ fn Town.expect_entries(self, found: [Entry], model: Model, places: [Int]) {
     expect entry.followers == model.cards[places[i]].followers.size
     expect entry.answer?.text == cell?.text and entry.answer?.author == cell?.author.name
     expect entry.answer?.has_level_been_higher == cell?.mark.has_risen
-    is_confirmed = cell?.mark.confirmed_for == model.cards[places[i]].words.subject
+    is_confirmed = cell?.mark is some(mark)
+      and mark.confirmed_under is some(words)
+      and (not mark.is_reworded or words == model.cards[places[i]].words)
     expect entry.answer?.confirmed?.checker
       == if is_confirmed { cell?.mark.checker.name } else { none }
   }

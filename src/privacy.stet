@@ -5,7 +5,7 @@ import ../share/topics { Topic }
 import ./access
 import ./answer_sheet { Sheet }
 import ./board { Order }
-import ./due
+import ./due { History }
 import ./follower_mail
 import ./following
 import ./questions
@@ -26,7 +26,25 @@ fn change_secret(edit db: State, id: Text, other: Sheet) {
       == access.public_answer(old db, due.history(old db), asked_id)
   }
 
+  spec was = db
   db.put_sheet(id, other)
+  prove every asked_id: Text {
+    access.public_answer(db, due.history(db), asked_id)
+      == access.public_answer(was, due.history(was), asked_id)
+  } by {
+    answers_agree(db, was, asked_id)
+  }
+}
+
+proof fn answers_agree(first: State, second: State, id: Text) {
+  require identical(first, State { ..second, sheets: first.sheets })
+  require if first.level() is some(level) {
+    access.open_sheet(first, id).reading_at(level)
+      == access.open_sheet(second, id).reading_at(level)
+  }
+
+  claim access.public_answer(first, due.history(first), id)
+    == access.public_answer(second, due.history(second), id)
 }
 
 // A refusal could give a secret away too, so it's compared like a reply.
@@ -36,14 +54,13 @@ fn outcome<T, E>(query: fn() -> T fails E) -> Outcome<T, E> {
   :replied(query() catch refusal { return :refused(refusal) })
 }
 
-proof fn entries_agree(first: State, second: State, listed: [(Text, Question)]) {
+proof fn entries_agree(first: State, second: State, history: History, listed: [(Text, Question)]) {
   require identical(first.follows, second.follows)
   require every id: Text {
-    access.public_answer(first, due.history(first), id)
-      == access.public_answer(second, due.history(second), id)
+    access.public_answer(first, history, id) == access.public_answer(second, history, id)
   }
 
-  claim identical(board.entries(first, listed), board.entries(second, listed))
+  claim identical(board.entries(first, history, listed), board.entries(second, history, listed))
 }
 
 // This covers the count, the order and any search, as well as the answers.
@@ -65,7 +82,7 @@ pub fn board_keeps_secret(
   change_secret(edit db, id, other)
 
   // The search, the order and the paging are all worked out from these entries.
-  proof entries_agree(was, db, access.listed_questions(db))
+  proof entries_agree(was, db, due.history(db), access.listed_questions(db))
   after = outcome(() => board.list(db, words: words, topic: topic, order: order, wanted_page: page))
   proof_only(identical(before, after))
 }
@@ -93,7 +110,7 @@ pub fn following_keeps_secret(edit db: State, id: Text, other: Sheet, user: User
   before = outcome(() => following.list(user, db))
   spec was = db
   change_secret(edit db, id, other)
-  proof entries_agree(was, db, access.followed_questions(db, user))
+  proof entries_agree(was, db, due.history(db), access.followed_questions(db, user))
   after = outcome(() => following.list(user, db))
   proof_only(identical(before, after))
 }
