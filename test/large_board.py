@@ -4,6 +4,7 @@
 It then races saves against each other on the server's real cores and disk.
 """
 import os
+import statistics
 import sys
 import threading
 import time
@@ -12,7 +13,7 @@ from concurrent.futures import ThreadPoolExecutor
 sys.path.insert(0, os.path.join(os.path.dirname(os.path.abspath(__file__)), "helpers"))
 from built_app import App
 
-QUESTIONS = 2000
+QUESTIONS, RECORDS = 2000, 2000
 RACES, RACERS = 200, 8
 app = App(os.environ["PROGRAM"], int(os.environ["PORT"]))
 call, send = app.call, app.send
@@ -29,12 +30,12 @@ def add_question(number):
     """Texts are as long as they may be. Only the even questions are answered for Warning."""
     levels = ["normal", "advisory", "watch"] + ([] if number % 2 else ["warning"])
     answers = {level: f"{level} ".ljust(2000, "x") for level in levels}
-    app.add_question(f"Is road {number:04} open? ".ljust(200, "x"), answers)
+    return app.add_question(f"Is road {number:04} open? ".ljust(200, "x"), answers)
 
 
 def check():
     with ThreadPoolExecutor(16) as pool:
-        list(pool.map(add_question, range(QUESTIONS)))
+        questions = list(pool.map(add_question, range(QUESTIONS)))
 
     timed("alert/record", last_number=0, level="watch", note="")
     board = timed("board/list")
@@ -47,6 +48,46 @@ def check():
     assert timed("board/list", words="warning")["total"] == QUESTIONS // 2
     assert timed("board/list", words="watch")["total"] == 0
     timed("questions/ask", wording={"text": "One more?", "topic": "other"})
+    check_due_list(questions)
+
+
+def reword(question):
+    wording = {"text": question["text"], "topic": "travel"}
+    change = {"was": wording, "now": wording | {"text": question["text"].replace("open", "shut")}}
+    call("tidying/reword", id=question["id"], change=change)
+
+
+def check_due_list(questions):
+    """Every answer is made due, at Warning, after years of daily records."""
+    for number in range(2, RECORDS):
+        level = "watch" if number % 100 == 50 else "warning"
+        call("alert/record", last_number=number, level=level, note="x" * 500)
+    with ThreadPoolExecutor(16) as pool:
+        list(pool.map(reword, questions))
+
+    assert timed("checks/counts") == [QUESTIONS] * 3 + [QUESTIONS // 2]
+    ids, warned = sorted(it["id"] for it in questions), sorted(it["id"] for it in questions[::2])
+    expected = [(id, "warning") for id in warned] + [(id, "watch") for id in ids]
+    expected += [(id, level) for id in ids for level in ["normal", "advisory"]]
+    rows, seconds = [], []
+    for page in range(1, timed("checks/list")["page_count"] + 1):
+        started = time.monotonic()
+        rows += call("checks/list", wanted_page=page)["rows"]
+        seconds.append(time.monotonic() - started)
+    assert [(row["answer"]["question_id"], row["check"]["level"]) for row in rows] == expected
+    assert all(len(row["answer"]["words"]) == 2000 for row in rows)
+    assert statistics.median(seconds) < 0.5, statistics.median(seconds)
+
+    # Eight people confirm the first answer at once, and then one presses for words that have gone.
+    seen = rows[0]["answer"]
+    with ThreadPoolExecutor(RACERS) as pool:
+        list(pool.map(lambda _: call("answers/confirm", seen=seen, chosen=["warning"]), range(RACERS)))
+    assert timed("checks/list", level="warning")["total"] == QUESTIONS // 2 - 1
+    content, words = {"text": seen["words"], "levels": ["warning"]}, "\U0001f30b" * 2000
+    question = {"id": seen["question_id"], "text": seen["wording"]}
+    change = {"was": content, "now": content | {"text": words}}
+    call("answers/update", question=question, number=seen["number"], change=change)
+    assert words in send("answers/confirm", seen=seen, chosen=["warning"])[1]["message"]
 
 
 def race_for_warning(pool, number):
