@@ -68,7 +68,7 @@ Each kind of person may also do all that's listed above them. Scientists, duty o
   4. Its level is in force, and has run without a check for at least 30 days at Advisory, 7 days at Watch or 24 hours at Warning. That counts from the check or from when the level last came into force, whichever is later. A repeat doesn't restart it.
 - In data from before there were checks, a level's check is the name and time that it shows, and no rewording counts. A rise in that data is since the check unless its time is earlier.
 - "Due for a check" shows each row's question, level, full answer, last check and every reason. The level in force comes first, then those one step away, then the rest. Within each group the most followed come first, then the oldest question, then the calmer level. It can be narrowed to one level, and has 20 rows to a page. An open list gains a newly due answer within a minute.
-- A row's "Still holds" can't be pressed for a second after the row has appeared or moved, since the press may have been meant for another row.
+- "Still holds" can't be pressed for a second after its answer has appeared or moved in a list, since the press may have been meant for another.
 - A question's desk page shows each level's last check, and why it's due if it is. The readiness totals, and the officer's choices and confirmation, count each level's due answers. A due answer still counts as answered.
 - A due answer stays on show. If it has been confirmed since it was written, the public sees "Checked by Tia" and the time. A rewording that makes it due hides that, unless the question is put back exactly as she read it. If reason 1 applies, they see "The level has been higher since this answer was last checked." They're shown no other reason. The staff's preview shows the same.
 

@@ -2,7 +2,7 @@
 
 A volcano observatory's public question board. Residents ask questions and follow them. Scientists write answers, and tick the alert levels that each one holds for. When the duty officer records a new level, open pages switch to its answers, and followers get an email.
 
-At the staff desk, scientists see what would go unanswered if the level moved one step, preview the board at any level, and reword, merge or take down questions. NOTES.md has the rules, and what the observatory has decided.
+At the staff desk, scientists see what would go unanswered if the level moved one step, preview the board at any level, and reword, merge or take down questions. They also have a list of the answers that are due for a check, such as those from before the level last rose, and can say that each still holds. NOTES.md has the rules, and what the observatory has decided.
 
 ## Starting it
 
@@ -17,10 +17,14 @@ Admins can demote or disable each other, including the first.
 
 - **A question has at most one answer for each level.** That's part of the saved type, and a panic stops any change that would break it. Putting an answer on a question's sheet is proved to succeed just when its levels are free, and to leave the other answers alone.
 - **A scientist's words reach just the levels that they ticked.** A new answer replaces nobody's. An edit or a delete goes through only if the caller sent the words and the levels that are saved, and changes nothing that other answers' levels show. A split changes nothing that any level shows. That the page shows a scientist what it sends is only tested.
-- **Nothing is decided under an old wording.** An answer is added, edited, split or deleted, and a question is taken down or merged, only if the caller sent each question's saved wording. That the page sends the wording that was read is only tested (src/rewording.tests).
+- **Nothing is decided under an old wording.** An answer is added, edited, split, confirmed or deleted, and a question is taken down or merged, only if the caller sent each question's saved wording. That the page sends the wording that was read is only tested (src/rewording.tests).
 - **The public's three queries for answers give only those ticked for the latest level,** each under its own listed question and never with another level's banner. They give a question no answer only if it has none for that level. Which of the listed questions they pick, and in what order, is only tested.
-- **The board, a question's page, a follower's page and the suggestions don't depend on other levels' answers.** Their replies and refusals are the same whatever is prepared, edited, split or deleted for another level, and so is the list of those whom a merge mails (src/privacy.stet). And no mutation changes the name or the time that a level shows unless its words change. The public's other calls, the rest of the mail and an open page's updates are only tested, and how long a reply takes does depend a little on those answers (see NOTES.md).
+- **The board, a question's page, a follower's page and the suggestions don't depend on other levels' answers.** Their replies and refusals are the same whatever is prepared, edited, split, confirmed or deleted for another level, and so is the list of those whom a merge mails (src/privacy.stet). And no mutation changes the author or the time of writing that a level shows unless its words change. The public's other calls, the rest of the mail and an open page's updates are only tested, and how long a reply takes does depend a little on those answers (see NOTES.md).
 - **The staff's list has exactly the listed questions that lack an answer one step from the level in force.** Each is there once, with its true count of followers and the levels that it lacks. The most followed come first, and the lowest id among equals. That ids are given out in the order of asking is only tested, and so are the page's tabs and totals.
+- **Each level's check is its checker's own.** Adding an answer or changing its words checks all its levels, a further tick checks just that one, and a split changes no check. No mutation makes a check in another's name, or for another time or wording.
+- **"Still holds" confirms only what was read.** It goes through only if the question is on the board, the caller sent the saved wording, words and levels with their counts of changes, and the level hasn't moved since the record that they name. It then changes the chosen levels' checks and nothing else that any level shows, and queues no mail to followers. Every rewording is proved to be counted. That every edit of an answer is, that the page sends what was read, and what a refusal says, are only tested.
+- **"Due for a check" has every due answer on the board, once for each level, and no other.** Due means one of the four reasons in NOTES.md, worked out from the saved records. The list is in the order given there, with the lowest id as the oldest, and each page is its next 20 rows. A row has the saved wording and words, and just the reasons that apply. Each level's count is the size of its list. The name and time of a row's last check, and what a question's desk page says is due, are only tested.
+- **The public gets the caution just when the level has risen above an answer's own since its check.** They get "Checked by", with the checker's name and time, just when that check was a confirming and the question hasn't been reworded since, or is back exactly as it was. That they're sent no other reason, and that the preview shows the same, are only tested.
 - **The level that an officer records comes into force,** and only if they sent the number of the latest record.
 - **Tidying loses no follower and no answer.** Rewording, taking down and putting back change neither. After a merge, everyone who followed either question follows the one that was picked, and nobody stays on the duplicate. A merge is into a listed question, and can't be undone.
 - **No change gives two questions on the board the same words,** and no question is added in the words of another, even one that's taken down or merged away. Twins that an earlier release saved may stay. Which wordings count as the same, and that a rewording can't take the words of a question that's off the board, are only tested.
@@ -39,17 +43,19 @@ The compiler also checks that only three functions in src/access.stet, and the r
 - Everything on the page, including a page that was hidden, is reached by Back, or is used during an outage (src/outages.tests). That covers one scientist rewriting an answer while another ticks a further level, whichever saves first and whenever the other hears of it.
 - That no visible page passes off an old level for more than 45 seconds. Every screen that shows the level is tried against a fake server that holds up its updates (site/src/connection.tests), and a page whose script never starts is tried in Chromium (test/unstarted_page.py).
 - That the public can't tell who asked or follows a question, or a member's email address. The tests compare the server's replies with and without each secret, as they do for each way of preparing an answer.
-- That the board, the followers' pages, the staff's list and the mail match a plain model, on generated runs with several questions and people, rewordings, merges, take-downs and restarts (src/model.tests).
+- That the board, the followers' pages, the staff's lists, the checks and the mail match a plain model, on generated runs with several questions and people, rewordings, merges, take-downs, confirmings, months that pass, and restarts (src/model.tests).
 - Saves at the same moment. Three generated moves at once have to end as they would in turns (src/races.tests), and eight saves race for one level, or for one wording, on the built server. These try some hundreds of orders, and not all.
-- Data from an earlier release that has the same words twice (src/wordings.tests).
+- Data from an earlier release that has the same words twice (src/wordings.tests), or has no checks (src/older_checks.tests).
 - Lost replies, crashes and a failing disk.
 - Accounts, who may read the staff's screens, search, the daily limit, what a rewording saves, and the rest of email.
-- A board of 2,000 questions, on the built server.
+- A board of 2,000 questions, on the built server, with all its 7,000 answers due.
 
 ## How large a board
 **Keep the board to a few hundred questions, and treat 2,000 as the most.** Every open search is run again after each save, so the cost is the searches times the text on the board. Text that isn't ASCII costs several times as much. A larger board needs a search index. One stranger could open hundreds of searches, so limit connections for each address at the proxy.
 
-slow/busy_board.py measured these, with 3,000 simulated pages open, and 20 real tabs that each had a search. In the rows marked busy, someone also saved every second. Each figure is the worse of two runs.
+A page of "Due for a check" takes about 10 ms with 2,000 questions all due, and so do the counts. While either is open, it's also run every two seconds. Each query that shows answers reads the level's history once, which adds about 0.4 ms for every 1,000 records.
+
+slow/busy_board.py measured these before answers had checks, with 3,000 simulated pages open, and 20 real tabs that each had a search. In the rows marked busy, someone also saved every second. Each figure is the worse of two runs.
 
 | Questions, and characters in an answer | Simulated pages with a search | Cores | Half of them have a new level | All of them do | Real tabs that warned | No real tab shows the old level as current after |
 |-|-|-|-|-|-|-|
@@ -64,12 +70,14 @@ slow/busy_board.py measured these, with 3,000 simulated pages open, and 20 real 
 An earlier trial of the fourth row, with other simulated pages, left up to a sixth without the new level after 50 seconds. Here that took slower searches, and then only 4 pages lacked it after 45 seconds. A page that's behind warns and folds its answers, as the real tabs in the last two rows did.
 
 ## Reading the code
-Start with src/answer_sheet.stet, src/state.stet, src/rules.stet and src/access.stet. The other files in src/ export what the screens in site/src/ call, and share/ has the levels and the topics.
+Start with src/answer_sheet.stet, src/state.stet, src/rules.stet and src/access.stet. src/due.stet says when an answer is due. The other files in src/ export what the screens in site/src/ call, and share/ has the levels, the topics, and the time limits on a check.
 
-The page uses Stet's look, data table, pagination, dialogs, menus, tabs, toasts, combobox and icons. The readiness list isn't a data table, since its fixed order is the point. The desk's sections are links and not tabs, since each is a screen with an address. Similar questions are links and not a combobox, since picking one leaves the form.
+The page uses Stet's look, data table, pagination, dialogs, menus, tabs, toasts, combobox and icons. The readiness list and "Due for a check" aren't data tables, since their fixed order is the point, and a due answer has to be read in full. The desk's sections are links and not tabs, since each is a screen with an address. Similar questions are links and not a combobox, since picking one leaves the form.
 
 ## Putting it online
 Stet's pages are experimental.
+
+Once this release has saved an answer, a rewording or a level, one from before there were checks won't start on the data, so take a backup first.
 
 For a hosting service, run `stet release --verify --target x86_64-linux-gnu` and then `stet deploy docker`, which adds a Dockerfile and out/backup. Ship everything in out/, and give it these settings. `stet doc DEPLOY BACKUPS` has the rest.
 - HOST=0.0.0.0 serves other machines, and PORT is 8080 by default. HOSTS lists the names that people call it by, separated by commas, such as notes.example.com or a router's nas.lan or nas.fritz.box. The server refuses any other, apart from an address or a local name such as localhost.
