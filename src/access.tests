@@ -184,14 +184,14 @@ fn set_up_users(name: Str) -> Customer {
   user.send(Server.following.set(question_id, false))
   write_answer(leaver, asked(leaver, "Is the trail to {name} open?"), "Not to {name}.", [:warning])
   write_answer(scientist, question_id, "Yes.", Level.all)
-  shared = saved_answers(scientist, question_id)[0]
+  change_answers(scientist, saved_answers(scientist, question_id)[0])
+  scientist.send(Server.tidying.take_down(as_read(question_id)))
+  scientist.send(Server.tidying.put_back(question_id))
   var wording = Wording { text: "Is the road to {name} open?", topic: :other }
   for topic in Topic.all {
     change = Edit.of(wording, Wording { ..wording, topic })
     wording = scientist.send(Server.tidying.reword(question_id, change))
   }
-
-  change_answers(scientist, shared)
 
   Customer {
     people: [user],
