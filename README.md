@@ -67,7 +67,7 @@ slow/busy_board.py measured these before answers had checks, with 3,000 simulate
 | 2,000, 2,000 in Japanese, busy | 600 | 4 | 1.5 s | 56 s | 20 | 1 s |
 | The same | 600 | 1 | 4.4 s | 43 s | 20 | 6 s |
 
-An earlier trial of the fourth row, with other simulated pages, left up to a sixth without the new level after 50 seconds. Here that took slower searches, and then only 4 pages lacked it after 45 seconds. A page that's behind warns and folds its answers, as the real tabs in the last two rows did.
+An earlier trial of the fourth row, with other simulated pages, left up to a sixth without the new level after 50 seconds. Here that took slower searches, and then only 4 pages lacked it after 45 seconds. A run with checks gave much the same figures, except in the last row, which varies a lot: up to 72 pages lacked the level after 45 seconds with checks, and up to 198 without. A page that's behind warns and folds its answers, as the real tabs in the last two rows did.
 
 ## Reading the code
 Start with src/answer_sheet.stet, src/state.stet, src/rules.stet and src/access.stet. src/due.stet says when an answer is due. The other files in src/ export what the screens in site/src/ call, and share/ has the levels, the topics, and the time limits on a check.
