@@ -1,8 +1,8 @@
 # Notes
 
 ## Open questions
-- **Should "Checked by Tia" stay on show after the question is reworded?** The ticket shows it for any answer that has been confirmed since it was written, and also says that nobody is shown as checking a wording that they hadn't read. The second wins, so a rewording hides it from the public. Staff still see her check, marked as made before a rewording.
-- **Should saving an answer be stopped if the level moved while it was being written?** Only "Still holds" is. The save counts as a check made after that move, so it gets no caution. Stopping it would cost a second press in an emergency.
+- **Should earlier words show at a level that they were never ticked for?** The ticket keeps them with the answer, but the public never sees an answer that's meant for another level, and that rule wins. If Tia rewrites an answer for Watch, and Warning is ticked in that save or later, then Warning has no fold.
+- **Should staff be able to see earlier words at the desk?** The ticket shows them only on the question's page, so staff see just those for the level in force. That matters after a split, when each part has its own copy: to remove something that should never have been published, they have to delete every part.
 
 ## Rules that always hold
 Each kind of person may also do all that's listed above them. Scientists, duty officers and admins are the staff.
@@ -18,6 +18,8 @@ Each kind of person may also do all that's listed above them. Scientists, duty o
 - A question has at most one answer for each level, even when two scientists save at once.
 - The public never sees an answer that's meant for another level, and can't tell whether one has been prepared.
 - No email, or lack of one, shows that an answer is prepared for another level.
+- Earlier words are exactly what was saved, under their own author and time.
+- Earlier words are never shown as the current answer.
 - No visible page passes off an old level as current for more than 45 seconds.
 - A question with no answer for the current level says that it awaits one.
 - Only staff write answers, and every answer holds for at least one level.
@@ -72,7 +74,17 @@ Each kind of person may also do all that's listed above them. Scientists, duty o
 - A question's desk page shows each level's last check, and why it's due if it is. The readiness totals, and the officer's choices and confirmation, count each level's due answers. A due answer still counts as answered.
 - A due answer stays on show. If it has been confirmed since it was written, the public sees "Checked by Tia" and the time. A rewording that makes it due hides that, unless the question is put back exactly as she read it. If reason 1 applies, they see "The level has been higher since this answer was last checked." They're shown no other reason. The staff's preview shows the same.
 
+### Earlier words
+- An answer is on show while it's ticked for the level in force. A save that changes its words then, however slightly, keeps the words that it replaces, and drops any older ones. A rewrite while it isn't on show leaves it with none, even if that save puts it on show.
+- Each level that was ticked both before and after that save keeps them, under the name and time that this level bore. A level that's ticked afresh has none, even if it had some before it was unticked. Otherwise the public could tell that the answer had lived on at another level.
+- The question's own page has them under the answer, in a fold that's closed at first: "What this answer said before". It has the line "This has been replaced.", and no caution, "Checked by" or level's color. When the page folds the answer away as possibly out of date, this goes inside that fold.
+- No list, preview or email has them, and a search doesn't look in them.
+- Confirming, saving unchanged, ticking or unticking another level, splitting, rewording, taking down and putting back all leave a level's earlier words as they are.
+- Deleting an answer deletes its earlier words. Data from before they were kept has none until the next rewrite.
+
 ### Decided by the owner
+- A rewording hides "Checked by" from the public. Staff still see the check, marked as made before a rewording.
+- A move of the level doesn't stop an answer from being saved, as it does "Still holds". The save counts as a check made after that move, so it gets no caution.
 - Nobody needs to unfollow a taken-down question. It isn't on their page, and brings them each level's email until they turn mail off.
 - It doesn't matter that a reply takes about 2 microseconds longer when long answers are prepared.
 - There are four levels: Normal, Advisory, Watch and Warning. The observatory should read their descriptions in share/levels.stet before it goes live.
