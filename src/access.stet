@@ -165,7 +165,7 @@ pub data ShownAnswer {
 }
 
 fn answer_at(db: State, history: History, question_id: Str, level: Level) -> ShownAnswer? {
-  Reading { text, signature, check } = try open_reading(db, question_id, level)
+  Reading { text, signature, check, replaced: _ } = try open_reading(db, question_id, level)
   ShownAnswer {
     level,
     text,

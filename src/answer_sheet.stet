@@ -22,6 +22,9 @@ pub data Check {
   confirmed_under: Text? = none,  // The question's wording, if this was a "Still holds".
 }
 
+// What a level said before its answer was last rewritten, and the name and time that it bore.
+pub data Replaced { text: Text, signature: Signature }
+
 // `author_id` and `saved_at` are from the last change, and only staff see them as such. A level
 // whose words that change left alone is in `earlier`, and goes on showing the name and time that it
 // had. Otherwise the public could see that another level had been ticked.
@@ -30,8 +33,9 @@ pub data Answer {
   author_id: Text,
   saved_at: Moment,
   earlier: Map<Level, Signature> = Map(),
-  checks: Map<Level, Check> = Map(),  // This is empty in older data.
-  revision: Int = 0,                  // This counts the edits of its words or levels.
+  checks: Map<Level, Check> = Map(),       // This is empty in older data.
+  revision: Int = 0,                       // This counts the edits of its words or levels.
+  replaced: Map<Level, Replaced> = Map(),  // Only a level that had those words may show them.
 }
 
 // Writing an answer checks all its levels.
@@ -44,7 +48,7 @@ pub fn Answer.new(content: Content, by: Check) -> Answer {
 }
 
 // All that one level shows of an answer.
-pub data Reading { text: Text, signature: Signature, check: Check }
+pub data Reading { text: Text, signature: Signature, check: Check, replaced: Replaced? = none }
 
 // Words that have just been put at a level.
 pub fn Reading.new(text: Text, by: Check) -> Reading {
@@ -55,27 +59,39 @@ pub fn Answer.reading_at(self, level: Level) -> Reading {
   latest = Signature { author_id: @author_id, saved_at: @saved_at }
   signature = @earlier.get(level) else latest
   check = @checks.get(level) else Check { signature, level_records: none, rewordings: 0 }
-  Reading { text: @content.text, signature, check }
+  Reading { text: @content.text, signature, check, replaced: @replaced.get(level) }
 }
 
-// The answer that takes this one's place.
-pub fn Answer.revised(self, content: Content, by: Check) -> Answer {
+// The answer that takes this one's place. Words that aren't on show may be a draft, so they're kept
+// only if they hold for the level in force.
+pub fn Answer.revised(self, content: Content, by: Check, in_force: Level?) -> Answer {
   claim result.content == content and result.revision > @revision
   claim every level in content.levels {
+    was = @reading_at(level)
     result.reading_at(level)
       == if @holds_for(level) and content.text == @content.text {
-        @reading_at(level)
+        was
+      } else if @holds_for(level) and in_force is some(current) and @holds_for(current) {
+        Reading {
+          ..Reading(content.text, by),
+          replaced: Replaced { text: was.text, signature: was.signature },
+        }
       } else {
         Reading(content.text, by)
       }
   }
 
+  is_on_show = in_force is some(current) and @holds_for(current)
   var next = Answer { ..Answer(content, by), revision: @revision + 1 }
   for level in content.levels {
-    if @holds_for(level) and content.text == @content.text {
-      kept = @reading_at(level)
+    if not @holds_for(level) { continue }
+    kept = @reading_at(level)
+    if content.text == @content.text {
       next.earlier[level] = kept.signature
       next.checks[level] = kept.check
+      if kept.replaced is some(words) { next.replaced[level] = words }
+    } else if is_on_show {
+      next.replaced[level] = Replaced { text: kept.text, signature: kept.signature }
     }
   }
 
@@ -211,6 +227,10 @@ pub fn Sheet.split_off(edit self, number: Int, level: Level) -> Bool {
   var separate = copy rest
   separate.content.levels = [level]
   rest.content.levels = Levels.of(rest.content.levels.filter(it => it != level)) else return false
+
+  // Deleting either part then leaves nothing of its earlier words in the other.
+  separate.replaced.retain((other, _) => other == level)
+  rest.replaced.retain((other, _) => other != level)
 
   separate_number = @new_number()
   @put(number, rest) catch _ { panic("it had those levels already") }

@@ -7,7 +7,7 @@ import ../share/reasons { Reason }
 import ./access { Asker, ShownCheck }
 import ./account
 import ./alert { Bulletin }
-import ./answer_sheet { Answer, Check, Content, Levels, Reading, Sheet, Signature }
+import ./answer_sheet { Answer, Check, Content, Levels, Reading, Replaced, Sheet, Signature }
 import ./board { Entry }
 import ./due { History }
 import ./follower_mail
@@ -105,6 +105,12 @@ spec fn signed_now(db: State, question_id: Str, text: Text, tx: Tx) -> Reading? 
   Reading { text, signature, check }
 }
 
+// The same, in place of words that the level had. It keeps those if the answer was on show.
+spec fn rewritten_now(before: Reading?, own: Reading?, was_on_show: Bool) -> Reading? {
+  Reading { text, signature, .. } = try before
+  Reading { ..try own, replaced: if was_on_show { Replaced { text, signature } } else { none } }
+}
+
 spec fn saved_content(db: State, question_id: Str, number: Int) -> Content? {
   access.open_sheet(db, question_id).answers.get(number)?.content
 }
@@ -162,10 +168,12 @@ export mutation update(
       and is_edit_of(change, seen, result)
       and every level: Level {
         (was, now) = (reading(old db, id, level), reading(db, id, level))
+        own = signed_now(db, id, result.text, old tx)
+        was_on_show = (old db).level() is some(in_force) and seen.levels.has(in_force)
         match (seen.levels.has(level), result.levels.has(level)) {
           (true, true) => now
-            == if result.text == seen.text { was } else { signed_now(db, id, result.text, old tx) }
-          (false, true) => was is none and now == signed_now(db, id, result.text, old tx)
+            == if result.text == seen.text { was } else { rewritten_now(was, own, was_on_show) }
+          (false, true) => was is none and now == own
           (true, false) => now is none
           (false, false) => now == was
         }
@@ -177,7 +185,7 @@ export mutation update(
   content = change.over(saved.content)
   if content != saved.content {
     check = db.new_check(question.value.id, tx.user_id, tx.now)
-    put(db, edit sheet, number, saved.revised(content, check))
+    put(db, edit sheet, number, saved.revised(content, check, db.level()))
     save(edit db, edit tx, question.value.id, sheet)
   }
 

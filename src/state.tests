@@ -95,7 +95,9 @@ fn may_tia_save(answer: Answer) -> Bool {
 
 test "a level's name and time change only with its words, and to those of whoever changed them" {
   (both, later) = (Content { text: "Boil it.", levels: [:watch, :warning] }, Moment.epoch() + 1h)
-  expect may_tia_save(answer_by("sam", "Boil it.", [:watch]).revised(both, check_by("tia")))
+  expect may_tia_save(
+    answer_by("sam", "Boil it.", [:watch]).revised(both, check_by("tia"), :normal)
+  )
   expect may_tia_save(answer_by("tia", "Don't drink it.", [:watch]))
 
   expect not may_tia_save(answer_by("tia", "Boil it.", [:watch, :warning]))
