@@ -6,7 +6,7 @@ import server/members { Member }
 import server/private_rows { Private }
 import ../share/levels { Level }
 import ./account
-import ./answer_sheet { Check, Reading, Sheet, Signature }
+import ./answer_sheet { Check, Reading, Replaced, Sheet, Signature }
 import ./due { History }
 import ./roles { Role }
 import ./state { Question, State }
@@ -203,6 +203,15 @@ pub fn public_answer(db: State, history: History, question_id: Str) -> ShownAnsw
   claim if history.is_of(db.level_records) { has_right_checks(db, question_id, result) }
 
   answer_at(db, history, question_id, try db.level())
+}
+
+// This is a type of its own, so that a page can't draw it as an answer.
+pub data EarlierWords { text: Text, author: Text, saved_at: Moment }
+
+// What the public answer said before. It's apart from the answer, so that no list or search has it.
+pub fn public_earlier_words(db: State, question_id: Str) -> EarlierWords? {
+  Replaced { text, signature } = try open_reading(db, question_id, try db.level())?.replaced
+  EarlierWords { text, author: account.name_of(db, signature.author_id), saved_at: signature.saved_at }
 }
 
 // What's shown was written for this question and ticked for the level that was last recorded. And

@@ -1,6 +1,6 @@
 // The public board. Its queries don't take the caller, so staff see just what a visitor does.
 import ../share/topics { Topic }
-import ./access { ShownAnswer }
+import ./access { EarlierWords, ShownAnswer }
 import ./alert { Bulletin }
 import ./due { History }
 import ./search
@@ -25,7 +25,7 @@ pub data Board {
   page_count: Size,
 }
 
-pub data SingleEntry { bulletin: Bulletin?, entry: Entry }
+pub data SingleEntry { bulletin: Bulletin?, entry: Entry, earlier_words: EarlierWords? }
 
 pub type Order = most_followed | newest
 
@@ -106,5 +106,5 @@ export query one(db: State, id: Text) -> SingleEntry by anyone {
 
   kept_id = db.surviving_id(id)
   question = access.listed_question(db, kept_id)
-  SingleEntry { bulletin: alert.in_force(db), entry: entry(db, due.history(db), kept_id, question) }
+  SingleEntry { bulletin: alert.in_force(db), entry: entry(db, due.history(db), kept_id, question), earlier_words: access.public_earlier_words(db, kept_id) }
 }

@@ -21,6 +21,7 @@ import ./state { database }
 // There's no other way to the saved answers. The rules only look at them, and send nothing.
 claim never uses private_rows.read_as except [
   access.public_answer,
+  access.public_earlier_words,
   access.previewed_answer,
   access.sheet,
   state.State.rules,

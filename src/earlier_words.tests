@@ -1,0 +1,208 @@
+// What an answer said before it was rewritten.
+import calls { Edit, Seen }
+import server/scenarios { TestClient, anonymous, kill, start, wait }
+import ../share/levels { Level }
+import ./access { EarlierWords }
+import ./account { joined, signed_in }
+import ./alert { set_level }
+import ./answer_sheet { Content }
+import ./answers { as_read, reticking, rewriting, saved_answers, write_answer }
+import ./board
+import ./confirming { Cast, confirm }
+import ./coverage
+import ./following
+import ./main { play }
+import ./people { invited }
+import ./questions { asked }
+import ./tidying { reword_to }
+
+const school = "Meet at the school."
+const harbour = "Meet at the harbour."
+const church = "Meet at the church."
+
+// The level is Watch, and Ann follows a question that has no answer yet.
+fn begin() -> Cast {
+  officer = signed_in("admin")
+  set_level(officer, :watch)
+  Cast {
+    officer,
+    sam: invited("sam", :scientist).0,
+    tia: invited("tia", :scientist).0,
+    id: asked(joined("ann"), "Where do we gather?"),
+  }
+}
+
+fn rewrite(scientist: TestClient, id: Str, text: Str) {
+  _ = scientist.send(rewriting(as_read(id), saved_answers(scientist, id)[0], text))
+}
+
+fn retick(scientist: TestClient, id: Str, ticked: List<Level>) {
+  _ = scientist.send(reticking(as_read(id), saved_answers(scientist, id)[0], ticked))
+}
+
+fn earlier_words(id: Str) -> EarlierWords? { anonymous().send(Server.board.one(id)).earlier_words }
+
+// The public answer's words, author and time, as they should be kept.
+fn on_show(id: Str) -> EarlierWords {
+  shown = anonymous().send(Server.board.one(id)).entry.answer else panic("it has no answer")
+  EarlierWords { text: shown.text, author: shown.author, saved_at: shown.saved_at }
+}
+
+// Sam writes of the school, and an hour later Tia changes it to the harbour. Returns Sam's words.
+fn move_to_harbour(cast: Cast) -> EarlierWords {
+  write_answer(cast.sam, cast.id, school, [:watch])
+  by_sam = on_show(cast.id)
+  expect by_sam.text == school and by_sam.author == "sam" and earlier_words(cast.id) is none
+  wait(1h)
+  rewrite(cast.tia, cast.id, harbour)
+  expect on_show(cast.id).text == harbour and earlier_words(cast.id) == by_sam
+  by_sam
+}
+
+fn is_in_a_list(cast: Cast, words: Str) -> Bool {
+  ann = signed_in("ann")
+  replies = [
+    ann.post_call(Server.board.list()),
+    ann.post_call(Server.following.list()),
+    ann.post_call(Server.questions.similar("Where do we gather?")),
+    cast.sam.post_call(Server.coverage.preview(:watch)),
+    cast.sam.post_call(Server.answers.workbench(cast.id)),
+  ]
+  expect replies.all(reply => reply.contains("Where do we gather?"))
+  replies.any(reply => reply.contains(words))
+}
+
+fn is_in_a_reply(cast: Cast, words: Str) -> Bool {
+  is_in_a_list(cast, words) or anonymous().post_call(Server.board.one(cast.id)).contains(words)
+}
+
+test "case 2: a second rewrite drops the first, and an unchanged save or a restart drops nothing"
+    with scenarios {
+  play(() => {
+    cast = begin()
+    _ = move_to_harbour(cast)
+    by_tia = on_show(cast.id)
+    wait(1h)
+    rewrite(cast.sam, cast.id, church)
+    expect by_tia.author == "tia" and earlier_words(cast.id) == by_tia
+    expect not is_in_a_reply(cast, "school")
+
+    rewrite(cast.sam, cast.id, church)
+    expect earlier_words(cast.id) == by_tia
+    kill()
+    start([])
+    expect earlier_words(cast.id) == by_tia and on_show(cast.id).text == church
+  })
+}
+
+test "case 3: no search looks in earlier words, and no list is sent them" with scenarios {
+  play(() => {
+    cast = begin()
+    _ = move_to_harbour(cast)
+    expect anonymous().send(Server.board.list(words: "harbour")).total == 1
+    expect anonymous().send(Server.board.list(words: "school")).total == 0
+    expect is_in_a_list(cast, "harbour") and not is_in_a_list(cast, "school")
+  })
+}
+
+test "case 4: confirming, rewording, taking down and putting back leave earlier words alone"
+    with scenarios {
+  play(() => {
+    cast = begin()
+    (by_sam, Cast { sam, id, .. }) = (move_to_harbour(cast), cast)
+    confirm(sam, id, [:watch])
+    expect earlier_words(id) == by_sam
+    reword_to(sam, id, "Where should we meet?")
+    expect earlier_words(id) == by_sam
+
+    sam.send(Server.tidying.take_down(as_read(id)))
+    refusal = anonymous().post_call(Server.board.one(id))
+    expect refusal.status() == 404 and not refusal.contains("Meet at")
+    sam.send(Server.tidying.put_back(id))
+    expect earlier_words(id) == by_sam
+  })
+}
+
+test "case 5: deleting an answer deletes its earlier words" with scenarios {
+  play(() => {
+    cast = begin()
+    _ = move_to_harbour(cast)
+    cast.tia.send(Server.answers.delete(Seen.of(saved_answers(cast.tia, cast.id)[0])))
+    expect not is_in_a_reply(cast, "Meet at")
+    write_answer(cast.sam, cast.id, "Stay at home.", [:watch])
+    expect on_show(cast.id).text == "Stay at home." and earlier_words(cast.id) is none
+  })
+}
+
+test "case 6: a draft isn't kept" with scenarios {
+  play(() => {
+    Cast { officer, sam, id, .. } = begin()
+    write_answer(sam, id, "Draft, ask the police.", [:warning])
+    rewrite(sam, id, "Leave now.")
+    set_level(officer, :warning)
+    expect on_show(id).text == "Leave now." and earlier_words(id) is none
+  })
+}
+
+test "earlier words outlast a move of the level, but not a rewrite while they're off show"
+    with scenarios {
+  play(() => {
+    cast = begin()
+    (by_sam, Cast { officer, sam, id, .. }) = (move_to_harbour(cast), cast)
+    set_level(officer, :warning)
+    expect not is_in_a_list(cast, "school") and earlier_words(id) is none
+    set_level(officer, :watch)
+    expect earlier_words(id) == by_sam
+
+    set_level(officer, :warning)
+    rewrite(sam, id, church)
+    set_level(officer, :watch)
+    expect on_show(id).text == church and earlier_words(id) is none
+  })
+}
+
+test "earlier words never show at a level that they weren't ticked for" with scenarios {
+  is_in_one_save = each(true, false)
+  play(() => {
+    Cast { officer, sam, tia, id } = begin()
+    write_answer(sam, id, school, [:watch])
+    saved = saved_answers(tia, id)[0]
+    levels: List<Level> = if is_in_one_save { [:watch, :warning] } else { [:watch] }
+    change = Edit.of(saved.content, Content { text: harbour, levels })
+    _ = tia.send(Server.answers.update(as_read(id), saved.number, change))
+    retick(tia, id, [:watch, :warning])
+    expect earlier_words(id)?.text == school
+    set_level(officer, :warning)
+    expect on_show(id).text == harbour and earlier_words(id) is none
+  })
+}
+
+test "each level's earlier words bear the name and time that it did, even after a split"
+    with scenarios {
+  play(() => {
+    Cast { officer, sam, tia, id } = begin()
+    write_answer(sam, id, school, [:watch])
+    by_sam = on_show(id)
+    wait(1h)
+    retick(tia, id, [:watch, :warning])
+    set_level(officer, :warning)
+    by_tia = on_show(id)
+    set_level(officer, :watch)
+    rewrite(officer, id, harbour)
+    expect by_sam.author == "sam" and earlier_words(id) == by_sam
+
+    tia.send(Server.answers.split_off(Seen.of(saved_answers(tia, id)[0]), each(:watch, :warning)))
+    expect earlier_words(id) == by_sam
+    set_level(officer, :warning)
+    expect by_tia.author == "tia" and earlier_words(id) == by_tia
+  })
+}
+
+test "a merged duplicate's address shows the kept question's earlier words" with scenarios {
+  play(() => {
+    cast = begin()
+    (by_sam, duplicate_id) = (move_to_harbour(cast), asked(cast.sam, "Where do we go?"))
+    cast.sam.send(Server.tidying.merge(as_read(duplicate_id), as_read(cast.id)))
+    expect earlier_words(duplicate_id) == by_sam
+  })
+}
