@@ -139,6 +139,10 @@ form.full, article form { max-width: none }
   background: var(--wash);
 }
 
+.earlier-words { border: 0; color: var(--muted-foreground); font-size: 0.9rem }
+.earlier-words > summary { font-weight: 400 }
+.earlier-words > div { display: grid; gap: 0.25rem; padding-inline-start: 1.3rem }
+
 /* Writing answers */
 .strip { grid-template-columns: repeat(auto-fit, minmax(8rem, 1fr)) }
 .strip .level-tile { gap: 0; padding: 0.6rem 0.9rem }

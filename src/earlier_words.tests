@@ -1,13 +1,16 @@
 // What an answer said before it was rewritten.
 import calls { Edit, Seen }
-import server/scenarios { TestClient, anonymous, kill, start, wait }
+import test_tabs { BrowserTab, css, open_tab }
+import server/scenarios {
+  TestClient, anonymous, becomes_true, checkpoint, kill, last_as_reply, start, wait,
+}
 import ../share/levels { Level }
 import ./access { EarlierWords }
 import ./account { joined, signed_in }
 import ./alert { set_level }
 import ./answer_sheet { Content }
 import ./answers { as_read, reticking, rewriting, saved_answers, write_answer }
-import ./board
+import ./board { answers_on }
 import ./confirming { Cast, confirm }
 import ./coverage
 import ./following
@@ -204,5 +207,94 @@ test "a merged duplicate's address shows the kept question's earlier words" with
     (by_sam, duplicate_id) = (move_to_harbour(cast), asked(cast.sam, "Where do we go?"))
     cast.sam.send(Server.tidying.merge(as_read(duplicate_id), as_read(cast.id)))
     expect earlier_words(duplicate_id) == by_sam
+  })
+}
+
+// ## Through the page
+
+const fold = "What this answer said before"
+
+fn in_fold(tab: BrowserTab) -> List<Text> { tab.texts(css(".earlier-words > div > *")) }
+
+test "case 1: an open page gains a closed fold with the replaced words, and the mail has a link"
+    with scenarios, test_tabs {
+  play(() => {
+    Cast { sam, tia, id, .. } = begin()
+    write_answer(sam, id, school, [:watch])
+    tab = signed_in("ann").open_tab("/questions/{id}")
+    expect answers_on(tab) == [school] and not tab.is_visible(fold)
+    wait(1h)
+    since = checkpoint()
+    rewrite(tia, id, harbour)
+    wait(1m)
+    mails = since.outgoing_calls("MAIL ann@example.com")
+    expect mails.size == 1 and not last_as_reply(mails).contains("Meet at")
+    expect last_as_reply(mails).contains("https://app.example/questions/{id}")
+
+    expect answers_on(tab) == [harbour] and tab.is_visible(fold) and not tab.is_visible(school)
+    tab.click(fold)
+    expect tab.is_visible(school) and answers_on(tab) == [harbour]
+    expect in_fold(tab) == ["This has been replaced.", school, "sam · 1 hour ago"]
+
+    rewrite(sam, id, church)
+    expect becomes_true(5s, () => answers_on(tab) == [church])
+    expect in_fold(tab) == ["This has been replaced.", harbour, "tia · 1 minute ago"]
+
+    tia.send(Server.answers.delete(Seen.of(saved_answers(tia, id)[0])))
+    expect becomes_true(5s, () => answers_on(tab) == ["This question awaits an answer."])
+    expect not tab.is_visible(fold)
+  })
+}
+
+test "the board, the followed questions and the preview have no fold" with scenarios, test_tabs {
+  play(() => {
+    cast = begin()
+    _ = move_to_harbour(cast)
+    for tab in [
+      open_tab("/", browser: "visitor"),
+      signed_in("ann").open_tab("/following"),
+      cast.sam.open_tab("/desk/preview?level=watch"),
+    ] {
+      expect answers_on(tab) == [harbour] and not tab.is_visible(fold)
+    }
+  })
+}
+
+test "the fold has no caution and no checker, though both sets of words had them"
+    with scenarios, test_tabs {
+  play(() => {
+    Cast { officer, sam, tia, id } = begin()
+    write_answer(sam, id, school, [:watch])
+    for text in [school, harbour] {
+      wait(1h)
+      rewrite(sam, id, text)
+      confirm(tia, id, [:watch])
+      for level in [Level.warning, Level.watch] { set_level(officer, level) }
+    }
+
+    tab = open_tab("/questions/{id}", browser: "visitor")
+    tab.click(fold)
+    expect tab.count(css(".caution")) == 1 and tab.count(css(".checked-by")) == 1
+    expect in_fold(tab) == ["This has been replaced.", school, "sam · 2 hours ago"]
+  })
+}
+
+test "case 8: a page that has lost touch folds the earlier words away with their answer"
+    with scenarios, test_tabs {
+  play(() => {
+    cast = begin()
+    _ = move_to_harbour(cast)
+    tab = signed_in("ann").open_tab("/questions/{cast.id}")
+    tab.click(fold)
+    expect tab.is_visible(school)
+    tab.set_network(:offline)
+    expect becomes_true(45s, () => tab.is_visible("The alert level may have changed."))
+    for words in [harbour, school, fold] { expect not tab.is_visible(words) }
+
+    tab.click("Show the answer for Watch, which may no longer hold")
+    expect tab.is_visible(harbour) and not tab.is_visible(school)
+    expect tab.count(css("details > .answer + .earlier-words")) == 1
+    tab.click(fold)
+    expect tab.is_visible(school) and answers_on(tab) == [harbour]
   })
 }

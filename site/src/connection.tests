@@ -60,7 +60,7 @@ fn BusyServer.result(self, query: Str) -> Text {
     "alert/to_replace" => bulletin
     "board/list" =>
       `{"bulletin": BULLETIN, "entries": [ENTRY], "total": 1, "page": 1, "page_count": 1}`
-    "board/one" => `{"bulletin": BULLETIN, "entry": ENTRY}`
+    "board/one" => `{"bulletin": BULLETIN, "entry": ENTRY, "earlier_words": null}`
     "following/list" => `{"bulletin": BULLETIN, "entries": [ENTRY], "wants_mail": true}`
     "answers/workbench" =>
       `{"bulletin": BULLETIN, "entry": ENTRY, "asker": {"id": "1", "name": "Ann"}, "answers": []}`

@@ -1,15 +1,20 @@
 // A question as the public sees it.
 import icons { Icon }
 import widgets/relative_time { RelativeTime }
-import ../../src/access { ShownAnswer }
+import ../../src/access { EarlierWords, ShownAnswer }
 import ../../src/board { Entry }
 
 // `children` are the buttons beside the question.
-pub view EntryCard(entry: Entry, may_be_old: Bool, children: view()) {
+pub view EntryCard(entry: Entry, may_be_old: Bool, earlier_words: EarlierWords? = none, children: view()) {
   <article class="card entry">
     <h2 class="written"><a href="/questions/{entry.id}">{entry.text}</a></h2>
     if entry.answer is some(answer) {
-      if may_be_old { <OldAnswer answer={answer}/> } else { <AnswerPanel answer={answer}/> }
+      if may_be_old {
+        <OldAnswer answer={answer} earlier_words={earlier_words}/>
+      } else {
+        <AnswerPanel answer={answer}/>
+        <EarlierWordsFold earlier_words={earlier_words}/>
+      }
     } else {
       <p class="awaiting"><Icon name={icons.hourglass}/>"This question awaits an answer."</p>
     }
@@ -48,10 +53,24 @@ view AnswerPanel(answer: ShownAnswer) {
   </div>
 }
 
+// This has no level's color, and warns before its words, so that nobody takes them for advice.
+view EarlierWordsFold(earlier_words: EarlierWords?) {
+  earlier = earlier_words else return
+  <details class="earlier-words">
+    <summary>"What this answer said before"</summary>
+    <div>
+      <p><strong>"This has been replaced."</strong></p>
+      <p class="written">{earlier.text}</p>
+      <small>"{earlier.author} · " <RelativeTime at={earlier.saved_at} is_past={true}/></small>
+    </div>
+  </details>
+}
+
 // This is folded away and not removed, since someone with no signal may still need its directions.
-view OldAnswer(answer: ShownAnswer) {
+view OldAnswer(answer: ShownAnswer, earlier_words: EarlierWords?) {
   <details>
     <summary>"Show the answer for {answer.level.title}, which may no longer hold"</summary>
     <AnswerPanel answer={answer}/>
+    <EarlierWordsFold earlier_words={earlier_words}/>
   </details>
 }
