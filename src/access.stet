@@ -211,7 +211,11 @@ pub data EarlierWords { text: Text, author: Text, saved_at: Moment }
 // What the public answer said before. It's apart from the answer, so that no list or search has it.
 pub fn public_earlier_words(db: State, question_id: Str) -> EarlierWords? {
   Replaced { text, signature } = try open_reading(db, question_id, try db.level())?.replaced
-  EarlierWords { text, author: account.name_of(db, signature.author_id), saved_at: signature.saved_at }
+  EarlierWords {
+    text,
+    author: account.name_of(db, signature.author_id),
+    saved_at: signature.saved_at,
+  }
 }
 
 // What's shown was written for this question and ticked for the level that was last recorded. And

@@ -97,8 +97,8 @@ type Preparation =
   | confirm_shared
   | confirm_prepared
 
-// At Watch, Sam's public answer also holds for Advisory, and he has prepared another for Warning.
-// Tia then changes something that's only meant for other levels.
+// At Watch, Sam's public answer has earlier words and also holds for Advisory, and he has prepared
+// another for Warning. Tia then changes something that's only meant for other levels.
 test "the public can't tell that another level's answer was edited, split, deleted or confirmed"
     with scenarios {
   set_time_limit(5m)
@@ -108,7 +108,8 @@ test "the public can't tell that another level's answer was edited, split, delet
       (invited("sam", :scientist), invited("tia", :scientist), joined("ann"))
     id = asked(ann, "Should we leave?")
     set_level(signed_in("admin"), :watch)
-    write_answer(sam, id, "Pack a bag.", [:advisory, :watch])
+    write_answer(sam, id, "Not yet.", [:advisory, :watch])
+    _ = sam.send(rewriting(as_read(id), saved_answers(sam, id)[0], "Pack a bag."))
     write_answer(sam, id, "Evacuate.", [:warning])
     [public, prepared] = saved_answers(tia, id) else panic("two were written")
     question = as_read(id)

@@ -106,5 +106,9 @@ export query one(db: State, id: Text) -> SingleEntry by anyone {
 
   kept_id = db.surviving_id(id)
   question = access.listed_question(db, kept_id)
-  SingleEntry { bulletin: alert.in_force(db), entry: entry(db, due.history(db), kept_id, question), earlier_words: access.public_earlier_words(db, kept_id) }
+  SingleEntry {
+    bulletin: alert.in_force(db),
+    entry: entry(db, due.history(db), kept_id, question),
+    earlier_words: access.public_earlier_words(db, kept_id),
+  }
 }

@@ -53,7 +53,7 @@ type Step =
 type Action =
   | follow(is_following: Bool)
   | add(tick: Level, other_tick: Level)
-  | rewrite(picked: Level, tick: Level)
+  | rewrite(picked: Level, tick: Level, other_tick: Level)
   | retick(picked: Level, tick: Level, other_tick: Level)
   | split_off(picked: Level)
   | delete(picked: Level)
@@ -75,7 +75,13 @@ data Mark {
 }
 
 // Cells with the same `group` belong to one answer.
-data Cell { text: Text, author: Person, group: Int, mark: Mark }
+data Cell {
+  text: Text,
+  author: Person,
+  group: Int,
+  mark: Mark,
+  said_before: (Text, Person)? = none,
+}
 
 data Card {
   words: Words,
@@ -223,7 +229,9 @@ fn Model.act(edit self, by: Person, place: Int, action: Action, turn: Int) -> Bo
   if action is :reword(words) { return @reword(place, words) }
   if action is :merge(into) { return @merge(place, into % @cards.size) }
   mark = Mark { checker: by, hour: @hour }
-  @cards[place].change(action, Cell { text: "Answer {turn}", author: by, group: turn, mark })
+  written = Cell { text: "Answer {turn}", author: by, group: turn, mark }
+  group_on_show = copy @shown(place)?.group
+  @cards[place].change(action, written, group_on_show)
 }
 
 fn Model.reword(edit self, place: Int, words: Words) -> Bool {
@@ -248,16 +256,24 @@ fn Model.merge(edit self, place: Int, kept: Int) -> Bool {
   true
 }
 
-fn Card.change(edit self, action: Action, written: Cell) -> Bool {
+fn Card.change(edit self, action: Action, written: Cell, group_on_show: Int?) -> Bool {
   match action {
     :add(tick, other_tick) => @write([tick, other_tick], written)
-    :rewrite(picked, tick) => {
+    :rewrite(picked, tick, other_tick) => {
       group = @cells.get(picked)?.group else return false
-      @write([tick], Cell { ..written, group })
+      before = copy @cells
+      if not @write([tick, other_tick], Cell { ..written, group }) { return false }
+      for level, edit cell in @cells {
+        if cell.group == group and group == group_on_show and before.get(level) is some(was) {
+          cell.said_before = (was.text, was.author)
+        }
+      }
+
+      true
     }
     :retick(picked, tick, other_tick) => {
       cell = copy (@cells.get(picked) else return false)
-      @write([tick, other_tick], Cell { ..cell, author: written.author, mark: written.mark })
+      @write([tick, other_tick], Cell { ..written, text: cell.text, group: cell.group })
     }
     :split_off(picked) => {
       cell = copy (@cells.get(picked) else return false)
@@ -286,8 +302,8 @@ fn Card.change(edit self, action: Action, written: Cell) -> Bool {
   }
 }
 
-// Gives the cell's group just these levels. One that has those words already keeps its author and
-// its mark.
+// Gives the cell's group just these levels. One that has those words already keeps its author, its
+// mark and what it said before.
 fn Card.write(edit self, ticks: [Level], written: Cell) -> Bool {
   if @cells.any((level, cell) => ticks.has(level) and cell.group != written.group) { return false }
   @cells.retain((level, cell) => cell.group != written.group or ticks.has(level))
@@ -351,9 +367,9 @@ fn Town.act(self, client: TestClient, screen: Screen, action: Action, turn: Int)
       content = Content { text: "Answer {turn}", levels: [tick, other_tick] }
       client.send(Server.answers.add(question, content))
     }
-    :rewrite(picked, tick) => {
+    :rewrite(picked, tick, other_tick) => {
       saved = screen.answer_for(picked) else return false
-      change = Edit.of(saved.content, Content { text: "Answer {turn}", levels: [tick] })
+      change = Edit.of(saved.content, Content { text: "Answer {turn}", levels: [tick, other_tick] })
       _ = client.send(Server.answers.update(question, saved.number, change))
     }
     :retick(picked, tick, other_tick) => {
@@ -460,7 +476,11 @@ fn Town.expect_like(edit self, model: Model) {
     if model.cards[kept].is_down {
       expect anonymous().send(Server.board.one(id)) fails e and e.kind is :not_found
     } else {
-      @expect_entries([anonymous().send(Server.board.one(id)).entry], model, [kept])
+      page = anonymous().send(Server.board.one(id))
+      @expect_entries([page.entry], model, [kept])
+      said_before = model.shown(kept)?.said_before
+      expect page.earlier_words?.text == said_before.map(it => copy it.0)
+      expect page.earlier_words?.author == said_before.map(it => it.1.name)
     }
 
     @screens[place].question.text = card.words.text()
@@ -522,6 +542,26 @@ test "a long and busy day matches the model too" (seed: u32) with scenarios {
   expect_agreement(steps)
 }
 
+// A busy day seldom rewrites an answer that's on show, and then looks at its other levels.
+test "one question that's rewritten again and again matches the model" (seed: u32) with scenarios {
+  set_time_limit(5m)
+  var rng = random.new(seed), steps = List<Step>(), model = Model {}
+  for person in Person.all { _ = model.ask(person, first_words(person)) }
+  while steps.size < 40 {
+    [level, tick] = [0, 1].map(_ => Level.all[rng.below(4)]) else panic("two were drawn")
+    step: Step = match rng.below(8) {
+      0 => :record(level)
+      1 => :on_question(:tia, 0, :rewrite(level, level, tick))
+      else => draw_step(edit rng)
+    }
+
+    if step is :ask(_, _) or (step is :on_question(_, pick, _) and pick != 0) { continue }
+    if model.apply(step, steps.size) { steps.push(step) }
+  }
+
+  expect_agreement(steps)
+}
+
 fn draw_step(edit rng: random.Rng) -> Step {
   (by, pick) = (Person.all[rng.below(3)], Pick(rng.below(6)))
   (level, tick, other_tick) =
@@ -532,7 +572,7 @@ fn draw_step(edit rng: random.Rng) -> Step {
     2..=3 => return :ask(by, words)
     4..=5 => :follow(rng.below(2) == 0)
     6..=8 => :add(tick, other_tick)
-    9..=10 => :rewrite(level, tick)
+    9..=10 => :rewrite(level, tick, other_tick)
     11..=14 => :retick(level, level, tick)
     15..=16 => :split_off(level)
     17..=18 => :delete(level)

@@ -5,6 +5,7 @@ import tasks
 import server/scenarios { TestClient, anonymous, set_disk_fault, wait }
 import ../share/answer_as_read { AnswerAsRead }
 import ./account { signed_in }
+import ./alert { set_level }
 import ./answer_sheet { Content }
 import ./answers { SavedAnswer, as_read, reticking, rewriting, saved_answers, write_answer }
 import ./confirming { read_answer }
@@ -14,6 +15,7 @@ import ./main { play }
 import ./people { invited }
 import ./questions { Asked, Wording, asked }
 import ./tidying
+import ./board
 
 type Move =
   | add_for_watch
@@ -103,6 +105,7 @@ data Remains {
   is_reworded: Bool,
   answers: List<(Content, Text)>,
   checks: List<(Text, Bool)>,
+  said_before: (Text, Text)?,
 }
 
 data Outcome { statuses: List<Int>, was_taken_down: Bool, remains: List<Remains?> }
@@ -134,6 +137,8 @@ fn remains(admin: TestClient, question: Asked) -> Remains? {
     checks: bench.answers
       .flat_map(it => copy it.checks)
       .map(it => (copy it.last.checker, it.reasons.is_empty())),
+    said_before: admin.send(Server.board.one(question.id)).earlier_words
+      .map(it => (copy it.text, copy it.author)),
   }
 }
 
@@ -152,6 +157,7 @@ test "any three moves at once end as they would in turns" (
   play(() => {
     (admin, team) =
       (signed_in("admin"), ["sam", "tia", "uma"].map(name => invited(name, :scientist).0))
+    set_level(admin, :advisory)  // Each course's answer is then on show.
     var allowed = List<Outcome>()
     for number, order in turns {
       course = lay_out(admin, "road {number}")

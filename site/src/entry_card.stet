@@ -5,7 +5,12 @@ import ../../src/access { EarlierWords, ShownAnswer }
 import ../../src/board { Entry }
 
 // `children` are the buttons beside the question.
-pub view EntryCard(entry: Entry, may_be_old: Bool, earlier_words: EarlierWords? = none, children: view()) {
+pub view EntryCard(
+  entry: Entry,
+  may_be_old: Bool,
+  earlier_words: EarlierWords? = none,
+  children: view(),
+) {
   <article class="card entry">
     <h2 class="written"><a href="/questions/{entry.id}">{entry.text}</a></h2>
     if entry.answer is some(answer) {
@@ -56,6 +61,7 @@ view AnswerPanel(answer: ShownAnswer) {
 // This has no level's color, and warns before its words, so that nobody takes them for advice.
 view EarlierWordsFold(earlier_words: EarlierWords?) {
   earlier = earlier_words else return
+
   <details class="earlier-words">
     <summary>"What this answer said before"</summary>
     <div>

@@ -14,7 +14,12 @@ view QuestionScreen(id: Text) at "/questions/{id}" in Layout {
   <title>{@shown.entry.text}</title>
   <h1 class="sr-only">"A resident's question"</h1>
   <LevelBanner bulletin={@shown.bulletin}/>
-  <EntryList entries={[@shown.entry]} bulletin={@shown.bulletin} followed={@followed} earlier_words={@shown.earlier_words}/>
+  <EntryList
+    entries={[@shown.entry]}
+    bulletin={@shown.bulletin}
+    followed={@followed}
+    earlier_words={@shown.earlier_words}
+  />
   <nav class="row">
     <a href="/">"See all the questions"</a>
     if @me?.is_staff == true {
