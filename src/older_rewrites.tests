@@ -1,0 +1,110 @@
+// Data that was saved before earlier words were kept.
+import server/private_rows { Private }
+import server/rules
+import server/saved_state
+import server/scenarios { anonymous }
+import server/store
+import ../share/levels { Level }
+import ./access { EarlierWords }
+import ./answer_sheet { Check, Content, Signature }
+import ./answers { as_read, rewriting, saved_answers }
+import ./board
+import ./main { play_after }
+import ./people { invited }
+import ./state { LevelRecord, Question }
+
+// The saved types that have changed since, as that release had them.
+data OlderAnswer {
+  content: Content,
+  author_id: Text,
+  saved_at: Moment,
+  earlier: Map<Level, Signature> = Map(),
+  checks: Map<Level, Check> = Map(),
+  revision: Int = 0,
+}
+
+data OlderSheet { answers: Map<Int, OlderAnswer>, last_number: Int }
+
+type OlderState {
+  names: store.Table<Text, Text> = store.Table(),
+  level_records: store.Table<Int, LevelRecord> = store.Table(),
+  questions: store.Table<Text, Question> = store.Table(),
+  sheets: store.Table<Text, Private<OlderSheet>> = store.Table(),
+}
+
+OlderState is store.Tables
+
+OlderState is saved_state.Stored {
+  fn rules(_before: OlderState, _after: OlderState, edit _tx: saved_state.Tx) {}
+}
+
+fn sheet_by(author_id: Text, text: Text, saved_at: Moment, revision: Int) -> Private<OlderSheet> {
+  var answer = OlderAnswer {
+    content: Content { text, levels: [:watch] },
+    author_id,
+    saved_at,
+    revision,
+  }
+
+  answer.checks[:watch] = Check {
+    signature: Signature { author_id, saved_at },
+    level_records: 1,
+    rewordings: 0,
+  }
+
+  Private("staff", OlderSheet { answers: Map.of([answer], it => (1, copy it)), last_number: 1 })
+}
+
+// At Watch, Sam wrote of the school, and an hour later Tia changed it to the harbour.
+fn save_as_older_release() {
+  database = saved_state.Database<OlderState>.new()
+  with saved_state.Store = database.open() {
+    began = Moment.epoch()
+    database.change(rules.no_caller(), (db, _) => {
+      for name in ["Sam", "Tia"] { db.names.insert(name, name) }
+      db.level_records.insert(1, LevelRecord {
+        level: :watch,
+        note: "",
+        officer_id: "",
+        recorded_at: began,
+        is_after_older_checks: true,
+      })
+
+      db.questions.insert("gather", Question {
+        text: "Where do we gather?",
+        topic: :other,
+        asker_id: "",
+        asked_at: began,
+      })
+
+      db.sheets.insert("gather", sheet_by("Sam", "Meet at the school.", began, 0))
+    })
+
+    database.change(rules.no_caller(), (db, _) => {
+      db.sheets.put("gather", sheet_by("Tia", "Meet at the harbour.", began + 1h, 1))
+    })
+  }
+}
+
+test "case 7: older data has no earlier words until the next rewrite" with scenarios {
+  play_after(
+    () => {
+      save_as_older_release() catch _ { return 1 }
+      0
+    },
+    () => {
+      page = anonymous().send(Server.board.one("gather"))
+      expect page.entry.answer?.text == "Meet at the harbour." and page.earlier_words is none
+
+      sam = invited("sam", :scientist).0
+      _ = sam.send(
+        rewriting(as_read("gather"), saved_answers(sam, "gather")[0], "Meet at the church.")
+      )
+      expect anonymous().send(Server.board.one("gather")).earlier_words == EarlierWords {
+        text: "Meet at the harbour.",
+        author: "Tia",
+        saved_at: Moment.epoch() + 1h,
+      }
+    },
+  )
+}
