@@ -48,7 +48,38 @@ def check():
     assert timed("board/list", words="warning")["total"] == QUESTIONS // 2
     assert timed("board/list", words="watch")["total"] == 0
     timed("questions/ask", wording={"text": "One more?", "topic": "other"})
+    check_earlier_words(questions)
     check_due_list(questions)
+
+
+def rewrite(question, number, level, was, now):
+    change = {"was": {"text": was, "levels": [level]}, "now": {"text": now, "levels": [level]}}
+    return send("answers/update", question=question, number=number, change=change)[0]
+
+
+def check_earlier_words(questions):
+    """At Warning, every answer for it is rewritten, and so is every answer for Watch."""
+    def rewrite_both(question):
+        statuses = [
+            rewrite(question, number, level, f"{level} ".ljust(2000, "x"), "\U0001f30b" * 2000)
+            for number, level in [(3, "watch"), (4, "warning")]
+        ]
+        return statuses, call("board/one", id=question["id"]).get("earlier_words")
+
+    with ThreadPoolExecutor(16) as pool:
+        results = list(pool.map(rewrite_both, questions))
+    assert all(statuses == [200, 404] and earlier is None for statuses, earlier in results[1::2])
+    replaced = "warning ".ljust(2000, "x")
+    assert all(statuses == [200, 200] and earlier["text"] == replaced for statuses, earlier in results[::2])
+    assert timed("board/list", words="warning")["total"] == 0
+
+    # Of eight rewrites at once, one is saved, and it keeps just the words that they all began from.
+    question, was = questions[2], "\U0001f30b" * 2000
+    with ThreadPoolExecutor(RACERS) as pool:
+        statuses = list(pool.map(lambda i: rewrite(question, 4, "warning", was, f"{i}" * 2000), range(RACERS)))
+    [winner] = [racer for racer, status in enumerate(statuses) if status == 200]
+    page = timed("board/one", id=question["id"])
+    assert page["entry"]["answer"]["text"] == f"{winner}" * 2000 and page["earlier_words"]["text"] == was
 
 
 def reword(question):
@@ -83,7 +114,7 @@ def check_due_list(questions):
     with ThreadPoolExecutor(RACERS) as pool:
         list(pool.map(lambda _: call("answers/confirm", seen=seen, chosen=["warning"]), range(RACERS)))
     assert timed("checks/list", level="warning")["total"] == QUESTIONS // 2 - 1
-    content, words = {"text": seen["words"], "levels": ["warning"]}, "\U0001f30b" * 2000
+    content, words = {"text": seen["words"], "levels": ["warning"]}, "\U0001f525" * 2000
     question = {"id": seen["question_id"], "text": seen["wording"]}
     change = {"was": content, "now": content | {"text": words}}
     call("answers/update", question=question, number=seen["number"], change=change)
