@@ -2,7 +2,7 @@
 import server/saved_state { Tx }
 import ../share/levels { Level }
 import ./access
-import ./answer_sheet { Check, Reading, Signature }
+import ./answer_sheet { Check, Reading, Replaced, Signature }
 import ./roles { Role }
 import ./search
 import ./state { Follow, Follows, State }
@@ -160,6 +160,30 @@ fn is_checked_rightly(before: Reading?, after: Reading?, own: Check, wording: Te
   shown = after else return true
   if before?.text != shown.text { return shown.check == own }
   before?.check == shown.check or shown.check == Check { ..own, confirmed_under: wording }
+}
+
+// A level's earlier words change only with its words. They're then the very ones that it had, under
+// the name and time that it bore, and only if the public could read them. So they're never a draft,
+// or another level's.
+pub fn earlier_words_were_shown(before: State, after: State) -> Bool {
+  after.sheets.all_changes(before.sheets, (id, _, _) => {
+    (old_sheet, new_sheet) = (access.open_sheet(before, id), access.open_sheet(after, id))
+    on_show = if before.level() is some(in_force) { old_sheet.reading_at(in_force) } else { none }
+    Level.all.all(
+      level => is_replaced_rightly(
+        old_sheet.reading_at(level),
+        new_sheet.reading_at(level),
+        on_show,
+      )
+    )
+  })
+}
+
+fn is_replaced_rightly(before: Reading?, after: Reading?, on_show: Reading?) -> Bool {
+  shown = after else return true
+  if before?.text == shown.text { return before?.replaced == shown.replaced }
+  Replaced { text, signature } = shown.replaced else return true
+  before?.text == text and before?.signature == signature and on_show?.text == text
 }
 
 // A check is known to be from before a rewording by this count.

@@ -216,6 +216,11 @@ pub State is saved_state.Stored {
     kept_checks = tx.keeps_rule("a new check is the caller's, and is made now", checked_rightly)
     proved require kept_checks
 
+    were_shown = rules.earlier_words_were_shown(before, after)
+    kept_earlier =
+      tx.keeps_rule("a level's earlier words are its own, and were on show", were_shown)
+    proved require kept_earlier
+
     are_counted = rules.rewordings_are_counted(before, after)
     kept_count = tx.keeps_rule("every rewording is counted, and nothing else is", are_counted)
     proved require kept_count

@@ -1,6 +1,6 @@
 // These tests break each rule in `State.rules` on purpose. The mutations never do, so nothing else
 // would notice if a rule were weakened or removed.
-import ./answer_sheet { Answer, Content }
+import ./answer_sheet { Answer, Content, Replaced }
 
 // Dee has recorded Normal. Of Ann's questions, she follows the trail and Cy follows the water,
 // which Sam has answered for Watch. One has been taken down, and one merged.
@@ -47,7 +47,10 @@ fn record_by(officer_id: Str, level: Level = :watch) -> LevelRecord {
 
 // Returns whether the rules let this person make this edit to the sample.
 fn is_allowed(user_id: Str, role: Role, make_edit: fn(edit State)) -> Bool {
-  before = sample_state()
+  is_allowed_on(sample_state(), user_id, role, make_edit)
+}
+
+fn is_allowed_on(before: State, user_id: Str, role: Role, make_edit: fn(edit State)) -> Bool {
   var after = copy before, tx = saved_state.fake_tx(user_id, Moment.epoch(), role.rank())
   make_edit(edit after)
   saved_state.run_rules(before, after, edit tx)
@@ -138,6 +141,37 @@ test "a confirming is the caller's too, and is under the question's wording" {
     Check { ..own, level_records: 2 },
   )
   expect not may_tia_save(answer.confirmed([:watch], forged))
+}
+
+// Returns whether Tia may put one answer in the place of another, at Normal.
+fn may_tia_replace(saved: Answer, answer: Answer) -> Bool {
+  var before = sample_state()
+  before.put_sheet("water", sheet_of(saved))
+  is_allowed_on(before, "tia", :scientist, db => db.put_sheet("water", sheet_of(answer)))
+}
+
+fn Answer.having_said(self, level: Level, text: Str, signature: Signature) -> Answer {
+  var answer = copy self
+  answer.replaced[level] = Replaced { text, signature }
+  answer
+}
+
+test "a level's earlier words are its own, and were on show" {
+  (public, draft) =
+    (answer_by("sam", "Boil it.", [:normal]), answer_by("sam", "Boil it.", [:watch]))
+  (next, by_sam) = (answer_by("tia", "Don't.", [:normal, :watch]), check_by("sam").signature)
+  rewritten = next.having_said(:normal, "Boil it.", by_sam)
+  expect may_tia_replace(public, rewritten) and may_tia_replace(rewritten, rewritten)
+
+  expect not may_tia_replace(draft, next.having_said(:watch, "Boil it.", by_sam))
+  expect not may_tia_replace(public, next.having_said(:watch, "Boil it.", by_sam))
+  expect not may_tia_replace(public, next.having_said(:normal, "Drink it.", by_sam))
+  for forged in [check_by("tia"), check_by("sam", saved_at: Moment.epoch() + 1h)] {
+    expect not may_tia_replace(public, next.having_said(:normal, "Boil it.", forged.signature))
+  }
+
+  // These leave the answer's words alone.
+  expect not may_tia_replace(rewritten, next) and not may_tia_replace(next, rewritten)
 }
 
 test "every rewording is counted, and nothing else is" {
