@@ -210,6 +210,8 @@ pub data EarlierWords { text: Text, author: Text, saved_at: Moment }
 
 // What the public answer said before. It's apart from the answer, so that no list or search has it.
 pub fn public_earlier_words(db: State, question_id: Str) -> EarlierWords? {
+  claim are_right_earlier_words(db, question_id, result)
+
   Replaced { text, signature } = try open_reading(db, question_id, try db.level())?.replaced
   EarlierWords {
     text,
@@ -229,6 +231,26 @@ pub spec fn is_right_to_show(db: State, question_id: Str, shown: ShownAnswer?) -
     }
   } else {
     every _, answer in written { not answer.holds_for(record.level) }
+  }
+}
+
+// They're just what the answer for the level that was last recorded has saved for that level, under
+// their own name and time. There are none only if it has saved none, or there's no such answer.
+pub spec fn are_right_earlier_words(db: State, question_id: Str, shown: EarlierWords?) -> Bool {
+  record = db.level_records.row(db.level_records.size()) else return shown is none
+  written = open_sheet(db, question_id).answers
+  if shown is some(seen) {
+    any _, answer in written {
+      answer.holds_for(record.level)
+        and answer.replaced.get(record.level) is some(saved)
+        and seen.text == saved.text
+        and seen.saved_at == saved.signature.saved_at
+        and seen.author == (db.names.row(saved.signature.author_id) else "")
+    }
+  } else {
+    every _, answer in written {
+      not answer.holds_for(record.level) or not answer.replaced.has(record.level)
+    }
   }
 }
 

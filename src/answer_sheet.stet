@@ -62,28 +62,44 @@ pub fn Answer.reading_at(self, level: Level) -> Reading {
   Reading { text: @content.text, signature, check, replaced: @replaced.get(level) }
 }
 
-// The answer that takes this one's place. Words that aren't on show may be a draft, so they're kept
-// only if they hold for the level in force.
+// What a level shows once it's ticked for these words. Those that they replace may be a draft
+// unless they're on show, so they're kept only if they hold for the level in force.
+spec fn Answer.reading_once_revised(
+  self,
+  level: Level,
+  text: Text,
+  by: Check,
+  in_force: Level?,
+) -> Reading {
+  (was, written) = (@reading_at(level), Reading(text, by))
+  if not @holds_for(level) { return written }
+  if text == was.text { return was }
+  if in_force is some(current) and @holds_for(current) {
+    Reading { ..written, replaced: Replaced { text: was.text, signature: was.signature } }
+  } else {
+    written
+  }
+}
+
+// The answer that takes this one's place.
 pub fn Answer.revised(self, content: Content, by: Check, in_force: Level?) -> Answer {
   claim result.content == content and result.revision > @revision
   claim every level in content.levels {
-    was = @reading_at(level)
-    result.reading_at(level)
-      == if @holds_for(level) and content.text == @content.text {
-        was
-      } else if @holds_for(level) and in_force is some(current) and @holds_for(current) {
-        Reading {
-          ..Reading(content.text, by),
-          replaced: Replaced { text: was.text, signature: was.signature },
-        }
-      } else {
-        Reading(content.text, by)
-      }
+    result.reading_at(level) == @reading_once_revised(level, content.text, by, in_force)
   }
 
   is_on_show = in_force is some(current) and @holds_for(current)
   var next = Answer { ..Answer(content, by), revision: @revision + 1 }
-  for level in content.levels {
+  for done, level in content.levels {
+    invariant every ticked in content.levels {
+      next.reading_at(ticked)
+        == if content.levels[..done].has(ticked) {
+          @reading_once_revised(ticked, content.text, by, in_force)
+        } else {
+          Reading(content.text, by)
+        }
+    }
+
     if not @holds_for(level) { continue }
     kept = @reading_at(level)
     if content.text == @content.text {
@@ -112,6 +128,18 @@ pub fn Answer.confirmed(self, levels: [Level], by: Check) -> Answer {
   var next = copy self
   for level in levels { next.checks[level] = by }
   next
+}
+
+// One part of a split. It has only its own levels' earlier words, so that the other part's are gone
+// once that's deleted.
+fn Answer.part_for(self, levels: Levels) -> Answer {
+  claim identical(result.content, Content { ..@content, levels })
+  claim every level in levels { result.reading_at(level) == @reading_at(level) }
+
+  var part = copy self
+  part.content.levels = levels
+  part.replaced.retain((level, _) => levels.has(level))
+  part
 }
 
 pub fn Answer.holds_for(self, level: Level) -> Bool {
@@ -222,15 +250,10 @@ pub fn Sheet.put(edit self, number: Int, answer: Answer) {
 pub fn Sheet.split_off(edit self, number: Int, level: Level) -> Bool {
   claim every other: Level { @reading_at(other) == (old self).reading_at(other) }
 
-  var rest = copy (@answers.get(number) else return false)
-  if not rest.holds_for(level) { return false }
-  var separate = copy rest
-  separate.content.levels = [level]
-  rest.content.levels = Levels.of(rest.content.levels.filter(it => it != level)) else return false
-
-  // Deleting either part then leaves nothing of its earlier words in the other.
-  separate.replaced.retain((other, _) => other == level)
-  rest.replaced.retain((other, _) => other != level)
+  whole = @answers.get(number) else return false
+  if not whole.holds_for(level) { return false }
+  others = Levels.of(whole.content.levels.filter(it => it != level)) else return false
+  (separate, rest) = (whole.part_for([level]), whole.part_for(others))
 
   separate_number = @new_number()
   @put(number, rest) catch _ { panic("it had those levels already") }

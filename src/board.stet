@@ -104,6 +104,13 @@ export query one(db: State, id: Text) -> SingleEntry by anyone {
     result.entry.is_right(db) and result.entry.suits(result.bulletin)
   }
 
+  claim if succeeds {
+    access.are_right_earlier_words(db, result.entry.id, result.earlier_words)
+  }
+
+  // Earlier words are never all that there is to read.
+  claim if succeeds and result.earlier_words is not none { result.entry.answer is not none }
+
   kept_id = db.surviving_id(id)
   question = access.listed_question(db, kept_id)
   SingleEntry {

@@ -1,9 +1,10 @@
 // Proves that the public's queries give away nothing about the answers for other levels. Nothing
 // calls this code. Add a function here for each new query that the public may use on questions.
 import server/backend { User }
+import ../share/levels { Level }
 import ../share/topics { Topic }
 import ./access
-import ./answer_sheet { Sheet }
+import ./answer_sheet { Reading, Sheet }
 import ./board { Order }
 import ./due { History }
 import ./follower_mail
@@ -11,16 +12,30 @@ import ./following
 import ./questions
 import ./state { Question, State }
 
+spec fn without_earlier_words(sheet: Sheet, level: Level) -> Reading? {
+  Reading { ..try sheet.reading_at(level), replaced: none }
+}
+
 // Whether a question's sheet and `other` say the same at the level in force. They may differ in
-// every other way, and in every way at all if no level has been recorded.
+// every other way, even in what they said before, and in every way at all if no level has been
+// recorded.
 spec fn agrees_now(db: State, id: Str, other: Sheet) -> Bool {
   record = db.level_records.row(db.level_records.size()) else return true
-  access.open_sheet(db, id).reading_at(record.level) == other.reading_at(record.level)
+  without_earlier_words(access.open_sheet(db, id), record.level)
+    == without_earlier_words(other, record.level)
+}
+
+// Only a question's own page may depend on this.
+spec fn agrees_on_earlier_words(db: State, id: Str, other: Sheet) -> Bool {
+  record = db.level_records.row(db.level_records.size()) else return true
+  access.open_sheet(db, id).reading_at(record.level)?.replaced
+    == other.reading_at(record.level)?.replaced
 }
 
 fn change_secret(edit db: State, id: Text, other: Sheet) {
   proved require agrees_now(db, id, other)
   claim identical(db, State { ..old db, sheets: db.sheets })
+  claim identical(access.open_sheet(db, id), other) and db.sheets.differs_only_at(old db.sheets, id)
   claim every asked_id: Text {
     access.public_answer(db, due.history(db), asked_id)
       == access.public_answer(old db, due.history(old db), asked_id)
@@ -39,12 +54,22 @@ fn change_secret(edit db: State, id: Text, other: Sheet) {
 proof fn answers_agree(first: State, second: State, id: Text) {
   require identical(first, State { ..second, sheets: first.sheets })
   require if first.level() is some(level) {
-    access.open_sheet(first, id).reading_at(level)
-      == access.open_sheet(second, id).reading_at(level)
+    without_earlier_words(access.open_sheet(first, id), level)
+      == without_earlier_words(access.open_sheet(second, id), level)
   }
 
   claim access.public_answer(first, due.history(first), id)
     == access.public_answer(second, due.history(second), id)
+}
+
+proof fn earlier_words_agree(first: State, second: State, id: Text) {
+  require identical(first, State { ..second, sheets: first.sheets })
+  require if first.level() is some(level) {
+    access.open_sheet(first, id).reading_at(level)?.replaced
+      == access.open_sheet(second, id).reading_at(level)?.replaced
+  }
+
+  claim access.public_earlier_words(first, id) == access.public_earlier_words(second, id)
 }
 
 // A refusal could give a secret away too, so it's compared like a reply.
@@ -93,11 +118,18 @@ pub fn question_keeps_secret(
   other: Sheet,
   asked_id: Text,
 ) -> ProofOnly<Bool> fails nothing {
-  proved require agrees_now(db, id, other)
+  proved require agrees_now(db, id, other) and agrees_on_earlier_words(db, id, other)
   claim result
 
   before = outcome(() => board.one(db, asked_id))
+  spec was = db
   change_secret(edit db, id, other)
+  prove every kept_id: Text {
+    access.public_earlier_words(db, kept_id) == access.public_earlier_words(was, kept_id)
+  } by {
+    earlier_words_agree(db, was, kept_id)
+  }
+
   after = outcome(() => board.one(db, asked_id))
   proof_only(identical(before, after))
 }
