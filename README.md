@@ -1,6 +1,6 @@
 # Volcano Answers
 
-A volcano observatory's public question board. Residents ask questions and follow them. Scientists write answers, and tick the alert levels that each one holds for. When the duty officer records a new level, open pages switch to its answers, and followers get an email.
+A volcano observatory's public question board. Residents ask questions and follow them. Scientists write answers, and tick the alert levels that each one holds for. When the duty officer records a new level, open pages switch to its answers, and followers get an email. When an answer that's on show is rewritten, its question's page keeps what it said before in a fold.
 
 At the staff desk, scientists see what would go unanswered if the level moved one step, preview the board at any level, and reword, merge or take down questions. They also have a list of the answers that are due for a check, such as those from before the level last rose, and can say that each still holds. NOTES.md has the rules, and what the observatory has decided.
 
@@ -25,6 +25,8 @@ Admins can demote or disable each other, including the first.
 - **"Still holds" confirms only what was read.** It goes through only if the question is on the board, the caller sent the saved wording, words and levels with their counts of changes, and the level hasn't moved since the record that they name. It then changes the chosen levels' checks and nothing else that any level shows, and queues no mail to followers. Every rewording is proved to be counted. That every edit of an answer is, that the page sends what was read, and what a refusal says, are only tested.
 - **"Due for a check" has every due answer on the board, once for each level, and no other.** Due means one of the four reasons in NOTES.md, worked out from the saved records. The list is in the order given there, with the lowest id as the oldest, and each page is its next 20 rows. A row has the saved wording and words, and just the reasons that apply. Each level's count is the size of its list. The name and time of a row's last check, and what a question's desk page says is due, are only tested.
 - **The public gets the caution just when the level has risen above an answer's own since its check.** They get "Checked by", with the checker's name and time, just when that check was a confirming and the question hasn't been reworded since, or is back exactly as it was. That they're sent no other reason, and that the preview shows the same, are only tested.
+- **Earlier words are exactly what a level said before, under the name and time that it bore.** A rewrite keeps them just if the answer was on show, for just the levels that were ticked both before and after it, and drops any older ones. A new answer and a newly ticked level have none, and no mutation changes a level's earlier words while its words stay the same.
+- **A question's page is sent just the earlier words that are saved for the level in force,** apart from its answer and never without one. The replies for the board, its search and a follower's page are the same whatever an answer said before. That the preview and the mail have none, and how the page draws the fold, are only tested.
 - **The level that an officer records comes into force,** and only if they sent the number of the latest record.
 - **Tidying loses no follower and no answer.** Rewording, taking down and putting back change neither. After a merge, everyone who followed either question follows the one that was picked, and nobody stays on the duplicate. A merge is into a listed question, and can't be undone.
 - **No change gives two questions on the board the same words,** and no question is added in the words of another, even one that's taken down or merged away. Twins that an earlier release saved may stay. Which wordings count as the same, and that a rewording can't take the words of a question that's off the board, are only tested.
@@ -32,7 +34,7 @@ Admins can demote or disable each other, including the first.
 - **A follower's choice about mail is read before each try at sending it,** and nothing is sent if it's off.
 - **No mutation breaks these rules:** only staff write answers or change a question; a question's answers don't change while it's off the board; only a duty officer or an admin records the level, in their own name; its history only grows; and nobody asks, follows, unfollows or turns off mail for someone else, except that a merge moves followers.
 
-The compiler also checks that only three functions in src/access.stet, and the rules on changes, can reach a saved sheet. The rules are proved of each change, and say nothing of rows that an earlier release saved.
+The compiler also checks that only four functions in src/access.stet, and the rules on changes, can reach a saved sheet. The rules are proved of each change, and say nothing of rows that an earlier release saved.
 
 ## What's checked at run time
 - That only staff set someone else's name, and that a new answer's number isn't in use.
@@ -43,9 +45,9 @@ The compiler also checks that only three functions in src/access.stet, and the r
 - Everything on the page, including a page that was hidden, is reached by Back, or is used during an outage (src/outages.tests). That covers one scientist rewriting an answer while another ticks a further level, whichever saves first and whenever the other hears of it.
 - That no visible page passes off an old level for more than 45 seconds. Every screen that shows the level is tried against a fake server that holds up its updates (site/src/connection.tests), and a page whose script never starts is tried in Chromium (test/unstarted_page.py).
 - That the public can't tell who asked or follows a question, or a member's email address. The tests compare the server's replies with and without each secret, as they do for each way of preparing an answer.
-- That the board, the followers' pages, the staff's lists, the checks and the mail match a plain model, on generated runs with several questions and people, rewordings, merges, take-downs, confirmings, months that pass, and restarts (src/model.tests).
-- Saves at the same moment. Three generated moves at once have to end as they would in turns (src/races.tests), and eight saves race for one level, or for one wording, on the built server. These try some hundreds of orders, and not all.
-- Data from an earlier release that has the same words twice (src/wordings.tests), or has no checks (src/older_checks.tests).
+- That the board, the followers' pages, the staff's lists, the checks, the earlier words and the mail match a plain model, on generated runs with several questions and people, rewordings, merges, take-downs, confirmings, months that pass, and restarts (src/model.tests).
+- Saves at the same moment. Three generated moves at once have to end as they would in turns (src/races.tests), and eight saves race for one level, for one wording or to rewrite one answer, on the built server. These try some hundreds of orders, and not all.
+- Data from an earlier release that has the same words twice (src/wordings.tests), has no checks (src/older_checks.tests), or has no earlier words (src/older_rewrites.tests).
 - Lost replies, crashes and a failing disk.
 - Accounts, who may read the staff's screens, search, the daily limit, what a rewording saves, and the rest of email.
 - A board of 2,000 questions, on the built server, with all its 7,000 answers due.
@@ -54,6 +56,8 @@ The compiler also checks that only three functions in src/access.stet, and the r
 **Keep the board to a few hundred questions, and treat 2,000 as the most.** Every open search is run again after each save, so the cost is the searches times the text on the board. Text that isn't ASCII costs several times as much. A larger board needs a search index. One stranger could open hundreds of searches, so limit connections for each address at the proxy.
 
 A page of "Due for a check" takes about 10 ms with 2,000 questions all due, and so do the counts. While either is open, it's also run every two seconds. Each query that shows answers reads the level's history once, which adds about 0.4 ms for every 1,000 records.
+
+Earlier words are saved with their answer, which makes it slower to read. With 2,000 questions whose 8,000 answers all have earlier words of 2,000 characters, a search takes about 11 ms and not 9, and a page of the due list about 21 ms and not 14.
 
 slow/busy_board.py measured these before answers had checks, with 3,000 simulated pages open, and 20 real tabs that each had a search. In the rows marked busy, someone also saved every second. Each figure is the worse of two runs.
 
@@ -77,7 +81,7 @@ The page uses Stet's look, data table, pagination, dialogs, menus, tabs, toasts,
 ## Putting it online
 Stet's pages are experimental.
 
-Once this release has saved an answer, a rewording or a level, one from before there were checks won't start on the data, so take a backup first.
+Once this release has saved an answer, one from before there were earlier words won't start on the data, so take a backup first. Deleting an answer takes its words off the board, but not out of a backup.
 
 For a hosting service, run `stet release --verify --target x86_64-linux-gnu` and then `stet deploy docker`, which adds a Dockerfile and out/backup. Ship everything in out/, and give it these settings. `stet doc DEPLOY BACKUPS` has the rest.
 - HOST=0.0.0.0 serves other machines, and PORT is 8080 by default. HOSTS lists the names that people call it by, separated by commas, such as notes.example.com or a router's nas.lan or nas.fritz.box. The server refuses any other, apart from an address or a local name such as localhost.
