@@ -13,28 +13,51 @@ Open http://127.0.0.1:8081 and sign in. Under Staff desk, record the first level
 Admins can demote or disable each other, including the first.
 
 ## What's proved
-`stet prove` shows these, taking the word of Stet's store for what it saves. They're about the server, and stop at what it saves and replies. Those about a mutation say what it does if it's accepted. That a fair request is accepted is only tested.
+`stet prove` shows the rules below, except for the parts that are called only tested. These limits apply to them all:
+- The proofs stop at what the server saves and replies. What the page shows and sends is only tested, and REVIEWS.md has cases where it's wrong.
+- They say what a request does if it's accepted. That a fair request is accepted is only tested.
+- They trust Stet's store, and don't show that what an earlier release saved keeps the rules.
+- Which wordings count as the same is only tested. So is that ids are given out in the order of asking, which is what "oldest" goes by.
 
-- **A question has at most one answer for each level.** That's part of the saved type, and a panic stops any change that would break it. Putting an answer on a question's sheet is proved to succeed just when its levels are free, and to leave the other answers alone.
-- **A scientist's words reach just the levels that they ticked.** A new answer replaces nobody's. An edit or a delete goes through only if the caller sent the words and the levels that are saved, and changes nothing that other answers' levels show. A split changes nothing that any level shows. That the page shows a scientist what it sends is only tested.
-- **Nothing is decided under an old wording.** An answer is added, edited, split, confirmed or deleted, and a question is taken down or merged, only if the caller sent each question's saved wording. That the page sends the wording that was read is only tested (src/rewording.tests).
-- **The public's three queries for answers give only those ticked for the latest level,** each under its own listed question and never with another level's banner. They give a question no answer only if it has none for that level. Which of the listed questions they pick, and in what order, is only tested.
-- **The board, a question's page, a follower's page and the suggestions don't depend on other levels' answers.** Their replies and refusals are the same whatever is prepared, edited, split, confirmed or deleted for another level, and so is the list of those whom a merge mails (src/privacy.stet). And no mutation changes the author or the time of writing that a level shows unless its words change. The public's other calls, the rest of the mail and an open page's updates are only tested, and how long a reply takes does depend a little on those answers (see NOTES.md).
-- **The staff's list has exactly the listed questions that lack an answer one step from the level in force.** Each is there once, with its true count of followers and the levels that it lacks. The most followed come first, and the lowest id among equals. That ids are given out in the order of asking is only tested, and so are the page's tabs and totals.
-- **Each level's check is its checker's own.** Adding an answer or changing its words checks all its levels, a further tick checks just that one, and a split changes no check. No mutation makes a check in another's name, or for another time or wording.
-- **"Still holds" confirms only what was read.** It goes through only if the question is on the board, the caller sent the saved wording, words and levels with their counts of changes, and the level hasn't moved since the record that they name. It then changes the chosen levels' checks and nothing else that any level shows, and queues no mail to followers. Every rewording is proved to be counted. That every edit of an answer is, that the page sends what was read, and what a refusal says, are only tested.
-- **"Due for a check" has every due answer on the board, once for each level, and no other.** Due means one of the four reasons in NOTES.md, worked out from the saved records. The list is in the order given there, with the lowest id as the oldest, and each page is its next 20 rows. A row has the saved wording and words, and just the reasons that apply. Each level's count is the size of its list. The name and time of a row's last check, and what a question's desk page says is due, are only tested.
-- **The public gets the caution just when the level has risen above an answer's own since its check.** They get "Checked by", with the checker's name and time, just when that check was a confirming and the question hasn't been reworded since, or is back exactly as it was. That they're sent no other reason, and that the preview shows the same, are only tested.
-- **Earlier words are exactly what a level said before, under the name and time that it bore.** A rewrite keeps them just if the answer was on show, for just the levels that were ticked both before and after it, and drops any older ones. A new answer and a newly ticked level have none, and no mutation changes a level's earlier words while its words stay the same.
-- **A question's page is sent just the earlier words that are saved for the level in force,** apart from its answer and never without one. The replies for the board, its search and a follower's page are the same whatever an answer said before. That the preview and the mail have none, and how the page draws the fold, are only tested.
-- **The level that an officer records comes into force,** and only if they sent the number of the latest record.
-- **Tidying loses no follower and no answer.** Rewording, taking down and putting back change neither. After a merge, everyone who followed either question follows the one that was picked, and nobody stays on the duplicate. A merge is into a listed question, and can't be undone.
-- **No change gives two questions on the board the same words,** and no question is added in the words of another, even one that's taken down or merged away. Twins that an earlier release saved may stay. Which wordings count as the same, and that a rewording can't take the words of a question that's off the board, are only tested.
-- **A new level's mail is meant for every follower who wants mail,** whatever has become of their questions. A merge's is meant for just the newcomers who want it, and for nobody unless the kept question has a public answer. That those lists become letters, one each, is only tested.
-- **A follower's choice about mail is read before each try at sending it,** and nothing is sent if it's off.
-- **No mutation breaks these rules:** only staff write answers or change a question; a question's answers don't change while it's off the board; only a duty officer or an admin records the level, in their own name; its history only grows; and nobody asks, follows, unfollows or turns off mail for someone else, except that a merge moves followers.
+### Writing answers
+- **A question has at most one answer for each level.** Any change that would break that is stopped. An answer can take its levels just when they're free, and leaves the other answers alone.
+- **A scientist's words reach just the levels that they ticked.** A new answer replaces nobody's. An edit or a delete has to name the saved words and levels, and changes nothing that other answers show. A split changes nothing that any level shows.
+- **A level's author and time of writing change only with its words.**
+- **Nothing is decided under an old wording.** The proved part is that a request has to name the question's current wording to add, edit, split, confirm or delete an answer, or to take down or merge a question. That doesn't show that the person read it, and the page can send a new wording with an answer that was typed under the old one (REVIEWS.md, bug 1).
 
-The compiler also checks that only four functions in src/access.stet, and the rules on changes, can reach a saved sheet. The rules are proved of each change, and say nothing of rows that an earlier release saved.
+### What the public sees
+- **The level that an officer records comes into force,** and only if their request names the latest record. The page that lists the levels and their history is only tested.
+- **The board, a question's page and a follower's page give only the answers for the level in force.** Each answer is under its own question, which is on the board, and never under another level's banner. A question is given no answer only if it has none for that level. The author and time that are sent with an answer are only tested, and so is which questions are picked, and in what order.
+- **Those pages, and the suggestions for someone who is asking, give away nothing about other levels' answers.** Their replies and refusals are the same whatever is prepared, edited, split, confirmed or deleted for another level. So is the list of those whom a merge mails. The public's other calls, the rest of the mail and an open page's updates are only tested. How long a reply takes does depend a little on those answers (see NOTES.md).
+- **An answer has the caution just when the level has risen above its own since its check.** It has "Checked by", with the checker's name and time, just when that check was a "Still holds" and the question hasn't been reworded since, or is back exactly as it was. That the public is sent no other reason, and that the preview shows the same, are only tested.
+
+### Earlier words
+- **Earlier words are exactly what a level said before, under the name and time that it bore.** A rewrite drops any older ones. It keeps the words that it replaces just if the answer was on show, and just for the levels that were ticked both before and after. A new answer and a newly ticked level have none.
+- **A level's earlier words stay for as long as its words do.** So after a split, deleting one part leaves the other part's copy.
+- **A question's page is sent just the earlier words for the level in force,** apart from its answer and never without one. The board, its search and a follower's page are the same whatever an answer said before. That the preview and the mail have none is only tested.
+
+### The staff's lists and checks
+- **The readiness list has exactly the questions on the board that lack an answer one step from the level in force.** Each is there once, with its true count of followers and the levels that it lacks. The most followed come first, and then the oldest.
+- **Each level's check is its checker's own.** Adding an answer or changing its words checks all its levels, a further tick checks just that one, and a split changes no check. Nobody can make a check in another's name, or for another time or wording.
+- **"Still holds" confirms only what was read.** The request has to name the current wording, words and levels of a question on the board, and the level mustn't have moved since. It then changes only the chosen levels' checks, and sends followers no mail. A rewording that was changed back stops it too. That the same goes for an edit of the answer, and what a refusal says, are only tested.
+- **"Due for a check" has every due answer on the board, once for each level, and no other.** NOTES.md gives the four reasons and the order, and each page is the next 20 rows. A row has the saved wording and words, and just the reasons that apply. Each level's count is the size of its list. The name and time of a row's last check, and what a question's desk page says is due, are only tested.
+
+### Tidying
+- **Tidying loses no follower and no answer.** Rewording, taking down and putting back change neither. That those three do their own jobs, such as hiding a question that's taken down, is only tested.
+- **After a merge, everyone who followed either question follows the one that was picked,** and nobody stays on the duplicate. A merge is into a question on the board, and can't be undone.
+- **No change gives two questions on the board the same words,** and no question is added in the words of another, even one that's taken down or merged away. Twins that an earlier release saved may stay. That a rewording can't take the words of a question that's off the board is only tested.
+
+### Mail
+Nothing proves that an email goes out. That a change sets off its mail, that each person gets one, and that their choice about mail is saved and looked up rightly, are only tested.
+- **A new level's mail is meant for every follower who wants mail,** whatever has become of their questions. A merge's is meant for just the kept question's new followers who want it, and for nobody unless it has a public answer.
+- **A follower's choice is looked up before each try at sending,** and nothing is sent if it's found to be off.
+
+### Who may change what
+- **Only staff write answers or change a question,** and a question's answers don't change while it's off the board.
+- **Only a duty officer or an admin records the level,** in their own name, and its history only grows.
+- **Nobody asks, follows, unfollows or turns off mail for someone else,** except that a merge moves followers.
+
+The compiler also checks that only four functions in src/access.stet, and the rules on changes, can read saved answers.
 
 ## What's checked at run time
 - That only staff set someone else's name, and that a new answer's number isn't in use.
