@@ -38,3 +38,39 @@ These may be deliberate, but could hurt someone. I saw each one.
 
 ### What README.md called proved
 I planted five slips in a copy, and `stet prove` passed with all of them: an answer shown under its checker's name and time, no mail for a new level, the choice about mail read backwards, a take-down that does nothing, and the level's history in reverse. README.md now says that those jobs are only tested.
+
+## 2027-01-08, a second review, at 2fc6f8b
+I found five more bugs, numbered on from those above. None shows the public an answer for another level, or gives a level two answers. Bugs 6 to 8 do the same kind of harm as bug 1, by other ways in.
+
+I tried about 60 scenes: sessions that end under an open form, a save that waits out an outage, drafts that meet another level's link or another wording, the officer's form when it's hidden or offline, the merge dialog, the preview, invitations and odd addresses. On the built server I tried two admins demoting each other at once, 30 bad addresses among 300 followers, and 10,000 accounts. I upgraded from two earlier releases as they were built, with pages open. In Chromium I answered, edited and took down questions that had markup, NULs and line breaks, and went Back after signing out. Only what's below went wrong.
+
+### Bugs, worst first
+6. **Signing in again lets through what was begun under an old wording.**
+   - Input: at Watch, on the desk page of "Is the trail open?", Sam types the new answer "No." for Watch. His session ends, as it does 30 days after he signed in, or when he changes his password on another device. Tia then rewords it to "Is the trail closed?". He signs in at "Your session has ended", and presses "Save answer".
+   - Right: that press is stopped once, as it is if his session lasts. NOTES.md says "Whatever a colleague had begun under the old wording is stopped, so that they read it again".
+   - Seen: it's saved, and the public reads "Is the trail closed?" with "No.". I saw this in Chromium too. An open editor's save also goes through, and so does an open dialog's merge, which can't be undone. So does "Still holds", for words that Tia rewrote while he was signed out.
+7. **A draft is put back in the form under a wording that it wasn't typed for.**
+   - Input: at Watch, Sam opens the desk page of "Is the trail open?". Tia rewords it to "Is the trail closed?". He reads that, types "Yes." for Watch, and goes to Readiness without saving. She changes the wording back. He opens the question again, or reloads in place of leaving, and presses "Save answer".
+   - Right: the form is empty. Of a rewording, NOTES.md says "A draft from before it isn't put back in the form, and is listed to copy".
+   - Seen: the form has "Yes." with Watch ticked, and says only "You typed this earlier, and it hasn't been saved." One press saves it, and the public reads "Is the trail open?" with "Yes.". I saw this in Chromium too.
+8. **"Delete" and "Still holds" aren't stopped by a change that came while another save was waiting.**
+   - Input: at Watch, Sam's desk page shows "Old note." for Watch. His connection drops for five seconds, in which he presses "Save answer" on a new answer for Warning, and Tia rewrites the Watch answer to "Leave by the north road." Three seconds after it's back, he presses "Delete" on the Watch answer and confirms, or presses its "Still holds".
+   - Right: he's stopped once, as he is after the same outage with no save waiting. NOTES.md says that "Still holds" is refused if the words or the level "changed after they read it", and that nobody's answer is deleted by someone who hasn't seen it.
+   - Seen: Tia's answer is deleted, and the public has none. Or else the public has it as "Checked by sam". Her words can have been on his screen for three seconds at most. If Warning is recorded in place of her rewrite, "Still holds" isn't refused either.
+   - "Due for a check" also has bug 1's trouble. Reword one row's question, and wait eleven minutes. Confirm another row, and then that one: it isn't refused, and leaves the list. Without the wait it's refused.
+9. **Offline, the preview shows one level's board under another's tab.**
+   - Input: a question has an answer for Warning alone. Open the preview, which starts at Watch. Lose the connection, and press "Warning".
+   - Right: it stays on Watch, or shows no board. The preview is meant to be what the public would read at the chosen level.
+   - Seen: Warning is selected, over "This question awaits an answer." and "Write an answer". With an answer for Watch alone, Warning's tab shows that one, labeled "Answer for Watch". There's the usual notice that the page couldn't be brought up to date, but nothing says that the board is still Watch's.
+10. **An odd sign-in address makes the page panic.** This is slight, since the app makes no such link.
+    - Input: while signed in, open /sign-in?question=..
+    - Right: the board, or "That question isn't on the board."
+    - Seen: a scene reports a panic, and Chromium shows an empty screen with "Something went wrong."
+
+### For the owner to decide
+These may be deliberate, but could hurt someone. I saw each one.
+- **A new level's email leads to a sign-in form that doesn't show the level.** Its only link is to /following. A follower who isn't signed in on that device gets "Welcome", with no banner or answer, though both are public under "Questions".
+- **A visitor who presses "Follow" and then joins isn't following.** They land on the question's page, and have to press it again. Nothing tells them so, and if they don't, they follow nothing and so get no level's email.
+- **The answer for a level that has just come into force can be deleted as if it were only prepared.** At Watch, press "Delete" on the answer for Warning. Warning is recorded while the dialog is open. The dialog still lacks "The public can see it now", and the delete isn't stopped. The owner's decision on a move of the level speaks only of saving.
+- **A new note at the same level mails nobody.** Watch was recorded again with "Evacuate the north side.", and the follower got no email. Nor did she when her question was reworded from "open" to "closed" above its answer.
+- **A question can draw over other questions' answers.** One letter with 180 accents stacked on it ran up through the four cards above it, on a phone. Staff can take such a question down.
