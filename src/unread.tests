@@ -1,0 +1,174 @@
+// Time, another save, an outage or a sign-in comes between a colleague's change and a press.
+import test_tabs { BrowserTab, css }
+import server/scenarios { anonymous, wait }
+import ./account { sign_in_by_form, signed_in }
+import ./alert { set_level }
+import ./answer_sheet { Content }
+import ./answers { as_read, last_checkers, rewriting, saved_answers, write_answer }
+import ./confirming { Cast, begin_at_watch }
+import ./main { play }
+import ./questions { asked }
+import ./tidying { reword_to }
+import ./board
+import ../share/levels { Level }
+
+const now_closed = "The question has been reworded. It now reads “Is the trail closed?”"
+
+fn Cast.contents(self) -> List<Content> { saved_answers(@tia, @id).map(it => it.content) }
+
+fn Cast.public_words(self) -> Text? { anonymous().send(Server.board.one(@id)).entry.answer?.text }
+
+// Sam changes his password on another device, and signs in again once `meanwhile` has run.
+pub fn while_signed_out(tab: BrowserTab, meanwhile: fn()) {
+  signed_in("sam").send(Server.account.change_password("a-password", "another-password"))
+  wait(30s)
+  expect tab.is_visible("Your session has ended.")
+  meanwhile()
+  wait(5s)
+  sign_in_by_form(tab, "sam", "another-password")
+  wait(2s)
+}
+
+// Returns what the refusal said, if there was one.
+pub fn press_still_holds(tab: BrowserTab, button: Str) -> Text? {
+  wait(2s)
+  tab.click(button)
+  close_refusal(tab)
+}
+
+pub fn close_refusal(tab: BrowserTab) -> Text? {
+  refusal = copy try tab.texts(css(".refusal")).first()
+  tab.click("Close")
+  refusal
+}
+
+test "case 1: neither time nor another save lets an answer through under a new wording"
+    with scenarios, test_tabs {
+  set_time_limit(5m)
+  (pause, confirmings) = (each(9m, 11m, 24h), each(0..=2))
+  play(() => {
+    cast = begin_at_watch()
+    write_answer(cast.sam, cast.id, "Yse.", [:watch])
+    tab = cast.sam.open_tab("/desk/questions/{cast.id}?level=warning")
+    tab.type("New answer", "No.")
+    reword_to(cast.tia, cast.id, "Is the trail closed?")
+    wait(pause)
+    if confirmings == 0 {
+      tab.click("Edit the answer for Watch")
+      tab.type("Answer", "Yes.")
+      tab.click("Save changes")
+      expect cast.public_words() == "Yes."
+    }
+
+    for press in 0..confirmings {
+      refusal = press_still_holds(tab, "Still holds: the answer for Watch")
+      expect refusal == if press == 0 { some(Text(now_closed)) } else { none }
+    }
+
+    tab.click("Save answer")
+    expect cast.contents().size == 1 and tab.screen().contains("That wasn't saved")
+    expect tab.value("New answer") == "No." and tab.is_checked("New answer for Warning")
+    tab.click("Save answer")
+    expect cast.contents()[1..] == [Content { text: "No.", levels: [:warning] }]
+  })
+}
+
+test "case 2: signing in again doesn't let an answer through under a new wording"
+    with scenarios, test_tabs {
+  is_reworded = each(true, false)
+  play(() => {
+    cast = begin_at_watch()
+    tab = cast.sam.open_tab("/desk/questions/{cast.id}?level=watch")
+    tab.type("New answer", "No.")
+    while_signed_out(tab, () => {
+      if is_reworded { reword_to(cast.tia, cast.id, "Is the trail closed?") }
+    })
+
+    if is_reworded {
+      tab.click("Save answer")
+      expect cast.public_words() is none and tab.screen().contains("That wasn't saved")
+    }
+
+    tab.click("Save answer")
+    expect cast.public_words() == "No."
+  })
+}
+
+const north_road = "Leave by the north road."
+
+// Sam's connection drops for five seconds, in which he saves an answer for Warning.
+fn Cast.outage_with_a_save(self, meanwhile: fn()) -> BrowserTab {
+  write_answer(@tia, @id, "Old note.", [:watch])
+  tab = @sam.open_tab("/desk/questions/{@id}?level=warning")
+  tab.type("New answer", "No.")
+  tab.set_network(:offline)
+  tab.click("Save answer")
+  meanwhile()
+  wait(5s)
+  tab.set_network(:ok)
+  wait(3s)
+  expect @contents()[1..] == [Content { text: "No.", levels: [:warning] }]
+  tab
+}
+
+fn Cast.rewrite(self) {
+  _ = @tia.send(rewriting(as_read(@id), saved_answers(@tia, @id)[0], north_road))
+}
+
+fn delete_for_watch(tab: BrowserTab) {
+  for button in ["Delete the answer for Watch", "Delete it"] { tab.click(button) }
+}
+
+test "case 3: words that came with the reply to another save aren't deleted unread"
+    with scenarios, test_tabs {
+  play(() => {
+    cast = begin_at_watch()
+    tab = cast.outage_with_a_save(() => cast.rewrite())
+    delete_for_watch(tab)
+    expect cast.public_words() == north_road and tab.screen().contains("That wasn't saved")
+    delete_for_watch(tab)
+    expect cast.public_words() is none
+  })
+}
+
+test "case 3: nor are they confirmed, and nor is anything under a level that came then"
+    with scenarios, test_tabs {
+  is_rewritten = each(true, false)
+  play(() => {
+    cast = begin_at_watch()
+    tab = cast.outage_with_a_save(() => {
+      if is_rewritten { cast.rewrite() } else { set_level(cast.officer, :warning) }
+    })
+
+    news: Text = if is_rewritten {
+      "The answer now reads “{north_road}”"
+    } else {
+      "The level has changed, and is now Warning."
+    }
+
+    expect press_still_holds(tab, "Still holds: the answer for Watch") == news
+    expect last_checkers(cast.tia, cast.id) == ["tia", "sam"]
+    expect press_still_holds(tab, "Still holds: the answer for Watch") is none
+    expect last_checkers(cast.tia, cast.id) == ["sam", "sam"]
+  })
+}
+
+test "case 4: confirming one due row doesn't count as reading another's new wording"
+    with scenarios, test_tabs {
+  play(() => {
+    Cast { officer, sam, tia, id } = begin_at_watch()
+    for question in [id, asked(tia, "Is the water safe?")] {
+      write_answer(tia, question, "Yes.", [:watch])
+    }
+
+    for level in [Level.warning, Level.watch] { set_level(officer, level) }
+    tab = sam.open_tab("/desk/due")
+    reword_to(tia, id, "Is the trail closed?")
+    wait(11m)
+    expect press_still_holds(tab, "Still holds for Watch: Is the water safe?") is none
+    expect press_still_holds(tab, "Still holds for Watch: Is the trail closed?") == now_closed
+    expect tab.texts(css(".due-list h2")) == ["Is the trail closed?"]
+    expect press_still_holds(tab, "Still holds for Watch: Is the trail closed?") is none
+    expect tab.is_visible("No answer is due for a check.") and last_checkers(tia, id) == ["sam"]
+  })
+}
