@@ -24,6 +24,8 @@ Each kind of person may also do all that's listed above them. Scientists, duty o
 - A question with no answer for the current level says that it awaits one.
 - Only staff write answers, and every answer holds for at least one level.
 - Nobody's answer is overwritten or deleted by someone who hasn't seen it.
+- Nothing that was begun under one wording of a question is saved under another without a stop.
+- Nobody deletes, unticks or confirms a colleague's change before they've been shown it.
 - Staff's list has just the questions that would be unanswered one step up or down, with the most followed first.
 - Nobody is shown as checking words, a level or a question's wording that they hadn't read.
 - The list "Due for a check" has every due answer on the board, once for each level, and no other.
@@ -58,6 +60,13 @@ Each kind of person may also do all that's listed above them. Scientists, duty o
 - Someone who follows a taken-down question still gets the level's email, once.
 - If the kept question has a public answer at the moment of a merge, each follower who was moved and didn't already follow it gets the usual email about it. Otherwise a merge sends none, and nor does a take-down or a putting back.
 - Staff see who asked each question, even one that's taken down, so that they can disable an account that abuses the board. Two people may have the same name, so it links to the account.
+
+### Stops
+- A colleague's change stops the next press of each form, dialog or button that rests on it, once. That press saves nothing, says what has changed, and keeps what was typed. If both have typed in the same field, the form also asks whose words to keep.
+- Only that stop counts as reading the change. Time passing, saving something else, an outage, signing in again, and opening an editor and closing it never do. A screen, an editor or the Reword dialog that's opened after the change starts from it.
+- Nobody is stopped by what they saved on that page. What they saved in another tab counts as a colleague's change.
+- An answer that takes the place of one on the screen is stopped like a rewrite, as after a colleague's split, or their delete and new answer. So is a due row that leaves the list and comes back with other words or another wording. An answer for a level that had none isn't.
+- If the question to keep is reworded after it's picked for a merge, the stop puts its new wording in the field.
 
 ### Checks
 - Each level of an answer has its own last check: who, and when. Adding an answer or changing its words checks all its levels. Ticking a further level checks only that one, and a split changes no check.

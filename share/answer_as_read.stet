@@ -15,12 +15,16 @@ pub data AnswerAsRead {
   in_force_since: Int,  // The number of the record that brought that level in, or 0.
 }
 
+pub fn news_of_rewording(wording: Str) -> Text {
+  "The question has been reworded. It now reads “{wording}”"
+}
+
 // Says what has changed, a line for each thing. It quotes new words, since a rewritten answer is no
 // longer due, and so leaves the list that it was read in.
 pub fn AnswerAsRead.news_since(self, seen: AnswerAsRead) -> Text {
   var news = List<Text>()
   if @wording != seen.wording or @rewordings != seen.rewordings {
-    news.push("The question has been reworded. It now reads “{@wording}”")
+    news.push(news_of_rewording(@wording))
   }
 
   if @words != seen.words { news.push("The answer now reads “{@words}”") }

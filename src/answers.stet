@@ -28,7 +28,13 @@ pub data SignedAnswer {
   as_read: AnswerAsRead,
 }
 
-pub data Workbench { bulletin: Bulletin?, entry: Entry, asker: Asker, answers: List<SignedAnswer> }
+pub data Workbench {
+  bulletin: Bulletin?,
+  entry: Entry,
+  rewordings: Int = 0,
+  asker: Asker,
+  answers: List<SignedAnswer>,
+}
 
 // A question with all of its answers, from the calmest level up.
 export query workbench(staff: Staff, db: State, now: Now, id: Text) -> Workbench {
@@ -51,6 +57,7 @@ export query workbench(staff: Staff, db: State, now: Now, id: Text) -> Workbench
   Workbench {
     bulletin: alert.in_force(db),
     entry: board.entry(db, history, id, question),
+    rewordings: question.rewordings,
     asker: access.asker(db, staff, question),
     answers,
   }

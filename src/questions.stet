@@ -1,6 +1,7 @@
 // Asking a question.
 import calls { Seen }
 import server/backend { Tx, User }
+import ../share/answer_as_read
 import ../share/topics { Topic }
 import ./access
 import ./search
@@ -20,7 +21,7 @@ pub fn as_seen(db: State, seen: Seen<Asked>) -> Question {
   saved = access.listed_question(db, seen.value.id)
   seen.check_unchanged(
     Asked { id: seen.value.id, text: saved.text },
-    message: "The question has been reworded. It now reads “{saved.text}”",
+    message: answer_as_read.news_of_rewording(saved.text),
   )
 
   saved

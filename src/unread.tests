@@ -172,3 +172,102 @@ test "case 4: confirming one due row doesn't count as reading another's new word
     expect tab.is_visible("No answer is due for a check.") and last_checkers(tia, id) == ["sam"]
   })
 }
+
+test "a colleague's rewrite of an answer whose save is still unanswered isn't taken for one's own"
+    with scenarios, test_tabs {
+  is_new = each(true, false)
+  play(() => {
+    cast = begin_at_watch()
+    if not is_new { write_answer(cast.tia, cast.id, "Old note.", [:watch]) }
+    tab = cast.sam.open_tab("/desk/questions/{cast.id}?level=watch")
+    if not is_new { tab.click("Edit the answer for Watch") }
+    tab.type(if is_new { "New answer" } else { "Answer" }, "No.")
+    tab.set_network(:late_reply(1s))
+    tab.click(if is_new { "Save answer" } else { "Save changes" })
+    expect cast.public_words() == "No."
+    cast.rewrite()
+    wait(5s)
+    delete_for_watch(tab)
+    expect cast.public_words() == north_road
+      and tab.screen().contains("The answer now reads “{north_road}”")
+    delete_for_watch(tab)
+    expect cast.public_words() is none
+  })
+}
+
+test "a change of capitals stops a press, even once it has been changed back"
+    with scenarios, test_tabs {
+  play(() => {
+    cast = begin_at_watch()
+    write_answer(cast.tia, cast.id, "Yes.", [:watch])
+    tab = cast.sam.open_tab("/desk/questions/{cast.id}")
+    for text in ["Is the TRAIL open?", "Is the trail open?"] {
+      reword_to(cast.tia, cast.id, text)
+      wait(5s)
+    }
+
+    button = "Still holds: the answer for Watch"
+    expect press_still_holds(tab, button) == "It was changed, and then changed back."
+    expect press_still_holds(tab, button) is none and last_checkers(cast.tia, cast.id) == ["sam"]
+  })
+}
+
+test "two confirmings that are refused after one outage each say what's new"
+    with scenarios, test_tabs {
+  play(() => {
+    cast = begin_at_watch()
+    for level in [Level.watch, Level.warning] { write_answer(cast.tia, cast.id, "Yes.", [level]) }
+    tab = cast.sam.open_tab("/desk/questions/{cast.id}")
+    wait(2s)
+    tab.set_network(:offline)
+    for saved in saved_answers(cast.tia, cast.id) {
+      title = saved.content.levels[0].title
+      tab.click("Still holds: the answer for {title}")
+      _ = cast.tia.send(rewriting(as_read(cast.id), saved, "Not at {title}."))
+      wait(1s)
+    }
+
+    tab.set_network(:ok)
+    wait(10s)
+    expect tab.texts(css(".refusal"))
+      == ["The answer now reads “Not at Watch.”", "The answer now reads “Not at Warning.”"]
+  })
+}
+
+test "a due row that leaves the list and comes back is stopped just if its words are new"
+    with scenarios, test_tabs {
+  is_rewritten = each(true, false)
+  play(() => {
+    cast = begin_at_watch()
+    write_answer(cast.tia, cast.id, "Old note.", [:watch])
+    set_level(cast.officer, :warning)
+    tab = cast.sam.open_tab("/desk/due")
+    reword_to(cast.tia, cast.id, "Is the trail closed?")
+    button = "Still holds for Watch: Is the trail closed?"
+    expect press_still_holds(tab, button) == now_closed
+    if is_rewritten { cast.rewrite() } else { _ = press_still_holds(tab, button) }
+    wait(5s)
+    expect tab.is_visible("No answer is due for a check.")
+
+    for level in [Level.watch, Level.warning] { set_level(cast.officer, level) }
+    wait(5s)
+    if is_rewritten {
+      expect press_still_holds(tab, button) == "The answer now reads “{north_road}”"
+    }
+
+    expect press_still_holds(tab, button) is none
+      and tab.is_visible("No answer is due for a check.")
+  })
+}
+
+test "a colleague's answer for a level that had none has no old words, and stops nothing"
+    with scenarios, test_tabs {
+  play(() => {
+    cast = begin_at_watch()
+    tab = cast.sam.open_tab("/desk/questions/{cast.id}")
+    write_answer(cast.tia, cast.id, "Yes.", [:watch])
+    wait(5s)
+    expect press_still_holds(tab, "Still holds: the answer for Watch") is none
+    expect last_checkers(cast.tia, cast.id) == ["sam"]
+  })
+}

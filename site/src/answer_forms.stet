@@ -2,12 +2,14 @@
 import calls
 import drafts
 import editing { Draft }
+import form_state
 import icons { Icon }
 import widgets/toasts
+import ../../share/answer_as_read { AnswerAsRead }
 import ../../share/levels { Level }
 import ../../src/answer_sheet { Content }
-import ../../src/answers { SavedAnswer, Workbench }
-import ../../src/questions { Asked }
+import ../../src/answers { Workbench }
+import ./as_read
 import ./unread_changes
 
 pub fn levels_answered(bench: Workbench, except_by: Int? = none) -> List<Level> {
@@ -16,7 +18,7 @@ pub fn levels_answered(bench: Workbench, except_by: Int? = none) -> List<Level> 
 }
 
 pub view NewAnswerForm(bench: Workbench, suggested: Level?) {
-  live question = calls.deciding_on(Asked { id: bench.entry.id, text: bench.entry.text })
+  live changes = unread_changes.watch(as_read.question_of(bench))
   live taken = levels_answered(bench)
   var draft = Draft<Content>.blank().preset((edit new) => {
     if suggested is some(level) and not @taken.has(level) { new.levels.push(Draft.of(level)) }
@@ -25,6 +27,13 @@ pub view NewAnswerForm(bench: Workbench, suggested: Level?) {
   // A stored draft is named by this, so after a rewording it's only listed, and isn't put back in
   // the form. A rewording that comes while the form is open stops one save instead.
   var first_wording = bench.entry.text
+
+  fn save(content: Content) {
+    await @changes.unless_unread(question => {
+      await Server.answers.add(as_read.seen_question(question), content)
+      unread_changes.note_own(:wrote(question.id, content, 0))
+    })
+  }
 
   // If a colleague takes the last level, what's been typed here stays.
   if @taken.size == Level.all.size and @draft.text.text().is_empty() {
@@ -37,7 +46,7 @@ pub view NewAnswerForm(bench: Workbench, suggested: Level?) {
     edits={edit @draft}
     key={bench.entry.id}
     on.submit={
-      await Server.answers.add(@question.seen, form)
+      await save(form)
       form.reset()
       toasts.show("Your answer is saved.", kind: :success)
     }
@@ -54,22 +63,36 @@ pub view NewAnswerForm(bench: Workbench, suggested: Level?) {
   </form>
 }
 
-pub view AnswerEditor(bench: Workbench, saved: SavedAnswer, on.close) {
-  live question = calls.deciding_on(Asked { id: bench.entry.id, text: bench.entry.text })
-  live taken = levels_answered(bench, except_by: saved.number)
-  var draft = Draft.of(saved.content)
-  live changes = unread_changes.watch(saved.content, "answer-{saved.number}")
+pub view AnswerEditor(bench: Workbench, answer: AnswerAsRead, on.close) {
+  live changes = unread_changes.watch(as_read.at_any_level(answer))
+  live taken = levels_answered(bench, except_by: answer.number)
+  var draft = Draft.of(as_read.content_of(answer))
+
+  // The form's own stop shows the answer's change, but not the question's.
+  task follow_own_stop {
+    run while unread_changes.has_stopped_itself("answer-{answer.number}")
+
+    AnswerAsRead { words, levels, revision, .. } = answer
+    @changes.count_as_read(AnswerAsRead { ..@changes.known(), words, levels, revision })
+  }
 
   fn save(change: calls.Edit<Content>) {
-    @changes.check()
-    await Server.answers.update(@question.seen, saved.number, change)
+    content = form_state.typed(change)
+    await @changes.unless_unread(seen => {
+      question = as_read.seen_question(as_read.question_in(seen))
+      await Server.answers.update(question, seen.number, change)
+      if content != as_read.content_of(seen) {
+        unread_changes.note_own(:wrote(seen.question_id, content, seen.revision + 1))
+      }
+    })
+
     await on.close()
   }
 
   <form
-    id="answer-{saved.number}"
+    id="answer-{answer.number}"
     edits={edit @draft}
-    key={saved.number}
+    key={answer.number}
     on.submit={await save(form)}
   >
     <AnswerFields

@@ -20,6 +20,9 @@ import ./reset_screens
 import ./sign_in { SignInForm }
 import ./workbench_screen
 
+// It forgets changes that nobody has read. Use unread_changes.watch.
+claim never uses calls.deciding_on
+
 const config = site.Config {}
 
 // This takes a screen's place if there's no such address, or if a query that the screen awaits is

@@ -1,5 +1,6 @@
 // The staff's list of the answers that are due for a check.
 import extra/data_table/pagination { Pagination }
+import ../../share/answer_as_read { AnswerAsRead }
 import ../../share/levels { Level }
 import ../../src/checks { DueRow }
 import ./check_views { LastCheck }
@@ -7,9 +8,19 @@ import ./connection { OldLevelWarning }
 import ./desk_layout { DeskLayout }
 import ./level_views { LevelBadge }
 import ./still_holds { StillHolds }
+import ./unread_changes
 
 view DueScreen(edit level: Level? = none, edit page: Int = 1) at "/desk/due" in DeskLayout {
   live due = await Server.checks.list(@level, @page)
+
+  // A row may leave the list and come back with other words, so this outlasts the rows.
+  var last_read = Map<Text, AnswerAsRead>()
+
+  task note_new_rows {
+    restart on @due.rows
+
+    for row in @due.rows { _ = @last_read.get_or_insert(key_of(row), row.answer) }
+  }
 
   <title>"Due for a check"</title>
   <OldLevelWarning bulletin={@due.bulletin}/>
@@ -34,8 +45,15 @@ view DueScreen(edit level: Level? = none, edit page: Int = 1) at "/desk/due" in 
     }
   }
   <ol class="stack due-list">
-    for place, row in @due.rows key "{row.answer.question_id} {row.check.level.name}" {
-      <li><DueCard row={row} place={place}/></li>
+    for place, row in @due.rows key key_of(row) {
+      <li>
+        <DueCard
+          row={row}
+          place={place}
+          read_before={@last_read.get(key_of(row)) else row.answer}
+          on.read={@last_read[key_of(row)] = value}
+        />
+      </li>
     }
   </ol>
   if @due.page_count > 1 {
@@ -50,8 +68,19 @@ view DueScreen(edit level: Level? = none, edit page: Int = 1) at "/desk/due" in 
   }
 }
 
-view DueCard(row: DueRow, place: Int) {
+fn key_of(row: DueRow) -> Text { "{row.answer.question_id} {row.check.level.name}" }
+
+view DueCard(row: DueRow, place: Int, read_before: AnswerAsRead, on.read: AnswerAsRead) {
   live level = row.check.level
+  live changes = unread_changes.watch(
+    row.answer,
+    first_read: AnswerAsRead {
+      ..row.answer,
+      wording: read_before.wording,
+      words: read_before.words,
+    },
+    on.read: on.read(value),
+  )
 
   <article class="card entry">
     <div class="entry-foot">
@@ -62,7 +91,7 @@ view DueCard(row: DueRow, place: Int) {
     <div><LastCheck check={row.check}/></div>
     <div class="row">
       <StillHolds
-        answer={row.answer}
+        changes={@changes}
         chosen={[@level]}
         place={place}
         aria-label="Still holds for {@level.title}: {row.answer.wording}"

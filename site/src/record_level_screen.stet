@@ -1,13 +1,14 @@
 // Where the duty officer records the level.
-import calls
 import widgets/dialog
 import widgets/toasts
 import ../../share/levels { Level }
 import ../../src/alert { Bulletin, LevelNote }
 import ../../src/checks
 import ../../src/coverage { Coverage }
+import ./as_read { LevelAsRead }
 import ./desk_layout { DeskLayout }
 import ./level_views { LevelBanner }
+import ./unread_changes
 
 view RecordLevelScreen() at "/desk/level" in DeskLayout {
   live bulletin = await Server.alert.to_replace()
@@ -21,7 +22,8 @@ view RecordLevelScreen() at "/desk/level" in DeskLayout {
 }
 
 view LevelForm(bulletin: Bulletin?, questions: [Coverage], due_counts: [Int]) {
-  live decision = calls.deciding_on(bulletin?.number else 0)
+  live changes =
+    unread_changes.watch(LevelAsRead { number: bulletin?.number else 0, level: bulletin?.level })
 
   // Returns false if the officer thinks better of it.
   fn record(level: Level, note: LevelNote) -> Bool {
@@ -32,12 +34,16 @@ view LevelForm(bulletin: Bulletin?, questions: [Coverage], due_counts: [Int]) {
     )
     if not is_sure { return false }
 
-    await Server.alert.record(@decision.seen, level, note)
+    await @changes.unless_unread(seen => {
+      await Server.alert.record(as_read.to_check(seen.number), level, note)
+      unread_changes.note_own(:recorded(LevelAsRead { number: seen.number + 1, level }))
+    })
+
     toasts.show("The level is recorded as {level.title}.", kind: :success)
     true
   }
 
-  // allow(unchecked-edit): the fields start blank, and the decision catches a newer record.
+  // allow(unchecked-edit): the fields start blank, and `changes` catches a newer record.
   <form class="full" on.submit={if await record(form) { form.reset() }}>
     <fieldset name="level">
       <legend>"What's the level now?"</legend>

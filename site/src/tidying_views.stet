@@ -1,23 +1,26 @@
 // The staff's tools for keeping the board in order.
-import calls
+import calls { Seen }
 import editing { Draft }
+import form_state
 import icons { Icon }
 import router
 import text_search
 import widgets/combobox
 import widgets/dialog
 import widgets/menus { Menu, MenuItem, MenuLink }
+import ../../share/topics { Topic }
 import ../../src/access { Asker }
-import ../../src/board { Entry }
-import ../../src/coverage
+import ../../src/coverage { Coverage }
 import ../../src/questions { Asked, Wording }
 import ../../src/tidying { TakenDown }
+import ./as_read { QuestionAsRead }
 import ./ask_screen { TopicOptions }
 import ./layout { Field }
-import ./unread_changes
+import ./unread_changes { watch }
+import ../../share/answer_as_read
 
-pub view QuestionMenu(entry: Entry) {
-  live decision = calls.deciding_on(Asked { id: entry.id, text: entry.text })
+pub view QuestionMenu(question: QuestionAsRead, topic: Topic) {
+  live changes = watch(question)
   var is_rewording = false
   var is_merging = false
 
@@ -28,7 +31,7 @@ pub view QuestionMenu(entry: Entry) {
       accept: "Take it down",
       is_destructive: true,
     )
-    if is_sure { take_down(@decision.seen) }
+    if is_sure { take_down(@changes) }
   }
 
   <Menu>
@@ -36,59 +39,65 @@ pub view QuestionMenu(entry: Entry) {
       "Manage question"
       <Icon name={icons.chevron_down}/>
     }
-    <MenuLink href="/questions/{entry.id}">"See its public page"</MenuLink>
+    <MenuLink href="/questions/{question.id}">"See its public page"</MenuLink>
     <MenuItem on.click={@is_rewording = true}>"Reword"</MenuItem>
     <MenuItem on.click={@is_merging = true}>"Merge into another"</MenuItem>
     <MenuItem on.click={await confirm_take_down()}>"Take down"</MenuItem>
   </Menu>
   if @is_rewording {
-    <RewordDialog entry={entry} on.close={@is_rewording = false}/>
+    <RewordDialog question={question} topic={topic} on.close={@is_rewording = false}/>
   }
   if @is_merging {
-    <MergeDialog duplicate={@decision.seen} on.close={@is_merging = false}/>
+    <MergeDialog duplicate={question} changes={@changes} on.close={@is_merging = false}/>
   }
 }
 
 // These two are outside the views, which go as soon as their question does.
-action take_down(seen: calls.Seen<Asked>) {
+action take_down(changes: watch<QuestionAsRead>) {
   skip if running
 
-  await Server.tidying.take_down(seen)
+  await changes.unless_unread(seen => await Server.tidying.take_down(as_read.seen_question(seen)))
   router.replace("/desk/questions")
 }
 
-action merge(duplicate: calls.Seen<Asked>, choice: Text) {
-  skip if running
-
-  kept = from_choice(choice)
-
-  // allow(unchecked-edit): this is the wording that was picked, which no refresh changes.
-  await Server.tidying.merge(duplicate, calls.Seen.of(kept))
-  router.replace("/desk/questions/{kept.id}")
-}
+action open_kept(id: Text) { router.replace("/desk/questions/{id}") }
 
 // An option's value has the wording as well as the id. The field goes on showing the wording that
 // was picked, so that's the one which the server has to check.
-fn to_choice(id: Str, text: Str) -> Text { "{id} {text}" }
+fn to_option(question: Coverage) -> combobox.Option {
+  combobox.Option { value: "{question.id} {question.text}", label: question.text }
+}
 
 fn from_choice(choice: Str) -> Asked {
   (id, text) = choice.cut(' ')
-  Asked { id, text: text else panic("every option's value came from to_choice") }
+  Asked { id, text: text else panic("every option's value came from to_option") }
 }
 
-view RewordDialog(entry: Entry, on.close) {
-  var draft = Draft.of(Wording { text: entry.text, topic: entry.topic })
-  live changes = unread_changes.watch(entry.text, "reword")
+view RewordDialog(question: QuestionAsRead, topic: Topic, on.close) {
+  var draft = Draft.of(Wording { text: question.wording, topic })
+  live changes = watch(question)
+
+  task follow_own_stop {
+    run while unread_changes.has_stopped_itself("reword")
+
+    @changes.count_as_read(question)
+  }
 
   fn save(change: calls.Edit<Wording>) {
-    @changes.check()
-    await Server.tidying.reword(entry.id, change)
+    text = form_state.typed(change).text
+    await @changes.unless_unread(seen => {
+      await Server.tidying.reword(seen.id, change)
+      if text != seen.wording {
+        unread_changes.note_own(:reworded(seen.id, seen.wording, text))
+      }
+    })
+
     await on.close()
   }
 
   <dialog.Dialog aria-label="Reword the question" on.close={on.close()}>
     <h2>"Reword the question"</h2>
-    <form id="reword" edits={edit @draft} key={entry.id} on.submit={await save(form)}>
+    <form id="reword" edits={edit @draft} key={question.id} on.submit={await save(form)}>
       <p class="muted">"Its answers and followers stay, so keep its meaning."</p>
       <Field label="Question" value={edit @draft.text} required/>
       <label>"Topic" <select value={edit @draft.topic}><TopicOptions/></select></label>
@@ -100,23 +109,45 @@ view RewordDialog(entry: Entry, on.close) {
   </dialog.Dialog>
 }
 
-view MergeDialog(duplicate: calls.Seen<Asked>, on.close) {
+view MergeDialog(duplicate: QuestionAsRead, changes: watch<QuestionAsRead>, on.close) {
   var typed = ""
+  var reworded_pick: combobox.Option? = none
   live listed = Server.coverage.list()
   live options = @listed
-    ?.filter(it => it.id != duplicate.value.id and text_search.contains(it.text, @typed))
-    .map(it => combobox.Option { value: to_choice(it.id, it.text), label: it.text })
+    ?.filter(it => it.id != duplicate.id and text_search.contains(it.text, @typed))
+    .map(it => to_option(it))
+
+  fn merge(choice: Text) {
+    // allow(unchecked-edit): this is the wording that was picked, which no refresh changes.
+    kept = Seen.of(from_choice(choice))
+    await changes.unless_unread(
+      seen => await Server.tidying.merge(as_read.seen_question(seen), kept)
+    ) catch refusal {
+      // Once a refusal has quoted the kept question's new wording, that's the one which is picked.
+      if @listed?.first_where(it => it.id == kept.value.id) is some(now)
+          and refusal.message == answer_as_read.news_of_rewording(now.text) {
+        @reworded_pick = to_option(now)
+      }
+
+      fail refusal
+    }
+
+    open_kept(kept.value.id)
+  }
 
   <dialog.Dialog aria-label="Merge a duplicate" on.close={on.close()}>
     <h2>"Merge a duplicate"</h2>
-    <form on.submit={merge(duplicate, form)}>
+    // allow(unchecked-edit): the field only picks a question.
+    <form on.submit={await merge(form)}>
       <p class="written muted">
-        "“{duplicate.value.text}” will leave the board, and its followers will move. This can't be undone."
+        "“{duplicate.wording}” will leave the board, and its followers will move. This can't be undone."
       </p>
       <label>
         "Question to keep"
         <combobox.SearchableSelect
+          key={@reworded_pick?.value}
           name="choice"
+          initial={@reworded_pick}
           options={@options}
           on.search={@typed = value}
           required

@@ -1,26 +1,81 @@
-// A form that edits a saved value stops a save once if a colleague's change came while this person
-// was editing, but takes it in silently if they hadn't begun. They may still have read the value as
-// it was, and their change would then meet the colleague's unseen.
+// A page can't tell what has been read, so a colleague's change is unread until it has stopped a
+// press. calls.deciding_on won't do, since it forgets a change after a while, and takes whatever
+// comes with the reply to a save or a sign-in for the person's own.
 import calls
-import form_state
+import notices
+import ./as_read { AsRead, OwnChange }
 
-pub helper watch<T: Owned + Copy + Equal>(saved: T, form_id: Text) {
-  var known = copy saved
-  var is_unread = false
+var own_changes: List<OwnChange> = []
 
-  task notice_change {
-    restart on saved
+// Call this once a change is saved, so that it stops nothing on this page.
+pub fn note_own(change: OwnChange) { @own_changes.push(change) }
 
-    if saved != @known and not form_state.is_dirty(form_id) { @is_unread = true }
-    @known = saved
+pub fn own_count() -> Int { @own_changes.size }
+
+// What `seen` would be by now, if the only changes were this page's, after its first `own_before`.
+pub fn with_own<T: AsRead>(shown: T, seen: T, own_before: Int) -> T {
+  var value = copy seen
+  for own in @own_changes[own_before..] { value = shown.after_own(value, own) }
+  value
+}
+
+const not_saved = "That wasn't saved, because this has changed since you opened it. Please check it and try again.\n"
+
+// Each control has one of these, for all that it rests on. What's shown when it appears counts as
+// read, unless it's given `first_read`. `on.read` hears of each later reading.
+pub helper watch<T: AsRead>(shown: T, first_read: T? = none, on.read: T) {
+  var last_read: T = first_read else shown
+  var own_before = own_count()
+  var is_changed_back = false
+
+  // A handler keeps the `shown` that it began with, through a dialog or a save.
+  var latest = copy shown
+
+  task follow {
+    restart on shown
+
+    if shown != @latest and shown == @last_read and @own_before == own_count() {
+      @is_changed_back = true
+    }
+
+    @latest = shown
   }
 
-  // Call this before saving. It fails once after such a change.
-  pub fn check() {
-    if not @is_unread { return }
-    @is_unread = false
-    fail calls.invalid(
-      "That wasn't saved, because this has changed since you opened it. Please check it and try again."
-    )
+  // Gives `save` what the person has read, for the server to check in its turn. If there's a change
+  // that they haven't, it fails instead, with `preface` and the news.
+  pub fn unless_unread(save: fn(T) fails calls.CallError, preface: Str = not_saved) {
+    stop_if_unread(preface)
+    await save(@latest) catch refusal {
+      // The page has caught up by now, so this can be the one stop for what it had missed.
+      if refusal.code == "changed_elsewhere" {
+        await next_draw()
+        stop_if_unread(preface)
+      }
+
+      fail refusal
+    }
   }
+
+  fn stop_if_unread(preface: Str) {
+    if @latest == @last_read and not @is_changed_back { return }
+    var news = @latest.news(known())
+    if news.is_empty() and @is_changed_back { news = "It was changed, and then changed back." }
+    count_as_read(@latest)
+    if not news.is_empty() {
+      fail calls.invalid("{preface}{news}").with_code("changed_elsewhere")
+    }
+  }
+
+  pub fn known() -> T { with_own(@latest, @last_read, @own_before) }
+
+  pub fn count_as_read(value: T) {
+    (@last_read, @own_before, @is_changed_back) = (value, own_count(), false)
+    on.read(value)
+  }
+}
+
+// A form that edits a saved value stops a press by itself, and shows the change, if that came after
+// the person had begun. It mustn't then be stopped again.
+pub fn has_stopped_itself(form_id: Str) -> Bool {
+  notices.all.any(notice => notice.kind is :changed_elsewhere and notice.form == form_id)
 }

@@ -1,11 +1,13 @@
 // Where scientists see all of a question's answers, and write them.
-import calls
 import widgets/dialog
 import widgets/menus { Menu, MenuItem }
 import widgets/relative_time { RelativeTime }
+import ../../share/answer_as_read { AnswerAsRead }
 import ../../share/levels { Level }
+import ../../src/answer_sheet { Content }
 import ../../src/answers { SavedAnswer, SignedAnswer, Workbench }
 import ./answer_forms { AnswerEditor, NewAnswerForm, levels_answered }
+import ./as_read { at_any_level }
 import ./check_views { LastCheck }
 import ./connection { OldLevelWarning }
 import ./desk_layout { DeskLayout }
@@ -13,10 +15,34 @@ import ./entry_card { EntryDetails }
 import ./level_views { LevelBadge }
 import ./still_holds { StillHolds }
 import ./tidying_views { AskerLink, QuestionMenu }
+import ./unread_changes { watch }
 
 // `level` is one to tick in the form for a new answer.
 view WorkbenchScreen(id: Text, level: Level? = none) at "/desk/questions/{id}" in DeskLayout {
   live bench = await Server.answers.workbench(id)
+
+  var own_before = unread_changes.own_count()
+
+  // The number of the first answer that this screen showed for each level.
+  var first_numbers = Map<Level, Int>()
+
+  task note_first_numbers {
+    restart on @bench
+
+    for answer in @bench.answers {
+      for ticked in answer.as_read.levels {
+        _ = @first_numbers.get_or_insert(ticked, answer.saved.number)
+      }
+    }
+  }
+
+  // An answer that turns up at a level which had another may be taken for that one, or for what's
+  // just been saved here. So its words start unread, unless they're this person's own.
+  fn first_read(answer: AnswerAsRead) -> AnswerAsRead {
+    is_replacement = answer.levels.any(it => @first_numbers.get(it) != answer.number)
+    seen = AnswerAsRead { ..answer, words: if is_replacement { "" } else { answer.words } }
+    unread_changes.with_own(answer, seen, @own_before)
+  }
 
   <title>{@bench.entry.text}</title>
   <OldLevelWarning bulletin={@bench.bulletin}/>
@@ -25,7 +51,7 @@ view WorkbenchScreen(id: Text, level: Level? = none) at "/desk/questions/{id}" i
       <h1 class="written">{@bench.entry.text}</h1>
       <p><EntryDetails entry={@bench.entry}/>" · "<AskerLink asker={@bench.asker}/></p>
     </hgroup>
-    <QuestionMenu entry={@bench.entry}/>
+    <QuestionMenu question={as_read.question_of(@bench)} topic={@bench.entry.topic}/>
   </header>
   <CoverageStrip bench={@bench}/>
   <div class="workbench">
@@ -33,7 +59,12 @@ view WorkbenchScreen(id: Text, level: Level? = none) at "/desk/questions/{id}" i
       if @bench.answers.is_empty() { <p class="empty">"No answers have been written yet."</p> }
       // allow(old-index): the place only shows that a card has moved, and nothing is found by it.
       for place, answer in @bench.answers key answer.saved.number {
-        <AnswerCard bench={@bench} answer={answer} place={place}/>
+        <AnswerCard
+          bench={@bench}
+          answer={answer}
+          place={place}
+          first_read={first_read(answer.as_read)}
+        />
       }
     </div>
     <NewAnswerForm bench={@bench} suggested={level}/>
@@ -57,14 +88,17 @@ view CoverageStrip(bench: Workbench) {
   </ol>
 }
 
-view AnswerCard(bench: Workbench, answer: SignedAnswer, place: Int) {
+view AnswerCard(bench: Workbench, answer: SignedAnswer, place: Int, first_read: AnswerAsRead) {
+  // These outlast the buttons, which go while the editor is open.
+  live to_confirm = watch(answer.as_read, first_read: first_read)
+  live to_decide = watch(at_any_level(answer.as_read), first_read: at_any_level(first_read))
   live ticked = answer.saved.content.levels
   live is_public = bench.bulletin is some(current) and @ticked.has(current.level)
   var is_editing = false
 
   <article class="card stack saved-answer" tabindex="-1">
     if @is_editing {
-      <AnswerEditor bench={bench} saved={answer.saved} on.close={@is_editing = false}/>
+      <AnswerEditor bench={bench} answer={answer.as_read} on.close={@is_editing = false}/>
     } else {
       <div class="row">
         for level in Level.all if @ticked.has(level) { <LevelBadge level={level}/> }
@@ -79,16 +113,17 @@ view AnswerCard(bench: Workbench, answer: SignedAnswer, place: Int) {
         </small>
         <AnswerButtons
           saved={answer.saved}
+          changes={@to_decide}
           is_public={@is_public}
           on.open_editor={@is_editing = true}
         />
       </div>
-      <LevelChecks answer={answer} place={place}/>
+      <LevelChecks answer={answer} changes={@to_confirm} place={place}/>
     }
   </article>
 }
 
-view LevelChecks(answer: SignedAnswer, place: Int) {
+view LevelChecks(answer: SignedAnswer, changes: watch<AnswerAsRead>, place: Int) {
   var picked: List<Level> = []
   live all = answer.checks.map(it => it.level)
   live chosen = @all.filter(level => @all.size == 1 or @picked.has(level))
@@ -126,7 +161,7 @@ view LevelChecks(answer: SignedAnswer, place: Int) {
   </ul>
   <div class="row">
     <StillHolds
-      answer={answer.as_read}
+      changes={changes}
       chosen={@chosen}
       place={place}
       aria-label="Still holds: the answer for {levels.in_words(@all)}"
@@ -137,10 +172,14 @@ view LevelChecks(answer: SignedAnswer, place: Int) {
   </div>
 }
 
-view AnswerButtons(saved: SavedAnswer, is_public: Bool, on.open_editor) {
+view AnswerButtons(
+  saved: SavedAnswer,
+  changes: watch<AnswerAsRead>,
+  is_public: Bool,
+  on.open_editor,
+) {
   live ticked = Level.all.filter(level => saved.content.levels.has(level))
   live name = "the answer for {levels.in_words(@ticked)}"
-  live decision = calls.deciding_on(saved)
 
   fn delete() {
     detail = if is_public {
@@ -155,7 +194,18 @@ view AnswerButtons(saved: SavedAnswer, is_public: Bool, on.open_editor) {
       accept: "Delete it",
       is_destructive: true,
     )
-    if is_sure { await Server.answers.delete(@decision.seen) }
+    if not is_sure { return }
+    await changes.unless_unread(seen => await Server.answers.delete(as_read.seen_answer(seen)))
+  }
+
+  fn split_off(level: Level) {
+    await changes.unless_unread(seen => {
+      await Server.answers.split_off(as_read.seen_answer(seen), level)
+      for part in [seen.levels.filter(it => it == level), seen.levels.filter(it => it != level)] {
+        content = Content { text: seen.words, levels: part }
+        unread_changes.note_own(:wrote(seen.question_id, content, seen.revision))
+      }
+    })
   }
 
   <div class="row end">
@@ -164,9 +214,7 @@ view AnswerButtons(saved: SavedAnswer, is_public: Bool, on.open_editor) {
       <Menu class="small" aria-label="Split {@name}">
         view label() { "Split" }
         for level in @ticked {
-          <MenuItem on.click={await Server.answers.split_off(@decision.seen, level)}>
-            "Give {level.title} its own copy"
-          </MenuItem>
+          <MenuItem on.click={await split_off(level)}>"Give {level.title} its own copy"</MenuItem>
         }
       </Menu>
     }
