@@ -55,6 +55,25 @@ test "a draft isn't put back in the form of a question that was reworded meanwhi
   })
 }
 
+test "nor is one that was typed under a wording which has since been changed back"
+    with scenarios, test_tabs {
+  play(() => {
+    admin = signed_in("admin")
+    id = asked(admin, "Is the trail open?")
+    tab = admin.open_tab("/desk/questions/{id}?level=warning")
+    reword_to(admin, id, "Is the trail closed?")
+    wait(5s)
+    tab.type("New answer", "Yes.")
+    tab.click("Readiness")
+    reword_to(admin, id, "Is the trail open?")
+    wait(5s)
+    tab.back()
+    if each(false, true) { tab.reload() }
+    wait(5s)
+    expect tab.value("New answer") == "" and tab.screen().contains("Yes.")
+  })
+}
+
 test "typing stays through a rewording, and the second press saves it" with scenarios, test_tabs {
   play(() => {
     admin = signed_in("admin")
