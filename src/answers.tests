@@ -1,4 +1,5 @@
 import tasks
+import test_server
 import test_tabs { BrowserTab, css }
 import server/scenarios { TestClient, anonymous, kill, set_disk_fault, start, wait }
 import ./account { joined, signed_in }
@@ -258,6 +259,23 @@ test "a scientist who is beaten to a level keeps their text, and saves it for an
     tab.click("New answer for Watch")
     tab.click("Save answer")
     expect tab.texts(css(".saved-answer .written")) == ["Guided only", "Closed"]
+  })
+}
+
+test "a page that's reloaded before a new answer's reply finds out that it was saved"
+    with scenarios, test_tabs {
+  play(() => {
+    admin = signed_in("admin")
+    tab = admin.open_tab("/desk/questions/{asked(admin, "Trail?")}?level=warning")
+    tab.type("New answer", "Closed")
+    tab.set_network(:lost_reply(test_server.every_time))
+    tab.click("Save answer")
+    tab.reload()
+    tab.set_network(:ok)
+    wait(20s)
+    expect tab.is_visible("The form that you sent before this page loaded was saved.")
+    expect not tab.screen().contains("may not have been saved")
+    expect tab.texts(css(".saved-answer .written")) == ["Closed"] and tab.value("New answer") == ""
   })
 }
 

@@ -28,13 +28,6 @@ pub view NewAnswerForm(bench: Workbench, suggested: Level?) {
   // the form. A rewording that comes while the form is open stops one save instead.
   var first_wording = bench.entry.text
 
-  fn save(content: Content) {
-    await @changes.unless_unread(question => {
-      await Server.answers.add(as_read.seen_question(question), content)
-      unread_changes.note_own(:wrote(question.id, content, 0))
-    })
-  }
-
   // If a colleague takes the last level, what's been typed here stays.
   if @taken.size == Level.all.size and @draft.text.text().is_empty() {
     <p class="empty">"Every level has an answer."</p>
@@ -46,7 +39,12 @@ pub view NewAnswerForm(bench: Workbench, suggested: Level?) {
     edits={edit @draft}
     key={bench.entry.id}
     on.submit={
-      await save(form)
+      // The mutation is given `form` itself, so that a reloaded page can tell if it was saved.
+      (question, typed) = (@changes.check(), @draft.value())
+      await Server.answers.add(as_read.seen_question(question), form) catch e {
+        await @changes.explain(e)
+      }
+      if typed is some(content) { unread_changes.note_own(:wrote(question.id, content, 0)) }
       form.reset()
       toasts.show("Your answer is saved.", kind: :success)
     }
@@ -77,14 +75,12 @@ pub view AnswerEditor(bench: Workbench, answer: AnswerAsRead, on.close) {
   }
 
   fn save(change: calls.Edit<Content>) {
-    content = form_state.typed(change)
-    await @changes.unless_unread(seen => {
-      question = as_read.seen_question(as_read.question_in(seen))
-      await Server.answers.update(question, seen.number, change)
-      if content != as_read.content_of(seen) {
-        unread_changes.note_own(:wrote(seen.question_id, content, seen.revision + 1))
-      }
-    })
+    (seen, content) = (@changes.check(), form_state.typed(change))
+    question = as_read.seen_question(as_read.question_in(seen))
+    await Server.answers.update(question, seen.number, change) catch e { await @changes.explain(e) }
+    if content != as_read.content_of(seen) {
+      unread_changes.note_own(:wrote(seen.question_id, content, seen.revision + 1))
+    }
 
     await on.close()
   }

@@ -88,7 +88,7 @@ pub LevelAsRead is AsRead {
 }
 
 // ## What the server is sent to check
-// Call these only with what `unless_unread` gives.
+// Call these only with what a watch's `check` has returned.
 
 pub fn seen_question(question: QuestionAsRead) -> Seen<Asked> {
   to_check(Asked { id: question.id, text: question.wording })

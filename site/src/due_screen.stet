@@ -45,6 +45,7 @@ view DueScreen(edit level: Level? = none, edit page: Int = 1) at "/desk/due" in 
     }
   }
   <ol class="stack due-list">
+    // allow(old-index): the place only shows that a row has moved, and nothing is found by it.
     for place, row in @due.rows key key_of(row) {
       <li>
         <DueCard
@@ -72,15 +73,17 @@ fn key_of(row: DueRow) -> Text { "{row.answer.question_id} {row.check.level.name
 
 view DueCard(row: DueRow, place: Int, read_before: AnswerAsRead, on.read: AnswerAsRead) {
   live level = row.check.level
-  live changes = unread_changes.watch(
-    row.answer,
-    first_read: AnswerAsRead {
-      ..row.answer,
-      wording: read_before.wording,
-      words: read_before.words,
-    },
-    on.read: on.read(value),
-  )
+  live changes = unread_changes.watch(row.answer, first_read: AnswerAsRead {
+    ..row.answer,
+    wording: read_before.wording,
+    words: read_before.words,
+  })
+
+  task pass_on_reading {
+    restart on @changes.last_read
+
+    on.read(@changes.last_read)
+  }
 
   <article class="card entry">
     <div class="entry-foot">

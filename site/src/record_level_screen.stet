@@ -34,11 +34,12 @@ view LevelForm(bulletin: Bulletin?, questions: [Coverage], due_counts: [Int]) {
     )
     if not is_sure { return false }
 
-    await @changes.unless_unread(seen => {
-      await Server.alert.record(as_read.to_check(seen.number), level, note)
-      unread_changes.note_own(:recorded(LevelAsRead { number: seen.number + 1, level }))
-    })
+    seen = @changes.check()
+    await Server.alert.record(as_read.to_check(seen.number), level, note) catch e {
+      await @changes.explain(e)
+    }
 
+    unread_changes.note_own(:recorded(LevelAsRead { number: seen.number + 1, level }))
     toasts.show("The level is recorded as {level.title}.", kind: :success)
     true
   }

@@ -38,10 +38,10 @@ var refusals = Set<Text>()
 action confirm(changes: watch<AnswerAsRead>, chosen: Levels) {
   overlap if running
 
-  await changes.unless_unread(
-    seen => await Server.answers.confirm(as_read.to_check(seen), chosen),
-    preface: "",
-  ) catch e {
+  {
+    seen = as_read.to_check(changes.check(preface: ""))
+    await Server.answers.confirm(seen, chosen) catch e { await changes.explain(e, preface: "") }
+  } catch e {
     if e.code != "changed_elsewhere" and e.kind is not :not_found { fail e }
     @refusals.add(e.message)
     return

@@ -56,7 +56,10 @@ pub view QuestionMenu(question: QuestionAsRead, topic: Topic) {
 action take_down(changes: watch<QuestionAsRead>) {
   skip if running
 
-  await changes.unless_unread(seen => await Server.tidying.take_down(as_read.seen_question(seen)))
+  await Server.tidying.take_down(as_read.seen_question(changes.check())) catch e {
+    await changes.explain(e)
+  }
+
   router.replace("/desk/questions")
 }
 
@@ -84,13 +87,11 @@ view RewordDialog(question: QuestionAsRead, topic: Topic, on.close) {
   }
 
   fn save(change: calls.Edit<Wording>) {
-    text = form_state.typed(change).text
-    await @changes.unless_unread(seen => {
-      await Server.tidying.reword(seen.id, change)
-      if text != seen.wording {
-        unread_changes.note_own(:reworded(seen.id, seen.wording, text))
-      }
-    })
+    (seen, text) = (@changes.check(), form_state.typed(change).text)
+    await Server.tidying.reword(seen.id, change) catch e { await @changes.explain(e) }
+    if text != seen.wording {
+      unread_changes.note_own(:reworded(seen.id, seen.wording, text))
+    }
 
     await on.close()
   }
@@ -120,16 +121,15 @@ view MergeDialog(duplicate: QuestionAsRead, changes: watch<QuestionAsRead>, on.c
   fn merge(choice: Text) {
     // allow(unchecked-edit): this is the wording that was picked, which no refresh changes.
     kept = Seen.of(from_choice(choice))
-    await changes.unless_unread(
-      seen => await Server.tidying.merge(as_read.seen_question(seen), kept)
-    ) catch refusal {
+    await Server.tidying.merge(as_read.seen_question(changes.check()), kept) catch e {
       // Once a refusal has quoted the kept question's new wording, that's the one which is picked.
       if @listed?.first_where(it => it.id == kept.value.id) is some(now)
-          and refusal.message == answer_as_read.news_of_rewording(now.text) {
+          and e.message == answer_as_read.news_of_rewording(now.text) {
         @reworded_pick = to_option(now)
+        fail e
       }
 
-      fail refusal
+      await changes.explain(e)
     }
 
     open_kept(kept.value.id)

@@ -22,9 +22,9 @@ pub fn with_own<T: AsRead>(shown: T, seen: T, own_before: Int) -> T {
 const not_saved = "That wasn't saved, because this has changed since you opened it. Please check it and try again.\n"
 
 // Each control has one of these, for all that it rests on. What's shown when it appears counts as
-// read, unless it's given `first_read`. `on.read` hears of each later reading.
-pub helper watch<T: AsRead>(shown: T, first_read: T? = none, on.read: T) {
-  var last_read: T = first_read else shown
+// read, unless it's given `first_read`.
+pub helper watch<T: AsRead>(shown: T, first_read: T? = none) {
+  pub var last_read: T = first_read else shown
   var own_before = own_count()
   var is_changed_back = false
 
@@ -41,36 +41,32 @@ pub helper watch<T: AsRead>(shown: T, first_read: T? = none, on.read: T) {
     @latest = shown
   }
 
-  // Gives `save` what the person has read, for the server to check in its turn. If there's a change
-  // that they haven't, it fails instead, with `preface` and the news.
-  pub fn unless_unread(save: fn(T) fails calls.CallError, preface: Str = not_saved) {
-    stop_if_unread(preface)
-    await save(@latest) catch refusal {
-      // The page has caught up by now, so this can be the one stop for what it had missed.
-      if refusal.code == "changed_elsewhere" {
-        await next_draw()
-        stop_if_unread(preface)
-      }
-
-      fail refusal
-    }
-  }
-
-  fn stop_if_unread(preface: Str) {
-    if @latest == @last_read and not @is_changed_back { return }
+  // Returns what the person has read, for the server to check in its turn. If there's a change that
+  // they haven't, it fails instead, with `preface` and the news.
+  pub fn check(preface: Str = not_saved) -> T {
+    if @latest == @last_read and not @is_changed_back { return @latest }
     var news = @latest.news(known())
     if news.is_empty() and @is_changed_back { news = "It was changed, and then changed back." }
     count_as_read(@latest)
-    if not news.is_empty() {
-      fail calls.invalid("{preface}{news}").with_code("changed_elsewhere")
+    if news.is_empty() { return @latest }
+    fail calls.invalid("{preface}{news}").with_code("changed_elsewhere")
+  }
+
+  // Call this with the server's refusal, which it passes on. The page has caught up by then, so
+  // this can be the one stop for what it had missed.
+  pub fn explain(refusal: calls.CallError, preface: Str = not_saved) {
+    if refusal.code == "changed_elsewhere" {
+      await next_draw()
+      _ = check(preface: preface)
     }
+
+    fail refusal
   }
 
   pub fn known() -> T { with_own(@latest, @last_read, @own_before) }
 
   pub fn count_as_read(value: T) {
     (@last_read, @own_before, @is_changed_back) = (value, own_count(), false)
-    on.read(value)
   }
 }
 

@@ -195,17 +195,21 @@ view AnswerButtons(
       is_destructive: true,
     )
     if not is_sure { return }
-    await changes.unless_unread(seen => await Server.answers.delete(as_read.seen_answer(seen)))
+    await Server.answers.delete(as_read.seen_answer(changes.check())) catch e {
+      await changes.explain(e)
+    }
   }
 
   fn split_off(level: Level) {
-    await changes.unless_unread(seen => {
-      await Server.answers.split_off(as_read.seen_answer(seen), level)
-      for part in [seen.levels.filter(it => it == level), seen.levels.filter(it => it != level)] {
-        content = Content { text: seen.words, levels: part }
-        unread_changes.note_own(:wrote(seen.question_id, content, seen.revision))
-      }
-    })
+    seen = changes.check()
+    await Server.answers.split_off(as_read.seen_answer(seen), level) catch e {
+      await changes.explain(e)
+    }
+
+    for part in [seen.levels.filter(it => it == level), seen.levels.filter(it => it != level)] {
+      content = Content { text: seen.words, levels: part }
+      unread_changes.note_own(:wrote(seen.question_id, content, seen.revision))
+    }
   }
 
   <div class="row end">
