@@ -54,7 +54,7 @@ Each kind of person may also do all that's listed above them. Scientists, duty o
 - If one of an answer's levels is taken, none of it is saved, and the scientist is told who has that level.
 - Splitting an answer gives one of its levels a copy of its own, and changes nothing that the public sees.
 - A question that's taken down leaves every list, and keeps its answers and followers in case it's put back. Nobody can change those answers meanwhile.
-- A reworded question keeps its answers. Whatever a colleague had begun under the old wording is stopped, so that they read it again: an answer, a delete, a rewording, a take-down or a merge either way. A draft from before it isn't put back in the form, and is listed to copy.
+- A reworded question keeps its answers. Whatever a colleague had begun under the old wording is stopped, so that they read it again: an answer, a delete, a rewording, a take-down or a merge either way. A draft from before it isn't put back in the form, even if the wording has been changed back, and is listed to copy.
 - A duplicate can be merged only while it has no answers. Its address and its wording then lead to the question that's kept. A merge can't be undone.
 - Followers get an email when the level changes, and when a question's public answer is added, changed or withdrawn, unless they've turned that off. It has only a link, since it may be read after the level has changed again.
 - Someone who follows a taken-down question still gets the level's email, once.

@@ -26,7 +26,7 @@ pub view NewAnswerForm(bench: Workbench, suggested: Level?) {
 
   // A stored draft is named by this, so after a rewording it's only listed, and isn't put back in
   // the form. A rewording that comes while the form is open stops one save instead.
-  var first_wording = bench.entry.text
+  var begun_under = as_read.question_of(bench)
 
   // If a colleague takes the last level, what's been typed here stays.
   if @taken.size == Level.all.size and @draft.text.text().is_empty() {
@@ -46,6 +46,7 @@ pub view NewAnswerForm(bench: Workbench, suggested: Level?) {
       }
       if typed is some(content) { unread_changes.note_own(:wrote(question.id, content, 0)) }
       form.reset()
+      @begun_under = @changes.known()
       toasts.show("Your answer is saved.", kind: :success)
     }
   >
@@ -56,7 +57,7 @@ pub view NewAnswerForm(bench: Workbench, suggested: Level?) {
       taken={@taken}
       current={bench.bulletin?.level}
     />
-    <drafts.Autosave name="new answer to {@first_wording}"/>
+    <drafts.Autosave name="new answer to {@begun_under.wording} {@begun_under.rewordings}"/>
     <footer><button class="primary">"Save answer"</button></footer>
   </form>
 }
