@@ -1,7 +1,9 @@
 // Two scientists change one answer's levels at once.
+import calls { Edit }
 import test_tabs { BrowserTab, css }
 import server/scenarios { wait }
 import ../share/levels { Level }
+import ./answer_sheet { Content }
 import ./answers { as_read, reticking, saved_answers, write_answer }
 import ./confirming { Cast, begin_at_watch }
 import ./coverage
@@ -33,19 +35,23 @@ fn Cast.clash(
     if his.has(level) != first.has(level) { tab.click("Answer for {level.title}") }
   }
 
-  if not has_heard { tab.set_network(:hold_streams) }
-  _ = @tia.send(reticking(as_read(@id), saved_answers(@tia, @id)[0], hers))
-  wait(5s)
-  expect (tab.texts(css(".strip small")) == strip_for(hers)) == has_heard
-  tab.click("Save changes")
-  tab.set_network(:ok)
-  wait(2s)
+  save_after(tab, has_heard, () => {
+    _ = @tia.send(reticking(as_read(@id), saved_answers(@tia, @id)[0], hers))
+  })
+
   expect saved_answers(@tia, @id)[0].content.levels == hers
   tab
 }
 
-fn strip_for(answered: [Level]) -> List<Text> {
-  Level.all.map(level => Text(if answered.has(level) { "Answered" } else { "No answer" }))
+fn save_after(tab: BrowserTab, has_heard: Bool, her_save: fn()) {
+  if not has_heard {
+    tab.set_network(:late_request(1s))
+    tab.click("Save changes")
+  }
+
+  her_save()
+  wait(5s)
+  if has_heard { tab.click("Save changes") }
 }
 
 test "case 5: both ticks are shown at the one stop, and the second save keeps both"
@@ -90,5 +96,74 @@ test "case 6: if their unticks leave no level, nothing is saved until he ticks o
     tab.click("Answer for Warning")
     tab.click("Save changes")
     expect cast.saved_levels() == [:warning]
+  })
+}
+
+// Each level is ticked or not at first, and either of them may switch it.
+data Switches { was_ticked: Bool, by_him: Bool, by_her: Bool }
+
+fn each_switches() -> Switches {
+  Switches { was_ticked: each(false, true), by_him: each(false, true), by_her: each(false, true) }
+}
+
+test "whatever two people tick and untick, each level ends as whoever switched it left it"
+    with scenarios, test_tabs {
+  set_time_limit(5m)
+  untouched = Switches { was_ticked: each(false, true), by_him: false, by_her: false }
+  plan = [
+    (Level.advisory, each_switches()),
+    (Level.watch, untouched),
+    (Level.warning, each_switches()),
+  ]
+  first = plan.filter(it => it.1.was_ticked).map(it => it.0)
+  his = plan.filter(it => it.1.was_ticked != it.1.by_him).map(it => it.0)
+  hers = plan.filter(it => it.1.was_ticked != it.1.by_her).map(it => it.0)
+  both = plan.filter(it => it.1.was_ticked != (it.1.by_him or it.1.by_her)).map(it => it.0)
+  has_heard = each(true, false)
+
+  // An answer needs a level, and a form with none isn't sent, so it can't hear of a change that
+  // way.
+  if first.is_empty() or hers.is_empty() or hers == first or (his.is_empty() and not has_heard) {
+    return
+  }
+
+  play(() => {
+    cast = begin_at_watch()
+    tab = cast.clash(first, his, hers, has_heard)
+    expect ticked_on(tab) == both and tab.has_text(css(".saved-answer"), "That wasn't saved")
+    tab.click("Save changes")
+    expect cast.saved_levels() == if both.is_empty() { hers } else { both }
+    expect tab.is_visible("Save changes") == both.is_empty()
+  })
+}
+
+test "both ticks are kept when either of them has changed the words too" with scenarios, test_tabs {
+  set_time_limit(5m)
+  (does_he_write, does_she_write, has_heard) =
+    (each(true, false), each(true, false), each(true, false))
+  play(() => {
+    cast = begin_at_watch()
+    write_answer(cast.officer, cast.id, "Old.", [:watch])
+    tab = cast.sam.open_tab("/desk/questions/{cast.id}")
+    for button in ["Edit the answer for Watch", "Answer for Advisory"] { tab.click(button) }
+    if does_he_write { tab.type("Answer", "His.") }
+    hers = Content {
+      text: if does_she_write { "Hers." } else { "Old." },
+      levels: [:watch, :warning],
+    }
+
+    change = Edit.of(saved_answers(cast.tia, cast.id)[0].content, hers)
+    save_after(tab, has_heard, () => {
+      _ = cast.tia.send(Server.answers.update(as_read(cast.id), 1, change))
+    })
+
+    expect saved_answers(cast.tia, cast.id)[0].content == hers
+    expect ticked_on(tab) == [:advisory, :watch, :warning]
+
+    if does_he_write and does_she_write { tab.click("Keep mine") }
+    tab.click("Save changes")
+    expect cast.saved_levels() == [:advisory, :watch, :warning]
+    expect saved_answers(cast.tia, cast.id)[0].content.text
+      == if does_he_write { "His." } else { hers.text }
   })
 }
