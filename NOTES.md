@@ -50,7 +50,7 @@ Each kind of person may also do all that's listed above them. Scientists, duty o
 - Whoever asks a question follows it. Lists start with the most followed, and the oldest among equals.
 - The board has 20 questions to a page. A search finds those that have all of its words in the question or its public answer. It ignores punctuation, words such as "the", and any after the twelfth.
 - Any scientist may edit or delete any answer. Staff see who last changed it. The author and time of writing that the public sees change only with the current level's words.
-- If a colleague changes an answer's words or levels after someone has opened its editor, their next save is stopped once, and the editor shows both changes together. Saving again keeps both.
+- If a colleague changes an answer's words or levels after someone has opened its editor, their next save is stopped once, and the editor shows both changes together. Saving again keeps both. Ticks are put together level by level, for unticking too: each level is as whoever switched it left it. If that leaves no level, nothing is saved until they tick one.
 - If one of an answer's levels is taken, none of it is saved, and the scientist is told who has that level.
 - Splitting an answer gives one of its levels a copy of its own, and changes nothing that the public sees.
 - A question that's taken down leaves every list, and keeps its answers and followers in case it's put back. Nobody can change those answers meanwhile.

@@ -152,7 +152,10 @@ fn Scene.save_something_else(self) {
 fn Scene.make(self, change: Change) {
   match change {
     :nothing => {}
-    :reworded => reword_to(@colleague, @id, "Is the trail closed?")
+    :reworded => {
+      is_first = as_read(@id).value.text == "Is the trail open?"
+      reword_to(@colleague, @id, if is_first { "Is the trail closed?" } else { "Is it safe?" })
+    }
     :rewritten =>
       _ = @colleague.send(rewriting(as_read(@id), saved_answers(@colleague, @id)[1], "By day."))
     :ticked => _ = @colleague.send(reticking(as_read(@id), saved_answers(@colleague, @id)[1], [
@@ -179,6 +182,12 @@ fn Scene.lead_up(self, deed: Deed, change: Change, timing: Timing) {
     deed.has_dialog and timing is :while_another_save_waits | :long_before_another_save
   if not is_opened_late { @open(deed) }
   if timing is not :before_they_begin { @fill_in(deed) }
+  @make_during(deed, change, timing)
+  if is_opened_late { @open(deed) }
+  if timing is :before_they_begin { @fill_in(deed) }
+}
+
+fn Scene.make_during(self, deed: Deed, change: Change, timing: Timing) {
   match timing {
     :before_they_begin | :before_the_last_press => @make(change)
     :while_it_is_sent => {
@@ -210,8 +219,6 @@ fn Scene.lead_up(self, deed: Deed, change: Change, timing: Timing) {
 
   wait(5s)
   _ = close_refusal(@tab)
-  if is_opened_late { @open(deed) }
-  if timing is :before_they_begin { @fill_in(deed) }
 }
 
 // A rewritten answer is no longer due, so it has no row left to press.
@@ -260,6 +267,31 @@ test "a colleague's change stops nothing else" with scenarios, test_tabs {
   if can_happen(deed, change, :before_the_last_press) and not is_stopped(deed, change) {
     play(() => try_out(deed, change, :before_the_last_press))
   }
+}
+
+test "a form that has been stopped once is stopped again by a later change"
+    with scenarios, test_tabs {
+  set_time_limit(5m)
+  (deed, first, second) = each(
+    (Deed.add_answer, Change.reworded, Change.reworded),
+    (Deed.change_topic, Change.reworded, Change.reworded),
+    (Deed.edit_answer, Change.reworded, Change.ticked),
+    (Deed.edit_answer, Change.rewritten, Change.ticked),
+    (Deed.edit_answer, Change.ticked, Change.reworded),
+    (Deed.edit_answer, Change.ticked, Change.rewritten),
+  )
+  timing = each(Timing.before_the_last_press, Timing.while_signed_out, Timing.in_an_outage)
+  play(() => {
+    scene = Scene(deed)
+    scene.lead_up(deed, first, :before_the_last_press)
+    scene.press(deed)
+    if scene.tab.is_visible("Keep mine") { scene.tab.click("Keep mine") }
+    scene.make_during(deed, second, timing)
+    before = scene.saved()
+    scene.press(deed)
+    scene.expect_one_stop(deed, before)
+    expect scene.saved() != before
+  })
 }
 
 test "an answer that has taken the place of the one that was read is stopped like a rewrite"

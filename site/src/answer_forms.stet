@@ -1,5 +1,5 @@
 // The forms that add an answer and edit one.
-import calls
+import calls { Edit }
 import drafts
 import editing { Draft }
 import form_state
@@ -65,21 +65,40 @@ pub view NewAnswerForm(bench: Workbench, suggested: Level?) {
 pub view AnswerEditor(bench: Workbench, answer: AnswerAsRead, on.close) {
   live changes = unread_changes.watch(as_read.at_any_level(answer))
   live taken = levels_answered(bench, except_by: answer.number)
-  var draft = Draft.of(as_read.content_of(answer))
+
+  // A form takes a list for one part, so two people's ticks would clash. It's therefore told only of
+  // new words, and a colleague's ticks are put into its draft here, a level at a time.
+  var first_levels = copy answer.levels
+  var latest_levels = copy answer.levels
+  var draft = Draft.of(Content { text: answer.words, levels: @first_levels })
+
+  task keep_both_ticks {
+    restart on answer.levels
+
+    if answer.levels == @latest_levels { return }
+    both = levels.merged(@latest_levels, ticked_in(@draft), answer.levels)
+    @draft.levels.clear()
+    for level in both { @draft.levels.push(Draft.of(level)) }
+    @latest_levels = answer.levels
+  }
+
+  live stops = unread_changes.form_stops("answer-{answer.number}", @draft.value() is not none, on.stop: count_answer_as_read())
 
   // The form's own stop shows the answer's change, but not the question's.
-  task follow_own_stop {
-    run while unread_changes.has_stopped_itself("answer-{answer.number}")
-
+  fn count_answer_as_read() {
     AnswerAsRead { words, levels, revision, .. } = answer
     @changes.count_as_read(AnswerAsRead { ..@changes.known(), words, levels, revision })
   }
 
-  fn save(change: calls.Edit<Content>) {
-    (seen, content) = (@changes.check(), form_state.typed(change))
+  fn save(from_form: Edit<Content>) {
+    seen = @changes.check()
+    (was, content) = (as_read.content_of(seen), form_state.typed(from_form))
     question = as_read.seen_question(as_read.question_in(seen))
+
+    // The form's own Edit lets it ask about a clash of words at once, but names the first levels.
+    change = if seen.levels == @first_levels { from_form } else { Edit.of(was, content) }
     await Server.answers.update(question, seen.number, change) catch e { await @changes.explain(e) }
-    if content != as_read.content_of(seen) {
+    if content != was {
       unread_changes.note_own(:wrote(seen.question_id, content, seen.revision + 1))
     }
 
@@ -90,7 +109,12 @@ pub view AnswerEditor(bench: Workbench, answer: AnswerAsRead, on.close) {
     id="answer-{answer.number}"
     edits={edit @draft}
     key={answer.number}
-    on.submit={await save(form)}
+    on.submit={
+      // If a colleague's change has left no level, that's said before the form asks for one.
+      if @draft.levels.is_empty() { _ = @changes.check() }
+      @stops.note_press()
+      await save(form)
+    }
   >
     <AnswerFields
       label="Answer"
@@ -106,6 +130,10 @@ pub view AnswerEditor(bench: Workbench, answer: AnswerAsRead, on.close) {
   </form>
 }
 
+fn ticked_in(draft: Draft<Content>) -> List<Level> {
+  Level.all.filter(level => draft.levels.value()?.has(level) == true)
+}
+
 view AnswerFields(
   label: Str,
   has_focus: Bool,
@@ -113,7 +141,7 @@ view AnswerFields(
   taken: [Level],
   current: Level?,
 ) {
-  live ticked = Level.all.filter(level => @draft.levels.value()?.has(level) == true)
+  live ticked = ticked_in(@draft)
 
   <div>
     <label>

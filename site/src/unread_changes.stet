@@ -71,7 +71,19 @@ pub helper watch<T: AsRead>(shown: T, first_read: T? = none) {
 }
 
 // A form that edits a saved value stops a press by itself, and shows the change, if that came after
-// the person had begun. It mustn't then be stopped again.
-pub fn has_stopped_itself(form_id: Str) -> Bool {
-  notices.all.any(notice => notice.kind is :changed_elsewhere and notice.form == form_id)
+// the person had begun. `on.stop` hears of that, so that they aren't stopped for it again.
+pub helper form_stops(form_id: Text, is_filled_in: Bool, on.stop) {
+  var presses = 0
+
+  // Call this at each press, since a second stop has the same notice as the first.
+  pub fn note_press() {
+    if is_filled_in { @presses += 1 }
+  }
+
+  task notice_stop {
+    run while notices.all.any(it => it.kind is :changed_elsewhere and it.form == form_id)
+    restart on @presses
+
+    on.stop()
+  }
 }
