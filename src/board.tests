@@ -1,10 +1,10 @@
 import test_server
 import test_tabs { BrowserTab, css, open_tab }
-import server/scenarios { TestClient, becomes_true, kill, start, wait }
+import server/scenarios { TestClient, anonymous, becomes_true, kill, start, wait }
 import ../share/levels { Level }
 import ./account { joined, signed_in }
 import ./alert { set_level }
-import ./answers { write_answer }
+import ./answers { as_read, rewriting, saved_answers, write_answer }
 import ./main { play }
 import ./questions { asked }
 
@@ -168,5 +168,51 @@ test "a phone that wakes with no signal doesn't pass off last night's answer"
     expect tab.is_visible("Last known level") and not tab.is_visible("Yes, all day.")
     tab.set_network(:ok)
     expect becomes_true(1m, () => tab.is_visible("No. Leave the mountain."))
+  })
+}
+
+fn found_by(words: Str) -> List<Text> {
+  anonymous().send(Server.board.list(words: words)).entries.map(entry => entry.text)
+}
+
+test "case 7: a search ignores punctuation inside a word, in a question and its public answer alone"
+    with scenarios {
+  (typed, written) = each(
+    ("Hawaii", "Hawai'i Belt Road"),
+    ("Hawai'i", "Hawai'i Belt Road"),
+    ("Hawaiʻi", "Hawai'i Belt Road"),
+    ("halemaumau", "Halemaʻumaʻu"),
+    ("US highway", "U.S. Highway"),
+    ("marys", "St. Mary's"),
+    ("dont", "Don’t"),
+    ("1000", "1,000"),
+  )
+  play(() => {
+    admin = signed_in("admin")
+    set_level(admin, :watch)
+    _ = asked(admin, "Is {written} open?")
+    write_answer(admin, asked(admin, "Public?"), "Avoid {written} today.", [:watch])
+    write_answer(admin, asked(admin, "Prepared?"), "Avoid {written} today.", [:warning])
+    id = asked(admin, "Replaced?")
+    write_answer(admin, id, "Avoid {written} today.", [:watch])
+    _ = admin.send(rewriting(as_read(id), saved_answers(admin, id)[0], "Go."))
+    expect found_by(typed) == ["Is {written} open?", "Public?"]
+    expect admin.send(Server.questions.similar(typed)).map(it => it.text) == ["Is {written} open?"]
+  })
+}
+
+test "case 8: a hyphen may be typed, spaced or left out, but a space still separates words"
+    with scenarios {
+  play(() => {
+    admin = signed_in("admin")
+    set_level(admin, :watch)
+    _ = asked(admin, "Is the north-east road open?")
+    write_answer(admin, asked(admin, "Is the trail open?"), "Yes.", [:watch])
+    for typed in ["northeast", "north east", "north-east"] {
+      expect found_by(typed) == ["Is the north-east road open?"]
+    }
+
+    expect found_by("trail/open") == ["Is the trail open?"]
+    expect found_by("trailopen").is_empty() and found_by("openyes").is_empty()
   })
 }
