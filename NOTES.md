@@ -18,6 +18,7 @@ Each kind of person may also do all that's listed above them. Scientists, duty o
 - A question has at most one answer for each level, even when two scientists save at once.
 - The public never sees an answer that's meant for another level, and can't tell whether one has been prepared.
 - No email, or lack of one, shows that an answer is prepared for another level.
+- A search never looks in another level's answer, or in earlier words.
 - Earlier words are exactly what was saved, under their own author and time.
 - Earlier words are never shown as the current answer.
 - No visible page passes off an old level as current for more than 45 seconds.
@@ -48,7 +49,7 @@ Each kind of person may also do all that's listed above them. Scientists, duty o
 - A rewording to another question's words is refused, whether that one is on the board, taken down or merged away. The refusal quotes the question that those words lead to, says if it's taken down, and keeps what was typed. A question may change its own capitals, spacing or topic, or take the words of a duplicate that was merged into it. Words that a rewording gives up are free again.
 - Data from an earlier release may have the same words twice. Staff can answer, merge, take down or reword either question, but can't put one back while its words lead to another on the board. Nor can a question take its duplicate's words while those also lead to another on the board.
 - Whoever asks a question follows it. Lists start with the most followed, and the oldest among equals.
-- The board has 20 questions to a page. A search finds those that have all of its words in the question or its public answer. It ignores punctuation, words such as "the", and any after the twelfth.
+- The board has 20 questions to a page. A search finds those that have all of its words in the question or its public answer. It ignores punctuation, words such as "the", and any after the twelfth. Punctuation inside a word is ignored on both sides, including apostrophes, the ʻokina, and a ` or ´ that's typed for one. So "Hawaii" finds "Hawai'i", but "trailopen" doesn't find "trail open". The suggestions for someone who is asking match in the same way.
 - Any scientist may edit or delete any answer. Staff see who last changed it. The author and time of writing that the public sees change only with the current level's words.
 - If a colleague changes an answer's words or levels after someone has opened its editor, their next save is stopped once, and the editor shows both changes together. Saving again keeps both. Ticks are put together level by level, for unticking too: each level is as whoever switched it left it. If that leaves no level, nothing is saved until they tick one.
 - If one of an answer's levels is taken, none of it is saved, and the scientist is told who has that level.

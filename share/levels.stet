@@ -27,7 +27,8 @@ pub fn Level.below(self) -> Level? { Level.all.get(Int(self) - 1) }
 pub fn merged(was: [Level], mine: [Level], theirs: [Level]) -> List<Level> {
   // Each level is as whoever switched it left it.
   claim every level: Level {
-    result.has(level) == if mine.has(level) != was.has(level) { mine.has(level) } else { theirs.has(level) }
+    result.has(level)
+      == if mine.has(level) != was.has(level) { mine.has(level) } else { theirs.has(level) }
   }
 
   // So a level that they've ticked is never lost, and one that they've unticked never comes back.

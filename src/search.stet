@@ -23,15 +23,69 @@ pub fn keywords(text: Str) -> List<Text> {
     if not found.has(word) and not common_words.words().any(it => it == word) { found.push(word) }
   }
 
-  found
+  found.map(word => without_marks(word)).filter(word => not word.is_empty())
 }
 
 fn is_punctuation(c: Char) -> Bool { unicode.category(c).label.starts_with("P") }
 
+// Folding makes the ʻokina an apostrophe, but it's also typed as a bare accent.
+fn is_mark(c: Char) -> Bool { is_punctuation(c) or c is '`' | '´' }
+
+// Most characters are looked up here, which is quicker.
+const is_mark_at: List<Bool> =
+  List.filled_by(0x10000, code => Char.of(code) is some(c) and is_mark(c))
+
+// The first byte of any character but a space, a digit or a small ASCII letter.
+inline fn may_begin_mark(byte: u8) -> Bool { byte is not ' ' | '0'..='9' | 'a'..='z' | 0x80..=0xbf }
+
+// A bit for each of the next 32 bytes at which a mark may begin.
+inline fn possible_marks(text: [u8], start: Size) -> u32 {
+  var found: u32 = 0
+  if start + 32 <= text.size {
+    for k in 0..32 {
+      found |= if may_begin_mark(text[start + k]) { u32(1) << k } else { 0 }
+    }
+  } else {
+    for k, byte in text[start..] {
+      found |= if may_begin_mark(byte) { u32(1) << k } else { 0 }
+    }
+  }
+
+  found
+}
+
+// A search does this to the whole board, and a character at a time would double its cost.
+simd fn without_marks(text: Str) -> Text {
+  var kept = "", copied = 0
+  kept.reserve(text.size)
+  for start in 0..text.size by 32 {
+    var possible = possible_marks(text, start)
+    while possible != 0 {
+      at = start + possible.trailing_zeros()
+      possible &= possible - 1
+      var rest = text[at..]
+      if rest.next_char() is some(c) and (is_mark_at.get(Int(c)) else is_mark(c)) {
+        kept.add(text[copied..at])
+        copied = at + c.utf8_size()
+      }
+    }
+  }
+
+  kept.add(text[copied..])
+  kept
+}
+
+// A keyword may span punctuation, as "hawaii" does in "Hawai'i", but not a space.
 pub fn count_found(wanted: [Text], text: Str) -> Int {
   if wanted.is_empty() { return 0 }
-  folded = text_search.fold(text)
-  wanted.count(word => folded.contains(word))
+  var searched = text_search.fold(text)
+  if wanted.any(word => may_be_split(word, searched)) { searched = without_marks(searched) }
+  wanted.count(word => searched.contains(word))
+}
+
+// The text lacks the word as it stands, but has its first few characters somewhere.
+fn may_be_split(word: Str, text: Str) -> Bool {
+  word.first_chars(4).chars.all(c => text.contains("{c}")) and not text.contains(word)
 }
 
 expect keywords("Is the CAFÉ's water safe? Safe!") == ["cafe", "water", "safe"]

@@ -91,3 +91,9 @@ test "every punctuation character is ignored, and no letter, digit or space is" 
     }
   }
 }
+
+test "a mark is ignored wherever it falls in a long text" {
+  (mark, lead) = (each(Mark.all).written(), " ".repeat(each(0..70)))
+  expect finds("hawaii", "{lead}Hawai{mark}i") and finds("hawaii", "{lead}Hawai{mark}{mark}i{lead}")
+  expect not finds("hawaii", "{lead}Hawai{mark} i{lead}")
+}

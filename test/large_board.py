@@ -170,6 +170,15 @@ def check_races():
             race_for_words(pool, number)
 
 
+def check_punctuation():
+    """At Warning, a word is found through its marks at the end of the longest answer."""
+    answers = {"warning": "Halema\u02bbuma\u02bbu".rjust(2000, "\u2019"), "watch": "Pu'u O'o"}
+    question = app.add_question("Is Hawai'i Belt Road open?", answers)
+    assert [entry["id"] for entry in timed("board/list", words="hawaii halemaumau")["entries"]] == [question["id"]]
+    assert timed("board/list", words="puu")["total"] == 0
+
+
 with app:
     check()
+    check_punctuation()
     check_races()

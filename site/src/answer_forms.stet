@@ -66,8 +66,8 @@ pub view AnswerEditor(bench: Workbench, answer: AnswerAsRead, on.close) {
   live changes = unread_changes.watch(as_read.at_any_level(answer))
   live taken = levels_answered(bench, except_by: answer.number)
 
-  // A form takes a list for one part, so two people's ticks would clash. It's therefore told only of
-  // new words, and a colleague's ticks are put into its draft here, a level at a time.
+  // A form takes a list for one part, so two people's ticks would clash. It's therefore told only
+  // of new words, and a colleague's ticks are put into its draft here, a level at a time.
   var first_levels = copy answer.levels
   var latest_levels = copy answer.levels
   var draft = Draft.of(Content { text: answer.words, levels: @first_levels })
@@ -82,7 +82,11 @@ pub view AnswerEditor(bench: Workbench, answer: AnswerAsRead, on.close) {
     @latest_levels = answer.levels
   }
 
-  live stops = unread_changes.form_stops("answer-{answer.number}", @draft.value() is not none, on.stop: count_answer_as_read())
+  live stops = unread_changes.form_stops(
+    "answer-{answer.number}",
+    @draft.value() is not none,
+    on.stop: count_answer_as_read(),
+  )
 
   // The form's own stop shows the answer's change, but not the question's.
   fn count_answer_as_read() {

@@ -79,7 +79,11 @@ fn from_choice(choice: Str) -> Asked {
 view RewordDialog(question: QuestionAsRead, topic: Topic, on.close) {
   var draft = Draft.of(Wording { text: question.wording, topic })
   live changes = watch(question)
-  live stops = unread_changes.form_stops("reword", @draft.value() is not none, on.stop: @changes.count_as_read(question))
+  live stops = unread_changes.form_stops(
+    "reword",
+    @draft.value() is not none,
+    on.stop: @changes.count_as_read(question),
+  )
 
   fn save(change: calls.Edit<Wording>) {
     (seen, text) = (@changes.check(), form_state.typed(change).text)
@@ -93,10 +97,15 @@ view RewordDialog(question: QuestionAsRead, topic: Topic, on.close) {
 
   <dialog.Dialog aria-label="Reword the question" on.close={on.close()}>
     <h2>"Reword the question"</h2>
-    <form id="reword" edits={edit @draft} key={question.id} on.submit={
-      @stops.note_press()
-      await save(form)
-    }>
+    <form
+      id="reword"
+      edits={edit @draft}
+      key={question.id}
+      on.submit={
+        @stops.note_press()
+        await save(form)
+      }
+    >
       <p class="muted">"Its answers and followers stay, so keep its meaning."</p>
       <Field label="Question" value={edit @draft.text} required/>
       <label>"Topic" <select value={edit @draft.topic}><TopicOptions/></select></label>
