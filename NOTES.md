@@ -1,8 +1,7 @@
 # Notes
 
 ## Open questions
-- **Should earlier words show at a level that they were never ticked for?** The ticket keeps them with the answer, but the public never sees an answer that's meant for another level, and that rule wins. If Tia rewrites an answer for Watch, and Warning is ticked in that save or later, then Warning has no fold.
-- **Should staff be able to see earlier words at the desk?** The ticket shows them only on the question's page, so staff see just those for the level in force. That matters after a split, when each part has its own copy: to remove something that should never have been published, they have to delete every part.
+There are none.
 
 ## Rules that always hold
 Each kind of person may also do all that's listed above them. Scientists, duty officers and admins are the staff.
@@ -93,6 +92,8 @@ Each kind of person may also do all that's listed above them. Scientists, duty o
 - Deleting an answer deletes its earlier words. Data from before they were kept has none until the next rewrite.
 
 ### Decided by the owner
+- Earlier words never show at a level that they weren't ticked for. If Tia rewrites an answer for Watch, and Warning is ticked in that save or later, then Warning has no fold.
+- Staff don't see earlier words at the desk. After a split each part has its own copy, so to remove them they delete every part.
 - A rewording hides "Checked by" from the public. Staff still see the check, marked as made before a rewording.
 - A move of the level doesn't stop an answer from being saved, as it does "Still holds". The save counts as a check made after that move, so it gets no caution.
 - Nobody needs to unfollow a taken-down question. It isn't on their page, and brings them each level's email until they turn mail off.
