@@ -17,7 +17,7 @@ form.full, article form { max-width: none }
 :is(article, .banner, .level-tile) :is(p, h2, h3), .hint { max-width: none; margin: 0 }
 
 /* Text that someone typed keeps its line breaks, and can't push the page wider. */
-.written { white-space: pre-line; overflow-wrap: anywhere }
+.written, .form-error { white-space: pre-line; overflow-wrap: anywhere }
 
 /* Levels. Each has a fill, a color for text on that fill, and a pale wash. */
 .level-normal { --level: #26794a; --on-level: #fff; --wash: light-dark(#e9f5ec, #14261b) }

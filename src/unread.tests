@@ -271,3 +271,19 @@ test "a colleague's answer for a level that had none has no old words, and stops
     expect last_checkers(cast.tia, cast.id) == ["sam"]
   })
 }
+
+test "a press that's refused because the session has ended doesn't count as a stop"
+    with scenarios, test_tabs {
+  play(() => {
+    cast = begin_at_watch()
+    tab = cast.sam.open_tab("/desk/questions/{cast.id}?level=watch")
+    tab.type("New answer", "No.")
+    tab.set_network(:late_request(1s))
+    tab.click("Save answer")
+    while_signed_out(tab, () => reword_to(cast.tia, cast.id, "Is the trail closed?"))
+    tab.click("Save answer")
+    expect cast.public_words() is none and tab.screen().contains(now_closed)
+    tab.click("Save answer")
+    expect cast.public_words() == "No."
+  })
+}
