@@ -14,7 +14,7 @@ Admins can demote or disable each other, including the first.
 
 ## What's proved
 `stet prove` shows the rules below, except for the parts that are called only tested. These limits apply to them all:
-- The proofs stop at what the server saves and replies. What the page shows and sends is only tested, and REVIEWS.md has cases where it's wrong.
+- The proofs stop at what the server saves and replies. What the page shows and sends is only tested, apart from how it puts ticks together, and REVIEWS.md has cases where it's wrong.
 - They say what a request does if it's accepted. That a fair request is accepted is only tested.
 - They trust Stet's store, and don't show that what an earlier release saved keeps the rules.
 - Which wordings count as the same is only tested. So is that ids are given out in the order of asking, which is what "oldest" goes by.
@@ -23,7 +23,8 @@ Admins can demote or disable each other, including the first.
 - **A question has at most one answer for each level.** Any change that would break that is stopped. An answer can take its levels just when they're free, and leaves the other answers alone.
 - **A scientist's words reach just the levels that they ticked.** A new answer replaces nobody's. An edit or a delete has to name the saved words and levels, and changes nothing that other answers show. A split changes nothing that any level shows.
 - **A level's author and time of writing change only with its words.**
-- **Nothing is decided under an old wording.** The proved part is that a request has to name the question's current wording to add, edit, split, confirm or delete an answer, or to take down or merge a question. That doesn't show that the person read it, and the page can send a new wording with an answer that was typed under the old one (REVIEWS.md, bug 1).
+- **Nothing is decided under an old wording.** The proved part is that a request has to name the question's current wording to add, edit, split, confirm or delete an answer, or to take down or merge a question. That doesn't show that the person read it. That the page stops them once before it sends a new wording is only tested.
+- **When two people's ticks are put together, each level is as whoever switched it left it.** That the editor does this with the right ticks, shows them and saves them is only tested.
 
 ### What the public sees
 - **The level that an officer records comes into force,** and only if their request names the latest record. The page that lists the levels and their history is only tested.
@@ -57,7 +58,7 @@ Nothing proves that an email goes out. That a change sets off its mail, that eac
 - **Only a duty officer or an admin records the level,** in their own name, and its history only grows.
 - **Nobody asks, follows, unfollows or turns off mail for someone else,** except that a merge moves followers.
 
-The compiler also checks that only four functions in src/access.stet, and the rules on changes, can read saved answers.
+The compiler also checks that only four functions in src/access.stet, and the rules on changes, can read saved answers, and that the page never uses `calls.deciding_on`, which forgets unread changes.
 
 ## What's checked at run time
 - That only staff set someone else's name, and that a new answer's number isn't in use.
@@ -66,17 +67,21 @@ The compiler also checks that only four functions in src/access.stet, and the ru
 
 ## What's only tested
 - Everything on the page, including a page that was hidden, is reached by Back, or is used during an outage (src/outages.tests). That covers one scientist rewriting an answer while another ticks a further level, whichever saves first and whenever the other hears of it.
+- That a colleague's change stops what rests on it just once. Each form, dialog and button is tried with each kind of change, through a sign-in, an outage, a hidden tab or another save, and several of them with the person's own changes (src/stops.tests, src/unread.tests). So is each way for two people to tick and untick (src/ticks.tests).
 - That no visible page passes off an old level for more than 45 seconds. Every screen that shows the level is tried against a fake server that holds up its updates (site/src/connection.tests), and a page whose script never starts is tried in Chromium (test/unstarted_page.py).
 - That the public can't tell who asked or follows a question, or a member's email address. The tests compare the server's replies with and without each secret, as they do for each way of preparing an answer.
 - That the board, the followers' pages, the staff's lists, the checks, the earlier words and the mail match a plain model, on generated runs with several questions and people, rewordings, merges, take-downs, confirmings, months that pass, and restarts (src/model.tests).
 - Saves at the same moment. Three generated moves at once have to end as they would in turns (src/races.tests), and eight saves race for one level, for one wording or to rewrite one answer, on the built server. These try some hundreds of orders, and not all.
 - Data from an earlier release that has the same words twice (src/wordings.tests), has no checks (src/older_checks.tests), or has no earlier words (src/older_rewrites.tests).
 - Lost replies, crashes and a failing disk.
-- Accounts, who may read the staff's screens, search, the daily limit, what a rewording saves, and the rest of email.
+- What a search finds, on generated words and punctuation (src/search.tests).
+- Accounts, who may read the staff's screens, the daily limit, what a rewording saves, and the rest of email.
 - A board of 2,000 questions, on the built server, with all its 7,000 answers due.
 
 ## How large a board
 **Keep the board to a few hundred questions, and treat 2,000 as the most.** Every open search is run again after each save, so the cost is the searches times the text on the board. Text that isn't ASCII costs several times as much. A larger board needs a search index. One stranger could open hundreds of searches, so limit connections for each address at the proxy.
+
+Ignoring punctuation inside words costs next to nothing where a text has the word as it stands, or lacks one of its first letters. Otherwise a search of 2,000 long answers takes up to about 2 ms longer in English, on top of 4, and 14 ms in Japanese, on top of 47. Answers that are half punctuation take 13 ms and not 4. The figures below are from before that.
 
 A page of "Due for a check" takes about 10 ms with 2,000 questions all due, and so do the counts. While either is open, it's also run every two seconds. Each query that shows answers reads the level's history once, which adds about 0.4 ms for every 1,000 records.
 
@@ -97,7 +102,7 @@ slow/busy_board.py measured these before answers had checks, with 3,000 simulate
 An earlier trial of the fourth row, with other simulated pages, left up to a sixth without the new level after 50 seconds. Here that took slower searches, and then only 4 pages lacked it after 45 seconds. A run with checks gave much the same figures, except in the last row, which varies a lot: up to 72 pages lacked the level after 45 seconds with checks, and up to 198 without. A page that's behind warns and folds its answers, as the real tabs in the last two rows did.
 
 ## Reading the code
-Start with src/answer_sheet.stet, src/state.stet, src/rules.stet and src/access.stet. src/due.stet says when an answer is due. The other files in src/ export what the screens in site/src/ call, and share/ has the levels, the topics, and the time limits on a check.
+Start with src/answer_sheet.stet, src/state.stet, src/rules.stet and src/access.stet. src/due.stet says when an answer is due, and site/src/unread_changes.stet when a press is stopped. The other files in src/ export what the screens in site/src/ call, and share/ has the levels, the topics, and the time limits on a check.
 
 The page uses Stet's look, data table, pagination, dialogs, menus, tabs, toasts, combobox and icons. The readiness list and "Due for a check" aren't data tables, since their fixed order is the point, and a due answer has to be read in full. The desk's sections are links and not tabs, since each is a screen with an address. Similar questions are links and not a combobox, since picking one leaves the form.
 

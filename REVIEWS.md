@@ -1,4 +1,5 @@
 # Reviews
+Bugs 1, 2, 3, 6, 7 and 8 have since been mended. Bugs 4, 5, 9 and 10 are open.
 
 ## 2027-01-08, at f37dbf3
 I found five bugs. None shows the public an answer for another level, and none is in the new fold.
