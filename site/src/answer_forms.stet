@@ -70,7 +70,8 @@ pub view AnswerEditor(bench: Workbench, answer: AnswerAsRead, on.close) {
   // of new words, and a colleague's ticks are put into its draft here, a level at a time.
   var first_levels = copy answer.levels
   var latest_levels = copy answer.levels
-  var draft = Draft.of(Content { text: answer.words, levels: @first_levels })
+  live told = Content { text: answer.words, levels: @first_levels }
+  var draft = Draft.of(@told)
 
   task keep_both_ticks {
     restart on answer.levels
