@@ -81,7 +81,7 @@ The compiler also checks that only four functions in src/access.stet, and the ru
 ## How large a board
 **Keep the board to a few hundred questions, and treat 2,000 as the most.** Every open search is run again after each save, so the cost is the searches times the text on the board. Text that isn't ASCII costs several times as much. A larger board needs a search index. One stranger could open hundreds of searches, so limit connections for each address at the proxy.
 
-Ignoring punctuation inside words costs next to nothing where a text has the word as it stands, or lacks one of its first letters. Otherwise a search of 2,000 long answers takes up to about 2 ms longer in English, on top of 4, and 14 ms in Japanese, on top of 47. Answers that are half punctuation take 13 ms and not 4. The figures below are from before that.
+Ignoring punctuation inside words costs next to nothing where a text has the word as it stands, or lacks one of its first letters. Otherwise a search of 2,000 long answers takes up to about 2 ms longer in English, on top of 4, and 14 ms in Japanese, on top of 47. Answers that are half punctuation take 13 ms and not 4. The figures below are from before that, and slow/busy_board.py has given much the same since.
 
 A page of "Due for a check" takes about 10 ms with 2,000 questions all due, and so do the counts. While either is open, it's also run every two seconds. Each query that shows answers reads the level's history once, which adds about 0.4 ms for every 1,000 records.
 
