@@ -2,20 +2,19 @@ import calls { Edit, Seen }
 import server/access_test { Customer }
 import server/scenarios { TestClient, anonymous, checkpoint }
 import server/two_worlds
-import ../share/levels { Level }
 import ../share/topics { Topic }
 import ./account { joined, mailed_code, signed_in }
-import ./alert { set_level }
 import ./answer_sheet { Content }
-import ./answers { as_read, reticking, rewriting, saved_answers, write_answer }
-import ./confirming { confirm, read_answer }
+import ./answers
+import ./board
+import ./following
+import ./helpers/deeds { asked, confirm, reticking, rewriting, set_level, write_answer }
+import ./helpers/lookups { as_read, read_answer, saved_answers }
 import ./main { play }
 import ./people { invited }
-import ./questions { Wording, asked }
-import ./following
-import ./board
-import ./tidying
+import ./questions { Wording }
 import ./reset
+import ./tidying
 
 // This fails if a user can see or change what's another's, or use what's only for staff. It finds
 // each export by itself, and the list has what's meant to be shared.

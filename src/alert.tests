@@ -1,14 +1,10 @@
 import tasks
 import test_tabs { css, open_tab }
-import server/scenarios { TestClient, anonymous, becomes_true, kill, set_disk_fault, start, wait }
+import server/scenarios { anonymous, becomes_true, kill, set_disk_fault, start, wait }
 import ./account { joined, signed_in }
+import ./helpers/deeds { set_level }
 import ./main { play }
 import ./people { invited }
-
-pub fn set_level(officer: TestClient, level: Level, note: Str = "") {
-  last_number = officer.send(Server.alert.to_replace())?.number else 0
-  officer.send(Server.alert.record(Seen.of(last_number), level, note))
-}
 
 fn recorded_levels() -> List<Level> {
   anonymous().send(Server.alert.history()).map(entry => entry.level)

@@ -3,43 +3,11 @@ import test_server
 import test_tabs { BrowserTab, css }
 import server/scenarios { TestClient, anonymous, kill, set_disk_fault, start, wait }
 import ./account { joined, signed_in }
-import ./alert { set_level }
+import ./coverage
+import ./helpers/deeds { asked, reticking, rewriting, set_level, write_answer }
+import ./helpers/lookups { as_read, last_checkers, saved_answers }
 import ./main { play }
 import ./people { invited }
-import ./questions { asked }
-import ./coverage
-
-pub fn as_read(id: Str) -> Seen<Asked> {
-  Seen.of(Asked { id, text: anonymous().send(Server.board.one(id)).entry.text })
-}
-
-pub fn write_answer(scientist: TestClient, id: Str, text: Str, ticked: List<Level>) {
-  scientist.send(Server.answers.add(as_read(id), Content { text, levels: ticked }))
-}
-
-pub fn saved_answers(staff: TestClient, id: Str) -> List<SavedAnswer> {
-  staff.send(Server.answers.workbench(id)).answers.map(answer => answer.saved)
-}
-
-// The call that changes an answer's levels, and leaves its text alone.
-pub fn reticking(
-  question: Seen<Asked>,
-  saved: SavedAnswer,
-  ticked: List<Level>,
-) -> calls.ExportCall<Content> {
-  change = Edit.of(saved.content, Content { ..saved.content, levels: ticked })
-  Server.answers.update(question, saved.number, change)
-}
-
-// The call that changes an answer's text, and leaves its levels alone.
-pub fn rewriting(
-  question: Seen<Asked>,
-  saved: SavedAnswer,
-  text: Str,
-) -> calls.ExportCall<Content> {
-  change = Edit.of(saved.content, Content { ..saved.content, text })
-  Server.answers.update(question, saved.number, change)
-}
 
 test "each level bears the name and time of whoever put its words there" with scenarios {
   play(() => {
@@ -88,12 +56,6 @@ test "writing checks every level, a further tick checks just its own, and a spli
       .send(rewriting(as_read(id), saved_answers(tia, id)[1], "Closed all week"))
     expect last_checkers(tia, id) == ["sam", "Admin", "Admin"]
   })
-}
-
-// Who last checked each level, answer by answer.
-pub fn last_checkers(staff: TestClient, id: Str) -> List<Text> {
-  bench = staff.send(Server.answers.workbench(id))
-  bench.answers.flat_map(answer => answer.checks.map(it => copy it.last.checker))
 }
 
 // Records the level, and returns what a visitor is then shown.

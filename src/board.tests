@@ -1,12 +1,13 @@
 import test_server
-import test_tabs { BrowserTab, css, open_tab }
+import test_tabs { css, open_tab }
 import server/scenarios { TestClient, anonymous, becomes_true, kill, start, wait }
 import ../share/levels { Level }
 import ./account { joined, signed_in }
-import ./alert { set_level }
-import ./answers { as_read, rewriting, saved_answers, write_answer }
+import ./helpers/deeds { asked, rewriting, set_level, write_answer }
+import ./helpers/lookups { as_read, saved_answers }
+import ./helpers/pages { answers_on }
 import ./main { play }
-import ./questions { asked }
+import ./questions
 
 const awaiting = "This question awaits an answer."
 
@@ -17,8 +18,6 @@ fn prepare_trail(staff: TestClient) -> Text {
   write_answer(staff, id, "No. Leave the mountain.", [:warning])
   id
 }
-
-pub fn answers_on(tab: BrowserTab) -> List<Text> { tab.texts(css(".answer .written, .awaiting")) }
 
 test "every open public screen swaps to the new level's answer" with scenarios, test_tabs {
   play(() => {

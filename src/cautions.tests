@@ -1,21 +1,17 @@
 // What the public is told about an answer's checks.
 import calls { Seen }
-import test_tabs { BrowserTab, css, open_tab }
+import test_tabs { css, open_tab }
 import server/scenarios { anonymous, becomes_true, checkpoint, move_clock, wait }
 import ../share/levels { Level }
 import ./account { signed_in }
-import ./alert { set_level }
-import ./answers { as_read, last_checkers, reticking, rewriting, saved_answers, write_answer }
-import ./board { answers_on }
-import ./confirming { Cast, begin_at_watch, confirm }
+import ./answers
+import ./board
 import ./following
+import ./helpers/cast { Cast, begin_at_watch }
+import ./helpers/deeds { confirm, reticking, reword_to, rewriting, set_level, write_answer }
+import ./helpers/lookups { as_read, last_checkers, saved_answers }
+import ./helpers/pages { answers_on, caution, small_print }
 import ./main { play }
-import ./tidying { reword_to }
-
-pub const caution = "The level has been higher since this answer was last checked."
-
-// All that's said under an answer's words.
-pub fn small_print(tab: BrowserTab) -> List<Text> { tab.texts(css(".answer > :not(.written)")) }
 
 test "every public screen and the preview show the caution, and then who has checked"
     with scenarios, test_tabs {

@@ -2,19 +2,15 @@ import calls { Seen }
 import test_tabs { BrowserTab, css, open_tab }
 import server/scenarios { TestClient, anonymous, becomes_true, checkpoint, move_clock, wait }
 import ./account { joined, signed_in }
-import ./alert { set_level }
-import ./answers { as_read, last_checkers, rewriting, saved_answers, write_answer }
-import ./board { answers_on }
-import ./cautions { caution, small_print }
-import ./confirming { Cast, begin_at_watch, confirm, read_answer }
+import ./answers
+import ./board
 import ./following
+import ./helpers/cast { Cast, begin_at_watch }
+import ./helpers/deeds { asked, confirm, reword_to, rewriting, set_level, write_answer }
+import ./helpers/lookups { as_read, due_levels, last_checkers, read_answer, saved_answers }
+import ./helpers/pages { answers_on, caution, small_print }
 import ./main { play }
-import ./questions { asked }
-import ./tidying { reword_to }
-
-pub fn due_levels(staff: TestClient) -> List<Level> {
-  staff.send(Server.checks.list()).rows.map(it => it.check.level)
-}
+import ./tidying
 
 // Each row's question and level.
 fn rows_on(tab: BrowserTab) -> List<Text> {

@@ -2,39 +2,16 @@
 import calls { Edit, Seen }
 import tasks
 import test_tabs { css }
-import server/scenarios { TestClient, anonymous, checkpoint, set_disk_fault, wait }
-import ../share/answer_as_read { AnswerAsRead }
+import server/scenarios { anonymous, checkpoint, set_disk_fault, wait }
 import ../share/levels { Level }
-import ./account { joined, signed_in }
-import ./alert { set_level }
-import ./answers { as_read, last_checkers, reticking, rewriting, saved_answers, write_answer }
+import ./account { signed_in }
+import ./answers
+import ./helpers/cast { Cast, begin_at_watch }
+import ./helpers/deeds { confirm, reticking, reword_to, rewriting, set_level, write_answer }
+import ./helpers/lookups { as_read, last_checkers, read_answer, saved_answers }
 import ./main { play }
-import ./people { invited }
-import ./questions { Wording, asked }
-import ./tidying { reword_to }
-
-pub fn read_answer(staff: TestClient, id: Str, level: Level) -> AnswerAsRead {
-  answers = staff.send(Server.answers.workbench(id)).answers.map(it => it.as_read)
-  answers.first_where(it => it.levels.has(level)) else panic("that level has no answer")
-}
-
-pub fn confirm(staff: TestClient, id: Str, levels: List<Level>) {
-  staff.send(Server.answers.confirm(Seen.of(read_answer(staff, id, levels[0])), levels))
-}
-
-pub data Cast { officer: TestClient, sam: TestClient, tia: TestClient, id: Text }
-
-// The level is Watch, and Ann follows a question that has no answer yet.
-pub fn begin_at_watch() -> Cast {
-  officer = signed_in("admin")
-  set_level(officer, :watch)
-  Cast {
-    officer,
-    sam: invited("sam", :scientist).0,
-    tia: invited("tia", :scientist).0,
-    id: asked(joined("ann"), "Is the trail open?"),
-  }
-}
+import ./questions { Wording }
+import ./tidying
 
 // Sam's "Yes." is due at both its levels.
 fn begin_with_due_answer() -> Cast {

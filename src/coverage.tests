@@ -1,12 +1,11 @@
 import test_tabs { BrowserTab, css }
 import server/scenarios { TestClient, becomes_true, kill, move_clock, start }
 import ./account { joined, signed_in }
-import ./alert { set_level }
-import ./answers { write_answer }
-import ./board { answers_on }
 import ./following
+import ./helpers/deeds { asked, set_level, write_answer }
+import ./helpers/lookups { listed_texts }
+import ./helpers/pages { answers_on }
 import ./main { play }
-import ./questions { asked, listed_texts }
 
 // Fills the board in this order, and returns the admin. An x is an answer.
 //
@@ -16,7 +15,7 @@ import ./questions { asked, listed_texts }
 //   School?   3                  x         x      x
 //   Ash?      2
 //   Ferry?    1          x                 x
-pub fn fill_board() -> TestClient {
+fn fill_board() -> TestClient {
   (admin, residents) = (signed_in("admin"), ["ann", "bo", "cy"].map(name => joined(name)))
   plan: List<(Text, Int, List<Level>)> = [
     ("Trail?", 2, [:normal, :advisory]),

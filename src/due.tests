@@ -1,12 +1,10 @@
 import test_tabs { css }
-import server/scenarios { kill, move_clock, start, wait }
+import server/scenarios { kill, move_clock, start }
 import ./account { signed_in }
-import ./alert { set_level }
 import ./answer_sheet { Signature }
-import ./answers { write_answer }
+import ./answers
+import ./helpers/deeds { asked, reword_to, set_level, write_answer }
 import ./main { play }
-import ./questions { asked }
-import ./tidying { reword_to }
 
 fn at(time: Duration) -> Moment { Moment.epoch() + time }
 

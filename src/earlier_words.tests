@@ -1,47 +1,27 @@
 // What an answer said before it was rewritten.
 import calls { Edit, Seen }
 import test_tabs { BrowserTab, css, open_tab }
-import server/scenarios {
-  TestClient, anonymous, becomes_true, checkpoint, kill, last_as_reply, start, wait,
-}
+import server/scenarios { anonymous, becomes_true, checkpoint, kill, last_as_reply, start, wait }
 import ../share/levels { Level }
 import ./access { EarlierWords }
-import ./account { joined, signed_in }
-import ./alert { set_level }
+import ./account { signed_in }
 import ./answer_sheet { Content }
-import ./answers { as_read, reticking, rewriting, saved_answers, write_answer }
-import ./board { answers_on }
-import ./confirming { Cast, confirm }
+import ./answers
+import ./board
 import ./coverage
 import ./following
+import ./helpers/cast { Cast, begin_at_watch }
+import ./helpers/deeds { asked, confirm, retick, reword_to, rewrite, set_level, write_answer }
+import ./helpers/lookups { as_read, saved_answers }
+import ./helpers/pages { answers_on }
 import ./main { play }
-import ./people { invited }
-import ./questions { asked }
-import ./tidying { reword_to }
+import ./questions
+import ./tidying
 
+const where_to_gather = "Where do we gather?"
 const school = "Meet at the school."
 const harbour = "Meet at the harbour."
 const church = "Meet at the church."
-
-// The level is Watch, and Ann follows a question that has no answer yet.
-fn begin() -> Cast {
-  officer = signed_in("admin")
-  set_level(officer, :watch)
-  Cast {
-    officer,
-    sam: invited("sam", :scientist).0,
-    tia: invited("tia", :scientist).0,
-    id: asked(joined("ann"), "Where do we gather?"),
-  }
-}
-
-fn rewrite(scientist: TestClient, id: Str, text: Str) {
-  _ = scientist.send(rewriting(as_read(id), saved_answers(scientist, id)[0], text))
-}
-
-fn retick(scientist: TestClient, id: Str, ticked: List<Level>) {
-  _ = scientist.send(reticking(as_read(id), saved_answers(scientist, id)[0], ticked))
-}
 
 fn earlier_words(id: Str) -> EarlierWords? { anonymous().send(Server.board.one(id)).earlier_words }
 
@@ -67,11 +47,11 @@ fn is_in_a_list(cast: Cast, words: Str) -> Bool {
   replies = [
     ann.post_call(Server.board.list()),
     ann.post_call(Server.following.list()),
-    ann.post_call(Server.questions.similar("Where do we gather?")),
+    ann.post_call(Server.questions.similar(where_to_gather)),
     cast.sam.post_call(Server.coverage.preview(:watch)),
     cast.sam.post_call(Server.answers.workbench(cast.id)),
   ]
-  expect replies.all(reply => reply.contains("Where do we gather?"))
+  expect replies.all(reply => reply.contains(where_to_gather))
   replies.any(reply => reply.contains(words))
 }
 
@@ -82,7 +62,7 @@ fn is_in_a_reply(cast: Cast, words: Str) -> Bool {
 test "case 2: a second rewrite drops the first, and an unchanged save or a restart drops nothing"
     with scenarios {
   play(() => {
-    cast = begin()
+    cast = begin_at_watch(question: where_to_gather)
     _ = move_to_harbour(cast)
     by_tia = on_show(cast.id)
     wait(1h)
@@ -100,7 +80,7 @@ test "case 2: a second rewrite drops the first, and an unchanged save or a resta
 
 test "case 3: no search looks in earlier words, and no list is sent them" with scenarios {
   play(() => {
-    cast = begin()
+    cast = begin_at_watch(question: where_to_gather)
     _ = move_to_harbour(cast)
     expect anonymous().send(Server.board.list(words: "harbour")).total == 1
     expect anonymous().send(Server.board.list(words: "school")).total == 0
@@ -111,7 +91,7 @@ test "case 3: no search looks in earlier words, and no list is sent them" with s
 test "case 4: confirming, rewording, taking down and putting back leave earlier words alone"
     with scenarios {
   play(() => {
-    cast = begin()
+    cast = begin_at_watch(question: where_to_gather)
     (by_sam, Cast { sam, id, .. }) = (move_to_harbour(cast), cast)
     confirm(sam, id, [:watch])
     expect earlier_words(id) == by_sam
@@ -128,7 +108,7 @@ test "case 4: confirming, rewording, taking down and putting back leave earlier 
 
 test "case 5: deleting an answer deletes its earlier words" with scenarios {
   play(() => {
-    cast = begin()
+    cast = begin_at_watch(question: where_to_gather)
     _ = move_to_harbour(cast)
     cast.tia.send(Server.answers.delete(Seen.of(saved_answers(cast.tia, cast.id)[0])))
     expect not is_in_a_reply(cast, "Meet at")
@@ -139,7 +119,7 @@ test "case 5: deleting an answer deletes its earlier words" with scenarios {
 
 test "case 6: a draft isn't kept" with scenarios {
   play(() => {
-    Cast { officer, sam, id, .. } = begin()
+    Cast { officer, sam, id, .. } = begin_at_watch(question: where_to_gather)
     write_answer(sam, id, "Draft, ask the police.", [:warning])
     rewrite(sam, id, "Leave now.")
     set_level(officer, :warning)
@@ -150,7 +130,7 @@ test "case 6: a draft isn't kept" with scenarios {
 test "earlier words outlast a move of the level, but not a rewrite while they're off show"
     with scenarios {
   play(() => {
-    cast = begin()
+    cast = begin_at_watch(question: where_to_gather)
     (by_sam, Cast { officer, sam, id, .. }) = (move_to_harbour(cast), cast)
     set_level(officer, :warning)
     expect not is_in_a_list(cast, "school") and earlier_words(id) is none
@@ -167,7 +147,7 @@ test "earlier words outlast a move of the level, but not a rewrite while they're
 test "earlier words never show at a level that they weren't ticked for" with scenarios {
   is_in_one_save = each(true, false)
   play(() => {
-    Cast { officer, sam, tia, id } = begin()
+    Cast { officer, sam, tia, id } = begin_at_watch(question: where_to_gather)
     write_answer(sam, id, school, [:watch])
     saved = saved_answers(tia, id)[0]
     levels: List<Level> = if is_in_one_save { [:watch, :warning] } else { [:watch] }
@@ -183,7 +163,7 @@ test "earlier words never show at a level that they weren't ticked for" with sce
 test "each level's earlier words bear the name and time that it did, even after a split"
     with scenarios {
   play(() => {
-    Cast { officer, sam, tia, id } = begin()
+    Cast { officer, sam, tia, id } = begin_at_watch(question: where_to_gather)
     write_answer(sam, id, school, [:watch])
     by_sam = on_show(id)
     wait(1h)
@@ -203,7 +183,7 @@ test "each level's earlier words bear the name and time that it did, even after 
 
 test "a merged duplicate's address shows the kept question's earlier words" with scenarios {
   play(() => {
-    cast = begin()
+    cast = begin_at_watch(question: where_to_gather)
     (by_sam, duplicate_id) = (move_to_harbour(cast), asked(cast.sam, "Where do we go?"))
     cast.sam.send(Server.tidying.merge(as_read(duplicate_id), as_read(cast.id)))
     expect earlier_words(duplicate_id) == by_sam
@@ -219,7 +199,7 @@ fn in_fold(tab: BrowserTab) -> List<Text> { tab.texts(css(".earlier-words > div 
 test "case 1: an open page gains a closed fold with the replaced words, and the mail has a link"
     with scenarios, test_tabs {
   play(() => {
-    Cast { sam, tia, id, .. } = begin()
+    Cast { sam, tia, id, .. } = begin_at_watch(question: where_to_gather)
     write_answer(sam, id, school, [:watch])
     tab = signed_in("ann").open_tab("/questions/{id}")
     expect answers_on(tab) == [school] and not tab.is_visible(fold)
@@ -248,7 +228,7 @@ test "case 1: an open page gains a closed fold with the replaced words, and the 
 
 test "the board, the followed questions and the preview have no fold" with scenarios, test_tabs {
   play(() => {
-    cast = begin()
+    cast = begin_at_watch(question: where_to_gather)
     _ = move_to_harbour(cast)
     for tab in [
       open_tab("/", browser: "visitor"),
@@ -263,7 +243,7 @@ test "the board, the followed questions and the preview have no fold" with scena
 test "the fold has no caution and no checker, though both sets of words had them"
     with scenarios, test_tabs {
   play(() => {
-    Cast { officer, sam, tia, id } = begin()
+    Cast { officer, sam, tia, id } = begin_at_watch(question: where_to_gather)
     write_answer(sam, id, school, [:watch])
     for text in [school, harbour] {
       wait(1h)
@@ -282,7 +262,7 @@ test "the fold has no caution and no checker, though both sets of words had them
 test "case 8: a page that has lost touch folds the earlier words away with their answer"
     with scenarios, test_tabs {
   play(() => {
-    cast = begin()
+    cast = begin_at_watch(question: where_to_gather)
     _ = move_to_harbour(cast)
     tab = signed_in("ann").open_tab("/questions/{cast.id}")
     tab.click(fold)

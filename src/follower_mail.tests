@@ -5,12 +5,12 @@ import server/scenarios {
 }
 import ../share/levels { Level }
 import ./account { joined, signed_in }
-import ./alert { set_level }
-import ./answers { as_read, reticking, rewriting, saved_answers, write_answer }
+import ./answers
+import ./following
+import ./helpers/deeds { asked, reticking, rewriting, set_level, write_answer }
+import ./helpers/lookups { as_read, saved_answers }
 import ./main { play }
 import ./people { invited }
-import ./questions { asked }
-import ./following
 import ./tidying
 
 fn mails_to(name: Str, since: Checkpoint) -> Int {

@@ -2,10 +2,9 @@ import tasks
 import test_tabs { css, open_tab }
 import server/scenarios { anonymous }
 import ./account { joined, sign_in_by_form }
+import ./helpers/deeds { asked }
+import ./helpers/lookups { followers_of }
 import ./main { play }
-import ./questions { asked }
-
-pub fn followers_of(id: Str) -> Int { anonymous().send(Server.board.one(id)).entry.followers }
 
 test "following moves a question up the board, and unfollowing moves it back"
     with scenarios, test_tabs {

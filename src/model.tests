@@ -7,16 +7,16 @@ import ../share/answer_as_read { AnswerAsRead }
 import ../share/levels { Level }
 import ../share/reasons { Reason }
 import ./account { joined, signed_in }
-import ./alert { set_level }
 import ./answer_sheet { Content }
 import ./answers { SavedAnswer }
 import ./board { Entry }
 import ./checks
 import ./coverage { Coverage }
 import ./following
+import ./helpers/deeds { asked, confirm, merge, retick, reticking, rewrite, set_level }
 import ./main { play }
 import ./people { invited }
-import ./questions { Asked, Wording, asked }
+import ./questions { Asked, Wording }
 import ./tidying
 
 // Ann is a resident, and the others are scientists.
@@ -374,7 +374,7 @@ fn Town.act(self, client: TestClient, screen: Screen, action: Action, turn: Int)
     }
     :retick(picked, tick, other_tick) => {
       saved = screen.answer_for(picked) else return false
-      _ = client.send(answers.reticking(question, saved, [tick, other_tick]))
+      _ = client.send(reticking(question, saved, [tick, other_tick]))
     }
     :split_off(picked) => {
       saved = screen.answer_for(picked) else return false

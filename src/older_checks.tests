@@ -3,20 +3,18 @@ import test_tabs { open_tab }
 import server/private_rows { Private }
 import server/rules
 import server/saved_state
-import server/scenarios { kill, start, wait }
+import server/scenarios { kill, start }
 import server/store
 import ../share/levels { Level }
 import ../share/topics { Topic }
 import ./account { signed_in }
-import ./alert { set_level }
 import ./answer_sheet { Content, Signature }
-import ./answers { as_read, last_checkers, reticking, saved_answers }
-import ./cautions { caution, small_print }
-import ./checks { due_levels }
-import ./confirming { confirm }
+import ./checks
+import ./helpers/deeds { confirm, reticking, reword_to, set_level }
+import ./helpers/lookups { as_read, due_levels, last_checkers, saved_answers }
+import ./helpers/pages { caution, small_print }
 import ./main { play_after }
 import ./people { invited }
-import ./tidying { reword_to }
 
 // The saved types, as that release had them.
 data OlderRecord { level: Level, note: Text, officer_id: Text, recorded_at: Moment }

@@ -7,8 +7,9 @@ import server/store
 import ../share/levels { Level }
 import ./access { EarlierWords }
 import ./answer_sheet { Check, Content, Signature }
-import ./answers { as_read, rewriting, saved_answers }
 import ./board
+import ./helpers/deeds { rewriting }
+import ./helpers/lookups { as_read, saved_answers }
 import ./main { play_after }
 import ./people { invited }
 import ./state { LevelRecord, Question }

@@ -4,10 +4,9 @@ import test_server
 import test_tabs { BrowserTab, css }
 import server/scenarios { consistently, wait }
 import ./account { joined, signed_in }
-import ./alert { set_level }
-import ./answers { saved_answers, write_answer }
+import ./helpers/deeds { asked, set_level, write_answer }
+import ./helpers/lookups { saved_answers }
 import ./main { play }
-import ./questions { asked }
 
 // A phone with no signal refuses requests, and one with a weak signal lets them go unanswered.
 type Outage = refused | requests_lost | replies_lost | saves_lost

@@ -1,10 +1,10 @@
 import test_tabs { css, open_tab }
 import server/scenarios { TestClient, anonymous, checkpoint }
 import ./account { joined, mailed_code, signed_in }
-import ./answers { as_read }
+import ./helpers/deeds { asked }
+import ./helpers/lookups { as_read }
 import ./main { play }
 import ./people
-import ./questions { asked }
 import ./reset
 import ./roles { Role }
 import ./tidying

@@ -1,18 +1,11 @@
 import tasks
 import test_tabs { css, open_tab }
-import server/scenarios { TestClient, anonymous, wait }
+import server/scenarios { anonymous, wait }
 import ./account { join_by_form, joined, signed_in }
-import ./main { play }
 import ./board
-
-// Asks a question, and returns its id.
-pub fn asked(asker: TestClient, text: Str, topic: Topic = :other) -> Text {
-  asker.send(Server.questions.ask(Wording { text, topic }))
-}
-
-pub fn listed_texts() -> List<Text> {
-  anonymous().send(Server.board.list()).entries.map(entry => entry.text)
-}
+import ./helpers/deeds { asked }
+import ./helpers/lookups { listed_texts }
+import ./main { play }
 
 test "a visitor joins to ask a question, which then awaits an answer" with scenarios, test_tabs {
   play(() => {

@@ -2,20 +2,20 @@
 // what would have happened had they taken turns, in some order. model.tests checks the turns.
 import calls { Edit, Seen }
 import tasks
-import server/scenarios { TestClient, anonymous, set_disk_fault, wait }
+import server/scenarios { TestClient, set_disk_fault, wait }
 import ../share/answer_as_read { AnswerAsRead }
 import ./account { signed_in }
-import ./alert { set_level }
 import ./answer_sheet { Content }
-import ./answers { SavedAnswer, as_read, reticking, rewriting, saved_answers, write_answer }
-import ./confirming { read_answer }
+import ./answers { SavedAnswer }
+import ./board
 import ./coverage
 import ./following
+import ./helpers/deeds { asked, reticking, rewriting, set_level, write_answer }
+import ./helpers/lookups { as_read, read_answer, saved_answers }
 import ./main { play }
 import ./people { invited }
-import ./questions { Asked, Wording, asked }
+import ./questions { Asked, Wording }
 import ./tidying
-import ./board
 
 type Move =
   | add_for_watch

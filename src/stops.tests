@@ -5,15 +5,15 @@ import test_tabs { BrowserTab, css }
 import server/scenarios { TestClient, wait }
 import ../share/levels { Level }
 import ./account { signed_in }
-import ./alert { set_level }
-import ./answers { as_read, reticking, rewriting, saved_answers, write_answer }
+import ./alert
+import ./answers
 import ./board { Entry }
 import ./coverage
+import ./helpers/deeds { asked, reticking, reword_to, rewriting, set_level, write_answer }
+import ./helpers/lookups { as_read, saved_answers }
+import ./helpers/pages { close_refusal, while_signed_out }
 import ./main { play }
 import ./people { invited }
-import ./questions { asked }
-import ./tidying { reword_to }
-import ./unread { close_refusal, while_signed_out }
 
 // Nothing else can be saved while a dialog is open. Some screens have nothing else to save, and a
 // dialog that's opened afterwards may be where the question is first read.

@@ -4,9 +4,11 @@ import test_tabs { BrowserTab, css }
 import server/scenarios { wait }
 import ../share/levels { Level }
 import ./answer_sheet { Content }
-import ./answers { as_read, reticking, saved_answers, write_answer }
-import ./confirming { Cast, begin_at_watch }
+import ./answers
 import ./coverage
+import ./helpers/cast { Cast, begin_at_watch }
+import ./helpers/deeds { reticking, write_answer }
+import ./helpers/lookups { as_read, saved_answers }
 import ./main { play }
 
 const tick_one = "Tick the levels that this answer holds for."

@@ -1,19 +1,15 @@
 import test_tabs { css, open_tab }
-import server/scenarios { TestClient, anonymous, wait }
+import server/scenarios { anonymous, wait }
 import ./account { joined, signed_in }
-import ./alert { set_level }
 import ./answer_sheet { Content }
-import ./answers { as_read, saved_answers, write_answer }
-import ./board { Entry, answers_on }
-import ./following { followers_of }
+import ./answers
+import ./board { Entry }
+import ./following
+import ./helpers/deeds { asked, reword_to, set_level, write_answer }
+import ./helpers/lookups { as_read, followers_of, listed_texts, saved_answers }
+import ./helpers/pages { answers_on }
 import ./main { play }
-import ./questions { asked, listed_texts }
-
-pub fn reword_to(staff: TestClient, id: Str, text: Str) {
-  Entry { text: old_text, topic, .. } = staff.send(Server.board.one(id)).entry
-  change = Edit.of(Wording { text: old_text, topic }, Wording { text, topic })
-  _ = staff.send(Server.tidying.reword(id, change))
-}
+import ./questions
 
 test "a duplicate isn't merged into a question that was reworded after it was picked"
     with scenarios, test_tabs {

@@ -1,46 +1,20 @@
 // Time, another save, an outage or a sign-in comes between a colleague's change and a press.
 import test_tabs { BrowserTab, css }
 import server/scenarios { anonymous, wait }
-import ./account { sign_in_by_form, signed_in }
-import ./alert { set_level }
-import ./answer_sheet { Content }
-import ./answers { as_read, last_checkers, rewriting, saved_answers, write_answer }
-import ./confirming { Cast, begin_at_watch }
-import ./main { play }
-import ./questions { asked }
-import ./tidying { reword_to }
-import ./board
 import ../share/levels { Level }
+import ./answer_sheet { Content }
+import ./board
+import ./helpers/cast { Cast, begin_at_watch }
+import ./helpers/deeds { asked, reword_to, rewriting, set_level, write_answer }
+import ./helpers/lookups { as_read, last_checkers, saved_answers }
+import ./helpers/pages { press_still_holds, while_signed_out }
+import ./main { play }
 
 const now_closed = "The question has been reworded. It now reads “Is the trail closed?”"
 
 fn Cast.contents(self) -> List<Content> { saved_answers(@tia, @id).map(it => it.content) }
 
 fn Cast.public_words(self) -> Text? { anonymous().send(Server.board.one(@id)).entry.answer?.text }
-
-// Sam changes his password on another device, and signs in again once `meanwhile` has run.
-pub fn while_signed_out(tab: BrowserTab, meanwhile: fn()) {
-  signed_in("sam").send(Server.account.change_password("a-password", "another-password"))
-  wait(30s)
-  expect tab.is_visible("Your session has ended.")
-  meanwhile()
-  wait(5s)
-  sign_in_by_form(tab, "sam", "another-password")
-  wait(2s)
-}
-
-// Returns what the refusal said, if there was one.
-pub fn press_still_holds(tab: BrowserTab, button: Str) -> Text? {
-  wait(2s)
-  tab.click(button)
-  close_refusal(tab)
-}
-
-pub fn close_refusal(tab: BrowserTab) -> Text? {
-  refusal = copy try tab.texts(css(".refusal")).first()
-  tab.click("Close")
-  refusal
-}
 
 test "case 1: neither time nor another save lets an answer through under a new wording"
     with scenarios, test_tabs {

@@ -4,24 +4,18 @@ import tasks
 import test_tabs { css }
 import server/rules
 import server/saved_state
-import server/scenarios { TestClient, anonymous, set_disk_fault }
+import server/scenarios { anonymous, set_disk_fault }
 import server/store
 import ./account { joined, signed_in }
-import ./alert { set_level }
-import ./answers { as_read, write_answer }
+import ./board
 import ./following
+import ./helpers/deeds { asked, merge, reword_to, set_level, take_down, write_answer }
+import ./helpers/lookups { listed_texts }
 import ./main { play, play_after }
 import ./people { invited }
-import ./questions { Wording, asked, listed_texts }
+import ./questions { Wording }
 import ./state { Question, QuestionStatus }
-import ./tidying { reword_to }
-import ./board
-
-fn merge(staff: TestClient, duplicate_id: Str, kept_id: Str) {
-  staff.send(Server.tidying.merge(as_read(duplicate_id), as_read(kept_id)))
-}
-
-fn take_down(staff: TestClient, id: Str) { staff.send(Server.tidying.take_down(as_read(id))) }
+import ./tidying
 
 test "a question can't be given another's words, and the refusal keeps what was typed"
     with scenarios, test_tabs {
