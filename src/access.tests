@@ -8,7 +8,9 @@ import ./answer_sheet { Content }
 import ./answers
 import ./board
 import ./following
-import ./helpers/deeds { asked, confirm, reticking, rewriting, set_level, write_answer }
+import ./helpers/deeds {
+  asked, confirm, put_back, reticking, rewrite, rewriting, set_level, take_down, write_answer,
+}
 import ./helpers/lookups { as_read, read_answer, saved_answers }
 import ./main { play }
 import ./people { invited }
@@ -108,17 +110,16 @@ test "the public can't tell that another level's answer was edited, split, delet
     id = asked(ann, "Should we leave?")
     set_level(signed_in("admin"), :watch)
     write_answer(sam, id, "Not yet.", [:advisory, :watch])
-    _ = sam.send(rewriting(as_read(id), saved_answers(sam, id)[0], "Pack a bag."))
+    rewrite(sam, id, :watch, "Pack a bag.")
     write_answer(sam, id, "Evacuate.", [:warning])
     [public, prepared] = saved_answers(tia, id) else panic("two were written")
-    question = as_read(id)
     readings = [Level.advisory, Level.warning].map(level => Seen.of(read_answer(tia, id, level)))
     _ = worlds.secretly(owner: tia, outsiders: [ann, anonymous()], () => match preparation {
-      :tick_another => tia.post_call(reticking(question, public, [:normal, :advisory, :watch]))
-      :untick_another => tia.post_call(reticking(question, public, [:watch]))
+      :tick_another => tia.post_call(reticking(public, [:normal, :advisory, :watch]))
+      :untick_another => tia.post_call(reticking(public, [:watch]))
       :split_public => tia.post_call(Server.answers.split_off(Seen.of(public), :watch))
       :split_prepared => tia.post_call(Server.answers.split_off(Seen.of(public), :advisory))
-      :rewrite => tia.post_call(rewriting(question, prepared, "Leave now."))
+      :rewrite => tia.post_call(rewriting(prepared, "Leave now."))
       :delete => tia.post_call(Server.answers.delete(Seen.of(prepared)))
       :confirm_shared => tia.post_call(Server.answers.confirm(readings[0], [:advisory]))
       :confirm_prepared => tia.post_call(Server.answers.confirm(readings[1], [:warning]))
@@ -133,7 +134,7 @@ test "the public can't tell that another level's answer was edited, split, delet
 // saved, a question that's taken down or a code from a mail. It does compare their replies.
 fn probe_answer(outsiders: [TestClient], guess: answers.SavedAnswer) {
   for outsider in outsiders {
-    _ = outsider.post_call(rewriting(Seen.of(guess.question), guess, "Stay."))
+    _ = outsider.post_call(rewriting(guess, "Stay."))
     _ = outsider.post_call(Server.answers.split_off(Seen.of(guess), :watch))
   }
 }
@@ -145,14 +146,14 @@ fn probe_while_taken_down(outsiders: [TestClient], id: Str) {
     _ = outsider.post_call(Server.tidying.merge(question, other))
   }
 
-  admin.send(Server.tidying.take_down(question))
+  take_down(admin, id)
   for outsider in outsiders {
     _ = outsider.post_call(Server.tidying.put_back(id))
     _ = outsider.post_call(Server.board.one(id))
     _ = outsider.post_call(Server.following.set(id, true))
   }
 
-  admin.send(Server.tidying.put_back(id))
+  put_back(admin, id)
 }
 
 // The code is for a spare account, since using it signs its owner out.
@@ -185,8 +186,8 @@ fn set_up_users(name: Str) -> Customer {
   write_answer(leaver, asked(leaver, "Is the trail to {name} open?"), "Not to {name}.", [:warning])
   write_answer(scientist, question_id, "Yes.", Level.all)
   change_answers(scientist, saved_answers(scientist, question_id)[0])
-  scientist.send(Server.tidying.take_down(as_read(question_id)))
-  scientist.send(Server.tidying.put_back(question_id))
+  take_down(scientist, question_id)
+  put_back(scientist, question_id)
   var wording = Wording { text: "Is the road to {name} open?", topic: :other }
   for topic in Topic.all {
     change = Edit.of(wording, Wording { ..wording, topic })
@@ -217,7 +218,7 @@ fn set_up_users(name: Str) -> Customer {
 fn change_answers(scientist: TestClient, take shared: answers.SavedAnswer) {
   var saved = shared
   confirm(scientist, saved.question.id, Level.all)
-  saved.content = scientist.send(rewriting(Seen.of(saved.question), saved, "Yes, all day."))
+  saved.content = scientist.send(rewriting(saved, "Yes, all day."))
   for level in [Level.normal, Level.advisory, Level.watch] {
     scientist.send(Server.answers.split_off(Seen.of(saved), level))
     saved.content.levels = saved.content.levels.filter(it => it != level)

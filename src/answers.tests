@@ -4,8 +4,10 @@ import test_tabs { BrowserTab, css }
 import server/scenarios { TestClient, anonymous, kill, set_disk_fault, start, wait }
 import ./account { joined, signed_in }
 import ./coverage
-import ./helpers/deeds { asked, reticking, rewriting, set_level, write_answer }
-import ./helpers/lookups { as_read, last_checkers, saved_answers }
+import ./helpers/deeds {
+  asked, delete_answer, retick, reticking, rewrite, rewriting, set_level, split_off, write_answer,
+}
+import ./helpers/lookups { as_read, last_checkers, saved_answer, saved_answers }
 import ./main { play }
 import ./people { invited }
 
@@ -17,7 +19,7 @@ test "each level bears the name and time of whoever put its words there" with sc
     write_answer(sam, id, "Closed", [:watch])
     by_sam = shown_at(admin, id, :watch)
     wait(1h)
-    _ = tia.send(reticking(as_read(id), saved_answers(tia, id)[0], [:watch, :warning]))
+    retick(tia, id, :watch, [:watch, :warning])
     by_tia = shown_at(admin, id, :warning)
     expect by_sam.author == "sam" and by_tia.author == "tia"
     expect by_tia.saved_at - by_sam.saved_at >= 1h
@@ -27,12 +29,12 @@ test "each level bears the name and time of whoever put its words there" with sc
     expect shown_at(admin, id, :watch) == cautioned
     expect admin.send(Server.answers.workbench(id)).answers[0].author == "tia"
 
-    _ = admin.send(reticking(as_read(id), saved_answers(admin, id)[0], Level.all))
+    retick(admin, id, :watch, Level.all)
     kill()
     start([])
     expect shown_at(admin, id, :watch) == cautioned and shown_at(admin, id, :warning) == by_tia
 
-    _ = tia.send(rewriting(as_read(id), saved_answers(tia, id)[0], "Closed all week"))
+    rewrite(tia, id, :watch, "Closed all week")
     for level in Level.all { expect shown_at(admin, id, level).author == "tia" }
   })
 }
@@ -44,16 +46,15 @@ test "writing checks every level, a further tick checks just its own, and a spli
     id = asked(sam, "Trail?")
     write_answer(sam, id, "Closed", [:watch, :advisory])
     wait(2h)
-    _ = tia.send(reticking(as_read(id), saved_answers(tia, id)[0], [:advisory, :watch, :warning]))
+    retick(tia, id, :watch, [:advisory, :watch, :warning])
     wait(1h)
-    tia.send(Server.answers.split_off(Seen.of(saved_answers(tia, id)[0]), :advisory))
+    split_off(tia, id, :advisory)
     tab = tia.open_tab("/desk/questions/{id}")
     (by_sam, by_tia) = ("Last checked by sam · 3 hours ago", "Last checked by tia · 1 hour ago")
     expect tab.texts(css(".checks b")) == ["Advisory", "Watch", "Warning"]
     expect tab.texts(css(".last-check")) == [by_sam, by_sam, by_tia]
 
-    _ = signed_in("admin")
-      .send(rewriting(as_read(id), saved_answers(tia, id)[1], "Closed all week"))
+    rewrite(signed_in("admin"), id, :watch, "Closed all week")
     expect last_checkers(tia, id) == ["sam", "Admin", "Admin"]
   })
 }
@@ -121,7 +122,7 @@ test "a screen that's behind can't overwrite or delete an answer" with scenarios
     expect admin.send(Server.answers.delete(Seen.of(stale))) fails e
       and e.code == "changed_elsewhere"
 
-    admin.send(Server.answers.delete(Seen.of(saved_answers(admin, id)[0])))
+    delete_answer(admin, id, :normal)
     write_answer(admin, id, "Open", [:normal])
     expect admin.send(updating) fails e and e.message == "That answer has been deleted."
   })
@@ -133,11 +134,8 @@ test "a late tick can't carry newer words to its level, nor late words reach a n
     ((sam, _), (tia, _)) = (invited("sam", :scientist), invited("tia", :scientist))
     id = asked(sam, "Trail?")
     write_answer(sam, id, "Stay away", [:watch])
-    (question, seen) = (as_read(id), saved_answers(sam, id)[0])
-    edits = [
-      rewriting(question, seen, "Guided only"),
-      reticking(question, seen, [:watch, :warning]),
-    ]
+    seen = saved_answer(sam, id, :watch)
+    edits = [rewriting(seen, "Guided only"), reticking(seen, [:watch, :warning])]
     first = each(0, 1)
     content = sam.send(edits[first])
     expect tia.send(edits[1 - first]) fails e and e.code == "changed_elsewhere"

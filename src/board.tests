@@ -3,8 +3,7 @@ import test_tabs { css, open_tab }
 import server/scenarios { TestClient, anonymous, becomes_true, kill, start, wait }
 import ../share/levels { Level }
 import ./account { joined, signed_in }
-import ./helpers/deeds { asked, rewriting, set_level, write_answer }
-import ./helpers/lookups { as_read, saved_answers }
+import ./helpers/deeds { asked, rewrite, set_level, write_answer }
 import ./helpers/pages { answers_on }
 import ./main { play }
 import ./questions
@@ -194,7 +193,7 @@ test "case 7: a search ignores punctuation inside a word, in a question and its 
     write_answer(admin, asked(admin, "Prepared?"), "Avoid {written} today.", [:warning])
     id = asked(admin, "Replaced?")
     write_answer(admin, id, "Avoid {written} today.", [:watch])
-    _ = admin.send(rewriting(as_read(id), saved_answers(admin, id)[0], "Go."))
+    rewrite(admin, id, :watch, "Go.")
     expect found_by(typed) == ["Is {written} open?", "Public?"]
     expect admin.send(Server.questions.similar(typed)).map(it => it.text) == ["Is {written} open?"]
   })

@@ -1,15 +1,15 @@
 // What the public is told about an answer's checks.
-import calls { Seen }
 import test_tabs { css, open_tab }
 import server/scenarios { anonymous, becomes_true, checkpoint, move_clock, wait }
 import ../share/levels { Level }
 import ./account { signed_in }
-import ./answers
 import ./board
 import ./following
 import ./helpers/cast { Cast, begin_at_watch }
-import ./helpers/deeds { confirm, reticking, reword_to, rewriting, set_level, write_answer }
-import ./helpers/lookups { as_read, last_checkers, saved_answers }
+import ./helpers/deeds {
+  confirm, delete_answer, retick, reword_to, rewrite, set_level, split_off, write_answer,
+}
+import ./helpers/lookups { last_checkers }
 import ./helpers/pages { answers_on, caution, small_print }
 import ./main { play }
 
@@ -44,7 +44,7 @@ test "every public screen and the preview show the caution, and then who has che
     expect becomes_true(5s, () => tabs[0].is_visible(caution))
     expect tabs[0].count(css(".checked-by")) == 1
 
-    _ = tia.send(rewriting(as_read(id), saved_answers(tia, id)[0], "Yes, by day."))
+    rewrite(tia, id, :watch, "Yes, by day.")
     expect becomes_true(5s, () => answers_on(tabs[0]) == ["Yes, by day."])
     expect small_print(tabs[0]).size == 1
   })
@@ -78,10 +78,10 @@ test "nobody is shown as checking a wording or a level that they hadn't read" wi
     expect public_checker(id) == "tia"
 
     // A level that's split off and then ticked again doesn't get its old check back.
-    sam.send(Server.answers.split_off(Seen.of(saved_answers(sam, id)[0]), :watch))
+    split_off(sam, id, :watch)
     expect public_checker(id) == "tia"
-    sam.send(Server.answers.delete(Seen.of(saved_answers(sam, id)[1])))
-    _ = sam.send(reticking(as_read(id), saved_answers(sam, id)[0], [:advisory, :watch]))
+    delete_answer(sam, id, :watch)
+    retick(sam, id, :advisory, [:advisory, :watch])
     expect public_checker(id) is none and last_checkers(sam, id) == ["tia", "sam"]
   })
 }
@@ -103,11 +103,11 @@ test "case 5: checking, splitting, rewriting and ticking other levels shows the 
     (replies, since) = (public_replies(id), checkpoint())
     confirm(tia, id, [:warning])
     expect public_replies(id) == replies
-    tia.send(Server.answers.split_off(Seen.of(saved_answers(tia, id)[0]), :warning))
+    split_off(tia, id, :warning)
     expect public_replies(id) == replies and last_checkers(tia, id) == ["sam", "tia"]
-    _ = tia.send(rewriting(as_read(id), saved_answers(tia, id)[1], "No."))
+    rewrite(tia, id, :warning, "No.")
     expect public_replies(id) == replies
-    _ = tia.send(reticking(as_read(id), saved_answers(tia, id)[0], [:advisory, :watch]))
+    retick(tia, id, :watch, [:advisory, :watch])
     wait(1m)
     expect public_replies(id) == replies and since.outgoing_calls("MAIL ann@example.com").is_empty()
     expect last_checkers(tia, id) == ["tia", "sam", "tia"]

@@ -6,11 +6,12 @@ import ./answers
 import ./board
 import ./following
 import ./helpers/cast { Cast, begin_at_watch }
-import ./helpers/deeds { asked, confirm, reword_to, rewriting, set_level, write_answer }
-import ./helpers/lookups { as_read, due_levels, last_checkers, read_answer, saved_answers }
+import ./helpers/deeds {
+  asked, confirm, put_back, reword_to, rewrite, set_level, take_down, write_answer,
+}
+import ./helpers/lookups { due_levels, last_checkers, read_answer }
 import ./helpers/pages { answers_on, caution, small_print }
 import ./main { play }
-import ./tidying
 
 // Each row's question and level.
 fn rows_on(tab: BrowserTab) -> List<Text> {
@@ -123,7 +124,7 @@ test "case 4: a late press is refused, and shows the new words though their row 
     wait(2s)
     tab.set_network(:late_request(1s))
     tab.click("Still holds for Watch: Is the trail open?")
-    _ = sam.send(rewriting(as_read(id), saved_answers(sam, id)[0], "Only by day."))
+    rewrite(sam, id, :watch, "Only by day.")
     wait(10s)
     expect tab.texts(css(".refusal")) == ["The answer now reads “Only by day.”"]
     tab.click("Close")
@@ -165,10 +166,10 @@ test "case 6: a rewording makes every level due, while the question is on the bo
     expect due_levels(tia) == [:watch, :warning] and not has_caution(id)
 
     confirming = Server.answers.confirm(Seen.of(read_answer(tia, id, :watch)), [:watch])
-    sam.send(Server.tidying.take_down(as_read(id)))
+    take_down(sam, id)
     expect due_levels(tia).is_empty()
     expect tia.send(confirming) fails e and e.kind is :not_found
-    sam.send(Server.tidying.put_back(id))
+    put_back(sam, id)
     expect due_levels(tia) == [:watch, :warning]
   })
 }

@@ -7,8 +7,11 @@ import ../share/levels { Level }
 import ./account { signed_in }
 import ./answers
 import ./helpers/cast { Cast, begin_at_watch }
-import ./helpers/deeds { confirm, reticking, reword_to, rewriting, set_level, write_answer }
-import ./helpers/lookups { as_read, last_checkers, read_answer, saved_answers }
+import ./helpers/deeds {
+  confirm, delete_answer, put_back, retick, reword_to, rewrite, set_level, split_off, take_down,
+  write_answer,
+}
+import ./helpers/lookups { last_checkers, read_answer }
 import ./main { play }
 import ./questions { Wording }
 import ./tidying
@@ -53,26 +56,23 @@ table Change          | news: Str {
 }
 
 fn Cast.make(self, change: Change) {
-  (question, saved) = (as_read(@id), saved_answers(@sam, @id)[0])
   match change {
-    :rewritten => _ = @sam.send(rewriting(question, saved, "No."))
-    :rewritten_and_back => for text in ["No.", "Yes."] {
-      _ = @sam.send(rewriting(question, saved_answers(@sam, @id)[0], text))
-    }
-    :ticked => _ = @sam.send(reticking(question, saved, [:normal, :advisory, :watch]))
+    :rewritten => rewrite(@sam, @id, :watch, "No.")
+    :rewritten_and_back => for text in ["No.", "Yes."] { rewrite(@sam, @id, :watch, text) }
+    :ticked => retick(@sam, @id, :watch, [:normal, :advisory, :watch])
     :unticked_and_back => {
-      _ = @sam.send(reticking(question, saved, [:watch]))
-      _ = @sam.send(reticking(question, saved_answers(@sam, @id)[0], [:advisory, :watch]))
+      retick(@sam, @id, :watch, [:watch])
+      retick(@sam, @id, :watch, [:advisory, :watch])
     }
-    :split => @sam.send(Server.answers.split_off(Seen.of(saved), :advisory))
-    :deleted => @sam.send(Server.answers.delete(Seen.of(saved)))
+    :split => split_off(@sam, @id, :advisory)
+    :deleted => delete_answer(@sam, @id, :watch)
     :reworded => reword_to(@sam, @id, "Is the trail closed?")
     :reworded_and_back => for text in ["Is the trail closed?", "Is the trail open?"] {
       reword_to(@sam, @id, text)
     }
     :level_moved => set_level(@officer, :advisory)
     :level_rose_and_fell => for level in [Level.warning, Level.watch] { set_level(@officer, level) }
-    :taken_down => @sam.send(Server.tidying.take_down(question))
+    :taken_down => take_down(@sam, @id)
   }
 }
 
@@ -84,7 +84,7 @@ test "case 4: confirming is refused after any change to what was read, and says 
     confirming = Server.answers.confirm(Seen.of(read_answer(cast.tia, cast.id, :watch)), [:watch])
     cast.make(change)
     expect cast.tia.send(confirming) fails e and e.message == change.news
-    if change is :taken_down { cast.sam.send(Server.tidying.put_back(cast.id)) }
+    if change is :taken_down { put_back(cast.sam, cast.id) }
     expect last_checkers(cast.tia, cast.id).all(name => name == "sam")
   })
 }

@@ -1,5 +1,4 @@
 // What an answer said before it was rewritten.
-import calls { Edit, Seen }
 import test_tabs { BrowserTab, css, open_tab }
 import server/scenarios { anonymous, becomes_true, checkpoint, kill, last_as_reply, start, wait }
 import ../share/levels { Level }
@@ -11,12 +10,14 @@ import ./board
 import ./coverage
 import ./following
 import ./helpers/cast { Cast, begin_at_watch }
-import ./helpers/deeds { asked, confirm, retick, reword_to, rewrite, set_level, write_answer }
-import ./helpers/lookups { as_read, saved_answers }
+import ./helpers/deeds {
+  asked, confirm, delete_answer, editing, merge, put_back, retick, reword_to, rewrite, set_level,
+  split_off, take_down, write_answer,
+}
+import ./helpers/lookups { saved_answer }
 import ./helpers/pages { answers_on }
 import ./main { play }
 import ./questions
-import ./tidying
 
 const where_to_gather = "Where do we gather?"
 const school = "Meet at the school."
@@ -37,7 +38,7 @@ fn move_to_harbour(cast: Cast) -> EarlierWords {
   by_sam = on_show(cast.id)
   expect by_sam.text == school and by_sam.author == "sam" and earlier_words(cast.id) is none
   wait(1h)
-  rewrite(cast.tia, cast.id, harbour)
+  rewrite(cast.tia, cast.id, :watch, harbour)
   expect on_show(cast.id).text == harbour and earlier_words(cast.id) == by_sam
   by_sam
 }
@@ -66,11 +67,11 @@ test "case 2: a second rewrite drops the first, and an unchanged save or a resta
     _ = move_to_harbour(cast)
     by_tia = on_show(cast.id)
     wait(1h)
-    rewrite(cast.sam, cast.id, church)
+    rewrite(cast.sam, cast.id, :watch, church)
     expect by_tia.author == "tia" and earlier_words(cast.id) == by_tia
     expect not is_in_a_reply(cast, "school")
 
-    rewrite(cast.sam, cast.id, church)
+    rewrite(cast.sam, cast.id, :watch, church)
     expect earlier_words(cast.id) == by_tia
     kill()
     start([])
@@ -98,10 +99,10 @@ test "case 4: confirming, rewording, taking down and putting back leave earlier 
     reword_to(sam, id, "Where should we meet?")
     expect earlier_words(id) == by_sam
 
-    sam.send(Server.tidying.take_down(as_read(id)))
+    take_down(sam, id)
     refusal = anonymous().post_call(Server.board.one(id))
     expect refusal.status() == 404 and not refusal.contains("Meet at")
-    sam.send(Server.tidying.put_back(id))
+    put_back(sam, id)
     expect earlier_words(id) == by_sam
   })
 }
@@ -110,7 +111,7 @@ test "case 5: deleting an answer deletes its earlier words" with scenarios {
   play(() => {
     cast = begin_at_watch(question: where_to_gather)
     _ = move_to_harbour(cast)
-    cast.tia.send(Server.answers.delete(Seen.of(saved_answers(cast.tia, cast.id)[0])))
+    delete_answer(cast.tia, cast.id, :watch)
     expect not is_in_a_reply(cast, "Meet at")
     write_answer(cast.sam, cast.id, "Stay at home.", [:watch])
     expect on_show(cast.id).text == "Stay at home." and earlier_words(cast.id) is none
@@ -121,7 +122,7 @@ test "case 6: a draft isn't kept" with scenarios {
   play(() => {
     Cast { officer, sam, id, .. } = begin_at_watch(question: where_to_gather)
     write_answer(sam, id, "Draft, ask the police.", [:warning])
-    rewrite(sam, id, "Leave now.")
+    rewrite(sam, id, :warning, "Leave now.")
     set_level(officer, :warning)
     expect on_show(id).text == "Leave now." and earlier_words(id) is none
   })
@@ -138,7 +139,7 @@ test "earlier words outlast a move of the level, but not a rewrite while they're
     expect earlier_words(id) == by_sam
 
     set_level(officer, :warning)
-    rewrite(sam, id, church)
+    rewrite(sam, id, :watch, church)
     set_level(officer, :watch)
     expect on_show(id).text == church and earlier_words(id) is none
   })
@@ -149,11 +150,9 @@ test "earlier words never show at a level that they weren't ticked for" with sce
   play(() => {
     Cast { officer, sam, tia, id } = begin_at_watch(question: where_to_gather)
     write_answer(sam, id, school, [:watch])
-    saved = saved_answers(tia, id)[0]
     levels: List<Level> = if is_in_one_save { [:watch, :warning] } else { [:watch] }
-    change = Edit.of(saved.content, Content { text: harbour, levels })
-    _ = tia.send(Server.answers.update(as_read(id), saved.number, change))
-    retick(tia, id, [:watch, :warning])
+    _ = tia.send(editing(saved_answer(tia, id, :watch), Content { text: harbour, levels }))
+    retick(tia, id, :watch, [:watch, :warning])
     expect earlier_words(id)?.text == school
     set_level(officer, :warning)
     expect on_show(id).text == harbour and earlier_words(id) is none
@@ -167,14 +166,14 @@ test "each level's earlier words bear the name and time that it did, even after 
     write_answer(sam, id, school, [:watch])
     by_sam = on_show(id)
     wait(1h)
-    retick(tia, id, [:watch, :warning])
+    retick(tia, id, :watch, [:watch, :warning])
     set_level(officer, :warning)
     by_tia = on_show(id)
     set_level(officer, :watch)
-    rewrite(officer, id, harbour)
+    rewrite(officer, id, :watch, harbour)
     expect by_sam.author == "sam" and earlier_words(id) == by_sam
 
-    tia.send(Server.answers.split_off(Seen.of(saved_answers(tia, id)[0]), each(:watch, :warning)))
+    split_off(tia, id, each(:watch, :warning))
     expect earlier_words(id) == by_sam
     set_level(officer, :warning)
     expect by_tia.author == "tia" and earlier_words(id) == by_tia
@@ -185,7 +184,7 @@ test "a merged duplicate's address shows the kept question's earlier words" with
   play(() => {
     cast = begin_at_watch(question: where_to_gather)
     (by_sam, duplicate_id) = (move_to_harbour(cast), asked(cast.sam, "Where do we go?"))
-    cast.sam.send(Server.tidying.merge(as_read(duplicate_id), as_read(cast.id)))
+    merge(cast.sam, duplicate_id, cast.id)
     expect earlier_words(duplicate_id) == by_sam
   })
 }
@@ -205,7 +204,7 @@ test "case 1: an open page gains a closed fold with the replaced words, and the 
     expect answers_on(tab) == [school] and not tab.is_visible(fold)
     wait(1h)
     since = checkpoint()
-    rewrite(tia, id, harbour)
+    rewrite(tia, id, :watch, harbour)
     wait(1m)
     mails = since.outgoing_calls("MAIL ann@example.com")
     expect mails.size == 1 and not last_as_reply(mails).contains("Meet at")
@@ -216,11 +215,11 @@ test "case 1: an open page gains a closed fold with the replaced words, and the 
     expect tab.is_visible(school) and answers_on(tab) == [harbour]
     expect in_fold(tab) == ["This has been replaced.", school, "sam · 1 hour ago"]
 
-    rewrite(sam, id, church)
+    rewrite(sam, id, :watch, church)
     expect becomes_true(5s, () => answers_on(tab) == [church])
     expect in_fold(tab) == ["This has been replaced.", harbour, "tia · 1 minute ago"]
 
-    tia.send(Server.answers.delete(Seen.of(saved_answers(tia, id)[0])))
+    delete_answer(tia, id, :watch)
     expect becomes_true(5s, () => answers_on(tab) == ["This question awaits an answer."])
     expect not tab.is_visible(fold)
   })
@@ -247,7 +246,7 @@ test "the fold has no caution and no checker, though both sets of words had them
     write_answer(sam, id, school, [:watch])
     for text in [school, harbour] {
       wait(1h)
-      rewrite(sam, id, text)
+      rewrite(sam, id, :watch, text)
       confirm(tia, id, [:watch])
       for level in [Level.warning, Level.watch] { set_level(officer, level) }
     }

@@ -1,17 +1,16 @@
-import calls { Seen }
 import test_tabs { css }
 import server/scenarios {
   Checkpoint, becomes_true, checkpoint, kill, last_as_reply, set_peer, start, wait,
 }
 import ../share/levels { Level }
 import ./account { joined, signed_in }
-import ./answers
 import ./following
-import ./helpers/deeds { asked, reticking, rewriting, set_level, write_answer }
-import ./helpers/lookups { as_read, saved_answers }
+import ./helpers/deeds {
+  asked, delete_answer, merge, put_back, retick, rewrite, set_level, split_off, take_down,
+  write_answer,
+}
 import ./main { play }
 import ./people { invited }
-import ./tidying
 
 fn mails_to(name: Str, since: Checkpoint) -> Int {
   wait(1m)
@@ -33,7 +32,7 @@ test "followers hear of a public answer, but not of a prepared one" with scenari
     sent = last_as_reply(since.outgoing_calls("MAIL ann@example.com"))
     expect sent.contains("https://app.example/questions/{id}") and not sent.contains("Drink up.")
 
-    admin.send(Server.answers.delete(Seen.of(saved_answers(admin, id)[0])))
+    delete_answer(admin, id, :normal)
     expect mails_to("ann", since) == 2
   })
 }
@@ -53,12 +52,12 @@ test "neither mail nor an open page shows that another level has been ticked"
     before_heartbeat = tab.received_text()
     expect becomes_true(1m, () => tab.received_text() != before_heartbeat)
     (since, received) = (checkpoint(), tab.received_text())
-    _ = tia.send(reticking(as_read(id), saved_answers(tia, id)[0], [:watch, :warning]))
-    tia.send(Server.answers.split_off(Seen.of(saved_answers(tia, id)[0]), :watch))
+    retick(tia, id, :watch, [:watch, :warning])
+    split_off(tia, id, :watch)
     wait(10s)
     expect tab.received_text() == received and mails_to("ann", since) == 0
 
-    _ = tia.send(rewriting(as_read(id), saved_answers(tia, id)[0], "Don't drink it."))
+    rewrite(tia, id, :watch, "Don't drink it.")
     expect mails_to("ann", since) == 1 and tab.has_text(css(".answer"), "tia")
   })
 }
@@ -86,11 +85,11 @@ test "someone who follows a taken-down question still gets a new level's mail, o
     wait(1m)
 
     since = checkpoint()
-    admin.send(Server.tidying.take_down(as_read(id)))
+    take_down(admin, id)
     expect ["bo", "cy", "di"].map(name => mails_to(name, since)) == [0, 0, 0]
     set_level(admin, :warning)
     expect ["bo", "cy", "di"].map(name => mails_to(name, since)) == [1, 1, 0]
-    admin.send(Server.tidying.put_back(id))
+    put_back(admin, id)
     expect ["bo", "cy", "di"].map(name => mails_to(name, since)) == [1, 1, 0]
   })
 }
@@ -113,7 +112,7 @@ test "a merge tells its newcomers of a public answer, and shows nothing of a pre
     wait(1m)
 
     since = checkpoint()
-    admin.send(Server.tidying.merge(as_read(duplicate), as_read(kept)))
+    merge(admin, duplicate, kept)
     is_told = is_public and level == :watch
     expect mails_to("ann", since) == if is_told { 1 } else { 0 }
     expect ["bo", "cy", "di"].map(name => mails_to(name, since)) == [0, 0, 0]

@@ -13,7 +13,7 @@ import ./board { Entry }
 import ./checks
 import ./coverage { Coverage }
 import ./following
-import ./helpers/deeds { asked, confirm, merge, retick, reticking, rewrite, set_level }
+import ./helpers/deeds { asked, confirm, merge, retick, reticking, rewrite, set_level, split_off }
 import ./main { play }
 import ./people { invited }
 import ./questions { Asked, Wording }
@@ -374,7 +374,7 @@ fn Town.act(self, client: TestClient, screen: Screen, action: Action, turn: Int)
     }
     :retick(picked, tick, other_tick) => {
       saved = screen.answer_for(picked) else return false
-      _ = client.send(reticking(question, saved, [tick, other_tick]))
+      _ = client.send(reticking(saved, [tick, other_tick]))
     }
     :split_off(picked) => {
       saved = screen.answer_for(picked) else return false

@@ -10,8 +10,8 @@ import ../share/topics { Topic }
 import ./account { signed_in }
 import ./answer_sheet { Content, Signature }
 import ./checks
-import ./helpers/deeds { confirm, reticking, reword_to, set_level }
-import ./helpers/lookups { as_read, due_levels, last_checkers, saved_answers }
+import ./helpers/deeds { confirm, retick, reword_to, set_level }
+import ./helpers/lookups { due_levels, last_checkers }
 import ./helpers/pages { caution, small_print }
 import ./main { play_after }
 import ./people { invited }
@@ -125,8 +125,7 @@ test "an older answer's levels keep their own checks when another is ticked" wit
     },
     () => {
       admin = signed_in("admin")
-      saved = saved_answers(admin, "bridge")[0]
-      _ = admin.send(reticking(as_read("bridge"), saved, [:normal, :advisory, :watch]))
+      retick(admin, "bridge", :watch, [:normal, :advisory, :watch])
       expect last_checkers(admin, "bridge") == ["Admin", "Sam", "Tia"]
       expect due_levels(admin) == [:advisory]
       set_level(admin, :warning)

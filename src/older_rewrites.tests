@@ -8,8 +8,7 @@ import ../share/levels { Level }
 import ./access { EarlierWords }
 import ./answer_sheet { Check, Content, Signature }
 import ./board
-import ./helpers/deeds { rewriting }
-import ./helpers/lookups { as_read, saved_answers }
+import ./helpers/deeds { rewrite }
 import ./main { play_after }
 import ./people { invited }
 import ./state { LevelRecord, Question }
@@ -98,9 +97,7 @@ test "case 7: older data has no earlier words until the next rewrite" with scena
       expect page.entry.answer?.text == "Meet at the harbour." and page.earlier_words is none
 
       sam = invited("sam", :scientist).0
-      _ = sam.send(
-        rewriting(as_read("gather"), saved_answers(sam, "gather")[0], "Meet at the church.")
-      )
+      rewrite(sam, "gather", :watch, "Meet at the church.")
       expect anonymous().send(Server.board.one("gather")).earlier_words == EarlierWords {
         text: "Meet at the harbour.",
         author: "Tia",

@@ -1,13 +1,11 @@
 import test_tabs { css, open_tab }
 import server/scenarios { TestClient, anonymous, checkpoint }
 import ./account { joined, mailed_code, signed_in }
-import ./helpers/deeds { asked }
-import ./helpers/lookups { as_read }
+import ./helpers/deeds { asked, take_down }
 import ./main { play }
 import ./people
 import ./reset
 import ./roles { Role }
-import ./tidying
 
 // Returns someone whom the admin has invited, and their account's id.
 pub fn invited(name: Str, role: Role = :resident) -> (TestClient, Text) {
@@ -88,7 +86,7 @@ test "a question leads staff to the very account that asked it, whatever name th
   play(() => {
     (admin, _, abuser) = (signed_in("admin"), joined("ann"), joined("bo", posing_as: name))
     id = asked(abuser, "Something rude?")
-    if is_taken_down { admin.send(Server.tidying.take_down(as_read(id))) }
+    if is_taken_down { take_down(admin, id) }
     tab = admin.open_tab(if is_taken_down { "/desk/questions" } else { "/desk/questions/{id}" })
     tab.click(css("main a", text: name))
     expect tab.texts(css("tbody td:nth-child(2)")) == ["bo@example.com"]

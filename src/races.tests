@@ -76,8 +76,8 @@ fn Course.make(self, client: TestClient, move: Move, text: Str) -> Int {
       client.post_call(Server.answers.add(@question, Content { text, levels: [:watch] }))
     :add_for_watch_and_warning =>
       client.post_call(Server.answers.add(@question, Content { text, levels: [:watch, :warning] }))
-    :tick_watch => client.post_call(reticking(@question, @answer, [:normal, :advisory, :watch]))
-    :rewrite => client.post_call(rewriting(@question, @answer, text))
+    :tick_watch => client.post_call(reticking(@answer, [:normal, :advisory, :watch]))
+    :rewrite => client.post_call(rewriting(@answer, text))
     :split_off => client.post_call(Server.answers.split_off(Seen.of(@answer), :advisory))
     :delete => client.post_call(Server.answers.delete(Seen.of(@answer)))
     :confirm_normal => client.post_call(Server.answers.confirm(Seen.of(@reading), [:normal]))

@@ -1,15 +1,13 @@
 // Whatever staff do rests on what they've read. A colleague's change to that has to stop it once,
 // whatever else happens before the press, and nothing else may stop it.
-import calls { Seen }
 import test_tabs { BrowserTab, css }
 import server/scenarios { TestClient, wait }
 import ../share/levels { Level }
 import ./account { signed_in }
 import ./alert
-import ./answers
 import ./board { Entry }
 import ./coverage
-import ./helpers/deeds { asked, reticking, reword_to, rewriting, set_level, write_answer }
+import ./helpers/deeds { asked, delete_answer, retick, reword_to, rewrite, set_level, write_answer }
 import ./helpers/lookups { as_read, saved_answers }
 import ./helpers/pages { close_refusal, while_signed_out }
 import ./main { play }
@@ -156,11 +154,8 @@ fn Scene.make(self, change: Change) {
       is_first = as_read(@id).value.text == "Is the trail open?"
       reword_to(@colleague, @id, if is_first { "Is the trail closed?" } else { "Is it safe?" })
     }
-    :rewritten =>
-      _ = @colleague.send(rewriting(as_read(@id), saved_answers(@colleague, @id)[1], "By day."))
-    :ticked => _ = @colleague.send(reticking(as_read(@id), saved_answers(@colleague, @id)[1], [
-      :advisory, :watch, :warning,
-    ]))
+    :rewritten => rewrite(@colleague, @id, :watch, "By day.")
+    :ticked => retick(@colleague, @id, :watch, [:advisory, :watch, :warning])
     :level_moved => set_level(@colleague, :advisory)
   }
 }
@@ -300,9 +295,7 @@ test "an answer that has taken the place of the one that was read is stopped lik
   deed = each(Deed.delete_answer, Deed.split, Deed.confirm)
   play(() => {
     scene = Scene(deed)
-    scene.colleague.send(
-      Server.answers.delete(Seen.of(saved_answers(scene.colleague, scene.id)[1]))
-    )
+    delete_answer(scene.colleague, scene.id, :watch)
     write_answer(scene.colleague, scene.id, "By day.", [:advisory, :watch])
     wait(5s)
     before = scene.saved()

@@ -7,8 +7,8 @@ import ./answer_sheet { Content }
 import ./answers
 import ./coverage
 import ./helpers/cast { Cast, begin_at_watch }
-import ./helpers/deeds { reticking, write_answer }
-import ./helpers/lookups { as_read, saved_answers }
+import ./helpers/deeds { editing, retick, write_answer }
+import ./helpers/lookups { saved_answer, saved_answers }
 import ./main { play }
 
 const tick_one = "Tick the levels that this answer holds for."
@@ -37,10 +37,7 @@ fn Cast.clash(
     if his.has(level) != first.has(level) { tab.click("Answer for {level.title}") }
   }
 
-  save_after(tab, has_heard, () => {
-    _ = @tia.send(reticking(as_read(@id), saved_answers(@tia, @id)[0], hers))
-  })
-
+  save_after(tab, has_heard, () => retick(@tia, @id, first[0], hers))
   expect saved_answers(@tia, @id)[0].content.levels == hers
   tab
 }
@@ -154,10 +151,8 @@ test "both ticks are kept when either of them has changed the words too" with sc
       levels: [:watch, :warning],
     }
 
-    change = Edit.of(saved_answers(cast.tia, cast.id)[0].content, hers)
-    save_after(tab, has_heard, () => {
-      _ = cast.tia.send(Server.answers.update(as_read(cast.id), 1, change))
-    })
+    her_edit = editing(saved_answer(cast.tia, cast.id, :watch), hers)
+    save_after(tab, has_heard, () => _ = cast.tia.send(her_edit))
 
     expect saved_answers(cast.tia, cast.id)[0].content == hers
     expect ticked_on(tab) == [:advisory, :watch, :warning]

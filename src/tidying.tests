@@ -5,7 +5,7 @@ import ./answer_sheet { Content }
 import ./answers
 import ./board { Entry }
 import ./following
-import ./helpers/deeds { asked, reword_to, set_level, write_answer }
+import ./helpers/deeds { asked, merge, put_back, reword_to, set_level, take_down, write_answer }
 import ./helpers/lookups { as_read, followers_of, listed_texts, saved_answers }
 import ./helpers/pages { answers_on }
 import ./main { play }
@@ -147,7 +147,7 @@ test "a question that's taken down leaves every list, and comes back whole"
 test "staff still see who asked a question once it's taken down" with scenarios, test_tabs {
   play(() => {
     admin = signed_in("admin")
-    admin.send(Server.tidying.take_down(as_read(asked(joined("ann"), "Something rude?"))))
+    take_down(admin, asked(joined("ann"), "Something rude?"))
     expect admin.open_tab("/desk/questions").has_text(css(".taken-down"), "from ann")
   })
 }
@@ -159,7 +159,7 @@ test "a screen that was open can't delete or split the answers of a question tha
     id = asked(admin, "Trail?")
     write_answer(admin, id, "Open", [:normal, :advisory])
     saved = saved_answers(admin, id)[0]
-    admin.send(Server.tidying.take_down(as_read(id)))
+    take_down(admin, id)
     for call in [
       Server.answers.delete(Seen.of(saved)),
       Server.answers.split_off(Seen.of(saved), :normal),
@@ -167,7 +167,7 @@ test "a screen that was open can't delete or split the answers of a question tha
       expect admin.send(call) fails e and e.message == "That question isn't on the board."
     }
 
-    admin.send(Server.tidying.put_back(id))
+    put_back(admin, id)
     expect saved_answers(admin, id) == [saved]
   })
 }
@@ -205,14 +205,12 @@ test "a duplicate's link, button and wording lead on through two merges" with sc
   play(() => {
     admin = signed_in("admin")
     ids = ["One?", "Two?", "Three?"].map(text => asked(admin, text))
-    for i in 0..2 {
-      admin.send(Server.tidying.merge(as_read(ids[i]), as_read(ids[i + 1])))
-    }
+    for i in 0..2 { merge(admin, ids[i], ids[i + 1]) }
 
     expect anonymous().send(Server.board.one(ids[0])).entry.text == "Three?"
     joined("ann").send(Server.following.set(ids[0], true))
     expect asked(joined("bo"), "One?") == ids[2] and followers_of(ids[2]) == 3
-    expect admin.send(Server.tidying.put_back(ids[0])) fails e and e.kind is :invalid
+    expect put_back(admin, ids[0]) fails e and e.kind is :invalid
   })
 }
 
@@ -224,14 +222,13 @@ test "a merge can't lose answers, or make a circle" with scenarios {
       Server.tidying.merge(as_read(one), as_read(two)),
       Server.tidying.merge(as_read(two), as_read(one)),
     )
-    expect admin.send(Server.tidying.merge(as_read(one), as_read(one))) fails e
-      and e.message.contains("itself")
+    expect merge(admin, one, one) fails e and e.message.contains("itself")
     expect joined("ann").send(forward) fails e and e.kind is :forbidden
     admin.send(forward)
     expect admin.send(backward) fails e and e.message == "That question isn't on the board."
 
     write_answer(admin, two, "Leave.", [:warning])
-    expect admin.send(Server.tidying.merge(as_read(two), as_read(asked(admin, "Three?")))) fails e
+    expect merge(admin, two, asked(admin, "Three?")) fails e
       and e.message.contains("answers would be lost")
   })
 }

@@ -5,8 +5,8 @@ import ../share/levels { Level }
 import ./answer_sheet { Content }
 import ./board
 import ./helpers/cast { Cast, begin_at_watch }
-import ./helpers/deeds { asked, reword_to, rewriting, set_level, write_answer }
-import ./helpers/lookups { as_read, last_checkers, saved_answers }
+import ./helpers/deeds { asked, reword_to, rewrite, set_level, write_answer }
+import ./helpers/lookups { last_checkers, saved_answers }
 import ./helpers/pages { press_still_holds, while_signed_out }
 import ./main { play }
 
@@ -85,10 +85,6 @@ fn Cast.outage_with_a_save(self, meanwhile: fn()) -> BrowserTab {
   tab
 }
 
-fn Cast.rewrite(self) {
-  _ = @tia.send(rewriting(as_read(@id), saved_answers(@tia, @id)[0], north_road))
-}
-
 fn delete_for_watch(tab: BrowserTab) {
   for button in ["Delete the answer for Watch", "Delete it"] { tab.click(button) }
 }
@@ -97,7 +93,7 @@ test "case 3: words that came with the reply to another save aren't deleted unre
     with scenarios, test_tabs {
   play(() => {
     cast = begin_at_watch()
-    tab = cast.outage_with_a_save(() => cast.rewrite())
+    tab = cast.outage_with_a_save(() => rewrite(cast.tia, cast.id, :watch, north_road))
     delete_for_watch(tab)
     expect cast.public_words() == north_road and tab.screen().contains("That wasn't saved")
     delete_for_watch(tab)
@@ -111,7 +107,11 @@ test "case 3: nor are they confirmed, and nor is anything under a level that cam
   play(() => {
     cast = begin_at_watch()
     tab = cast.outage_with_a_save(() => {
-      if is_rewritten { cast.rewrite() } else { set_level(cast.officer, :warning) }
+      if is_rewritten {
+        rewrite(cast.tia, cast.id, :watch, north_road)
+      } else {
+        set_level(cast.officer, :warning)
+      }
     })
 
     news: Text = if is_rewritten {
@@ -159,7 +159,7 @@ test "a colleague's rewrite of an answer whose save is still unanswered isn't ta
     tab.set_network(:late_reply(1s))
     tab.click(if is_new { "Save answer" } else { "Save changes" })
     expect cast.public_words() == "No."
-    cast.rewrite()
+    rewrite(cast.tia, cast.id, :watch, north_road)
     wait(5s)
     delete_for_watch(tab)
     expect cast.public_words() == north_road
@@ -194,10 +194,9 @@ test "two confirmings that are refused after one outage each say what's new"
     tab = cast.sam.open_tab("/desk/questions/{cast.id}")
     wait(2s)
     tab.set_network(:offline)
-    for saved in saved_answers(cast.tia, cast.id) {
-      title = saved.content.levels[0].title
-      tab.click("Still holds: the answer for {title}")
-      _ = cast.tia.send(rewriting(as_read(cast.id), saved, "Not at {title}."))
+    for level in [Level.watch, Level.warning] {
+      tab.click("Still holds: the answer for {level.title}")
+      rewrite(cast.tia, cast.id, level, "Not at {level.title}.")
       wait(1s)
     }
 
@@ -219,7 +218,12 @@ test "a due row that leaves the list and comes back is stopped just if its words
     reword_to(cast.tia, cast.id, "Is the trail closed?")
     button = "Still holds for Watch: Is the trail closed?"
     expect press_still_holds(tab, button) == now_closed
-    if is_rewritten { cast.rewrite() } else { _ = press_still_holds(tab, button) }
+    if is_rewritten {
+      rewrite(cast.tia, cast.id, :watch, north_road)
+    } else {
+      _ = press_still_holds(tab, button)
+    }
+
     wait(5s)
     expect tab.is_visible("No answer is due for a check.")
 

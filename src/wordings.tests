@@ -9,7 +9,7 @@ import server/store
 import ./account { joined, signed_in }
 import ./board
 import ./following
-import ./helpers/deeds { asked, merge, reword_to, set_level, take_down, write_answer }
+import ./helpers/deeds { asked, merge, put_back, reword_to, set_level, take_down, write_answer }
 import ./helpers/lookups { listed_texts }
 import ./main { play, play_after }
 import ./people { invited }
@@ -113,7 +113,7 @@ test "words that lead to a taken-down question can't be asked, and cost none of 
     _ = asked(ann, "Is road 10 open?")
     expect asked(ann, "Can I hike?") fails e and e.message == refusal
 
-    admin.send(Server.tidying.put_back(trail))
+    put_back(admin, trail)
     for text in ["is the trail open", "Can I hike?"] { expect asked(ann, text) == trail }
     expect ann.send(Server.following.ids())?.has(trail) == true
   })
@@ -175,7 +175,7 @@ test "one of two saved twins isn't put back while the other is on the board"
     expect tab.screen().contains("Those words lead to another question: “Is the trail open?”")
 
     reword_to(admin, other, "Is the summit open?")
-    admin.send(Server.tidying.put_back(one))
+    put_back(admin, one)
     expect listed_texts() == ["Is the summit open?", "Is the trail open?"]
   })
 }
@@ -201,7 +201,7 @@ test "a duplicate's words are the kept question's to take, unless they're also o
     if status is :listed {
       expect reword_to(admin, "b", "Hike?") fails e and e.kind is :invalid
     } else {
-      expect admin.send(Server.tidying.put_back("c")) fails e and e.message.contains("“Trail?”")
+      expect put_back(admin, "c") fails e and e.message.contains("“Trail?”")
       reword_to(admin, "b", "Hike?")
     }
 

@@ -7,9 +7,9 @@ import ../alert
 import ../answer_sheet { Content }
 import ../answers { SavedAnswer }
 import ../board { Entry }
-import ../questions { Asked, Wording }
+import ../questions { Wording }
 import ../tidying
-import ./lookups { as_read, read_answer, saved_answers }
+import ./lookups { as_read, read_answer, saved_answer }
 
 pub fn set_level(officer: TestClient, level: Level, note: Str = "") {
   last_number = officer.send(Server.alert.to_replace())?.number else 0
@@ -35,18 +35,29 @@ pub fn merge(staff: TestClient, duplicate_id: Str, kept_id: Str) {
 
 pub fn take_down(staff: TestClient, id: Str) { staff.send(Server.tidying.take_down(as_read(id))) }
 
+pub fn put_back(staff: TestClient, id: Str) { staff.send(Server.tidying.put_back(id)) }
+
 // ## Answers
 
 pub fn write_answer(scientist: TestClient, id: Str, text: Str, ticked: List<Level>) {
   scientist.send(Server.answers.add(as_read(id), Content { text, levels: ticked }))
 }
 
-pub fn rewrite(scientist: TestClient, id: Str, text: Str) {
-  _ = scientist.send(rewriting(as_read(id), saved_answers(scientist, id)[0], text))
+// These pick an answer by one of its levels.
+pub fn rewrite(scientist: TestClient, id: Str, level: Level, text: Str) {
+  _ = scientist.send(rewriting(saved_answer(scientist, id, level), text))
 }
 
-pub fn retick(scientist: TestClient, id: Str, ticked: List<Level>) {
-  _ = scientist.send(reticking(as_read(id), saved_answers(scientist, id)[0], ticked))
+pub fn retick(scientist: TestClient, id: Str, level: Level, ticked: List<Level>) {
+  _ = scientist.send(reticking(saved_answer(scientist, id, level), ticked))
+}
+
+pub fn split_off(scientist: TestClient, id: Str, level: Level) {
+  scientist.send(Server.answers.split_off(Seen.of(saved_answer(scientist, id, level)), level))
+}
+
+pub fn delete_answer(scientist: TestClient, id: Str, level: Level) {
+  scientist.send(Server.answers.delete(Seen.of(saved_answer(scientist, id, level))))
 }
 
 pub fn confirm(staff: TestClient, id: Str, levels: List<Level>) {
@@ -55,22 +66,14 @@ pub fn confirm(staff: TestClient, id: Str, levels: List<Level>) {
 
 // ## Calls to send later, or at the same moment as others
 
-// The call that changes an answer's levels, and leaves its text alone.
-pub fn reticking(
-  question: Seen<Asked>,
-  saved: SavedAnswer,
-  ticked: List<Level>,
-) -> calls.ExportCall<Content> {
-  change = Edit.of(saved.content, Content { ..saved.content, levels: ticked })
-  Server.answers.update(question, saved.number, change)
+pub fn editing(saved: SavedAnswer, content: Content) -> calls.ExportCall<Content> {
+  Server.answers.update(Seen.of(saved.question), saved.number, Edit.of(saved.content, content))
 }
 
-// The call that changes an answer's text, and leaves its levels alone.
-pub fn rewriting(
-  question: Seen<Asked>,
-  saved: SavedAnswer,
-  text: Str,
-) -> calls.ExportCall<Content> {
-  change = Edit.of(saved.content, Content { ..saved.content, text })
-  Server.answers.update(question, saved.number, change)
+pub fn rewriting(saved: SavedAnswer, text: Str) -> calls.ExportCall<Content> {
+  editing(saved, Content { ..saved.content, text })
+}
+
+pub fn reticking(saved: SavedAnswer, ticked: List<Level>) -> calls.ExportCall<Content> {
+  editing(saved, Content { ..saved.content, levels: ticked })
 }

@@ -26,6 +26,11 @@ pub fn saved_answers(staff: TestClient, id: Str) -> List<SavedAnswer> {
   staff.send(Server.answers.workbench(id)).answers.map(answer => answer.saved)
 }
 
+pub fn saved_answer(staff: TestClient, id: Str, level: Level) -> SavedAnswer {
+  found = saved_answers(staff, id).first_where(it => it.content.levels.has(level))
+  found else panic("that level has no answer")
+}
+
 pub fn read_answer(staff: TestClient, id: Str, level: Level) -> AnswerAsRead {
   answers = staff.send(Server.answers.workbench(id)).answers.map(it => it.as_read)
   answers.first_where(it => it.levels.has(level)) else panic("that level has no answer")
