@@ -16,12 +16,15 @@ fn scene_settings() -> List<Text> {
 }
 
 // The same, on the data that `earlier_release` saves.
-pub fn play_after(earlier_release: concurrent fn() -> u8, scene: fn()) {
+pub fn play_after(earlier_release: concurrent fn(), scene: fn()) {
   scenarios.run(
     main,
     autostart: false,
     settings: scene_settings(),
-    other_programs: _ => earlier_release(),
+    other_programs: _ => {
+      earlier_release()
+      0
+    },
     () => {
       expect scenarios.run_command("", program: "earlier release").exit_code == 0
       scenarios.start([])

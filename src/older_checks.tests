@@ -1,7 +1,6 @@
 // Data that was saved before there were checks.
 import test_tabs { open_tab }
 import server/private_rows { Private }
-import server/rules
 import server/saved_state
 import server/scenarios { kill, start }
 import server/store
@@ -12,6 +11,7 @@ import ./answer_sheet { Content, Signature }
 import ./checks
 import ./helpers/deeds { confirm, retick, reword_to, set_level }
 import ./helpers/lookups { due_levels, last_checkers }
+import ./helpers/older_data { OlderSheet, save_older, sheet_with }
 import ./helpers/pages { caution, small_print }
 import ./main { play_after }
 import ./people { invited }
@@ -27,13 +27,11 @@ data OlderAnswer {
   earlier: Map<Level, Signature>,
 }
 
-data OlderSheet { answers: Map<Int, OlderAnswer>, last_number: Int }
-
 type OlderState {
   names: store.Table<Text, Text> = store.Table(),
   level_records: store.Table<Int, OlderRecord> = store.Table(),
   questions: store.Table<Text, OlderQuestion> = store.Table(),
-  sheets: store.Table<Text, Private<OlderSheet>> = store.Table(),
+  sheets: store.Table<Text, Private<OlderSheet<OlderAnswer>>> = store.Table(),
 }
 
 OlderState is store.Tables
@@ -42,54 +40,39 @@ OlderState is saved_state.Stored {
   fn rules(_before: OlderState, _after: OlderState, edit _tx: saved_state.Tx) {}
 }
 
-// Watch was recorded 100 hours ago, Warning 48 hours ago, and Watch 12 hours ago.
-fn save_as_older_release(answers: fn(Moment) -> List<(Text, OlderAnswer)>) {
-  database = saved_state.Database<OlderState>.new()
-  with saved_state.Store = database.open() {
-    written = answers(Clock.now())
-    database.change(rules.no_caller(), (db, tx) => {
-      for name in ["Sam", "Tia"] { db.names.insert(name, name) }
-      for i, (level, age) in [(Level.watch, 100h), (Level.warning, 48h), (Level.watch, 12h)] {
-        db.level_records.insert(i + 1, OlderRecord {
-          level,
-          note: "",
-          officer_id: "",
-          recorded_at: tx.now - age,
-        })
-      }
+// Watch was recorded 100 hours ago, Warning 48 hours ago, and Watch 12 hours ago. Each answer comes
+// with its question's id.
+fn save_before_checks(answers: [(Text, OlderAnswer)]) {
+  now = Clock.now()
+  save_older<OlderState>(db => {
+    for name in ["Sam", "Tia"] { db.names.insert(name, name) }
+    for i, (level, age) in [(Level.watch, 100h), (Level.warning, 48h), (Level.watch, 12h)] {
+      record = OlderRecord { level, note: "", officer_id: "", recorded_at: now - age }
+      db.level_records.insert(i + 1, record)
+    }
 
-      for (id, answer) in written {
-        db.questions.insert(id, OlderQuestion {
-          text: "{id}?",
-          topic: :other,
-          asker_id: "",
-          asked_at: Moment.epoch(),
-        })
+    for (id, answer) in answers {
+      db.questions.insert(id, OlderQuestion {
+        text: "{id}?",
+        topic: :other,
+        asker_id: "",
+        asked_at: Moment.epoch(),
+      })
 
-        sheet = OlderSheet { answers: Map.of([answer], it => (1, copy it)), last_number: 1 }
-        db.sheets.insert(id, Private("staff", sheet))
-      }
-    })
-  }
+      db.sheets.insert(id, sheet_with(answer))
+    }
+  })
 }
 
-fn yes_by(author_id: Str, saved_at: Moment, levels: List<Level> = [:watch]) -> OlderAnswer {
+fn yes_by(author_id: Str, age: Duration, levels: List<Level> = [:watch]) -> OlderAnswer {
+  saved_at = Clock.now() - age
   OlderAnswer { content: Content { text: "Yes.", levels }, author_id, saved_at, earlier: Map() }
 }
 
 test "case 8: in older data, a level's check is the name and time that it shows"
     with scenarios, test_tabs {
   play_after(
-    () => {
-      save_as_older_release(now => [
-        ("bridge", yes_by("Sam", now - 72h)),
-        ("water", yes_by("Tia", now - 24h)),
-      ]) catch _ {
-        return 1
-      }
-
-      0
-    },
+    () => save_before_checks([("bridge", yes_by("Sam", 72h)), ("water", yes_by("Tia", 24h))]),
     () => {
       tia = invited("tia", :scientist).0
       rows = tia.send(Server.checks.list()).rows
@@ -113,15 +96,9 @@ test "case 8: in older data, a level's check is the name and time that it shows"
 test "an older answer's levels keep their own checks when another is ticked" with scenarios {
   play_after(
     () => {
-      save_as_older_release(now => {
-        var shared = yes_by("Tia", now - 24h, levels: [:advisory, :watch])
-        shared.earlier[:advisory] = Signature { author_id: "Sam", saved_at: now - 72h }
-        [("bridge", shared)]
-      }) catch _ {
-        return 1
-      }
-
-      0
+      var shared = yes_by("Tia", 24h, levels: [:advisory, :watch])
+      shared.earlier[:advisory] = Signature { author_id: "Sam", saved_at: Clock.now() - 72h }
+      save_before_checks([("bridge", shared)])
     },
     () => {
       admin = signed_in("admin")

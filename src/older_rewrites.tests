@@ -1,6 +1,5 @@
 // Data that was saved before earlier words were kept.
 import server/private_rows { Private }
-import server/rules
 import server/saved_state
 import server/scenarios { anonymous }
 import server/store
@@ -9,11 +8,12 @@ import ./access { EarlierWords }
 import ./answer_sheet { Check, Content, Signature }
 import ./board
 import ./helpers/deeds { rewrite }
+import ./helpers/older_data { OlderSheet, save_older, sheet_with }
 import ./main { play_after }
 import ./people { invited }
 import ./state { LevelRecord, Question }
 
-// The saved types that have changed since, as that release had them.
+// The one saved type that has changed since, as that release had it.
 data OlderAnswer {
   content: Content,
   author_id: Text,
@@ -23,13 +23,11 @@ data OlderAnswer {
   revision: Int = 0,
 }
 
-data OlderSheet { answers: Map<Int, OlderAnswer>, last_number: Int }
-
 type OlderState {
   names: store.Table<Text, Text> = store.Table(),
   level_records: store.Table<Int, LevelRecord> = store.Table(),
   questions: store.Table<Text, Question> = store.Table(),
-  sheets: store.Table<Text, Private<OlderSheet>> = store.Table(),
+  sheets: store.Table<Text, Private<OlderSheet<OlderAnswer>>> = store.Table(),
 }
 
 OlderState is store.Tables
@@ -38,7 +36,7 @@ OlderState is saved_state.Stored {
   fn rules(_before: OlderState, _after: OlderState, edit _tx: saved_state.Tx) {}
 }
 
-fn sheet_by(author_id: Text, text: Text, saved_at: Moment, revision: Int) -> Private<OlderSheet> {
+fn answer_by(author_id: Text, text: Text, saved_at: Moment, revision: Int) -> OlderAnswer {
   var answer = OlderAnswer {
     content: Content { text, levels: [:watch] },
     author_id,
@@ -52,46 +50,40 @@ fn sheet_by(author_id: Text, text: Text, saved_at: Moment, revision: Int) -> Pri
     rewordings: 0,
   }
 
-  Private("staff", OlderSheet { answers: Map.of([answer], it => (1, copy it)), last_number: 1 })
+  answer
 }
 
 // At Watch, Sam wrote of the school, and an hour later Tia changed it to the harbour.
-fn save_as_older_release() {
-  database = saved_state.Database<OlderState>.new()
-  with saved_state.Store = database.open() {
-    began = Moment.epoch()
-    database.change(rules.no_caller(), (db, _) => {
-      for name in ["Sam", "Tia"] { db.names.insert(name, name) }
-      db.level_records.insert(1, LevelRecord {
-        level: :watch,
-        note: "",
-        officer_id: "",
-        recorded_at: began,
-        is_after_older_checks: true,
-      })
-
-      db.questions.insert("gather", Question {
-        text: "Where do we gather?",
-        topic: :other,
-        asker_id: "",
-        asked_at: began,
-      })
-
-      db.sheets.insert("gather", sheet_by("Sam", "Meet at the school.", began, 0))
+fn save_before_earlier_words() {
+  began = Moment.epoch()
+  save_older<OlderState>(db => {
+    for name in ["Sam", "Tia"] { db.names.insert(name, name) }
+    db.level_records.insert(1, LevelRecord {
+      level: :watch,
+      note: "",
+      officer_id: "",
+      recorded_at: began,
+      is_after_older_checks: true,
     })
 
-    database.change(rules.no_caller(), (db, _) => {
-      db.sheets.put("gather", sheet_by("Tia", "Meet at the harbour.", began + 1h, 1))
+    db.questions.insert("gather", Question {
+      text: "Where do we gather?",
+      topic: :other,
+      asker_id: "",
+      asked_at: began,
     })
-  }
+
+    db.sheets.insert("gather", sheet_with(answer_by("Sam", "Meet at the school.", began, 0)))
+  })
+
+  save_older<OlderState>(db => {
+    db.sheets.put("gather", sheet_with(answer_by("Tia", "Meet at the harbour.", began + 1h, 1)))
+  })
 }
 
 test "case 7: older data has no earlier words until the next rewrite" with scenarios {
   play_after(
-    () => {
-      save_as_older_release() catch _ { return 1 }
-      0
-    },
+    () => save_before_earlier_words(),
     () => {
       page = anonymous().send(Server.board.one("gather"))
       expect page.entry.answer?.text == "Meet at the harbour." and page.earlier_words is none

@@ -2,7 +2,6 @@
 import calls { Edit }
 import tasks
 import test_tabs { css }
-import server/rules
 import server/saved_state
 import server/scenarios { anonymous, set_disk_fault }
 import server/store
@@ -11,6 +10,7 @@ import ./board
 import ./following
 import ./helpers/deeds { asked, merge, put_back, reword_to, set_level, take_down, write_answer }
 import ./helpers/lookups { listed_texts }
+import ./helpers/older_data { save_older }
 import ./main { play, play_after }
 import ./people { invited }
 import ./questions { Wording }
@@ -122,37 +122,26 @@ test "words that lead to a taken-down question can't be asked, and cost none of 
 // ## Saved data that has the same words twice
 
 // The questions' table as earlier releases kept it, with no rule about their words.
-type EarlierState { questions: store.Table<Text, Question> = store.Table() }
+type OlderState { questions: store.Table<Text, Question> = store.Table() }
 
-EarlierState is store.Tables
+OlderState is store.Tables
 
-EarlierState is saved_state.Stored {
-  fn rules(_before: EarlierState, _after: EarlierState, edit _tx: saved_state.Tx) {}
+OlderState is saved_state.Stored {
+  fn rules(_before: OlderState, _after: OlderState, edit _tx: saved_state.Tx) {}
 }
 
-fn save_as_earlier_release(rows: [(Text, Text, QuestionStatus)]) {
-  database = saved_state.Database<EarlierState>.new()
-  with saved_state.Store = database.open() {
-    database.change(rules.no_caller(), (db, _) => {
-      for (id, text, status) in rows {
-        db.questions.insert(id, Question {
-          text,
-          topic: :other,
-          asker_id: "",
-          asked_at: Moment.epoch(),
-          status,
-        })
-      }
-    })
-  }
+fn save_questions(rows: [(Text, Text, QuestionStatus)]) {
+  save_older<OlderState>(db => {
+    for (id, text, status) in rows {
+      question = Question { text, topic: :other, asker_id: "", asked_at: Moment.epoch(), status }
+      db.questions.insert(id, question)
+    }
+  })
 }
 
 // Runs a scene on questions that an earlier release saved, each an id, a text and a status.
 fn play_on(rows: [(Text, Text, QuestionStatus)], scene: fn()) {
-  play_after(() => {
-    save_as_earlier_release(rows) catch _ { return 1 }
-    0
-  }, scene)
+  play_after(() => save_questions(rows), scene)
 }
 
 const twins: List<(Text, Text, QuestionStatus)> = [
