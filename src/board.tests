@@ -173,7 +173,7 @@ fn found_by(words: Str) -> List<Text> {
   anonymous().send(Server.board.list(words: words)).entries.map(entry => entry.text)
 }
 
-test "case 7: a search ignores punctuation inside a word, in a question and its public answer alone"
+test "a search ignores punctuation inside a word, in a question and its public answer alone"
     with scenarios {
   (typed, written) = each(
     ("Hawaii", "Hawai'i Belt Road"),
@@ -199,8 +199,7 @@ test "case 7: a search ignores punctuation inside a word, in a question and its 
   })
 }
 
-test "case 8: a hyphen may be typed, spaced or left out, but a space still separates words"
-    with scenarios {
+test "a hyphen may be typed, spaced or left out, but a space still separates words" with scenarios {
   play(() => {
     admin = signed_in("admin")
     set_level(admin, :watch)

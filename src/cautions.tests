@@ -94,7 +94,7 @@ fn public_replies(id: Str) -> (board.Board, board.SingleEntry, following.Followe
   )
 }
 
-test "case 5: checking, splitting, rewriting and ticking other levels shows the public nothing"
+test "checking, splitting, rewriting and ticking other levels shows the public nothing"
     with scenarios {
   play(() => {
     Cast { sam, tia, id, .. } = begin_at_watch()

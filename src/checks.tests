@@ -24,7 +24,7 @@ fn has_caution(id: Str) -> Bool {
 }
 
 // Sam has answered, and Warning has then been recorded.
-fn begin_case_1() -> Cast {
+fn begin_after_a_rise() -> Cast {
   cast = begin_at_watch()
   write_answer(cast.sam, cast.id, "Yes.", [:advisory, :watch])
   write_answer(cast.sam, cast.id, "No.", [:warning])
@@ -33,10 +33,10 @@ fn begin_case_1() -> Cast {
   cast
 }
 
-test "case 1: after a rise, the lower levels' answers are due until they're confirmed"
+test "after a rise, the lower levels' answers are due until they're confirmed"
     with scenarios, test_tabs {
   play(() => {
-    Cast { officer, tia, .. } = begin_case_1()
+    Cast { officer, tia, .. } = begin_after_a_rise()
     desk = tia.open_tab("/desk")
     expect desk.is_visible("Every question has an answer for Watch.")
     desk.click("Due for a check")
@@ -68,9 +68,9 @@ test "case 1: after a rise, the lower levels' answers are due until they're conf
   })
 }
 
-test "case 2: answers that are checked during Warning are ready for the way down" with scenarios {
+test "answers that are checked during Warning are ready for the way down" with scenarios {
   play(() => {
-    Cast { officer, tia, id, .. } = begin_case_1()
+    Cast { officer, tia, id, .. } = begin_after_a_rise()
     confirm(tia, id, [:advisory, :watch])
     for level in [Level.warning, Level.watch, Level.advisory] {
       set_level(officer, level, note: "A new note.")
@@ -82,7 +82,7 @@ test "case 2: answers that are checked during Warning are ready for the way down
   })
 }
 
-test "case 3: an answer falls due 24 hours into Warning, and an open list gains it"
+test "an answer falls due 24 hours into Warning, and an open list gains it"
     with scenarios, test_tabs {
   play(() => {
     Cast { sam, id, .. } = begin_at_watch()
@@ -104,7 +104,7 @@ test "case 3: an answer falls due 24 hours into Warning, and an open list gains 
   })
 }
 
-test "case 3: had the level stayed at Watch, it would have fallen due at 180 days" with scenarios {
+test "an answer for a level that never comes into force falls due at 180 days" with scenarios {
   play(() => {
     Cast { sam, id, .. } = begin_at_watch()
     write_answer(sam, id, "Leave now.", [:warning])
@@ -116,10 +116,10 @@ test "case 3: had the level stayed at Watch, it would have fallen due at 180 day
   })
 }
 
-test "case 4: a late press is refused, and shows the new words though their row has gone"
+test "a late press is refused, and shows the new words though their row has gone"
     with scenarios, test_tabs {
   play(() => {
-    Cast { sam, tia, id, .. } = begin_case_1()
+    Cast { sam, tia, id, .. } = begin_after_a_rise()
     tab = tia.open_tab("/desk/due")
     wait(2s)
     tab.set_network(:late_request(1s))
@@ -132,7 +132,7 @@ test "case 4: a late press is refused, and shows the new words though their row 
   })
 }
 
-test "case 4: neither a resident nor a visitor can read the list" with scenarios {
+test "neither a resident nor a visitor can read the due list" with scenarios {
   play(() => {
     ann = joined("ann")
     expect ann.send(Server.checks.list()) fails e and e.kind is :forbidden
@@ -143,7 +143,7 @@ test "case 4: neither a resident nor a visitor can read the list" with scenarios
 
 test "a row that has just moved under the pointer can't be confirmed" with scenarios, test_tabs {
   play(() => {
-    Cast { sam, tia, id, .. } = begin_case_1()
+    Cast { sam, tia, id, .. } = begin_after_a_rise()
     (tab, second) = (tia.open_tab("/desk/due"), "Still holds for Advisory: Is the trail open?")
     wait(2s)
     expect not tab.is_disabled(second)
@@ -155,8 +155,7 @@ test "a row that has just moved under the pointer can't be confirmed" with scena
   })
 }
 
-test "case 6: a rewording makes every level due, while the question is on the board"
-    with scenarios {
+test "a rewording makes every level due, while the question is on the board" with scenarios {
   play(() => {
     Cast { sam, tia, id, .. } = begin_at_watch()
     for level in [Level.watch, Level.warning] { write_answer(sam, id, "No.", [level]) }
@@ -174,8 +173,9 @@ test "case 6: a rewording makes every level due, while the question is on the bo
   })
 }
 
+// At Watch, questions A, B and C have 1, 5 and 9 followers, and five due answers between them.
 // Returns the admin.
-fn begin_case_7() -> TestClient {
+fn begin_with_five_due() -> TestClient {
   (admin, residents) = (signed_in("admin"), List.filled_by(8, i => joined("resident-{i}")))
   set_level(admin, :watch)
   plan: List<(Text, Int, List<Level>)> = [
@@ -194,10 +194,10 @@ fn begin_case_7() -> TestClient {
   admin
 }
 
-test "case 7: the level in force comes first, then those a step away, with the most followed first"
+test "the level in force comes first, then those a step away, with the most followed first"
     with scenarios, test_tabs {
   play(() => {
-    tab = begin_case_7().open_tab("/desk/due")
+    tab = begin_with_five_due().open_tab("/desk/due")
     expect rows_on(tab) == ["A Watch", "B Advisory", "B Warning", "C Normal", "A Normal"]
     expect tab.texts(css(".followers")).map(it => Text(it[..1])) == ["1", "5", "5", "9", "1"]
     tab.type("Level", "Normal")
@@ -205,10 +205,10 @@ test "case 7: the level in force comes first, then those a step away, with the m
   })
 }
 
-test "case 7: the readiness totals and the officer's choices count each level's due answers"
+test "the readiness totals and the officer's choices count each level's due answers"
     with scenarios, test_tabs {
   play(() => {
-    admin = begin_case_7()
+    admin = begin_with_five_due()
     tab = admin.open_tab("/desk")
     expect tab.texts(css(".totals strong")) == ["0", "0", "0"]
     expect tab.texts(css(".due-count")) == List.filled(3, Text("1 due for a check"))

@@ -76,8 +76,7 @@ fn Cast.make(self, change: Change) {
   }
 }
 
-test "case 4: confirming is refused after any change to what was read, and says what's new"
-    with scenarios {
+test "confirming is refused after any change to what was read, and says what's new" with scenarios {
   change = each(Change.all)
   play(() => {
     cast = begin_with_due_answer()
@@ -107,7 +106,7 @@ test "a repeat of the level, a new topic or another answer doesn't stop a confir
   })
 }
 
-test "case 4: two scientists who only confirm at once both succeed" with scenarios {
+test "two scientists who only confirm at once both succeed" with scenarios {
   (tias_level, is_disk_slow) = (each(Level.advisory, Level.watch), each(false, true))
   play(() => {
     Cast { sam, tia, id, .. } = begin_with_due_answer()
@@ -126,7 +125,7 @@ test "case 4: two scientists who only confirm at once both succeed" with scenari
   })
 }
 
-test "case 4: neither a resident nor a visitor can confirm" with scenarios {
+test "neither a resident nor a visitor can confirm" with scenarios {
   play(() => {
     Cast { tia, id, .. } = begin_with_due_answer()
     confirming = Server.answers.confirm(Seen.of(read_answer(tia, id, :watch)), [:watch])

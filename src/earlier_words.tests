@@ -60,7 +60,7 @@ fn is_in_a_reply(cast: Cast, words: Str) -> Bool {
   is_in_a_list(cast, words) or anonymous().post_call(Server.board.one(cast.id)).contains(words)
 }
 
-test "case 2: a second rewrite drops the first, and an unchanged save or a restart drops nothing"
+test "a second rewrite drops the first, and an unchanged save or a restart drops nothing"
     with scenarios {
   play(() => {
     cast = begin_at_watch(question: where_to_gather)
@@ -79,7 +79,7 @@ test "case 2: a second rewrite drops the first, and an unchanged save or a resta
   })
 }
 
-test "case 3: no search looks in earlier words, and no list is sent them" with scenarios {
+test "no search looks in earlier words, and no list is sent them" with scenarios {
   play(() => {
     cast = begin_at_watch(question: where_to_gather)
     _ = move_to_harbour(cast)
@@ -89,7 +89,7 @@ test "case 3: no search looks in earlier words, and no list is sent them" with s
   })
 }
 
-test "case 4: confirming, rewording, taking down and putting back leave earlier words alone"
+test "confirming, rewording, taking down and putting back leave earlier words alone"
     with scenarios {
   play(() => {
     cast = begin_at_watch(question: where_to_gather)
@@ -107,7 +107,7 @@ test "case 4: confirming, rewording, taking down and putting back leave earlier 
   })
 }
 
-test "case 5: deleting an answer deletes its earlier words" with scenarios {
+test "deleting an answer deletes its earlier words" with scenarios {
   play(() => {
     cast = begin_at_watch(question: where_to_gather)
     _ = move_to_harbour(cast)
@@ -118,7 +118,7 @@ test "case 5: deleting an answer deletes its earlier words" with scenarios {
   })
 }
 
-test "case 6: a draft isn't kept" with scenarios {
+test "words that were never on show aren't kept" with scenarios {
   play(() => {
     Cast { officer, sam, id, .. } = begin_at_watch(question: where_to_gather)
     write_answer(sam, id, "Draft, ask the police.", [:warning])
@@ -195,7 +195,7 @@ const fold = "What this answer said before"
 
 fn in_fold(tab: BrowserTab) -> List<Text> { tab.texts(css(".earlier-words > div > *")) }
 
-test "case 1: an open page gains a closed fold with the replaced words, and the mail has a link"
+test "an open page gains a closed fold with the replaced words, and the mail has a link"
     with scenarios, test_tabs {
   play(() => {
     Cast { sam, tia, id, .. } = begin_at_watch(question: where_to_gather)
@@ -258,7 +258,7 @@ test "the fold has no caution and no checker, though both sets of words had them
   })
 }
 
-test "case 8: a page that has lost touch folds the earlier words away with their answer"
+test "a page that has lost touch folds the earlier words away with their answer"
     with scenarios, test_tabs {
   play(() => {
     cast = begin_at_watch(question: where_to_gather)

@@ -69,8 +69,7 @@ fn yes_by(author_id: Str, age: Duration, levels: List<Level> = [:watch]) -> Olde
   OlderAnswer { content: Content { text: "Yes.", levels }, author_id, saved_at, earlier: Map() }
 }
 
-test "case 8: in older data, a level's check is the name and time that it shows"
-    with scenarios, test_tabs {
+test "in older data, a level's check is the name and time that it shows" with scenarios, test_tabs {
   play_after(
     () => save_before_checks([("bridge", yes_by("Sam", 72h)), ("water", yes_by("Tia", 24h))]),
     () => {

@@ -81,7 +81,7 @@ fn save_before_earlier_words() {
   })
 }
 
-test "case 7: older data has no earlier words until the next rewrite" with scenarios {
+test "older data has no earlier words until the next rewrite" with scenarios {
   play_after(
     () => save_before_earlier_words(),
     () => {

@@ -403,7 +403,7 @@ test "nobody is stopped by their own change on the page" with scenarios, test_ta
   })
 }
 
-test "nor by their own record of the level, or by a part that they've split off"
+test "nobody is stopped by their own record of the level, or by a part that they've split off"
     with scenarios, test_tabs {
   play(() => {
     scene = Scene(:record_level)

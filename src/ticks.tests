@@ -53,7 +53,7 @@ fn save_after(tab: BrowserTab, has_heard: Bool, her_save: fn()) {
   if has_heard { tab.click("Save changes") }
 }
 
-test "case 5: both ticks are shown at the one stop, and the second save keeps both"
+test "both ticks are shown at the one stop, and the second save keeps both"
     with scenarios, test_tabs {
   has_heard = each(true, false)
   play(() => {
@@ -72,7 +72,7 @@ test "case 5: both ticks are shown at the one stop, and the second save keeps bo
   })
 }
 
-test "case 6: his tick and her untick are both kept" with scenarios, test_tabs {
+test "one person's tick and another's untick are both kept" with scenarios, test_tabs {
   has_heard = each(true, false)
   play(() => {
     cast = begin_at_watch()
@@ -83,7 +83,7 @@ test "case 6: his tick and her untick are both kept" with scenarios, test_tabs {
   })
 }
 
-test "case 6: if their unticks leave no level, nothing is saved until he ticks one"
+test "if two people's unticks leave no level, nothing is saved until one is ticked"
     with scenarios, test_tabs {
   has_heard = each(true, false)
   play(() => {

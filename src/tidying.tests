@@ -51,7 +51,7 @@ test "a draft isn't put back in the form of a question that was reworded meanwhi
   })
 }
 
-test "nor is one that was typed under a wording which has since been changed back"
+test "a draft isn't put back under a wording that has been changed and changed back"
     with scenarios, test_tabs {
   play(() => {
     admin = signed_in("admin")

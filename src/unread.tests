@@ -16,7 +16,7 @@ fn Cast.contents(self) -> List<Content> { saved_answers(@tia, @id).map(it => it.
 
 fn Cast.public_words(self) -> Text? { anonymous().send(Server.board.one(@id)).entry.answer?.text }
 
-test "case 1: neither time nor another save lets an answer through under a new wording"
+test "neither time nor another save lets an answer through under a new wording"
     with scenarios, test_tabs {
   set_time_limit(5m)
   (pause, confirmings) = (each(9m, 11m, 24h), each(0..=2))
@@ -47,7 +47,7 @@ test "case 1: neither time nor another save lets an answer through under a new w
   })
 }
 
-test "case 2: signing in again doesn't let an answer through under a new wording"
+test "signing in again doesn't let an answer through under a new wording"
     with scenarios, test_tabs {
   is_reworded = each(true, false)
   play(() => {
@@ -89,7 +89,7 @@ fn delete_for_watch(tab: BrowserTab) {
   for button in ["Delete the answer for Watch", "Delete it"] { tab.click(button) }
 }
 
-test "case 3: words that came with the reply to another save aren't deleted unread"
+test "words that came with the reply to another save aren't deleted unread"
     with scenarios, test_tabs {
   play(() => {
     cast = begin_at_watch()
@@ -101,7 +101,7 @@ test "case 3: words that came with the reply to another save aren't deleted unre
   })
 }
 
-test "case 3: nor are they confirmed, and nor is anything under a level that came then"
+test "words or a level that came with the reply to another save stop a confirming"
     with scenarios, test_tabs {
   is_rewritten = each(true, false)
   play(() => {
@@ -127,7 +127,7 @@ test "case 3: nor are they confirmed, and nor is anything under a level that cam
   })
 }
 
-test "case 4: confirming one due row doesn't count as reading another's new wording"
+test "confirming one due row doesn't count as reading another's new wording"
     with scenarios, test_tabs {
   play(() => {
     Cast { officer, sam, tia, id } = begin_at_watch()
