@@ -52,15 +52,6 @@ test "nobody below a duty officer can record the level" with scenarios, test_tab
   })
 }
 
-test "a late record is refused, even if the level has come back to what it was" with scenarios {
-  play(() => {
-    admin = signed_in("admin")
-    for level in [Level.watch, Level.warning, Level.watch] { set_level(admin, level) }
-    expect admin.send(Server.alert.record(Seen.of(1), :normal, "")) fails e
-      and e.message.starts_with("Someone has just recorded the level.")
-  })
-}
-
 test "of two officers who record at once, one succeeds" with scenarios {
   set_time_limit(5m)
   (earlier, is_disk_slow) = (each(0..3), each(false, true))

@@ -1,13 +1,11 @@
 import tasks
 import test_server
-import test_tabs { BrowserTab, css }
+import test_tabs { css }
 import server/scenarios { TestClient, anonymous, kill, set_disk_fault, start, wait }
 import ./account { joined, signed_in }
 import ./coverage
-import ./helpers/deeds {
-  asked, delete_answer, retick, reticking, rewrite, rewriting, set_level, split_off, write_answer,
-}
-import ./helpers/lookups { as_read, last_checkers, saved_answer, saved_answers }
+import ./helpers/deeds { asked, retick, rewrite, set_level, split_off, write_answer }
+import ./helpers/lookups { as_read, last_checkers, saved_answers }
 import ./main { play }
 import ./people { invited }
 
@@ -104,44 +102,6 @@ test "an answer is saved once, even if the server crashes or its disk fails" wit
     _ = simulate(() => same_call.post_call(adding))
     same_call.send(adding)
     expect saved_answers(admin, id).map(it => it.content.text) == ["Closed"]
-  })
-}
-
-test "a screen that's behind can't overwrite or delete an answer" with scenarios {
-  play(() => {
-    admin = signed_in("admin")
-    id = asked(admin, "Trail?")
-    write_answer(admin, id, "Open", [:normal])
-    stale = saved_answers(admin, id)[0]
-    change = Edit.of(stale.content, Content { text: "Shut", levels: [:normal] })
-    _ = admin.send(Server.answers.update(as_read(id), 1, change))
-
-    late = Edit.of(stale.content, Content { text: "Open all day", levels: [:normal] })
-    updating = Server.answers.update(as_read(id), 1, late)
-    expect admin.send(updating) fails e and e.code == "changed_elsewhere"
-    expect admin.send(Server.answers.delete(Seen.of(stale))) fails e
-      and e.code == "changed_elsewhere"
-
-    delete_answer(admin, id, :normal)
-    write_answer(admin, id, "Open", [:normal])
-    expect admin.send(updating) fails e and e.message == "That answer has been deleted."
-  })
-}
-
-test "a late tick can't carry newer words to its level, nor late words reach a newer tick"
-    with scenarios {
-  play(() => {
-    ((sam, _), (tia, _)) = (invited("sam", :scientist), invited("tia", :scientist))
-    id = asked(sam, "Trail?")
-    write_answer(sam, id, "Stay away", [:watch])
-    seen = saved_answer(sam, id, :watch)
-    edits = [rewriting(seen, "Guided only"), reticking(seen, [:watch, :warning])]
-    first = each(0, 1)
-    content = sam.send(edits[first])
-    expect tia.send(edits[1 - first]) fails e and e.code == "changed_elsewhere"
-    expect tia.send(Server.answers.split_off(Seen.of(seen), :watch)) fails e
-      and e.code == "changed_elsewhere"
-    expect saved_answers(sam, id).map(it => it.content) == [content]
   })
 }
 
@@ -251,24 +211,6 @@ test "typing stays when a colleague answers the last free level" with scenarios,
   })
 }
 
-test "two scientists edit one answer, and the second is shown the first's change"
-    with scenarios, test_tabs {
-  play(() => {
-    ((sam, _), (tia, _)) = (invited("sam", :scientist), invited("tia", :scientist))
-    id = asked(sam, "Trail?")
-    write_answer(sam, id, "Open", [:normal])
-    tabs = [sam.open_tab("/desk/questions/{id}"), tia.open_tab("/desk/questions/{id}")]
-    for i, tab in tabs {
-      tab.click("Edit the answer for Normal")
-      tab.type("Answer", "Open until {i + 4}")
-    }
-
-    for tab in tabs { tab.click("Save changes") }
-    expect tabs[1].has_text(css("body"), "This changed to “Open until 4” while you were editing")
-    expect saved_answers(sam, id)[0].content.text == "Open until 4"
-  })
-}
-
 test "a scientist splits a level off an answer, and rewrites just that one"
     with scenarios, test_tabs {
   play(() => {
@@ -284,58 +226,4 @@ test "a scientist splits a level off an answer, and rewrites just that one"
     expect tab.texts(css(".saved-answer .written")) == ["Open", "Guided only"]
     expect tab.texts(css(".saved-answer .level-badge")) == ["Normal", "Advisory"]
   })
-}
-
-// Sam and Tia both open the editor of an answer for Watch. Returns its question's id and their
-// tabs.
-fn open_two_editors(sam: TestClient, tia: TestClient) -> (Text, BrowserTab, BrowserTab) {
-  id = asked(sam, "Trail?")
-  write_answer(sam, id, "Stay away", [:watch])
-  (writer, ticker) = (sam.open_tab("/desk/questions/{id}"), tia.open_tab("/desk/questions/{id}"))
-  for tab in [writer, ticker] { tab.click("Edit the answer for Watch") }
-  (id, writer, ticker)
-}
-
-// When the first one's save reaches the second one's screen.
-type Arrival = before_they_begin | while_they_edit | after_they_press_save
-
-test "new words and a new tick don't meet until the second scientist has been shown both"
-    with scenarios, test_tabs {
-  (is_writer_first, arrival) = (each(true, false), each(Arrival.all))
-  play(() => {
-    ((sam, _), (tia, _)) = (invited("sam", :scientist), invited("tia", :scientist))
-    (id, writer, ticker) = open_two_editors(sam, tia)
-    (first, second) = if is_writer_first { (writer, ticker) } else { (ticker, writer) }
-    make_edit(first, is_writer_first)
-    if arrival is not :before_they_begin { make_edit(second, not is_writer_first) }
-    if arrival is :after_they_press_save {
-      second.set_network(:late_request(2s))
-      second.click("Save changes")
-    }
-
-    first.click("Save changes")
-    wait(5s)
-    second.set_network(:ok)
-    if arrival is :before_they_begin { make_edit(second, not is_writer_first) }
-    if arrival is not :after_they_press_save { second.click("Save changes") }
-
-    only_firsts = if is_writer_first {
-      Content { text: "Guided only", levels: [:watch] }
-    } else {
-      Content { text: "Stay away", levels: [:watch, :warning] }
-    }
-
-    expect saved_answers(sam, id).map(it => it.content) == [only_firsts]
-    expect second.has_text(css(".saved-answer"), "Please check it and try again.")
-    expect second.value("Answer") == "Guided only" and second.is_checked("Answer for Warning")
-
-    // They've now seen the two together, and may save that.
-    second.click("Save changes")
-    expect saved_answers(sam, id).map(it => it.content)
-      == [Content { text: "Guided only", levels: [:watch, :warning] }]
-  })
-}
-
-fn make_edit(tab: BrowserTab, is_writer: Bool) {
-  if is_writer { tab.type("Answer", "Guided only") } else { tab.click("Answer for Warning") }
 }

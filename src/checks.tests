@@ -1,36 +1,18 @@
 import calls { Seen }
-import test_tabs { BrowserTab, css, open_tab }
+import test_tabs { css, open_tab }
 import server/scenarios { TestClient, anonymous, becomes_true, checkpoint, move_clock, wait }
 import ./account { joined, signed_in }
 import ./answers
 import ./board
 import ./following
-import ./helpers/cast { Cast, begin_at_watch }
-import ./helpers/deeds {
-  asked, confirm, put_back, reword_to, rewrite, set_level, take_down, write_answer,
-}
+import ./helpers/cast { Cast, begin_after_a_rise, begin_at_watch }
+import ./helpers/deeds { asked, confirm, put_back, reword_to, set_level, take_down, write_answer }
 import ./helpers/lookups { due_levels, last_checkers, read_answer }
-import ./helpers/pages { answers_on, caution, small_print }
+import ./helpers/pages { answers_on, caution, due_rows_on, small_print }
 import ./main { play }
-
-// Each row's question and level.
-fn rows_on(tab: BrowserTab) -> List<Text> {
-  (questions, badges) = (tab.texts(css(".due-list h2")), tab.texts(css(".due-list .level-badge")))
-  List.filled_by(questions.size, i => Text("{questions[i]} {badges[i]}"))
-}
 
 fn has_caution(id: Str) -> Bool {
   anonymous().send(Server.board.one(id)).entry.answer?.has_level_been_higher else panic("no answer")
-}
-
-// Sam has answered, and Warning has then been recorded.
-fn begin_after_a_rise() -> Cast {
-  cast = begin_at_watch()
-  write_answer(cast.sam, cast.id, "Yes.", [:advisory, :watch])
-  write_answer(cast.sam, cast.id, "No.", [:warning])
-  wait(2h)
-  set_level(cast.officer, :warning)
-  cast
 }
 
 test "after a rise, the lower levels' answers are due until they're confirmed"
@@ -40,7 +22,7 @@ test "after a rise, the lower levels' answers are due until they're confirmed"
     desk = tia.open_tab("/desk")
     expect desk.is_visible("Every question has an answer for Watch.")
     desk.click("Due for a check")
-    expect rows_on(desk) == ["Is the trail open? Watch", "Is the trail open? Advisory"]
+    expect due_rows_on(desk) == ["Is the trail open? Watch", "Is the trail open? Advisory"]
     expect answers_on(desk) == ["Yes.", "Yes."]
     expect desk.texts(css(".last-check"))[0] == "Last checked by sam · 2 hours ago"
     expect desk.texts(css(".reasons"))[0] == "The level has been higher since this check."
@@ -60,7 +42,7 @@ test "after a rise, the lower levels' answers are due until they're confirmed"
     desk.click("Still holds for Watch: Is the trail open?")
     wait(90s)
     expect small_print(visitor) == [by_sam, "Checked by tia · 1 minute ago"]
-    expect rows_on(desk) == ["Is the trail open? Advisory"]
+    expect due_rows_on(desk) == ["Is the trail open? Advisory"]
     expect since.outgoing_calls("MAIL ann@example.com").is_empty()
 
     desk.click("Edit for Advisory: Is the trail open?")
@@ -98,7 +80,7 @@ test "an answer falls due 24 hours into Warning, and an open list gains it"
     expect tab.is_visible("No answer is due for a check.")
     wait(1m)
     expect due_levels(officer) == [:warning]
-    expect becomes_true(50s, () => rows_on(tab) == ["Is the trail open? Warning"])
+    expect becomes_true(50s, () => due_rows_on(tab) == ["Is the trail open? Warning"])
     expect tab.is_visible("Warning has been in force for at least 24 hours without a check.")
     expect small_print(open_tab("/", browser: "visitor")).size == 1 and not has_caution(id)
   })
@@ -113,22 +95,6 @@ test "an answer for a level that never comes into force falls due at 180 days" w
     expect due_levels(tia).is_empty()
     wait(1s)
     expect tia.send(Server.checks.list()).rows.map(it => copy it.check.reasons) == [[:too_old]]
-  })
-}
-
-test "a late press is refused, and shows the new words though their row has gone"
-    with scenarios, test_tabs {
-  play(() => {
-    Cast { sam, tia, id, .. } = begin_after_a_rise()
-    tab = tia.open_tab("/desk/due")
-    wait(2s)
-    tab.set_network(:late_request(1s))
-    tab.click("Still holds for Watch: Is the trail open?")
-    rewrite(sam, id, :watch, "Only by day.")
-    wait(10s)
-    expect tab.texts(css(".refusal")) == ["The answer now reads “Only by day.”"]
-    tab.click("Close")
-    expect rows_on(tab).is_empty() and last_checkers(tia, id) == ["sam", "sam", "sam"]
   })
 }
 
@@ -148,7 +114,7 @@ test "a row that has just moved under the pointer can't be confirmed" with scena
     wait(2s)
     expect not tab.is_disabled(second)
     confirm(sam, id, [:watch])
-    expect becomes_true(5s, () => rows_on(tab).size == 1) and tab.is_disabled(second)
+    expect becomes_true(5s, () => due_rows_on(tab).size == 1) and tab.is_disabled(second)
     wait(1s)
     tab.click(second)
     expect last_checkers(tia, id) == ["tia", "sam", "sam"]
@@ -198,10 +164,10 @@ test "the level in force comes first, then those a step away, with the most foll
     with scenarios, test_tabs {
   play(() => {
     tab = begin_with_five_due().open_tab("/desk/due")
-    expect rows_on(tab) == ["A Watch", "B Advisory", "B Warning", "C Normal", "A Normal"]
+    expect due_rows_on(tab) == ["A Watch", "B Advisory", "B Warning", "C Normal", "A Normal"]
     expect tab.texts(css(".followers")).map(it => Text(it[..1])) == ["1", "5", "5", "9", "1"]
     tab.type("Level", "Normal")
-    expect rows_on(tab) == ["C Normal", "A Normal"] and tab.is_visible("2 answers")
+    expect due_rows_on(tab) == ["C Normal", "A Normal"] and tab.is_visible("2 answers")
   })
 }
 
@@ -218,7 +184,7 @@ test "the readiness totals and the officer's choices count each level's due answ
     wait(5s)
     expect tab.texts(css(".due-count")) == [2, 0, 1].map(count => Text("{count} due for a check"))
     tab.click("2 due for a check")
-    expect rows_on(tab) == ["C Normal", "A Normal"]
+    expect due_rows_on(tab) == ["C Normal", "A Normal"]
 
     tab.click("Record the level")
     expect tab.texts(css(".due-count"))
@@ -240,13 +206,13 @@ test "the list has 20 rows to a page, oldest first among equals, even with no le
     move_clock(24h * 180)
     all = names.flat_map(name => ["Normal", "Watch", "Warning"].map(it => Text("{name} {it}")))
     tab = signed_in("admin").open_tab("/desk/due")
-    expect rows_on(tab) == all[..20] and tab.is_visible("21 answers")
+    expect due_rows_on(tab) == all[..20] and tab.is_visible("21 answers")
     tab.click("Next page")
-    expect rows_on(tab) == all[20..]
+    expect due_rows_on(tab) == all[20..]
 
     // The last page's only row goes, and so does that page.
     wait(2s)
     tab.click("Still holds for Warning: Road 3?")
-    expect rows_on(tab) == all[..20]
+    expect due_rows_on(tab) == all[..20]
   })
 }

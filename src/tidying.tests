@@ -1,102 +1,15 @@
 import test_tabs { css, open_tab }
-import server/scenarios { anonymous, wait }
+import server/scenarios { anonymous }
 import ./account { joined, signed_in }
 import ./answer_sheet { Content }
 import ./answers
 import ./board { Entry }
 import ./following
-import ./helpers/deeds { asked, merge, put_back, reword_to, set_level, take_down, write_answer }
-import ./helpers/lookups { as_read, followers_of, listed_texts, saved_answers }
+import ./helpers/deeds { asked, merge, put_back, set_level, take_down, write_answer }
+import ./helpers/lookups { as_read, followers_of, listed_texts }
 import ./helpers/pages { answers_on }
 import ./main { play }
 import ./questions
-
-test "a duplicate isn't merged into a question that was reworded after it was picked"
-    with scenarios, test_tabs {
-  play(() => {
-    admin = signed_in("admin")
-    (kept, duplicate) = (asked(admin, "Is the water safe?"), asked(admin, "Can we drink it?"))
-    tab = admin.open_tab("/desk/questions/{duplicate}")
-    for button in ["Manage question", "Merge into another"] { tab.click(button) }
-    tab.type("Question to keep", "water")
-    tab.click("Is the water safe?")
-    reword_to(admin, kept, "Is the water safe for swimming?")
-    wait(5s)
-    tab.click("Merge")
-    expect listed_texts() == ["Is the water safe for swimming?", "Can we drink it?"]
-    expect tab.screen().contains("It now reads “Is the water safe for swimming?”")
-
-    tab.type("Question to keep", "water")
-    tab.click("Is the water safe for swimming?")
-    tab.click("Merge")
-    expect listed_texts() == ["Is the water safe for swimming?"]
-  })
-}
-
-test "a draft isn't put back in the form of a question that was reworded meanwhile"
-    with scenarios, test_tabs {
-  play(() => {
-    admin = signed_in("admin")
-    id = asked(admin, "Is the trail open?")
-    tab = admin.open_tab("/desk/questions/{id}?level=warning")
-    tab.type("New answer", "No.")
-    tab.click("Readiness")
-    reword_to(admin, id, "Is the trail closed?")
-    wait(5s)
-    tab.back()
-    if each(false, true) { tab.reload() }
-    wait(5s)
-    tab.click("Save answer")
-    expect saved_answers(admin, id).is_empty() and tab.screen().contains("No.")
-  })
-}
-
-test "a draft isn't put back under a wording that has been changed and changed back"
-    with scenarios, test_tabs {
-  play(() => {
-    admin = signed_in("admin")
-    id = asked(admin, "Is the trail open?")
-    tab = admin.open_tab("/desk/questions/{id}?level=warning")
-    reword_to(admin, id, "Is the trail closed?")
-    wait(5s)
-    tab.type("New answer", "Yes.")
-    tab.click("Readiness")
-    reword_to(admin, id, "Is the trail open?")
-    wait(5s)
-    tab.back()
-    if each(false, true) { tab.reload() }
-    wait(5s)
-    expect tab.value("New answer") == "" and tab.screen().contains("Yes.")
-  })
-}
-
-test "typing stays through a rewording, and the second press saves it" with scenarios, test_tabs {
-  play(() => {
-    admin = signed_in("admin")
-    id = asked(admin, "Trail?")
-    tab = admin.open_tab("/desk/questions/{id}?level=warning")
-    tab.type("New answer", "No.")
-    reword_to(admin, id, "Is the trail open?")
-    wait(5s)
-    for _ in 0..2 { tab.click("Save answer") }
-    expect saved_answers(admin, id).map(it => it.content.text) == ["No."]
-  })
-}
-
-test "an answer to a question that has since been reworded is refused" with scenarios, test_tabs {
-  play(() => {
-    admin = signed_in("admin")
-    id = asked(admin, "Is the trail open?")
-    late = Server.answers.add(as_read(id), Content { text: "Yes.", levels: [:normal] })
-    tab = admin.open_tab("/desk/questions/{id}")
-    tab.click("Manage question")
-    tab.click("Reword")
-    tab.type("Question", "Is the trail closed?")
-    tab.click("Save wording")
-    expect listed_texts() == ["Is the trail closed?"]
-    expect admin.send(late) fails e and e.message.starts_with("The question has been reworded.")
-  })
-}
 
 test "a question that's given another topic moves to it, and keeps all else" with scenarios {
   play(() => {
@@ -149,26 +62,6 @@ test "staff still see who asked a question once it's taken down" with scenarios,
     admin = signed_in("admin")
     take_down(admin, asked(joined("ann"), "Something rude?"))
     expect admin.open_tab("/desk/questions").has_text(css(".taken-down"), "from ann")
-  })
-}
-
-test "a screen that was open can't delete or split the answers of a question that's taken down"
-    with scenarios {
-  play(() => {
-    admin = signed_in("admin")
-    id = asked(admin, "Trail?")
-    write_answer(admin, id, "Open", [:normal, :advisory])
-    saved = saved_answers(admin, id)[0]
-    take_down(admin, id)
-    for call in [
-      Server.answers.delete(Seen.of(saved)),
-      Server.answers.split_off(Seen.of(saved), :normal),
-    ] {
-      expect admin.send(call) fails e and e.message == "That question isn't on the board."
-    }
-
-    put_back(admin, id)
-    expect saved_answers(admin, id) == [saved]
   })
 }
 

@@ -1,8 +1,9 @@
 // The people and the question that most scenes begin with.
-import server/scenarios { TestClient }
+import server/scenarios { TestClient, wait }
+import ../../share/levels { Level }
 import ../account { joined, signed_in }
 import ../people { invited }
-import ./deeds { asked, set_level }
+import ./deeds { asked, set_level, write_answer }
 
 pub data Cast { officer: TestClient, sam: TestClient, tia: TestClient, id: Text }
 
@@ -16,4 +17,22 @@ pub fn begin_at_watch(question: Str = "Is the trail open?") -> Cast {
     tia: invited("tia", :scientist).0,
     id: asked(joined("ann"), question),
   }
+}
+
+// Sam's "Yes." is due at both its levels.
+pub fn begin_with_due_answer() -> Cast {
+  cast = begin_at_watch()
+  write_answer(cast.sam, cast.id, "Yes.", [:advisory, :watch])
+  for level in [Level.warning, Level.watch] { set_level(cast.officer, level) }
+  cast
+}
+
+// Sam has answered, and Warning has then been recorded.
+pub fn begin_after_a_rise() -> Cast {
+  cast = begin_at_watch()
+  write_answer(cast.sam, cast.id, "Yes.", [:advisory, :watch])
+  write_answer(cast.sam, cast.id, "No.", [:warning])
+  wait(2h)
+  set_level(cast.officer, :warning)
+  cast
 }

@@ -33,3 +33,12 @@ pub fn while_signed_out(tab: BrowserTab, meanwhile: fn()) {
   sign_in_by_form(tab, "sam", "another-password")
   wait(2s)
 }
+
+// Each due row's question and level.
+pub fn due_rows_on(tab: BrowserTab) -> List<Text> {
+  (questions, badges) = (tab.texts(css(".due-list h2")), tab.texts(css(".due-list .level-badge")))
+  List.filled_by(questions.size, i => Text("{questions[i]} {badges[i]}"))
+}
+
+// A stop's news of the rewording that most scenes make.
+pub const now_closed = "The question has been reworded. It now reads “Is the trail closed?”"

@@ -2,14 +2,14 @@
 import calls { Edit }
 import test_tabs { BrowserTab, css }
 import server/scenarios { wait }
-import ../share/levels { Level }
-import ./answer_sheet { Content }
-import ./answers
-import ./coverage
-import ./helpers/cast { Cast, begin_at_watch }
-import ./helpers/deeds { editing, retick, write_answer }
-import ./helpers/lookups { saved_answer, saved_answers }
-import ./main { play }
+import ../../share/levels { Level }
+import ../answer_sheet { Content }
+import ../answers
+import ../coverage
+import ../helpers/cast { Cast, begin_at_watch }
+import ../helpers/deeds { editing, retick, write_answer }
+import ../helpers/lookups { saved_answer, saved_answers }
+import ../main { play }
 
 const tick_one = "Tick the levels that this answer holds for."
 

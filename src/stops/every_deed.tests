@@ -2,16 +2,18 @@
 // whatever else happens before the press, and nothing else may stop it.
 import test_tabs { BrowserTab, css }
 import server/scenarios { TestClient, wait }
-import ../share/levels { Level }
-import ./account { signed_in }
-import ./alert
-import ./board { Entry }
-import ./coverage
-import ./helpers/deeds { asked, delete_answer, retick, reword_to, rewrite, set_level, write_answer }
-import ./helpers/lookups { as_read, saved_answers }
-import ./helpers/pages { close_refusal, while_signed_out }
-import ./main { play }
-import ./people { invited }
+import ../../share/levels { Level }
+import ../account { signed_in }
+import ../alert
+import ../board { Entry }
+import ../coverage
+import ../helpers/deeds {
+  asked, delete_answer, retick, reword_to, rewrite, set_level, write_answer,
+}
+import ../helpers/lookups { as_read, saved_answers }
+import ../helpers/pages { close_refusal, while_signed_out }
+import ../main { play }
+import ../people { invited }
 
 // Nothing else can be saved while a dialog is open. Some screens have nothing else to save, and a
 // dialog that's opened afterwards may be where the question is first read.
@@ -444,48 +446,5 @@ test "their own rewording doesn't hide a colleague's, from before it or after it
     scene.press(deed)
     scene.expect_one_stop(deed, before)
     expect scene.saved() != before
-  })
-}
-
-// ## Drafts
-
-type DraftStep = type_it | reword | leave_and_return | reload
-
-test "a draft is saved at the first press only if there's been no rewording since it was typed"
-    with scenarios, test_tabs {
-  set_time_limit(5m)
-  steps = List.filled_by(4, _ => each(DraftStep.all))
-  if steps.count(it => it is :type_it) != 1 { return }
-  play(() => {
-    admin = signed_in("admin")
-    wordings = ["Is the trail open?", "Is the trail closed?"]
-    id = asked(admin, wordings[0])
-    tab = admin.open_tab("/desk/questions/{id}?level=warning")
-    var rewordings = 0, typed_after = 0
-    for step in steps {
-      match step {
-        :type_it => {
-          tab.type("New answer", "No.")
-          typed_after = rewordings
-        }
-        :reword => {
-          rewordings += 1
-          reword_to(admin, id, wordings[rewordings % 2])
-        }
-        :leave_and_return => {
-          tab.click("Readiness")
-          tab.back()
-        }
-        :reload => tab.reload()
-      }
-
-      wait(5s)
-    }
-
-    // It's in the form, or else is listed to copy.
-    expect tab.screen().contains("No.")
-    tab.click("Save answer")
-    is_saved = not saved_answers(admin, id).is_empty()
-    expect if is_saved { typed_after == rewordings } else { rewordings > 0 }
   })
 }

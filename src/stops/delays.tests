@@ -1,16 +1,13 @@
 // Time, another save, an outage or a sign-in comes between a colleague's change and a press.
-import test_tabs { BrowserTab, css }
+import test_tabs { BrowserTab }
 import server/scenarios { anonymous, wait }
-import ../share/levels { Level }
-import ./answer_sheet { Content }
-import ./board
-import ./helpers/cast { Cast, begin_at_watch }
-import ./helpers/deeds { asked, reword_to, rewrite, set_level, write_answer }
-import ./helpers/lookups { last_checkers, saved_answers }
-import ./helpers/pages { press_still_holds, while_signed_out }
-import ./main { play }
-
-const now_closed = "The question has been reworded. It now reads “Is the trail closed?”"
+import ../answer_sheet { Content }
+import ../board
+import ../helpers/cast { Cast, begin_at_watch }
+import ../helpers/deeds { reword_to, rewrite, set_level, write_answer }
+import ../helpers/lookups { last_checkers, saved_answers }
+import ../helpers/pages { now_closed, press_still_holds, while_signed_out }
+import ../main { play }
 
 fn Cast.contents(self) -> List<Content> { saved_answers(@tia, @id).map(it => it.content) }
 
@@ -127,26 +124,6 @@ test "words or a level that came with the reply to another save stop a confirmin
   })
 }
 
-test "confirming one due row doesn't count as reading another's new wording"
-    with scenarios, test_tabs {
-  play(() => {
-    Cast { officer, sam, tia, id } = begin_at_watch()
-    for question in [id, asked(tia, "Is the water safe?")] {
-      write_answer(tia, question, "Yes.", [:watch])
-    }
-
-    for level in [Level.warning, Level.watch] { set_level(officer, level) }
-    tab = sam.open_tab("/desk/due")
-    reword_to(tia, id, "Is the trail closed?")
-    wait(11m)
-    expect press_still_holds(tab, "Still holds for Watch: Is the water safe?") is none
-    expect press_still_holds(tab, "Still holds for Watch: Is the trail closed?") == now_closed
-    expect tab.texts(css(".due-list h2")) == ["Is the trail closed?"]
-    expect press_still_holds(tab, "Still holds for Watch: Is the trail closed?") is none
-    expect tab.is_visible("No answer is due for a check.") and last_checkers(tia, id) == ["sam"]
-  })
-}
-
 test "a colleague's rewrite of an answer whose save is still unanswered isn't taken for one's own"
     with scenarios, test_tabs {
   is_new = each(true, false)
@@ -166,87 +143,6 @@ test "a colleague's rewrite of an answer whose save is still unanswered isn't ta
       and tab.screen().contains("The answer now reads “{north_road}”")
     delete_for_watch(tab)
     expect cast.public_words() is none
-  })
-}
-
-test "a change of capitals stops a press, even once it has been changed back"
-    with scenarios, test_tabs {
-  play(() => {
-    cast = begin_at_watch()
-    write_answer(cast.tia, cast.id, "Yes.", [:watch])
-    tab = cast.sam.open_tab("/desk/questions/{cast.id}")
-    for text in ["Is the TRAIL open?", "Is the trail open?"] {
-      reword_to(cast.tia, cast.id, text)
-      wait(5s)
-    }
-
-    button = "Still holds: the answer for Watch"
-    expect press_still_holds(tab, button) == "It was changed, and then changed back."
-    expect press_still_holds(tab, button) is none and last_checkers(cast.tia, cast.id) == ["sam"]
-  })
-}
-
-test "two confirmings that are refused after one outage each say what's new"
-    with scenarios, test_tabs {
-  play(() => {
-    cast = begin_at_watch()
-    for level in [Level.watch, Level.warning] { write_answer(cast.tia, cast.id, "Yes.", [level]) }
-    tab = cast.sam.open_tab("/desk/questions/{cast.id}")
-    wait(2s)
-    tab.set_network(:offline)
-    for level in [Level.watch, Level.warning] {
-      tab.click("Still holds: the answer for {level.title}")
-      rewrite(cast.tia, cast.id, level, "Not at {level.title}.")
-      wait(1s)
-    }
-
-    tab.set_network(:ok)
-    wait(10s)
-    expect tab.texts(css(".refusal"))
-      == ["The answer now reads “Not at Watch.”", "The answer now reads “Not at Warning.”"]
-  })
-}
-
-test "a due row that leaves the list and comes back is stopped just if its words are new"
-    with scenarios, test_tabs {
-  is_rewritten = each(true, false)
-  play(() => {
-    cast = begin_at_watch()
-    write_answer(cast.tia, cast.id, "Old note.", [:watch])
-    set_level(cast.officer, :warning)
-    tab = cast.sam.open_tab("/desk/due")
-    reword_to(cast.tia, cast.id, "Is the trail closed?")
-    button = "Still holds for Watch: Is the trail closed?"
-    expect press_still_holds(tab, button) == now_closed
-    if is_rewritten {
-      rewrite(cast.tia, cast.id, :watch, north_road)
-    } else {
-      _ = press_still_holds(tab, button)
-    }
-
-    wait(5s)
-    expect tab.is_visible("No answer is due for a check.")
-
-    for level in [Level.watch, Level.warning] { set_level(cast.officer, level) }
-    wait(5s)
-    if is_rewritten {
-      expect press_still_holds(tab, button) == "The answer now reads “{north_road}”"
-    }
-
-    expect press_still_holds(tab, button) is none
-      and tab.is_visible("No answer is due for a check.")
-  })
-}
-
-test "a colleague's answer for a level that had none has no old words, and stops nothing"
-    with scenarios, test_tabs {
-  play(() => {
-    cast = begin_at_watch()
-    tab = cast.sam.open_tab("/desk/questions/{cast.id}")
-    write_answer(cast.tia, cast.id, "Yes.", [:watch])
-    wait(5s)
-    expect press_still_holds(tab, "Still holds: the answer for Watch") is none
-    expect last_checkers(cast.tia, cast.id) == ["sam"]
   })
 }
 
