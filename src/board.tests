@@ -1,12 +1,11 @@
 import test_server
 import test_tabs { css, open_tab }
-import server/scenarios { TestClient, anonymous, becomes_true, kill, start, wait }
+import server/scenarios { TestClient, becomes_true, kill, start, wait }
 import ../share/levels { Level }
 import ./account { joined, signed_in }
-import ./helpers/deeds { asked, rewrite, set_level, write_answer }
+import ./helpers/deeds { asked, set_level, write_answer }
 import ./helpers/pages { answers_on }
 import ./main { play }
-import ./questions
 
 const awaiting = "This question awaits an answer."
 
@@ -115,27 +114,6 @@ test "going Back doesn't bring back an earlier level's answer" with scenarios, t
   })
 }
 
-test "a visitor narrows the board by words and topic, and finds no prepared answer"
-    with scenarios, test_tabs {
-  play(() => {
-    admin = signed_in("admin")
-    _ = prepare_trail(admin)
-    wait(1m)
-    _ = asked(admin, "Is the pool open?", :water)
-    set_level(admin, :normal)
-    tab = open_tab("/", browser: "visitor")
-    tab.type("Order", "Newest")
-    expect tab.texts(css(".entry h2")) == ["Is the pool open?", "Is the trail open?"]
-    tab.type("Search", "Is it OPEN all day?")
-    expect tab.texts(css(".entry h2")) == ["Is the trail open?"] and tab.is_visible("1 question")
-    tab.type("Search", "mountain")
-    expect tab.is_visible("No question matches. Try fewer words, or ask it yourself.")
-    tab.type("Search", "")
-    tab.type("Topic", "Water and food")
-    expect tab.texts(css(".entry h2")) == ["Is the pool open?"]
-  })
-}
-
 test "the second page starts where the first one ends" with scenarios, test_tabs {
   play(() => {
     admin = signed_in("admin")
@@ -166,50 +144,5 @@ test "a phone that wakes with no signal doesn't pass off last night's answer"
     expect tab.is_visible("Last known level") and not tab.is_visible("Yes, all day.")
     tab.set_network(:ok)
     expect becomes_true(1m, () => tab.is_visible("No. Leave the mountain."))
-  })
-}
-
-fn found_by(words: Str) -> List<Text> {
-  anonymous().send(Server.board.list(words: words)).entries.map(entry => entry.text)
-}
-
-test "a search ignores punctuation inside a word, in a question and its public answer alone"
-    with scenarios {
-  (typed, written) = each(
-    ("Hawaii", "Hawai'i Belt Road"),
-    ("Hawai'i", "Hawai'i Belt Road"),
-    ("Hawaiʻi", "Hawai'i Belt Road"),
-    ("halemaumau", "Halemaʻumaʻu"),
-    ("US highway", "U.S. Highway"),
-    ("marys", "St. Mary's"),
-    ("dont", "Don’t"),
-    ("1000", "1,000"),
-  )
-  play(() => {
-    admin = signed_in("admin")
-    set_level(admin, :watch)
-    _ = asked(admin, "Is {written} open?")
-    write_answer(admin, asked(admin, "Public?"), "Avoid {written} today.", [:watch])
-    write_answer(admin, asked(admin, "Prepared?"), "Avoid {written} today.", [:warning])
-    id = asked(admin, "Replaced?")
-    write_answer(admin, id, "Avoid {written} today.", [:watch])
-    rewrite(admin, id, :watch, "Go.")
-    expect found_by(typed) == ["Is {written} open?", "Public?"]
-    expect admin.send(Server.questions.similar(typed)).map(it => it.text) == ["Is {written} open?"]
-  })
-}
-
-test "a hyphen may be typed, spaced or left out, but a space still separates words" with scenarios {
-  play(() => {
-    admin = signed_in("admin")
-    set_level(admin, :watch)
-    _ = asked(admin, "Is the north-east road open?")
-    write_answer(admin, asked(admin, "Is the trail open?"), "Yes.", [:watch])
-    for typed in ["northeast", "north east", "north-east"] {
-      expect found_by(typed) == ["Is the north-east road open?"]
-    }
-
-    expect found_by("trail/open") == ["Is the trail open?"]
-    expect found_by("trailopen").is_empty() and found_by("openyes").is_empty()
   })
 }

@@ -55,18 +55,3 @@ test "a resident may ask ten questions in a day, and staff any number" with scen
     expect anonymous().send(Server.board.list()).total == 22
   })
 }
-
-test "someone who is typing a question is shown those like it, closest first"
-    with scenarios, test_tabs {
-  play(() => {
-    ann = joined("ann")
-    for text in ["Is the road safe?", "Is the trail open?", "Is tank water safe?"] {
-      _ = asked(ann, text)
-    }
-
-    tab = ann.open_tab("/ask")
-    expect tab.count(css(".similar")) == 0
-    tab.type("Your question", "Is the water safe")
-    expect tab.texts(css(".similar a")) == ["Is tank water safe?", "Is the road safe?"]
-  })
-}

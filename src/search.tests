@@ -1,4 +1,14 @@
-// What a search finds, on texts that are built from words and marks.
+// What a search finds, and what someone who is asking is offered.
+import test_tabs { css, open_tab }
+import server/scenarios { anonymous, wait }
+import ./account { joined, signed_in }
+import ./board
+import ./helpers/deeds { asked, rewrite, set_level, write_answer }
+import ./main { play }
+import ./questions
+
+// ## On texts that are built from words and marks
+
 type Letter = h | o | long_o | one | bridge | deseret
 
 type Mark =
@@ -96,4 +106,89 @@ test "a mark is ignored wherever it falls in a long text" {
   (mark, lead) = (each(Mark.all).written(), " ".repeat(each(0..70)))
   expect finds("hawaii", "{lead}Hawai{mark}i") and finds("hawaii", "{lead}Hawai{mark}{mark}i{lead}")
   expect not finds("hawaii", "{lead}Hawai{mark} i{lead}")
+}
+
+// ## On the board
+
+fn found_by(words: Str) -> List<Text> {
+  anonymous().send(Server.board.list(words: words)).entries.map(entry => entry.text)
+}
+
+test "a search ignores punctuation inside a word, in a question and its public answer alone"
+    with scenarios {
+  (typed, written) = each(
+    ("Hawaii", "Hawai'i Belt Road"),
+    ("Hawai'i", "Hawai'i Belt Road"),
+    ("Hawaiʻi", "Hawai'i Belt Road"),
+    ("halemaumau", "Halemaʻumaʻu"),
+    ("US highway", "U.S. Highway"),
+    ("marys", "St. Mary's"),
+    ("dont", "Don’t"),
+    ("1000", "1,000"),
+  )
+  play(() => {
+    admin = signed_in("admin")
+    set_level(admin, :watch)
+    _ = asked(admin, "Is {written} open?")
+    write_answer(admin, asked(admin, "Public?"), "Avoid {written} today.", [:watch])
+    write_answer(admin, asked(admin, "Prepared?"), "Avoid {written} today.", [:warning])
+    id = asked(admin, "Replaced?")
+    write_answer(admin, id, "Avoid {written} today.", [:watch])
+    rewrite(admin, id, :watch, "Go.")
+    expect found_by(typed) == ["Is {written} open?", "Public?"]
+    expect admin.send(Server.questions.similar(typed)).map(it => it.text) == ["Is {written} open?"]
+  })
+}
+
+test "a hyphen may be typed, spaced or left out, but a space still separates words" with scenarios {
+  play(() => {
+    admin = signed_in("admin")
+    set_level(admin, :watch)
+    _ = asked(admin, "Is the north-east road open?")
+    write_answer(admin, asked(admin, "Is the trail open?"), "Yes.", [:watch])
+    for typed in ["northeast", "north east", "north-east"] {
+      expect found_by(typed) == ["Is the north-east road open?"]
+    }
+
+    expect found_by("trail/open") == ["Is the trail open?"]
+    expect found_by("trailopen").is_empty() and found_by("openyes").is_empty()
+  })
+}
+
+test "a visitor narrows the board by words and topic, and finds no prepared answer"
+    with scenarios, test_tabs {
+  play(() => {
+    admin = signed_in("admin")
+    id = asked(admin, "Is the trail open?", :travel)
+    write_answer(admin, id, "Yes, all day.", [:normal, :advisory])
+    write_answer(admin, id, "No. Leave the mountain.", [:warning])
+    wait(1m)
+    _ = asked(admin, "Is the pool open?", :water)
+    set_level(admin, :normal)
+    tab = open_tab("/", browser: "visitor")
+    tab.type("Order", "Newest")
+    expect tab.texts(css(".entry h2")) == ["Is the pool open?", "Is the trail open?"]
+    tab.type("Search", "Is it OPEN all day?")
+    expect tab.texts(css(".entry h2")) == ["Is the trail open?"] and tab.is_visible("1 question")
+    tab.type("Search", "mountain")
+    expect tab.is_visible("No question matches. Try fewer words, or ask it yourself.")
+    tab.type("Search", "")
+    tab.type("Topic", "Water and food")
+    expect tab.texts(css(".entry h2")) == ["Is the pool open?"]
+  })
+}
+
+test "someone who is typing a question is shown those like it, closest first"
+    with scenarios, test_tabs {
+  play(() => {
+    ann = joined("ann")
+    for text in ["Is the road safe?", "Is the trail open?", "Is tank water safe?"] {
+      _ = asked(ann, text)
+    }
+
+    tab = ann.open_tab("/ask")
+    expect tab.count(css(".similar")) == 0
+    tab.type("Your question", "Is the water safe")
+    expect tab.texts(css(".similar a")) == ["Is tank water safe?", "Is the road safe?"]
+  })
 }
