@@ -192,3 +192,22 @@ test "someone who is typing a question is shown those like it, closest first"
     expect tab.texts(css(".similar a")) == ["Is tank water safe?", "Is the road safe?"]
   })
 }
+
+test "four questions are offered, with the oldest first among equals, and common words match all"
+    with scenarios {
+  play(() => {
+    admin = signed_in("admin")
+    for number in 1..=21 { _ = asked(admin, "Is road {number} open?") }
+    expect admin.send(Server.questions.similar("road 7")).map(it => it.text)
+      == [7, 17, 1, 2].map(number => Text("Is road {number} open?"))
+    expect anonymous().send(Server.board.list(words: "is it the")).total == 21
+  })
+}
+
+test "a search ignores any word after the twelfth" with scenarios {
+  play(() => {
+    twelve = "one two three four five six seven eight nine ten eleven twelve"
+    _ = asked(signed_in("admin"), "{twelve}?")
+    expect found_by("{twelve} zebra") == ["{twelve}?"] and found_by("zebra {twelve}").is_empty()
+  })
+}

@@ -1,4 +1,5 @@
 // The people and the question that most scenes begin with.
+import test_tabs { BrowserTab }
 import server/scenarios { TestClient, wait }
 import ../../share/levels { Level }
 import ../account { joined, signed_in }
@@ -17,6 +18,14 @@ pub fn begin_at_watch(question: Str = "Is the trail open?") -> Cast {
     tia: invited("tia", :scientist).0,
     id: asked(joined("ann"), question),
   }
+}
+
+// Tia has answered "Yes." for Watch. Returns Sam's tab too, which has the question's desk page.
+pub fn begin_at_the_desk() -> (Cast, BrowserTab) {
+  cast = begin_at_watch()
+  write_answer(cast.tia, cast.id, "Yes.", [:watch])
+  tab = cast.sam.open_tab("/desk/questions/{cast.id}")
+  (cast, tab)
 }
 
 // Sam's "Yes." is due at both its levels.

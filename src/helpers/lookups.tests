@@ -16,6 +16,8 @@ pub fn listed_texts() -> List<Text> {
 
 pub fn followers_of(id: Str) -> Int { anonymous().send(Server.board.one(id)).entry.followers }
 
+pub fn public_words(id: Str) -> Text? { anonymous().send(Server.board.one(id)).entry.answer?.text }
+
 pub fn as_read(id: Str) -> Seen<Asked> {
   Seen.of(Asked { id, text: anonymous().send(Server.board.one(id)).entry.text })
 }

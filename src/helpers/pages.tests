@@ -42,3 +42,7 @@ pub fn due_rows_on(tab: BrowserTab) -> List<Text> {
 
 // A stop's news of the rewording that most scenes make.
 pub const now_closed = "The question has been reworded. It now reads “Is the trail closed?”"
+
+pub fn delete_for_watch(tab: BrowserTab) {
+  for button in ["Delete the answer for Watch", "Delete it"] { tab.click(button) }
+}

@@ -1,17 +1,14 @@
 // Time, another save, an outage or a sign-in comes between a colleague's change and a press.
 import test_tabs { BrowserTab }
-import server/scenarios { anonymous, wait }
+import server/scenarios { wait }
 import ../answer_sheet { Content }
-import ../board
 import ../helpers/cast { Cast, begin_at_watch }
 import ../helpers/deeds { reword_to, rewrite, set_level, write_answer }
-import ../helpers/lookups { last_checkers, saved_answers }
-import ../helpers/pages { now_closed, press_still_holds, while_signed_out }
+import ../helpers/lookups { last_checkers, public_words, saved_answers }
+import ../helpers/pages { delete_for_watch, now_closed, press_still_holds, while_signed_out }
 import ../main { play }
 
 fn Cast.contents(self) -> List<Content> { saved_answers(@tia, @id).map(it => it.content) }
-
-fn Cast.public_words(self) -> Text? { anonymous().send(Server.board.one(@id)).entry.answer?.text }
 
 test "neither time nor another save lets an answer through under a new wording"
     with scenarios, test_tabs {
@@ -28,7 +25,7 @@ test "neither time nor another save lets an answer through under a new wording"
       tab.click("Edit the answer for Watch")
       tab.type("Answer", "Yes.")
       tab.click("Save changes")
-      expect cast.public_words() == "Yes."
+      expect public_words(cast.id) == "Yes."
     }
 
     for press in 0..confirmings {
@@ -57,11 +54,11 @@ test "signing in again doesn't let an answer through under a new wording"
 
     if is_reworded {
       tab.click("Save answer")
-      expect cast.public_words() is none and tab.screen().contains("That wasn't saved")
+      expect public_words(cast.id) is none and tab.screen().contains("That wasn't saved")
     }
 
     tab.click("Save answer")
-    expect cast.public_words() == "No."
+    expect public_words(cast.id) == "No."
   })
 }
 
@@ -82,19 +79,15 @@ fn Cast.outage_with_a_save(self, meanwhile: fn()) -> BrowserTab {
   tab
 }
 
-fn delete_for_watch(tab: BrowserTab) {
-  for button in ["Delete the answer for Watch", "Delete it"] { tab.click(button) }
-}
-
 test "words that came with the reply to another save aren't deleted unread"
     with scenarios, test_tabs {
   play(() => {
     cast = begin_at_watch()
     tab = cast.outage_with_a_save(() => rewrite(cast.tia, cast.id, :watch, north_road))
     delete_for_watch(tab)
-    expect cast.public_words() == north_road and tab.screen().contains("That wasn't saved")
+    expect public_words(cast.id) == north_road and tab.screen().contains("That wasn't saved")
     delete_for_watch(tab)
-    expect cast.public_words() is none
+    expect public_words(cast.id) is none
   })
 }
 
@@ -135,14 +128,14 @@ test "a colleague's rewrite of an answer whose save is still unanswered isn't ta
     tab.type(if is_new { "New answer" } else { "Answer" }, "No.")
     tab.set_network(:late_reply(1s))
     tab.click(if is_new { "Save answer" } else { "Save changes" })
-    expect cast.public_words() == "No."
+    expect public_words(cast.id) == "No."
     rewrite(cast.tia, cast.id, :watch, north_road)
     wait(5s)
     delete_for_watch(tab)
-    expect cast.public_words() == north_road
+    expect public_words(cast.id) == north_road
       and tab.screen().contains("The answer now reads “{north_road}”")
     delete_for_watch(tab)
-    expect cast.public_words() is none
+    expect public_words(cast.id) is none
   })
 }
 
@@ -156,8 +149,8 @@ test "a press that's refused because the session has ended doesn't count as a st
     tab.click("Save answer")
     while_signed_out(tab, () => reword_to(cast.tia, cast.id, "Is the trail closed?"))
     tab.click("Save answer")
-    expect cast.public_words() is none and tab.screen().contains(now_closed)
+    expect public_words(cast.id) is none and tab.screen().contains(now_closed)
     tab.click("Save answer")
-    expect cast.public_words() == "No."
+    expect public_words(cast.id) == "No."
   })
 }

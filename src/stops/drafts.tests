@@ -1,8 +1,9 @@
 // A new answer's draft is stored on the device, and mustn't come back under another wording.
 import test_tabs
-import server/scenarios { wait }
+import server/scenarios { becomes_true, wait }
 import ../account { signed_in }
-import ../helpers/deeds { asked, reword_to }
+import ../helpers/cast { Cast, begin_at_the_desk }
+import ../helpers/deeds { asked, put_back, reword_to, take_down }
 import ../helpers/lookups { saved_answers }
 import ../main { play }
 
@@ -40,6 +41,26 @@ test "a draft isn't put back under a wording that has been changed and changed b
     if each(false, true) { tab.reload() }
     wait(5s)
     expect tab.value("New answer") == "" and tab.screen().contains("Yes.")
+  })
+}
+
+test "a draft is only listed if its question was taken down, and has come back reworded"
+    with scenarios, test_tabs {
+  play(() => {
+    (Cast { tia, id, .. }, tab) = begin_at_the_desk()
+    tab.type("New answer", "No.")
+    tab.click("New answer for Warning")
+    take_down(tia, id)
+    expect becomes_true(5s, () => tab.is_visible("That question isn't on the board."))
+    tab.set_network(:offline)
+    put_back(tia, id)
+    reword_to(tia, id, "Is the trail closed?")
+    tab.set_network(:ok)
+    expect becomes_true(1m, () => tab.is_visible("Is the trail closed?"))
+    expect tab.value("New answer") == "" and not tab.is_checked("New answer for Warning")
+    expect tab.screen().contains("No.")
+    tab.click("Save answer")
+    expect saved_answers(tia, id).map(it => it.content.levels) == [[:watch]]
   })
 }
 

@@ -1,10 +1,13 @@
 // What the forms and dialogs show and keep when they're stopped.
 import test_tabs { BrowserTab, css }
-import server/scenarios { TestClient, wait }
+import server/scenarios { TestClient, anonymous, wait }
 import ../account { signed_in }
+import ../alert
 import ../answer_sheet { Content }
-import ../helpers/deeds { asked, reword_to, write_answer }
-import ../helpers/lookups { listed_texts, saved_answers }
+import ../helpers/cast { Cast, begin_at_the_desk }
+import ../helpers/deeds { asked, reword_to, rewrite, set_level, write_answer }
+import ../helpers/lookups { last_checkers, listed_texts, public_words, saved_answer, saved_answers }
+import ../helpers/pages { delete_for_watch, press_still_holds }
 import ../main { play }
 import ../people { invited }
 
@@ -97,7 +100,43 @@ fn make_edit(tab: BrowserTab, is_writer: Bool) {
   if is_writer { tab.type("Answer", "Guided only") } else { tab.click("Answer for Warning") }
 }
 
+test "an editor or the Reword dialog that's opened after a change starts from it"
+    with scenarios, test_tabs {
+  play(() => {
+    (Cast { tia, id, .. }, tab) = begin_at_the_desk()
+    rewrite(tia, id, :watch, "Only by day.")
+    reword_to(tia, id, "Is the summit trail open?")
+    wait(5s)
+    tab.click("Edit the answer for Watch")
+    expect tab.value("Answer") == "Only by day."
+    tab.type("Answer", "Only before noon.")
+    tab.click("Save changes")
+    expect public_words(id) == "Only before noon."
+
+    for button in ["Manage question", "Reword"] { tab.click(button) }
+    expect tab.value("Question") == "Is the summit trail open?"
+    tab.type("Question", "Is the crater trail open?")
+    tab.click("Save wording")
+    expect listed_texts() == ["Is the crater trail open?"]
+  })
+}
+
 // ## Dialogs
+
+test "a rewrite in the same person's other tab stops a delete once" with scenarios, test_tabs {
+  play(() => {
+    (Cast { sam, id, .. }, tab) = begin_at_the_desk()
+    other_tab = sam.open_tab("/desk/questions/{id}")
+    other_tab.click("Edit the answer for Watch")
+    other_tab.type("Answer", "Only by day.")
+    other_tab.click("Save changes")
+    delete_for_watch(tab)
+    expect tab.screen().contains("The answer now reads “Only by day.”")
+    expect public_words(id) == "Only by day."
+    delete_for_watch(tab)
+    expect public_words(id) is none
+  })
+}
 
 test "a duplicate isn't merged into a question that was reworded after it was picked"
     with scenarios, test_tabs {
@@ -118,5 +157,45 @@ test "a duplicate isn't merged into a question that was reworded after it was pi
     tab.click("Is the water safe for swimming?")
     tab.click("Merge")
     expect listed_texts() == ["Is the water safe for swimming?"]
+  })
+}
+
+test "nothing is stopped on the page where a merge lands" with scenarios, test_tabs {
+  play(() => {
+    (Cast { tia, id, .. }, tab) = begin_at_the_desk()
+    _ = asked(tia, "Can we hike?")
+    for link in ["All questions", "Can we hike?", "Manage question", "Merge into another"] {
+      tab.click(link)
+    }
+
+    tab.type("Question to keep", "trail")
+    for button in ["Is the trail open?", "Merge"] { tab.click(button) }
+    expect tab.address() == "/desk/questions/{id}"
+
+    tab.type("New answer", "No.")
+    for button in ["New answer for Warning", "Save answer"] { tab.click(button) }
+    expect saved_answer(tia, id, :warning).content.text == "No."
+    expect press_still_holds(tab, "Still holds: the answer for Watch") is none
+    expect last_checkers(tia, id) == ["sam", "sam"]
+  })
+}
+
+test "a repeat of the level stops a record whose dialog is open, and the note is kept"
+    with scenarios, test_tabs {
+  play(() => {
+    (Cast { officer, .. }, _) = begin_at_the_desk()
+    (tab, note) = (officer.open_tab("/desk/level"), "Leave the north side.")
+    tab.click("Warning")
+    tab.type("Note for the public", note)
+    tab.click("Record this level")
+    set_level(signed_in("admin"), :watch)
+    tab.click("Record Warning")
+    expect tab.screen().contains("Someone has recorded the level as Watch.")
+    expect tab.value("Note for the public") == note
+    expect anonymous().send(Server.alert.history()).map(it => it.level) == [:watch, :watch]
+
+    for button in ["Record this level", "Record Warning"] { tab.click(button) }
+    in_force = anonymous().send(Server.alert.history())[0]
+    expect in_force.level is :warning and in_force.note == note
   })
 }

@@ -6,9 +6,9 @@ import ../../share/levels { Level }
 import ../answer_sheet { Content }
 import ../answers
 import ../coverage
-import ../helpers/cast { Cast, begin_at_watch }
+import ../helpers/cast { Cast, begin_at_the_desk, begin_at_watch }
 import ../helpers/deeds { editing, retick, write_answer }
-import ../helpers/lookups { saved_answer, saved_answers }
+import ../helpers/lookups { last_checkers, saved_answer, saved_answers }
 import ../main { play }
 
 const tick_one = "Tick the levels that this answer holds for."
@@ -95,6 +95,28 @@ test "if two people's unticks leave no level, nothing is saved until one is tick
     tab.click("Answer for Warning")
     tab.click("Save changes")
     expect cast.saved_levels() == [:warning]
+  })
+}
+
+test "a tick that a colleague has taken back stops the editor once, and isn't saved"
+    with scenarios, test_tabs {
+  pause = each(0s, 5s)
+  play(() => {
+    (cast, tab) = begin_at_the_desk()
+    for button in ["Edit the answer for Watch", "Answer for Advisory"] { tab.click(button) }
+    her_saves: List<List<Level>> = [[:watch, :warning], [:watch]]
+    for ticked in her_saves {
+      retick(cast.tia, cast.id, :watch, ticked)
+      wait(pause)
+    }
+
+    wait(5s)
+    tab.click("Save changes")
+    expect tab.has_text(css(".saved-answer"), "The answer was changed, and then changed back.")
+    expect cast.saved_levels() == [:watch]
+    tab.click("Save changes")
+    expect cast.saved_levels() == [:advisory, :watch]
+    expect last_checkers(cast.tia, cast.id) == ["sam", "tia"]
   })
 }
 
