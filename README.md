@@ -102,7 +102,7 @@ slow/busy_board.py measured these before answers had checks, with 3,000 simulate
 An earlier trial of the fourth row, with other simulated pages, left up to a sixth without the new level after 50 seconds. Here that took slower searches, and then only 4 pages lacked it after 45 seconds. A run with checks gave much the same figures, except in the last row, which varies a lot: up to 72 pages lacked the level after 45 seconds with checks, and up to 198 without. A page that's behind warns and folds its answers, as the real tabs in the last two rows did.
 
 ## Reading the code
-Start with src/answer_sheet.stet, src/state.stet, src/rules.stet and src/access.stet. src/due.stet says when an answer is due, and site/src/unread_changes.stet when a press is stopped. The other files in src/ export what the screens in site/src/ call, and share/ has the levels, the topics, and the time limits on a check.
+Start with src/answer_sheet.stet, src/state.stet, src/rules.stet and src/access.stet. src/due_rules.stet says when an answer is due, and site/src/unread_changes.stet when a press is stopped. The other files in src/ export what the screens in site/src/ call, and share/ has the levels, the topics, and the time limits on a check.
 
 The page uses Stet's look, data table, pagination, dialogs, menus, tabs, toasts, combobox and icons. The readiness list and "Due for a check" aren't data tables, since their fixed order is the point, and a due answer has to be read in full. The desk's sections are links and not tabs, since each is a screen with an address. Similar questions are links and not a combobox, since picking one leaves the form.
 

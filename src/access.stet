@@ -7,7 +7,7 @@ import server/private_rows { Private }
 import ../share/levels { Level }
 import ./account
 import ./answer_sheet { Check, Reading, Replaced, Sheet, Signature }
-import ./due { History }
+import ./due_rules { History }
 import ./roles { Role }
 import ./state { Question, State }
 
@@ -263,7 +263,7 @@ pub spec fn has_right_checks(db: State, question_id: Str, shown: ShownAnswer?) -
   is_vouched_for = check.confirmed_under is some(wording)
     and db.questions.row(question_id) is some(question)
     and (question.rewordings == check.rewordings or question.text == wording)
-  seen.has_level_been_higher == due.has_risen_since(db.level_records, seen.level, check)
+  seen.has_level_been_higher == due_rules.has_risen_since(db.level_records, seen.level, check)
     and (seen.confirmed is not none) == is_vouched_for
     and if seen.confirmed is some(by) {
       by.checked_at == check.signature.saved_at

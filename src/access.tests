@@ -199,8 +199,8 @@ fn set_up_users(name: Str) -> Customer {
     staff: [copy admin, copy scientist],  // They may see every user's data.
     staff_only: [
       "/_calls/answers/*",
-      "/_calls/checks/*",
       "/_calls/coverage/*",
+      "/_calls/due_list/*",
       "/_calls/people/*",
       "/_calls/tidying/*",
       only_for_officers,

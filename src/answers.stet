@@ -9,7 +9,7 @@ import ./account
 import ./alert { Bulletin }
 import ./answer_sheet { Answer, Check, Content, Levels, Reading, Replaced, Sheet, Signature }
 import ./board { Entry }
-import ./due { History }
+import ./due_rules { History }
 import ./follower_mail
 import ./questions { Asked }
 import ./state { Question, State }
@@ -38,7 +38,7 @@ pub data Workbench {
 
 // A question with all of its answers, from the calmest level up.
 export query workbench(staff: Staff, db: State, now: Now, id: Text) -> Workbench {
-  (question, history) = (access.listed_question(db, id), due.history(db))
+  (question, history) = (access.listed_question(db, id), due_rules.history(db))
   var answers = access.sheet(db, staff, id).answers.map((number, answer) => SignedAnswer {
     saved: SavedAnswer {
       question: Asked { id, text: question.text },
@@ -252,7 +252,7 @@ pub spec fn is_still_true(db: State, seen: AnswerAsRead) -> Bool {
     and answer.revision == seen.revision
     and if seen.in_force is some(level) {
       1 <= seen.in_force_since <= records.size()
-        and due.stayed_at(records, level, seen.in_force_since, records.size())
+        and due_rules.stayed_at(records, level, seen.in_force_since, records.size())
     } else {
       records.size() == 0 or db.level() is none
     }
@@ -294,7 +294,7 @@ export mutation confirm(
   question = access.listed_question(db, id)
   var sheet = access.sheet(db, staff, id)
   answer = numbered(sheet, number)
-  check_still_true(seen, to_confirm(due.history(db), id, question, number, answer))
+  check_still_true(seen, to_confirm(due_rules.history(db), id, question, number, answer))
   if chosen.first_where(level => not answer.holds_for(level)) is some(stray) {
     fail calls.invalid("That answer isn't for {stray.title}.")
   }
@@ -345,7 +345,7 @@ fn save(edit db: State, edit tx: Tx, question_id: Str, take sheet: Sheet) {
   claim identical(db, State { ..old db, sheets: db.sheets })
   claim db.sheets.differs_only_at(old db.sheets, question_id)
 
-  history = due.history(db)
+  history = due_rules.history(db)
   shown_before = access.public_answer(db, history, question_id)
   db.put_sheet(question_id, sheet)
   if access.public_answer(db, history, question_id)?.text != shown_before?.text {

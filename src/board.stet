@@ -2,7 +2,7 @@
 import ../share/topics { Topic }
 import ./access { EarlierWords, ShownAnswer }
 import ./alert { Bulletin }
-import ./due { History }
+import ./due_rules { History }
 import ./search
 import ./state { Question, QuestionText, State }
 
@@ -71,7 +71,7 @@ fn Entry.has_all(self, keywords: [Text]) -> Bool {
 fn matching(db: State, keywords: [Text], topic: Topic?, order: Order) -> List<Entry> {
   claim every listed in result { listed.is_right(db) }
 
-  var found = entries(db, due.history(db), access.listed_questions(db))
+  var found = entries(db, due_rules.history(db), access.listed_questions(db))
     .filter(it => (topic is none or topic == it.topic) and it.has_all(keywords))
   if order is :newest { found.sort_by(it => -it.asked_at.ms()) }
   found
@@ -115,7 +115,7 @@ export query one(db: State, id: Text) -> SingleEntry by anyone {
   question = access.listed_question(db, kept_id)
   SingleEntry {
     bulletin: alert.in_force(db),
-    entry: entry(db, due.history(db), kept_id, question),
+    entry: entry(db, due_rules.history(db), kept_id, question),
     earlier_words: access.public_earlier_words(db, kept_id),
   }
 }

@@ -5,7 +5,7 @@ import ../share/topics { Topic }
 import ./access
 import ./alert { Bulletin }
 import ./board { Entry }
-import ./due
+import ./due_rules
 import ./state { Question, State }
 
 pub data Coverage { key id: Text, text: Text, topic: Topic, followers: Int, missing: List<Level> }
@@ -72,7 +72,7 @@ export query list(staff: Staff, db: State) -> List<Coverage> {
 
 // The board as it would be at this level.
 export query preview(staff: Staff, db: State, level: Level) -> List<Entry> {
-  history = due.history(db)
+  history = due_rules.history(db)
   var entries = board.entries(db, history, access.listed_questions(db))
   for edit entry in entries {
     entry.answer = access.previewed_answer(db, staff, history, entry.id, level)
@@ -155,7 +155,7 @@ fn of_question(db: State, staff: Staff, id: Str, question: Question) -> Coverage
   // Staff aren't told that a level is covered if the public would then find no answer.
   claim every level: Level {
     if db.level() == level {
-      result.missing.has(level) == (access.public_answer(db, due.history(db), id) is none)
+      result.missing.has(level) == (access.public_answer(db, due_rules.history(db), id) is none)
     }
   }
 

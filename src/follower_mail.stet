@@ -7,7 +7,7 @@ import server/backend { Tx }
 import server/jobs
 import server/mail
 import ./access
-import ./due
+import ./due_rules
 import ./mail_settings
 import ./state { database, State }
 
@@ -70,13 +70,13 @@ fn audience(db: State, news: News) -> Set<Text> {
 pub fn audience_of_merge(db: State, duplicate_id: Str, kept_id: Str) -> Set<Text> {
   claim every follower_id: Text {
     result.has(follower_id)
-      == (access.public_answer(db, due.history(db), kept_id) is not none
+      == (access.public_answer(db, due_rules.history(db), kept_id) is not none
         and db.follows.row((duplicate_id, follower_id)) is not none
         and db.follows.row((kept_id, follower_id)) is none
         and access.wants_mail(db, follower_id))
   }
 
-  if access.public_answer(db, due.history(db), kept_id) is none { return Set() }
+  if access.public_answer(db, due_rules.history(db), kept_id) is none { return Set() }
   var followers = access.followers_to_mail(db, duplicate_id)
   followers.retain(follower_id => not db.follows.has((kept_id, follower_id)))
   followers

@@ -3,7 +3,7 @@ import server/backend { Tx, User }
 import ./access
 import ./alert { Bulletin }
 import ./board { Entry }
-import ./due
+import ./due_rules
 import ./state { Follow, State }
 
 pub data Followed { bulletin: Bulletin?, entries: List<Entry>, wants_mail: Bool }
@@ -19,7 +19,7 @@ export query list(user: User, db: State) -> Followed {
 
   Followed {
     bulletin: alert.in_force(db),
-    entries: board.entries(db, due.history(db), access.followed_questions(db, user)),
+    entries: board.entries(db, due_rules.history(db), access.followed_questions(db, user)),
     wants_mail: access.wants_mail(db, user.id),
   }
 }

@@ -10,7 +10,7 @@ import ./account { joined, signed_in }
 import ./answer_sheet { Content }
 import ./answers { SavedAnswer }
 import ./board { Entry }
-import ./checks
+import ./due_list
 import ./coverage { Coverage }
 import ./following
 import ./helpers/deeds { asked, confirm, merge, retick, reticking, rewrite, set_level, split_off }
@@ -426,7 +426,7 @@ fn Town.expect_entries(self, found: [Entry], model: Model, places: [Int]) {
 }
 
 fn Town.expect_due(self, model: Model) {
-  (found, due) = (@officer.send(Server.checks.list()), model.due())
+  (found, due) = (@officer.send(Server.due_list.list()), model.due())
   expect found.total == due.size and found.rows.size == min(20, due.size)
   for i, row in found.rows {
     (place, level) = due[i]
@@ -436,7 +436,7 @@ fn Town.expect_due(self, model: Model) {
     expect row.check.reasons == model.reasons(level, cell.mark)
   }
 
-  expect @officer.send(Server.checks.counts())
+  expect @officer.send(Server.due_list.counts())
     == Level.all.map(level => due.count(it => it.1 == level))
 }
 

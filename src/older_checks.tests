@@ -8,7 +8,7 @@ import ../share/levels { Level }
 import ../share/topics { Topic }
 import ./account { signed_in }
 import ./answer_sheet { Content, Signature }
-import ./checks
+import ./due_list
 import ./helpers/deeds { confirm, retick, reword_to, set_level }
 import ./helpers/lookups { due_levels, last_checkers }
 import ./helpers/older_data { OlderSheet, save_older, sheet_with }
@@ -74,7 +74,7 @@ test "in older data, a level's check is the name and time that it shows" with sc
     () => save_before_checks([("bridge", yes_by("Sam", 72h)), ("water", yes_by("Tia", 24h))]),
     () => {
       tia = invited("tia", :scientist).0
-      rows = tia.send(Server.checks.list()).rows
+      rows = tia.send(Server.due_list.list()).rows
       expect rows.map(it => it.answer.wording) == ["bridge?"]
         and rows[0].check.last.checker == "Sam"
       expect rows[0].check.reasons == [:level_rose]
@@ -87,7 +87,7 @@ test "in older data, a level's check is the name and time that it shows" with sc
       expect due_levels(tia).is_empty() and last_checkers(tia, "bridge") == ["tia"]
 
       reword_to(tia, "water", "Is the water safe?")
-      expect tia.send(Server.checks.list()).rows.map(it => copy it.check.reasons) == [[:reworded]]
+      expect tia.send(Server.due_list.list()).rows.map(it => copy it.check.reasons) == [[:reworded]]
     },
   )
 }

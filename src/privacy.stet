@@ -6,7 +6,7 @@ import ../share/topics { Topic }
 import ./access
 import ./answer_sheet { Reading, Sheet }
 import ./board { Order }
-import ./due { History }
+import ./due_rules { History }
 import ./follower_mail
 import ./following
 import ./questions
@@ -37,15 +37,15 @@ fn change_secret(edit db: State, id: Text, other: Sheet) {
   claim identical(db, State { ..old db, sheets: db.sheets })
   claim identical(access.open_sheet(db, id), other) and db.sheets.differs_only_at(old db.sheets, id)
   claim every asked_id: Text {
-    access.public_answer(db, due.history(db), asked_id)
-      == access.public_answer(old db, due.history(old db), asked_id)
+    access.public_answer(db, due_rules.history(db), asked_id)
+      == access.public_answer(old db, due_rules.history(old db), asked_id)
   }
 
   spec was = db
   db.put_sheet(id, other)
   prove every asked_id: Text {
-    access.public_answer(db, due.history(db), asked_id)
-      == access.public_answer(was, due.history(was), asked_id)
+    access.public_answer(db, due_rules.history(db), asked_id)
+      == access.public_answer(was, due_rules.history(was), asked_id)
   } by {
     answers_agree(db, was, asked_id)
   }
@@ -58,8 +58,8 @@ proof fn answers_agree(first: State, second: State, id: Text) {
       == without_earlier_words(access.open_sheet(second, id), level)
   }
 
-  claim access.public_answer(first, due.history(first), id)
-    == access.public_answer(second, due.history(second), id)
+  claim access.public_answer(first, due_rules.history(first), id)
+    == access.public_answer(second, due_rules.history(second), id)
 }
 
 proof fn earlier_words_agree(first: State, second: State, id: Text) {
@@ -107,7 +107,7 @@ pub fn board_keeps_secret(
   change_secret(edit db, id, other)
 
   // The search, the order and the paging are all worked out from these entries.
-  proof entries_agree(was, db, due.history(db), access.listed_questions(db))
+  proof entries_agree(was, db, due_rules.history(db), access.listed_questions(db))
   after = outcome(() => board.list(db, words: words, topic: topic, order: order, wanted_page: page))
   proof_only(identical(before, after))
 }
@@ -142,7 +142,7 @@ pub fn following_keeps_secret(edit db: State, id: Text, other: Sheet, user: User
   before = outcome(() => following.list(user, db))
   spec was = db
   change_secret(edit db, id, other)
-  proof entries_agree(was, db, due.history(db), access.followed_questions(db, user))
+  proof entries_agree(was, db, due_rules.history(db), access.followed_questions(db, user))
   after = outcome(() => following.list(user, db))
   proof_only(identical(before, after))
 }

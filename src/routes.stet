@@ -6,7 +6,7 @@ import ./account_mail
 import ./alert
 import ./answers
 import ./board
-import ./checks
+import ./due_list
 import ./coverage
 import ./follower_mail
 import ./following
@@ -29,7 +29,7 @@ pub fn add(edit router: backend.Router) {
   alert.add_routes(edit router)
   answers.add_routes(edit router)
   board.add_routes(edit router)
-  checks.add_routes(edit router)
+  due_list.add_routes(edit router)
   coverage.add_routes(edit router)
   following.add_routes(edit router)
   people.add_routes(edit router)

@@ -96,14 +96,14 @@ def check_due_list(questions):
     with ThreadPoolExecutor(16) as pool:
         list(pool.map(reword, questions))
 
-    assert timed("checks/counts") == [QUESTIONS] * 3 + [QUESTIONS // 2]
+    assert timed("due_list/counts") == [QUESTIONS] * 3 + [QUESTIONS // 2]
     ids, warned = sorted(it["id"] for it in questions), sorted(it["id"] for it in questions[::2])
     expected = [(id, "warning") for id in warned] + [(id, "watch") for id in ids]
     expected += [(id, level) for id in ids for level in ["normal", "advisory"]]
     rows, seconds = [], []
-    for page in range(1, timed("checks/list")["page_count"] + 1):
+    for page in range(1, timed("due_list/list")["page_count"] + 1):
         started = time.monotonic()
-        rows += call("checks/list", wanted_page=page)["rows"]
+        rows += call("due_list/list", wanted_page=page)["rows"]
         seconds.append(time.monotonic() - started)
     assert [(row["answer"]["question_id"], row["check"]["level"]) for row in rows] == expected
     assert all(len(row["answer"]["words"]) == 2000 for row in rows)
@@ -113,7 +113,7 @@ def check_due_list(questions):
     seen = rows[0]["answer"]
     with ThreadPoolExecutor(RACERS) as pool:
         list(pool.map(lambda _: call("answers/confirm", seen=seen, chosen=["warning"]), range(RACERS)))
-    assert timed("checks/list", level="warning")["total"] == QUESTIONS // 2 - 1
+    assert timed("due_list/list", level="warning")["total"] == QUESTIONS // 2 - 1
     content, words = {"text": seen["words"], "levels": ["warning"]}, "\U0001f525" * 2000
     question = {"id": seen["question_id"], "text": seen["wording"]}
     change = {"was": content, "now": content | {"text": words}}

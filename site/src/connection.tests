@@ -64,8 +64,8 @@ fn BusyServer.result(self, query: Str) -> Text {
     "following/list" => `{"bulletin": BULLETIN, "entries": [ENTRY], "wants_mail": true}`
     "answers/workbench" =>
       `{"bulletin": BULLETIN, "entry": ENTRY, "asker": {"id": "1", "name": "Ann"}, "answers": []}`
-    "checks/counts" => "[0, 0, 0, 0]"
-    "checks/list" => `{"bulletin": BULLETIN, "rows": [], "total": 0, "page": 1, "page_count": 1}`
+    "due_list/counts" => "[0, 0, 0, 0]"
+    "due_list/list" => `{"bulletin": BULLETIN, "rows": [], "total": 0, "page": 1, "page_count": 1}`
     "coverage/readiness" =>
       `{"bulletin": BULLETIN, "unanswered_now": [], "unanswered_after_a_step": []}`
     else => panic("the fake has no result for {query}")

@@ -2,7 +2,7 @@
 import extra/data_table/pagination { Pagination }
 import ../../share/answer_as_read { AnswerAsRead }
 import ../../share/levels { Level }
-import ../../src/checks { DueRow }
+import ../../src/due_list { DueRow }
 import ./check_views { LastCheck }
 import ./connection { OldLevelWarning }
 import ./desk_layout { DeskLayout }
@@ -11,7 +11,7 @@ import ./still_holds { StillHolds }
 import ./unread_changes
 
 view DueScreen(edit level: Level? = none, edit page: Int = 1) at "/desk/due" in DeskLayout {
-  live due = await Server.checks.list(@level, @page)
+  live due = await Server.due_list.list(@level, @page)
 
   // A row may leave the list and come back with other words, so this outlasts the rows.
   var last_read = Map<Text, AnswerAsRead>()

@@ -1,7 +1,7 @@
 // The staff's list of the questions that would go unanswered if the level moved one step.
 import widgets/tabs
 import ../../share/levels { Level }
-import ../../src/checks
+import ../../src/due_list
 import ../../src/coverage { Coverage, Readiness }
 import ./connection { OldLevelWarning }
 import ./desk_layout { DeskLayout }
@@ -32,7 +32,7 @@ fn Outlook.questions(self, readiness: Readiness, current: Level) -> List<Coverag
 
 view ReadinessScreen(edit outlook: Outlook = :either_way) at "/desk" in DeskLayout {
   live readiness = await Server.coverage.readiness()
-  live due_counts = await Server.checks.counts()
+  live due_counts = await Server.due_list.counts()
 
   <title>"Readiness"</title>
   <OldLevelWarning bulletin={@readiness.bulletin}/>

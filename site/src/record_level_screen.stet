@@ -3,7 +3,7 @@ import widgets/dialog
 import widgets/toasts
 import ../../share/levels { Level }
 import ../../src/alert { Bulletin, LevelNote }
-import ../../src/checks
+import ../../src/due_list
 import ../../src/coverage { Coverage }
 import ./as_read { LevelAsRead }
 import ./desk_layout { DeskLayout }
@@ -13,7 +13,7 @@ import ./unread_changes
 view RecordLevelScreen() at "/desk/level" in DeskLayout {
   live bulletin = await Server.alert.to_replace()
   live questions = await Server.coverage.list()
-  live due_counts = await Server.checks.counts()
+  live due_counts = await Server.due_list.counts()
 
   <title>"Record the level"</title>
   <h1>"Record the level"</h1>

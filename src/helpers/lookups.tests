@@ -5,7 +5,7 @@ import ../../share/answer_as_read { AnswerAsRead }
 import ../../share/levels { Level }
 import ../answers { SavedAnswer }
 import ../board
-import ../checks
+import ../due_list
 import ../questions { Asked }
 
 // ## To the public
@@ -45,5 +45,5 @@ pub fn last_checkers(staff: TestClient, id: Str) -> List<Text> {
 }
 
 pub fn due_levels(staff: TestClient) -> List<Level> {
-  staff.send(Server.checks.list()).rows.map(it => it.check.level)
+  staff.send(Server.due_list.list()).rows.map(it => it.check.level)
 }

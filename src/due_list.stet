@@ -8,7 +8,7 @@ import ./access
 import ./alert { Bulletin }
 import ./answer_sheet { Sheet }
 import ./answers { LevelCheck }
-import ./due { History }
+import ./due_rules { History }
 import ./state { Question, State }
 
 pub data DueRow { answer: AnswerAsRead, check: LevelCheck, followers: Int }
@@ -30,7 +30,7 @@ const page_size = 20
 spec fn has_reason(db: State, id: Str, level: Level, reason: Reason, now: Moment) -> Bool {
   db.questions.row(id) is some(question)
     and access.open_sheet(db, id).reading_at(level) is some(reading)
-    and due.applies(db.level_records, reason, level, reading.check, question.rewordings, now)
+    and due_rules.applies(db.level_records, reason, level, reading.check, question.rewordings, now)
 }
 
 spec fn is_due(db: State, id: Str, level: Level, now: Moment) -> Bool {
@@ -88,7 +88,7 @@ export query list(
   wanted_page: Int = 1,
 ) -> DueList {
   // Each page is the next 20 rows of the whole list.
-  spec whole = whole_list(db, staff, due.history(db), level, now)
+  spec whole = whole_list(db, staff, due_rules.history(db), level, now)
   claim succeeds
     and result.total == whole.size
     and result.page_count == max(1, (whole.size + 19) / 20)
@@ -98,7 +98,7 @@ export query list(
     result.rows[i].shows(db, whole[(result.page - 1) * 20 + i], now)
   }
 
-  history = due.history(db)
+  history = due_rules.history(db)
   found = whole_list(db, staff, history, level, now)
   page_count = max(1, found.size.ceil_div(page_size))
   page = wanted_page.clamp(1, page_count)
@@ -116,12 +116,12 @@ export query list(
 // that those are still only run after a save.
 export query counts(staff: Staff, db: State, now: Now) -> List<Int> {
   claim succeeds and result.size == Level.all.size and every level: Level {
-    if whole_list(db, staff, due.history(db), level, now) returns listed {
+    if whole_list(db, staff, due_rules.history(db), level, now) returns listed {
       result[Int(level)] == listed.size
     }
   }
 
-  found = all_due(db, staff, due.history(db), now)
+  found = all_due(db, staff, due_rules.history(db), now)
   Level.all.map(level => found.count(it => it.level == level))
 }
 
@@ -203,11 +203,11 @@ fn needs_check(
   level: Level,
   now: Moment,
 ) -> Bool {
-  claim every records: due.LevelRecords {
+  claim every records: due_rules.LevelRecords {
     if history.is_of(records) {
       result
         == (sheet.reading_at(level) is some(reading) and any reason: Reason {
-          due.applies(records, reason, level, reading.check, question.rewordings, now)
+          due_rules.applies(records, reason, level, reading.check, question.rewordings, now)
         })
     }
   }

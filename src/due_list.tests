@@ -94,16 +94,16 @@ test "an answer for a level that never comes into force falls due at 180 days" w
     tia = signed_in("tia")
     expect due_levels(tia).is_empty()
     wait(1s)
-    expect tia.send(Server.checks.list()).rows.map(it => copy it.check.reasons) == [[:too_old]]
+    expect tia.send(Server.due_list.list()).rows.map(it => copy it.check.reasons) == [[:too_old]]
   })
 }
 
 test "neither a resident nor a visitor can read the due list" with scenarios {
   play(() => {
     ann = joined("ann")
-    expect ann.send(Server.checks.list()) fails e and e.kind is :forbidden
-    expect ann.send(Server.checks.counts()) fails e and e.kind is :forbidden
-    expect anonymous().send(Server.checks.list()) fails e and e.kind is :signed_out
+    expect ann.send(Server.due_list.list()) fails e and e.kind is :forbidden
+    expect ann.send(Server.due_list.counts()) fails e and e.kind is :forbidden
+    expect anonymous().send(Server.due_list.list()) fails e and e.kind is :signed_out
   })
 }
 
@@ -180,7 +180,7 @@ test "the readiness totals and the officer's choices count each level's due answ
     expect tab.texts(css(".due-count")) == List.filled(3, Text("1 due for a check"))
 
     set_level(admin, :advisory)
-    confirm(admin, admin.send(Server.checks.list()).rows[0].answer.question_id, [:advisory])
+    confirm(admin, admin.send(Server.due_list.list()).rows[0].answer.question_id, [:advisory])
     wait(5s)
     expect tab.texts(css(".due-count")) == [2, 0, 1].map(count => Text("{count} due for a check"))
     tab.click("2 due for a check")
