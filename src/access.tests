@@ -7,6 +7,7 @@ import ./account { joined, mailed_code, signed_in }
 import ./answer_sheet { Content }
 import ./answers
 import ./board
+import ./checks
 import ./following
 import ./helpers/deeds {
   asked, confirm, put_back, reticking, rewrite, rewriting, set_level, take_down, write_answer,
@@ -121,8 +122,8 @@ test "the public can't tell that another level's answer was edited, split, delet
       :split_prepared => tia.post_call(Server.answers.split_off(Seen.of(public), :advisory))
       :rewrite => tia.post_call(rewriting(prepared, "Leave now."))
       :delete => tia.post_call(Server.answers.delete(Seen.of(prepared)))
-      :confirm_shared => tia.post_call(Server.answers.confirm(readings[0], [:advisory]))
-      :confirm_prepared => tia.post_call(Server.answers.confirm(readings[1], [:warning]))
+      :confirm_shared => tia.post_call(Server.checks.confirm(readings[0], [:advisory]))
+      :confirm_prepared => tia.post_call(Server.checks.confirm(readings[1], [:warning]))
     })
 
     probe_while_taken_down([ann, anonymous()], id)
@@ -199,10 +200,12 @@ fn set_up_users(name: Str) -> Customer {
     staff: [copy admin, copy scientist],  // They may see every user's data.
     staff_only: [
       "/_calls/answers/*",
+      "/_calls/checks/*",
       "/_calls/coverage/*",
       "/_calls/due_list/*",
       "/_calls/people/*",
       "/_calls/tidying/*",
+      "/_calls/workbench/*",
       only_for_officers,
     ],
     refused: [

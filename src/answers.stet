@@ -1,14 +1,11 @@
-// Writing answers, which only staff do.
+// Adding, editing, splitting and deleting answers, which only staff do.
 import calls { Edit, Seen }
-import server/backend { Now, Staff, Tx }
+import server/backend { Staff, Tx }
 import ../share/answer_as_read { AnswerAsRead }
 import ../share/levels { Level }
-import ../share/reasons { Reason }
-import ./access { Asker, ShownCheck }
+import ./access
 import ./account
-import ./alert { Bulletin }
-import ./answer_sheet { Answer, Check, Content, Levels, Reading, Replaced, Sheet, Signature }
-import ./board { Entry }
+import ./answer_sheet { Answer, Check, Content, Reading, Replaced, Sheet, Signature }
 import ./due_rules { History }
 import ./follower_mail
 import ./questions { Asked }
@@ -16,68 +13,6 @@ import ./state { Question, State }
 
 // What a decision about an answer depends on.
 pub data SavedAnswer { question: Asked, number: Int, content: Content }
-
-// The level is due for a check unless `reasons` is empty.
-pub data LevelCheck { key level: Level, last: ShownCheck, reasons: List<Reason> }
-
-pub data SignedAnswer {
-  saved: SavedAnswer,
-  author: Text,
-  saved_at: Moment,
-  checks: List<LevelCheck>,
-  as_read: AnswerAsRead,
-}
-
-pub data Workbench {
-  bulletin: Bulletin?,
-  entry: Entry,
-  rewordings: Int = 0,
-  asker: Asker,
-  answers: List<SignedAnswer>,
-}
-
-// A question with all of its answers, from the calmest level up.
-export query workbench(staff: Staff, db: State, now: Now, id: Text) -> Workbench {
-  (question, history) = (access.listed_question(db, id), due_rules.history(db))
-  var answers = access.sheet(db, staff, id).answers.map((number, answer) => SignedAnswer {
-    saved: SavedAnswer {
-      question: Asked { id, text: question.text },
-      number,
-      content: answer.content,
-    },
-    author: account.name_of(db, answer.author_id),
-    saved_at: answer.saved_at,
-    checks: Level.all
-      .filter(level => answer.holds_for(level))
-      .map(level => level_check(db, history, question, answer, level, now)),
-    as_read: to_confirm(history, id, question, number, answer),
-  })
-
-  answers.sort_by(it => it.saved.content.levels.map(level => level.number()).sorted())
-  Workbench {
-    bulletin: alert.in_force(db),
-    entry: board.entry(db, history, id, question),
-    rewordings: question.rewordings,
-    asker: access.asker(db, staff, question),
-    answers,
-  }
-}
-
-pub fn level_check(
-  db: State,
-  history: History,
-  question: Question,
-  answer: Answer,
-  level: Level,
-  now: Moment,
-) -> LevelCheck {
-  check = answer.reading_at(level).check
-  LevelCheck {
-    level,
-    last: access.shown_check(db, check),
-    reasons: history.reasons(level, check, question.rewordings, now),
-  }
-}
 
 pub fn to_confirm(
   history: History,
@@ -100,12 +35,12 @@ pub fn to_confirm(
 }
 
 // What the public would read at this level.
-spec fn reading(db: State, question_id: Str, level: Level) -> Reading? {
+pub spec fn reading(db: State, question_id: Str, level: Level) -> Reading? {
   access.open_sheet(db, question_id).reading_at(level)
 }
 
 // The caller has written and checked these words, after every record and rewording so far.
-spec fn signed_now(db: State, question_id: Str, text: Text, tx: Tx) -> Reading? {
+pub spec fn signed_now(db: State, question_id: Str, text: Text, tx: Tx) -> Reading? {
   signature = Signature { author_id: tx.user_id, saved_at: tx.now }
   rewordings = try db.questions.row(question_id)?.rewordings
   check = Check { signature, level_records: db.level_records.size(), rewordings }
@@ -239,79 +174,6 @@ export mutation split_off(
   save(edit db, edit tx, seen.value.question.id, sheet)
 }
 
-// The question is on the board, and neither it, the answer nor the level has changed.
-pub spec fn is_still_true(db: State, seen: AnswerAsRead) -> Bool {
-  records = db.level_records
-  db.questions.row(seen.question_id) is some(question)
-    and question.status is :listed
-    and question.text == seen.wording
-    and question.rewordings == seen.rewordings
-    and access.open_sheet(db, seen.question_id).answers.get(seen.number) is some(answer)
-    and answer.content.text == seen.words
-    and answer.content.levels == seen.levels
-    and answer.revision == seen.revision
-    and if seen.in_force is some(level) {
-      1 <= seen.in_force_since <= records.size()
-        and due_rules.stayed_at(records, level, seen.in_force_since, records.size())
-    } else {
-      records.size() == 0 or db.level() is none
-    }
-}
-
-// "Still holds".
-export mutation confirm(
-  staff: Staff,
-  edit db: State,
-  edit tx: Tx,
-  seen: Seen<AnswerAsRead>,
-  chosen: Levels,
-) {
-  spec read_id = seen.value.question_id
-  claim identical(db, State { ..old db, sheets: db.sheets })
-  claim db.sheets.differs_only_at(old db.sheets, read_id)
-  claim follower_mail.announce never called and follower_mail.write_to never called
-
-  // The caller read all that they vouch for, and only the chosen levels' checks change.
-  claim if succeeds {
-    is_still_true(old db, seen.value) and every level: Level {
-      (was, now) = (reading(old db, read_id, level), reading(db, read_id, level))
-      if chosen.has(level) {
-        seen.value.levels.has(level)
-          and was is some(before)
-          and before.text == seen.value.words
-          and signed_now(db, read_id, before.text, old tx) is some(own)
-          and now == Reading {
-            ..before,
-            check: Check { ..own.check, confirmed_under: seen.value.wording },
-          }
-      } else {
-        now == was
-      }
-    }
-  }
-
-  (id, number) = (seen.value.question_id, seen.value.number)
-  question = access.listed_question(db, id)
-  var sheet = access.sheet(db, staff, id)
-  answer = numbered(sheet, number)
-  check_still_true(seen, to_confirm(due_rules.history(db), id, question, number, answer))
-  if chosen.first_where(level => not answer.holds_for(level)) is some(stray) {
-    fail calls.invalid("That answer isn't for {stray.title}.")
-  }
-
-  check = Check { ..db.new_check(id, tx.user_id, tx.now), confirmed_under: question.text }
-  sheet.confirm(number, chosen, check)
-  spec confirmed = sheet
-  db.put_sheet(id, sheet)
-  prove identical(access.open_sheet(db, id), confirmed)
-}
-
-fn check_still_true(seen: Seen<AnswerAsRead>, current: AnswerAsRead) {
-  claim succeeds == (seen.value == current)
-
-  seen.check_unchanged(current, message: current.news_since(seen.value))
-}
-
 fn sheet_to_write(db: State, staff: Staff, question: Seen<Asked>) -> Sheet {
   _ = questions.as_seen(db, question)
   access.sheet(db, staff, question.value.id)
@@ -324,7 +186,7 @@ fn sheet_to_decide_on(db: State, staff: Staff, seen: Seen<SavedAnswer>) -> Sheet
   sheet
 }
 
-fn numbered(sheet: Sheet, number: Int) -> Answer {
+pub fn numbered(sheet: Sheet, number: Int) -> Answer {
   sheet.answers.get(number) else fail calls.not_found("That answer has been deleted.")
 }
 

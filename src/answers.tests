@@ -8,6 +8,8 @@ import ./helpers/deeds { asked, retick, rewrite, set_level, split_off, write_ans
 import ./helpers/lookups { as_read, last_checkers, saved_answers }
 import ./main { play }
 import ./people { invited }
+import ./workbench
+import ./board
 
 test "each level bears the name and time of whoever put its words there" with scenarios {
   play(() => {
@@ -25,7 +27,7 @@ test "each level bears the name and time of whoever put its words there" with sc
     // Looking at Warning's answer has raised the level.
     cautioned = access.ShownAnswer { ..by_sam, has_level_been_higher: true }
     expect shown_at(admin, id, :watch) == cautioned
-    expect admin.send(Server.answers.workbench(id)).answers[0].author == "tia"
+    expect admin.send(Server.workbench.one(id)).answers[0].author == "tia"
 
     retick(admin, id, :watch, Level.all)
     kill()

@@ -7,7 +7,8 @@ import ../share/reasons { Reason }
 import ./access
 import ./alert { Bulletin }
 import ./answer_sheet { Sheet }
-import ./answers { LevelCheck }
+import ./answers
+import ./checks { LevelCheck }
 import ./due_rules { History }
 import ./state { Question, State }
 
@@ -74,7 +75,7 @@ spec fn DueRow.shows(self, db: State, found: Due, now: Moment) -> Bool {
     and @check.level == found.level
     and @followers == found.followers
     and @answer.levels.has(found.level)
-    and answers.is_still_true(db, @answer)
+    and checks.is_still_true(db, @answer)
     and every reason: Reason {
       @check.reasons.has(reason) == has_reason(db, found.question_id, found.level, reason, now)
     }
@@ -246,7 +247,7 @@ fn row(db: State, staff: Staff, history: History, found: Due, now: Moment) -> Du
     if not answer.holds_for(level) { continue }
     return DueRow {
       answer: answers.to_confirm(history, question_id, question, number, answer),
-      check: answers.level_check(db, history, question, answer, level, now),
+      check: checks.level_check(db, history, question, answer, level, now),
       followers,
     }
   }

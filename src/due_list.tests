@@ -2,7 +2,6 @@ import calls { Seen }
 import test_tabs { css, open_tab }
 import server/scenarios { TestClient, anonymous, becomes_true, checkpoint, move_clock, wait }
 import ./account { joined, signed_in }
-import ./answers
 import ./board
 import ./following
 import ./helpers/cast { Cast, begin_after_a_rise, begin_at_watch }
@@ -130,7 +129,7 @@ test "a rewording makes every level due, while the question is on the board" wit
     reword_to(sam, id, "Is the trail closed?")
     expect due_levels(tia) == [:watch, :warning] and not has_caution(id)
 
-    confirming = Server.answers.confirm(Seen.of(read_answer(tia, id, :watch)), [:watch])
+    confirming = Server.checks.confirm(Seen.of(read_answer(tia, id, :watch)), [:watch])
     take_down(sam, id)
     expect due_levels(tia).is_empty()
     expect tia.send(confirming) fails e and e.kind is :not_found

@@ -2,9 +2,9 @@ import test_tabs { css }
 import server/scenarios { kill, move_clock, start }
 import ./account { signed_in }
 import ./answer_sheet { Signature }
-import ./answers
 import ./helpers/deeds { asked, reword_to, set_level, write_answer }
 import ./main { play }
+import ./workbench
 
 fn at(time: Duration) -> Moment { Moment.epoch() + time }
 
@@ -126,7 +126,7 @@ test "since goes by the order of saving, even if the clock is set back" with sce
       start([])
     }
 
-    check = admin.send(Server.answers.workbench(id)).answers[0].checks[0]
+    check = admin.send(Server.workbench.one(id)).answers[0].checks[0]
     expect check.reasons.has(:level_rose) == is_written_first
   })
 }

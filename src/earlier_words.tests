@@ -5,7 +5,6 @@ import ../share/levels { Level }
 import ./access { EarlierWords }
 import ./account { signed_in }
 import ./answer_sheet { Content }
-import ./answers
 import ./board
 import ./coverage
 import ./following
@@ -18,6 +17,7 @@ import ./helpers/lookups { saved_answer }
 import ./helpers/pages { answers_on }
 import ./main { play }
 import ./questions
+import ./workbench
 
 const where_to_gather = "Where do we gather?"
 const school = "Meet at the school."
@@ -50,7 +50,7 @@ fn is_in_a_list(cast: Cast, words: Str) -> Bool {
     ann.post_call(Server.following.list()),
     ann.post_call(Server.questions.similar(where_to_gather)),
     cast.sam.post_call(Server.coverage.preview(:watch)),
-    cast.sam.post_call(Server.answers.workbench(cast.id)),
+    cast.sam.post_call(Server.workbench.one(cast.id)),
   ]
   expect replies.all(reply => reply.contains(where_to_gather))
   replies.any(reply => reply.contains(words))

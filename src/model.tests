@@ -10,14 +10,16 @@ import ./account { joined, signed_in }
 import ./answer_sheet { Content }
 import ./answers { SavedAnswer }
 import ./board { Entry }
-import ./due_list
+import ./checks
 import ./coverage { Coverage }
+import ./due_list
 import ./following
 import ./helpers/deeds { asked, confirm, merge, retick, reticking, rewrite, set_level, split_off }
 import ./main { play }
 import ./people { invited }
 import ./questions { Asked, Wording }
 import ./tidying
+import ./workbench
 
 // Ann is a resident, and the others are scientists.
 type Person = sam | tia | ann
@@ -386,7 +388,7 @@ fn Town.act(self, client: TestClient, screen: Screen, action: Action, turn: Int)
     }
     :confirm(picked, other) => {
       seen = screen.readings.first_where(it => it.levels.has(picked)) else return false
-      client.send(Server.answers.confirm(Seen.of(seen), [picked, other]))
+      client.send(Server.checks.confirm(Seen.of(seen), [picked, other]))
     }
     :reword(words) => {
       wording = Wording { text: screen.question.text, topic: :other }
@@ -485,7 +487,7 @@ fn Town.expect_like(edit self, model: Model) {
 
     @screens[place].question.text = card.words.text()
     if card.is_listed() {
-      signed = @officer.send(Server.answers.workbench(id)).answers
+      signed = @officer.send(Server.workbench.one(id)).answers
       @screens[place].answers = signed.map(it => copy it.saved)
       @screens[place].readings = signed.map(it => copy it.as_read)
       for check in signed.flat_map(it => copy it.checks) {

@@ -8,6 +8,7 @@ import ./account { signed_in }
 import ./answer_sheet { Content }
 import ./answers { SavedAnswer }
 import ./board
+import ./checks
 import ./coverage
 import ./following
 import ./helpers/deeds { asked, reticking, rewriting, set_level, write_answer }
@@ -16,6 +17,7 @@ import ./main { play }
 import ./people { invited }
 import ./questions { Asked, Wording }
 import ./tidying
+import ./workbench
 
 type Move =
   | add_for_watch
@@ -80,9 +82,9 @@ fn Course.make(self, client: TestClient, move: Move, text: Str) -> Int {
     :rewrite => client.post_call(rewriting(@answer, text))
     :split_off => client.post_call(Server.answers.split_off(Seen.of(@answer), :advisory))
     :delete => client.post_call(Server.answers.delete(Seen.of(@answer)))
-    :confirm_normal => client.post_call(Server.answers.confirm(Seen.of(@reading), [:normal]))
+    :confirm_normal => client.post_call(Server.checks.confirm(Seen.of(@reading), [:normal]))
     :confirm_both =>
-      client.post_call(Server.answers.confirm(Seen.of(@reading), [:normal, :advisory]))
+      client.post_call(Server.checks.confirm(Seen.of(@reading), [:normal, :advisory]))
     :reword => client.post_call(rewording(@question, "{@question.value.text} {text}"))
     :reword_to_new_words => client.post_call(rewording(@question, @new_words))
     :reword_duplicate_to_new_words => client.post_call(rewording(@duplicate, @new_words))
@@ -123,7 +125,7 @@ fn Course.outcome(self, admin: TestClient, statuses: List<Int>) -> Outcome {
 
 // This is none for a question that has been merged.
 fn remains(admin: TestClient, question: Asked) -> Remains? {
-  bench = admin.send(Server.answers.workbench(question.id)) catch refusal {
+  bench = admin.send(Server.workbench.one(question.id)) catch refusal {
     expect refusal.kind is :not_found
     return none
   }

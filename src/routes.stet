@@ -6,8 +6,9 @@ import ./account_mail
 import ./alert
 import ./answers
 import ./board
-import ./due_list
+import ./checks
 import ./coverage
+import ./due_list
 import ./follower_mail
 import ./following
 import ./people
@@ -15,6 +16,7 @@ import ./questions
 import ./reset
 import ./state { database }
 import ./tidying
+import ./workbench
 
 // To keep one user from filling the server, add `calls_per_tenant` (`stet doc OVERLOAD`).
 pub fn config() -> http.Config {
@@ -29,13 +31,15 @@ pub fn add(edit router: backend.Router) {
   alert.add_routes(edit router)
   answers.add_routes(edit router)
   board.add_routes(edit router)
-  due_list.add_routes(edit router)
+  checks.add_routes(edit router)
   coverage.add_routes(edit router)
+  due_list.add_routes(edit router)
   following.add_routes(edit router)
   people.add_routes(edit router)
   questions.add_routes(edit router)
   reset.add_routes(edit router)
   tidying.add_routes(edit router)
+  workbench.add_routes(edit router)
   backend.add_sign_out(edit router, database)
   follower_mail.add_jobs(edit router)
   router.background(() => account_mail.send_codes(database))

@@ -112,13 +112,13 @@ def check_due_list(questions):
     # Eight people confirm the first answer at once, and then one presses for words that have gone.
     seen = rows[0]["answer"]
     with ThreadPoolExecutor(RACERS) as pool:
-        list(pool.map(lambda _: call("answers/confirm", seen=seen, chosen=["warning"]), range(RACERS)))
+        list(pool.map(lambda _: call("checks/confirm", seen=seen, chosen=["warning"]), range(RACERS)))
     assert timed("due_list/list", level="warning")["total"] == QUESTIONS // 2 - 1
     content, words = {"text": seen["words"], "levels": ["warning"]}, "\U0001f525" * 2000
     question = {"id": seen["question_id"], "text": seen["wording"]}
     change = {"was": content, "now": content | {"text": words}}
     call("answers/update", question=question, number=seen["number"], change=change)
-    assert words in send("answers/confirm", seen=seen, chosen=["warning"])[1]["message"]
+    assert words in send("checks/confirm", seen=seen, chosen=["warning"])[1]["message"]
 
 
 def race_for_warning(pool, number):
@@ -136,7 +136,7 @@ def race_for_warning(pool, number):
     [winner] = [racer for racer, (status, _) in enumerate(replies) if status == 200]
     refusals = [body["message"] for status, body in replies if status != 200]
     assert all("has already answered for Warning" in message for message in refusals), refusals
-    assert len(call("answers/workbench", id=question["id"])["answers"]) == 1
+    assert len(call("workbench/one", id=question["id"])["answers"]) == 1
     assert call("board/one", id=question["id"])["entry"]["answer"]["text"] == f"By {winner}"
 
 

@@ -8,7 +8,8 @@ import widgets/toasts
 import ../../share/answer_as_read { AnswerAsRead }
 import ../../share/levels { Level }
 import ../../src/answer_sheet { Content }
-import ../../src/answers { Workbench }
+import ../../src/answers
+import ../../src/workbench { Workbench }
 import ./as_read
 import ./unread_changes
 

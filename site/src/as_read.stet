@@ -3,8 +3,9 @@ import calls { Seen }
 import ../../share/answer_as_read { AnswerAsRead }
 import ../../share/levels { Level }
 import ../../src/answer_sheet { Content }
-import ../../src/answers { SavedAnswer, Workbench }
+import ../../src/answers { SavedAnswer }
 import ../../src/questions { Asked }
+import ../../src/workbench { Workbench }
 
 // What this page has saved.
 pub type OwnChange =

@@ -1,6 +1,6 @@
 // How staff see an answer's checks.
 import widgets/relative_time { RelativeTime }
-import ../../src/answers { LevelCheck }
+import ../../src/checks { LevelCheck }
 
 pub view LastCheck(check: LevelCheck) {
   <small class="last-check">

@@ -62,7 +62,7 @@ fn BusyServer.result(self, query: Str) -> Text {
       `{"bulletin": BULLETIN, "entries": [ENTRY], "total": 1, "page": 1, "page_count": 1}`
     "board/one" => `{"bulletin": BULLETIN, "entry": ENTRY, "earlier_words": null}`
     "following/list" => `{"bulletin": BULLETIN, "entries": [ENTRY], "wants_mail": true}`
-    "answers/workbench" =>
+    "workbench/one" =>
       `{"bulletin": BULLETIN, "entry": ENTRY, "asker": {"id": "1", "name": "Ann"}, "answers": []}`
     "due_list/counts" => "[0, 0, 0, 0]"
     "due_list/list" => `{"bulletin": BULLETIN, "rows": [], "total": 0, "page": 1, "page_count": 1}`

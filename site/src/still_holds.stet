@@ -4,7 +4,7 @@ import widgets/toasts
 import ../../share/answer_as_read { AnswerAsRead }
 import ../../share/levels { Level }
 import ../../src/answer_sheet { Levels }
-import ../../src/answers
+import ../../src/checks
 import ./as_read
 import ./unread_changes { watch }
 
@@ -40,7 +40,7 @@ action confirm(changes: watch<AnswerAsRead>, chosen: Levels) {
 
   {
     seen = as_read.to_check(changes.check(preface: ""))
-    await Server.answers.confirm(seen, chosen) catch e { await changes.explain(e, preface: "") }
+    await Server.checks.confirm(seen, chosen) catch e { await changes.explain(e, preface: "") }
   } catch e {
     if e.code != "changed_elsewhere" and e.kind is not :not_found { fail e }
     @refusals.add(e.message)

@@ -5,7 +5,8 @@ import widgets/relative_time { RelativeTime }
 import ../../share/answer_as_read { AnswerAsRead }
 import ../../share/levels { Level }
 import ../../src/answer_sheet { Content }
-import ../../src/answers { SavedAnswer, SignedAnswer, Workbench }
+import ../../src/answers { SavedAnswer }
+import ../../src/workbench { SignedAnswer, Workbench }
 import ./answer_forms { AnswerEditor, NewAnswerForm, levels_answered }
 import ./as_read { at_any_level }
 import ./check_views { LastCheck }
@@ -19,7 +20,7 @@ import ./unread_changes { watch }
 
 // `level` is one to tick in the form for a new answer.
 view WorkbenchScreen(id: Text, level: Level? = none) at "/desk/questions/{id}" in DeskLayout {
-  live bench = await Server.answers.workbench(id)
+  live bench = await Server.workbench.one(id)
 
   var own_before = unread_changes.own_count()
 

@@ -7,6 +7,7 @@ import ../alert
 import ../answer_sheet { Content }
 import ../answers { SavedAnswer }
 import ../board { Entry }
+import ../checks
 import ../questions { Wording }
 import ../tidying
 import ./lookups { as_read, read_answer, saved_answer }
@@ -61,7 +62,7 @@ pub fn delete_answer(scientist: TestClient, id: Str, level: Level) {
 }
 
 pub fn confirm(staff: TestClient, id: Str, levels: List<Level>) {
-  staff.send(Server.answers.confirm(Seen.of(read_answer(staff, id, levels[0])), levels))
+  staff.send(Server.checks.confirm(Seen.of(read_answer(staff, id, levels[0])), levels))
 }
 
 // ## Calls to send later, or at the same moment as others

@@ -7,6 +7,7 @@ import ../answers { SavedAnswer }
 import ../board
 import ../due_list
 import ../questions { Asked }
+import ../workbench
 
 // ## To the public
 
@@ -25,7 +26,7 @@ pub fn as_read(id: Str) -> Seen<Asked> {
 // ## To staff
 
 pub fn saved_answers(staff: TestClient, id: Str) -> List<SavedAnswer> {
-  staff.send(Server.answers.workbench(id)).answers.map(answer => answer.saved)
+  staff.send(Server.workbench.one(id)).answers.map(answer => answer.saved)
 }
 
 pub fn saved_answer(staff: TestClient, id: Str, level: Level) -> SavedAnswer {
@@ -34,13 +35,13 @@ pub fn saved_answer(staff: TestClient, id: Str, level: Level) -> SavedAnswer {
 }
 
 pub fn read_answer(staff: TestClient, id: Str, level: Level) -> AnswerAsRead {
-  answers = staff.send(Server.answers.workbench(id)).answers.map(it => it.as_read)
+  answers = staff.send(Server.workbench.one(id)).answers.map(it => it.as_read)
   answers.first_where(it => it.levels.has(level)) else panic("that level has no answer")
 }
 
 // Who last checked each level, answer by answer.
 pub fn last_checkers(staff: TestClient, id: Str) -> List<Text> {
-  bench = staff.send(Server.answers.workbench(id))
+  bench = staff.send(Server.workbench.one(id))
   bench.answers.flat_map(answer => answer.checks.map(it => copy it.last.checker))
 }
 

@@ -3,7 +3,7 @@ import calls { Edit, Seen }
 import test_tabs { css }
 import server/scenarios { wait }
 import ../../share/levels { Level }
-import ../answers
+import ../checks
 import ../helpers/cast { Cast, begin_after_a_rise, begin_at_watch, begin_with_due_answer }
 import ../helpers/deeds {
   asked, delete_answer, put_back, retick, reword_to, rewrite, set_level, split_off, take_down,
@@ -54,7 +54,7 @@ test "confirming is refused after any change to what was read, and says what's n
   change = each(Change.all)
   play(() => {
     cast = begin_with_due_answer()
-    confirming = Server.answers.confirm(Seen.of(read_answer(cast.tia, cast.id, :watch)), [:watch])
+    confirming = Server.checks.confirm(Seen.of(read_answer(cast.tia, cast.id, :watch)), [:watch])
     cast.make(change)
     expect cast.tia.send(confirming) fails e and e.message == change.news
     if change is :taken_down { put_back(cast.sam, cast.id) }
@@ -71,11 +71,11 @@ test "a repeat of the level, a new topic or another answer doesn't stop a confir
     wording = Wording { text: "Is the trail open?", topic: :other }
     _ = sam.send(Server.tidying.reword(id, Edit.of(wording, Wording { ..wording, topic: :travel })))
     write_answer(sam, id, "No.", [:warning])
-    expect tia.send(Server.answers.confirm(seen, [:watch, :warning])) fails e
+    expect tia.send(Server.checks.confirm(seen, [:watch, :warning])) fails e
       and e.message == "That answer isn't for Warning."
     expect last_checkers(tia, id) == ["sam", "sam", "sam"]
 
-    tia.send(Server.answers.confirm(seen, [:watch]))
+    tia.send(Server.checks.confirm(seen, [:watch]))
     expect last_checkers(tia, id) == ["sam", "tia", "sam"]
   })
 }

@@ -4,12 +4,12 @@ import test_tabs { BrowserTab, css }
 import server/scenarios { wait }
 import ../../share/levels { Level }
 import ../answer_sheet { Content }
-import ../answers
 import ../coverage
 import ../helpers/cast { Cast, begin_at_the_desk, begin_at_watch }
 import ../helpers/deeds { editing, retick, write_answer }
 import ../helpers/lookups { last_checkers, saved_answer, saved_answers }
 import ../main { play }
+import ../workbench
 
 const tick_one = "Tick the levels that this answer holds for."
 
@@ -61,14 +61,14 @@ test "both ticks are shown at the one stop, and the second save keeps both"
     tab = cast.clash([:watch], [:advisory, :watch], [:watch, :warning], has_heard)
     expect ticked_on(tab) == [:advisory, :watch, :warning]
     expect tab.has_text(css(".saved-answer"), "The answer is now for Watch and Warning.")
-    tias_check = cast.tia.send(Server.answers.workbench(cast.id)).answers[0].checks[1]
+    tias_check = cast.tia.send(Server.workbench.one(cast.id)).answers[0].checks[1]
     tab.click("Save changes")
     expect cast.saved_levels() == [:advisory, :watch, :warning]
     expect Level.all[1..].map(
       it => cast.tia.send(Server.coverage.preview(it))[0].answer?.author else ""
     ) == ["sam", "Admin", "tia"]
     expect tias_check.last.checker == "tia"
-      and cast.tia.send(Server.answers.workbench(cast.id)).answers[0].checks[2] == tias_check
+      and cast.tia.send(Server.workbench.one(cast.id)).answers[0].checks[2] == tias_check
   })
 }
 

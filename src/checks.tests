@@ -3,13 +3,12 @@ import calls { Seen }
 import tasks
 import test_tabs
 import server/scenarios { anonymous, checkpoint, set_disk_fault, wait }
-import ../share/levels { Level }
 import ./account { signed_in }
-import ./answers
 import ./helpers/cast { Cast, begin_at_watch, begin_with_due_answer }
 import ./helpers/deeds { confirm, write_answer }
 import ./helpers/lookups { last_checkers, read_answer }
 import ./main { play }
+import ./workbench
 
 test "confirming checks just those levels, due or not, and changes no author and sends no mail"
     with scenarios {
@@ -17,13 +16,13 @@ test "confirming checks just those levels, due or not, and changes no author and
     Cast { sam, tia, id, .. } = begin_at_watch()
     write_answer(sam, id, "Yes.", Level.all)
     wait(1h)
-    (before, since) = (tia.send(Server.answers.workbench(id)).answers[0], checkpoint())
+    (before, since) = (tia.send(Server.workbench.one(id)).answers[0], checkpoint())
     confirm(tia, id, [:watch, :normal])
     wait(1m)
-    after = tia.send(Server.answers.workbench(id)).answers[0]
+    after = tia.send(Server.workbench.one(id)).answers[0]
     expect last_checkers(tia, id) == ["tia", "sam", "tia", "sam"]
     expect after.checks[2].last.checked_at - before.saved_at >= 1h
-    expect after == answers.SignedAnswer { ..before, checks: after.checks }
+    expect after == workbench.SignedAnswer { ..before, checks: after.checks }
     expect since.outgoing_calls("MAIL ann@example.com").is_empty()
   })
 }
@@ -38,10 +37,10 @@ test "two scientists who only confirm at once both succeed" with scenarios {
       presses = [(copy sam, Level.watch), (copy tia, tias_level)]
       statuses = tasks.map(
         presses,
-        ((staff, level)) => staff.post_call(Server.answers.confirm(seen, [level])).status(),
+        ((staff, level)) => staff.post_call(Server.checks.confirm(seen, [level])).status(),
       )
       expect statuses == [200, 200]
-      checks = tia.send(Server.answers.workbench(id)).answers[0].checks
+      checks = tia.send(Server.workbench.one(id)).answers[0].checks
       expect checks.map(it => it.reasons.is_empty()) == [tias_level is :advisory, true]
     })
   })
@@ -50,7 +49,7 @@ test "two scientists who only confirm at once both succeed" with scenarios {
 test "neither a resident nor a visitor can confirm" with scenarios {
   play(() => {
     Cast { tia, id, .. } = begin_with_due_answer()
-    confirming = Server.answers.confirm(Seen.of(read_answer(tia, id, :watch)), [:watch])
+    confirming = Server.checks.confirm(Seen.of(read_answer(tia, id, :watch)), [:watch])
     expect signed_in("ann").send(confirming) fails e and e.kind is :forbidden
     expect anonymous().send(confirming) fails e and e.kind is :signed_out
     expect last_checkers(tia, id) == ["sam", "sam"]
