@@ -6,7 +6,7 @@ import server/members { Member }
 import server/private_rows { Private }
 import ../share/levels { Level }
 import ./account
-import ./answer_sheet { Check, Reading, Replaced, Sheet, Signature }
+import ./answer_sheet { Check, Reading, EarlierWords, Sheet, Signature }
 import ./due_rules { History }
 import ./roles { Role }
 import ./state { Question, State }
@@ -165,7 +165,7 @@ pub data ShownAnswer {
 }
 
 fn answer_at(db: State, history: History, question_id: Str, level: Level) -> ShownAnswer? {
-  Reading { text, signature, check, replaced: _ } = try open_reading(db, question_id, level)
+  Reading { text, signature, check, earlier_words: _ } = try open_reading(db, question_id, level)
   ShownAnswer {
     level,
     text,
@@ -206,14 +206,15 @@ pub fn public_answer(db: State, history: History, question_id: Str) -> ShownAnsw
 }
 
 // This is a type of its own, so that a page can't draw it as an answer.
-pub data EarlierWords { text: Text, author: Text, saved_at: Moment }
+pub data ShownEarlierWords { text: Text, author: Text, saved_at: Moment }
 
 // What the public answer said before. It's apart from the answer, so that no list or search has it.
-pub fn public_earlier_words(db: State, question_id: Str) -> EarlierWords? {
+pub fn public_earlier_words(db: State, question_id: Str) -> ShownEarlierWords? {
   claim are_right_earlier_words(db, question_id, result)
 
-  Replaced { text, signature } = try open_reading(db, question_id, try db.level())?.replaced
-  EarlierWords {
+  EarlierWords { text, signature } =
+    try open_reading(db, question_id, try db.level())?.earlier_words
+  ShownEarlierWords {
     text,
     author: account.name_of(db, signature.author_id),
     saved_at: signature.saved_at,
@@ -236,20 +237,24 @@ pub spec fn is_right_to_show(db: State, question_id: Str, shown: ShownAnswer?) -
 
 // They're just what the answer for the level that was last recorded has saved for that level, under
 // their own name and time. There are none only if it has saved none, or there's no such answer.
-pub spec fn are_right_earlier_words(db: State, question_id: Str, shown: EarlierWords?) -> Bool {
+pub spec fn are_right_earlier_words(
+  db: State,
+  question_id: Str,
+  shown: ShownEarlierWords?,
+) -> Bool {
   record = db.level_records.row(db.level_records.size()) else return shown is none
   written = open_sheet(db, question_id).answers
   if shown is some(seen) {
     any _, answer in written {
       answer.holds_for(record.level)
-        and answer.replaced.get(record.level) is some(saved)
+        and answer.earlier_words.get(record.level) is some(saved)
         and seen.text == saved.text
         and seen.saved_at == saved.signature.saved_at
         and seen.author == (db.names.row(saved.signature.author_id) else "")
     }
   } else {
     every _, answer in written {
-      not answer.holds_for(record.level) or not answer.replaced.has(record.level)
+      not answer.holds_for(record.level) or not answer.earlier_words.has(record.level)
     }
   }
 }

@@ -1,5 +1,6 @@
 // All the answers to one question. They're saved together, so that the rule between them can be
 // part of their type.
+import server/store
 import ../share/levels { Level }
 
 pub type AnswerText = Text
@@ -23,19 +24,30 @@ pub data Check {
 }
 
 // What a level said before its answer was last rewritten, and the name and time that it bore.
-pub data Replaced { text: Text, signature: Signature }
+pub data EarlierWords { text: Text, signature: Signature }
 
-// `author_id` and `saved_at` are from the last change, and only staff see them as such. A level
-// whose words that change left alone is in `earlier`, and goes on showing the name and time that it
-// had. Otherwise the public could see that another level had been ticked.
 pub data Answer {
   content: Content,
+
+  // These are from the last change, and only staff see them as such.
   author_id: Text,
   saved_at: Moment,
-  earlier: Map<Level, Signature> = Map(),
-  checks: Map<Level, Check> = Map(),       // This is empty in older data.
-  revision: Int = 0,                       // This counts the edits of its words or levels.
-  replaced: Map<Level, Replaced> = Map(),  // Only a level that had those words may show them.
+
+  // A level whose words that change left alone goes on showing the name and time that it had.
+  // Otherwise the public could see that another level had been ticked.
+  kept_signatures: Map<Level, Signature> = Map(),
+
+  checks: Map<Level, Check> = Map(),  // This is empty in older data.
+  revision: Int = 0,                  // This counts the edits of its words or levels.
+
+  // Only a level that had those words may show them.
+  earlier_words: Map<Level, EarlierWords> = Map(),
+}
+
+// Saved data has the names that these fields were first given.
+pub Answer is store.Row {
+  kept_signatures as "earlier"
+  earlier_words as "replaced"
 }
 
 // Writing an answer checks all its levels.
@@ -48,7 +60,12 @@ pub fn Answer.new(content: Content, by: Check) -> Answer {
 }
 
 // All that one level shows of an answer.
-pub data Reading { text: Text, signature: Signature, check: Check, replaced: Replaced? = none }
+pub data Reading {
+  text: Text,
+  signature: Signature,
+  check: Check,
+  earlier_words: EarlierWords? = none,
+}
 
 // Words that have just been put at a level.
 pub fn Reading.new(text: Text, by: Check) -> Reading {
@@ -57,9 +74,9 @@ pub fn Reading.new(text: Text, by: Check) -> Reading {
 
 pub fn Answer.reading_at(self, level: Level) -> Reading {
   latest = Signature { author_id: @author_id, saved_at: @saved_at }
-  signature = @earlier.get(level) else latest
+  signature = @kept_signatures.get(level) else latest
   check = @checks.get(level) else Check { signature, level_records: none, rewordings: 0 }
-  Reading { text: @content.text, signature, check, replaced: @replaced.get(level) }
+  Reading { text: @content.text, signature, check, earlier_words: @earlier_words.get(level) }
 }
 
 // What a level shows once it's ticked for these words. Those that they replace may be a draft
@@ -75,7 +92,7 @@ spec fn Answer.reading_once_revised(
   if not @holds_for(level) { return written }
   if text == was.text { return was }
   if in_force is some(current) and @holds_for(current) {
-    Reading { ..written, replaced: Replaced { text: was.text, signature: was.signature } }
+    Reading { ..written, earlier_words: EarlierWords { text: was.text, signature: was.signature } }
   } else {
     written
   }
@@ -103,11 +120,11 @@ pub fn Answer.revised(self, content: Content, by: Check, in_force: Level?) -> An
     if not @holds_for(level) { continue }
     kept = @reading_at(level)
     if content.text == @content.text {
-      next.earlier[level] = kept.signature
+      next.kept_signatures[level] = kept.signature
       next.checks[level] = kept.check
-      if kept.replaced is some(words) { next.replaced[level] = words }
+      if kept.earlier_words is some(words) { next.earlier_words[level] = words }
     } else if is_on_show {
-      next.replaced[level] = Replaced { text: kept.text, signature: kept.signature }
+      next.earlier_words[level] = EarlierWords { text: kept.text, signature: kept.signature }
     }
   }
 
@@ -138,7 +155,7 @@ fn Answer.part_for(self, levels: Levels) -> Answer {
 
   var part = copy self
   part.content.levels = levels
-  part.replaced.retain((level, _) => levels.has(level))
+  part.earlier_words.retain((level, _) => levels.has(level))
   part
 }
 

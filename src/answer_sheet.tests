@@ -51,7 +51,7 @@ fn check_by(author_id: Str) -> Check {
 // What each level said before, and in whose name, from Normal up.
 fn Answer.said_before(self) -> List<Text> {
   Level.all.map(level => {
-    words = @reading_at(level).replaced else return "-"
+    words = @reading_at(level).earlier_words else return "-"
     "{words.text} by {words.signature.author_id}"
   })
 }

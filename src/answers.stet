@@ -5,7 +5,7 @@ import ../share/answer_as_read { AnswerAsRead }
 import ../share/levels { Level }
 import ./access
 import ./account
-import ./answer_sheet { Answer, Check, Content, Reading, Replaced, Sheet, Signature }
+import ./answer_sheet { Answer, Check, Content, Reading, EarlierWords, Sheet, Signature }
 import ./due_rules { History }
 import ./follower_mail
 import ./questions { Asked }
@@ -50,7 +50,10 @@ pub spec fn signed_now(db: State, question_id: Str, text: Text, tx: Tx) -> Readi
 // The same, in place of words that the level had. It keeps those if the answer was on show.
 spec fn rewritten_now(before: Reading?, own: Reading?, was_on_show: Bool) -> Reading? {
   Reading { text, signature, .. } = try before
-  Reading { ..try own, replaced: if was_on_show { Replaced { text, signature } } else { none } }
+  Reading {
+    ..try own,
+    earlier_words: if was_on_show { EarlierWords { text, signature } } else { none },
+  }
 }
 
 spec fn saved_content(db: State, question_id: Str, number: Int) -> Content? {

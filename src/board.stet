@@ -1,6 +1,6 @@
 // The public board. Its queries don't take the caller, so staff see just what a visitor does.
 import ../share/topics { Topic }
-import ./access { EarlierWords, ShownAnswer }
+import ./access { ShownEarlierWords, ShownAnswer }
 import ./alert { Bulletin }
 import ./due_rules { History }
 import ./search
@@ -25,7 +25,7 @@ pub data Board {
   page_count: Size,
 }
 
-pub data SingleEntry { bulletin: Bulletin?, entry: Entry, earlier_words: EarlierWords? }
+pub data SingleEntry { bulletin: Bulletin?, entry: Entry, earlier_words: ShownEarlierWords? }
 
 pub type Order = most_followed | newest
 

@@ -2,7 +2,7 @@
 import test_tabs { BrowserTab, css, open_tab }
 import server/scenarios { anonymous, becomes_true, checkpoint, kill, last_as_reply, start, wait }
 import ../share/levels { Level }
-import ./access { EarlierWords }
+import ./access { ShownEarlierWords }
 import ./account { signed_in }
 import ./answer_sheet { Content }
 import ./board
@@ -24,16 +24,18 @@ const school = "Meet at the school."
 const harbour = "Meet at the harbour."
 const church = "Meet at the church."
 
-fn earlier_words(id: Str) -> EarlierWords? { anonymous().send(Server.board.one(id)).earlier_words }
+fn earlier_words(id: Str) -> ShownEarlierWords? {
+  anonymous().send(Server.board.one(id)).earlier_words
+}
 
 // The public answer's words, author and time, as they should be kept.
-fn on_show(id: Str) -> EarlierWords {
+fn on_show(id: Str) -> ShownEarlierWords {
   shown = anonymous().send(Server.board.one(id)).entry.answer else panic("it has no answer")
-  EarlierWords { text: shown.text, author: shown.author, saved_at: shown.saved_at }
+  ShownEarlierWords { text: shown.text, author: shown.author, saved_at: shown.saved_at }
 }
 
 // Sam writes of the school, and an hour later Tia changes it to the harbour. Returns Sam's words.
-fn move_to_harbour(cast: Cast) -> EarlierWords {
+fn move_to_harbour(cast: Cast) -> ShownEarlierWords {
   write_answer(cast.sam, cast.id, school, [:watch])
   by_sam = on_show(cast.id)
   expect by_sam.text == school and by_sam.author == "sam" and earlier_words(cast.id) is none

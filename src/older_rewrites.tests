@@ -4,7 +4,7 @@ import server/saved_state
 import server/scenarios { anonymous }
 import server/store
 import ../share/levels { Level }
-import ./access { EarlierWords }
+import ./access { ShownEarlierWords }
 import ./answer_sheet { Check, Content, Signature }
 import ./board
 import ./helpers/deeds { rewrite }
@@ -90,7 +90,7 @@ test "older data has no earlier words until the next rewrite" with scenarios {
 
       sam = invited("sam", :scientist).0
       rewrite(sam, "gather", :watch, "Meet at the church.")
-      expect anonymous().send(Server.board.one("gather")).earlier_words == EarlierWords {
+      expect anonymous().send(Server.board.one("gather")).earlier_words == ShownEarlierWords {
         text: "Meet at the harbour.",
         author: "Tia",
         saved_at: Moment.epoch() + 1h,

@@ -13,7 +13,7 @@ import ./questions
 import ./state { Question, State }
 
 spec fn without_earlier_words(sheet: Sheet, level: Level) -> Reading? {
-  Reading { ..try sheet.reading_at(level), replaced: none }
+  Reading { ..try sheet.reading_at(level), earlier_words: none }
 }
 
 // Whether a question's sheet and `other` say the same at the level in force. They may differ in
@@ -28,8 +28,8 @@ spec fn agrees_now(db: State, id: Str, other: Sheet) -> Bool {
 // Only a question's own page may depend on this.
 spec fn agrees_on_earlier_words(db: State, id: Str, other: Sheet) -> Bool {
   record = db.level_records.row(db.level_records.size()) else return true
-  access.open_sheet(db, id).reading_at(record.level)?.replaced
-    == other.reading_at(record.level)?.replaced
+  access.open_sheet(db, id).reading_at(record.level)?.earlier_words
+    == other.reading_at(record.level)?.earlier_words
 }
 
 fn change_secret(edit db: State, id: Text, other: Sheet) {
@@ -65,8 +65,8 @@ proof fn answers_agree(first: State, second: State, id: Text) {
 proof fn earlier_words_agree(first: State, second: State, id: Text) {
   require identical(first, State { ..second, sheets: first.sheets })
   require if first.level() is some(level) {
-    access.open_sheet(first, id).reading_at(level)?.replaced
-      == access.open_sheet(second, id).reading_at(level)?.replaced
+    access.open_sheet(first, id).reading_at(level)?.earlier_words
+      == access.open_sheet(second, id).reading_at(level)?.earlier_words
   }
 
   claim access.public_earlier_words(first, id) == access.public_earlier_words(second, id)

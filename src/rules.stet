@@ -2,7 +2,7 @@
 import server/saved_state { Tx }
 import ../share/levels { Level }
 import ./access
-import ./answer_sheet { Check, Reading, Replaced, Signature }
+import ./answer_sheet { Check, Reading, EarlierWords, Signature }
 import ./roles { Role }
 import ./search
 import ./state { Follow, Follows, State }
@@ -170,7 +170,7 @@ pub fn earlier_words_were_shown(before: State, after: State) -> Bool {
     (old_sheet, new_sheet) = (access.open_sheet(before, id), access.open_sheet(after, id))
     on_show = if before.level() is some(in_force) { old_sheet.reading_at(in_force) } else { none }
     Level.all.all(
-      level => is_replaced_rightly(
+      level => are_earlier_words_right(
         old_sheet.reading_at(level),
         new_sheet.reading_at(level),
         on_show,
@@ -179,10 +179,10 @@ pub fn earlier_words_were_shown(before: State, after: State) -> Bool {
   })
 }
 
-fn is_replaced_rightly(before: Reading?, after: Reading?, on_show: Reading?) -> Bool {
+fn are_earlier_words_right(before: Reading?, after: Reading?, on_show: Reading?) -> Bool {
   shown = after else return true
-  if before?.text == shown.text { return before?.replaced == shown.replaced }
-  Replaced { text, signature } = shown.replaced else return true
+  if before?.text == shown.text { return before?.earlier_words == shown.earlier_words }
+  EarlierWords { text, signature } = shown.earlier_words else return true
   before?.text == text and before?.signature == signature and on_show?.text == text
 }
 

@@ -22,7 +22,11 @@ pub data LevelRecord {
   note: LevelNote,
   officer_id: Text,
   recorded_at: Moment,
-  is_after_older_checks: Bool = false,  // Only a record from before checks were saved isn't.
+
+  // A check from before checks were saved has no count of the records before it, only a time, and
+  // times can tie or go back. Every record since then has this set, which shows that it came after
+  // all such checks. due_rules.stet has to compare times only for the rest.
+  is_after_older_checks: Bool = false,
 }
 
 pub type QuestionText = Text

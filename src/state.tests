@@ -1,6 +1,6 @@
 // These tests break each rule in `State.rules` on purpose. The mutations never do, so nothing else
 // would notice if a rule were weakened or removed.
-import ./answer_sheet { Answer, Content, Replaced }
+import ./answer_sheet { Answer, Content, EarlierWords }
 
 // Dee has recorded Normal. Of Ann's questions, she follows the trail and Cy follows the water,
 // which Sam has answered for Watch. One has been taken down, and one merged.
@@ -152,7 +152,7 @@ fn may_tia_replace(saved: Answer, answer: Answer) -> Bool {
 
 fn Answer.having_said(self, level: Level, text: Str, signature: Signature) -> Answer {
   var answer = copy self
-  answer.replaced[level] = Replaced { text, signature }
+  answer.earlier_words[level] = EarlierWords { text, signature }
   answer
 }
 

@@ -1,14 +1,14 @@
 // A question as the public sees it.
 import icons { Icon }
 import widgets/relative_time { RelativeTime }
-import ../../src/access { EarlierWords, ShownAnswer }
+import ../../src/access { ShownEarlierWords, ShownAnswer }
 import ../../src/board { Entry }
 
 // `children` are the buttons beside the question.
 pub view EntryCard(
   entry: Entry,
   may_be_old: Bool,
-  earlier_words: EarlierWords? = none,
+  earlier_words: ShownEarlierWords? = none,
   children: view(),
 ) {
   <article class="card entry">
@@ -59,7 +59,7 @@ view AnswerPanel(answer: ShownAnswer) {
 }
 
 // This has no level's color, and warns before its words, so that nobody takes them for advice.
-view EarlierWordsFold(earlier_words: EarlierWords?) {
+view EarlierWordsFold(earlier_words: ShownEarlierWords?) {
   earlier = earlier_words else return
 
   <details class="earlier-words">
@@ -73,7 +73,7 @@ view EarlierWordsFold(earlier_words: EarlierWords?) {
 }
 
 // This is folded away and not removed, since someone with no signal may still need its directions.
-view OldAnswer(answer: ShownAnswer, earlier_words: EarlierWords?) {
+view OldAnswer(answer: ShownAnswer, earlier_words: ShownEarlierWords?) {
   <details>
     <summary>"Show the answer for {answer.level.title}, which may no longer hold"</summary>
     <AnswerPanel answer={answer}/>

@@ -1,5 +1,5 @@
 // The public screens' list of questions.
-import ../../src/access { EarlierWords }
+import ../../src/access { ShownEarlierWords }
 import ../../src/alert { Bulletin }
 import ../../src/board { Entry }
 import ./connection
@@ -12,7 +12,7 @@ pub view EntryList(
   entries: [Entry],
   bulletin: Bulletin?,
   followed: List<Text>?,
-  earlier_words: EarlierWords? = none,
+  earlier_words: ShownEarlierWords? = none,
 ) {
   <div class="stack">
     for entry in entries {
