@@ -4,8 +4,8 @@ import ../share/levels { Level }
 import ./access
 import ./answer_sheet { Check, Reading, EarlierWords, Signature }
 import ./roles { Role }
-import ./search
 import ./state { Follow, Follows, State }
+import ./wordings
 
 fn is_by_staff(tx: Tx) -> Bool { tx.role >= Role.scientist.rank() }
 
@@ -41,7 +41,7 @@ pub fn wordings_stay_apart(before: State, after: State) -> Bool {
     question = new_question else return true
     had_them = old_question is some(was)
       and was.status is :listed
-      and search.essence(was.text) == search.essence(question.text)
+      and wordings.essence(was.text) == wordings.essence(question.text)
     had_them
       or question.status is not :listed
       or after.ids_worded(question.text).all(other => other == id or not is_listed(after, other))
@@ -190,7 +190,7 @@ fn are_earlier_words_right(before: Reading?, after: Reading?, on_show: Reading?)
 pub fn rewordings_are_counted(before: State, after: State) -> Bool {
   after.questions.all_changes(before.questions, (_, old_question, new_question) => {
     (some(was), some(question)) = (old_question, new_question) else return true
-    is_reworded = search.essence(was.text) != search.essence(question.text)
+    is_reworded = wordings.essence(was.text) != wordings.essence(question.text)
     question.rewordings == was.rewordings + if is_reworded { 1 } else { 0 }
   })
 }

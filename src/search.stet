@@ -95,19 +95,3 @@ expect keywords(each("trail - open", "trail—open…", "¿Trail/open?", "«trai
 
 expect keywords(" is it? ").is_empty()
 expect count_found(keywords("café trail ash"), "Are the Trails to the cafe open?") == 2
-
-// What's left of a question without its capitals, its spacing and its question marks. Two
-// wordings are the same if this is.
-pub fn essence(text: Str) -> Text {
-  var plain = unicode.name_key(text)
-  for mark in ["?", "¿", "？", "؟"] { plain = plain.replace(mark, "") }
-  unicode.words(plain).join(" ")
-}
-
-expect essence("Is the  TRAIL open ?") == essence("is the trail open")
-
-expect essence("Is the{each("\u{a0}", "\u{202f}", "\u{3000}")}trail open\u{a0}?")
-  == "is the trail open"
-
-expect essence(each("¿Trail?", "Trail？", "Trail؟")) == "trail"
-expect essence("Is road 1 open?") != essence("Is road 2 open?")

@@ -9,7 +9,7 @@ import ../share/topics { Topic }
 import ./answer_sheet { Check, Sheet, Signature }
 import ./roles { Role }
 import ./rules
-import ./search
+import ./wordings
 
 // A form shows the message that follows each `where`.
 pub type UserName = Text
@@ -49,7 +49,7 @@ pub data QuestionIndexes { asker: store.Index<Text>, wording: store.Index<Text> 
 pub QuestionIndexes is store.Indexes<Text, Question> {
   fn add_keys(edit self, _id: Text, question: Question) {
     @asker.add(question.asker_id)
-    @wording.add(search.essence(question.text))
+    @wording.add(wordings.essence(question.text))
   }
 }
 
@@ -95,14 +95,14 @@ pub spec fn State.is_listed(self, question_id: Str) -> Bool {
 
 pub spec fn State.has_words(self, question_id: Str, text: Str) -> Bool {
   @questions.row(question_id) is some(question)
-    and search.essence(question.text) == search.essence(text)
+    and wordings.essence(question.text) == wordings.essence(text)
 }
 
 // The questions that have these words, on the board or off it, oldest first.
 pub fn State.ids_worded(self, text: Str) -> List<Text> {
   claim every id: Text { result.has(id) == @has_words(id, text) }
 
-  @questions.all_with_key(it => it.wording, search.essence(text)).keys()
+  @questions.all_with_key(it => it.wording, wordings.essence(text)).keys()
 }
 
 pub fn State.merged_into(self, question_id: Str) -> Text? {

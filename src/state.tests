@@ -1,6 +1,7 @@
 // These tests break each rule in `State.rules` on purpose. The mutations never do, so nothing else
 // would notice if a rule were weakened or removed.
 import ./answer_sheet { Answer, Content, EarlierWords }
+import ./wordings
 
 // Dee has recorded Normal. Of Ann's questions, she follows the trail and Cy follows the water,
 // which Sam has answered for Watch. One has been taken down, and one merged.
@@ -194,7 +195,7 @@ fn set_status(edit db: State, id: Str, status: QuestionStatus) {
 
 fn set_text(edit db: State, id: Str, text: QuestionText) {
   var question = db.questions.get(id) else question_by("ann")
-  if search.essence(text) != search.essence(question.text) { question.rewordings += 1 }
+  if wordings.essence(text) != wordings.essence(question.text) { question.rewordings += 1 }
   db.questions.put(id, Question { ..question, text })
 }
 

@@ -4,8 +4,8 @@ import server/backend { Staff, Tx }
 import ./access { Asker }
 import ./follower_mail
 import ./questions { Asked, Wording }
-import ./search
 import ./state { Follow, Follows, Question, State }
+import ./wordings
 
 export mutation reword(_: Staff, edit db: State, id: Text, change: Edit<Wording>) -> Wording {
   claim identical(db, State { ..old db, questions: db.questions })
@@ -13,7 +13,7 @@ export mutation reword(_: Staff, edit db: State, id: Text, change: Edit<Wording>
   saved = access.listed_question(db, id)
   wording = change.over(Wording { text: saved.text, topic: saved.topic })
   var question = Question { ..saved, text: wording.text, topic: wording.topic }
-  if search.essence(wording.text) != search.essence(saved.text) {
+  if wordings.essence(wording.text) != wordings.essence(saved.text) {
     check_may_have_words(db, id, wording.text)
     question.rewordings += 1
   }
