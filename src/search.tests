@@ -83,6 +83,27 @@ test "a word is found just if its letters come in a row, with no space between" 
   expect finds(typed, spelled(text, true)) == text_search.contains(spelled(text, false), typed)
 }
 
+// The rule with no speed-ups.
+fn plainly_has(word: Str, text: Str) -> Bool {
+  var bare = ""
+  for c in text_search.fold(text).chars {
+    if not unicode.category(c).label.starts_with("P") and c is not '`' | '´' { bare.push_char(c) }
+  }
+
+  bare.contains(word)
+}
+
+test "the speed-ups change nothing that's found" (typed: List<Piece>, other: List<Piece>) {
+  wanted = keywords(spelled(typed, false))
+  for text in [
+    spelled(other, true),
+    spelled(other + typed, true),
+    spelled(typed.reversed(), true),
+  ] {
+    expect count_found(wanted, text) == wanted.count(word => plainly_has(word, text))
+  }
+}
+
 test "a keyword that's in a text as it stands is still found" (
   typed: Text,
   before: Text,
