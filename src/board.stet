@@ -3,6 +3,7 @@ import ../share/topics { Topic }
 import ./access { ShownEarlierWords, ShownAnswer }
 import ./alert { Bulletin }
 import ./due_rules { History }
+import ./paging
 import ./search
 import ./state { Question, QuestionText, State }
 
@@ -28,8 +29,6 @@ pub data Board {
 pub data SingleEntry { bulletin: Bulletin?, entry: Entry, earlier_words: ShownEarlierWords? }
 
 pub type Order = most_followed | newest
-
-const page_size = 20
 
 // The question is on the board, and its wording, its followers and its answer all belong together.
 pub spec fn Entry.is_right(self, db: State) -> Bool {
@@ -88,14 +87,13 @@ export query list(
     and every listed in result.entries { listed.is_right(db) and listed.suits(result.bulletin) }
 
   found = matching(db, search.keywords(words), topic, order)
-  page_count = max(1, found.size.ceil_div(page_size))
-  page = wanted_page.clamp(1, page_count)
+  page = paging.nearest(wanted_page, found.size)
   Board {
     bulletin: alert.in_force(db),
-    entries: found[(page - 1) * page_size..min(page * page_size, found.size)],
+    entries: found[page.start..page.end],
     total: found.size,
-    page,
-    page_count,
+    page: page.number,
+    page_count: page.count,
   }
 }
 

@@ -10,6 +10,7 @@ import ./answer_sheet { Sheet }
 import ./answers
 import ./checks { LevelCheck }
 import ./due_rules { History }
+import ./paging
 import ./state { Question, State }
 
 pub data DueRow { answer: AnswerAsRead, check: LevelCheck, followers: Int }
@@ -24,8 +25,6 @@ pub data DueList {
 
 // A row without its words, which are only fetched for one page.
 data Due { question_id: Text, level: Level, followers: Int }
-
-const page_size = 20
 
 // The claims below are in these terms, which read the saved rows for themselves.
 spec fn has_reason(db: State, id: Str, level: Level, reason: Reason, now: Moment) -> Bool {
@@ -101,15 +100,13 @@ export query list(
 
   history = due_rules.history(db)
   found = whole_list(db, staff, history, level, now)
-  page_count = max(1, found.size.ceil_div(page_size))
-  page = wanted_page.clamp(1, page_count)
-  on_page = found[(page - 1) * page_size..min(page * page_size, found.size)]
+  page = paging.nearest(wanted_page, found.size)
   DueList {
     bulletin: alert.in_force(db),
-    rows: on_page.map(it => row(db, staff, history, it, now)),
+    rows: found[page.start..page.end].map(it => row(db, staff, history, it, now)),
     total: found.size,
-    page,
-    page_count,
+    page: page.number,
+    page_count: page.count,
   }
 }
 

@@ -1,4 +1,3 @@
-// The board and the due list are cut into pages alike.
 import server/scenarios { anonymous, move_clock }
 import ./account { signed_in }
 import ./board
