@@ -2,7 +2,7 @@
 import server/saved_state { Tx }
 import ../share/levels { Level }
 import ./access
-import ./answer_sheet { Check, Reading, EarlierWords, Signature }
+import ./answer_sheet { Check, EarlierWords, Reading, Sheet, Signature }
 import ./roles { Role }
 import ./state { Follow, Follows, State }
 import ./wordings
@@ -122,14 +122,27 @@ pub fn staff_write_answers(before: State, after: State, tx: Tx) -> Bool {
   after.sheets.all_changes(before.sheets, (_, _, _) => is_by_staff(tx))
 }
 
+// One question's answers, before a change and after it.
+data SheetChange { before: Sheet, after: Sheet }
+
+// `holds` is given the id of each question whose answers have changed, and how they have.
+fn all_sheet_changes(before: State, after: State, holds: fn(Text, SheetChange) -> Bool) -> Bool {
+  after.sheets.all_changes(before.sheets, (id, _, _) => {
+    (old_sheet, new_sheet) = (access.open_sheet(before, id), access.open_sheet(after, id))
+    holds(id, SheetChange { before: old_sheet, after: new_sheet })
+  })
+}
+
+// `holds` is given what each level showed before, and what it shows now.
+fn SheetChange.all_levels(self, holds: fn(Reading?, Reading?) -> Bool) -> Bool {
+  Level.all.all(level => holds(@before.reading_at(level), @after.reading_at(level)))
+}
+
 // A level's name and time change only with its words, and are then those of whoever changed them.
 // So what's done for other levels can't show at this one.
 pub fn signatures_follow_words(before: State, after: State, tx: Tx) -> Bool {
-  after.sheets.all_changes(before.sheets, (id, _, _) => {
-    (old_sheet, new_sheet) = (access.open_sheet(before, id), access.open_sheet(after, id))
-    Level.all.all(
-      level => is_signed_rightly(old_sheet.reading_at(level), new_sheet.reading_at(level), tx)
-    )
+  all_sheet_changes(before, after, (_, change) => {
+    change.all_levels((was, now) => is_signed_rightly(was, now, tx))
   })
 }
 
@@ -142,17 +155,9 @@ fn is_signed_rightly(before: Reading?, after: Reading?, tx: Tx) -> Bool {
 // New words at a level are checked by whoever put them there, and other words keep their check
 // unless the caller confirms them.
 pub fn checks_are_own(before: State, after: State, tx: Tx) -> Bool {
-  after.sheets.all_changes(before.sheets, (id, _, _) => {
-    (old_sheet, new_sheet) = (access.open_sheet(before, id), access.open_sheet(after, id))
+  all_sheet_changes(before, after, (id, change) => {
     (own, wording) = (after.new_check(id, tx.user_id, tx.now), after.questions.get(id)?.text)
-    Level.all.all(
-      level => is_checked_rightly(
-        old_sheet.reading_at(level),
-        new_sheet.reading_at(level),
-        own,
-        wording,
-      )
-    )
+    change.all_levels((was, now) => is_checked_rightly(was, now, own, wording))
   })
 }
 
@@ -166,16 +171,9 @@ fn is_checked_rightly(before: Reading?, after: Reading?, own: Check, wording: Te
 // the name and time that it bore, and only if the public could read them. So they're never a draft,
 // or another level's.
 pub fn earlier_words_were_shown(before: State, after: State) -> Bool {
-  after.sheets.all_changes(before.sheets, (id, _, _) => {
-    (old_sheet, new_sheet) = (access.open_sheet(before, id), access.open_sheet(after, id))
-    on_show = if before.level() is some(in_force) { old_sheet.reading_at(in_force) } else { none }
-    Level.all.all(
-      level => are_earlier_words_right(
-        old_sheet.reading_at(level),
-        new_sheet.reading_at(level),
-        on_show,
-      )
-    )
+  all_sheet_changes(before, after, (_, change) => {
+    on_show = if before.level() is some(level) { change.before.reading_at(level) } else { none }
+    change.all_levels((was, now) => are_earlier_words_right(was, now, on_show))
   })
 }
 
