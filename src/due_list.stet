@@ -143,7 +143,9 @@ fn whole_list(db: State, staff: Staff, history: History, wanted: Level?, now: Mo
     result.size == all_due(db, staff, history, now).count(it => it.level == level)
   }
 
-  found = all_due(db, staff, history, now).filter(it => wanted is none or wanted == it.level)
+  all = all_due(db, staff, history, now)
+  found = all.filter(it => wanted is none or wanted == it.level)
+  prove if wanted is some(level) { found.size == all.count(it => it.level == level) }
   most_urgent_first(found, db.level())
 }
 
