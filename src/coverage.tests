@@ -152,3 +152,15 @@ test "staff preview another level, while the board stays as it is" with scenario
     expect answers_on(tab)[..2] == ["Water? At Normal.", "This question awaits an answer."]
   })
 }
+
+test "the two bars of links each mark the screen that's open" with scenarios, test_tabs {
+  play(() => {
+    tab = signed_in("admin").open_tab("/")
+    current = css("nav [aria-current=page]")
+    expect tab.texts(current) == ["Questions"]
+    tab.click("Staff desk")
+    expect tab.texts(current) == ["Staff desk", "Readiness"]
+    tab.click("All questions")
+    expect tab.texts(current) == ["Staff desk", "All questions"]
+  })
+}

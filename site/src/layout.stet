@@ -79,9 +79,10 @@ view TopBar(me: Profile?) {
   </header>
 }
 
-// The `aria-current` of a link to the part of the site whose paths begin with `section`.
-fn current_in(section: Str) -> Literal? {
-  if (router.segments().first() else "") == section { "page" } else { none }
+// The `aria-current` of a link to the part of the site whose paths have `section` after their first
+// `depth` segments.
+pub fn current_in(section: Str, depth: Size = 0) -> Literal? {
+  if (router.segments().get(depth) else "") == section { "page" } else { none }
 }
 
 // An input and its label. If what's typed is refused, Stet puts the reason after the label, inside
