@@ -6,7 +6,7 @@ import server/members { Member }
 import server/private_rows { Private }
 import ../share/levels { Level }
 import ./account
-import ./answer_sheet { Check, Reading, EarlierWords, Sheet, Signature }
+import ./answer_sheet { Check, EarlierWords, Reading, Sheet, Signature }
 import ./due_rules { History }
 import ./roles { Role }
 import ./state { Question, State }

@@ -2,9 +2,9 @@ import calls { Edit, Seen }
 import server/access_test { Customer }
 import server/scenarios { TestClient, anonymous, checkpoint }
 import server/two_worlds
+import ../share/answer_content { Content }
 import ../share/topics { Topic }
 import ./account { joined, mailed_code, signed_in }
-import ./answer_sheet { Content }
 import ./answers
 import ./board
 import ./checks

@@ -1,16 +1,8 @@
 // All the answers to one question. They're saved together, so that the rule between them can be
 // part of their type.
 import server/store
+import ../share/answer_content { Content, Levels }
 import ../share/levels { Level }
-
-pub type AnswerText = Text
-  where not it.is_blank() and it.char_count() <= 2_000, "Write an answer of up to 2,000 characters."
-
-pub type Levels = List<Level>
-  where 1 <= it.size <= Level.all.size, "Tick the levels that this answer holds for."
-
-// What a scientist fills in.
-pub data Content { text: AnswerText, levels: Levels }
 
 pub data Signature { author_id: Text, saved_at: Moment }
 

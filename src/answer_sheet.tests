@@ -1,3 +1,5 @@
+import ../share/answer_content { AnswerText }
+
 fn saying(text: AnswerText, levels: Levels) -> Answer {
   Answer { content: Content { text, levels }, author_id: "sam", saved_at: Moment.epoch() }
 }

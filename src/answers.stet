@@ -2,10 +2,11 @@
 import calls { Edit, Seen }
 import server/backend { Staff, Tx }
 import ../share/answer_as_read { AnswerAsRead }
+import ../share/answer_content { Content }
 import ../share/levels { Level }
 import ./access
 import ./account
-import ./answer_sheet { Answer, Check, Content, Reading, EarlierWords, Sheet, Signature }
+import ./answer_sheet { Answer, Check, EarlierWords, Reading, Sheet, Signature }
 import ./due_rules { History }
 import ./follower_mail
 import ./questions { Asked }

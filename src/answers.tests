@@ -3,13 +3,13 @@ import test_server
 import test_tabs { css }
 import server/scenarios { TestClient, anonymous, kill, set_disk_fault, start, wait }
 import ./account { joined, signed_in }
+import ./board
 import ./coverage
 import ./helpers/deeds { asked, retick, rewrite, set_level, split_off, write_answer }
 import ./helpers/lookups { as_read, last_checkers, saved_answers }
 import ./main { play }
 import ./people { invited }
 import ./workbench
-import ./board
 
 test "each level bears the name and time of whoever put its words there" with scenarios {
   play(() => {

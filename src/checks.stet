@@ -3,10 +3,11 @@
 import calls { Seen }
 import server/backend { Staff, Tx }
 import ../share/answer_as_read { AnswerAsRead }
+import ../share/answer_content { Levels }
 import ../share/levels { Level }
 import ../share/reasons { Reason }
 import ./access { ShownCheck }
-import ./answer_sheet { Answer, Check, Levels, Reading }
+import ./answer_sheet { Answer, Check, Reading }
 import ./answers { reading, signed_now }
 import ./due_rules { History }
 import ./follower_mail

@@ -1,10 +1,10 @@
 // What an answer said before it was rewritten.
 import test_tabs { BrowserTab, css, open_tab }
 import server/scenarios { anonymous, becomes_true, checkpoint, kill, last_as_reply, start, wait }
+import ../share/answer_content { Content }
 import ../share/levels { Level }
 import ./access { ShownEarlierWords }
 import ./account { signed_in }
-import ./answer_sheet { Content }
 import ./board
 import ./coverage
 import ./following

@@ -4,10 +4,10 @@ import calls { Edit, Seen }
 import random
 import server/scenarios { TestClient, anonymous, checkpoint, kill, move_clock, start, wait }
 import ../share/answer_as_read { AnswerAsRead }
+import ../share/answer_content { Content }
 import ../share/levels { Level }
 import ../share/reasons { Reason }
 import ./account { joined, signed_in }
-import ./answer_sheet { Content }
 import ./answers { SavedAnswer }
 import ./board { Entry }
 import ./checks

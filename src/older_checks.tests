@@ -4,10 +4,11 @@ import server/private_rows { Private }
 import server/saved_state
 import server/scenarios { kill, start }
 import server/store
+import ../share/answer_content { Content }
 import ../share/levels { Level }
 import ../share/topics { Topic }
 import ./account { signed_in }
-import ./answer_sheet { Content, Signature }
+import ./answer_sheet { Signature }
 import ./due_list
 import ./helpers/deeds { confirm, retick, reword_to, set_level }
 import ./helpers/lookups { due_levels, last_checkers }

@@ -3,9 +3,10 @@ import server/private_rows { Private }
 import server/saved_state
 import server/scenarios { anonymous }
 import server/store
+import ../share/answer_content { Content }
 import ../share/levels { Level }
 import ./access { ShownEarlierWords }
-import ./answer_sheet { Check, Content, Signature }
+import ./answer_sheet { Check, Signature }
 import ./board
 import ./helpers/deeds { rewrite }
 import ./helpers/older_data { OlderSheet, save_older, sheet_with }

@@ -4,8 +4,8 @@ import calls { Edit, Seen }
 import tasks
 import server/scenarios { TestClient, set_disk_fault, wait }
 import ../share/answer_as_read { AnswerAsRead }
+import ../share/answer_content { Content }
 import ./account { signed_in }
-import ./answer_sheet { Content }
 import ./answers { SavedAnswer }
 import ./board
 import ./checks

@@ -1,6 +1,7 @@
 // These tests break each rule in `State.rules` on purpose. The mutations never do, so nothing else
 // would notice if a rule were weakened or removed.
-import ./answer_sheet { Answer, Content, EarlierWords }
+import ../share/answer_content { Content }
+import ./answer_sheet { Answer, EarlierWords }
 import ./wordings
 
 // Dee has recorded Normal. Of Ann's questions, she follows the trail and Cy follows the water,

@@ -1,7 +1,7 @@
 import test_tabs { css, open_tab }
 import server/scenarios { anonymous }
+import ../share/answer_content { Content }
 import ./account { joined, signed_in }
-import ./answer_sheet { Content }
 import ./answers
 import ./board { Entry }
 import ./following

@@ -6,8 +6,8 @@ import form_state
 import icons { Icon }
 import widgets/toasts
 import ../../share/answer_as_read { AnswerAsRead }
+import ../../share/answer_content { Content }
 import ../../share/levels { Level }
-import ../../src/answer_sheet { Content }
 import ../../src/answers
 import ../../src/workbench { Workbench }
 import ./as_read

@@ -1,8 +1,8 @@
 // What a press can rest on, and how to tell a colleague's change to it from the person's own.
 import calls { Seen }
 import ../../share/answer_as_read { AnswerAsRead }
+import ../../share/answer_content { Content }
 import ../../share/levels { Level }
-import ../../src/answer_sheet { Content }
 import ../../src/answers { SavedAnswer }
 import ../../src/questions { Asked }
 import ../../src/workbench { Workbench }

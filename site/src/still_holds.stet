@@ -2,8 +2,8 @@
 import widgets/dialog
 import widgets/toasts
 import ../../share/answer_as_read { AnswerAsRead }
+import ../../share/answer_content { Levels }
 import ../../share/levels { Level }
-import ../../src/answer_sheet { Levels }
 import ../../src/checks
 import ./as_read
 import ./unread_changes { watch }

@@ -3,8 +3,8 @@ import widgets/dialog
 import widgets/menus { Menu, MenuItem }
 import widgets/relative_time { RelativeTime }
 import ../../share/answer_as_read { AnswerAsRead }
+import ../../share/answer_content { Content }
 import ../../share/levels { Level }
-import ../../src/answer_sheet { Content }
 import ../../src/answers { SavedAnswer }
 import ../../src/workbench { SignedAnswer, Workbench }
 import ./answer_forms { AnswerEditor, NewAnswerForm, levels_answered }

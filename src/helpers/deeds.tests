@@ -1,10 +1,10 @@
 // What people do, as calls to the server. Each is made from a screen that's up to date.
 import calls { Edit, Seen }
 import server/scenarios { TestClient }
+import ../../share/answer_content { Content }
 import ../../share/levels { Level }
 import ../../share/topics { Topic }
 import ../alert
-import ../answer_sheet { Content }
 import ../answers { SavedAnswer }
 import ../board { Entry }
 import ../checks

@@ -1,7 +1,7 @@
 // Time, another save, an outage or a sign-in comes between a colleague's change and a press.
 import test_tabs { BrowserTab }
 import server/scenarios { wait }
-import ../answer_sheet { Content }
+import ../../share/answer_content { Content }
 import ../helpers/cast { Cast, begin_at_watch }
 import ../helpers/deeds { reword_to, rewrite, set_level, write_answer }
 import ../helpers/lookups { last_checkers, public_words, saved_answers }

@@ -1,9 +1,9 @@
 // What the forms and dialogs show and keep when they're stopped.
 import test_tabs { BrowserTab, css }
 import server/scenarios { TestClient, anonymous, wait }
+import ../../share/answer_content { Content }
 import ../account { signed_in }
 import ../alert
-import ../answer_sheet { Content }
 import ../helpers/cast { Cast, begin_at_the_desk }
 import ../helpers/deeds { asked, reword_to, rewrite, set_level, write_answer }
 import ../helpers/lookups { last_checkers, listed_texts, public_words, saved_answer, saved_answers }

@@ -3,10 +3,10 @@
 import calls { Edit, Seen }
 import test_tabs
 import server/scenarios
+import ../../share/answer_content { Content }
 import ../../share/levels { Level }
 import ../account { signed_in }
 import ../alert
-import ../answer_sheet { Content }
 import ../answers
 import ../helpers/deeds {
   asked, delete_answer, put_back, reticking, rewriting, set_level, take_down, write_answer,

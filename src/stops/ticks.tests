@@ -2,8 +2,8 @@
 import calls { Edit }
 import test_tabs { BrowserTab, css }
 import server/scenarios { wait }
+import ../../share/answer_content { Content }
 import ../../share/levels { Level }
-import ../answer_sheet { Content }
 import ../coverage
 import ../helpers/cast { Cast, begin_at_the_desk, begin_at_watch }
 import ../helpers/deeds { editing, retick, write_answer }
