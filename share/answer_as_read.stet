@@ -21,18 +21,19 @@ pub fn news_of_rewording(wording: Str) -> Text {
 
 // Says what has changed, a line for each thing. It quotes new words, since a rewritten answer is no
 // longer due, and so leaves the list that it was read in.
-pub fn AnswerAsRead.news_since(self, seen: AnswerAsRead) -> Text {
+pub fn AnswerAsRead.news_since(self, seen: AnswerAsRead, are_words_unread: Bool = false) -> Text {
+  has_new_words = are_words_unread or @words != seen.words
   var news = List<Text>()
   if @wording != seen.wording or @rewordings != seen.rewordings {
     news.push(news_of_rewording(@wording))
   }
 
-  if @words != seen.words { news.push("The answer now reads “{@words}”") }
+  if has_new_words { news.push("The answer now reads “{@words}”") }
   if @levels != seen.levels {
     news.push("The answer is now for {levels.in_words(@levels)}.")
   }
 
-  if @revision != seen.revision and @words == seen.words and @levels == seen.levels {
+  if @revision != seen.revision and not has_new_words and @levels == seen.levels {
     news.push("The answer was changed, and then changed back.")
   }
 

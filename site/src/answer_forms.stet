@@ -10,8 +10,8 @@ import ../../share/answer_content { Content }
 import ../../share/levels { Level }
 import ../../src/answers
 import ../../src/workbench { Workbench }
-import ./as_read
-import ./unread_changes
+import ./stops/tracked
+import ./stops/unread_changes
 
 pub fn levels_answered(bench: Workbench, except_by: Int? = none) -> List<Level> {
   others = bench.answers.filter(answer => answer.saved.number != except_by)
@@ -19,7 +19,7 @@ pub fn levels_answered(bench: Workbench, except_by: Int? = none) -> List<Level> 
 }
 
 pub view NewAnswerForm(bench: Workbench, suggested: Level?) {
-  live changes = unread_changes.watch(as_read.question_of(bench))
+  live changes = unread_changes.watch(tracked.question_of(bench))
   live taken = levels_answered(bench)
   var draft = Draft<Content>.blank().preset((edit new) => {
     if suggested is some(level) and not @taken.has(level) { new.levels.push(Draft.of(level)) }
@@ -27,7 +27,7 @@ pub view NewAnswerForm(bench: Workbench, suggested: Level?) {
 
   // A stored draft is named by this, so after a rewording it's only listed, and isn't put back in
   // the form. A rewording that comes while the form is open stops one save instead.
-  var begun_under = as_read.question_of(bench)
+  var begun_under = tracked.question_of(bench)
 
   // If a colleague takes the last level, what's been typed here stays.
   if @taken.size == Level.all.size and @draft.text.text().is_empty() {
@@ -42,7 +42,7 @@ pub view NewAnswerForm(bench: Workbench, suggested: Level?) {
     on.submit={
       // The mutation is given `form` itself, so that a reloaded page can tell if it was saved.
       (question, typed) = (@changes.check(), @draft.value())
-      await Server.answers.add(as_read.seen_question(question), form) catch e {
+      await Server.answers.add(tracked.seen_question(question), form) catch e {
         await @changes.explain(e)
       }
       if typed is some(content) { unread_changes.note_own(:wrote(question.id, content, 0)) }
@@ -64,7 +64,7 @@ pub view NewAnswerForm(bench: Workbench, suggested: Level?) {
 }
 
 pub view AnswerEditor(bench: Workbench, answer: AnswerAsRead, on.close) {
-  live changes = unread_changes.watch(as_read.at_any_level(answer))
+  live changes = unread_changes.watch(tracked.at_any_level(answer))
   live taken = levels_answered(bench, except_by: answer.number)
 
   // A form takes a list for one part, so two people's ticks would clash. It's therefore told only
@@ -98,8 +98,8 @@ pub view AnswerEditor(bench: Workbench, answer: AnswerAsRead, on.close) {
 
   fn save(from_form: Edit<Content>) {
     seen = @changes.check()
-    (was, content) = (as_read.content_of(seen), form_state.typed(from_form))
-    question = as_read.seen_question(as_read.question_in(seen))
+    (was, content) = (tracked.content_of(seen), form_state.typed(from_form))
+    question = tracked.seen_question(tracked.question_in(seen))
 
     // The form's own Edit lets it ask about a clash of words at once, but names the first levels.
     change = if seen.levels == @first_levels { from_form } else { Edit.of(was, content) }

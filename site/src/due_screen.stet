@@ -1,6 +1,5 @@
 // The staff's list of the answers that are due for a check.
 import extra/data_table/pagination { Pagination }
-import ../../share/answer_as_read { AnswerAsRead }
 import ../../share/levels { Level }
 import ../../src/due_list { DueRow }
 import ./check_views { LastCheck }
@@ -8,19 +7,12 @@ import ./connection { OldLevelWarning }
 import ./desk_layout { DeskLayout }
 import ./level_views { LevelBadge }
 import ./still_holds { StillHolds }
-import ./unread_changes
+import ./stops/places { places }
+import ./stops/unread_changes
 
 view DueScreen(edit level: Level? = none, edit page: Int = 1) at "/desk/due" in DeskLayout {
   live due = await Server.due_list.list(@level, @page)
-
-  // A row may leave the list and come back with other words, so this outlasts the rows.
-  var last_read = Map<Text, AnswerAsRead>()
-
-  task note_new_rows {
-    restart on @due.rows
-
-    for row in @due.rows { _ = @last_read.get_or_insert(key_of(row), row.answer) }
-  }
+  live memory = places(@due.rows.map(row => (row.check.level, copy row.answer)))
 
   <title>"Due for a check"</title>
   <OldLevelWarning bulletin={@due.bulletin}/>
@@ -47,14 +39,7 @@ view DueScreen(edit level: Level? = none, edit page: Int = 1) at "/desk/due" in 
   <ol class="stack due-list">
     // allow(old-index): the place only shows that a row has moved, and nothing is found by it.
     for place, row in @due.rows key key_of(row) {
-      <li>
-        <DueCard
-          row={row}
-          place={place}
-          read_before={@last_read.get(key_of(row)) else row.answer}
-          on.read={@last_read[key_of(row)] = value}
-        />
-      </li>
+      <li><DueCard row={row} place={place} memory={@memory}/></li>
     }
   </ol>
   if @due.page_count > 1 {
@@ -71,19 +56,13 @@ view DueScreen(edit level: Level? = none, edit page: Int = 1) at "/desk/due" in 
 
 fn key_of(row: DueRow) -> Text { "{row.answer.question_id} {row.check.level.name}" }
 
-view DueCard(row: DueRow, place: Int, read_before: AnswerAsRead, on.read: AnswerAsRead) {
+view DueCard(row: DueRow, place: Int, memory: places) {
   live level = row.check.level
-  live changes = unread_changes.watch(row.answer, first_read: AnswerAsRead {
-    ..row.answer,
-    wording: read_before.wording,
-    words: read_before.words,
-  })
-
-  task pass_on_reading {
-    restart on @changes.last_read
-
-    on.read(@changes.last_read)
-  }
+  live changes = unread_changes.watch(
+    row.answer,
+    start: memory.row_start(@level, row.answer),
+    on.read: memory.remember(@level, value),
+  )
 
   <article class="card entry">
     <div class="entry-foot">

@@ -5,10 +5,10 @@ import ../../share/levels { Level }
 import ../../src/alert { Bulletin, LevelNote }
 import ../../src/due_list
 import ../../src/coverage { Coverage }
-import ./as_read { LevelAsRead }
+import ./stops/tracked { LevelAsRead }
 import ./desk_layout { DeskLayout }
 import ./level_views { LevelBanner }
-import ./unread_changes
+import ./stops/unread_changes
 
 view RecordLevelScreen() at "/desk/level" in DeskLayout {
   live bulletin = await Server.alert.to_replace()
@@ -35,7 +35,7 @@ view LevelForm(bulletin: Bulletin?, questions: [Coverage], due_counts: [Int]) {
     if not is_sure { return false }
 
     seen = @changes.check()
-    await Server.alert.record(as_read.to_check(seen.number), level, note) catch e {
+    await Server.alert.record(tracked.to_check(seen.number), level, note) catch e {
       await @changes.explain(e)
     }
 

@@ -5,8 +5,8 @@ import ../../share/answer_as_read { AnswerAsRead }
 import ../../share/answer_content { Levels }
 import ../../share/levels { Level }
 import ../../src/checks
-import ./as_read
-import ./unread_changes { watch }
+import ./stops/tracked
+import ./stops/unread_changes { watch }
 
 // `place` is the answer's position in its list.
 pub view StillHolds(changes: watch<AnswerAsRead>, chosen: [Level], place: Int, ...button) {
@@ -39,7 +39,7 @@ action confirm(changes: watch<AnswerAsRead>, chosen: Levels) {
   overlap if running
 
   {
-    seen = as_read.to_check(changes.check(preface: ""))
+    seen = tracked.to_check(changes.check(preface: ""))
     await Server.checks.confirm(seen, chosen) catch e { await changes.explain(e, preface: "") }
   } catch e {
     if e.code != "changed_elsewhere" and e.kind is not :not_found { fail e }

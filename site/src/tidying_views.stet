@@ -13,10 +13,10 @@ import ../../src/access { Asker }
 import ../../src/coverage { Coverage }
 import ../../src/questions { Asked, Wording }
 import ../../src/tidying { TakenDown }
-import ./as_read { QuestionAsRead }
+import ./stops/tracked { QuestionAsRead }
 import ./ask_screen { TopicOptions }
 import ./layout { Field }
-import ./unread_changes { watch }
+import ./stops/unread_changes { watch }
 import ../../share/answer_as_read
 
 pub view QuestionMenu(question: QuestionAsRead, topic: Topic) {
@@ -56,7 +56,7 @@ pub view QuestionMenu(question: QuestionAsRead, topic: Topic) {
 action take_down(changes: watch<QuestionAsRead>) {
   skip if running
 
-  await Server.tidying.take_down(as_read.seen_question(changes.check())) catch e {
+  await Server.tidying.take_down(tracked.seen_question(changes.check())) catch e {
     await changes.explain(e)
   }
 
@@ -128,7 +128,7 @@ view MergeDialog(duplicate: QuestionAsRead, changes: watch<QuestionAsRead>, on.c
   fn merge(choice: Text) {
     // allow(unchecked-edit): this is the wording that was picked, which no refresh changes.
     kept = Seen.of(from_choice(choice))
-    await Server.tidying.merge(as_read.seen_question(changes.check()), kept) catch e {
+    await Server.tidying.merge(tracked.seen_question(changes.check()), kept) catch e {
       // Once a refusal has quoted the kept question's new wording, that's the one which is picked.
       if @listed?.first_where(it => it.id == kept.value.id) is some(now)
           and e.message == answer_as_read.news_of_rewording(now.text) {

@@ -8,42 +8,23 @@ import ../../share/levels { Level }
 import ../../src/answers { SavedAnswer }
 import ../../src/workbench { SignedAnswer, Workbench }
 import ./answer_forms { AnswerEditor, NewAnswerForm, levels_answered }
-import ./as_read { at_any_level }
 import ./check_views { LastCheck }
 import ./connection { OldLevelWarning }
 import ./desk_layout { DeskLayout }
 import ./entry_card { EntryDetails }
 import ./level_views { LevelBadge }
 import ./still_holds { StillHolds }
+import ./stops/places { places }
+import ./stops/tracked { LastRead, at_any_level }
+import ./stops/unread_changes { watch }
 import ./tidying_views { AskerLink, QuestionMenu }
-import ./unread_changes { watch }
 
 // `level` is one to tick in the form for a new answer.
 view WorkbenchScreen(id: Text, level: Level? = none) at "/desk/questions/{id}" in DeskLayout {
   live bench = await Server.workbench.one(id)
-
-  var own_before = unread_changes.own_count()
-
-  // The number of the first answer that this screen showed for each level.
-  var first_numbers = Map<Level, Int>()
-
-  task note_first_numbers {
-    restart on @bench
-
-    for answer in @bench.answers {
-      for ticked in answer.as_read.levels {
-        _ = @first_numbers.get_or_insert(ticked, answer.saved.number)
-      }
-    }
-  }
-
-  // An answer that turns up at a level which had another may be taken for that one, or for what's
-  // just been saved here. So its words start unread, unless they're this person's own.
-  fn first_read(answer: AnswerAsRead) -> AnswerAsRead {
-    is_replacement = answer.levels.any(it => @first_numbers.get(it) != answer.number)
-    seen = AnswerAsRead { ..answer, words: if is_replacement { "" } else { answer.words } }
-    unread_changes.with_own(answer, seen, @own_before)
-  }
+  live memory = places(
+    @bench.answers.flat_map(it => it.as_read.levels.map(ticked => (ticked, copy it.as_read)))
+  )
 
   <title>{@bench.entry.text}</title>
   <OldLevelWarning bulletin={@bench.bulletin}/>
@@ -52,7 +33,7 @@ view WorkbenchScreen(id: Text, level: Level? = none) at "/desk/questions/{id}" i
       <h1 class="written">{@bench.entry.text}</h1>
       <p><EntryDetails entry={@bench.entry}/>" · "<AskerLink asker={@bench.asker}/></p>
     </hgroup>
-    <QuestionMenu question={as_read.question_of(@bench)} topic={@bench.entry.topic}/>
+    <QuestionMenu question={tracked.question_of(@bench)} topic={@bench.entry.topic}/>
   </header>
   <CoverageStrip bench={@bench}/>
   <div class="workbench">
@@ -64,7 +45,7 @@ view WorkbenchScreen(id: Text, level: Level? = none) at "/desk/questions/{id}" i
           bench={@bench}
           answer={answer}
           place={place}
-          first_read={first_read(answer.as_read)}
+          start={@memory.card_start(answer.as_read)}
         />
       }
     </div>
@@ -89,10 +70,14 @@ view CoverageStrip(bench: Workbench) {
   </ol>
 }
 
-view AnswerCard(bench: Workbench, answer: SignedAnswer, place: Int, first_read: AnswerAsRead) {
+view AnswerCard(bench: Workbench, answer: SignedAnswer, place: Int, start: LastRead<AnswerAsRead>) {
   // These outlast the buttons, which go while the editor is open.
-  live to_confirm = watch(answer.as_read, first_read: first_read)
-  live to_decide = watch(at_any_level(answer.as_read), first_read: at_any_level(first_read))
+  live to_confirm = watch(answer.as_read, start: start)
+  live to_decide = watch(at_any_level(answer.as_read), start: LastRead {
+    ..start,
+    value: at_any_level(start.value),
+  })
+
   live ticked = answer.saved.content.levels
   live is_public = bench.bulletin is some(current) and @ticked.has(current.level)
   var is_editing = false
@@ -196,14 +181,14 @@ view AnswerButtons(
       is_destructive: true,
     )
     if not is_sure { return }
-    await Server.answers.delete(as_read.seen_answer(changes.check())) catch e {
+    await Server.answers.delete(tracked.seen_answer(changes.check())) catch e {
       await changes.explain(e)
     }
   }
 
   fn split_off(level: Level) {
     seen = changes.check()
-    await Server.answers.split_off(as_read.seen_answer(seen), level) catch e {
+    await Server.answers.split_off(tracked.seen_answer(seen), level) catch e {
       await changes.explain(e)
     }
 

@@ -3,7 +3,7 @@
 // comes with the reply to a save or a sign-in for the person's own.
 import calls
 import notices
-import ./as_read { AsRead, OwnChange }
+import ./tracked { LastRead, OwnChange, Tracked }
 
 var own_changes: List<OwnChange> = []
 
@@ -12,19 +12,19 @@ pub fn note_own(change: OwnChange) { @own_changes.push(change) }
 
 pub fn own_count() -> Int { @own_changes.size }
 
-// What `seen` would be by now, if the only changes were this page's, after its first `own_before`.
-pub fn with_own<T: AsRead>(shown: T, seen: T, own_before: Int) -> T {
-  var value = copy seen
-  for own in @own_changes[own_before..] { value = shown.after_own(value, own) }
-  value
+// `last`, once it allows for this page's changes after its first `own_before`.
+pub fn with_own<T: Tracked>(shown: T, last: LastRead<T>, own_before: Int) -> LastRead<T> {
+  var known = copy last
+  for own in @own_changes[own_before..] { shown.allow_for(own, edit known) }
+  known
 }
 
 const not_saved = "That wasn't saved, because this has changed since you opened it. Please check it and try again.\n"
 
 // Each control has one of these, for all that it rests on. What's shown when it appears counts as
-// read, unless it's given `first_read`.
-pub helper watch<T: AsRead>(shown: T, first_read: T? = none) {
-  pub var last_read: T = first_read else shown
+// read, unless it's given a `start`. `on.read` hears of whatever does.
+pub helper watch<T: Tracked>(shown: T, start: LastRead<T>? = none, on.read: T) {
+  var last_read: LastRead<T> = start else LastRead { value: shown }
   var own_before = own_count()
   var is_changed_back = false
 
@@ -34,18 +34,26 @@ pub helper watch<T: AsRead>(shown: T, first_read: T? = none) {
   task follow {
     restart on shown
 
-    if shown != @latest and shown == @last_read and @own_before == own_count() {
+    if shown != @latest and is_last_read(shown) and @own_before == own_count() {
       @is_changed_back = true
     }
 
     @latest = shown
   }
 
+  task pass_on {
+    restart on @last_read
+
+    on.read(@last_read.value)
+  }
+
+  fn is_last_read(value: T) -> Bool { value == @last_read.value and not @last_read.is_replacement }
+
   // Returns what the person has read, for the server to check in its turn. If there's a change that
   // they haven't, it fails instead, with `preface` and the news.
   pub fn check(preface: Str = not_saved) -> T {
-    if @latest == @last_read and not @is_changed_back { return @latest }
-    var news = @latest.news(known())
+    if is_last_read(@latest) and not @is_changed_back { return @latest }
+    var news = @latest.news(with_own(@latest, @last_read, @own_before))
     if news.is_empty() and @is_changed_back { news = "It was changed, and then changed back." }
     count_as_read(@latest)
     if news.is_empty() { return @latest }
@@ -63,10 +71,10 @@ pub helper watch<T: AsRead>(shown: T, first_read: T? = none) {
     fail refusal
   }
 
-  pub fn known() -> T { with_own(@latest, @last_read, @own_before) }
+  pub fn known() -> T { with_own(@latest, @last_read, @own_before).value }
 
   pub fn count_as_read(value: T) {
-    (@last_read, @own_before, @is_changed_back) = (value, own_count(), false)
+    (@last_read, @own_before, @is_changed_back) = (LastRead { value }, own_count(), false)
   }
 }
 

@@ -1,104 +1,0 @@
-// What a press can rest on, and how to tell a colleague's change to it from the person's own.
-import calls { Seen }
-import ../../share/answer_as_read { AnswerAsRead }
-import ../../share/answer_content { Content }
-import ../../share/levels { Level }
-import ../../src/answers { SavedAnswer }
-import ../../src/questions { Asked }
-import ../../src/workbench { Workbench }
-
-// What this page has saved.
-pub type OwnChange =
-  | reworded(question_id: Text, was: Text, now: Text)
-  | wrote(question_id: Text, content: Content, revision: Int)
-  | recorded(LevelAsRead)
-
-pub trait AsRead: Owned + Copy + Equal {
-  // Says what has changed, and is empty if nothing has.
-  news(self, seen: Self) -> Text uses nothing
-
-  // What `seen` would be by now if `own` were the only change to it.
-  after_own(self, take seen: Self, own: OwnChange) -> Self uses nothing
-}
-
-// The count shows a rewording even if it has since been undone.
-pub data QuestionAsRead { id: Text, wording: Text, rewordings: Int }
-
-pub fn question_of(bench: Workbench) -> QuestionAsRead {
-  QuestionAsRead { id: bench.entry.id, wording: bench.entry.text, rewordings: bench.rewordings }
-}
-
-pub QuestionAsRead is AsRead {
-  fn news(self, seen: QuestionAsRead) -> Text {
-    if self == seen { "" } else { answer_as_read.news_of_rewording(@wording) }
-  }
-
-  fn after_own(self, take seen: QuestionAsRead, own: OwnChange) -> QuestionAsRead {
-    :reworded(id, was, now) = own else return seen
-    if id != seen.id or was != seen.wording { return seen }
-
-    // A change of capitals isn't counted, so the count goes up by one at most.
-    QuestionAsRead { id, wording: now, rewordings: min(seen.rewordings + 1, @rewordings) }
-  }
-}
-
-pub fn question_in(answer: AnswerAsRead) -> QuestionAsRead {
-  QuestionAsRead { id: answer.question_id, wording: answer.wording, rewordings: answer.rewordings }
-}
-
-pub fn content_of(answer: AnswerAsRead) -> Content {
-  Content { text: answer.words, levels: answer.levels }
-}
-
-// A move of the level stops only "Still holds".
-pub fn at_any_level(answer: AnswerAsRead) -> AnswerAsRead {
-  AnswerAsRead { ..answer, in_force: none, in_force_since: 0 }
-}
-
-pub AnswerAsRead is AsRead {
-  fn news(self, seen: AnswerAsRead) -> Text { @news_since(seen) }
-
-  fn after_own(self, take seen: AnswerAsRead, own: OwnChange) -> AnswerAsRead {
-    // Whoever saves an answer has read the words and levels that they replace.
-    if own is :wrote(id, content, revision)
-        and id == @question_id
-        and content.levels.any(level => @levels.has(level)) {
-      return AnswerAsRead { ..seen, words: content.text, levels: content.levels, revision }
-    }
-
-    QuestionAsRead { wording, rewordings, .. } = question_in(self).after_own(question_in(seen), own)
-    AnswerAsRead { ..seen, wording, rewordings }
-  }
-}
-
-// The latest record of the level. Its number is 0 if there's none.
-pub data LevelAsRead { number: Int, level: Level? }
-
-pub LevelAsRead is AsRead {
-  fn news(self, seen: LevelAsRead) -> Text {
-    if self == seen {
-      ""
-    } else {
-      "Someone has recorded the level as {@level?.title else "none"}."
-    }
-  }
-
-  fn after_own(self, take seen: LevelAsRead, own: OwnChange) -> LevelAsRead {
-    if own is :recorded(record) { record } else { seen }
-  }
-}
-
-// ## What the server is sent to check
-// Call these only with what a watch's `check` has returned.
-
-pub fn seen_question(question: QuestionAsRead) -> Seen<Asked> {
-  to_check(Asked { id: question.id, text: question.wording })
-}
-
-pub fn seen_answer(answer: AnswerAsRead) -> Seen<SavedAnswer> {
-  question = Asked { id: answer.question_id, text: answer.wording }
-  to_check(SavedAnswer { question, number: answer.number, content: content_of(answer) })
-}
-
-// allow(unchecked-edit): unread_changes.watch stops a press that a refresh has overtaken.
-pub fn to_check<T: Copy>(value: T) -> Seen<T> { Seen.of(value) }

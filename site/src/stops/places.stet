@@ -1,0 +1,44 @@
+// A card's tracker goes when the card does. But an answer that turns up in the same place may be
+// taken for the one that was there, so a screen remembers what was read in each.
+import ../../../share/answer_as_read { AnswerAsRead }
+import ../../../share/levels { Level }
+import ./tracked { LastRead }
+import ./unread_changes
+
+// A place is one level of one question. `shown` has each that's on the screen, with its answer.
+pub helper places(shown: [(Level, AnswerAsRead)]) {
+  var own_before = unread_changes.own_count()
+
+  // What each place first showed, until `remember` is called for it.
+  var answers = Map<(Text, Level), AnswerAsRead>()
+
+  task note_new_places {
+    restart on shown
+
+    for (level, answer) in shown {
+      _ = @answers.get_or_insert((answer.question_id, level), answer)
+    }
+  }
+
+  // For a card on a question's desk page. If any of its levels first had another answer, its words
+  // start unread, unless this person wrote them.
+  pub fn card_start(answer: AnswerAsRead) -> LastRead<AnswerAsRead> {
+    is_replacement = answer.levels.any(level => read_at(level, answer).number != answer.number)
+    unread_changes.with_own(answer, LastRead { value: answer, is_replacement }, @own_before)
+  }
+
+  // For a row of the due list, which may have left it and come back with other words or another
+  // wording.
+  pub fn row_start(level: Level, answer: AnswerAsRead) -> LastRead<AnswerAsRead> {
+    AnswerAsRead { wording, words, .. } = read_at(level, answer)
+    LastRead { value: AnswerAsRead { ..answer, wording, words } }
+  }
+
+  pub fn remember(level: Level, answer: AnswerAsRead) {
+    @answers[(answer.question_id, level)] = answer
+  }
+
+  fn read_at(level: Level, answer: AnswerAsRead) -> AnswerAsRead {
+    @answers.get((answer.question_id, level)) else answer
+  }
+}
