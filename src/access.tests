@@ -3,6 +3,7 @@ import server/access_test { Customer }
 import server/scenarios { TestClient, anonymous, checkpoint }
 import server/two_worlds
 import ../share/answer_content { Content }
+import ../share/as_read { AnswerAsRead }
 import ../share/topics { Topic }
 import ./account { joined, mailed_code, signed_in }
 import ./answers
@@ -10,9 +11,10 @@ import ./board
 import ./checks
 import ./following
 import ./helpers/deeds {
-  asked, confirm, put_back, reticking, rewrite, rewriting, set_level, take_down, write_answer,
+  asked, confirm, merging, put_back, reticking, rewrite, rewriting, set_level, take_down,
+  write_answer,
 }
-import ./helpers/lookups { as_read, read_answer, saved_answers }
+import ./helpers/lookups { saved_answers, seen_question }
 import ./main { play }
 import ./people { invited }
 import ./questions { Wording }
@@ -78,7 +80,8 @@ test "the public can't tell that an answer has been prepared for another level" 
     id = asked(ann, "Should we leave?")
     set_level(admin, :watch)
     if is_answered_now { write_answer(admin, id, "Pack a bag.", [:watch]) }
-    preparing = Server.answers.add(as_read(id), Content { text: "Evacuate.", levels: [:warning] })
+    preparing =
+      Server.answers.add(seen_question(id), Content { text: "Evacuate.", levels: [:warning] })
     _ = worlds.secretly(
       owner: admin,
       outsiders: [ann, anonymous()],
@@ -114,7 +117,6 @@ test "the public can't tell that another level's answer was edited, split, delet
     rewrite(sam, id, :watch, "Pack a bag.")
     write_answer(sam, id, "Evacuate.", [:warning])
     [public, prepared] = saved_answers(tia, id) else panic("two were written")
-    readings = [Level.advisory, Level.warning].map(level => Seen.of(read_answer(tia, id, level)))
     _ = worlds.secretly(owner: tia, outsiders: [ann, anonymous()], () => match preparation {
       :tick_another => tia.post_call(reticking(public, [:normal, :advisory, :watch]))
       :untick_another => tia.post_call(reticking(public, [:watch]))
@@ -122,8 +124,8 @@ test "the public can't tell that another level's answer was edited, split, delet
       :split_prepared => tia.post_call(Server.answers.split_off(Seen.of(public), :advisory))
       :rewrite => tia.post_call(rewriting(prepared, "Leave now."))
       :delete => tia.post_call(Server.answers.delete(Seen.of(prepared)))
-      :confirm_shared => tia.post_call(Server.checks.confirm(readings[0], [:advisory]))
-      :confirm_prepared => tia.post_call(Server.checks.confirm(readings[1], [:warning]))
+      :confirm_shared => tia.post_call(Server.checks.confirm(Seen.of(public), [:advisory]))
+      :confirm_prepared => tia.post_call(Server.checks.confirm(Seen.of(prepared), [:warning]))
     })
 
     probe_while_taken_down([ann, anonymous()], id)
@@ -133,7 +135,7 @@ test "the public can't tell that another level's answer was edited, split, delet
 
 // two_worlds can't make up the calls below, since they need an answer or two questions as they were
 // saved, a question that's taken down or a code from a mail. It does compare their replies.
-fn probe_answer(outsiders: [TestClient], guess: answers.SavedAnswer) {
+fn probe_answer(outsiders: [TestClient], guess: AnswerAsRead) {
   for outsider in outsiders {
     _ = outsider.post_call(rewriting(guess, "Stay."))
     _ = outsider.post_call(Server.answers.split_off(Seen.of(guess), :watch))
@@ -142,10 +144,8 @@ fn probe_answer(outsiders: [TestClient], guess: answers.SavedAnswer) {
 
 fn probe_while_taken_down(outsiders: [TestClient], id: Str) {
   admin = signed_in("admin")
-  (question, other) = (as_read(id), as_read(asked(admin, "Is there another way out?")))
-  for outsider in outsiders {
-    _ = outsider.post_call(Server.tidying.merge(question, other))
-  }
+  call = merging(id, asked(admin, "Is there another way out?"))
+  for outsider in outsiders { _ = outsider.post_call(call) }
 
   take_down(admin, id)
   for outsider in outsiders {
@@ -189,6 +189,7 @@ fn set_up_users(name: Str) -> Customer {
   change_answers(scientist, saved_answers(scientist, question_id)[0])
   take_down(scientist, question_id)
   put_back(scientist, question_id)
+  take_down(scientist, asked(scientist, "Is {name} rude?"))  // for the test to put back
   var wording = Wording { text: "Is the road to {name} open?", topic: :other }
   for topic in Topic.all {
     change = Edit.of(wording, Wording { ..wording, topic })
@@ -218,7 +219,7 @@ fn set_up_users(name: Str) -> Customer {
 }
 
 // These calls need an answer as it was saved, which the test can't make up.
-fn change_answers(scientist: TestClient, take shared: answers.SavedAnswer) {
+fn change_answers(scientist: TestClient, take shared: AnswerAsRead) {
   var saved = shared
   confirm(scientist, saved.question.id, Level.all)
   saved.content = scientist.send(rewriting(saved, "Yes, all day."))

@@ -1,7 +1,7 @@
 // Adding, editing, splitting and deleting answers, which only staff do.
 import calls { Edit, Seen }
 import server/backend { Staff, Tx }
-import ../share/answer_as_read { AnswerAsRead }
+import ../share/as_read { AnswerAsRead, QuestionAsRead }
 import ../share/answer_content { Content }
 import ../share/levels { Level }
 import ./access
@@ -9,13 +9,10 @@ import ./account
 import ./answer_sheet { Answer, Check, EarlierWords, Reading, Sheet, Signature }
 import ./due_rules { History }
 import ./follower_mail
-import ./questions { Asked }
+import ./questions
 import ./state { Question, State }
 
-// What a decision about an answer depends on.
-pub data SavedAnswer { question: Asked, number: Int, content: Content }
-
-pub fn to_confirm(
+pub fn to_read(
   history: History,
   question_id: Str,
   question: Question,
@@ -23,12 +20,9 @@ pub fn to_confirm(
   answer: Answer,
 ) -> AnswerAsRead {
   AnswerAsRead {
-    question_id,
-    wording: question.text,
-    rewordings: question.rewordings,
+    question: questions.to_read(question_id, question),
     number,
-    words: answer.content.text,
-    levels: answer.content.levels,
+    content: answer.content,
     revision: answer.revision,
     in_force: history.latest?.record.level,
     in_force_since: history.latest?.number else 0,
@@ -70,7 +64,7 @@ export mutation add(
   staff: Staff,
   edit db: State,
   edit tx: Tx,
-  question: Seen<Asked>,
+  question: Seen<QuestionAsRead>,
   content: Content,
 ) {
   spec id = question.value.id
@@ -78,7 +72,7 @@ export mutation add(
 
   // The words reach just the levels that were ticked, and replace nobody's.
   claim if succeeds {
-    question.value.is_current(old db) and every level: Level {
+    questions.is_current(old db, question.value) and every level: Level {
       if content.levels.has(level) {
         reading(old db, id, level) is none
           and reading(db, id, level) == signed_now(db, id, content.text, old tx)
@@ -99,7 +93,7 @@ export mutation update(
   staff: Staff,
   edit db: State,
   edit tx: Tx,
-  question: Seen<Asked>,
+  question: Seen<QuestionAsRead>,
   number: Int,
   change: Edit<Content>,
 ) -> Content {
@@ -109,7 +103,7 @@ export mutation update(
   // The caller saw both the words and the levels that they replace. Their words reach just the
   // levels that they ticked, and take none from another answer.
   claim if succeeds {
-    question.value.is_current(old db)
+    questions.is_current(old db, question.value)
       and saved_content(old db, id, number) is some(seen)
       and is_edit_of(change, seen, result)
       and every level: Level {
@@ -138,13 +132,13 @@ export mutation update(
   content
 }
 
-export mutation delete(staff: Staff, edit db: State, edit tx: Tx, seen: Seen<SavedAnswer>) {
+export mutation delete(staff: Staff, edit db: State, edit tx: Tx, seen: Seen<AnswerAsRead>) {
   spec id = seen.value.question.id
   claim db.sheets.differs_only_at(old db.sheets, id)
 
   // The caller saw the answer as it was, and only its levels are left without one.
   claim if succeeds {
-    seen.value.question.is_current(old db)
+    questions.is_current(old db, seen.value.question)
       and saved_content(old db, id, seen.value.number) == seen.value.content
       and every level: Level {
         reading(db, id, level)
@@ -162,12 +156,12 @@ export mutation split_off(
   staff: Staff,
   edit db: State,
   edit tx: Tx,
-  seen: Seen<SavedAnswer>,
+  seen: Seen<AnswerAsRead>,
   level: Level,
 ) {
   spec id = seen.value.question.id
   claim db.sheets.differs_only_at(old db.sheets, id)
-  claim if succeeds { seen.value.question.is_current(old db) }
+  claim if succeeds { questions.is_current(old db, seen.value.question) }
   claim every other: Level { reading(db, id, other) == reading(old db, id, other) }
 
   var sheet = sheet_to_decide_on(db, staff, seen)
@@ -178,15 +172,16 @@ export mutation split_off(
   save(edit db, edit tx, seen.value.question.id, sheet)
 }
 
-fn sheet_to_write(db: State, staff: Staff, question: Seen<Asked>) -> Sheet {
+fn sheet_to_write(db: State, staff: Staff, question: Seen<QuestionAsRead>) -> Sheet {
   _ = questions.as_seen(db, question)
   access.sheet(db, staff, question.value.id)
 }
 
-fn sheet_to_decide_on(db: State, staff: Staff, seen: Seen<SavedAnswer>) -> Sheet {
+// The wording, the words and the levels have to be as they were read.
+fn sheet_to_decide_on(db: State, staff: Staff, seen: Seen<AnswerAsRead>) -> Sheet {
   sheet = sheet_to_write(db, staff, Seen.of(seen.value.question))
   saved = numbered(sheet, seen.value.number)
-  seen.check_unchanged(SavedAnswer { ..seen.value, content: saved.content })
+  seen.check_unchanged(AnswerAsRead { ..seen.value, content: saved.content })
   sheet
 }
 

@@ -6,7 +6,7 @@ import ./account { joined, signed_in }
 import ./board
 import ./coverage
 import ./helpers/deeds { asked, retick, rewrite, set_level, split_off, write_answer }
-import ./helpers/lookups { as_read, last_checkers, saved_answers }
+import ./helpers/lookups { last_checkers, saved_answers, seen_question }
 import ./main { play }
 import ./people { invited }
 import ./workbench
@@ -73,7 +73,7 @@ test "of three scientists who claim Watch at once, one gets it and the rest are 
     team = ["sam", "tia", "uma"].map(name => invited(name, :scientist).0)
     id = asked(team[0], "Trail?")
     write_answer(team[0], id, "Open", [:normal])
-    (question, first) = (as_read(id), saved_answers(team[0], id)[0])
+    (question, first) = (seen_question(id), saved_answers(team[0], id)[0])
     widened = Edit.of(first.content, Content { text: "Open", levels: [:normal, :watch] })
     adding = Server.answers.add(question, Content { text: "Closed", levels: [:watch] })
 
@@ -99,7 +99,7 @@ test "an answer is saved once, even if the server crashes or its disk fails" wit
   play(() => {
     admin = signed_in("admin")
     id = asked(admin, "Trail?")
-    adding = Server.answers.add(as_read(id), Content { text: "Closed", levels: [:watch] })
+    adding = Server.answers.add(seen_question(id), Content { text: "Closed", levels: [:watch] })
     same_call = admin.with_header("idempotency-key", "first-answer")
     _ = simulate(() => same_call.post_call(adding))
     same_call.send(adding)
@@ -122,7 +122,7 @@ test "a resident or a visitor can't read, add, edit or delete a prepared answer"
         and e.kind == refusal
       expect saved_answers(stranger, id) fails e and e.kind == refusal
       expect write_answer(stranger, id, "Open", [:normal]) fails e and e.kind == refusal
-      expect stranger.send(Server.answers.update(as_read(id), 1, change)) fails e
+      expect stranger.send(Server.answers.update(seen_question(id), 1, change)) fails e
         and e.kind == refusal
       expect stranger.send(Server.answers.delete(Seen.of(saved))) fails e and e.kind == refusal
     }

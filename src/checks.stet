@@ -2,7 +2,7 @@
 // answer checks it too, in answers.stet, and due_rules.stet says when a check is due.
 import calls { Seen }
 import server/backend { Staff, Tx }
-import ../share/answer_as_read { AnswerAsRead }
+import ../share/as_read { AnswerAsRead }
 import ../share/answer_content { Levels }
 import ../share/levels { Level }
 import ../share/reasons { Reason }
@@ -35,13 +35,12 @@ pub fn level_check(
 // The question is on the board, and neither it, the answer nor the level has changed.
 pub spec fn is_still_true(db: State, seen: AnswerAsRead) -> Bool {
   records = db.level_records
-  db.questions.row(seen.question_id) is some(question)
+  db.questions.row(seen.question.id) is some(question)
     and question.status is :listed
-    and question.text == seen.wording
-    and question.rewordings == seen.rewordings
-    and access.open_sheet(db, seen.question_id).answers.get(seen.number) is some(answer)
-    and answer.content.text == seen.words
-    and answer.content.levels == seen.levels
+    and question.text == seen.question.wording
+    and question.rewordings == seen.question.rewordings
+    and access.open_sheet(db, seen.question.id).answers.get(seen.number) is some(answer)
+    and answer.content == seen.content
     and answer.revision == seen.revision
     and if seen.in_force is some(level) {
       1 <= seen.in_force_since <= records.size()
@@ -59,7 +58,7 @@ export mutation confirm(
   seen: Seen<AnswerAsRead>,
   chosen: Levels,
 ) {
-  spec read_id = seen.value.question_id
+  spec read_id = seen.value.question.id
   claim identical(db, State { ..old db, sheets: db.sheets })
   claim db.sheets.differs_only_at(old db.sheets, read_id)
   claim follower_mail.announce never called and follower_mail.write_to never called
@@ -69,13 +68,13 @@ export mutation confirm(
     is_still_true(old db, seen.value) and every level: Level {
       (was, now) = (reading(old db, read_id, level), reading(db, read_id, level))
       if chosen.has(level) {
-        seen.value.levels.has(level)
+        seen.value.content.levels.has(level)
           and was is some(before)
-          and before.text == seen.value.words
+          and before.text == seen.value.content.text
           and signed_now(db, read_id, before.text, old tx) is some(own)
           and now == Reading {
             ..before,
-            check: Check { ..own.check, confirmed_under: seen.value.wording },
+            check: Check { ..own.check, confirmed_under: seen.value.question.wording },
           }
       } else {
         now == was
@@ -83,11 +82,11 @@ export mutation confirm(
     }
   }
 
-  (id, number) = (seen.value.question_id, seen.value.number)
+  (id, number) = (seen.value.question.id, seen.value.number)
   question = access.listed_question(db, id)
   var sheet = access.sheet(db, staff, id)
   answer = answers.numbered(sheet, number)
-  check_still_true(seen, answers.to_confirm(due_rules.history(db), id, question, number, answer))
+  check_still_true(seen, answers.to_read(due_rules.history(db), id, question, number, answer))
   if chosen.first_where(level => not answer.holds_for(level)) is some(stray) {
     fail calls.invalid("That answer isn't for {stray.title}.")
   }

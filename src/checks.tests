@@ -6,7 +6,7 @@ import server/scenarios { anonymous, checkpoint, set_disk_fault, wait }
 import ./account { signed_in }
 import ./helpers/cast { Cast, begin_at_watch, begin_with_due_answer }
 import ./helpers/deeds { confirm, write_answer }
-import ./helpers/lookups { last_checkers, read_answer }
+import ./helpers/lookups { last_checkers, saved_answer }
 import ./main { play }
 import ./workbench
 
@@ -31,7 +31,7 @@ test "two scientists who only confirm at once both succeed" with scenarios {
   (tias_level, is_disk_slow) = (each(Level.advisory, Level.watch), each(false, true))
   play(() => {
     Cast { sam, tia, id, .. } = begin_with_due_answer()
-    seen = Seen.of(read_answer(tia, id, :watch))
+    seen = Seen.of(saved_answer(tia, id, :watch))
     if is_disk_slow { set_disk_fault(:slow(25ms)) }
     simulate(only: [], () => {
       presses = [(copy sam, Level.watch), (copy tia, tias_level)]
@@ -49,7 +49,7 @@ test "two scientists who only confirm at once both succeed" with scenarios {
 test "neither a resident nor a visitor can confirm" with scenarios {
   play(() => {
     Cast { tia, id, .. } = begin_with_due_answer()
-    confirming = Server.checks.confirm(Seen.of(read_answer(tia, id, :watch)), [:watch])
+    confirming = Server.checks.confirm(Seen.of(saved_answer(tia, id, :watch)), [:watch])
     expect signed_in("ann").send(confirming) fails e and e.kind is :forbidden
     expect anonymous().send(confirming) fails e and e.kind is :signed_out
     expect last_checkers(tia, id) == ["sam", "sam"]

@@ -1,7 +1,7 @@
 // The answers that are due for a check. Only staff may know. These queries take the time, so an
 // open page has them run again every few seconds.
 import server/backend { Now, Staff }
-import ../share/answer_as_read { AnswerAsRead }
+import ../share/as_read { AnswerAsRead }
 import ../share/levels { Level }
 import ../share/reasons { Reason }
 import ./access
@@ -70,10 +70,10 @@ spec fn is_oldest_first(found: [Due]) -> Bool {
 }
 
 spec fn DueRow.shows(self, db: State, found: Due, now: Moment) -> Bool {
-  @answer.question_id == found.question_id
+  @answer.question.id == found.question_id
     and @check.level == found.level
     and @followers == found.followers
-    and @answer.levels.has(found.level)
+    and @answer.content.levels.has(found.level)
     and checks.is_still_true(db, @answer)
     and every reason: Reason {
       @check.reasons.has(reason) == has_reason(db, found.question_id, found.level, reason, now)
@@ -245,7 +245,7 @@ fn row(db: State, staff: Staff, history: History, found: Due, now: Moment) -> Du
   for number, answer in access.sheet(db, staff, question_id).answers {
     if not answer.holds_for(level) { continue }
     return DueRow {
-      answer: answers.to_confirm(history, question_id, question, number, answer),
+      answer: answers.to_read(history, question_id, question, number, answer),
       check: checks.level_check(db, history, question, answer, level, now),
       followers,
     }

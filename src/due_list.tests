@@ -6,7 +6,7 @@ import ./board
 import ./following
 import ./helpers/cast { Cast, begin_after_a_rise, begin_at_watch }
 import ./helpers/deeds { asked, confirm, put_back, reword_to, set_level, take_down, write_answer }
-import ./helpers/lookups { due_levels, last_checkers, read_answer }
+import ./helpers/lookups { due_levels, last_checkers, saved_answer }
 import ./helpers/pages { answers_on, caution, due_rows_on, small_print }
 import ./main { play }
 
@@ -129,7 +129,7 @@ test "a rewording makes every level due, while the question is on the board" wit
     reword_to(sam, id, "Is the trail closed?")
     expect due_levels(tia) == [:watch, :warning] and not has_caution(id)
 
-    confirming = Server.checks.confirm(Seen.of(read_answer(tia, id, :watch)), [:watch])
+    confirming = Server.checks.confirm(Seen.of(saved_answer(tia, id, :watch)), [:watch])
     take_down(sam, id)
     expect due_levels(tia).is_empty()
     expect tia.send(confirming) fails e and e.kind is :not_found
@@ -179,7 +179,7 @@ test "the readiness totals and the officer's choices count each level's due answ
     expect tab.texts(css(".due-count")) == List.filled(3, Text("1 due for a check"))
 
     set_level(admin, :advisory)
-    confirm(admin, admin.send(Server.due_list.list()).rows[0].answer.question_id, [:advisory])
+    confirm(admin, admin.send(Server.due_list.list()).rows[0].answer.question.id, [:advisory])
     wait(5s)
     expect tab.texts(css(".due-count")) == [2, 0, 1].map(count => Text("{count} due for a check"))
     tab.click("2 due for a check")

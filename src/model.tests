@@ -3,12 +3,12 @@
 import calls { Edit, Seen }
 import random
 import server/scenarios { TestClient, anonymous, checkpoint, kill, move_clock, start, wait }
-import ../share/answer_as_read { AnswerAsRead }
 import ../share/answer_content { Content }
+import ../share/as_read { AnswerAsRead, QuestionAsRead }
 import ../share/levels { Level }
 import ../share/reasons { Reason }
 import ./account { joined, signed_in }
-import ./answers { SavedAnswer }
+import ./answers
 import ./board { Entry }
 import ./checks
 import ./coverage { Coverage }
@@ -17,7 +17,7 @@ import ./following
 import ./helpers/deeds { asked, confirm, merge, retick, reticking, rewrite, set_level, split_off }
 import ./main { play }
 import ./people { invited }
-import ./questions { Asked, Wording }
+import ./questions { Wording }
 import ./tidying
 import ./workbench
 
@@ -319,7 +319,7 @@ fn Card.write(edit self, ticks: [Level], written: Cell) -> Bool {
 // ## The server
 
 // `answers` are a question's as staff last saw them. A screen keeps those after a take-down.
-data Screen { question: Asked, answers: List<SavedAnswer> = [], readings: List<AnswerAsRead> = [] }
+data Screen { question: QuestionAsRead, answers: List<AnswerAsRead> = [] }
 data Town { officer: TestClient, people: List<TestClient>, screens: List<Screen> = [] }
 
 fn Town.client(self, person: Person) -> TestClient { @people[Int(person)] }
@@ -331,7 +331,9 @@ fn Town.send(edit self, step: Step, turn: Int) -> Bool {
     :ask(by, words) => {
       id = asked(@client(by), words.text()) catch refusal { return is_fair(refusal) }
       if not @screens.any(screen => screen.question.id == id) {
-        @screens.push(Screen { question: Asked { id, text: words.text() } })
+        @screens.push(Screen {
+          question: QuestionAsRead { id, wording: words.text(), rewordings: 0 },
+        })
       }
     }
     :restart => {
@@ -387,25 +389,26 @@ fn Town.act(self, client: TestClient, screen: Screen, action: Action, turn: Int)
       client.send(Server.answers.delete(Seen.of(saved)))
     }
     :confirm(picked, other) => {
-      seen = screen.readings.first_where(it => it.levels.has(picked)) else return false
+      seen = screen.answer_for(picked) else return false
       client.send(Server.checks.confirm(Seen.of(seen), [picked, other]))
     }
     :reword(words) => {
-      wording = Wording { text: screen.question.text, topic: :other }
+      wording = Wording { text: screen.question.wording, topic: :other }
       change = Edit.of(wording, Wording { ..wording, text: words.text() })
       _ = client.send(Server.tidying.reword(id, change))
     }
     :take_down => client.send(Server.tidying.take_down(question))
     :put_back => client.send(Server.tidying.put_back(id))
     :merge(into) => {
-      client.send(Server.tidying.merge(question, Seen.of(@screens[into % @screens.size].question)))
+      kept = @screens[into % @screens.size].question
+      client.send(Server.tidying.merge(question, kept.id, Seen.of(kept.wording)))
     }
   }
 
   true
 }
 
-fn Screen.answer_for(self, level: Level) -> SavedAnswer? {
+fn Screen.answer_for(self, level: Level) -> AnswerAsRead? {
   @answers.first_where(it => it.content.levels.has(level))
 }
 
@@ -433,8 +436,8 @@ fn Town.expect_due(self, model: Model) {
   for i, row in found.rows {
     (place, level) = due[i]
     cell = model.cards[place].cells.get(level) else panic("it's due")
-    expect row.answer.question_id == @screens[place].question.id and row.check.level == level
-    expect row.answer.words == cell.text and row.check.last.checker == cell.mark.checker.name
+    expect row.answer.question.id == @screens[place].question.id and row.check.level == level
+    expect row.answer.content.text == cell.text and row.check.last.checker == cell.mark.checker.name
     expect row.check.reasons == model.reasons(level, cell.mark)
   }
 
@@ -485,11 +488,10 @@ fn Town.expect_like(edit self, model: Model) {
       expect page.earlier_words?.author == said_before.map(it => it.1.name)
     }
 
-    @screens[place].question.text = card.words.text()
+    @screens[place].question.wording = card.words.text()
     if card.is_listed() {
       signed = @officer.send(Server.workbench.one(id)).answers
-      @screens[place].answers = signed.map(it => copy it.saved)
-      @screens[place].readings = signed.map(it => copy it.as_read)
+      @screens[place].answers = signed.map(it => copy it.as_read)
       for check in signed.flat_map(it => copy it.checks) {
         mark = card.cells.get(check.level)?.mark else panic("the model has no answer there")
         expect check.last.checker == mark.checker.name

@@ -76,7 +76,7 @@ test "in older data, a level's check is the name and time that it shows" with sc
     () => {
       tia = invited("tia", :scientist).0
       rows = tia.send(Server.due_list.list()).rows
-      expect rows.map(it => it.answer.wording) == ["bridge?"]
+      expect rows.map(it => it.answer.question.wording) == ["bridge?"]
         and rows[0].check.last.checker == "Sam"
       expect rows[0].check.reasons == [:level_rose]
       expect small_print(open_tab("/", browser: "visitor"))

@@ -1,30 +1,37 @@
 // Asking a question.
 import calls { Seen }
 import server/backend { Tx, User }
-import ../share/answer_as_read
+import ../share/as_read { QuestionAsRead }
 import ../share/topics { Topic }
 import ./access
 import ./search
 import ./state { Follow, Question, QuestionText, State }
 
 pub data Wording { text: QuestionText, topic: Topic }
-pub data Asked { key id: Text, text: Text }
 
-// The question is on the board, in just these words.
-pub spec fn Asked.is_current(self, db: State) -> Bool {
-  db.is_listed(@id) and db.questions.row(@id)?.text == @text
+pub fn to_read(id: Str, question: Question) -> QuestionAsRead {
+  QuestionAsRead { id, wording: question.text, rewordings: question.rewordings }
 }
 
-// Returns the question, unless it's been reworded since the caller read it. Their answer or their
-// decision may then no longer fit.
-pub fn as_seen(db: State, seen: Seen<Asked>) -> Question {
-  saved = access.listed_question(db, seen.value.id)
-  seen.check_unchanged(
-    Asked { id: seen.value.id, text: saved.text },
-    message: answer_as_read.news_of_rewording(saved.text),
-  )
+// The question is on the board, in just these words.
+pub spec fn is_worded(db: State, id: Str, wording: Str) -> Bool {
+  db.is_listed(id) and db.questions.row(id)?.text == wording
+}
 
+pub spec fn is_current(db: State, seen: QuestionAsRead) -> Bool {
+  is_worded(db, seen.id, seen.wording)
+}
+
+// Returns the question, unless its wording isn't the one that the caller read. Their answer or
+// their decision may then no longer fit.
+pub fn as_worded(db: State, id: Str, wording: Seen<Text>) -> Question {
+  saved = access.listed_question(db, id)
+  wording.check_unchanged(saved.text, message: as_read.news_of_rewording(saved.text))
   saved
+}
+
+pub fn as_seen(db: State, seen: Seen<QuestionAsRead>) -> Question {
+  as_worded(db, seen.value.id, Seen.of(seen.value.wording))
 }
 
 // The questions that these words lead to, after any merges. Each is listed or taken down, and only
@@ -60,13 +67,15 @@ fn add(edit db: State, edit tx: Tx, user: User, wording: Wording) -> Text {
   id
 }
 
+pub data Suggestion { key id: Text, text: Text }
+
 const most_suggestions = 4
 
 // The questions that share the most words with what's being typed.
-export query similar(_user: User, db: State, typed: Text) -> List<Asked> {
+export query similar(_user: User, db: State, typed: Text) -> List<Suggestion> {
   keywords = search.keywords(typed)
   var scored = access.listed_questions(db).map(((id, question)) => {
-    (search.count_found(keywords, question.text), Asked { id, text: question.text })
+    (search.count_found(keywords, question.text), Suggestion { id, text: question.text })
   })
 
   scored.retain(((score, _)) => score > 0)

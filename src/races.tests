@@ -3,19 +3,19 @@
 import calls { Edit, Seen }
 import tasks
 import server/scenarios { TestClient, set_disk_fault, wait }
-import ../share/answer_as_read { AnswerAsRead }
 import ../share/answer_content { Content }
+import ../share/as_read { AnswerAsRead, QuestionAsRead }
 import ./account { signed_in }
-import ./answers { SavedAnswer }
+import ./answers
 import ./board
 import ./checks
 import ./coverage
 import ./following
 import ./helpers/deeds { asked, reticking, rewriting, set_level, write_answer }
-import ./helpers/lookups { as_read, read_answer, saved_answers }
+import ./helpers/lookups { saved_answers, seen_question }
 import ./main { play }
 import ./people { invited }
-import ./questions { Asked, Wording }
+import ./questions { Wording }
 import ./tidying
 import ./workbench
 
@@ -43,10 +43,9 @@ data Racer { move: Move, delay: Delay }
 
 // A question with one answer, a duplicate of it with none, and words that no question has yet.
 data Course {
-  question: Seen<Asked>,
-  answer: SavedAnswer,
-  reading: AnswerAsRead,
-  duplicate: Seen<Asked>,
+  question: Seen<QuestionAsRead>,
+  answer: AnswerAsRead,
+  duplicate: Seen<QuestionAsRead>,
   new_words: Text,
 }
 
@@ -54,16 +53,15 @@ fn lay_out(admin: TestClient, name: Str) -> Course {
   (id, duplicate_id) = (asked(admin, "Is {name} open?"), asked(admin, "Can we use {name}?"))
   write_answer(admin, id, "Open", [:normal, :advisory])
   Course {
-    question: as_read(id),
+    question: seen_question(id),
     answer: saved_answers(admin, id)[0],
-    reading: read_answer(admin, id, :normal),
-    duplicate: as_read(duplicate_id),
+    duplicate: seen_question(duplicate_id),
     new_words: "Is {name} closed?",
   }
 }
 
-fn rewording(question: Seen<Asked>, text: Str) -> calls.ExportCall<Wording> {
-  wording = Wording { text: question.value.text, topic: :other }
+fn rewording(question: Seen<QuestionAsRead>, text: Str) -> calls.ExportCall<Wording> {
+  wording = Wording { text: question.value.wording, topic: :other }
   Server.tidying.reword(question.value.id, Edit.of(wording, Wording { ..wording, text }))
 }
 
@@ -82,19 +80,20 @@ fn Course.make(self, client: TestClient, move: Move, text: Str) -> Int {
     :rewrite => client.post_call(rewriting(@answer, text))
     :split_off => client.post_call(Server.answers.split_off(Seen.of(@answer), :advisory))
     :delete => client.post_call(Server.answers.delete(Seen.of(@answer)))
-    :confirm_normal => client.post_call(Server.checks.confirm(Seen.of(@reading), [:normal]))
-    :confirm_both =>
-      client.post_call(Server.checks.confirm(Seen.of(@reading), [:normal, :advisory]))
-    :reword => client.post_call(rewording(@question, "{@question.value.text} {text}"))
+    :confirm_normal => client.post_call(Server.checks.confirm(Seen.of(@answer), [:normal]))
+    :confirm_both => client.post_call(Server.checks.confirm(Seen.of(@answer), [:normal, :advisory]))
+    :reword => client.post_call(rewording(@question, "{@question.value.wording} {text}"))
     :reword_to_new_words => client.post_call(rewording(@question, @new_words))
     :reword_duplicate_to_new_words => client.post_call(rewording(@duplicate, @new_words))
     :ask_new_words => client.post_call(asking(@new_words))
-    :ask_again => client.post_call(asking(@question.value.text))
+    :ask_again => client.post_call(asking(@question.value.wording))
     :take_down => client.post_call(Server.tidying.take_down(@question))
     :answer_duplicate =>
       client.post_call(Server.answers.add(@duplicate, Content { text, levels: [:watch] }))
     :follow_duplicate => client.post_call(Server.following.set(@duplicate.value.id, true))
-    :merge_duplicate => client.post_call(Server.tidying.merge(@duplicate, @question))
+    :merge_duplicate => client.post_call(
+      Server.tidying.merge(@duplicate, @question.value.id, Seen.of(@question.value.wording))
+    )
   }
 
   expect reply.status() < 500
@@ -124,18 +123,18 @@ fn Course.outcome(self, admin: TestClient, statuses: List<Int>) -> Outcome {
 }
 
 // This is none for a question that has been merged.
-fn remains(admin: TestClient, question: Asked) -> Remains? {
+fn remains(admin: TestClient, question: QuestionAsRead) -> Remains? {
   bench = admin.send(Server.workbench.one(question.id)) catch refusal {
     expect refusal.kind is :not_found
     return none
   }
 
-  ticks = bench.answers.flat_map(it => copy it.saved.content.levels)
+  ticks = bench.answers.flat_map(it => copy it.as_read.content.levels)
   expect Set.of(ticks).size == ticks.size
   Remains {
     followers: bench.entry.followers,
-    is_reworded: bench.entry.text != question.text,
-    answers: bench.answers.map(it => (copy it.saved.content, copy it.author)),
+    is_reworded: bench.entry.text != question.wording,
+    answers: bench.answers.map(it => (copy it.as_read.content, copy it.author)),
     checks: bench.answers
       .flat_map(it => copy it.checks)
       .map(it => (copy it.last.checker, it.reasons.is_empty())),

@@ -1,9 +1,10 @@
 // What staff do to keep the board in order. None of it changes an answer.
 import calls { Edit, Seen }
 import server/backend { Staff, Tx }
+import ../share/as_read { QuestionAsRead }
 import ./access { Asker }
 import ./follower_mail
-import ./questions { Asked, Wording }
+import ./questions { Wording }
 import ./state { Follow, Follows, Question, State }
 import ./wordings
 
@@ -35,9 +36,9 @@ fn check_may_have_words(db: State, id: Str, text: Str) {
 }
 
 // Its answers and followers are kept, in case it's put back.
-export mutation take_down(_: Staff, edit db: State, seen: Seen<Asked>) {
+export mutation take_down(_: Staff, edit db: State, seen: Seen<QuestionAsRead>) {
   claim identical(db, State { ..old db, questions: db.questions })
-  claim if succeeds { seen.value.is_current(old db) }
+  claim if succeeds { questions.is_current(old db, seen.value) }
 
   saved = questions.as_seen(db, seen)
   db.questions.put(seen.value.id, Question { ..saved, status: :taken_down })
@@ -67,23 +68,24 @@ export mutation merge(
   staff: Staff,
   edit db: State,
   edit tx: Tx,
-  duplicate: Seen<Asked>,
-  kept: Seen<Asked>,
+  duplicate: Seen<QuestionAsRead>,
+  kept_id: Text,
+  kept_wording: Seen<Text>,
 ) {
   claim identical(db.sheets, old db.sheets)
   claim if succeeds {
-    duplicate.value.is_current(old db)
-      and kept.value.is_current(old db)
-      and db.questions.row(duplicate.value.id)?.status == :merged(kept.value.id)
+    questions.is_current(old db, duplicate.value)
+      and questions.is_worded(old db, kept_id, kept_wording.value)
+      and db.questions.row(duplicate.value.id)?.status == :merged(kept_id)
   }
 
-  (id, kept_id) = (duplicate.value.id, kept.value.id)
+  id = duplicate.value.id
   saved = questions.as_seen(db, duplicate)
   if kept_id == id {
     fail calls.invalid("A question can't be merged into itself.")
   }
 
-  _ = questions.as_seen(db, kept)
+  _ = questions.as_worded(db, kept_id, kept_wording)
   if access.sheet(db, staff, id).answers.size > 0 {
     fail calls.invalid(
       "This question's answers would be lost. Delete them first, or merge the other way."

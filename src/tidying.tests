@@ -5,8 +5,8 @@ import ./account { joined, signed_in }
 import ./answers
 import ./board { Entry }
 import ./following
-import ./helpers/deeds { asked, merge, put_back, set_level, take_down, write_answer }
-import ./helpers/lookups { as_read, followers_of, listed_texts }
+import ./helpers/deeds { asked, merge, merging, put_back, set_level, take_down, write_answer }
+import ./helpers/lookups { followers_of, listed_texts, seen_question }
 import ./helpers/pages { answers_on }
 import ./main { play }
 import ./questions
@@ -40,7 +40,7 @@ test "a question that's taken down leaves every list, and comes back whole"
     id = asked(ann, "Trail?")
     write_answer(admin, id, "Open", [:normal])
     set_level(admin, :normal)
-    late = Server.answers.add(as_read(id), Content { text: "Closed", levels: [:watch] })
+    late = Server.answers.add(seen_question(id), Content { text: "Closed", levels: [:watch] })
 
     tab = admin.open_tab("/desk/questions/{id}")
     expect tab.has_text(css("hgroup"), "from ann")
@@ -72,7 +72,7 @@ test "a resident can't tidy even their own question" with scenarios {
     change =
       Edit.of(Wording { text: "Trail?", topic: :other }, Wording { text: "Water?", topic: :other })
     expect ann.send(Server.tidying.reword(id, change)) fails e and e.kind is :forbidden
-    for call in [Server.tidying.take_down(as_read(id)), Server.tidying.put_back(id)] {
+    for call in [Server.tidying.take_down(seen_question(id)), Server.tidying.put_back(id)] {
       expect ann.send(call) fails e and e.kind is :forbidden
     }
   })
@@ -111,10 +111,7 @@ test "a merge can't lose answers, or make a circle" with scenarios {
   play(() => {
     admin = signed_in("admin")
     (one, two) = (asked(admin, "One?"), asked(admin, "Two?"))
-    (forward, backward) = (
-      Server.tidying.merge(as_read(one), as_read(two)),
-      Server.tidying.merge(as_read(two), as_read(one)),
-    )
+    (forward, backward) = (merging(one, two), merging(two, one))
     expect merge(admin, one, one) fails e and e.message.contains("itself")
     expect joined("ann").send(forward) fails e and e.kind is :forbidden
     admin.send(forward)

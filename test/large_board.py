@@ -83,8 +83,8 @@ def check_earlier_words(questions):
 
 
 def reword(question):
-    wording = {"text": question["text"], "topic": "travel"}
-    change = {"was": wording, "now": wording | {"text": question["text"].replace("open", "shut")}}
+    wording = {"text": question["wording"], "topic": "travel"}
+    change = {"was": wording, "now": wording | {"text": question["wording"].replace("open", "shut")}}
     call("tidying/reword", id=question["id"], change=change)
 
 
@@ -105,8 +105,8 @@ def check_due_list(questions):
         started = time.monotonic()
         rows += call("due_list/list", wanted_page=page)["rows"]
         seconds.append(time.monotonic() - started)
-    assert [(row["answer"]["question_id"], row["check"]["level"]) for row in rows] == expected
-    assert all(len(row["answer"]["words"]) == 2000 for row in rows)
+    assert [(row["answer"]["question"]["id"], row["check"]["level"]) for row in rows] == expected
+    assert all(len(row["answer"]["content"]["text"]) == 2000 for row in rows)
     assert statistics.median(seconds) < 0.5, statistics.median(seconds)
 
     # Eight people confirm the first answer at once, and then one presses for words that have gone.
@@ -114,17 +114,15 @@ def check_due_list(questions):
     with ThreadPoolExecutor(RACERS) as pool:
         list(pool.map(lambda _: call("checks/confirm", seen=seen, chosen=["warning"]), range(RACERS)))
     assert timed("due_list/list", level="warning")["total"] == QUESTIONS // 2 - 1
-    content, words = {"text": seen["words"], "levels": ["warning"]}, "\U0001f525" * 2000
-    question = {"id": seen["question_id"], "text": seen["wording"]}
+    content, words = seen["content"], "\U0001f525" * 2000
     change = {"was": content, "now": content | {"text": words}}
-    call("answers/update", question=question, number=seen["number"], change=change)
+    call("answers/update", question=seen["question"], number=seen["number"], change=change)
     assert words in send("checks/confirm", seen=seen, chosen=["warning"])[1]["message"]
 
 
 def race_for_warning(pool, number):
     """Of the saves that claim Warning at once, one is kept and shown, and the rest are told why not."""
-    text = f"Is bridge {number} open?"
-    question = {"id": call("questions/ask", wording={"text": text, "topic": "travel"}), "text": text}
+    question = app.add_question(f"Is bridge {number} open?", {})
     start_line = threading.Barrier(RACERS, timeout=60)
 
     def claim(racer):
@@ -151,14 +149,14 @@ def race_for_words(pool, number):
         start_line.wait()
         if question is None:
             return send("questions/ask", wording=wording)
-        change = {"was": wording | {"text": question["text"]}, "now": wording}
+        change = {"was": wording | {"text": question["wording"]}, "now": wording}
         return send("tidying/reword", id=question["id"], change=change)
 
     *rewordings, (_, asked_id) = pool.map(claim, questions + [None])
     assert all(status == 200 or text in body["message"] for status, body in rewordings), rewordings
     assert [entry["id"] for entry in call("board/list", words=f"ferry{number:03}")["entries"]] == [asked_id]
 
-    call("tidying/take_down", seen={"id": asked_id, "text": text})
+    call("tidying/take_down", seen={"id": asked_id, "wording": text, "rewordings": 0})
     assert "taken that question down" in send("questions/ask", wording={"text": text, "topic": "other"})[1]["message"]
     call("tidying/put_back", id=asked_id)
 

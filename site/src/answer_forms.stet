@@ -5,7 +5,7 @@ import editing { Draft }
 import form_state
 import icons { Icon }
 import widgets/toasts
-import ../../share/answer_as_read { AnswerAsRead }
+import ../../share/as_read { AnswerAsRead }
 import ../../share/answer_content { Content }
 import ../../share/levels { Level }
 import ../../src/answers
@@ -14,12 +14,12 @@ import ./stops/tracked
 import ./stops/unread_changes
 
 pub fn levels_answered(bench: Workbench, except_by: Int? = none) -> List<Level> {
-  others = bench.answers.filter(answer => answer.saved.number != except_by)
-  Level.all.filter(level => others.any(answer => answer.saved.content.levels.has(level)))
+  others = bench.answers.filter(answer => answer.as_read.number != except_by)
+  Level.all.filter(level => others.any(answer => answer.as_read.content.levels.has(level)))
 }
 
 pub view NewAnswerForm(bench: Workbench, suggested: Level?) {
-  live changes = unread_changes.watch(tracked.question_of(bench))
+  live changes = unread_changes.watch(bench.question)
   live taken = levels_answered(bench)
   var draft = Draft<Content>.blank().preset((edit new) => {
     if suggested is some(level) and not @taken.has(level) { new.levels.push(Draft.of(level)) }
@@ -27,7 +27,7 @@ pub view NewAnswerForm(bench: Workbench, suggested: Level?) {
 
   // A stored draft is named by this, so after a rewording it's only listed, and isn't put back in
   // the form. A rewording that comes while the form is open stops one save instead.
-  var begun_under = tracked.question_of(bench)
+  var begun_under = copy bench.question
 
   // If a colleague takes the last level, what's been typed here stays.
   if @taken.size == Level.all.size and @draft.text.text().is_empty() {
@@ -42,7 +42,7 @@ pub view NewAnswerForm(bench: Workbench, suggested: Level?) {
     on.submit={
       // The mutation is given `form` itself, so that a reloaded page can tell if it was saved.
       (question, typed) = (@changes.check(), @draft.value())
-      await Server.answers.add(tracked.seen_question(question), form) catch e {
+      await Server.answers.add(tracked.to_check(question), form) catch e {
         await @changes.explain(e)
       }
       if typed is some(content) { unread_changes.note_own(:wrote(question.id, content, 0)) }
@@ -64,24 +64,24 @@ pub view NewAnswerForm(bench: Workbench, suggested: Level?) {
 }
 
 pub view AnswerEditor(bench: Workbench, answer: AnswerAsRead, on.close) {
-  live changes = unread_changes.watch(tracked.at_any_level(answer))
+  live changes = unread_changes.watch(answer.at_any_level())
   live taken = levels_answered(bench, except_by: answer.number)
 
   // A form takes a list for one part, so two people's ticks would clash. It's therefore told only
   // of new words, and a colleague's ticks are put into its draft here, a level at a time.
-  var first_levels = copy answer.levels
-  var latest_levels = copy answer.levels
-  live told = Content { text: answer.words, levels: @first_levels }
+  var first_levels = copy answer.content.levels
+  var latest_levels = copy answer.content.levels
+  live told = Content { text: answer.content.text, levels: @first_levels }
   var draft = Draft.of(@told)
 
   task keep_both_ticks {
-    restart on answer.levels
+    restart on answer.content.levels
 
-    if answer.levels == @latest_levels { return }
-    both = levels.merged(@latest_levels, ticked_in(@draft), answer.levels)
+    if answer.content.levels == @latest_levels { return }
+    both = levels.merged(@latest_levels, ticked_in(@draft), answer.content.levels)
     @draft.levels.clear()
     for level in both { @draft.levels.push(Draft.of(level)) }
-    @latest_levels = answer.levels
+    @latest_levels = answer.content.levels
   }
 
   live stops = unread_changes.form_stops(
@@ -92,20 +92,20 @@ pub view AnswerEditor(bench: Workbench, answer: AnswerAsRead, on.close) {
 
   // The form's own stop shows the answer's change, but not the question's.
   fn count_answer_as_read() {
-    AnswerAsRead { words, levels, revision, .. } = answer
-    @changes.count_as_read(AnswerAsRead { ..@changes.known(), words, levels, revision })
+    AnswerAsRead { content, revision, .. } = answer
+    @changes.count_as_read(AnswerAsRead { ..@changes.known(), content, revision })
   }
 
   fn save(from_form: Edit<Content>) {
     seen = @changes.check()
-    (was, content) = (tracked.content_of(seen), form_state.typed(from_form))
-    question = tracked.seen_question(tracked.question_in(seen))
+    (was, content) = (seen.content, form_state.typed(from_form))
+    question = tracked.to_check(seen.question)
 
     // The form's own Edit lets it ask about a clash of words at once, but names the first levels.
-    change = if seen.levels == @first_levels { from_form } else { Edit.of(was, content) }
+    change = if seen.content.levels == @first_levels { from_form } else { Edit.of(was, content) }
     await Server.answers.update(question, seen.number, change) catch e { await @changes.explain(e) }
     if content != was {
-      unread_changes.note_own(:wrote(seen.question_id, content, seen.revision + 1))
+      unread_changes.note_own(:wrote(seen.question.id, content, seen.revision + 1))
     }
 
     await on.close()

@@ -63,7 +63,8 @@ fn BusyServer.result(self, query: Str) -> Text {
     "board/one" => `{"bulletin": BULLETIN, "entry": ENTRY, "earlier_words": null}`
     "following/list" => `{"bulletin": BULLETIN, "entries": [ENTRY], "wants_mail": true}`
     "workbench/one" =>
-      `{"bulletin": BULLETIN, "entry": ENTRY, "asker": {"id": "1", "name": "Ann"}, "answers": []}`
+      `{"bulletin": BULLETIN, "entry": ENTRY, "asker": {"id": "1", "name": "Ann"}, "answers": [], `
+        + `"question": {"id": "1", "wording": "Water?", "rewordings": 0}}`
     "due_list/counts" => "[0, 0, 0, 0]"
     "due_list/list" => `{"bulletin": BULLETIN, "rows": [], "total": 0, "page": 1, "page_count": 1}`
     "coverage/readiness" =>

@@ -54,7 +54,7 @@ view DueScreen(edit level: Level? = none, edit page: Int = 1) at "/desk/due" in 
   }
 }
 
-fn key_of(row: DueRow) -> Text { "{row.answer.question_id} {row.check.level.name}" }
+fn key_of(row: DueRow) -> Text { "{row.answer.question.id} {row.check.level.name}" }
 
 view DueCard(row: DueRow, place: Int, memory: places) {
   live level = row.check.level
@@ -66,22 +66,22 @@ view DueCard(row: DueRow, place: Int, memory: places) {
 
   <article class="card entry">
     <div class="entry-foot">
-      <h2 class="written">{row.answer.wording}</h2>
+      <h2 class="written">{row.answer.question.wording}</h2>
       <LevelBadge level={@level}/>
     </div>
-    <div class="answer level-{@level.name}"><p class="written">{row.answer.words}</p></div>
+    <div class="answer level-{@level.name}"><p class="written">{row.answer.content.text}</p></div>
     <div><LastCheck check={row.check}/></div>
     <div class="row">
       <StillHolds
         changes={@changes}
         chosen={[@level]}
         place={place}
-        aria-label="Still holds for {@level.title}: {row.answer.wording}"
+        aria-label="Still holds for {@level.title}: {row.answer.question.wording}"
       />
       <a
         class="button small"
-        href="/desk/questions/{row.answer.question_id}"
-        aria-label="Edit for {@level.title}: {row.answer.wording}"
+        href="/desk/questions/{row.answer.question.id}"
+        aria-label="Edit for {@level.title}: {row.answer.question.wording}"
       >
         "Edit"
       </a>

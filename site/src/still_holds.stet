@@ -1,7 +1,7 @@
 // The button that confirms an answer, and what's shown if that's refused.
 import widgets/dialog
 import widgets/toasts
-import ../../share/answer_as_read { AnswerAsRead }
+import ../../share/as_read { AnswerAsRead }
 import ../../share/answer_content { Levels }
 import ../../share/levels { Level }
 import ../../src/checks

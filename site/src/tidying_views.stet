@@ -8,16 +8,16 @@ import text_search
 import widgets/combobox
 import widgets/dialog
 import widgets/menus { Menu, MenuItem, MenuLink }
+import ../../share/as_read { QuestionAsRead }
 import ../../share/topics { Topic }
 import ../../src/access { Asker }
 import ../../src/coverage { Coverage }
-import ../../src/questions { Asked, Wording }
+import ../../src/questions { Wording }
 import ../../src/tidying { TakenDown }
-import ./stops/tracked { QuestionAsRead }
+import ./stops/tracked
 import ./ask_screen { TopicOptions }
 import ./layout { Field }
 import ./stops/unread_changes { watch }
-import ../../share/answer_as_read
 
 pub view QuestionMenu(question: QuestionAsRead, topic: Topic) {
   live changes = watch(question)
@@ -56,7 +56,7 @@ pub view QuestionMenu(question: QuestionAsRead, topic: Topic) {
 action take_down(changes: watch<QuestionAsRead>) {
   skip if running
 
-  await Server.tidying.take_down(tracked.seen_question(changes.check())) catch e {
+  await Server.tidying.take_down(tracked.to_check(changes.check())) catch e {
     await changes.explain(e)
   }
 
@@ -69,11 +69,6 @@ action open_kept(id: Text) { router.replace("/desk/questions/{id}") }
 // was picked, so that's the one which the server has to check.
 fn to_option(question: Coverage) -> combobox.Option {
   combobox.Option { value: "{question.id} {question.text}", label: question.text }
-}
-
-fn from_choice(choice: Str) -> Asked {
-  (id, text) = choice.cut(' ')
-  Asked { id, text: text else panic("every option's value came from to_option") }
 }
 
 view RewordDialog(question: QuestionAsRead, topic: Topic, on.close) {
@@ -126,12 +121,14 @@ view MergeDialog(duplicate: QuestionAsRead, changes: watch<QuestionAsRead>, on.c
     .map(it => to_option(it))
 
   fn merge(choice: Text) {
+    (kept_id, some(picked)) = choice.cut(' ') else panic("every option's value came from to_option")
+
     // allow(unchecked-edit): this is the wording that was picked, which no refresh changes.
-    kept = Seen.of(from_choice(choice))
-    await Server.tidying.merge(tracked.seen_question(changes.check()), kept) catch e {
+    kept_wording = Seen.of(Text(picked))
+    await Server.tidying.merge(tracked.to_check(changes.check()), kept_id, kept_wording) catch e {
       // Once a refusal has quoted the kept question's new wording, that's the one which is picked.
-      if @listed?.first_where(it => it.id == kept.value.id) is some(now)
-          and e.message == answer_as_read.news_of_rewording(now.text) {
+      if @listed?.first_where(it => it.id == kept_id) is some(now)
+          and e.message == as_read.news_of_rewording(now.text) {
         @reworded_pick = to_option(now)
         fail e
       }
@@ -139,7 +136,7 @@ view MergeDialog(duplicate: QuestionAsRead, changes: watch<QuestionAsRead>, on.c
       await changes.explain(e)
     }
 
-    open_kept(kept.value.id)
+    open_kept(kept_id)
   }
 
   <dialog.Dialog aria-label="Merge a duplicate" on.close={on.close()}>

@@ -2,10 +2,10 @@
 import widgets/dialog
 import widgets/menus { Menu, MenuItem }
 import widgets/relative_time { RelativeTime }
-import ../../share/answer_as_read { AnswerAsRead }
+import ../../share/as_read { AnswerAsRead }
 import ../../share/answer_content { Content }
 import ../../share/levels { Level }
-import ../../src/answers { SavedAnswer }
+import ../../src/answers
 import ../../src/workbench { SignedAnswer, Workbench }
 import ./answer_forms { AnswerEditor, NewAnswerForm, levels_answered }
 import ./check_views { LastCheck }
@@ -15,7 +15,7 @@ import ./entry_card { EntryDetails }
 import ./level_views { LevelBadge }
 import ./still_holds { StillHolds }
 import ./stops/places { places }
-import ./stops/tracked { LastRead, at_any_level }
+import ./stops/tracked { LastRead }
 import ./stops/unread_changes { watch }
 import ./tidying_views { AskerLink, QuestionMenu }
 
@@ -23,7 +23,9 @@ import ./tidying_views { AskerLink, QuestionMenu }
 view WorkbenchScreen(id: Text, level: Level? = none) at "/desk/questions/{id}" in DeskLayout {
   live bench = await Server.workbench.one(id)
   live memory = places(
-    @bench.answers.flat_map(it => it.as_read.levels.map(ticked => (ticked, copy it.as_read)))
+    @bench.answers.flat_map(
+      it => it.as_read.content.levels.map(ticked => (ticked, copy it.as_read))
+    )
   )
 
   <title>{@bench.entry.text}</title>
@@ -33,14 +35,14 @@ view WorkbenchScreen(id: Text, level: Level? = none) at "/desk/questions/{id}" i
       <h1 class="written">{@bench.entry.text}</h1>
       <p><EntryDetails entry={@bench.entry}/>" · "<AskerLink asker={@bench.asker}/></p>
     </hgroup>
-    <QuestionMenu question={tracked.question_of(@bench)} topic={@bench.entry.topic}/>
+    <QuestionMenu question={@bench.question} topic={@bench.entry.topic}/>
   </header>
   <CoverageStrip bench={@bench}/>
   <div class="workbench">
     <div class="stack">
       if @bench.answers.is_empty() { <p class="empty">"No answers have been written yet."</p> }
       // allow(old-index): the place only shows that a card has moved, and nothing is found by it.
-      for place, answer in @bench.answers key answer.saved.number {
+      for place, answer in @bench.answers key answer.as_read.number {
         <AnswerCard
           bench={@bench}
           answer={answer}
@@ -73,12 +75,12 @@ view CoverageStrip(bench: Workbench) {
 view AnswerCard(bench: Workbench, answer: SignedAnswer, place: Int, start: LastRead<AnswerAsRead>) {
   // These outlast the buttons, which go while the editor is open.
   live to_confirm = watch(answer.as_read, start: start)
-  live to_decide = watch(at_any_level(answer.as_read), start: LastRead {
+  live to_decide = watch(answer.as_read.at_any_level(), start: LastRead {
     ..start,
-    value: at_any_level(start.value),
+    value: start.value.at_any_level(),
   })
 
-  live ticked = answer.saved.content.levels
+  live ticked = answer.as_read.content.levels
   live is_public = bench.bulletin is some(current) and @ticked.has(current.level)
   var is_editing = false
 
@@ -92,13 +94,13 @@ view AnswerCard(bench: Workbench, answer: SignedAnswer, place: Int, start: LastR
           if @is_public { "Public now" } else { "Prepared, not public" }
         </span>
       </div>
-      <p class="written">{answer.saved.content.text}</p>
+      <p class="written">{answer.as_read.content.text}</p>
       <div class="row">
         <small class="muted">
           "{answer.author} · " <RelativeTime at={answer.saved_at} is_past={true}/>
         </small>
         <AnswerButtons
-          saved={answer.saved}
+          answer={answer.as_read}
           changes={@to_decide}
           is_public={@is_public}
           on.open_editor={@is_editing = true}
@@ -159,12 +161,12 @@ view LevelChecks(answer: SignedAnswer, changes: watch<AnswerAsRead>, place: Int)
 }
 
 view AnswerButtons(
-  saved: SavedAnswer,
+  answer: AnswerAsRead,
   changes: watch<AnswerAsRead>,
   is_public: Bool,
   on.open_editor,
 ) {
-  live ticked = Level.all.filter(level => saved.content.levels.has(level))
+  live ticked = Level.all.filter(level => answer.content.levels.has(level))
   live name = "the answer for {levels.in_words(@ticked)}"
 
   fn delete() {
@@ -181,20 +183,23 @@ view AnswerButtons(
       is_destructive: true,
     )
     if not is_sure { return }
-    await Server.answers.delete(tracked.seen_answer(changes.check())) catch e {
+    await Server.answers.delete(tracked.to_check(changes.check())) catch e {
       await changes.explain(e)
     }
   }
 
   fn split_off(level: Level) {
     seen = changes.check()
-    await Server.answers.split_off(tracked.seen_answer(seen), level) catch e {
+    await Server.answers.split_off(tracked.to_check(seen), level) catch e {
       await changes.explain(e)
     }
 
-    for part in [seen.levels.filter(it => it == level), seen.levels.filter(it => it != level)] {
-      content = Content { text: seen.words, levels: part }
-      unread_changes.note_own(:wrote(seen.question_id, content, seen.revision))
+    for part in [
+      seen.content.levels.filter(it => it == level),
+      seen.content.levels.filter(it => it != level),
+    ] {
+      content = Content { ..seen.content, levels: part }
+      unread_changes.note_own(:wrote(seen.question.id, content, seen.revision))
     }
   }
 

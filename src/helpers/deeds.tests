@@ -2,15 +2,16 @@
 import calls { Edit, Seen }
 import server/scenarios { TestClient }
 import ../../share/answer_content { Content }
+import ../../share/as_read { AnswerAsRead }
 import ../../share/levels { Level }
 import ../../share/topics { Topic }
 import ../alert
-import ../answers { SavedAnswer }
+import ../answers
 import ../board { Entry }
 import ../checks
 import ../questions { Wording }
 import ../tidying
-import ./lookups { as_read, read_answer, saved_answer }
+import ./lookups { saved_answer, seen_question, wording_of }
 
 pub fn set_level(officer: TestClient, level: Level, note: Str = "") {
   last_number = officer.send(Server.alert.to_replace())?.number else 0
@@ -31,17 +32,19 @@ pub fn reword_to(staff: TestClient, id: Str, text: Str) {
 }
 
 pub fn merge(staff: TestClient, duplicate_id: Str, kept_id: Str) {
-  staff.send(Server.tidying.merge(as_read(duplicate_id), as_read(kept_id)))
+  staff.send(merging(duplicate_id, kept_id))
 }
 
-pub fn take_down(staff: TestClient, id: Str) { staff.send(Server.tidying.take_down(as_read(id))) }
+pub fn take_down(staff: TestClient, id: Str) {
+  staff.send(Server.tidying.take_down(seen_question(id)))
+}
 
 pub fn put_back(staff: TestClient, id: Str) { staff.send(Server.tidying.put_back(id)) }
 
 // ## Answers
 
 pub fn write_answer(scientist: TestClient, id: Str, text: Str, ticked: List<Level>) {
-  scientist.send(Server.answers.add(as_read(id), Content { text, levels: ticked }))
+  scientist.send(Server.answers.add(seen_question(id), Content { text, levels: ticked }))
 }
 
 // These pick an answer by one of its levels.
@@ -62,19 +65,23 @@ pub fn delete_answer(scientist: TestClient, id: Str, level: Level) {
 }
 
 pub fn confirm(staff: TestClient, id: Str, levels: List<Level>) {
-  staff.send(Server.checks.confirm(Seen.of(read_answer(staff, id, levels[0])), levels))
+  staff.send(Server.checks.confirm(Seen.of(saved_answer(staff, id, levels[0])), levels))
 }
 
 // ## Calls to send later, or at the same moment as others
 
-pub fn editing(saved: SavedAnswer, content: Content) -> calls.ExportCall<Content> {
+pub fn merging(duplicate_id: Str, kept_id: Str) -> calls.ExportCall<()> {
+  Server.tidying.merge(seen_question(duplicate_id), kept_id, Seen.of(wording_of(kept_id)))
+}
+
+pub fn editing(saved: AnswerAsRead, content: Content) -> calls.ExportCall<Content> {
   Server.answers.update(Seen.of(saved.question), saved.number, Edit.of(saved.content, content))
 }
 
-pub fn rewriting(saved: SavedAnswer, text: Str) -> calls.ExportCall<Content> {
+pub fn rewriting(saved: AnswerAsRead, text: Str) -> calls.ExportCall<Content> {
   editing(saved, Content { ..saved.content, text })
 }
 
-pub fn reticking(saved: SavedAnswer, ticked: List<Level>) -> calls.ExportCall<Content> {
+pub fn reticking(saved: AnswerAsRead, ticked: List<Level>) -> calls.ExportCall<Content> {
   editing(saved, Content { ..saved.content, levels: ticked })
 }

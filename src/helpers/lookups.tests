@@ -1,12 +1,10 @@
 // What the server says now.
 import calls { Seen }
 import server/scenarios { TestClient, anonymous }
-import ../../share/answer_as_read { AnswerAsRead }
+import ../../share/as_read { AnswerAsRead, QuestionAsRead }
 import ../../share/levels { Level }
-import ../answers { SavedAnswer }
 import ../board
 import ../due_list
-import ../questions { Asked }
 import ../workbench
 
 // ## To the public
@@ -19,24 +17,22 @@ pub fn followers_of(id: Str) -> Int { anonymous().send(Server.board.one(id)).ent
 
 pub fn public_words(id: Str) -> Text? { anonymous().send(Server.board.one(id)).entry.answer?.text }
 
-pub fn as_read(id: Str) -> Seen<Asked> {
-  Seen.of(Asked { id, text: anonymous().send(Server.board.one(id)).entry.text })
+pub fn wording_of(id: Str) -> Text { anonymous().send(Server.board.one(id)).entry.text }
+
+// Only staff can learn the count of rewordings, but no request that takes just a question needs it.
+pub fn seen_question(id: Str) -> Seen<QuestionAsRead> {
+  Seen.of(QuestionAsRead { id, wording: wording_of(id), rewordings: 0 })
 }
 
 // ## To staff
 
-pub fn saved_answers(staff: TestClient, id: Str) -> List<SavedAnswer> {
-  staff.send(Server.workbench.one(id)).answers.map(answer => answer.saved)
+pub fn saved_answers(staff: TestClient, id: Str) -> List<AnswerAsRead> {
+  staff.send(Server.workbench.one(id)).answers.map(answer => answer.as_read)
 }
 
-pub fn saved_answer(staff: TestClient, id: Str, level: Level) -> SavedAnswer {
+pub fn saved_answer(staff: TestClient, id: Str, level: Level) -> AnswerAsRead {
   found = saved_answers(staff, id).first_where(it => it.content.levels.has(level))
   found else panic("that level has no answer")
-}
-
-pub fn read_answer(staff: TestClient, id: Str, level: Level) -> AnswerAsRead {
-  answers = staff.send(Server.workbench.one(id)).answers.map(it => it.as_read)
-  answers.first_where(it => it.levels.has(level)) else panic("that level has no answer")
 }
 
 // Who last checked each level, answer by answer.

@@ -10,7 +10,7 @@ import ../coverage
 import ../helpers/deeds {
   asked, delete_answer, retick, reword_to, rewrite, set_level, write_answer,
 }
-import ../helpers/lookups { as_read, saved_answers }
+import ../helpers/lookups { saved_answers, wording_of }
 import ../helpers/pages { close_refusal, while_signed_out }
 import ../main { play }
 import ../people { invited }
@@ -153,7 +153,7 @@ fn Scene.make(self, change: Change) {
   match change {
     :nothing => {}
     :reworded => {
-      is_first = as_read(@id).value.text == "Is the trail open?"
+      is_first = wording_of(@id) == "Is the trail open?"
       reword_to(@colleague, @id, if is_first { "Is the trail closed?" } else { "Is it safe?" })
     }
     :rewritten => rewrite(@colleague, @id, :watch, "By day.")

@@ -9,7 +9,7 @@ import ../helpers/deeds {
   asked, delete_answer, put_back, retick, reword_to, rewrite, set_level, split_off, take_down,
   write_answer,
 }
-import ../helpers/lookups { last_checkers, read_answer }
+import ../helpers/lookups { last_checkers, saved_answer }
 import ../helpers/pages { due_rows_on, now_closed, press_still_holds }
 import ../main { play }
 import ../questions { Wording }
@@ -54,7 +54,7 @@ test "confirming is refused after any change to what was read, and says what's n
   change = each(Change.all)
   play(() => {
     cast = begin_with_due_answer()
-    confirming = Server.checks.confirm(Seen.of(read_answer(cast.tia, cast.id, :watch)), [:watch])
+    confirming = Server.checks.confirm(Seen.of(saved_answer(cast.tia, cast.id, :watch)), [:watch])
     cast.make(change)
     expect cast.tia.send(confirming) fails e and e.message == change.news
     if change is :taken_down { put_back(cast.sam, cast.id) }
@@ -66,7 +66,7 @@ test "a repeat of the level, a new topic or another answer doesn't stop a confir
     with scenarios {
   play(() => {
     Cast { officer, sam, tia, id } = begin_with_due_answer()
-    seen = Seen.of(read_answer(tia, id, :watch))
+    seen = Seen.of(saved_answer(tia, id, :watch))
     set_level(officer, :watch, note: "No change overnight.")
     wording = Wording { text: "Is the trail open?", topic: :other }
     _ = sam.send(Server.tidying.reword(id, Edit.of(wording, Wording { ..wording, topic: :travel })))

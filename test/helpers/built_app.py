@@ -53,7 +53,8 @@ class App:
 
     def add_question(self, text, answers):
         """`answers` has the words for each level that's answered."""
-        question = {"id": self.call("questions/ask", wording={"text": text, "topic": "travel"}), "text": text}
+        id = self.call("questions/ask", wording={"text": text, "topic": "travel"})
+        question = {"id": id, "wording": text, "rewordings": 0}
         for level, words in answers.items():
             self.call("answers/add", question=question, content={"text": words, "levels": [level]})
         return question

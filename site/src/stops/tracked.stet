@@ -1,11 +1,8 @@
 // What a press can rest on, and how to tell a colleague's change to it from the person's own.
 import calls { Seen }
-import ../../../share/answer_as_read { AnswerAsRead }
+import ../../../share/as_read { AnswerAsRead, QuestionAsRead }
 import ../../../share/answer_content { Content }
 import ../../../share/levels { Level }
-import ../../../src/answers { SavedAnswer }
-import ../../../src/questions { Asked }
-import ../../../src/workbench { Workbench }
 
 // What this page has saved.
 pub type OwnChange =
@@ -24,43 +21,23 @@ pub trait Tracked: Owned + Copy + Equal {
   allow_for(self, own: OwnChange, edit last: LastRead<Self>) uses nothing
 }
 
-// The count shows a rewording even if it has since been undone.
-pub data QuestionAsRead { id: Text, wording: Text, rewordings: Int }
-
-pub fn question_of(bench: Workbench) -> QuestionAsRead {
-  QuestionAsRead { id: bench.entry.id, wording: bench.entry.text, rewordings: bench.rewordings }
-}
-
 pub QuestionAsRead is Tracked {
   fn news(self, last: LastRead<QuestionAsRead>) -> Text {
-    if self == last.value { "" } else { answer_as_read.news_of_rewording(@wording) }
+    if self == last.value { "" } else { as_read.news_of_rewording(@wording) }
   }
 
   fn allow_for(self, own: OwnChange, edit last: LastRead<QuestionAsRead>) {
-    last.value = @after_own(last.value, own)
+    last.value = after_own(self, last.value, own)
   }
 }
 
 // What `seen` would be by now if `own` were the only change to it.
-fn QuestionAsRead.after_own(self, seen: QuestionAsRead, own: OwnChange) -> QuestionAsRead {
+fn after_own(shown: QuestionAsRead, seen: QuestionAsRead, own: OwnChange) -> QuestionAsRead {
   :reworded(id, was, now) = own else return seen
   if id != seen.id or was != seen.wording { return seen }
 
   // A change of capitals isn't counted, so the count goes up by one at most.
-  QuestionAsRead { id, wording: now, rewordings: min(seen.rewordings + 1, @rewordings) }
-}
-
-pub fn question_in(answer: AnswerAsRead) -> QuestionAsRead {
-  QuestionAsRead { id: answer.question_id, wording: answer.wording, rewordings: answer.rewordings }
-}
-
-pub fn content_of(answer: AnswerAsRead) -> Content {
-  Content { text: answer.words, levels: answer.levels }
-}
-
-// A move of the level stops only "Still holds".
-pub fn at_any_level(answer: AnswerAsRead) -> AnswerAsRead {
-  AnswerAsRead { ..answer, in_force: none, in_force_since: 0 }
+  QuestionAsRead { id, wording: now, rewordings: min(seen.rewordings + 1, shown.rewordings) }
 }
 
 pub AnswerAsRead is Tracked {
@@ -71,18 +48,12 @@ pub AnswerAsRead is Tracked {
   fn allow_for(self, own: OwnChange, edit last: LastRead<AnswerAsRead>) {
     // Whoever saves an answer has read the words and levels that they replace.
     if own is :wrote(id, content, revision)
-        and id == @question_id
-        and content.levels.any(level => @levels.has(level)) {
-      last = LastRead {
-        value: AnswerAsRead { ..last.value, words: content.text, levels: content.levels, revision },
-      }
-
-      return
+        and id == @question.id
+        and content.levels.any(level => @content.levels.has(level)) {
+      last = LastRead { value: AnswerAsRead { ..last.value, content, revision } }
+    } else {
+      last.value.question = after_own(@question, last.value.question, own)
     }
-
-    QuestionAsRead { wording, rewordings, .. } =
-      question_in(self).after_own(question_in(last.value), own)
-    last.value = AnswerAsRead { ..last.value, wording, rewordings }
   }
 }
 
@@ -102,15 +73,6 @@ pub LevelAsRead is Tracked {
 
 // ## What the server is sent to check
 // Call these only with what a watch's `check` has returned.
-
-pub fn seen_question(question: QuestionAsRead) -> Seen<Asked> {
-  to_check(Asked { id: question.id, text: question.wording })
-}
-
-pub fn seen_answer(answer: AnswerAsRead) -> Seen<SavedAnswer> {
-  question = Asked { id: answer.question_id, text: answer.wording }
-  to_check(SavedAnswer { question, number: answer.number, content: content_of(answer) })
-}
 
 // allow(unchecked-edit): unread_changes.watch stops a press that a refresh has overtaken.
 pub fn to_check<T: Copy>(value: T) -> Seen<T> { Seen.of(value) }
