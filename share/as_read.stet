@@ -1,8 +1,8 @@
-// A question and an answer as staff read them. Whatever they then decide rests on one of these,
-// which the page compares with what it shows, and sends back for the server to compare too.
+// A question, an answer and the level as staff read them. Whatever they then decide rests on one of
+// these, which the page compares with what it shows, and sends back for the server to compare too.
 //
-// The counts show a change even if it has since been undone. The page always compares them. The
-// server compares them, and the level in force, only for "Still holds".
+// `rewordings` and `revision` show a change even if it has since been undone. The page always
+// compares them. The server compares them, and an answer's level in force, only for "Still holds".
 import ./answer_content { Content }
 import ./levels { Level }
 
@@ -17,6 +17,15 @@ pub data AnswerAsRead {
   in_force: Level?,
   in_force_since: Int,  // The number of the record that brought that level in, or 0.
 }
+
+// The latest record of the level. Its number is 0 if there's none.
+pub data LevelAsRead { number: Int, level: Level? }
+
+// The server counts by these, and so does a page that has to recognize its own change.
+pub const first_revision = 0
+
+pub fn next_revision(revision: Int) -> Int { revision + 1 }
+pub fn next_record(number: Int) -> Int { number + 1 }
 
 // For editing, splitting and deleting, which a move of the level doesn't stop.
 pub fn AnswerAsRead.at_any_level(self) -> AnswerAsRead {

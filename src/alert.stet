@@ -1,6 +1,7 @@
 // The alert level, and how it came to be what it is.
 import calls { Seen }
 import server/backend { Staff, Tx }
+import ../share/as_read
 import ../share/levels { Level }
 import ./access
 import ./account
@@ -75,5 +76,5 @@ export mutation record(
     is_after_older_checks: true,
   }
 
-  db.level_records.insert(db.level_records.size() + 1, new_record)
+  db.level_records.insert(as_read.next_record(db.level_records.size()), new_record)
 }

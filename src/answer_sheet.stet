@@ -2,6 +2,7 @@
 // part of their type.
 import server/store
 import ../share/answer_content { Content, Levels }
+import ../share/as_read
 import ../share/levels { Level }
 
 pub data Signature { author_id: Text, saved_at: Moment }
@@ -48,7 +49,8 @@ pub fn Answer.new(content: Content, by: Check) -> Answer {
   claim every level in content.levels { result.reading_at(level) == Reading(content.text, by) }
 
   Signature { author_id, saved_at } = by.signature
-  Answer { content, author_id, saved_at, checks: Map.of(content.levels, level => (level, copy by)) }
+  checks = Map.of(content.levels, level => (level, copy by))
+  Answer { content, author_id, saved_at, checks, revision: as_read.first_revision }
 }
 
 // All that one level shows of an answer.
@@ -98,7 +100,7 @@ pub fn Answer.revised(self, content: Content, by: Check, in_force: Level?) -> An
   }
 
   is_on_show = in_force is some(current) and @holds_for(current)
-  var next = Answer { ..Answer(content, by), revision: @revision + 1 }
+  var next = Answer { ..Answer(content, by), revision: as_read.next_revision(@revision) }
   for done, level in content.levels {
     invariant every ticked in content.levels {
       next.reading_at(ticked)

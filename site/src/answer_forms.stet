@@ -5,13 +5,13 @@ import editing { Draft }
 import form_state
 import icons { Icon }
 import widgets/toasts
-import ../../share/as_read { AnswerAsRead }
 import ../../share/answer_content { Content }
+import ../../share/as_read { AnswerAsRead }
 import ../../share/levels { Level }
 import ../../src/answers
 import ../../src/workbench { Workbench }
-import ./stops/tracked
-import ./stops/unread_changes
+import ./stops/own_changes
+import ./stops/unread_changes { form_stops, part_of, tracker }
 
 pub fn levels_answered(bench: Workbench, except_by: Int? = none) -> List<Level> {
   others = bench.answers.filter(answer => answer.as_read.number != except_by)
@@ -19,7 +19,7 @@ pub fn levels_answered(bench: Workbench, except_by: Int? = none) -> List<Level> 
 }
 
 pub view NewAnswerForm(bench: Workbench, suggested: Level?) {
-  live changes = unread_changes.watch(bench.question)
+  live changes = tracker(bench.question)
   live taken = levels_answered(bench)
   var draft = Draft<Content>.blank().preset((edit new) => {
     if suggested is some(level) and not @taken.has(level) { new.levels.push(Draft.of(level)) }
@@ -41,11 +41,9 @@ pub view NewAnswerForm(bench: Workbench, suggested: Level?) {
     key={bench.entry.id}
     on.submit={
       // The mutation is given `form` itself, so that a reloaded page can tell if it was saved.
-      (question, typed) = (@changes.check(), @draft.value())
-      await Server.answers.add(tracked.to_check(question), form) catch e {
-        await @changes.explain(e)
-      }
-      if typed is some(content) { unread_changes.note_own(:wrote(question.id, content, 0)) }
+      (question, typed) = (@changes.seen_or_stop(), @draft.value())
+      await Server.answers.add(question, form) catch e { await @changes.explain(e) }
+      if typed is some(content) { own_changes.note_new_answer(question.value, content) }
       form.reset()
       @begun_under = @changes.known()
       toasts.show("Your answer is saved.", kind: :success)
@@ -64,7 +62,7 @@ pub view NewAnswerForm(bench: Workbench, suggested: Level?) {
 }
 
 pub view AnswerEditor(bench: Workbench, answer: AnswerAsRead, on.close) {
-  live changes = unread_changes.watch(answer.at_any_level())
+  live changes = tracker(answer.at_any_level())
   live taken = levels_answered(bench, except_by: answer.number)
 
   // A form takes a list for one part, so two people's ticks would clash. It's therefore told only
@@ -84,7 +82,7 @@ pub view AnswerEditor(bench: Workbench, answer: AnswerAsRead, on.close) {
     @latest_levels = answer.content.levels
   }
 
-  live stops = unread_changes.form_stops(
+  live stops = form_stops(
     "answer-{answer.number}",
     @draft.value() is not none,
     on.stop: count_answer_as_read(),
@@ -97,17 +95,17 @@ pub view AnswerEditor(bench: Workbench, answer: AnswerAsRead, on.close) {
   }
 
   fn save(from_form: Edit<Content>) {
-    seen = @changes.check()
-    (was, content) = (seen.content, form_state.typed(from_form))
-    question = tracked.to_check(seen.question)
+    seen = @changes.seen_or_stop()
+    (was, content) = (seen.value.content, form_state.typed(from_form))
+    question = part_of(seen, it => it.question)
 
     // The form's own Edit lets it ask about a clash of words at once, but names the first levels.
-    change = if seen.content.levels == @first_levels { from_form } else { Edit.of(was, content) }
-    await Server.answers.update(question, seen.number, change) catch e { await @changes.explain(e) }
-    if content != was {
-      unread_changes.note_own(:wrote(seen.question.id, content, seen.revision + 1))
+    change = if was.levels == @first_levels { from_form } else { Edit.of(was, content) }
+    await Server.answers.update(question, seen.value.number, change) catch e {
+      await @changes.explain(e)
     }
 
+    own_changes.note_edit(seen.value, content)
     await on.close()
   }
 
@@ -117,7 +115,7 @@ pub view AnswerEditor(bench: Workbench, answer: AnswerAsRead, on.close) {
     key={answer.number}
     on.submit={
       // If a colleague's change has left no level, that's said before the form asks for one.
-      if @draft.levels.is_empty() { _ = @changes.check() }
+      if @draft.levels.is_empty() { _ = @changes.seen_or_stop() }
       @stops.note_press()
       await save(form)
     }

@@ -20,7 +20,7 @@ import ./reset_screens
 import ./sign_in { SignInForm }
 import ./workbench_screen
 
-// It forgets changes that nobody has read. Use unread_changes.watch.
+// It forgets changes that nobody has read. Use stops/unread_changes.stet.
 claim never uses calls.deciding_on
 
 const config = site.Config {}

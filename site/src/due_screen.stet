@@ -58,7 +58,7 @@ fn key_of(row: DueRow) -> Text { "{row.answer.question.id} {row.check.level.name
 
 view DueCard(row: DueRow, place: Int, memory: places) {
   live level = row.check.level
-  live changes = unread_changes.watch(
+  live changes = unread_changes.tracker(
     row.answer,
     start: memory.row_start(@level, row.answer),
     on.read: memory.remember(@level, value),

@@ -1,14 +1,15 @@
 // Where the duty officer records the level.
 import widgets/dialog
 import widgets/toasts
+import ../../share/as_read { LevelAsRead }
 import ../../share/levels { Level }
 import ../../src/alert { Bulletin, LevelNote }
-import ../../src/due_list
 import ../../src/coverage { Coverage }
-import ./stops/tracked { LevelAsRead }
+import ../../src/due_list
 import ./desk_layout { DeskLayout }
 import ./level_views { LevelBanner }
-import ./stops/unread_changes
+import ./stops/own_changes
+import ./stops/unread_changes { part_of, tracker }
 
 view RecordLevelScreen() at "/desk/level" in DeskLayout {
   live bulletin = await Server.alert.to_replace()
@@ -22,8 +23,7 @@ view RecordLevelScreen() at "/desk/level" in DeskLayout {
 }
 
 view LevelForm(bulletin: Bulletin?, questions: [Coverage], due_counts: [Int]) {
-  live changes =
-    unread_changes.watch(LevelAsRead { number: bulletin?.number else 0, level: bulletin?.level })
+  live changes = tracker(LevelAsRead { number: bulletin?.number else 0, level: bulletin?.level })
 
   // Returns false if the officer thinks better of it.
   fn record(level: Level, note: LevelNote) -> Bool {
@@ -34,12 +34,12 @@ view LevelForm(bulletin: Bulletin?, questions: [Coverage], due_counts: [Int]) {
     )
     if not is_sure { return false }
 
-    seen = @changes.check()
-    await Server.alert.record(tracked.to_check(seen.number), level, note) catch e {
+    seen = @changes.seen_or_stop()
+    await Server.alert.record(part_of(seen, it => it.number), level, note) catch e {
       await @changes.explain(e)
     }
 
-    unread_changes.note_own(:recorded(LevelAsRead { number: seen.number + 1, level }))
+    own_changes.note_record(seen.value, level)
     toasts.show("The level is recorded as {level.title}.", kind: :success)
     true
   }

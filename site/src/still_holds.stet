@@ -1,15 +1,14 @@
 // The button that confirms an answer, and what's shown if that's refused.
 import widgets/dialog
 import widgets/toasts
-import ../../share/as_read { AnswerAsRead }
 import ../../share/answer_content { Levels }
+import ../../share/as_read { AnswerAsRead }
 import ../../share/levels { Level }
 import ../../src/checks
-import ./stops/tracked
-import ./stops/unread_changes { watch }
+import ./stops/unread_changes { is_stop, tracker }
 
 // `place` is the answer's position in its list.
-pub view StillHolds(changes: watch<AnswerAsRead>, chosen: [Level], place: Int, ...button) {
+pub view StillHolds(changes: tracker<AnswerAsRead>, chosen: [Level], place: Int, ...button) {
   var is_settled = false
 
   // A press that comes just as an answer has moved may have been meant for the one that was there.
@@ -35,14 +34,14 @@ pub view StillHolds(changes: watch<AnswerAsRead>, chosen: [Level], place: Int, .
 // Presses that waited out an outage may be refused together, and each refusal has to be read.
 var refusals = Set<Text>()
 
-action confirm(changes: watch<AnswerAsRead>, chosen: Levels) {
+action confirm(changes: tracker<AnswerAsRead>, chosen: Levels) {
   overlap if running
 
   {
-    seen = tracked.to_check(changes.check(preface: ""))
+    seen = changes.seen_or_stop(preface: "")
     await Server.checks.confirm(seen, chosen) catch e { await changes.explain(e, preface: "") }
   } catch e {
-    if e.code != "changed_elsewhere" and e.kind is not :not_found { fail e }
+    if not is_stop(e) and e.kind is not :not_found { fail e }
     @refusals.add(e.message)
     return
   }

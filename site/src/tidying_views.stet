@@ -14,13 +14,13 @@ import ../../src/access { Asker }
 import ../../src/coverage { Coverage }
 import ../../src/questions { Wording }
 import ../../src/tidying { TakenDown }
-import ./stops/tracked
 import ./ask_screen { TopicOptions }
 import ./layout { Field }
-import ./stops/unread_changes { watch }
+import ./stops/own_changes
+import ./stops/unread_changes { form_stops, tracker }
 
 pub view QuestionMenu(question: QuestionAsRead, topic: Topic) {
-  live changes = watch(question)
+  live changes = tracker(question)
   var is_rewording = false
   var is_merging = false
 
@@ -53,13 +53,10 @@ pub view QuestionMenu(question: QuestionAsRead, topic: Topic) {
 }
 
 // These two are outside the views, which go as soon as their question does.
-action take_down(changes: watch<QuestionAsRead>) {
+action take_down(changes: tracker<QuestionAsRead>) {
   skip if running
 
-  await Server.tidying.take_down(tracked.to_check(changes.check())) catch e {
-    await changes.explain(e)
-  }
-
+  await Server.tidying.take_down(changes.seen_or_stop()) catch e { await changes.explain(e) }
   router.replace("/desk/questions")
 }
 
@@ -73,20 +70,14 @@ fn to_option(question: Coverage) -> combobox.Option {
 
 view RewordDialog(question: QuestionAsRead, topic: Topic, on.close) {
   var draft = Draft.of(Wording { text: question.wording, topic })
-  live changes = watch(question)
-  live stops = unread_changes.form_stops(
-    "reword",
-    @draft.value() is not none,
-    on.stop: @changes.count_as_read(question),
-  )
+  live changes = tracker(question)
+  live stops =
+    form_stops("reword", @draft.value() is not none, on.stop: @changes.count_as_read(question))
 
   fn save(change: calls.Edit<Wording>) {
-    (seen, text) = (@changes.check(), form_state.typed(change).text)
+    (seen, text) = (@changes.seen_or_stop().value, form_state.typed(change).text)
     await Server.tidying.reword(seen.id, change) catch e { await @changes.explain(e) }
-    if text != seen.wording {
-      unread_changes.note_own(:reworded(seen.id, seen.wording, text))
-    }
-
+    own_changes.note_rewording(seen, text)
     await on.close()
   }
 
@@ -112,7 +103,7 @@ view RewordDialog(question: QuestionAsRead, topic: Topic, on.close) {
   </dialog.Dialog>
 }
 
-view MergeDialog(duplicate: QuestionAsRead, changes: watch<QuestionAsRead>, on.close) {
+view MergeDialog(duplicate: QuestionAsRead, changes: tracker<QuestionAsRead>, on.close) {
   var typed = ""
   var reworded_pick: combobox.Option? = none
   live listed = Server.coverage.list()
@@ -125,7 +116,7 @@ view MergeDialog(duplicate: QuestionAsRead, changes: watch<QuestionAsRead>, on.c
 
     // allow(unchecked-edit): this is the wording that was picked, which no refresh changes.
     kept_wording = Seen.of(Text(picked))
-    await Server.tidying.merge(tracked.to_check(changes.check()), kept_id, kept_wording) catch e {
+    await Server.tidying.merge(changes.seen_or_stop(), kept_id, kept_wording) catch e {
       // Once a refusal has quoted the kept question's new wording, that's the one which is picked.
       if @listed?.first_where(it => it.id == kept_id) is some(now)
           and e.message == as_read.news_of_rewording(now.text) {

@@ -3,7 +3,6 @@ import widgets/dialog
 import widgets/menus { Menu, MenuItem }
 import widgets/relative_time { RelativeTime }
 import ../../share/as_read { AnswerAsRead }
-import ../../share/answer_content { Content }
 import ../../share/levels { Level }
 import ../../src/answers
 import ../../src/workbench { SignedAnswer, Workbench }
@@ -14,9 +13,10 @@ import ./desk_layout { DeskLayout }
 import ./entry_card { EntryDetails }
 import ./level_views { LevelBadge }
 import ./still_holds { StillHolds }
+import ./stops/own_changes
 import ./stops/places { places }
 import ./stops/tracked { LastRead }
-import ./stops/unread_changes { watch }
+import ./stops/unread_changes { tracker }
 import ./tidying_views { AskerLink, QuestionMenu }
 
 // `level` is one to tick in the form for a new answer.
@@ -74,8 +74,8 @@ view CoverageStrip(bench: Workbench) {
 
 view AnswerCard(bench: Workbench, answer: SignedAnswer, place: Int, start: LastRead<AnswerAsRead>) {
   // These outlast the buttons, which go while the editor is open.
-  live to_confirm = watch(answer.as_read, start: start)
-  live to_decide = watch(answer.as_read.at_any_level(), start: LastRead {
+  live for_confirming = tracker(answer.as_read, start: start)
+  live for_deleting_or_splitting = tracker(answer.as_read.at_any_level(), start: LastRead {
     ..start,
     value: start.value.at_any_level(),
   })
@@ -101,17 +101,17 @@ view AnswerCard(bench: Workbench, answer: SignedAnswer, place: Int, start: LastR
         </small>
         <AnswerButtons
           answer={answer.as_read}
-          changes={@to_decide}
+          changes={@for_deleting_or_splitting}
           is_public={@is_public}
           on.open_editor={@is_editing = true}
         />
       </div>
-      <LevelChecks answer={answer} changes={@to_confirm} place={place}/>
+      <LevelChecks answer={answer} changes={@for_confirming} place={place}/>
     }
   </article>
 }
 
-view LevelChecks(answer: SignedAnswer, changes: watch<AnswerAsRead>, place: Int) {
+view LevelChecks(answer: SignedAnswer, changes: tracker<AnswerAsRead>, place: Int) {
   var picked: List<Level> = []
   live all = answer.checks.map(it => it.level)
   live chosen = @all.filter(level => @all.size == 1 or @picked.has(level))
@@ -162,7 +162,7 @@ view LevelChecks(answer: SignedAnswer, changes: watch<AnswerAsRead>, place: Int)
 
 view AnswerButtons(
   answer: AnswerAsRead,
-  changes: watch<AnswerAsRead>,
+  changes: tracker<AnswerAsRead>,
   is_public: Bool,
   on.open_editor,
 ) {
@@ -183,24 +183,13 @@ view AnswerButtons(
       is_destructive: true,
     )
     if not is_sure { return }
-    await Server.answers.delete(tracked.to_check(changes.check())) catch e {
-      await changes.explain(e)
-    }
+    await Server.answers.delete(changes.seen_or_stop()) catch e { await changes.explain(e) }
   }
 
   fn split_off(level: Level) {
-    seen = changes.check()
-    await Server.answers.split_off(tracked.to_check(seen), level) catch e {
-      await changes.explain(e)
-    }
-
-    for part in [
-      seen.content.levels.filter(it => it == level),
-      seen.content.levels.filter(it => it != level),
-    ] {
-      content = Content { ..seen.content, levels: part }
-      unread_changes.note_own(:wrote(seen.question.id, content, seen.revision))
-    }
+    seen = changes.seen_or_stop()
+    await Server.answers.split_off(seen, level) catch e { await changes.explain(e) }
+    own_changes.note_split(seen.value, level)
   }
 
   <div class="row end">

@@ -2,12 +2,12 @@
 // taken for the one that was there, so a screen remembers what was read in each.
 import ../../../share/as_read { AnswerAsRead }
 import ../../../share/levels { Level }
-import ./tracked { LastRead }
-import ./unread_changes
+import ./own_changes
+import ./tracked { LastRead, with_own }
 
 // A place is one level of one question. `shown` has each that's on the screen, with its answer.
 pub helper places(shown: [(Level, AnswerAsRead)]) {
-  var own_before = unread_changes.own_count()
+  var own_before = own_changes.count()
 
   // What each place first showed, until `remember` is called for it.
   var answers = Map<(Text, Level), AnswerAsRead>()
@@ -25,7 +25,7 @@ pub helper places(shown: [(Level, AnswerAsRead)]) {
   pub fn card_start(answer: AnswerAsRead) -> LastRead<AnswerAsRead> {
     is_replacement =
       answer.content.levels.any(level => read_at(level, answer).number != answer.number)
-    unread_changes.with_own(answer, LastRead { value: answer, is_replacement }, @own_before)
+    with_own(answer, LastRead { value: answer, is_replacement }, @own_before)
   }
 
   // For a row of the due list, which may have left it and come back with other words or another

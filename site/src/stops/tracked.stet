@@ -1,14 +1,6 @@
 // What a press can rest on, and how to tell a colleague's change to it from the person's own.
-import calls { Seen }
-import ../../../share/as_read { AnswerAsRead, QuestionAsRead }
-import ../../../share/answer_content { Content }
-import ../../../share/levels { Level }
-
-// What this page has saved.
-pub type OwnChange =
-  | reworded(question_id: Text, was: Text, now: Text)
-  | wrote(question_id: Text, content: Content, revision: Int)
-  | recorded(LevelAsRead)
+import ../../../share/as_read { AnswerAsRead, LevelAsRead, QuestionAsRead }
+import ./own_changes { OwnChange }
 
 // An answer that has taken another's place is a replacement, and its words haven't been read.
 pub data LastRead<T> { value: T, is_replacement: Bool = false }
@@ -19,6 +11,13 @@ pub trait Tracked: Owned + Copy + Equal {
 
   // Nobody is stopped by their own change, so this counts it as read.
   allow_for(self, own: OwnChange, edit last: LastRead<Self>) uses nothing
+}
+
+// `last`, once it allows for this page's changes after its first `own_before`.
+pub fn with_own<T: Tracked>(shown: T, last: LastRead<T>, own_before: Size) -> LastRead<T> {
+  var known = copy last
+  for own in own_changes.after_first(own_before) { shown.allow_for(own, edit known) }
+  known
 }
 
 pub QuestionAsRead is Tracked {
@@ -57,9 +56,6 @@ pub AnswerAsRead is Tracked {
   }
 }
 
-// The latest record of the level. Its number is 0 if there's none.
-pub data LevelAsRead { number: Int, level: Level? }
-
 pub LevelAsRead is Tracked {
   fn news(self, last: LastRead<LevelAsRead>) -> Text {
     if self == last.value { return "" }
@@ -67,12 +63,6 @@ pub LevelAsRead is Tracked {
   }
 
   fn allow_for(self, own: OwnChange, edit last: LastRead<LevelAsRead>) {
-    if own is :recorded(record) { last.value = record }
+    if own is :recorded(number, level) { last.value = LevelAsRead { number, level } }
   }
 }
-
-// ## What the server is sent to check
-// Call these only with what a watch's `check` has returned.
-
-// allow(unchecked-edit): unread_changes.watch stops a press that a refresh has overtaken.
-pub fn to_check<T: Copy>(value: T) -> Seen<T> { Seen.of(value) }

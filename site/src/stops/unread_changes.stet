@@ -1,31 +1,28 @@
 // A page can't tell what has been read, so a colleague's change is unread until it has stopped a
 // press. calls.deciding_on won't do, since it forgets a change after a while, and takes whatever
 // comes with the reply to a save or a sign-in for the person's own.
-import calls
+//
+// Each control has a tracker for all that it rests on, and its handler goes like this:
+//
+//     seen = @changes.seen_or_stop()
+//     await Server.answers.split_off(seen, level) catch e { await @changes.explain(e) }
+//     own_changes.note_split(seen.value, level)
+//
+// Don't fold those lines into a function that takes the call as a closure, or have `seen_or_stop`
+// call a handler. Stet then can't tie the press or its draft to the request, and after a lost reply
+// and a reload it says that a saved change may not have been. src/answers.tests has that scene.
+import calls { Seen }
 import notices
-import ./tracked { LastRead, OwnChange, Tracked }
-
-var own_changes: List<OwnChange> = []
-
-// Call this once a change is saved, so that it stops nothing on this page.
-pub fn note_own(change: OwnChange) { @own_changes.push(change) }
-
-pub fn own_count() -> Int { @own_changes.size }
-
-// `last`, once it allows for this page's changes after its first `own_before`.
-pub fn with_own<T: Tracked>(shown: T, last: LastRead<T>, own_before: Int) -> LastRead<T> {
-  var known = copy last
-  for own in @own_changes[own_before..] { shown.allow_for(own, edit known) }
-  known
-}
+import ./own_changes
+import ./tracked { LastRead, Tracked, with_own }
 
 const not_saved = "That wasn't saved, because this has changed since you opened it. Please check it and try again.\n"
 
-// Each control has one of these, for all that it rests on. What's shown when it appears counts as
-// read, unless it's given a `start`. `on.read` hears of whatever does.
-pub helper watch<T: Tracked>(shown: T, start: LastRead<T>? = none, on.read: T) {
+// What's shown when it appears counts as read, unless it's given a `start`. `on.read` hears of
+// whatever does.
+pub helper tracker<T: Tracked>(shown: T, start: LastRead<T>? = none, on.read: T) {
   var last_read: LastRead<T> = start else LastRead { value: shown }
-  var own_before = own_count()
+  var own_before = own_changes.count()
   var is_changed_back = false
 
   // A handler keeps the `shown` that it began with, through a dialog or a save.
@@ -34,7 +31,7 @@ pub helper watch<T: Tracked>(shown: T, start: LastRead<T>? = none, on.read: T) {
   task follow {
     restart on shown
 
-    if shown != @latest and is_last_read(shown) and @own_before == own_count() {
+    if shown != @latest and is_last_read(shown) and @own_before == own_changes.count() {
       @is_changed_back = true
     }
 
@@ -49,32 +46,36 @@ pub helper watch<T: Tracked>(shown: T, start: LastRead<T>? = none, on.read: T) {
 
   fn is_last_read(value: T) -> Bool { value == @last_read.value and not @last_read.is_replacement }
 
-  // Returns what the person has read, for the server to check in its turn. If there's a change that
-  // they haven't, it fails instead, with `preface` and the news.
-  pub fn check(preface: Str = not_saved) -> T {
-    if is_last_read(@latest) and not @is_changed_back { return @latest }
-    var news = @latest.news(with_own(@latest, @last_read, @own_before))
-    if news.is_empty() and @is_changed_back { news = "It was changed, and then changed back." }
-    count_as_read(@latest)
-    if news.is_empty() { return @latest }
-    fail calls.invalid("{preface}{news}").with_code("changed_elsewhere")
+  // Returns what the person has read, for the server to compare in its turn. If there's a change
+  // that they haven't, it fails instead, with `preface` and the news.
+  pub fn seen_or_stop(preface: Str = not_saved) -> Seen<T> {
+    if not is_last_read(@latest) or @is_changed_back {
+      var news = @latest.news(with_own(@latest, @last_read, @own_before))
+      if news.is_empty() and @is_changed_back { news = "It was changed, and then changed back." }
+      count_as_read(@latest)
+      if not news.is_empty() { fail stop("{preface}{news}") }
+    }
+
+    // allow(unchecked-edit): a press that a refresh has overtaken was stopped just above.
+    Seen.of(@latest)
   }
 
   // Call this with the server's refusal, which it passes on. The page has caught up by then, so
   // this can be the one stop for what it had missed.
   pub fn explain(refusal: calls.CallError, preface: Str = not_saved) {
-    if refusal.code == "changed_elsewhere" {
+    if is_stop(refusal) {
       await next_draw()
-      _ = check(preface: preface)
+      _ = seen_or_stop(preface: preface)
     }
 
     fail refusal
   }
 
+  // What the person last read, with their own changes since.
   pub fn known() -> T { with_own(@latest, @last_read, @own_before).value }
 
   pub fn count_as_read(value: T) {
-    (@last_read, @own_before, @is_changed_back) = (LastRead { value }, own_count(), false)
+    (@last_read, @own_before, @is_changed_back) = (LastRead { value }, own_changes.count(), false)
   }
 }
 
@@ -95,3 +96,16 @@ pub helper form_stops(form_id: Text, is_filled_in: Bool, on.stop) {
     on.stop()
   }
 }
+
+// For a mutation that takes only part of what was read.
+pub fn part_of<T, U: Copy>(seen: Seen<T>, part: fn(T) -> U) -> Seen<U> {
+  // allow(unchecked-edit): the whole was seen.
+  Seen.of(part(seen.value))
+}
+
+// Stet gives this code to its own stops, and to the server's.
+const changed_elsewhere = "changed_elsewhere"
+
+pub fn stop(message: Str) -> calls.CallError { calls.invalid(message).with_code(changed_elsewhere) }
+
+pub fn is_stop(refusal: calls.CallError) -> Bool { refusal.code == changed_elsewhere }
