@@ -11,7 +11,8 @@ import ../../share/levels { Level }
 import ../../src/answers
 import ../../src/workbench { Workbench }
 import ./stops/own_changes
-import ./stops/unread_changes { form_stops, part_of, tracker }
+import ./stops/ticks { keep_both, ticked_in }
+import ./stops/unread_changes { form_tracker, part_of, tracker }
 
 pub fn levels_answered(bench: Workbench, except_by: Int? = none) -> List<Level> {
   others = bench.answers.filter(answer => answer.as_read.number != except_by)
@@ -62,61 +63,32 @@ pub view NewAnswerForm(bench: Workbench, suggested: Level?) {
 }
 
 pub view AnswerEditor(bench: Workbench, answer: AnswerAsRead, on.close) {
-  live changes = tracker(answer.at_any_level())
   live taken = levels_answered(bench, except_by: answer.number)
-
-  // A form takes a list for one part, so two people's ticks would clash. It's therefore told only
-  // of new words, and a colleague's ticks are put into its draft here, a level at a time.
-  var first_levels = copy answer.content.levels
-  var latest_levels = copy answer.content.levels
-  live told = Content { text: answer.content.text, levels: @first_levels }
-  var draft = Draft.of(@told)
-
-  task keep_both_ticks {
-    restart on answer.content.levels
-
-    if answer.content.levels == @latest_levels { return }
-    both = levels.merged(@latest_levels, ticked_in(@draft), answer.content.levels)
-    @draft.levels.clear()
-    for level in both { @draft.levels.push(Draft.of(level)) }
-    @latest_levels = answer.content.levels
-  }
-
-  live stops = form_stops(
-    "answer-{answer.number}",
-    @draft.value() is not none,
-    on.stop: count_answer_as_read(),
-  )
-
-  // The form's own stop shows the answer's change, but not the question's.
-  fn count_answer_as_read() {
-    AnswerAsRead { content, revision, .. } = answer
-    @changes.count_as_read(AnswerAsRead { ..@changes.known(), content, revision })
-  }
+  live form_id: HtmlName = "answer-{answer.number}"
+  live ticking = ticks.merger(answer.content, on.retick: keep_both(edit @draft, value))
+  var draft = Draft.of(@ticking.for_form)
+  live changes = form_tracker(answer.at_any_level(), @form_id, @draft.value() is not none)
 
   fn save(from_form: Edit<Content>) {
     seen = @changes.seen_or_stop()
-    (was, content) = (seen.value.content, form_state.typed(from_form))
     question = part_of(seen, it => it.question)
-
-    // The form's own Edit lets it ask about a clash of words at once, but names the first levels.
-    change = if was.levels == @first_levels { from_form } else { Edit.of(was, content) }
-    await Server.answers.update(question, seen.value.number, change) catch e {
+    change = @ticking.edit_to_send(seen.value.content, from_form)
+    await Server.answers.update(question, answer.number, change) catch e {
       await @changes.explain(e)
     }
 
-    own_changes.note_edit(seen.value, content)
+    own_changes.note_edit(seen.value, form_state.typed(change))
     await on.close()
   }
 
   <form
-    id="answer-{answer.number}"
+    id={@form_id}
     edits={edit @draft}
     key={answer.number}
     on.submit={
       // If a colleague's change has left no level, that's said before the form asks for one.
       if @draft.levels.is_empty() { _ = @changes.seen_or_stop() }
-      @stops.note_press()
+      @changes.note_press()
       await save(form)
     }
   >
@@ -132,10 +104,6 @@ pub view AnswerEditor(bench: Workbench, answer: AnswerAsRead, on.close) {
       <button type="button" on.click={on.close()}>"Cancel"</button>
     </footer>
   </form>
-}
-
-fn ticked_in(draft: Draft<Content>) -> List<Level> {
-  Level.all.filter(level => draft.levels.value()?.has(level) == true)
 }
 
 view AnswerFields(

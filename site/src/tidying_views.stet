@@ -17,7 +17,7 @@ import ../../src/tidying { TakenDown }
 import ./ask_screen { TopicOptions }
 import ./layout { Field }
 import ./stops/own_changes
-import ./stops/unread_changes { form_stops, tracker }
+import ./stops/unread_changes { form_tracker, tracker }
 
 pub view QuestionMenu(question: QuestionAsRead, topic: Topic) {
   live changes = tracker(question)
@@ -70,9 +70,7 @@ fn to_option(question: Coverage) -> combobox.Option {
 
 view RewordDialog(question: QuestionAsRead, topic: Topic, on.close) {
   var draft = Draft.of(Wording { text: question.wording, topic })
-  live changes = tracker(question)
-  live stops =
-    form_stops("reword", @draft.value() is not none, on.stop: @changes.count_as_read(question))
+  live changes = form_tracker(question, "reword", @draft.value() is not none)
 
   fn save(change: calls.Edit<Wording>) {
     (seen, text) = (@changes.seen_or_stop().value, form_state.typed(change).text)
@@ -88,7 +86,7 @@ view RewordDialog(question: QuestionAsRead, topic: Topic, on.close) {
       edits={edit @draft}
       key={question.id}
       on.submit={
-        @stops.note_press()
+        @changes.note_press()
         await save(form)
       }
     >

@@ -66,3 +66,21 @@ pub LevelAsRead is Tracked {
     if own is :recorded(number, level) { last.value = LevelAsRead { number, level } }
   }
 }
+
+// ## What a form can edit
+
+pub trait Edited: Tracked {
+  // What has been read once the form's own stop has shown its part of the change.
+  after_form_stop(self, known: Self) -> Self uses nothing
+}
+
+pub QuestionAsRead is Edited {
+  fn after_form_stop(self, _known: QuestionAsRead) -> QuestionAsRead { self }
+}
+
+// An answer's editor doesn't show its question's change.
+pub AnswerAsRead is Edited {
+  fn after_form_stop(self, known: AnswerAsRead) -> AnswerAsRead {
+    AnswerAsRead { ..known, content: @content, revision: @revision }
+  }
+}

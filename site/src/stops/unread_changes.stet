@@ -14,7 +14,7 @@
 import calls { Seen }
 import notices
 import ./own_changes
-import ./tracked { LastRead, Tracked, with_own }
+import ./tracked { Edited, LastRead, Tracked, with_own }
 
 const not_saved = "That wasn't saved, because this has changed since you opened it. Please check it and try again.\n"
 
@@ -79,22 +79,26 @@ pub helper tracker<T: Tracked>(shown: T, start: LastRead<T>? = none, on.read: T)
   }
 }
 
-// A form that edits a saved value stops a press by itself, and shows the change, if that came after
-// the person had begun. `on.stop` hears of that, so that they aren't stopped for it again.
-pub helper form_stops(form_id: Text, is_filled_in: Bool, on.stop) {
+// A tracker for a form that edits a saved value. Stet stops such a form by itself, and shows the
+// change, if that came after the person had begun. This counts that stop as the one.
+pub helper form_tracker<T: Edited>(shown: T, form_id: Str, is_filled_in: Bool) {
+  live changes = tracker(shown)
   var presses = 0
 
-  // Call this at each press, since a second stop has the same notice as the first.
+  task count_the_forms_stop {
+    run while notices.all.any(it => it.kind is :changed_elsewhere and it.form == form_id)
+    restart on @presses
+
+    @changes.count_as_read(shown.after_form_stop(@changes.known()))
+  }
+
+  // Call this before `form` is read, since a second stop has the same notice as the first.
   pub fn note_press() {
     if is_filled_in { @presses += 1 }
   }
 
-  task notice_stop {
-    run while notices.all.any(it => it.kind is :changed_elsewhere and it.form == form_id)
-    restart on @presses
-
-    on.stop()
-  }
+  pub fn seen_or_stop() -> Seen<T> { @changes.seen_or_stop() }
+  pub fn explain(refusal: calls.CallError) { await @changes.explain(refusal) }
 }
 
 // For a mutation that takes only part of what was read.
