@@ -32,6 +32,9 @@ pub fn AnswerAsRead.at_any_level(self) -> AnswerAsRead {
   AnswerAsRead { ..self, in_force: none, in_force_since: 0 }
 }
 
+// A merge rests on two wordings. Its stop has this for its `field` if the kept question's has changed.
+pub const kept_wording_field = "kept_wording"
+
 pub fn news_of_rewording(wording: Str) -> Text {
   "The question has been reworded. It now reads “{wording}”"
 }

@@ -85,7 +85,11 @@ export mutation merge(
     fail calls.invalid("A question can't be merged into itself.")
   }
 
-  _ = questions.as_worded(db, kept_id, kept_wording)
+  _ = questions.as_worded(db, kept_id, kept_wording) catch refusal {
+    if refusal.kind is :not_found { fail refusal }
+    fail calls.CallError { ..refusal, field: as_read.kept_wording_field }
+  }
+
   if access.sheet(db, staff, id).answers.size > 0 {
     fail calls.invalid(
       "This question's answers would be lost. Delete them first, or merge the other way."

@@ -115,11 +115,13 @@ view MergeDialog(duplicate: QuestionAsRead, changes: tracker<QuestionAsRead>, on
     // allow(unchecked-edit): this is the wording that was picked, which no refresh changes.
     kept_wording = Seen.of(Text(picked))
     await Server.tidying.merge(changes.seen_or_stop(), kept_id, kept_wording) catch e {
-      // Once a refusal has quoted the kept question's new wording, that's the one which is picked.
-      if @listed?.first_where(it => it.id == kept_id) is some(now)
-          and e.message == as_read.news_of_rewording(now.text) {
+      // The page has caught up by now. The stop quotes the very wording that it puts in the field,
+      // which may be newer than the server's refusal.
+      if e.field == as_read.kept_wording_field
+          and @listed?.first_where(it => it.id == kept_id) is some(now)
+          and now.text != picked {
         @reworded_pick = to_option(now)
-        fail e
+        fail unread_changes.stop(as_read.news_of_rewording(now.text))
       }
 
       await changes.explain(e)

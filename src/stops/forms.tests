@@ -160,6 +160,31 @@ test "a duplicate isn't merged into a question that was reworded after it was pi
   })
 }
 
+test "if both questions of a merge are reworded, each stops it once, and the new pick is in the field"
+    with scenarios, test_tabs {
+  play(() => {
+    (Cast { tia, id, .. }, tab) = begin_at_the_desk()
+    duplicate_id = asked(tia, "Can we hike?")
+    tab.visit("/desk/questions/{duplicate_id}")
+    for button in ["Manage question", "Merge into another"] { tab.click(button) }
+    tab.type("Question to keep", "trail")
+    tab.click("Is the trail open?")
+    reword_to(tia, id, "Is the trail closed?")
+    reword_to(tia, duplicate_id, "Can't we hike?")
+    for (news, pick) in [
+      ("Can't we hike?", "Is the trail open?"),
+      ("Is the trail closed?", "Is the trail closed?"),
+    ] {
+      tab.click("Merge")
+      expect tab.has_text(css("dialog"), "It now reads “{news}”")
+        and tab.value("Question to keep") == pick
+    }
+
+    tab.click("Merge")
+    expect listed_texts() == ["Is the trail closed?"]
+  })
+}
+
 test "nothing is stopped on the page where a merge lands" with scenarios, test_tabs {
   play(() => {
     (Cast { tia, id, .. }, tab) = begin_at_the_desk()
