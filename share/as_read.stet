@@ -32,7 +32,8 @@ pub fn AnswerAsRead.at_any_level(self) -> AnswerAsRead {
   AnswerAsRead { ..self, in_force: none, in_force_since: 0 }
 }
 
-// A merge rests on two wordings. Its stop has this for its `field` if the kept question's has changed.
+// A merge rests on two wordings. If it's stopped by the kept question's, this is the stop's
+// `field`.
 pub const kept_wording_field = "kept_wording"
 
 pub fn news_of_rewording(wording: Str) -> Text {

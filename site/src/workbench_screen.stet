@@ -22,11 +22,7 @@ import ./tidying_views { AskerLink, QuestionMenu }
 // `level` is one to tick in the form for a new answer.
 view WorkbenchScreen(id: Text, level: Level? = none) at "/desk/questions/{id}" in DeskLayout {
   live bench = await Server.workbench.one(id)
-  live memory = places(
-    @bench.answers.flat_map(
-      it => it.as_read.content.levels.map(ticked => (ticked, copy it.as_read))
-    )
-  )
+  live memory = places(@bench.answers.flat_map(it => at_each_level(it.as_read)))
 
   <title>{@bench.entry.text}</title>
   <OldLevelWarning bulletin={@bench.bulletin}/>
@@ -53,6 +49,10 @@ view WorkbenchScreen(id: Text, level: Level? = none) at "/desk/questions/{id}" i
     </div>
     <NewAnswerForm bench={@bench} suggested={level}/>
   </div>
+}
+
+fn at_each_level(answer: AnswerAsRead) -> List<(Level, AnswerAsRead)> {
+  answer.content.levels.map(level => (level, copy answer))
 }
 
 view CoverageStrip(bench: Workbench) {

@@ -160,7 +160,7 @@ test "a duplicate isn't merged into a question that was reworded after it was pi
   })
 }
 
-test "if both questions of a merge are reworded, each stops it once, and the new pick is in the field"
+test "a rewording of each question stops a merge once, and the kept one's is put in the field"
     with scenarios, test_tabs {
   play(() => {
     (Cast { tia, id, .. }, tab) = begin_at_the_desk()
