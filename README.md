@@ -1,16 +1,29 @@
 # Volcano Answers
 
-A volcano observatory's public question board. Residents ask questions and follow them. Scientists write answers, and tick the alert levels that each one holds for. When the duty officer records a new level, open pages switch to its answers, and followers get an email. When an answer that's on show is rewritten, its question's page keeps what it said before in a fold.
+This is a volcano observatory's public question board. Residents ask things such as whether the summit trail is open, and the right answer depends on the alert level. So scientists write their answers ahead of time, and tick the levels that each one holds for. When the duty officer records a new level, every open page switches to that level's answers, and those who follow a question get an email. The public never sees an answer that's meant for another level.
 
-At the staff desk, scientists see what would go unanswered if the level moved one step, preview the board at any level, and reword, merge or take down questions. They also have a list of the answers that are due for a check, such as those from before the level last rose, and can say that each still holds. NOTES.md has the rules, and what the observatory has decided.
+At the staff desk, scientists can see which questions would go unanswered if the level moved one step, preview the board at any level, and reword, merge or take down questions. The desk also lists the answers that are due for a check, such as those from before the level last rose, so that a scientist can say that each still holds. When a public answer is rewritten, its question's page keeps the earlier words in a fold.
 
-## Starting it
+SPEC.md is the owner's brief, and NOTES.md has the rules in full.
+
+## Trying it
+You need Stet, and Node 22.15 or later. Start the server from this folder:
 
     ADMIN_EMAIL=you@example.com ADMIN_PASSWORD=a-long-password stet run --watch
 
-Open http://127.0.0.1:8081 and sign in. Under Staff desk, record the first level, and invite your colleagues from People. With no mail settings, each email is printed instead. This and `stet test` need Node 22.15 or later, and `stet test --scripts` needs Python 3.9 or later too, and uses Chromium if it's there.
+The board starts empty, with one admin, who may do everyone's job. These steps take it from there to an answer that changes with the level.
 
-Admins can demote or disable each other, including the first.
+1. Open http://127.0.0.1:8081, and press **Sign in**. Sign in as `you@example.com`, with the password `a-long-password`.
+2. Press **Staff desk**, and then **Record the level**. Pick **Normal**, press **Record this level**, and confirm with **Record Normal**.
+3. Press **Questions**, and then **Ask a question**. Type `Is the summit trail open?`, and press **Ask the observatory**.
+4. Press **Answers for every level**. Under **New answer**, type `Yes, all day.`, tick **Normal**, and press **Save answer**.
+5. In the same form, type `No. Keep off the mountain.`, tick **Warning**, and press **Save answer**.
+6. Open http://127.0.0.1:8081 in a private window, where you're a visitor. The question has the answer "Yes, all day.", and there's no sign of the other one.
+7. Back in the first window, press **Record the level**. Pick **Warning**, press **Record this level**, and confirm with **Record Warning**.
+
+The visitor's page now shows Warning and "No. Keep off the mountain.", without being reloaded. If you go on to record Watch, which has no answer, it says "This question awaits an answer."
+
+To bring in scientists and duty officers, invite them from **People** at the staff desk. Until mail is set up, the server prints each email instead of sending it. Admins can demote or disable each other, including the first.
 
 ## What's proved
 `stet prove` shows the rules below, except for the parts that are called only tested. These limits apply to them all:
