@@ -27,7 +27,7 @@ To bring in scientists and duty officers, invite them from **People** at the sta
 
 ## What's proved
 `stet prove` shows the rules below, except for the parts that are called only tested. These limits apply to them all:
-- The proofs stop at what the server saves and replies. What the page shows and sends is only tested, apart from how it puts ticks together, and REVIEWS.md has cases where it's wrong.
+- The proofs stop at what the server saves and replies. What the page shows and sends is only tested, apart from how it puts ticks together. "Known limits" below has cases where it's wrong.
 - They say what a request does if it's accepted. That a fair request is accepted is only tested.
 - They trust Stet's store, and don't show that what an earlier release saved keeps the rules.
 - Which wordings count as the same is only tested. So is that ids are given out in the order of asking, which is what "oldest" goes by.
@@ -90,6 +90,23 @@ The compiler also checks that only four functions in src/access.stet, and the ru
 - What a search finds, on generated words and punctuation (src/search.tests).
 - Accounts, who may read the staff's screens, the daily limit, what a rewording saves, and the rest of email.
 - A board of 2,000 questions, on the built server, with all its 7,000 answers due.
+
+## Known limits
+These are bugs:
+- After a backup is restored, a page that was already open may go on folding the current answer away as out of date, until it's reloaded.
+- Leaving a space out of a question, or adding an invisible one (U+200B), makes a different wording. So "Is Highway 11 open?" and "Is Highway11 open?" can both be on the board, and a question that was taken down can be asked again that way.
+- If the connection is lost, picking another level in the preview leaves the previous level's board under the new level's tab.
+- Opening `/sign-in?question=..` while signed in gives "Something went wrong." The app makes no such link.
+
+These follow from how the board works, and could surprise someone:
+- An answer that's saved as a draft for another level is public at once if that level comes into force while the save is on its way.
+- If a level comes into force while the dialog to delete its answer is open, the dialog doesn't say that the answer is now public, and the delete goes ahead.
+- An email that the relay refuses with code 550 or 552, as for a full mailbox or a spent quota, isn't tried again. Only the server's log says so.
+- Nobody is mailed about a new note at the same level, or about a rewording of their question.
+- The email about a new level links to the follower's own page. Someone who isn't signed in gets a sign-in form there, which doesn't show the level.
+- A visitor who presses "Follow" and then joins has to press it again, and isn't told so.
+- A deleted answer's words can stay in the server's data folder, as well as in backups.
+- A question with many accents stacked on one letter can draw over other questions' answers, until staff take it down.
 
 ## How large a board
 **Keep the board to a few hundred questions, and treat 2,000 as the most.** Every open search is run again after each save, so the cost is the searches times the text on the board. Text that isn't ASCII costs several times as much. A larger board needs a search index. One stranger could open hundreds of searches, so limit connections for each address at the proxy.
