@@ -26,14 +26,16 @@ The visitor's page now shows Warning and "No. Keep off the mountain.", without b
 To bring in scientists and duty officers, invite them from **People** at the staff desk. Until mail is set up, the server prints each email instead of sending it. Admins can demote or disable each other, including the first.
 
 ## What's proved
-`stet prove` shows the rules below, except for the parts that are called only tested. These limits apply to them all:
+A few words have a special sense here. A level's **check** says who last vouched for its answer and when, by writing it or by pressing "Still holds". The **caution** is a line under a public answer, which says that the level has been higher since that check. A **split** gives one of an answer's levels a copy of its own. A **stop** is a press that saves nothing and shows a colleague's change instead.
+
+`stet prove` shows that the rules below hold for every input, except for the parts that are called only tested. These limits apply to them all:
 - The proofs stop at what the server saves and replies. What the page shows and sends is only tested, apart from how it puts ticks together. "Known limits" below has cases where it's wrong.
 - They say what a request does if it's accepted. That a fair request is accepted is only tested.
 - They trust Stet's store, and don't show that what an earlier release saved keeps the rules.
 - Which wordings count as the same is only tested. So is that ids are given out in the order of asking, which is what "oldest" goes by.
 
 ### Writing answers
-- **A question has at most one answer for each level.** Any change that would break that is stopped. An answer can take its levels just when they're free, and leaves the other answers alone.
+- **A question has at most one answer for each level.** Any change that would break that is refused. An answer can take its levels just when they're free, and leaves the other answers alone.
 - **A scientist's words reach just the levels that they ticked.** A new answer replaces nobody's. An edit or a delete has to name the saved words and levels, and changes nothing that other answers show. A split changes nothing that any level shows.
 - **A level's author and time of writing change only with its words.**
 - **Nothing is decided under an old wording.** The proved part is that a request has to name the question's current wording to add, edit, split, confirm or delete an answer, or to take down or merge a question. That doesn't show that the person read it. That the page stops them once before it sends a new wording is only tested.
@@ -42,7 +44,7 @@ To bring in scientists and duty officers, invite them from **People** at the sta
 ### What the public sees
 - **The level that an officer records comes into force,** and only if their request names the latest record. The page that lists the levels and their history is only tested.
 - **The board, a question's page and a follower's page give only the answers for the level in force.** Each answer is under its own question, which is on the board, and never under another level's banner. A question is given no answer only if it has none for that level. The author and time that are sent with an answer are only tested, and so is which questions are picked, and in what order.
-- **Those pages, and the suggestions for someone who is asking, give away nothing about other levels' answers.** Their replies and refusals are the same whatever is prepared, edited, split, confirmed or deleted for another level. So is the list of those whom a merge mails. The public's other calls, the rest of the mail and an open page's updates are only tested. How long a reply takes does depend a little on those answers (see NOTES.md).
+- **Those pages, and the suggestions for someone who is asking, give away nothing about other levels' answers.** Their replies and refusals are the same whatever is prepared, edited, split, confirmed or deleted for another level. So is the list of those whom a merge mails. The public's other calls, the rest of the mail and an open page's updates are only tested. A reply does take about 2 microseconds longer when long answers are prepared, which the owner has decided doesn't matter.
 - **An answer has the caution just when the level has risen above its own since its check.** It has "Checked by", with the checker's name and time, just when that check was a "Still holds" and the question hasn't been reworded since, or is back exactly as it was. That the public is sent no other reason, and that the preview shows the same, are only tested.
 
 ### Earlier words
@@ -74,22 +76,22 @@ Nothing proves that an email goes out. That a change sets off its mail, that eac
 The compiler also checks that only four functions in src/access.stet, and the rules on changes, can read saved answers, and that the page never uses `calls.deciding_on`, which forgets unread changes.
 
 ## What's checked at run time
-- That only staff set someone else's name, and that a new answer's number isn't in use.
-- That an answer has at least one level, and the limits on each text's length.
-- The proved rules on changes are checked again on every save.
+On every save, the server checks that only staff set someone else's name, that a new answer's number isn't in use, that an answer has at least one level, and that no text is over its limit. It also checks the proved rules on changes again.
 
 ## What's only tested
-- Everything on the page, including a page that was hidden, is reached by Back, or is used during an outage (src/outages.tests). That covers one scientist rewriting an answer while another ticks a further level, whichever saves first and whenever the other hears of it.
-- That a colleague's change stops what rests on it just once. Each form, dialog and button is tried with each kind of change, through a sign-in, an outage, a hidden tab or another save, and several of them with the person's own changes (src/stops.tests, src/unread.tests). So is each way for two people to tick and untick (src/ticks.tests).
-- That no visible page passes off an old level for more than 45 seconds. Every screen that shows the level is tried against a fake server that holds up its updates (site/src/connection.tests), and a page whose script never starts is tried in Chromium (test/unstarted_page.py).
-- That the public can't tell who asked or follows a question, or a member's email address. The tests compare the server's replies with and without each secret, as they do for each way of preparing an answer.
-- That the board, the followers' pages, the staff's lists, the checks, the earlier words and the mail match a plain model, on generated runs with several questions and people, rewordings, merges, take-downs, confirmings, months that pass, and restarts (src/model.tests).
-- Saves at the same moment. Three generated moves at once have to end as they would in turns (src/races.tests), and eight saves race for one level, for one wording or to rewrite one answer, on the built server. These try some hundreds of orders, and not all.
-- Data from an earlier release that has the same words twice (src/wordings.tests), has no checks (src/older_checks.tests), or has no earlier words (src/older_rewrites.tests).
-- Lost replies, crashes and a failing disk.
-- What a search finds, on generated words and punctuation (src/search.tests).
-- Accounts, who may read the staff's screens, the daily limit, what a rewording saves, and the rest of email.
-- A board of 2,000 questions, on the built server, with all its 7,000 answers due.
+`stet test` runs the tests, most of which are scenes that open the real page on a simulated network. `stet test --scripts` also runs the built server. That needs Python 3.9 or later, and uses Chromium if it's there.
+
+- **The page** is tested in ordinary use, after it was hidden, when it's reached by Back, and during an outage (src/outages.tests). The example above is a scene too (src/readme.tests).
+- **A colleague's change stops what rests on it just once.** The tests in src/stops try each form, dialog and button with each kind of change, through a sign-in, an outage, a hidden tab or another save, and several of them with the person's own changes. They also try each way for two people to tick and untick, and one scientist rewriting an answer while another ticks a further level.
+- **No visible page passes off an old level for more than 45 seconds.** Every screen that shows the level is tried against a fake server that holds up its updates (site/src/connection.tests), and a page whose script never starts is tried in Chromium (test/unstarted_page.py).
+- **The public can't tell who asked or follows a question, or a member's email address.** The tests compare the server's replies with and without each secret, as they do for each way of preparing an answer.
+- **The board, the followers' pages, the staff's lists, the checks, the earlier words and the mail match a plain model.** That's tried on generated runs with several questions and people, rewordings, merges, take-downs, confirmings, months that pass, and restarts (src/model.tests).
+- **Saves at the same moment end as they would in turns.** Three generated moves are made at once (src/races.tests). On the built server, eight saves race for one level, for one wording or to rewrite one answer. These try some hundreds of orders, and not all.
+- **Data from an earlier release still opens,** whether it has the same words twice (src/wordings.tests), no checks (src/older_checks.tests) or no earlier words (src/older_rewrites.tests).
+- **A search finds what NOTES.md says.** That's tried on generated words and punctuation, and against a plain model (src/search.tests).
+- **A board of 2,000 questions works** on the built server, with all its 7,000 answers due (test/large_board.py).
+
+Other tests cover lost replies, crashes, a failing disk, accounts, who may read the staff's screens, the daily limit, what a rewording saves, and the rest of email.
 
 ## Known limits
 These are bugs:
@@ -132,14 +134,24 @@ slow/busy_board.py measured these before answers had checks, with 3,000 simulate
 An earlier trial of the fourth row, with other simulated pages, left up to a sixth without the new level after 50 seconds. Here that took slower searches, and then only 4 pages lacked it after 45 seconds. A run with checks gave much the same figures, except in the last row, which varies a lot: up to 72 pages lacked the level after 45 seconds with checks, and up to 198 without. A page that's behind warns and folds its answers, as the real tabs in the last two rows did.
 
 ## Reading the code
-Start with src/answer_sheet.stet, src/state.stet, src/rules.stet and src/access.stet. src/due_rules.stet says when an answer is due, and site/src/unread_changes.stet when a press is stopped. The other files in src/ export what the screens in site/src/ call, and share/ has the levels, the topics, and the time limits on a check.
+The server is in src/, the page is in site/src/, and what they both use is in share/. AGENTS.md has the habits to keep when you change them.
+
+| To learn | Read |
+|-|-|
+| What's saved, and the rules on every change | src/answer_sheet.stet, src/state.stet and src/rules.stet |
+| Who may see and do what | src/access.stet, and src/privacy.stet for the proofs |
+| How answers are written, and shown at the desk | src/answers.stet and src/workbench.stet |
+| "Still holds", when an answer is due, and the list of those that are | src/checks.stet, src/due_rules.stet and src/due_list.stet |
+| What a search finds, and when two wordings are the same | src/search.stet and src/wordings.stet |
+| When a press is stopped | share/as_read.stet, and then site/src/stops/unread_changes.stet |
+| The levels, the topics, and the time limits on a check | share/levels.stet, share/topics.stet and share/reasons.stet |
 
 The page uses Stet's look, data table, pagination, dialogs, menus, tabs, toasts, combobox and icons. The readiness list and "Due for a check" aren't data tables, since their fixed order is the point, and a due answer has to be read in full. The desk's sections are links and not tabs, since each is a screen with an address. Similar questions are links and not a combobox, since picking one leaves the form.
 
 ## Putting it online
-Stet's pages are experimental.
+Stet's pages are experimental. Before the board goes live, the observatory should read the levels' descriptions in share/levels.stet.
 
-Once this release has saved an answer, one from before there were earlier words won't start on the data, so take a backup first. Deleting an answer takes its words off the board, but not out of a backup.
+Take a backup before you upgrade, since an earlier release may not start on data that a later one has saved. After an upgrade, a desk page that was left open may ask to be reloaded.
 
 For a hosting service, run `stet release --verify --target x86_64-linux-gnu` and then `stet deploy docker`, which adds a Dockerfile and out/backup. Ship everything in out/, and give it these settings. `stet doc DEPLOY BACKUPS` has the rest.
 - HOST=0.0.0.0 serves other machines, and PORT is 8080 by default. HOSTS lists the names that people call it by, separated by commas, such as notes.example.com or a router's nas.lan or nas.fritz.box. The server refuses any other, apart from an address or a local name such as localhost.
