@@ -111,27 +111,23 @@ These follow from how the board works, and could surprise someone:
 - A question with many accents stacked on one letter can draw over other questions' answers, until staff take it down.
 
 ## How large a board
-**Keep the board to a few hundred questions, and treat 2,000 as the most.** Every open search is run again after each save, so the cost is the searches times the text on the board. Text that isn't ASCII costs several times as much. A larger board needs a search index. One stranger could open hundreds of searches, so limit connections for each address at the proxy.
+**Keep the board to a few hundred questions, and treat 2,000 as the most.** Every open search is run again after each save, so the cost is the number of searches times the text on the board. A larger board needs a search index. One stranger could open hundreds of searches and keep visitors out, so limit the connections for each address at the proxy.
 
-Ignoring punctuation inside words costs next to nothing where a text has the word as it stands, or lacks one of its first letters. Otherwise a search of 2,000 long answers takes up to about 2 ms longer in English, on top of 4, and 14 ms in Japanese, on top of 47. Answers that are half punctuation take 13 ms and not 4. The figures below are from before that, and slow/busy_board.py has given much the same since.
+With 2,000 questions that each have four answers of 2,000 characters, a search takes about 10 ms in English, and 80 to 100 ms in Japanese, since text that isn't ASCII is slower. A page of "Due for a check" takes 10 to 25 ms, and so do its counts. While either is open, it's also run every two seconds. If every answer has earlier words, an English search takes about 17 ms, and the due list about 28 ms.
 
-A page of "Due for a check" takes about 10 ms with 2,000 questions all due, and so do the counts. While either is open, it's also run every two seconds. Each query that shows answers reads the level's history once, which adds about 0.4 ms for every 1,000 records.
+slow/busy_board.py measures how soon a new level reaches 3,000 simulated pages, and 20 real tabs that each have a search. In the rows marked busy, someone also saves every second. These figures are from one run, and the last two rows vary a lot.
 
-Earlier words are saved with their answer, which makes it slower to read. With 2,000 questions whose 8,000 answers all have earlier words of 2,000 characters, a search takes about 11 ms and not 9, and a page of the due list about 21 ms and not 14.
+| Questions, and characters in an answer | Simulated pages with a search | Cores | Half of them have the new level | All of them do | Real tabs that warned |
+|-|-|-|-|-|-|
+| 300, 400 | 600 | 4 | 0.5 s | 1.0 s | 0 |
+| 300, 400, busy | 600 | 4 | 0.4 s | 0.6 s | 0 |
+| 2,000, 2,000 | None | 4 | 0.8 s | 1.8 s | 0 |
+| 2,000, 2,000 | 600 | 4 | 0.9 s | 1.9 s | 0 |
+| 2,000, 2,000, busy | 600 | 4 | 1.1 s | 2.2 s | 0 |
+| 2,000, 2,000 in Japanese, busy | 600 | 4 | 0.7 s | 33 s | 17 |
+| The same | 600 | 1 | 0.5 s | 46 s | 20 |
 
-slow/busy_board.py measured these before answers had checks, with 3,000 simulated pages open, and 20 real tabs that each had a search. In the rows marked busy, someone also saved every second. Each figure is the worse of two runs.
-
-| Questions, and characters in an answer | Simulated pages with a search | Cores | Half of them have a new level | All of them do | Real tabs that warned | No real tab shows the old level as current after |
-|-|-|-|-|-|-|-|
-| 300, 400 | 600 | 4 | 0.3 s | 0.5 s | 0 | 1 s |
-| 300, 400, busy | 600 | 4 | 0.3 s | 1.0 s | 0 | 1 s |
-| 2,000, 2,000 | None | 4 | 0.5 s | 1.1 s | 0 | 1 s |
-| 2,000, 2,000 | 600 | 4 | 0.8 s | 3.3 s | 0 | 2 s |
-| 2,000, 2,000, busy | 600 | 4 | 1.1 s | 3.3 s | 0 | 2 s |
-| 2,000, 2,000 in Japanese, busy | 600 | 4 | 1.5 s | 56 s | 20 | 1 s |
-| The same | 600 | 1 | 4.4 s | 43 s | 20 | 6 s |
-
-An earlier trial of the fourth row, with other simulated pages, left up to a sixth without the new level after 50 seconds. Here that took slower searches, and then only 4 pages lacked it after 45 seconds. A run with checks gave much the same figures, except in the last row, which varies a lot: up to 72 pages lacked the level after 45 seconds with checks, and up to 198 without. A page that's behind warns and folds its answers, as the real tabs in the last two rows did.
+A page that's behind warns and folds its answers away. No real tab showed the old level as current after 2 seconds.
 
 ## Reading the code
 The server is in src/, the page is in site/src/, and what they both use is in share/. AGENTS.md has the habits to keep when you change them.
