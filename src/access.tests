@@ -80,14 +80,22 @@ test "the public can't tell that an answer has been prepared for another level" 
     id = asked(ann, "Should we leave?")
     set_level(admin, :watch)
     if is_answered_now { write_answer(admin, id, "Pack a bag.", [:watch]) }
-    preparing =
-      Server.answers.add(seen_question(id), Content { text: "Evacuate.", levels: [:warning] })
+    (question, content) = (seen_question(id), Content { text: "Evacuate.", levels: [:warning] })
     _ = worlds.secretly(
       owner: admin,
       outsiders: [ann, anonymous()],
-      () => admin.post_call(preparing),
+      () => admin.post_call(Server.answers.add(question, content)),
     )
     probe_while_taken_down([ann, anonymous()], id)
+    probe_answer([ann, anonymous()], AnswerAsRead {
+      question: question.value,
+      number: if is_answered_now { 2 } else { 1 },
+      content,
+      revision: 0,
+      in_force: :watch,
+      in_force_since: 1,
+    })
+
     probe_reset([ann, anonymous()])
   })
 }
